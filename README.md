@@ -1,0 +1,3 @@
+# Land Description Editor
+
+A full-screen terminal editor for the written boundary of a parcel.

@@ -1,0 +1,42 @@
+// These tests type into the view, with no terminal.
+
+const up = "\x1b[A"
+const page_up = "\x1b[5~"
+const ctrl_home = "\x1b[1;5H"
+
+type Screen { state: State, session: ui.Session }
+
+fn Screen.new(text: Str, size: (Int, Int) = (100, 30)) -> Screen {
+  Screen { state: State.new(App.new(text)), session: ui.Session.new(size) }
+}
+
+fn Screen.frame(edit self) -> tui.Frame {
+  edit state = @state
+  @session.render((edit provider) => with ui.View = edit provider { show(edit state) })
+}
+
+// Returns the text on the screen after these keys are typed.
+fn Screen.press(edit self, keys: Str) -> Text {
+  @session.send_keys(keys)
+  @frame().text()
+}
+
+test "typing, new lines, undo and redo" {
+  var screen = Screen.new("")
+  expect screen.press("Beginning at\ra post").contains("Beginning at")
+  _ = screen.press("{up}!")
+  expect screen.state.app.text() == "Beginn!ing at\na post"
+  _ = screen.press("\x1a")
+  expect screen.state.app.text() == "Beginning at\na post"
+  _ = screen.press("\x19")
+  expect screen.state.app.text() == "Beginn!ing at\na post"
+}
+
+test "a long text scrolls only when the caret leaves the screen" {
+  var screen = Screen.new(List.filled_by(100, n => "line {n}.").join("\n"))
+  expect screen.press("").contains("line 99.")
+  expect screen.press(up.repeat(5)).contains("line 99.")
+  expect not screen.press(page_up).contains("line 99.")
+  expect screen.press(ctrl_home).contains("line 0.")
+  expect screen.frame().cursor == (1, 1)
+}
