@@ -1,0 +1,167 @@
+// Reads a call, which is the part of a clause that says which way an edge goes and how far. Where
+// the words could mean two things, it reports a problem, since a guess would draw the wrong parcel.
+import ./course { Azimuth, Course }
+import ./phrases { Phrase, angle_place, compass_point, is_number_at, text_at }
+import ./plane { Length }
+import ./tokens { Span, Token }
+
+pub table Problem    | message: Str {
+  no_direction       | "needs a direction, such as “North 12 degrees East” or “due North”"
+  no_distance        | "needs a distance, such as “640 feet”, before any “to …”"
+  unfinished_bearing | "has an unfinished bearing. Write it like “North 12 degrees East”"
+  bad_angle          | "has an impossible angle. The most is 90 degrees, with minutes and seconds under 60"
+  bad_distance       | "needs one plain number for its distance, above 0 and up to 1,000,000 feet"
+  two_directions     | "has a second direction. Give it its own “thence”, or put it in parentheses"
+  two_distances      | "has a second distance. Give it its own “thence”, or put it in parentheses"
+  curve              | "follows a curve, and only straight edges can be drawn"
+  open_parenthesis   | "has a parenthesis that isn't closed"
+}
+
+// `compass_words` are those that say which way the edge is walked, and not the "north" of "the
+// north line".
+pub data Call { course: Course, direction: Span, distance: Span, compass_words: List<Span> }
+
+pub fn read(tokens: [Token]) -> Call {
+  if tokens.any(token => token.text == "(") { fail Problem.open_parenthesis }
+  if tokens.any(token => token.text is "curve" | "curving" | "arc" | "radius") {
+    fail Problem.curve
+  }
+
+  found = find_phrases(tokens)
+  if found.has_stray_angle { fail Problem.unfinished_bearing }
+
+  // Beside a bearing, a plain "north" only gives its drift, as in "north along the canal, N 12 E".
+  directions = if found.bearings.is_empty() { found.points } else { found.bearings }
+  direction = directions.first() else fail Problem.no_direction
+  if directions.size > 1 { fail Problem.two_directions }
+  azimuth = direction.value else fail Problem.bad_angle
+
+  distance = found.distances.first() else fail Problem.no_distance
+  if found.distances.size > 1 { fail Problem.two_distances }
+  length = distance.value else fail Problem.bad_distance
+  if distance.first != direction.end and is_part_of_number(tokens, distance.first) {
+    fail Problem.bad_distance
+  }
+
+  Call {
+    course: Course { azimuth, length },
+    direction: span_of(tokens, direction),
+    distance: span_of(tokens, distance),
+    compass_words: found.compass_words,
+  }
+}
+
+// Whether the words after a call go on to another, as they do if a "thence" is misspelled. A
+// landmark's bearing, as in "from which an oak bears N 12 E", isn't one.
+pub fn has_another(tokens: [Token]) -> Bool {
+  var at: Size = 0
+  while at < tokens.size {
+    bearing = phrases.bearing_at(tokens, at)
+    is_landmark = text_at(tokens, at - 1) is "bears" | "bearing" | "being" | "lies"
+    if not is_landmark and (bearing is not none or starts_plain_call(tokens, at)) { return true }
+    at = bearing?.end else (at + 1)
+  }
+
+  false
+}
+
+// Whether a compass word and a distance start here, as in "West 300 feet".
+fn starts_plain_call(tokens: [Token], at: Size) -> Bool {
+  next = if text_at(tokens, at + 1) == "," { at + 2 } else { at + 1 }
+  compass_point(tokens[at].text) is not none
+    and not follows_article(tokens, at)
+    and phrases.distance_at(tokens, next) is not none
+}
+
+// `points` are directions of one word, such as "due North".
+data Found {
+  bearings: List<Phrase<Azimuth>> = [],
+  points: List<Phrase<Azimuth>> = [],
+  distances: List<Phrase<Length>> = [],
+  compass_words: List<Span> = [],
+  has_stray_angle: Bool = false,
+}
+
+fn find_phrases(tokens: [Token]) -> Found {
+  var found = Found {}, at: Size = 0
+  while at < tokens.size {
+    word = tokens[at].text
+    if phrases.bearing_at(tokens, at) is some(bearing) {
+      found.bearings.push(bearing)
+      found.compass_words.extend([tokens[at].span, tokens[bearing.end - 1].span])
+      at = bearing.end
+    } else if phrases.distance_at(tokens, at) is some(distance) {
+      if not follows_article(tokens, at) { found.distances.push(distance) }
+      at = distance.end
+    } else {
+      if compass_point(word) is some(azimuth) and is_heading(tokens, at) {
+        found.points.push(Phrase { first: at, end: at + 1, value: azimuth })
+        found.compass_words.push(tokens[at].span)
+      }
+
+      if is_rough_heading(tokens, at) { found.compass_words.push(tokens[at].span) }
+      if angle_place(word) is not none and is_number_at(tokens, at - 1) {
+        found.has_stray_angle = true
+      }
+
+      at += 1
+    }
+  }
+
+  found
+}
+
+// After one of these, words name a thing, as in "the north line" or "a 20 foot road".
+fn follows_article(tokens: [Token], at: Size) -> Bool {
+  text_at(tokens, at - 1) is "the" | "said" | "its" | "a" | "an"
+}
+
+// Whether a lone compass word says which way to walk. It doesn't in "West Road", "Avenue E" or
+// "south of the well", or in what's left of a mistyped bearing.
+fn is_heading(tokens: [Token], at: Size) -> Bool {
+  can_precede_heading(tokens, at) and can_follow_heading(tokens, at + 1)
+}
+
+fn can_precede_heading(tokens: [Token], at: Size) -> Bool {
+  if at == 0 { return true }
+  before = tokens[at - 1]
+  if before.text is "," | "due" | "running" | "continuing" { return true }
+  if at >= 2 and phrases.distance_at(tokens, at - 2) is not none { return true }
+  before.kind is :word
+    and not before.is_capitalized
+    and before.text != "of"
+    and compass_point(before.text) is none
+    and not follows_article(tokens, at)
+    and not is_number_at(tokens, at - 2)
+}
+
+fn can_follow_heading(tokens: [Token], from: Size) -> Bool {
+  at = if text_at(tokens, from) is "," | "." { from + 1 } else { from }
+  if is_number_at(tokens, at) { return phrases.distance_at(tokens, at) is not none }
+  at > from or at == tokens.size or tokens[at].kind is :aside or is_linking_word(tokens[at].text)
+}
+
+fn is_linking_word(word: Str) -> Bool {
+  word is "a" | "about" | "across" | "along" | "and" | "approximately" | "at" | "following" | "for"
+    or word is "leaving" | "more" | "on" | "over" | "parallel" | "through" | "with"
+}
+
+// A word such as "northerly" gives no bearing, but it does say which way the edge is walked.
+fn is_rough_heading(tokens: [Token], at: Size) -> Bool {
+  some(point) = tokens[at].text.strip_suffix("erly") else return false
+  compass_point(point) is not none
+    and (is_heading(tokens, at) or text_at(tokens, at + 1) == "direction")
+}
+
+// Whether a distance's number is just the end of a longer one, as in "1 320", "640 1/2" or "6O5".
+fn is_part_of_number(tokens: [Token], at: Size) -> Bool {
+  if at == 0 { return false }
+  before = tokens[at - 1]
+  before.kind is :number
+    or before.text == "/"
+    or (before.span.end == tokens[at].span.start and before.text is not "," | "." | ":")
+}
+
+fn span_of<T>(tokens: [Token], phrase: Phrase<T>) -> Span {
+  Span { start: tokens[phrase.first].span.start, end: tokens[phrase.end - 1].span.end }
+}

@@ -1,0 +1,96 @@
+import ./tokens { split }
+
+// Returns the course that the words give, or the name of their problem.
+fn reading(prose: Str) -> Text {
+  call = read(split(prose)) catch problem { return copy problem.name }
+  call.course.summary()
+}
+
+test "the bearing and the distance are found among other words" {
+  expect reading(
+    each(
+      "North 12 degrees East 640 feet",
+      "N12°E640'",
+      "N. 12° E. 640 ft.",
+      "640 feet North 12 degrees East",
+      "along the north line of Lot 3, North 12° East, a distance of 640 feet, more or less",
+      "north along West Road N 12 E 640 feet",
+      "along a 20 foot road N 12 E (record N 13 E) 640 feet (195 m)",
+    )
+  ) == "N 12° E 640 ft"
+}
+
+test "a point of the compass is a direction" {
+  expect reading(
+    each(
+      "West 300 feet",
+      "W. 300 ft",
+      "due west, 300 feet",
+      "300 FEET WEST",
+      "West along the south line of Lot 3, 300 feet",
+      "along Smith's fence west for 300 feet",
+      "along Avenue E, West 300 feet",
+    )
+  ) == "West 300 ft"
+  expect reading("southeast 2 chains") == "S 45° E 132 ft"
+}
+
+test "a name or a landmark isn't a direction" {
+  expect reading(
+    each(
+      "",
+      "along West Road 640 feet",
+      "along Avenue E 640 feet",
+      "along the north line 640 feet",
+      "30 feet south of the well",
+      "northerly 640 feet",
+    )
+  ) == "no_direction"
+}
+
+test "a mistyped bearing isn't read as the half of it that's left" {
+  expect reading(
+    each(
+      "North 12 degrees 640 feet",
+      "Nroth 12 degrees East 640 feet",
+      "North 12 degrees Eats 640 feet",
+      "12 degrees east of north 640 feet",
+    )
+  ) == "unfinished_bearing"
+  expect reading(
+    each(
+      "Nroth 12 East 640 feet",
+      "North 12 degres East 640 feet",
+      "North 12, 640 feet",
+      "North East 640 feet",
+      "north-east 640 feet",
+    )
+  ) == "no_direction"
+}
+
+test "a mistyped distance isn't read as the end of it" {
+  expect reading("N 12 E {each("1 320", "640 1/2", "6O5", "-640", "12,5", "0")} feet")
+    == "bad_distance"
+}
+
+test "the other problems" {
+  expect reading("North 12 degrees East 640") == "no_distance"
+  expect reading("North 120 degrees East 640 feet") == "bad_angle"
+  expect reading("North 100 feet, East 200 feet") == "two_directions"
+  expect reading("North 640 feet 6 inches") == "two_distances"
+  expect reading("along a curve whose chord is N 12 E 640 feet") == "curve"
+  expect reading("N 12 E 640 feet (about") == "open_parenthesis"
+}
+
+test "another call is told from a landmark" {
+  expect has_another(split(each("; thense S 78 E", "to a post, West 300 feet")))
+  expect not has_another(
+    split(
+      each(
+        "to a pin 30 feet west of the canal",
+        "to a pin, from which an oak bears N 12 E 30 feet",
+        "to the corner of the north 300 feet of Lot 3",
+      )
+    )
+  )
+}
