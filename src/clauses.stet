@@ -1,0 +1,108 @@
+// Splits a description into clauses. Each runs from one "thence" to the next, and what comes before
+// the first only names the starting point.
+//
+//     thence along the canal, North 12 degrees East 640 feet to an iron pin; and
+//           └──────────────────── walk ────────────────────┘└─── corner ──┘
+import ./calls { Call, Problem }
+import ./course { Course }
+import ./phrases { compass_point, text_at }
+import ./tokens { Span, Token }
+
+pub type Reading = call(Call) | unreadable(Problem)
+
+// `walk` has the words about the edge, and `corner` has those about where it ends, if there are
+// any. Each includes the space before it, and neither includes the punctuation after it.
+pub data Clause { span: Span, walk: Span, corner: Span, reading: Reading }
+
+pub fn Clause.course(self) -> Course? {
+  if @reading is :call(call) { call.course } else { none }
+}
+
+pub fn read(text: Str) -> List<Clause> {
+  all = tokens.split(text)
+  var starts = List<Size>()
+  for at, token in all {
+    if token.text == "thence" { starts.push(at) }
+  }
+
+  var clauses = List<Clause>()
+  for index, start in starts {
+    next = starts.get(index + 1) else all.size
+    end = if next < all.size { all[next].span.start } else { text.size }
+    clauses.push(read_clause(all[start..next], end))
+  }
+
+  clauses
+}
+
+// `words` begins with the clause's "thence".
+fn read_clause(words: [Token], end: Size) -> Clause {
+  var stop: Size = 1
+  while stop < words.size and not ends_walk(words, stop) { stop += 1 }
+
+  walk_end = trimmed_size(words[..stop])
+  walk = Span { start: words[0].span.end, end: words[walk_end - 1].span.end }
+
+  // The dot in "640 ft. to a post" belongs to neither, so that the corner's words can be moved.
+  has_dot = text_at(words, walk_end) == "." and text_at(words, walk_end + 1) is "to" | "," | ";"
+  corner_start = if has_dot { words[walk_end].span.end } else { walk.end }
+  corner_end = max(corner_start, words[trimmed_size(words) - 1].span.end)
+
+  Clause {
+    span: Span { start: words[0].span.start, end },
+    walk,
+    corner: Span { start: corner_start, end: corner_end },
+    reading: reading_of(words[1..walk_end], words[stop..]),
+  }
+}
+
+fn reading_of(walk: [Token], rest: [Token]) -> Reading {
+  call = calls.read(walk) catch problem { return :unreadable(problem) }
+  if calls.has_another(rest) { :unreadable(:two_directions) } else { :call(call) }
+}
+
+fn ends_walk(words: [Token], at: Size) -> Bool {
+  match words[at].text {
+    ";" | "containing" => true
+    "to" => words[at - 1].text is not "parallel" | "perpendicular" | "angles" | "adjacent" | "next"
+    "." => ends_sentence(words, at)
+    else => words[at].kind is :blank_line
+  }
+}
+
+// A dot doesn't end a sentence in "N. 12 deg. E." or "Co. Road 9", but it does in "640 ft. This".
+fn ends_sentence(words: [Token], dot: Size) -> Bool {
+  after = words.get(dot + 1) else return true
+  before = words[dot - 1]
+  is_abbreviation = before.kind is :word and before.text.size <= 3
+  after.is_capitalized
+    and compass_point(after.text) is none
+    and (not is_abbreviation or phrases.distance_at(words, max(dot - 2, 0)) is not none)
+}
+
+// Returns how many words are left without those at the end that only lead on to the next clause.
+fn trimmed_size(words: [Token]) -> Size {
+  last = words.find_last_where(
+    word => word.kind is not :blank_line
+      and word.text is not "." | "," | ";" | ":" | "and" | "running"
+  )
+
+  (last else panic("a clause begins with thence")) + 1
+}
+
+// Returns every clause's course, or none if any clause can't be read.
+pub fn courses(clauses: [Clause]) -> List<Course>? {
+  claim (result is none) == clauses.any(clause => clause.reading is :unreadable(_))
+  claim if result is some(found) {
+    found.size == clauses.size and every i in 0..found.size { clauses[i].course() == found[i] }
+  }
+
+  var found = List<Course>()
+  for clause in clauses { found.push(try clause.course()) }
+  found
+}
+
+// Returns the clause that the caret is in. At the border between two, that's the later one.
+pub fn index_at(clauses: [Clause], caret: Size) -> Size? {
+  clauses.find_last_where(clause => clause.span.start <= caret)
+}

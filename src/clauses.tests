@@ -1,0 +1,65 @@
+fn readings(text: Str) -> List<Text> {
+  read(text).map(clause => match clause.reading {
+    :call(call) => call.course.summary()
+    :unreadable(problem) => copy problem.name
+  })
+}
+
+// Returns the first clause's walk and corner, with a bar between them.
+fn parts(text: Str) -> Text {
+  clause = read(text)[0]
+  "{clause.walk.of(text)}|{clause.corner.of(text)}"
+}
+
+test "a description as a deed would give it" {
+  deed = """
+    That portion of the North half of Section 12, described as follows: Beginning at an iron pin
+    lying 30 feet north of the county road; THENCE along the west line of said Section, North 12
+    degrees East, a distance of 640 feet, more or less, to a post 15 feet south of the canal; and
+    running thence parallel to the canal S. 78 deg. E. 300 ft. to a pipe, from which an oak bears
+    N 5° W 22 feet. Thence South 12° West 9.7 chains, thence N78W 300' to the point of beginning,
+    containing 4.41 acres, and subject to an easement over the east 20 feet.
+    """
+
+  expect readings(deed)
+    == ["N 12° E 640 ft", "S 78° E 300 ft", "S 12° W 640.2 ft", "N 78° W 300 ft"]
+}
+
+test "a clause that can't be read leaves the others alone" {
+  text = "thence North 5 feet; thence (East; thence South 5 feet)"
+  expect readings(text) == ["North 5 ft", "open_parenthesis", "South 5 ft"]
+  expect courses(read(text)) is none
+}
+
+expect readings("thence N 12 E to a pin 30 feet from the road") == ["no_distance"]
+expect readings("thence North 5 feet; thense East 5 feet") == ["two_directions"]
+expect readings("Beginning at the well.").is_empty()
+
+test "a clause has words about its edge, and then words about its corner" {
+  expect parts("thence N 5 ft along the ditch to a post; and thence")
+    == " N 5 ft along the ditch| to a post"
+  expect parts("thence N 5 ft. to a post.") == " N 5 ft| to a post"
+  expect parts("thence N 5 ft. This corner is 9 feet high.")
+    == " N 5 ft|. This corner is 9 feet high"
+  expect parts("thence N 5 ft along Co. Road 9;") == " N 5 ft along Co. Road 9|"
+  expect parts("thence N 5 ft\n\nSigned") == " N 5 ft|\n\nSigned"
+}
+
+test "the caret is in the last clause that starts at or before it" {
+  clauses = read("At A; thence N 5 ft; thence E 5 ft")
+  expect index_at(clauses, 5) is none
+  expect index_at(clauses, each(6, 20)) == 0 and index_at(clauses, each(21, 34)) == 1
+}
+
+const vocabulary = "thence N E south 12 1,320.5 ° ' feet ft to . , ; ( ) and - the Road é \n\n"
+
+test "any jumble of words is split into clauses that follow one another" (picks: List<u8>) {
+  words = vocabulary.split(' ').list()
+  text = picks.map(pick => "{words[pick % words.size]}{if pick < 200 { " " } else { "" }}").join("")
+  var at = 0
+  for clause in read(text) {
+    expect at <= clause.span.start < clause.walk.start <= clause.walk.end
+    expect clause.walk.end <= clause.corner.start <= clause.corner.end <= clause.span.end
+    at = clause.span.end
+  }
+}
