@@ -1,0 +1,63 @@
+// Whether two straight lines on the ground meet.
+import ./plane { Point, foot }
+
+// Corners are rounded, so one that's meant to be on a slanting edge lands just beside it. Anything
+// within about this distance of an edge is taken to be on it.
+pub const hair = foot / 1000
+
+pub data Segment { from: Point, to: Point }
+
+// Twice the area of the triangle that the point makes with the segment. It's positive if the point
+// is on the left.
+pub fn Segment.side(self, point: Point) -> i128 {
+  along = @to.minus(@from)
+  across = point.minus(@from)
+  i128(along.east) * across.north - i128(along.north) * across.east
+}
+
+// Whether the boxes around the two are more than a hair apart, as they are for most pairs of edges.
+fn Segment.is_far_from(self, other: Segment) -> Bool {
+  max(@from.east, @to.east) + hair < min(other.from.east, other.to.east)
+    or max(other.from.east, other.to.east) + hair < min(@from.east, @to.east)
+    or max(@from.north, @to.north) + hair < min(other.from.north, other.to.north)
+    or max(other.from.north, other.to.north) + hair < min(@from.north, @to.north)
+}
+
+pub fn Segment.touches(self, point: Point) -> Bool {
+  along = @to.minus(@from)
+  not @is_far_from(Segment { from: point, to: point })
+    and @side(point).abs() <= i128(hair) * (along.east.abs() + along.north.abs())
+}
+
+fn Segment.separates(self, other: Segment) -> Bool {
+  (@side(other.from) < 0 and @side(other.to) > 0) or (@side(other.from) > 0 and @side(other.to) < 0)
+}
+
+// Whether each passes from one side of the other to its other side.
+pub fn Segment.crosses(self, other: Segment) -> Bool { @separates(other) and other.separates(self) }
+
+// Whether they cross, touch or run along each other.
+pub fn Segment.meets(self, other: Segment) -> Bool {
+  if @is_far_from(other) { return false }
+  @crosses(other)
+    or @touches(other.from)
+    or @touches(other.to)
+    or other.touches(@from)
+    or other.touches(@to)
+}
+
+// Whether the segment that comes next turns right around, and runs back along this one.
+pub fn Segment.is_retraced_by(self, next: Segment) -> Bool {
+  @touches(next.to) or next.touches(@from)
+}
+
+// Returns how far along this segment the other one crosses it.
+pub fn Segment.distance_to_crossing(self, other: Segment) -> F64 {
+  require other.separates(self)
+
+  before = F64(other.side(@from).abs())
+  after = F64(other.side(@to).abs())
+  @to.minus(@from).length() * before / (before + after)
+}
+
+pub fn Segment.reversed(self) -> Segment { Segment { from: @to, to: @from } }
