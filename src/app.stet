@@ -1,14 +1,22 @@
 // The editor's state, and what the user can do to it. Nothing here knows about the screen.
 import extra/tui { Editor, Event }
+import ./clauses
+import ./plane { Length }
+import ./plat { Plat }
 
-pub type App { editor: Editor }
+// `plat` is worked out again whenever the text changes.
+pub type App { editor: Editor, pub readonly plat: Plat }
 
-pub fn App.new(text: Str) -> App { App { editor: Editor.with_text(text, []) } }
+pub fn App.new(text: Str, tolerance: Length) -> App {
+  App { editor: Editor.with_text(text, []), plat: plat.of(text, tolerance) }
+}
 
-pub fn App.text(self) -> Text { @editor.text() }
+pub fn App.text(self) -> Str { @plat.text }
 
-// The caret's byte offset in the text.
-pub fn App.caret(self) -> Size { @editor.before_cursor.size }
+// The position of the clause that the caret is in, or none before the first.
+pub fn App.current_clause(self) -> Size? {
+  clauses.index_at(@plat.clauses, @editor.before_cursor.size)
+}
 
 // Returns the text wrapped to this width, and the caret's column and row in it.
 pub fn App.rows(
@@ -16,32 +24,29 @@ pub fn App.rows(
   columns: Size,
   styles: [tui.StyledRange],
 ) -> (List<List<tui.Run>>, (Int, Int)) {
-  most_rows = @editor.before_cursor.size + @editor.after_cursor.size + 1
+  most_rows = @text().size + 1
   @editor.visible_rows(columns, most_rows, styles)
 }
 
 // Types, deletes, pastes or moves the caret. Returns false if the event isn't one of those.
 pub fn App.handle_event(edit self, event: Event) -> Bool {
+  is_handled = apply_event(edit @editor, event)
+  text = @editor.text()
+  if text != @plat.text { @plat = plat.of(text, @plat.tolerance) }
+  is_handled
+}
+
+fn apply_event(edit editor: Editor, event: Event) -> Bool {
   match event {
-    :key(:enter, :plain) => @editor.handle_event(:paste("\n"))
-    :key(:char('z'), :ctrl) => {
-      _ = @editor.undo()
-      true
-    }
-    :key(:char('y'), :ctrl) => {
-      _ = @editor.redo()
-      true
-    }
-    :key(:home, :ctrl) => {
-      @editor.set_cursor(0)
-      true
-    }
-    :key(:end, :ctrl) => {
-      @editor.set_cursor(@text().size)
-      true
-    }
-    else => @editor.handle_event(event)
+    :key(:enter, :plain) => _ = editor.handle_event(:paste("\n"))
+    :key(:char('z'), :ctrl) => _ = editor.undo()
+    :key(:char('y'), :ctrl) => _ = editor.redo()
+    :key(:home, :ctrl) => editor.set_cursor(0)
+    :key(:end, :ctrl) => editor.set_cursor(editor.text().size)
+    else => return editor.handle_event(event)
   }
+
+  true
 }
 
 // Moves the caret down through text that's wrapped to this width, or up if `rows` is negative.

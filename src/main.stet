@@ -7,6 +7,7 @@ import screen_io { ScreenIo }
 import terminal
 import extra/term_ui as ui
 import ./app { App }
+import ./plane
 import ./view
 
 // Edits a land description.
@@ -32,7 +33,7 @@ fn run_on_screen(edit state: view.State) -> ui.Ending {
 
 fn main() -> u8 {
   _ = cli.read<Options>("parcel") catch e { return cli.report(e) }
-  var state = view.State.new(App.new(""))
+  var state = view.State.new(App.new("", plane.foot))
   ending = run_on_screen(edit state) catch e {
     return io.report(1, "parcel: can't use the terminal: {e}")
   }

@@ -69,7 +69,9 @@ fn clash(edges: [Segment], first: Size, second: Size, tolerance: Length) -> Bool
 // that's part of the miss and not a crossing.
 fn ends_clash(first: Segment, last: Segment, tolerance: Length) -> Bool {
   if last.is_retraced_by(first) { return true }
-  if not first.crosses(last) { return false }
+
+  // An edge that only reaches the other may have been rounded to its far side.
+  if not first.crosses(last) or first.touches(last.to) or last.touches(first.from) { return false }
   max(first.distance_to_crossing(last), last.reversed().distance_to_crossing(first))
     > F64(tolerance + hair)
 }

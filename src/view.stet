@@ -1,7 +1,17 @@
 // What the screen shows, and what each key does.
 import extra/term_ui as ui
-import extra/tui
+import extra/tui { Style, StyledRange }
 import ./app { App }
+import ./report
+
+const placeholder = """
+  Type the boundary here, like this:
+
+  Beginning at the well;
+  thence North 12 degrees East 640 feet;
+  thence South 78 degrees East 300 feet;
+  thence …
+  """
 
 // `top_row` is the first row of the wrapped text that's in sight.
 pub type State { pub app: App, top_row: Int = 0 }
@@ -12,7 +22,23 @@ pub fn State.new(take app: App) -> State { State { app } }
 pub fn show(edit state: State) {
   if ui.is_pressed(:char('q'), mods: :ctrl, help: "quit") { ui.quit() }
   ui.panel("Description", height: :fill, () => text_pane(edit state))
+  report_pane(state.app)
   ui.key_help()
+}
+
+// Its height is fixed, so that the text doesn't jump about as the report changes.
+fn report_pane(app: App) {
+  ui.column(height: :fixed(7), padding: (1, 0), () => {
+    has_area = app.plat.verdict() is :area(_)
+    ui.text(report.acreage(app.plat), style: Style {
+      color: if has_area { :green } else { :red },
+      bold: true,
+    })
+
+    ui.text(report.closure(app.plat))
+  })
+
+  ui.label(" {report.clause(app.plat, app.current_clause())}", style: Style { color: :yellow })
 }
 
 fn text_pane(edit state: State) {
@@ -36,7 +62,7 @@ fn text_pane(edit state: State) {
 // Scrolls just far enough to keep the caret in sight.
 fn draw_text(edit frame: tui.Frame, edit state: State) {
   if frame.rows == 0 { return }
-  (rows, (caret_column, caret_row)) = state.app.rows(frame.columns, [])
+  (rows, (caret_column, caret_row)) = state.app.rows(frame.columns, text_styles(state.app))
   last_top_row = min(caret_row, max(rows.size - frame.rows, 0))
   state.top_row = max(min(state.top_row, last_top_row), caret_row - frame.rows + 1)
 
@@ -44,5 +70,40 @@ fn draw_text(edit frame: tui.Frame, edit state: State) {
     frame.put_row(0, row - state.top_row, rows[row])
   }
 
+  if state.app.text().is_empty() {
+    for row, line in placeholder.lines() { frame.put(0, row, line, Style { dim: true }) }
+  }
+
   frame.cursor = (caret_column, caret_row - state.top_row)
+}
+
+// The words that were read as a direction or a distance are bold. The caret's clause is yellow, as
+// its edge is, and one that can't be read is red and underlined.
+fn text_styles(app: App) -> List<StyledRange> {
+  var ranges = List<StyledRange>()
+  current = app.current_clause()
+  for index, clause in app.plat.clauses {
+    :call(call) = clause.reading else {
+      style = Style { color: :red, underline: true }
+      ranges.push(StyledRange { start: clause.span.start, end: clause.walk.end, style })
+      continue
+    }
+
+    color: tui.Color = if index == current { :yellow } else { :usual }
+    ranges.push(StyledRange {
+      start: clause.span.start,
+      end: clause.span.end,
+      style: Style { color },
+    })
+
+    for span in [call.direction, call.distance] {
+      ranges.push(StyledRange {
+        start: span.start,
+        end: span.end,
+        style: Style { color, bold: true },
+      })
+    }
+  }
+
+  ranges
 }

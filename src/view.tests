@@ -1,4 +1,6 @@
 // These tests type into the view, with no terminal.
+import ./plane { foot }
+import ./samples { block }
 
 const up = "\x1b[A"
 const page_up = "\x1b[5~"
@@ -7,7 +9,7 @@ const ctrl_home = "\x1b[1;5H"
 type Screen { state: State, session: ui.Session }
 
 fn Screen.new(text: Str, size: (Int, Int) = (100, 30)) -> Screen {
-  Screen { state: State.new(App.new(text)), session: ui.Session.new(size) }
+  Screen { state: State.new(App.new(text, foot)), session: ui.Session.new(size) }
 }
 
 fn Screen.frame(edit self) -> tui.Frame {
@@ -39,4 +41,22 @@ test "a long text scrolls only when the caret leaves the screen" {
   expect not screen.press(page_up).contains("line 99.")
   expect screen.press(ctrl_home).contains("line 0.")
   expect screen.frame().cursor == (1, 1)
+}
+
+test "the report follows each key" {
+  var screen = Screen.new("")
+  expect screen.press("").contains("Type the boundary here")
+  expect screen.press("thence North 100 feet; thence East").contains("Clause 2 needs a distance")
+  expect screen.press(" 100 feet").contains("Misses the start by 141.42 ft")
+  expect screen.press("; thence S 45 W 141.42 fee").contains("No acreage")
+  expect screen.press("t").contains("0.115 acres")
+  expect screen.press("\x7f").contains("No acreage")
+  expect screen.press("\x1a").contains("0.115 acres")
+}
+
+test "the caret's clause is read back" {
+  var screen = Screen.new(block)
+  expect screen.press("").contains("Clause 4: N 78° W 300 ft")
+  expect screen.press(ctrl_home).contains("The starting point.")
+  expect screen.press("\x1b[B").contains("Clause 1: N 12° E 640 ft")
 }

@@ -1,0 +1,39 @@
+import ./samples { block, block_with, bow_tie }
+
+fn summary(text: Str, tolerance: plane.Length = foot) -> Text {
+  made = plat.of(text, tolerance)
+  "{acreage(made)} {closure(made)}"
+}
+
+test "an outline that closes has an acreage" {
+  expect summary(block)
+    == "4.408 acres (192,000 sq ft) Misses the start by 0 ft, within the 1 ft tolerance."
+
+  // A straight line closes the gap, which makes this 641 by 300 feet.
+  expect summary(block_with("641 feet"))
+    == "4.415 acres (192,300 sq ft) Misses the start by 1 ft, within the 1 ft tolerance."
+  expect summary("thence N 1 mile thence E 1 mile thence S 1 mile thence W 1 mile")
+    .starts_with("640.000 acres")
+}
+
+test "an outline that misses has none, and says how to get back" {
+  expect summary(block_with("460 feet"))
+    == "No acreage: the outline doesn't close. Misses the start by 180 ft, over the 1 ft tolerance. The way back is S 12° W."
+}
+
+test "rounding doesn't put a miss on the wrong side of the tolerance" {
+  expect summary(block_with("641.002 feet")).contains("by 1.002 ft, over the 1 ft")
+  expect summary(block_with("640.007 feet"), 8_000).contains("by 0.007 ft, within the 0.008 ft")
+}
+
+test "an outline that crosses itself has none, though it closes" {
+  expect summary(bow_tie)
+    == "No acreage: the outline crosses itself, at edges 1 and 3. Misses the start by 0 ft, within the 1 ft tolerance."
+}
+
+test "a clause that can't be read withholds the acreage, even if the others close" {
+  expect summary("{block} thence North")
+    == "No acreage: clause 5 needs a distance, such as “640 feet”, before any “to …”. The edges that can be read end 0 ft from the start."
+}
+
+expect summary("").starts_with("No acreage: an outline needs at least three edges.")
