@@ -3,6 +3,7 @@ import extra/term_ui as ui
 import extra/tui { Style, StyledRange }
 import ./app { App }
 import ./report
+import ./sketch
 
 const placeholder = """
   Type the boundary here, like this:
@@ -21,7 +22,13 @@ pub fn State.new(take app: App) -> State { State { app } }
 // This runs again after every key, so it changes the app only inside a handler.
 pub fn show(edit state: State) {
   if ui.is_pressed(:char('q'), mods: :ctrl, help: "quit") { ui.quit() }
-  ui.panel("Description", height: :fill, () => text_pane(edit state))
+  ui.row(height: :fill, () => {
+    ui.panel("Description", width: :fill, () => text_pane(edit state))
+    ui.panel("Sketch", width: :fill, () => {
+      ui.canvas((edit frame) => sketch.draw(edit frame, state.app.plat, state.app.current_clause()))
+    })
+  })
+
   report_pane(state.app)
   ui.key_help()
 }

@@ -60,3 +60,12 @@ test "the caret's clause is read back" {
   expect screen.press(ctrl_home).contains("The starting point.")
   expect screen.press("\x1b[B").contains("Clause 1: N 12° E 640 ft")
 }
+
+test "the highlighted edge follows the caret" {
+  var screen = Screen.new(block)
+  expect ui.highlighted_text(screen.frame()) == "4←"
+  _ = screen.press(ctrl_home)
+  expect ui.highlighted_text(screen.frame()) == ""
+  _ = screen.press("\x1b[B")
+  expect ui.highlighted_text(screen.frame()) == "1↑"
+}
