@@ -3,6 +3,7 @@ import extra/tui { Editor, Event }
 import ./clauses
 import ./plane { Length }
 import ./plat { Plat }
+import ./reversal
 
 // `plat` is worked out again whenever the text changes.
 pub type App { editor: Editor, pub readonly plat: Plat }
@@ -54,4 +55,18 @@ pub fn App.move_caret(edit self, rows: Int, columns: Size) {
   for _ in 0..rows.abs() {
     if not @editor.move_by_row(rows > 0, columns) { return }
   }
+}
+
+// Walks the boundary the other way, as one undo step. The caret stays with its edge.
+pub fn App.reverse(edit self) {
+  reversed = reversal.reverse(@text())
+  current = @current_clause()
+  @plat = plat.of(reversed, @plat.tolerance)
+  caret = if current is some(index) {
+    @plat.clauses[@plat.clauses.size - 1 - index].walk.end
+  } else {
+    @editor.before_cursor.size
+  }
+
+  @editor.set_text(reversed[..caret], reversed[caret..])
 }

@@ -14,13 +14,20 @@ const placeholder = """
   thence …
   """
 
-// `top_row` is the first row of the wrapped text that's in sight.
-pub type State { pub app: App, top_row: Int = 0 }
+// `top_row` is the first row of the wrapped text that's in sight. `notice` is the outcome of the
+// last command, which is shown until the next key.
+pub type State { pub app: App, top_row: Int = 0, notice: Text = "" }
 
 pub fn State.new(take app: App) -> State { State { app } }
 
 // This runs again after every key, so it changes the app only inside a handler.
 pub fn show(edit state: State) {
+  ui.intercept_keys(_ => {
+    state.notice.clear()
+    false
+  })
+
+  if ui.is_pressed(:char('r'), mods: :ctrl, help: "reverse") { reverse(edit state) }
   if ui.is_pressed(:char('q'), mods: :ctrl, help: "quit") { ui.quit() }
   ui.row(height: :fill, () => {
     ui.panel("Description", width: :fill, () => text_pane(edit state))
@@ -30,6 +37,7 @@ pub fn show(edit state: State) {
   })
 
   report_pane(state.app)
+  status_line(state)
   ui.key_help()
 }
 
@@ -44,8 +52,20 @@ fn report_pane(app: App) {
 
     ui.text(report.closure(app.plat))
   })
+}
 
-  ui.label(" {report.clause(app.plat, app.current_clause())}", style: Style { color: :yellow })
+fn status_line(state: State) {
+  if state.notice.is_empty() {
+    clause = report.clause(state.app.plat, state.app.current_clause())
+    ui.label(" {clause}", style: Style { color: :yellow })
+  } else {
+    ui.label(" {state.notice}", style: Style { bold: true })
+  }
+}
+
+fn reverse(edit state: State) {
+  state.app.reverse() catch refusal { return state.notice.add(refusal.message) }
+  state.notice = "Reversed. Check any words such as “upstream”, and those in parentheses."
 }
 
 fn text_pane(edit state: State) {

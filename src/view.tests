@@ -69,3 +69,18 @@ test "the highlighted edge follows the caret" {
   _ = screen.press("\x1b[B")
   expect ui.highlighted_text(screen.frame()) == "1↑"
 }
+
+test "Ctrl-R reverses the description, and the caret stays with its edge" {
+  var screen = Screen.new(block)
+  expect screen.press("\x12").contains("Reversed.")
+  expect ui.highlighted_text(screen.frame()) == "1→"
+  expect screen.press("\x1b[D").contains("Clause 1: S 78° E 300 ft")
+  _ = screen.press(each("\x12", "\x1a"))
+  expect screen.state.app.text() == block
+}
+
+test "Ctrl-R says why it can't" {
+  var screen = Screen.new("thence North")
+  expect screen.press("\x12").contains("Every clause has to be readable")
+  expect screen.state.app.text() == "thence North"
+}

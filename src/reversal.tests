@@ -1,0 +1,86 @@
+import ./plane { foot }
+import ./plat
+import ./samples { block, block_with }
+
+test "each edge is turned around, and each corner keeps its words" {
+  expect reverse(block) == """
+    Beginning at the well;
+    thence South 78 degrees East 300 feet;
+    thence North 12 degrees East 640 feet to the canal;
+    thence North 78 degrees West 300 feet to a post;
+    thence South 12 degrees West 640 feet to the point of beginning.
+    """
+}
+
+test "words that give the way are turned, and names aren't" {
+  expect reverse("thence northerly along the west line of East Road, N. 1°2' W. 5 ft.")
+    == "thence southerly along the west line of East Road, S. 1°2' E. 5 ft."
+  expect reverse(
+    "THENCE 5 RODS DUE NORTHEAST; thence in a westerly direction along Avenue E, West 1 ft"
+  ) == "THENCE in an easterly direction along Avenue E, East 1 ft; thence 5 RODS DUE SOUTHWEST"
+}
+
+test "the acreage is the same both ways, even with a small miss" {
+  text = block_with("640.7 feet")
+  expect plat.of(text, foot).verdict() is :area(_)
+  expect plat.of(reverse(text), foot).verdict() == plat.of(text, foot).verdict()
+}
+
+test "the refusals" {
+  expect reverse("Beginning at the well") fails :no_clauses
+  expect reverse("{block} thence North") fails :unreadable
+  expect reverse(
+    "thence North 5 feet; thence East 5'thence South 5 feet thence W 5 ft"
+  ) fails :misread
+}
+
+type Degrees = Int where 0 <= it < 90
+type Sixtieths = Int where 0 <= it < 60
+
+data Written {
+  is_north: Bool,
+  degrees: Degrees,
+  minutes: Sixtieths,
+  seconds: Sixtieths,
+  is_east: Bool,
+  hundredths: u16,
+  style: u8,
+  ending: u8,
+}
+
+// Returns a call's words, or those for walking it backward.
+fn Written.walk(self, is_backward: Bool) -> Text {
+  pole = if @is_north != is_backward { "North" } else { "South" }
+  side = if @is_east != is_backward { "East" } else { "West" }
+  amount = "{@hundredths / 100 + 1}.{(@hundredths % 100).zero_pad(2)}"
+  match @style % 6 {
+    0 => "{pole} {@degrees} degrees {side} {amount} feet"
+    1 => "{pole[..1]}{@degrees}°{@minutes}'{@seconds}\"{side[..1]} {amount}'"
+    2 => "along the north line, {pole[..1]}. {@degrees} deg. {side[..1]}. {amount} ft"
+    3 => "{amount} chains due {side.lower_ascii()}"
+    4 => "{pole.upper_ascii()} {amount} METERS (more or less)"
+    else => "{pole} {@degrees}.{@minutes} {side}, a distance of {amount} rods along the ditch"
+  }
+}
+
+const endings = [";\n", " to a post; ", ", to a pin 3 feet north of the road, and ", " ", ".\n\n"]
+
+fn description(written: [Written]) -> Text {
+  var text = "Beginning at the well; "
+  for each in written {
+    text += "thence {each.walk(false)}{endings[each.ending % endings.size]}"
+  }
+
+  text
+}
+
+test "reversing twice gives back the very same words" (first: Written, rest: List<Written>) {
+  written = [first] + rest
+  text = description(written)
+  once = reverse(text)
+  for index, clause in clauses.read(once) {
+    expect clause.walk.of(once).trim() == written[written.size - 1 - index].walk(true)
+  }
+
+  expect reverse(once) == text
+}
