@@ -1,0 +1,98 @@
+// The single slips that a writer makes, and what a phrase might have been before each of them.
+import ./phrases { compass_point }
+import ./plane { millionths_text }
+import ./reversal { opposite }
+import ./tokens { Span, Token }
+
+// The likelier slips come first.
+pub table Slip    | label: Str {
+  wrong_way       | "the wrong way"
+  swapped_digits  | "swapped digits"
+  misplaced_point | "a misplaced point"
+  wrong_digit     | "a wrong digit"
+  missing_digit   | "a missing digit"
+  extra_digit     | "an extra digit"
+  wrong_unit      | "the wrong unit"
+  wrong_axis      | "measured from east or west"
+}
+
+pub data Guess { slip: Slip, phrase: Text }
+
+const digits = "0123456789"
+const units = ["feet", "yards", "meters", "rods", "chains", "links"]
+
+// `phrase` is a direction, such as "North 12 degrees East" or "West".
+pub fn for_direction(phrase: Str) -> List<Guess> {
+  words = tokens.split(phrase)
+  var guesses = List<Guess>(), backward = copy phrase
+  for word in words {
+    if compass_point(word.text) is none { continue }
+
+    // A word and its opposite have the same length, so the spans stay right.
+    turned = opposite(word.span.of(phrase))
+    guesses.push(Guess { slip: :wrong_way, phrase: replaced(phrase, word.span, turned) })
+    backward = replaced(backward, word.span, turned)
+  }
+
+  guesses.push_unique(Guess { slip: :wrong_way, phrase: backward })
+  numbers = words.filter(word => word.kind is :number)
+  for number in numbers { guesses.append(for_number(phrase, number)) }
+  if numbers is [degrees]
+      and tokens.millionths(degrees.text) is some(angle)
+      and angle <= 90_000_000 {
+    complement = millionths_text(90_000_000 - angle)
+    guesses.push(Guess { slip: :wrong_axis, phrase: replaced(phrase, degrees.span, complement) })
+  }
+
+  guesses
+}
+
+// `phrase` is a distance, such as "640 feet".
+pub fn for_distance(phrase: Str) -> List<Guess> {
+  number = tokens.split(phrase)[0]
+  for_number(phrase, number)
+    + units.map(unit => Guess { slip: :wrong_unit, phrase: "{number.text} {unit}" })
+}
+
+pub fn replaced(text: Str, span: Span, replacement: Str) -> Text {
+  "{text[..span.start]}{replacement}{text[span.end..]}"
+}
+
+fn for_number(phrase: Str, number: Token) -> List<Guess> {
+  var guesses = List<Guess>()
+  for (slip, meant) in numbers_near(number.text.replace(",", "")) {
+    if in_style_of(number.text, meant) is some(written) and written != number.text {
+      guesses.push(Guess { slip, phrase: replaced(phrase, number.span, written) })
+    }
+  }
+
+  guesses
+}
+
+fn numbers_near(number: Str) -> List<(Slip, Text)> {
+  var near = List<(Slip, Text)>()
+  for at in 0..=number.size {
+    (before, rest) = (number[..at], number[at..])
+    for digit in digits.chars { near.push((:missing_digit, "{before}{digit}{rest}")) }
+    if rest.is_empty() or rest[0] == '.' { continue }
+
+    near.push((:extra_digit, "{before}{rest[1..]}"))
+    for digit in digits.chars { near.push((:wrong_digit, "{before}{digit}{rest[1..]}")) }
+    if rest.size >= 2 and rest[1] != '.' {
+      near.push((:swapped_digits, "{before}{rest[1..2]}{rest[..1]}{rest[2..]}"))
+    }
+  }
+
+  bare = number.replace(".", "")
+  for at in 0..=bare.size { near.push((:misplaced_point, "{bare[..at]}.{bare[at..]}")) }
+  near
+}
+
+// Tidies a number, with commas or a leading zero only where the writer uses them.
+fn in_style_of(original: Str, number: Str) -> Text? {
+  (whole, fraction) = number.cut('.')
+  amount = try "0{whole}".to_int()
+  width = if original.size == 2 and original[0] == '0' { 2 } else { 1 }
+  start = if original.has(',') { amount.with_commas() } else { amount.zero_pad(width) }
+  if fraction is some(places) and not places.is_empty() { "{start}.{places}" } else { start }
+}
