@@ -15,3 +15,13 @@ pub const bow_tie = """
 
 // The block, with other words in place of its third distance.
 pub fn block_with(distance: Str) -> Text { block.replace("West 640 feet", "West {distance}") }
+
+// No two of these edges are parallel or as long as each other, so a slip has one explanation.
+pub const orchard = """
+  Beginning at the well;
+  thence North 12 degrees East 640 feet;
+  thence N 71°30' E 415.25 feet;
+  thence South 38 degrees East 1,020 feet;
+  thence South 55 degrees West 7 chains;
+  thence N 68°10' W 836.35 feet to the point of beginning.
+  """

@@ -1,0 +1,109 @@
+// Finds single slips that would explain why an outline misses its start. A quick search proposes
+// them, and each is then tried on the whole description, just as if the user had typed it.
+import ./calls
+import ./course { Course }
+import ./plane { Point, foot, nearest_int }
+import ./plat { Plat }
+import ./segments { hair }
+import ./slips { Guess, Slip }
+import ./survey
+import ./tokens { Span }
+
+// Each is chosen by one digit.
+const most_shown = 9
+
+// Puts `phrase` in place of the words at `span`.
+pub data Change { clause: Size, span: Span, phrase: Text, slip: Slip }
+
+pub fn Change.applied_to(self, text: Str) -> Text { slips.replaced(text, @span, @phrase) }
+
+// `miss` and `still_crosses` are about the outline once the change is made.
+pub data Fix { change: Change, miss: Point, still_crosses: Bool }
+
+// Returns the best fixes, which are those that leave no crossing and the smallest gap.
+pub fn suggest(current: Plat) -> List<Fix> {
+  var fixes = List<Fix>()
+  for change in propose(current) {
+    changed = plat.of(change.applied_to(current.text), current.tolerance)
+    if changed.is_complete() and changed.outline.closes {
+      still_crosses = changed.outline.crossing is not none
+      fixes.push(Fix { change, miss: changed.outline.miss, still_crosses })
+    }
+  }
+
+  fixes.sorted_by(fix => fix.still_crosses)
+}
+
+data Candidate { change: Change, miss: Point }
+
+// Gaps that agree to a hundredth of a foot are as good as each other, so the likelier slip wins.
+fn Candidate.rank(self) -> (Int, Int) {
+  (nearest_int(@miss.length() / F64(foot / 100)), Int(@change.slip))
+}
+
+fn propose(current: Plat) -> List<Change> {
+  outline = current.outline
+  if not current.is_complete() or outline.closes or outline.edges.size < 3 { return [] }
+
+  // This only saves time, so it errs toward trying a clause.
+  reach = F64(current.tolerance + outline.edges.size + hair)
+  var candidates = List<Candidate>()
+  for index, clause in current.clauses {
+    :call(call) = clause.reading else panic("every clause was readable")
+    needed = call.course.step().minus(outline.miss)
+    if could_turn_to(call.course, needed, reach) {
+      guesses = slips.for_direction(call.direction.of(current.text))
+      if best_guess(current, index, call.direction, guesses, needed) is some(best) {
+        candidates.push(best)
+      }
+    }
+
+    if could_stretch_to(call.course, needed, reach) {
+      guesses = slips.for_distance(call.distance.of(current.text))
+      if best_guess(current, index, call.distance, guesses, needed) is some(best) {
+        candidates.push(best)
+      }
+    }
+  }
+
+  candidates.sort_by(candidate => candidate.rank())
+  candidates.first_items(most_shown).map(candidate => copy candidate.change)
+}
+
+// A new direction can only help if the edge already has the length that's needed.
+fn could_turn_to(course: Course, needed: Point, reach: F64) -> Bool {
+  (needed.length() - F64(course.length)).abs() <= reach
+}
+
+// A new distance can only help if the edge already points along the step that's needed.
+fn could_stretch_to(course: Course, needed: Point, reach: F64) -> Bool {
+  line = segments.Segment {
+    from: Point {},
+    to: Course { ..course, length: plane.max_length }.step(),
+  }
+
+  F64(line.side(needed).abs()) / F64(plane.max_length) <= reach
+}
+
+// `needed` is the step that the clause would have to make for the outline to close exactly.
+fn best_guess(
+  current: Plat,
+  clause: Size,
+  span: Span,
+  guesses: [Guess],
+  needed: Point,
+) -> Candidate? {
+  walk = current.clauses[clause].walk
+  (before, after) = (current.text[walk.start..span.start], current.text[span.end..walk.end])
+  var closing = List<Candidate>()
+  for guess in guesses {
+    call = calls.read(tokens.split("{before}{guess.phrase}{after}")) catch _ { continue }
+    miss = call.course.step().minus(needed)
+    if survey.is_within(miss, current.tolerance, current.outline.edges.size) {
+      change = Change { clause, span, phrase: guess.phrase, slip: guess.slip }
+      closing.push(Candidate { change, miss })
+    }
+  }
+
+  closing.min_by(candidate => candidate.rank())
+}

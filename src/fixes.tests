@@ -1,0 +1,73 @@
+import ./clauses
+import ./samples { block, block_with, bow_tie, orchard }
+
+fn suggested(text: Str, tolerance: plane.Length = foot) -> List<Text> {
+  suggest(plat.of(text, tolerance)).map(fix => "{fix.change.clause + 1}: {fix.change.phrase}")
+}
+
+table Mistake | meant: Str              | written: Str            | slip: Slip {
+  pole        | "North 12"              | "South 12"              | :wrong_way
+  side        | "55 degrees West"       | "55 degrees East"       | :wrong_way
+  both        | "South 38 degrees East" | "North 38 degrees West" | :wrong_way
+  angle       | "38"                    | "83"                    | :swapped_digits
+  axis        | "North 12"              | "North 78"              | :wrong_axis
+  minutes     | "71°30'"                | "71°50'"                | :wrong_digit
+  swap        | "640"                   | "460"                   | :swapped_digits
+  point       | "415.25"                | "4152.5"                | :misplaced_point
+  digit       | "415.25"                | "475.25"                | :wrong_digit
+  dropped     | "640"                   | "60"                    | :missing_digit
+  doubled     | "640"                   | "6440"                  | :extra_digit
+  unit        | "chains"                | "rods"                  | :wrong_unit
+}
+
+test "each kind of slip is found, and its fix gives back the words that were meant" {
+  mistake = each(Mistake.all)
+  text = orchard.replace(mistake.meant, mistake.written)
+  best = suggest(plat.of(text, foot)).first() else panic("nothing was suggested")
+  expect best.change.applied_to(text) == orchard and best.change.slip == mistake.slip
+}
+
+test "where either of two edges could be at fault, both are offered" {
+  expect suggested(block_with("460 feet")) == ["1: 460 feet", "3: 640 feet"]
+}
+
+test "a fix that only narrows the gap isn't offered" {
+  text = block_with("462 feet").replace("East 640", "East 643.5")
+  expect suggested(text).is_empty()
+  expect suggested(text, 3 * foot / 2) == ["1: 463.5 feet", "3: 642 feet"]
+}
+
+test "nothing is offered unless a whole outline misses" {
+  expect suggested(each(block, bow_tie, "", "thence N 5 ft thence N 5 ft")).is_empty()
+  expect suggested("{block_with("460 feet")} thence").is_empty()
+}
+
+test "a fix that leaves a crossing says so" {
+  fixes = suggest(plat.of(bow_tie.replace("100 ft.", "10 ft."), foot))
+  expect not fixes.is_empty() and fixes.all(fix => fix.still_crosses)
+}
+
+// Works out a description's gap in feet, with none of the code that surveys one.
+fn plain_gap(text: Str) -> F64 {
+  var east = 0.0, north = 0.0
+  for each in clauses.courses(clauses.read(text)) else panic("a fix can be read") {
+    radians = (F64(each.azimuth) / 3.6e9).to_radians()
+    east += F64(each.length) / 1e6 * radians.sin()
+    north += F64(each.length) / 1e6 * radians.cos()
+  }
+
+  east.hypot(north)
+}
+
+test "one wrong digit anywhere has a fix, and every fix closes" (place: u8, digit: u8, loose: u8) {
+  places = List.filled_by(orchard.size, at => at).filter(at => orchard[at].is_digit())
+  at = places[place % places.size]
+  text = slips.replaced(orchard, Span { start: at, end: at + 1 }, "{digit % 10}")
+  tolerance = 1 + loose % 40
+  current = plat.of(text, Int(tolerance) * foot)
+  fixes = suggest(current)
+  expect fixes.is_empty() == (not current.is_complete() or current.outline.closes)
+  for fix in fixes {
+    expect plain_gap(fix.change.applied_to(text)) <= F64(tolerance) + 1e-5
+  }
+}
