@@ -1,15 +1,21 @@
 // The editor's state, and what the user can do to it. Nothing here knows about the screen.
 import extra/tui { Editor, Event }
 import ./clauses
+import ./fixes { Fix }
 import ./plane { Length }
 import ./plat { Plat }
 import ./reversal
 
-// `plat` is worked out again whenever the text changes.
-pub type App { editor: Editor, pub readonly plat: Plat }
+// `plat` and `fixes` are worked out again whenever the text changes.
+pub type App { editor: Editor, pub readonly plat: Plat, pub readonly fixes: List<Fix> }
 
 pub fn App.new(text: Str, tolerance: Length) -> App {
-  App { editor: Editor.with_text(text, []), plat: plat.of(text, tolerance) }
+  App.of(Editor.with_text(text, []), tolerance)
+}
+
+fn App.of(take editor: Editor, tolerance: Length) -> App {
+  current = plat.of(editor.text(), tolerance)
+  App { editor, fixes: fixes.suggest(current), plat: current }
 }
 
 pub fn App.text(self) -> Str { @plat.text }
@@ -32,8 +38,7 @@ pub fn App.rows(
 // Types, deletes, pastes or moves the caret. Returns false if the event isn't one of those.
 pub fn App.handle_event(edit self, event: Event) -> Bool {
   is_handled = apply_event(edit @editor, event)
-  text = @editor.text()
-  if text != @plat.text { @plat = plat.of(text, @plat.tolerance) }
+  if @editor.text() != @plat.text { self = App.of(@editor, @plat.tolerance) }
   is_handled
 }
 
@@ -60,13 +65,24 @@ pub fn App.move_caret(edit self, rows: Int, columns: Size) {
 // Walks the boundary the other way, as one undo step. The caret stays with its edge.
 pub fn App.reverse(edit self) {
   reversed = reversal.reverse(@text())
-  current = @current_clause()
-  @plat = plat.of(reversed, @plat.tolerance)
-  caret = if current is some(index) {
-    @plat.clauses[@plat.clauses.size - 1 - index].walk.end
+  caret = if @current_clause() is some(index) {
+    clauses.read(reversed)[@plat.clauses.size - 1 - index].walk.end
   } else {
     @editor.before_cursor.size
   }
 
-  @editor.set_text(reversed[..caret], reversed[caret..])
+  @rewrite(reversed, caret)
+}
+
+// Makes one of `fixes`, as one undo step, and leaves the caret after the new words.
+pub fn App.apply_fix(edit self, index: Size) {
+  require index < @fixes.size
+
+  change = @fixes[index].change
+  @rewrite(change.applied_to(@text()), change.span.start + change.phrase.size)
+}
+
+fn App.rewrite(edit self, text: Str, caret: Size) {
+  @editor.set_text(text[..caret], text[caret..])
+  self = App.of(@editor, @plat.tolerance)
 }

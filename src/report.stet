@@ -1,6 +1,7 @@
 // The sentences that say what a plat comes to.
 import ./course { bearing_text, direction_of }
-import ./plane { feet_text, foot, nearest_int }
+import ./fixes { Fix }
+import ./plane { Length, Point, feet_text, foot, nearest_int }
 import ./plat { Plat }
 
 const square_feet_per_acre = 43_560.0
@@ -20,7 +21,7 @@ pub fn closure(plat: Plat) -> Text {
   tolerance = "{feet_text(plat.tolerance)} tolerance"
   if plat.outline.edges.is_empty() { return "There are no edges yet to hold to the {tolerance}." }
 
-  miss = miss_text(plat)
+  miss = miss_text(plat.outline.miss, plat.tolerance, plat.outline.closes)
   if not plat.is_complete() {
     return "The edges that can be read end {miss} from the start."
   }
@@ -32,15 +33,24 @@ pub fn closure(plat: Plat) -> Text {
 }
 
 // To a hundredth of a foot, or finer if that would put it on the wrong side of the tolerance.
-pub fn miss_text(plat: Plat) -> Text {
-  exact = plat.outline.miss.length()
+fn miss_text(miss: Point, tolerance: Length, closes: Bool) -> Text {
   for unit in [foot / 100, foot / 1000, foot / 10_000, foot / 100_000] {
-    rounded = nearest_int(exact / F64(unit)) * unit
-    if (rounded <= plat.tolerance) == plat.outline.closes { return feet_text(rounded) }
+    rounded = nearest_int(miss.length() / F64(unit)) * unit
+    if (rounded <= tolerance) == closes { return feet_text(rounded) }
   }
 
-  feet_text(nearest_int(exact))
+  feet_text(nearest_int(miss.length()))
 }
+
+pub fn fix(plat: Plat, suggested: Fix) -> Text {
+  change = suggested.change
+  was = on_one_line(change.span.of(plat.text))
+  miss = miss_text(suggested.miss, plat.tolerance, true)
+  warning = if suggested.still_crosses { ", but crosses itself" } else { "" }
+  "Clause {change.clause + 1}: {was} → {on_one_line(change.phrase)} ({change.slip.label}; misses by {miss}{warning})"
+}
+
+fn on_one_line(phrase: Str) -> Text { phrase.words().list().join(" ") }
 
 // Says how a clause was read. With none, the caret is before the first.
 pub fn clause(plat: Plat, position: Size?) -> Text {

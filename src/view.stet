@@ -16,7 +16,9 @@ const placeholder = """
 
 // `top_row` is the first row of the wrapped text that's in sight. `notice` is the outcome of the
 // last command, which is shown until the next key.
-pub type State { pub app: App, top_row: Int = 0, notice: Text = "" }
+pub type State { pub app: App, top_row: Int = 0, notice: Text = "", dialog: Dialog? = none }
+
+type Dialog = fixes
 
 pub fn State.new(take app: App) -> State { State { app } }
 
@@ -28,6 +30,7 @@ pub fn show(edit state: State) {
   })
 
   if ui.is_pressed(:char('r'), mods: :ctrl, help: "reverse") { reverse(edit state) }
+  if ui.is_pressed(:char('f'), mods: :ctrl, help: "fix") { offer_fixes(edit state) }
   if ui.is_pressed(:char('q'), mods: :ctrl, help: "quit") { ui.quit() }
   ui.row(height: :fill, () => {
     ui.panel("Description", width: :fill, () => text_pane(edit state))
@@ -39,6 +42,7 @@ pub fn show(edit state: State) {
   report_pane(state.app)
   status_line(state)
   ui.key_help()
+  if state.dialog is :fixes { fixes_dialog(edit state) }
 }
 
 // Its height is fixed, so that the text doesn't jump about as the report changes.
@@ -51,6 +55,42 @@ fn report_pane(app: App) {
     })
 
     ui.text(report.closure(app.plat))
+    if not app.fixes.is_empty() {
+      count = app.fixes.size.with_noun("single slip", "single slips")
+      ui.label("Found {count} that would explain the miss. Ctrl-F chooses a fix.")
+    } else if app.plat.verdict() is :misses {
+      ui.label("No single slip was found that would explain the miss.", style: Style { dim: true })
+    }
+
+    for fix in app.fixes {
+      ui.label("  {report.fix(app.plat, fix)}", style: Style { color: :cyan })
+    }
+  })
+}
+
+fn offer_fixes(edit state: State) {
+  if state.app.fixes.is_empty() {
+    state.notice = "There's no fix to suggest."
+  } else {
+    state.dialog = :fixes
+  }
+}
+
+fn fixes_dialog(edit state: State) {
+  ui.dialog("fixes", "Press the number of the fix to make", width: :percent(95), () => {
+    var chosen: Size? = none
+    for index, fix in state.app.fixes {
+      ui.text("{index + 1}  {report.fix(state.app.plat, fix)}")
+      if ui.is_pressed(:char(Char('1' + u8(index)))) { chosen = index }
+    }
+
+    if chosen is some(index) {
+      state.app.apply_fix(index)
+      (state.dialog, state.notice) = (none, "Fixed. Ctrl-Z undoes it.")
+    }
+
+    if ui.is_pressed(:escape, help: "go back") { state.dialog = none }
+    ui.key_help()
   })
 }
 

@@ -1,6 +1,6 @@
 // These tests type into the view, with no terminal.
 import ./plane { foot }
-import ./samples { block }
+import ./samples { block, block_with }
 
 const up = "\x1b[A"
 const page_up = "\x1b[5~"
@@ -83,4 +83,24 @@ test "Ctrl-R says why it can't" {
   var screen = Screen.new("thence North")
   expect screen.press("\x12").contains("Every clause has to be readable")
   expect screen.state.app.text() == "thence North"
+}
+
+test "a slip is suggested, and Ctrl-F and its number fix it" {
+  var screen = Screen.new(block_with("460 feet"))
+  expect screen.press("").contains("Clause 3: 460 feet → 640 feet (swapped digits; misses by 0 ft)")
+  expect screen.press("\x06x3").contains("2  Clause 3")
+  fixed = screen.press("2")
+  expect fixed.contains("4.408 acres") and not fixed.contains("swapped digits")
+  expect screen.state.app.text() == block and ui.highlighted_text(screen.frame()) == "3↓"
+  _ = screen.press("\x1a")
+  expect screen.state.app.text() == block_with("460 feet")
+}
+
+test "Esc leaves the fixes alone, and Ctrl-F says if there are none" {
+  var screen = Screen.new(block_with("460 feet"))
+  expect not screen.press("\x06\x1b").contains("Press the number")
+  expect screen.state.app.text() == block_with("460 feet")
+  screen = Screen.new(block_with("777 feet"))
+  shown = screen.press("\x06")
+  expect shown.contains("No single slip was found") and shown.contains("There's no fix")
 }
