@@ -6,7 +6,7 @@ import ./plane { Length }
 import ./plat { Plat }
 import ./reversal
 
-// `plat` and `fixes` are worked out again whenever the text changes.
+// `plat` and `fixes` are worked out again whenever the text or the tolerance changes.
 pub type App { editor: Editor, pub readonly plat: Plat, pub readonly fixes: List<Fix> }
 
 pub fn App.new(text: Str, tolerance: Length) -> App {
@@ -81,6 +81,8 @@ pub fn App.apply_fix(edit self, index: Size) {
   change = @fixes[index].change
   @rewrite(change.applied_to(@text()), change.span.start + change.phrase.size)
 }
+
+pub fn App.set_tolerance(edit self, tolerance: Length) { self = App.of(@editor, tolerance) }
 
 fn App.rewrite(edit self, text: Str, caret: Size) {
   @editor.set_text(text[..caret], text[caret..])

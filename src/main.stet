@@ -7,11 +7,15 @@ import screen_io { ScreenIo }
 import terminal
 import extra/term_ui as ui
 import ./app { App }
-import ./plane
+import ./tokens
 import ./view
 
 // Edits a land description.
-data Options is cli.Cli {}
+data Options {
+  tolerance: Text = "1",  // how many feet the outline may miss its start by
+}
+
+Options is cli.Cli { tolerance as "-t --tolerance FEET" }
 
 // How long the program has to finish after a signal such as SIGTERM.
 const time_to_stop = 5s
@@ -32,8 +36,11 @@ fn run_on_screen(edit state: view.State) -> ui.Ending {
 }
 
 fn main() -> u8 {
-  _ = cli.read<Options>("parcel") catch e { return cli.report(e) }
-  var state = view.State.new(App.new("", plane.foot))
+  options = cli.read<Options>("parcel") catch e { return cli.report(e) }
+  tolerance = tokens.read_feet(options.tolerance)
+    else return cli.report(cli.invalid("parcel", "--tolerance takes feet, from 0 to 1,000,000"))
+
+  var state = view.State.new(App.new("", tolerance))
   ending = run_on_screen(edit state) catch e {
     return io.report(1, "parcel: can't use the terminal: {e}")
   }

@@ -2,6 +2,7 @@
 import sockets { FakeSignals }
 import system { FakeEnv, FakeLog, FakeStdin, FakeStdout }
 import unix { FakeTerminal }
+import extra/tui
 
 with Env = FakeEnv.new(),
   Log = FakeLog.new(),
@@ -9,6 +10,13 @@ with Env = FakeEnv.new(),
   Stdin = FakeStdin { input: [], stays_open: true },
   Stdout, Console = FakeStdout.new(),
   Terminal = FakeTerminal.new()
+
+// What was on the screen just before the program gave it back.
+fn last_screen() -> Text {
+  var pane = tui.Pane.new(80, 24, 0)
+  _ = pane.push(Stdout.out.cut_bytes("\x1b[?1049l").0)
+  pane.frame(0).text()
+}
 
 test "Ctrl-Q quits, and the terminal is put back" {
   // If the key were lost, the program would rightly keep running.
@@ -35,4 +43,16 @@ test "the terminal is put back after SIGTERM" {
 test "it says so if there's no terminal" {
   Terminal.attached = false
   expect main() == 1 and Log.lines.any(line => line.contains("can't use the terminal"))
+}
+
+test "--tolerance sets the tolerance" {
+  run_as_written()
+  Env.arguments = ["--tolerance", "0.25"]
+  Stdin.after(1s, "\x11")
+  expect main() == 0 and last_screen().contains("0.25 ft tolerance")
+}
+
+test "--tolerance has to be a length" {
+  Env.arguments = ["--tolerance=-1"]
+  expect main() == 2 and Log.lines.any(line => line.contains("--tolerance takes feet"))
 }

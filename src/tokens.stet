@@ -1,5 +1,6 @@
 // Splits prose into words, numbers and marks, and remembers where each one was.
 import unicode
+import ./plane { Length }
 
 // A range of bytes in a text.
 pub data Span { start: Size, end: Size }
@@ -120,3 +121,6 @@ pub fn millionths(number: Str) -> Int? {
 }
 
 type SixPlaces = Decimal(6)
+
+// Reads a tolerance, which is a number of feet with no unit.
+pub fn read_feet(number: Str) -> Length? { Length.of(try millionths(number.trim())) }

@@ -2,8 +2,10 @@
 import extra/term_ui as ui
 import extra/tui { Style, StyledRange }
 import ./app { App }
+import ./plane { feet_text }
 import ./report
 import ./sketch
+import ./tokens
 
 const placeholder = """
   Type the boundary here, like this:
@@ -18,7 +20,9 @@ const placeholder = """
 // last command, which is shown until the next key.
 pub type State { pub app: App, top_row: Int = 0, notice: Text = "", dialog: Dialog? = none }
 
-type Dialog = fixes
+type Dialog = fixes | tolerance(Entry)
+
+data Entry { typed: Text = "", is_refused: Bool = false }
 
 pub fn State.new(take app: App) -> State { State { app } }
 
@@ -31,6 +35,10 @@ pub fn show(edit state: State) {
 
   if ui.is_pressed(:char('r'), mods: :ctrl, help: "reverse") { reverse(edit state) }
   if ui.is_pressed(:char('f'), mods: :ctrl, help: "fix") { offer_fixes(edit state) }
+  if ui.is_pressed(:char('t'), mods: :ctrl, help: "tolerance") {
+    state.dialog = :tolerance(Entry {})
+  }
+
   if ui.is_pressed(:char('q'), mods: :ctrl, help: "quit") { ui.quit() }
   ui.row(height: :fill, () => {
     ui.panel("Description", width: :fill, () => text_pane(edit state))
@@ -43,6 +51,7 @@ pub fn show(edit state: State) {
   status_line(state)
   ui.key_help()
   if state.dialog is :fixes { fixes_dialog(edit state) }
+  if state.dialog is :tolerance(entry) { tolerance_dialog(edit state, entry) }
 }
 
 // Its height is fixed, so that the text doesn't jump about as the report changes.
@@ -87,6 +96,30 @@ fn fixes_dialog(edit state: State) {
     if chosen is some(index) {
       state.app.apply_fix(index)
       (state.dialog, state.notice) = (none, "Fixed. Ctrl-Z undoes it.")
+    }
+
+    if ui.is_pressed(:escape, help: "go back") { state.dialog = none }
+    ui.key_help()
+  })
+}
+
+fn tolerance_dialog(edit state: State, take entry: Entry) {
+  ui.dialog("tolerance", "Tolerance", () => {
+    ui.text(
+      "By how many feet may the outline miss its start? It's now {feet_text(state.app.plat.tolerance)}."
+    )
+    is_entered = ui.text_input("feet", edit entry.typed)
+    tolerance = tokens.read_feet(entry.typed)
+    if is_entered { entry.is_refused = tolerance is none }
+    if entry.is_refused {
+      ui.text("Type a number from 0 to 1,000,000.", style: ui.theme().error)
+    }
+
+    state.dialog = :tolerance(entry)
+
+    if is_entered and tolerance is some(chosen) {
+      state.app.set_tolerance(chosen)
+      state.dialog = none
     }
 
     if ui.is_pressed(:escape, help: "go back") { state.dialog = none }

@@ -104,3 +104,18 @@ test "Esc leaves the fixes alone, and Ctrl-F says if there are none" {
   shown = screen.press("\x06")
   expect shown.contains("No single slip was found") and shown.contains("There's no fix")
 }
+
+test "Ctrl-T chooses the tolerance, which decides the acreage and the fixes" {
+  var screen = Screen.new(block_with("643 feet"))
+  expect screen.press("").contains("No acreage") and not screen.state.app.fixes.is_empty()
+  expect screen.press("\x143\r").contains("within the 3 ft tolerance")
+  expect screen.press("").contains("acres (") and screen.state.app.fixes.is_empty()
+  expect screen.press("\x142.99\r").contains("No acreage")
+  expect screen.state.app.text() == block_with("643 feet")
+}
+
+test "a tolerance that isn't a length is refused" {
+  var screen = Screen.new(block)
+  expect screen.press("\x14{each("", "-1", "two", "1,5", "1000001")}\r").contains("Type a number")
+  expect screen.press("\x1b").contains("within the 1 ft tolerance")
+}
