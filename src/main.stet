@@ -1,4 +1,4 @@
-// parcel
+// parcel FOLDER
 //
 // Edits a land description on the terminal.
 import cli
@@ -6,16 +6,17 @@ import io
 import screen_io { ScreenIo }
 import terminal
 import extra/term_ui as ui
-import ./app { App }
+import ./folder
 import ./tokens
 import ./view
 
-// Edits a land description.
+// Edits the land description in FOLDER/description.txt, and saves its sketch as FOLDER/sketch.svg.
 data Options {
+  folder: cli.File,
   tolerance: Text = "1",  // how many feet the outline may miss its start by
 }
 
-Options is cli.Cli { tolerance as "-t --tolerance FEET" }
+Options is cli.Cli { folder as "FOLDER", tolerance as "-t --tolerance FEET" }
 
 // How long the program has to finish after a signal such as SIGTERM.
 const time_to_stop = 5s
@@ -40,7 +41,11 @@ fn main() -> u8 {
   tolerance = tokens.read_feet(options.tolerance)
     else return cli.report(cli.invalid("parcel", "--tolerance takes feet, from 0 to 1,000,000"))
 
-  var state = view.State.new(App.new("", tolerance))
+  opened = folder.open(options.folder.path()) catch e {
+    return io.report(1, "parcel: can't read {e}")
+  }
+
+  var state = view.State.new(opened, tolerance)
   ending = run_on_screen(edit state) catch e {
     return io.report(1, "parcel: can't use the terminal: {e}")
   }

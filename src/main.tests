@@ -1,10 +1,11 @@
 // These tests run the real main on a fake terminal. Time is simulated, so waiting takes no time.
 import sockets { FakeSignals }
-import system { FakeEnv, FakeLog, FakeStdin, FakeStdout }
+import system { FakeDisk, FakeEnv, FakeLog, FakeStdin, FakeStdout }
 import unix { FakeTerminal }
 import extra/tui
 
-with Env = FakeEnv.new(),
+with Env = FakeEnv { arguments: ["north"] },
+  Fs, Disk, FileInfo, FileControl = FakeDisk.new(),
   Log = FakeLog.new(),
   Signals = FakeSignals.new(),
   Stdin = FakeStdin { input: [], stays_open: true },
@@ -18,13 +19,13 @@ fn last_screen() -> Text {
   pane.frame(0).text()
 }
 
-test "Ctrl-Q quits, and the terminal is put back" {
+test "a description is typed and saved, and the terminal is put back" {
   // If the key were lost, the program would rightly keep running.
   run_as_written()
   Stdin.after(1s, "thence")
-  Stdin.after(2s, "\x11")
+  Stdin.after(2s, "\x13\x11")
   expect main() == 0 and Terminal.mode is :normal
-  expect Stdout.out.contains("thence")
+  expect Fs.files["north/description.txt"] == "thence" and Fs.files.has("north/sketch.svg")
 }
 
 test "Ctrl-C isn't a success" {
@@ -47,12 +48,20 @@ test "it says so if there's no terminal" {
 
 test "--tolerance sets the tolerance" {
   run_as_written()
-  Env.arguments = ["--tolerance", "0.25"]
+  Env.arguments = ["north", "--tolerance", "0.25"]
   Stdin.after(1s, "\x11")
   expect main() == 0 and last_screen().contains("0.25 ft tolerance")
 }
 
 test "--tolerance has to be a length" {
-  Env.arguments = ["--tolerance=-1"]
+  Env.arguments = ["north", "--tolerance=-1"]
   expect main() == 2 and Log.lines.any(line => line.contains("--tolerance takes feet"))
+}
+
+test "a description that isn't text is left alone" {
+  Fs.files["north/description.txt"] = [0xff]
+
+  // A thorough test damages the arguments, and then the editor opens and needs a way to end.
+  Stdin.after(1s, "\x11")
+  expect main() == 1 and Fs.files["north/description.txt"] == [0xff]
 }

@@ -1,8 +1,10 @@
 // What the screen shows, and what each key does.
+import io
 import extra/term_ui as ui
 import extra/tui { Style, StyledRange }
 import ./app { App }
-import ./plane { feet_text }
+import ./folder { ChangedElsewhere, Folder }
+import ./plane { Length, feet_text }
 import ./report
 import ./sketch
 import ./tokens
@@ -18,13 +20,25 @@ const placeholder = """
 
 // `top_row` is the first row of the wrapped text that's in sight. `notice` is the outcome of the
 // last command, which is shown until the next key.
-pub type State { pub app: App, top_row: Int = 0, notice: Text = "", dialog: Dialog? = none }
+pub type State {
+  app: App,
+  folder: Folder,
+  top_row: Int = 0,
+  notice: Text = "",
+  dialog: Dialog? = none,
+}
 
-type Dialog = fixes | tolerance(Entry)
+type Dialog = fixes | tolerance(Entry) | unsaved | overwrite
 
 data Entry { typed: Text = "", is_refused: Bool = false }
 
-pub fn State.new(take app: App) -> State { State { app } }
+pub fn State.new(take folder: Folder, tolerance: Length) -> State {
+  State { app: App.new(folder.saved, tolerance), folder }
+}
+
+pub fn State.unsaved_text(self) -> Str? {
+  if @app.text() == @folder.saved { none } else { @app.text() }
+}
 
 // This runs again after every key, so it changes the app only inside a handler.
 pub fn show(edit state: State) {
@@ -33,15 +47,20 @@ pub fn show(edit state: State) {
     false
   })
 
+  if ui.is_pressed(:char('s'), mods: :ctrl, help: "save") { _ = save(edit state) }
   if ui.is_pressed(:char('r'), mods: :ctrl, help: "reverse") { reverse(edit state) }
   if ui.is_pressed(:char('f'), mods: :ctrl, help: "fix") { offer_fixes(edit state) }
   if ui.is_pressed(:char('t'), mods: :ctrl, help: "tolerance") {
     state.dialog = :tolerance(Entry {})
   }
 
-  if ui.is_pressed(:char('q'), mods: :ctrl, help: "quit") { ui.quit() }
+  if ui.is_pressed(:char('q'), mods: :ctrl, help: "quit") {
+    if state.unsaved_text() is none { ui.quit() } else { state.dialog = :unsaved }
+  }
+
   ui.row(height: :fill, () => {
-    ui.panel("Description", width: :fill, () => text_pane(edit state))
+    title = if state.unsaved_text() is none { "Description" } else { "Description (not saved)" }
+    ui.panel(title, width: :fill, () => text_pane(edit state))
     ui.panel("Sketch", width: :fill, () => {
       ui.canvas((edit frame) => sketch.draw(edit frame, state.app.plat, state.app.current_clause()))
     })
@@ -50,8 +69,13 @@ pub fn show(edit state: State) {
   report_pane(state.app)
   status_line(state)
   ui.key_help()
-  if state.dialog is :fixes { fixes_dialog(edit state) }
-  if state.dialog is :tolerance(entry) { tolerance_dialog(edit state, entry) }
+  dialog = state.dialog else return
+  match dialog {
+    :fixes => fixes_dialog(edit state)
+    :tolerance(entry) => tolerance_dialog(edit state, entry)
+    :unsaved => unsaved_dialog(edit state)
+    :overwrite => overwrite_dialog(edit state)
+  }
 }
 
 // Its height is fixed, so that the text doesn't jump about as the report changes.
@@ -122,6 +146,41 @@ fn tolerance_dialog(edit state: State, take entry: Entry) {
       state.dialog = none
     }
 
+    if ui.is_pressed(:escape, help: "go back") { state.dialog = none }
+    ui.key_help()
+  })
+}
+
+// Returns whether both the words and the sketch were saved.
+fn save(edit state: State, may_overwrite: Bool = false) -> Bool {
+  state.dialog = none
+  state.folder.save(state.app.plat, may_overwrite) catch e {
+    match e {
+      ChangedElsewhere(_) => state.dialog = :overwrite
+      io.Error(reason) => state.notice = "Couldn't save {reason}"
+    }
+
+    return false
+  }
+
+  state.notice = "Saved description.txt and sketch.svg."
+  true
+}
+
+fn unsaved_dialog(edit state: State) {
+  ui.dialog("unsaved", "Quit", () => {
+    ui.text("The description has changes that aren't saved.")
+    if ui.is_pressed(:char('s'), help: "save") and save(edit state) { ui.quit() }
+    if ui.is_pressed(:char('d'), help: "discard") { ui.quit() }
+    if ui.is_pressed(:escape, help: "go back") { state.dialog = none }
+    ui.key_help()
+  })
+}
+
+fn overwrite_dialog(edit state: State) {
+  ui.dialog("overwrite", "Not saved", () => {
+    ui.text("Something else has changed description.txt since it was opened here.")
+    if ui.is_pressed(:char('o'), help: "overwrite it") { _ = save(edit state, may_overwrite: true) }
     if ui.is_pressed(:escape, help: "go back") { state.dialog = none }
     ui.key_help()
   })

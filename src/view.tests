@@ -1,6 +1,9 @@
 // These tests type into the view, with no terminal.
+import system { FakeDisk }
 import ./plane { foot }
 import ./samples { block, block_with }
+
+with Fs, Disk, FileInfo, FileControl = FakeDisk.new()
 
 const up = "\x1b[A"
 const page_up = "\x1b[5~"
@@ -9,7 +12,8 @@ const ctrl_home = "\x1b[1;5H"
 type Screen { state: State, session: ui.Session }
 
 fn Screen.new(text: Str, size: (Int, Int) = (100, 30)) -> Screen {
-  Screen { state: State.new(App.new(text, foot)), session: ui.Session.new(size) }
+  Fs.files["north/description.txt"] = copy text.bytes
+  Screen { state: State.new(folder.open("north"), foot), session: ui.Session.new(size) }
 }
 
 fn Screen.frame(edit self) -> tui.Frame {
@@ -118,4 +122,38 @@ test "a tolerance that isn't a length is refused" {
   var screen = Screen.new(block)
   expect screen.press("\x14{each("", "-1", "two", "1,5", "1000001")}\r").contains("Type a number")
   expect screen.press("\x1b").contains("within the 1 ft tolerance")
+}
+
+fn saved_text() -> Text { folder.open("north").saved }
+
+test "Ctrl-S saves, and then Ctrl-Q has nothing to ask" {
+  var screen = Screen.new(block)
+  expect screen.press("!").contains("(not saved)")
+  shown = screen.press("\x13")
+  expect shown.contains("Saved") and not shown.contains("(not saved)")
+  expect saved_text() == "{block}!" and Fs.files["north/sketch.svg"].contains("4.408 acres")
+  _ = screen.press("\x11")
+  expect screen.session.has_quit()
+}
+
+test "Ctrl-Q asks before it drops a change" {
+  (key, has_quit, saved) = each(("s", true, "ab"), ("d", true, "a"), ("\x1b", false, "a"))
+  var screen = Screen.new("a")
+  expect screen.press("b\x11").contains("aren't saved") and not screen.session.has_quit()
+  _ = screen.press(key)
+  expect screen.session.has_quit() == has_quit and saved_text() == saved
+}
+
+test "a save that fails says so, and doesn't quit" {
+  var screen = Screen.new("a")
+  Fs.free_bytes = 0
+  expect screen.press("b\x11s").contains("Couldn't save") and not screen.session.has_quit()
+  expect screen.state.unsaved_text() == "ab" and saved_text() == "a"
+}
+
+test "another program's change is only overwritten on request" {
+  var screen = Screen.new("a")
+  Fs.files["north/description.txt"] = copy "theirs".bytes
+  expect screen.press("b\x13").contains("Something else has changed") and saved_text() == "theirs"
+  expect screen.press("o").contains("Saved") and saved_text() == "ab"
 }

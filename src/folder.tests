@@ -1,0 +1,53 @@
+import sim
+import system { FakeDisk }
+import tasks
+import ./plane { foot }
+import ./samples { block, orchard }
+
+with Fs, Disk, FileInfo, FileControl = FakeDisk.new()
+
+fn save_text(edit folder: Folder, text: Str, may_overwrite: Bool = false) {
+  folder.save(plat.of(text, foot), may_overwrite)
+}
+
+fn sketch_of(text: Str) -> Text { svg.of(plat.of(text, foot)) }
+
+test "the words are saved exactly, with their sketch" {
+  var folder = open("leases/north")
+  expect folder.saved == ""
+  text = "Peña’s block\r\n{block}"
+  save_text(edit folder, text)
+  expect open("leases/north").saved == text and folder.saved == text
+  expect io.read_text("leases/north/sketch.svg") == sketch_of(text)
+}
+
+test "of two editors that save at once, one is told and the other's work is whole" {
+  texts = [block, orchard]
+  folders = [open("north"), open("north")]
+  were_saved = tasks.map_index(2, index => {
+    var folder = copy folders[index]
+    save_text(edit folder, texts[index]) catch ChangedElsewhere(_) { return false }
+    true
+  })
+
+  expect were_saved.count(each => each) == 1
+  winner = texts[if were_saved[0] { 0 } else { 1 }]
+  expect open("north").saved == winner and io.read_text("north/sketch.svg") == sketch_of(winner)
+}
+
+test "whatever fails, the words are the old or the new, and any sketch is theirs" {
+  var folder = open("north")
+  save_text(edit folder, block)
+  was_saved = simulate(() => sim.with_crashes(() => {
+    var again = copy folder
+    save_text(edit again, orchard) catch _ { return false }
+    true
+  }))
+
+  Disk.restart(Sim.below(9))
+  text = open("north").saved
+  expect text == orchard or (text == block and not was_saved)
+  if was_saved or io.exists("north/sketch.svg") {
+    expect io.read_text("north/sketch.svg") == sketch_of(text)
+  }
+}
