@@ -4,7 +4,8 @@ import ./plat { Plat }
 import ./svg
 
 // `saved` is the description that this program last read or wrote there, or "" if there was none.
-pub type Folder { path: Path, pub readonly saved: Text }
+// `rescued` names the files of unsaved words that earlier sessions left.
+pub type Folder { path: Path, pub readonly saved: Text, pub readonly rescued: List<Text> }
 
 // Something else has written the description since then.
 pub data ChangedElsewhere {}
@@ -12,8 +13,17 @@ pub data ChangedElsewhere {}
 // How long to wait for another copy of this program to finish saving.
 const longest_wait = 2s
 
+const rescue_prefix = "unsaved-"
+
 // The folder needn't exist until it's saved.
-pub fn open(path: Path) -> Folder { Folder { path, saved: read_description(path) else "" } }
+pub fn open(path: Path) -> Folder {
+  names = io.list_names(path) catch io.Error { reason: :missing, .. } { [] }
+  Folder {
+    path,
+    saved: read_description(path) else "",
+    rescued: names.filter(name => name.starts_with(rescue_prefix)),
+  }
+}
 
 fn read_description(path: Path) -> Text? {
   io.read_text("{path}/description.txt") catch io.Error { reason: :missing, .. } { none }
@@ -31,4 +41,16 @@ pub fn Folder.save(edit self, plat: Plat, may_overwrite: Bool) {
   io.save("{@path}/description.txt", plat.text)
   @saved = plat.text
   io.save("{@path}/sketch.svg", svg.of(plat))
+}
+
+// Keeps words that the user had no chance to save, in a new file. Returns that file's name.
+pub fn Folder.rescue(self, text: Str) -> Text {
+  io.make_folders(@path)
+  var number = 1
+  loop {
+    name = "{rescue_prefix}{number}.txt"
+    number += 1
+    io.save_new("{@path}/{name}", text) catch io.Error { reason: :exists, .. } { continue }
+    return name
+  }
 }

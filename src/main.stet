@@ -3,6 +3,7 @@
 // Edits a land description on the terminal.
 import cli
 import io
+import printf
 import screen_io { ScreenIo }
 import terminal
 import extra/term_ui as ui
@@ -47,11 +48,23 @@ fn main() -> u8 {
 
   var state = view.State.new(opened, tolerance)
   ending = run_on_screen(edit state) catch e {
+    rescue(state)
     return io.report(1, "parcel: can't use the terminal: {e}")
   }
 
-  match ending {
-    :quit => 0
-    :interrupted => 130  // as a shell reports Ctrl-C
+  // Before a quit, the user has chosen whether to save.
+  if ending is :quit { return 0 }
+  rescue(state)
+  130  // as a shell reports Ctrl-C
+}
+
+// Keeps any unsaved words beside the description, or prints them if even that fails.
+fn rescue(state: view.State) {
+  text = state.unsaved_text() else return
+  name = state.folder.rescue(text) catch e {
+    for line in text.lines() { Console.print(printf.replace_control_chars(line)) }
+    return Log.line("parcel: your unsaved words are printed above, since they can't be saved: {e}")
   }
+
+  Log.line("parcel: your unsaved words are in {name}, in the parcel's folder")
 }

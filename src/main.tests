@@ -34,11 +34,13 @@ test "Ctrl-C isn't a success" {
   expect main() == 130
 }
 
-test "the terminal is put back after SIGTERM" {
+test "the terminal is put back after SIGTERM, and the words are kept" {
   run_as_written()  // If the signal were lost, the program would rightly keep running.
+  Stdin.after(500ms, "thence")
   Signals.after(1s, :term)
   _ = main()
   expect Terminal.mode is :normal and Signals.exit_signal == :term
+  expect Fs.files["north/unsaved-1.txt"] == "thence"
 }
 
 test "it says so if there's no terminal" {
@@ -64,4 +66,28 @@ test "a description that isn't text is left alone" {
   // A thorough test damages the arguments, and then the editor opens and needs a way to end.
   Stdin.after(1s, "\x11")
   expect main() == 1 and Fs.files["north/description.txt"] == [0xff]
+}
+
+test "Ctrl-C keeps unsaved words apart, and the next session points to them" {
+  run_as_written()
+  Fs.files["north/description.txt"] = copy "a".bytes
+  Fs.files["north/unsaved-1.txt"] = copy "older".bytes
+  Stdin.after(1s, "b\x03")
+  expect main() == 130
+  expect Fs.files["north/description.txt"] == "a" and Fs.files["north/unsaved-1.txt"] == "older"
+  expect Fs.files["north/unsaved-2.txt"] == "ab"
+  expect view.State.new(folder.open("north"), 0).notice.contains("unsaved-1.txt, unsaved-2.txt")
+}
+
+test "words that can't be kept are printed" {
+  run_as_written()
+  Fs.free_bytes = 0
+  Stdin.after(1s, "first\rsecond\x03")
+  expect main() == 130 and Stdout.out.ends_with("first\nsecond\n")
+}
+
+test "words that are discarded aren't kept" {
+  run_as_written()
+  Stdin.after(1s, "thence\x11d")
+  expect main() == 0 and Fs.files.is_empty()
 }

@@ -22,9 +22,9 @@ const placeholder = """
 // last command, which is shown until the next key.
 pub type State {
   app: App,
-  folder: Folder,
+  pub readonly folder: Folder,
   top_row: Int = 0,
-  notice: Text = "",
+  pub readonly notice: Text = "",
   dialog: Dialog? = none,
 }
 
@@ -33,7 +33,9 @@ type Dialog = fixes | tolerance(Entry) | unsaved | overwrite
 data Entry { typed: Text = "", is_refused: Bool = false }
 
 pub fn State.new(take folder: Folder, tolerance: Length) -> State {
-  State { app: App.new(folder.saved, tolerance), folder }
+  names = folder.rescued.join(", ")
+  notice = if names.is_empty() { "" } else { "An interrupted session left its words in {names}." }
+  State { app: App.new(folder.saved, tolerance), folder, notice }
 }
 
 pub fn State.unsaved_text(self) -> Str? {
