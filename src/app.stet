@@ -8,6 +8,9 @@ import ./reversal
 
 // `plat` and `fixes` are worked out again whenever the text or the tolerance changes.
 pub type App { editor: Editor, pub readonly plat: Plat, pub readonly fixes: List<Fix> }
+  claim @plat.text == @editor.text()
+  claim identical(@plat, plat.of(@plat.text, @plat.tolerance))
+  claim @fixes == fixes.suggest(@plat)
 
 pub fn App.new(text: Str, tolerance: Length) -> App {
   App.of(Editor.with_text(text, []), tolerance)

@@ -22,10 +22,14 @@ pub data Fix { change: Change, miss: Point, still_crosses: Bool }
 
 // Returns the best fixes, which are those that leave no crossing and the smallest gap.
 pub fn suggest(current: Plat) -> List<Fix> {
+  claim every fix in result {
+    closes(plat.of(fix.change.applied_to(current.text), current.tolerance))
+  }
+
   var fixes = List<Fix>()
   for change in propose(current) {
     changed = plat.of(change.applied_to(current.text), current.tolerance)
-    if changed.is_complete() and changed.outline.closes {
+    if closes(changed) {
       still_crosses = changed.outline.crossing is not none
       fixes.push(Fix { change, miss: changed.outline.miss, still_crosses })
     }
@@ -33,6 +37,8 @@ pub fn suggest(current: Plat) -> List<Fix> {
 
   fixes.sorted_by(fix => fix.still_crosses)
 }
+
+fn closes(changed: Plat) -> Bool { changed.is_complete() and changed.outline.closes }
 
 data Candidate { change: Change, miss: Point }
 

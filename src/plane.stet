@@ -8,8 +8,12 @@ pub const max_length = 1_000_000 * foot
 
 pub type Length = Int where 0 <= it <= max_length
 
+// This leaves room for the products that compare two edges. An outline would need over two million
+// edges of the greatest length, all going one way, to get so far.
+pub type Coordinate = Int where -(1 << 61) < it < 1 << 61
+
 // A place, or the step from one place to another.
-pub data Point { east: Int = 0, north: Int = 0 }
+pub data Point { east: Coordinate = 0, north: Coordinate = 0 }
 
 pub fn Point.plus(self, step: Point) -> Point {
   Point { east: @east + step.east, north: @north + step.north }

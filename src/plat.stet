@@ -23,19 +23,49 @@ pub type Verdict =
   | misses
 
 pub fn of(text: Str, tolerance: Length) -> Plat {
+  claim result.text == text and result.tolerance == tolerance
+  claim result.clauses == clauses.read(text)
+  claim identical(result.outline, survey.of(steps_of(result.clauses).1, tolerance))
+  claim result.is_complete() == result.clauses.all(clause => clause.reading is :call(_))
+
   found = clauses.read(text)
+  (edge_clauses, steps) = steps_of(found)
+  Plat { text, tolerance, clauses: found, edge_clauses, outline: survey.of(steps, tolerance) }
+}
+
+// Returns the positions of the clauses that can be read, and the step that each makes.
+fn steps_of(found: [Clause]) -> (List<Size>, List<Point>) {
+  claim result.0.size == result.1.size
+  claim (result.1.size == found.size) == found.all(clause => clause.reading is :call(_))
+  claim if result.1.size == found.size {
+    every i in 0..found.size {
+      found[i].course() is some(course) and result.1[i] == course.step()
+    }
+  }
+
   var edge_clauses = List<Size>(), steps = List<Point>()
   for index, clause in found {
+    invariant edge_clauses.size == steps.size <= index
+    invariant (steps.size == index) == found[..index].all(each => each.reading is :call(_))
+    invariant if steps.size == index {
+      every i in 0..index {
+        found[i].course() is some(course) and steps[i] == course.step()
+      }
+    }
+
     if clause.course() is some(course) {
       edge_clauses.push(index)
       steps.push(course.step())
     }
   }
 
-  Plat { text, tolerance, clauses: found, edge_clauses, outline: survey.of(steps, tolerance) }
+  (edge_clauses, steps)
 }
 
 pub fn Plat.verdict(self) -> Verdict {
+  claim (result is :area(_))
+    == (@clauses.all(clause => clause.reading is :call(_)) and @outline.square_feet is not none)
+
   for index, clause in @clauses {
     if clause.reading is :unreadable(problem) { return :unreadable(index, problem) }
   }

@@ -14,6 +14,11 @@ pub table Refusal | message: Str {
 }
 
 pub fn reverse(text: Str) -> Text {
+  // This holds because the new words are read again, and refused if they say anything else.
+  claim if succeeds {
+    courses_in(text) is some(forward) and courses_in(result) == walked_back(forward)
+  }
+
   found = clauses.read(text)
   before = clauses.courses(found) else fail Refusal.unreadable
   if before.is_empty() { fail Refusal.no_clauses }
@@ -25,7 +30,17 @@ pub fn reverse(text: Str) -> Text {
 
 fn courses_in(text: Str) -> List<Course>? { clauses.courses(clauses.read(text)) }
 
+// Reversing twice restores every bearing and distance exactly.
+pub fn restores_every_course(text: Str) -> Bool {
+  claim if succeeds { result }
+
+  courses_in(reverse(reverse(text))) == courses_in(text)
+}
+
 fn walked_back(courses: [Course]) -> List<Course> {
+  claim result.size == courses.size
+  claim every i in 0..courses.size { result[i] == courses[courses.size - 1 - i].reversed() }
+
   courses.reversed().map(each => each.reversed())
 }
 

@@ -1,4 +1,6 @@
 // Whether two straight lines on the ground meet.
+part segment_proofs
+
 import ./plane { Point, foot }
 
 // Corners are rounded, so one that's meant to be on a slanting edge lands just beside it. Anything
@@ -7,12 +9,14 @@ pub const hair = foot / 1000
 
 pub data Segment { from: Point, to: Point }
 
+fn Segment.east(self) -> Int { @to.east - @from.east }
+
+fn Segment.north(self) -> Int { @to.north - @from.north }
+
 // Twice the area of the triangle that the point makes with the segment. It's positive if the point
 // is on the left.
 pub fn Segment.side(self, point: Point) -> i128 {
-  along = @to.minus(@from)
-  across = point.minus(@from)
-  i128(along.east) * across.north - i128(along.north) * across.east
+  i128(@east()) * (point.north - @from.north) - i128(@north()) * (point.east - @from.east)
 }
 
 // Whether the boxes around the two are more than a hair apart, as they are for most pairs of edges.
@@ -24,9 +28,8 @@ fn Segment.is_far_from(self, other: Segment) -> Bool {
 }
 
 pub fn Segment.touches(self, point: Point) -> Bool {
-  along = @to.minus(@from)
   not @is_far_from(Segment { from: point, to: point })
-    and @side(point).abs() <= i128(hair) * (along.east.abs() + along.north.abs())
+    and @side(point).abs() <= i128(hair) * (@east().abs() + @north().abs())
 }
 
 fn Segment.separates(self, other: Segment) -> Bool {
@@ -57,7 +60,7 @@ pub fn Segment.distance_to_crossing(self, other: Segment) -> F64 {
 
   before = F64(other.side(@from).abs())
   after = F64(other.side(@to).abs())
-  @to.minus(@from).length() * before / (before + after)
+  F64(@east()).hypot(F64(@north())) * before / (before + after)
 }
 
 pub fn Segment.reversed(self) -> Segment { Segment { from: @to, to: @from } }

@@ -16,6 +16,18 @@ pub data Survey {
 }
 
 pub fn of(steps: [Point], tolerance: Length) -> Survey {
+  claim follows(result.edges, steps)
+  claim result.miss.east == steps.sum(step => step.east)
+  claim result.miss.north == steps.sum(step => step.north)
+  claim result.closes == is_near_start(result.miss, tolerance + steps.size)
+
+  // An outline has an area exactly when it closes and no two edges clash.
+  claim (result.square_feet is not none)
+    == (steps.size >= 3
+      and result.closes
+      and has_no_clash(result.edges, tolerance)
+      and has_clear_gap(result.edges, result.miss))
+
   edges = walk(steps)
   miss = edges.last()?.to else Point {}
   closes = is_within(miss, tolerance, edges.size)
@@ -25,7 +37,58 @@ pub fn of(steps: [Point], tolerance: Length) -> Survey {
   Survey { edges, miss, closes, crossing, square_feet: if has_area { area(edges) } else { none } }
 }
 
+// If an outline has an area, two edges that aren't neighbors have no point in common.
+pub proof fn area_means_no_shared_point(
+  steps: [Point],
+  tolerance: Length,
+  first: Size,
+  i: Int,
+  second: Size,
+  j: Int,
+  parts: Int,
+) {
+  require first + 1 < second < steps.size, first != 0 or second != steps.size - 1
+
+  claim if of(steps, tolerance) returns outline {
+    outline.square_feet is none
+      or not segments.coincide(outline.edges[first], i, outline.edges[second], j, parts)
+  }
+
+  if of(steps, tolerance) returns outline {
+    if segments.coincide(outline.edges[first], i, outline.edges[second], j, parts) {
+      segments.shared_point_is_found(outline.edges[first], i, outline.edges[second], j, parts)
+    }
+  }
+}
+
+// Each edge makes its step, from where the one before it ended.
+pub spec fn follows(edges: [Segment], steps: [Point]) -> Bool {
+  edges.size == steps.size and every i in 0..edges.size {
+    edges[i].from == (if i == 0 { Point {} } else { edges[i - 1].to })
+      and edges[i].to.east == edges[i].from.east + steps[i].east
+      and edges[i].to.north == edges[i].from.north + steps[i].north
+  }
+}
+
+pub spec fn is_near_start(end: Point, distance: Int) -> Bool {
+  end.east * end.east + end.north * end.north <= distance * distance
+}
+
+spec fn has_no_clash(edges: [Segment], tolerance: Length) -> Bool {
+  every second in 1..edges.size {
+    every first in 0..second { not clash(edges, first, second, tolerance) }
+  }
+}
+
+spec fn has_clear_gap(edges: [Segment], miss: Point) -> Bool {
+  every i in 1..edges.size - 1 { not edges[i].meets(Segment { from: miss, to: Point {} }) }
+}
+
 fn walk(steps: [Point]) -> List<Segment> {
+  claim follows(result, steps)
+  claim (result.last()?.to else Point {}).east == steps.sum(step => step.east)
+  claim (result.last()?.to else Point {}).north == steps.sum(step => step.north)
+
   var edges = List<Segment>(), here = Point {}
   for step in steps {
     edges.push(Segment { from: here, to: here.plus(step) })
@@ -43,6 +106,8 @@ pub fn is_within(miss: Point, tolerance: Length, edge_count: Size) -> Bool {
 }
 
 fn find_crossing(edges: [Segment], tolerance: Length) -> Crossing? {
+  claim (result is none) == has_no_clash(edges, tolerance)
+
   for second in 1..edges.size {
     for first in 0..second {
       if clash(edges, first, second, tolerance) { return Crossing { first, second } }
@@ -78,6 +143,8 @@ fn ends_clash(first: Segment, last: Segment, tolerance: Length) -> Bool {
 
 // The area is measured as if a straight line closed the gap, so no edge may pass through that line.
 fn find_in_gap(edges: [Segment], miss: Point) -> Crossing? {
+  claim (result is none) == has_clear_gap(edges, miss)
+
   gap = Segment { from: miss, to: Point {} }
   for first in 1..edges.size - 1 {
     if edges[first].meets(gap) { return Crossing { first, second: edges.size } }
