@@ -28,6 +28,10 @@ pub fn suggest(current: Plat) -> List<Fix> {
 
   var fixes = List<Fix>()
   for change in propose(current) {
+    invariant every fix in fixes {
+      closes(plat.of(fix.change.applied_to(current.text), current.tolerance))
+    }
+
     changed = plat.of(change.applied_to(current.text), current.tolerance)
     if closes(changed) {
       still_crosses = changed.outline.crossing is not none
