@@ -45,8 +45,6 @@ fn steps_of(found: [Clause]) -> (List<Size>, List<Point>) {
 
   var edge_clauses = List<Size>(), steps = List<Point>()
   for index, clause in found {
-    invariant edge_clauses.size == steps.size <= index
-    invariant (steps.size == index) == found[..index].all(each => each.reading is :call(_))
     invariant if steps.size == index {
       every i in 0..index {
         found[i].course() is some(course) and steps[i] == course.step()

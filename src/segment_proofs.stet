@@ -19,13 +19,12 @@ pub proof fn shared_point_is_found(a: Segment, i: Int, b: Segment, j: Int, parts
   ranges_overlap(a.from.north, a.to.north, i, b.from.north, b.to.north, j, parts)
   sides_of_ends(a, i, b, j, parts)
   sides_of_ends(b, j, a, i, parts)
+
+  // Unless they cross, one of the four ends is on the other segment.
   on_line_is_touched(a, b.from)
   on_line_is_touched(a, b.to)
   on_line_is_touched(b, a.from)
   on_line_is_touched(b, a.to)
-  parallel_to_north(a, b)
-  parallel_to_north(b, a)
-  prove turn(a, b) == -turn(b, a)
 }
 
 // This is 0 if the two are parallel.
@@ -45,7 +44,6 @@ proof fn ranges_overlap(a0: Int, a1: Int, i: Int, b0: Int, b1: Int, j: Int, part
   claim if i == parts { is_between(a1, b0, b1) }
   claim if b0 == b1 { is_between(b0, a0, a1) }
 
-  prove min(a0, a1) * parts <= a0 * (parts - i) + a1 * i <= max(a0, a1) * parts
   prove min(b0, b1) * parts <= b0 * (parts - j) + b1 * j <= max(b0, b1) * parts
 }
 
@@ -57,39 +55,7 @@ proof fn sides_of_ends(a: Segment, i: Int, b: Segment, j: Int, parts: Int) {
   claim if j == parts or turn(a, b) == 0 { a.side(b.to) == 0 }
   claim if 0 < j < parts and turn(a, b) != 0 { a.separates(b) }
 
-  cross_of_mix(
-    a.east(),
-    a.north(),
-    b.east(),
-    b.north(),
-    b.from.east - a.from.east,
-    b.from.north - a.from.north,
-    i,
-    j,
-    parts,
-  )
-  prove parts * a.side(b.from) == -j * turn(a, b)
-  prove a.side(b.to) == a.side(b.from) + turn(a, b)
   signs_differ(a.side(b.from), turn(a, b), j, parts)
-}
-
-proof fn cross_of_mix(
-  ux: Int,
-  uy: Int,
-  vx: Int,
-  vy: Int,
-  wx: Int,
-  wy: Int,
-  i: Int,
-  j: Int,
-  parts: Int,
-) {
-  require parts * wx == i * ux - j * vx, parts * wy == i * uy - j * vy
-
-  claim parts * (ux * wy - uy * wx) == -j * (ux * vy - uy * vx)
-
-  prove ux * (parts * wy) == ux * (i * uy - j * vy)
-  prove uy * (parts * wx) == uy * (i * ux - j * vx)
 }
 
 proof fn signs_differ(side: Int, change: Int, j: Int, parts: Int) {
@@ -108,19 +74,4 @@ proof fn on_line_is_touched(line: Segment, point: Point) {
       line.touches(point)
     }
   }
-
-  in_proportion(
-    line.east(),
-    line.north(),
-    point.east - line.from.east,
-    point.north - line.from.north,
-  )
-}
-
-proof fn in_proportion(ux: Int, uy: Int, wx: Int, wy: Int) {
-  claim if ux * wy == uy * wx and ux != 0 and is_between(wx, 0, ux) { is_between(wy, 0, uy) }
-}
-
-proof fn parallel_to_north(a: Segment, b: Segment) {
-  claim if turn(a, b) == 0 and a.east() == 0 { a.north() == 0 or b.east() == 0 }
 }
