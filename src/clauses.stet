@@ -70,14 +70,18 @@ fn ends_walk(words: [Token], at: Size) -> Bool {
   }
 }
 
-// A dot doesn't end a sentence in "N. 12 deg. E." or "Co. Road 9", but it does in "640 ft. This".
+// A dot doesn't end a sentence in "N. 12 deg. E." or "Co. Road 9", but it does in "640 ft. Lot 3"
+// and "Elm Rd. The".
 fn ends_sentence(words: [Token], dot: Size) -> Bool {
   after = words.get(dot + 1) else return true
   before = words[dot - 1]
   is_abbreviation = before.kind is :word and before.text.size <= 3
+  opens_sentence = after.text is "the" | "this" | "that" | "said" | "it" | "there" | "here"
   after.is_capitalized
     and compass_point(after.text) is none
-    and (not is_abbreviation or phrases.distance_at(words, max(dot - 2, 0)) is not none)
+    and (opens_sentence
+      or not is_abbreviation
+      or phrases.distance_at(words, max(dot - 2, 0)) is not none)
 }
 
 // Returns how many words are left without those at the end that only lead on to the next clause.

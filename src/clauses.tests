@@ -42,6 +42,8 @@ test "a clause has words about its edge, and then words about its corner" {
   expect parts("thence N 5 ft. This corner is 9 feet high.")
     == " N 5 ft|. This corner is 9 feet high"
   expect parts("thence N 5 ft along Co. Road 9;") == " N 5 ft along Co. Road 9|"
+  expect parts("thence N 5 ft along Elm Rd. The well is here")
+    == " N 5 ft along Elm Rd|. The well is here"
   expect parts("thence N 5 ft\n\nSigned") == " N 5 ft|\n\nSigned"
 }
 

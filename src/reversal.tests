@@ -84,3 +84,39 @@ test "reversing twice gives back the very same words" (first: Written, rest: Lis
 
   expect reverse(once) == text
 }
+
+test "a sentence about a corner can move to follow an abbreviation" {
+  expect restores_every_course("thence N 5 feet. The well is 9 feet off. thence W 5 ft on Elm Rd.")
+}
+
+const walks = [
+  "North 12 degrees East 640 feet",
+  "S. 78° E. 300 ft.",
+  "5 rods west",
+  "N 3 W 7' along Elm Rd.",
+  "along the canal, South 9 m (30 ft)",
+]
+
+const tails = [
+  "",
+  ";",
+  ".",
+  " to a post",
+  " TO THE WEST LINE OF LOT 3;",
+  ". The corner is 9 feet from a well.",
+  " This is the well.",
+  ", more or less, and",
+  " to a pin, from which an oak bears N 5 W 22 feet;",
+  ", containing 4 acres",
+  "\n\n",
+]
+
+test "whatever the punctuation, what can be read can be reversed twice" (
+  first: (u8, u8),
+  rest: List<(u8, u8)>,
+) {
+  text = ([first] + rest)
+    .map(((walk, tail)) => "thence {walks[walk % walks.size]}{tails[tail % tails.size]}")
+    .join(" ")
+  if courses_in(text) is not none { expect restores_every_course(text) }
+}

@@ -1,7 +1,8 @@
 // Types into the built program, PROGRAM, on a terminal of its own, and checks what it draws.
 //
-// Keep this to starting, a key or two and quitting. Test whole screens with a ui.Session.
+// It opens a description of some 2,000 clauses, mends its slip, reverses it twice and saves it.
 import exec
+import io
 import net
 import settings
 import tasks
@@ -15,7 +16,16 @@ fn wait_for(terminal: net.Conn, edit screen: tui.Pane, text: Str) {
   }
 }
 
+// A staircase of 1,000 steps that are each 10 feet square. `width` should be 10,000 feet.
+fn staircase(width: Str) -> Text {
+  steps = "thence North 12 degrees East 10 feet; thence South 78 degrees East 10 feet;\n"
+  "{steps.repeat(1000)}thence S 12 W 10,000 feet; thence N 78 W {width} feet to the start."
+}
+
 fn main() {
+  io.make_folders("north")
+  io.save("north/description.txt", staircase("17,000"))
+
   program = settings.program("PROGRAM") else panic("PROGRAM isn't set")
   options = exec.Start {
     input: :terminal,
@@ -28,12 +38,18 @@ fn main() {
   :started(child) = exec.start("{program} north", options) else panic("it didn't start")
   terminal = Exec.stream(child, :input) else panic("it has no terminal")
   var screen = tui.Pane.new(80, 24, 0)
-  wait_for(terminal, edit screen, "Description")
-  terminal.add("thence".bytes)
-  wait_for(terminal, edit screen, "thence")
-  terminal.add("\x13\x11".bytes)
+  wait_for(terminal, edit screen, "Clause 2002: 17,000 feet → 10,000 feet")
+  terminal.add("\x061".bytes)  // Ctrl-F, and the first fix
+  wait_for(terminal, edit screen, "1148.990 acres")
+  terminal.add("\x12".bytes)  // Ctrl-R
+  wait_for(terminal, edit screen, "S 78 E 10,000 feet")
+  terminal.add("\x12\x13\x11".bytes)  // Ctrl-R, Ctrl-S and Ctrl-Q
 
   // Read to the end, since it can't end while the terminal's buffer is full.
   while tasks.limit_waits(10s, () => terminal.next()) is not none {}
   if not exec.wait_for_end(child) is :exited(0) { panic("it didn't end cleanly") }
+  if io.read_text("north/description.txt") != staircase("10,000") { panic("the words are wrong") }
+  if not io.read_text("north/sketch.svg").contains("1148.990 acres") {
+    panic("the sketch is wrong")
+  }
 }
