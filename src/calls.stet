@@ -34,14 +34,13 @@ pub fn read(tokens: [Token]) -> Call {
   directions = if found.bearings.is_empty() { found.points } else { found.bearings }
   direction = directions.first() else fail Problem.no_direction
   if directions.size > 1 { fail Problem.two_directions }
+  if found.bearings.is_empty() and found.has_stray_point { fail Problem.unfinished_bearing }
   azimuth = direction.value else fail Problem.bad_angle
 
   distance = found.distances.first() else fail Problem.no_distance
   if found.distances.size > 1 { fail Problem.two_distances }
   length = distance.value else fail Problem.bad_distance
-  if distance.first != direction.end and is_part_of_number(tokens, distance.first) {
-    fail Problem.bad_distance
-  }
+  if is_part_of_number(tokens, distance.first, direction.end) { fail Problem.bad_distance }
 
   Call {
     course: Course { azimuth, length },
@@ -65,8 +64,14 @@ pub fn has_another(tokens: [Token]) -> Bool {
   false
 }
 
-// Whether a compass word and a distance start here, as in "West 300 feet".
+// Whether words such as "West 300 feet" or "300 feet west" start here.
 fn starts_plain_call(tokens: [Token], at: Size) -> Bool {
+  if phrases.distance_at(tokens, at) is some(distance) {
+    return compass_point(text_at(tokens, distance.end)) is not none
+      and not is_offset(tokens, distance)
+      and text_at(tokens, distance.end + 1) != "and"
+  }
+
   next = if text_at(tokens, at + 1) == "," { at + 2 } else { at + 1 }
   compass_point(tokens[at].text) is not none
     and not follows_article(tokens, at)
@@ -80,6 +85,7 @@ data Found {
   distances: List<Phrase<Length>> = [],
   compass_words: List<Span> = [],
   has_stray_angle: Bool = false,
+  has_stray_point: Bool = false,
 }
 
 fn find_phrases(tokens: [Token]) -> Found {
@@ -91,12 +97,14 @@ fn find_phrases(tokens: [Token]) -> Found {
       found.compass_words.extend([tokens[at].span, tokens[bearing.end - 1].span])
       at = bearing.end
     } else if phrases.distance_at(tokens, at) is some(distance) {
-      if not follows_article(tokens, at) { found.distances.push(distance) }
+      if not is_offset(tokens, distance) { found.distances.push(distance) }
       at = distance.end
     } else {
       if compass_point(word) is some(azimuth) and is_heading(tokens, at) {
         found.points.push(Phrase { first: at, end: at + 1, value: azimuth })
         found.compass_words.push(tokens[at].span)
+      } else if compass_point(word) is not none and not is_part_of_name(tokens, at) {
+        found.has_stray_point = true
       }
 
       if is_rough_heading(tokens, at) { found.compass_words.push(tokens[at].span) }
@@ -125,7 +133,7 @@ fn is_heading(tokens: [Token], at: Size) -> Bool {
 fn can_precede_heading(tokens: [Token], at: Size) -> Bool {
   if at == 0 { return true }
   before = tokens[at - 1]
-  if before.text is "," | "due" | "running" | "continuing" { return true }
+  if before.text is "," | ":" | "due" | "running" | "continuing" { return true }
   if at >= 2 and phrases.distance_at(tokens, at - 2) is not none { return true }
   before.kind is :word
     and not before.is_capitalized
@@ -153,13 +161,40 @@ fn is_rough_heading(tokens: [Token], at: Size) -> Bool {
     and (is_heading(tokens, at) or text_at(tokens, at + 1) == "direction")
 }
 
-// Whether a distance's number is just the end of a longer one, as in "1 320", "640 1/2" or "6O5".
-fn is_part_of_number(tokens: [Token], at: Size) -> Bool {
-  if at == 0 { return false }
+// Whether a compass word that isn't a heading is accounted for, as the name or place of something.
+fn is_part_of_name(tokens: [Token], at: Size) -> Bool {
+  follows_article(tokens, at)
+    or text_at(tokens, at + 1) is "of" | "line" | "boundary" | "side" | "corner" | "bank" | "edge"
+    or is_proper_noun(tokens, at - 1)
+    or is_proper_noun(tokens, at + 1)
+}
+
+fn is_proper_noun(tokens: [Token], at: Int) -> Bool {
+  tokens.get(at) is some(token) and token.is_capitalized and compass_point(token.text) is none
+}
+
+// Whether a distance says where something else is, as in "a line 30 feet west of the canal".
+fn is_offset(tokens: [Token], distance: Phrase<Length>) -> Bool {
+  next = text_at(tokens, distance.end)
+  follows_article(tokens, distance.first)
+    or next is "from" | "wide"
+    or (compass_point(next.trim_suffix("erly")) is not none
+      and text_at(tokens, distance.end + 1) is "of" | "from")
+}
+
+// Whether a distance's number is just the end of a longer one, as in "1 320", "640 1/2", "6O5" or
+// "1, 320". It isn't in "Lot 1, 320 feet".
+fn is_part_of_number(tokens: [Token], at: Size, direction_end: Size) -> Bool {
+  if at == 0 or at == direction_end { return false }
   before = tokens[at - 1]
+  if before.text is "," | "." | ":" {
+    is_named = at >= 3 and tokens[at - 3].kind is :word and tokens[at - 3].text is not "of" | "for"
+    return is_number_at(tokens, at - 2) and (at - 2 == direction_end or not is_named)
+  }
+
   before.kind is :number
-    or before.text == "/"
-    or (before.span.end == tokens[at].span.start and before.text is not "," | "." | ":")
+    or before.text is "/" | "hundred" | "thousand"
+    or before.span.end == tokens[at].span.start
 }
 
 fn span_of<T>(tokens: [Token], phrase: Phrase<T>) -> Span {

@@ -94,3 +94,21 @@ test "another call is told from a landmark" {
     )
   )
 }
+
+test "a direction of two compass words isn't read as one of them" {
+  expect reading("{each("North by East", "N.E.", "North 12½ degrees East")} 100 feet")
+    == "unfinished_bearing"
+}
+
+test "a distance that's broken up isn't read as its last piece" {
+  expect reading("N 12 E {each("1, 320", "640. 5", "a distance of 1, 320", "six hundred 40")} feet")
+    == "bad_distance"
+}
+
+test "how far the edge is from something else isn't its length" {
+  expect reading("N 12 E along a line 30 feet from the canal") == "no_distance"
+  expect reading("N 12 E along a line 30 feet west of the canal, 640 feet") == "N 12° E 640 ft"
+}
+
+expect has_another(split("; then 300 feet east"))
+expect not has_another(split("to a pin 30 feet north and 20 feet west of the well"))
