@@ -13,3 +13,18 @@
 5. A clause that can't be read is never guessed at: I'm told, and there's no acreage until I mend it.
 6. What I see, and the sketch that's saved, are for the words as they are now.
 7. My words aren't lost unless I choose to discard them.
+
+## Other rules
+- Words before the first "thence" only name the starting point. A bearing there isn't drawn.
+- A clause that can't be read is left out of the sketch, and the edges after it are drawn from where the one before it ended. Until it's mended there's no acreage, fix or reversal.
+- A number is written in digits, with at most six decimal places. Fractions, and sums such as "10 chains 25 links", are refused.
+- A distance is more than 0 and at most 1,000,000 feet, since the ground is taken to be flat. A tolerance is from 0 to the same. A foot is the international foot.
+- "Northeast" is exactly North 45 degrees East. "Northerly" isn't a direction.
+- A miss of exactly the tolerance closes. The area is measured as if a straight line closed the gap, so it's the same in both directions, and no edge may pass through that line.
+- An outline that only touches itself, or comes within about a thousandth of a foot of that, counts as crossing.
+- A slip is one of these, in one clause: a compass word or a whole direction turned around, two neighboring digits swapped, one digit wrong, missing or extra, a misplaced decimal point, the wrong unit, or an angle in degrees measured from east or west. A clause that's missing or repeated isn't one.
+- Fixes are offered once there are three edges. At most nine are, with at most one for each direction or distance. Those that leave the smallest gap come first, but any that leave a crossing come last, and say so.
+- Reversing moves the words about each edge and corner, and turns around words such as "northerly". It doesn't change "upstream", "left" or anything in parentheses, and says to check those.
+- A description can be saved in any state. Its sketch then says why there's no acreage.
+- Saving asks before it overwrites a description that something else has changed. A save that fails may leave no sketch, but never one for other words.
+- After a signal or a lost terminal, as after Ctrl-C, unsaved words go in a new `unsaved-N.txt`, or are printed if that fails. The editor names those files each time it starts, until they're deleted.

@@ -1,3 +1,62 @@
 # Land Description Editor
 
-A full-screen terminal editor for the written boundary of a parcel.
+A full-screen terminal editor that sketches a parcel from its written boundary as you type. It highlights the edge that the caret's clause describes, reports the acreage and how far the outline misses its start, and suggests single slips that would explain a miss.
+
+    stet release -o out/parcel
+    out/parcel north-block --tolerance 0.5
+
+`north-block` is the parcel's folder, which is made when you first save. It holds `description.txt` and `sketch.svg`. The tolerance is in feet, and is 1 unless you choose another. The terminal should be at least 80 by 24, with a font that has braille.
+
+Type or paste this:
+
+    Beginning at the well;
+    thence North 12 degrees East 640 feet to a post;
+    thence South 78 degrees East 300 feet to the canal;
+    thence South 12 degrees West 460 feet;
+    thence North 78 degrees West 300 feet to the point of beginning.
+
+It misses by 180 feet, so there's no acreage. Press Ctrl-F and then 2 to change 460 to 640, and it's 4.408 acres.
+
+| Key | What it does |
+|-|-|
+| Ctrl-S | Saves the description and the sketch |
+| Ctrl-R | Reverses the description, so that it goes round the other way |
+| Ctrl-F | Chooses one of the suggested fixes |
+| Ctrl-T | Sets the tolerance |
+| Ctrl-Z, Ctrl-Y | Undo and redo |
+| Ctrl-Q | Quits, and asks about unsaved changes |
+| Ctrl-C | Quits at once, and keeps unsaved words in a new file such as `unsaved-1.txt` |
+
+## Writing a clause
+Each edge is a clause that begins with "thence", and has one direction and one distance in either order. Other prose may stand around them. Words about the corner come last, after "to", and anything in parentheses is passed over.
+
+- **Directions:** `North 12 degrees 30 minutes East`, `N12°30'15"E`, `N. 12.5 deg. E.`, `N 12-30 E`, `due West` or `northeast`.
+- **Distances:** `1,320.5 feet`, `640 ft` or `640'`, or a number of yards, meters, rods, chains, links, miles or inches.
+
+The words that were read are bold, and the line above the keys says what they were read as. A clause that can't be read turns red, and the report says why.
+
+## What's proved
+These are about the directions and distances as they were read. Reading them from the prose, and the trigonometry that turns each into a step east and north, are only tested.
+
+- There's an acreage only if every clause was read, there are at least three edges, and they end within the tolerance of the start. A millionth of a foot for each edge is allowed for rounding.
+- If there's an acreage, no two edges that aren't neighbors have a point in common. The first and last edges count as neighbors. The rules for neighbors, which mustn't run back along each other or cross beyond a small overshoot, are only tested.
+- The report and the fixes that the editor holds are always those of its current text and tolerance. Putting them on the screen and in the SVG is only tested.
+
+## What's checked on every call
+It's proved that these checks can't be skipped.
+
+- Each suggested fix is made on a copy of the text, which is read again, and the fix is dropped unless that closes within the tolerance. That the right slips are found is only tested.
+- A reversed description is read again, and refused unless it has the same distances and the opposite bearings, in the opposite order. From that it's proved that two reversals that go through restore every bearing and distance exactly. That they do go through, and that each corner keeps its words, is only tested.
+
+## What's only tested
+Also the size of the area, the sketch, the keys, and saving. Saving is tested with crashes, power cuts, a full disk and two editors at once. test/run.stet takes 2,002 clauses through the built program.
+
+## Where things are
+| In src/ | What it does |
+|-|-|
+| tokens, phrases, calls, clauses | Read prose into courses |
+| plane, course, segments, segment_proofs, survey | Geometry: the miss, crossings and area |
+| plat, report | All that follows from a text, and the sentences that say it |
+| reversal, slips, fixes | Rewrite the text |
+| viewport, sketch, svg | Draw the outline |
+| app, view, folder, main | The editor's state, its screen, its files and its start |
