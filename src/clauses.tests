@@ -65,3 +65,29 @@ test "any jumble of words is split into clauses that follow one another" (picks:
     at = clause.span.end
   }
 }
+
+test "the size of something beside the edge isn't its length" {
+  beside = each("an existing 20 foot road", "an existing 12 inch pipeline", "9 Mile Road")
+  expect readings("thence North along {beside} to the canal;") == ["no_distance"]
+}
+
+test "a length is still found among other measures" {
+  words = each(
+    "along a 20 foot road 640 feet",
+    "640 feet along the canal",
+    "640 feet more or less",
+    "640 feet to a 3/4 inch iron pipe",
+    "640 feet to a point 30 feet west of the canal",
+    "640 feet to a pin 30 feet north and 20 feet west of the well",
+    "640 feet to the south line of the north 330 feet",
+    "640 feet to a pin, from which an oak bears N 40 E 30 feet",
+    "640 feet to a post (moved 10 feet)",
+  )
+
+  expect readings("thence North 12 degrees East {words};") == ["N 12° E 640 ft"]
+}
+
+test "a length doesn't excuse another measure that might be one" {
+  beside = each("an existing 20 foot road", "the east 330 feet", "a line 30 ft. west of the canal")
+  expect readings("thence N 12 E along {beside}, 640 feet;") == ["two_distances"]
+}

@@ -71,3 +71,14 @@ test "one wrong digit anywhere has a fix, and every fix closes" (place: u8, digi
     expect plain_gap(fix.change.applied_to(text)) <= F64(tolerance) + 1e-5
   }
 }
+
+test "no fix is offered to the size of something beside an edge" {
+  beside = each("an existing 20 foot road", "an existing 12 inch pipeline", "9 Mile Road")
+  text = """
+    Beginning at the well; thence North along {beside} to the canal; thence East 300 feet;
+    thence South 620 feet; thence West 300 feet to the point of beginning.
+    """
+
+  expect suggested(text).is_empty()
+  expect plat.of(text, foot).verdict() is :unreadable(0, :no_distance)
+}

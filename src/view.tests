@@ -157,3 +157,21 @@ test "another program's change is only overwritten on request" {
   expect screen.press("b\x13").contains("Something else has changed") and saved_text() == "theirs"
   expect screen.press("o").contains("Saved") and saved_text() == "ab"
 }
+
+test "a lot's width isn't taken for an edge's length, on the screen or in the sketch" {
+  text = """
+    Beginning at the well;
+    thence North along the west line of the east 330 feet of Lot 4 to the canal;
+    thence East 330 feet;
+    thence South along the east line of the east 330 feet of Lot 4 to the road;
+    thence West 330 feet to the point of beginning.
+    """
+
+  var screen = Screen.new(text)
+  expect screen.press("").contains("No acreage: clause 1 needs a distance")
+  expect screen.state.app.plat.edge_clauses == [1, 3]
+  expect screen.press("\x12").contains("Every clause has to be readable")
+  expect screen.press("\x13").contains("Saved") and saved_text() == text
+  sketch = Fs.files["north/sketch.svg"]
+  expect sketch.contains("No acreage") and not sketch.contains("acres")
+}
