@@ -91,3 +91,53 @@ test "a length doesn't excuse another measure that might be one" {
   beside = each("an existing 20 foot road", "the east 330 feet", "a line 30 ft. west of the canal")
   expect readings("thence N 12 E along {beside}, 640 feet;") == ["two_distances"]
 }
+
+const measures = ["20 feet", "20 foot", "20 ft", "20 ft.", "20'", "12\"", "9 Mile", "1.5 chs."]
+
+// In each of these, # is a measure that isn't the edge's length.
+const things_beside = [
+  "a # road",
+  "an existing # road",
+  "the old # wide ditch",
+  "Smith's # easement",
+  "a strip # in width",
+  "a fence # high",
+  "the west line of the east # of Lot 4",
+  "the west line of the east #",
+  "the south line of the N. #, as fenced",
+  "the edge of the northerly # (Lot 4)",
+  "a line # west of the canal",
+  "a line # due west of the canal",
+  "a line # (6 m) westerly from the canal",
+  "a line #, more or less, W. of the canal",
+  "a line # from the canal",
+]
+
+// In each of these, # is a length.
+const lengths = [
+  "#",
+  "a distance of #, more or less",
+  "# more or less",
+  "# along the canal",
+  "# (as fenced)",
+  "# with the fence",
+  "# parallel to the road",
+  "# in a straight line",
+  "# northerly",
+]
+
+const endings = ["", ";", " to the canal;", ", and", " containing 4 acres.", "\n\nSigned"]
+
+test "an edge is only ever as long as the words say that it is" {
+  beside = each(things_beside).replace("#", each(measures))
+  ending = each(endings)
+  expect readings("thence N 12 E along {beside}{ending}") == ["no_distance"]
+  for reading in readings("thence N 12 E along {beside}, 640 feet{ending}") {
+    expect reading is "N 12° E 640 ft" | "two_distances"
+  }
+}
+
+test "a length that's plainly given is read" {
+  length = each(lengths).replace("#", each("640 feet", "640 ft", "640 ft.", "640'"))
+  expect readings("thence N 12 E {length}{each(endings)}") == ["N 12° E 640 ft"]
+}
