@@ -10,7 +10,7 @@
 2. An outline that crosses itself gets no acreage.
 3. An outline that misses closing by more than my tolerance gets no acreage.
 4. A fix is only suggested if making it brings the gap within my tolerance.
-5. A clause that can't be read is never guessed at: I'm told, and there's no acreage until I mend it.
+5. A clause that can't be read, or whose length isn't plain by README.md's rule, is never guessed at: I'm told, and there's no acreage, fix or reversal until I mend it.
 6. What I see, and the sketch that's saved, are for the words as they are now.
 7. My words aren't lost unless I choose to discard them.
 
@@ -18,6 +18,7 @@
 - Words before the first "thence" only name the starting point. A bearing there isn't drawn.
 - A clause that can't be read is left out of the sketch, and the edges after it are drawn from where the one before it ended. Until it's mended there's no acreage, fix or reversal.
 - A number is written in digits, with at most six decimal places. Fractions, and sums such as "10 chains 25 links", are refused.
+- Beside an edge's length, another measure is refused as a second distance even if it couldn't be the length, as in "along an existing 20 foot road 640 feet". It's passed over if it comes straight after "a", "an", "the", "said" or "its", or straight before "from", "wide" or words such as "west of".
 - A distance is more than 0 and at most 1,000,000 feet, since the ground is taken to be flat. A tolerance is from 0 to the same. A foot is the international foot.
 - "Northeast" is exactly North 45 degrees East. "Northerly" isn't a direction.
 - A miss of exactly the tolerance closes. The area is measured as if a straight line closed the gap, so it's the same in both directions, and no edge may pass through that line.

@@ -33,6 +33,16 @@ Each edge is a clause that begins with "thence", and has one direction and one d
 - **Directions:** `North 12 degrees 30 minutes East`, `N12°30'15"E`, `N. 12.5 deg. E.`, `N 12-30 E`, `due West` or `northeast`.
 - **Distances:** `1,320.5 feet`, `640 ft` or `640'`, or a number of yards, meters, rods, chains, links, miles or inches.
 
+### Which measure is the length
+A measure, which is a number and its unit, can be the edge's length only if both of these are so:
+
+- Straight after it comes the end of the clause, punctuation, a parenthesis, a direction (even a rough one, such as "northerly"), or a linking word. Those are **across, along, and, at, containing, farther, following, further, more, on, over, parallel, running, through, to, toward** and **with**, and **in** before "a", "an", "the" or "all". The dot in "20 ft. road" is part of the measure, and isn't punctuation.
+- It doesn't come straight after "the" and a compass word, as in "the east 330 feet" or "the easterly 330 feet".
+
+An offset, such as "30 feet west of the canal", is never the length. A clause with no measure that can be its length is refused, as needing a distance.
+
+The rule is simple, and **other wording may still be misread, so check what's read back.** For example, "along an existing 20 foot, graded road" has punctuation after its measure, so with no other length it's drawn 20 feet long.
+
 The words that were read are bold, and the line above the keys says what they were read as. A clause that can't be read turns red, and the report says why.
 
 ## What's proved
@@ -54,7 +64,7 @@ Also the size of the area, the sketch, the keys, and saving. Saving is tested wi
 ## Where things are
 | In src/ | What it does |
 |-|-|
-| tokens, phrases, calls, clauses | Read prose into courses |
+| tokens, phrases, measures, calls, clauses | Read prose into courses |
 | plane, course, segments, segment_proofs, survey | Geometry: the miss, crossings and area |
 | plat, report | All that follows from a text, and the sentences that say it |
 | reversal, slips, fixes | Rewrite the text |

@@ -1,6 +1,7 @@
 // Reads a call, which is the part of a clause that says which way an edge goes and how far. Where
 // the words could mean two things, it reports a problem, since a guess would draw the wrong parcel.
 import ./course { Azimuth, Course }
+import ./measures { could_be_length }
 import ./phrases { Phrase, angle_place, compass_point, is_number_at, text_at }
 import ./plane { Length }
 import ./tokens { Span, Token }
@@ -37,7 +38,9 @@ pub fn read(tokens: [Token]) -> Call {
   if found.bearings.is_empty() and found.has_stray_point { fail Problem.unfinished_bearing }
   azimuth = direction.value else fail Problem.bad_angle
 
-  distance = found.distances.first() else fail Problem.no_distance
+  // A measure that can't be the length still counts as a second distance.
+  distance = found.distances.first_where(measure => could_be_length(tokens, measure))
+    else fail Problem.no_distance
   if found.distances.size > 1 { fail Problem.two_distances }
   length = distance.value else fail Problem.bad_distance
   if is_part_of_number(tokens, distance.first, direction.end) { fail Problem.bad_distance }
