@@ -141,3 +141,12 @@ test "a length that's plainly given is read" {
   length = each(lengths).replace("#", each("640 feet", "640 ft", "640 ft.", "640'"))
   expect readings("thence N 12 E {length}{each(endings)}") == ["N 12° E 640 ft"]
 }
+
+test "an edge that goes on past a marker isn't cut short there" {
+  words = each(
+    "30 feet to an iron pin; continuing 610 feet to the canal",
+    "30 feet to an iron pin, and continuing on the same course for a total distance of 640 feet",
+  )
+
+  expect readings("thence North 12 degrees East {words};") == ["two_distances"]
+}

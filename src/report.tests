@@ -37,3 +37,17 @@ test "a clause that can't be read withholds the acreage, even if the others clos
 }
 
 expect summary("").starts_with("No acreage: an outline needs at least three edges.")
+
+test "there's no acreage if an edge goes on past a marker" {
+  text = """
+    Beginning at the well;
+    thence North 30 feet to an iron pin and continuing 610 feet to the canal;
+    thence East 300 feet;
+    thence South 30 feet to an iron pin and continuing 610 feet to the road;
+    thence West 300 feet to the point of beginning.
+    """
+
+  made = plat.of(text, foot)
+  expect acreage(made).starts_with("No acreage: clause 1 has a second distance.")
+  expect clause(made, 2).starts_with("Clause 3 has a second distance.")
+}

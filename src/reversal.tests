@@ -1,5 +1,6 @@
 import ./plane { foot }
 import ./plat
+import ./report
 import ./samples { block, block_with }
 
 test "each edge is turned around, and each corner keeps its words" {
@@ -119,4 +120,14 @@ test "whatever the punctuation, what can be read can be reversed twice" (
     .map(((walk, tail)) => "thence {walks[walk % walks.size]}{tails[tail % tails.size]}")
     .join(" ")
   if courses_in(text) is not none { expect restores_every_course(text) }
+}
+
+test "a measure after the point of beginning is passed over, both ways round" {
+  text = """
+    Beginning at the well; thence North 640 feet; thence East 300 feet; thence South 640 feet;
+    thence West 300 feet to the point of beginning, subject to an easement of 20 feet.
+    """
+
+  expect report.acreage(plat.of(each(text, reverse(text)), foot)).starts_with("4.408 acres")
+  expect reverse(reverse(text)) == text
 }
