@@ -150,3 +150,58 @@ test "an edge that goes on past a marker isn't cut short there" {
 
   expect readings("thence North 12 degrees East {words};") == ["two_distances"]
 }
+
+// In each of these, # only says what the corner is, or where.
+const corner_remarks = [
+  "a # iron pipe",
+  "being a post # in diameter",
+  "being # west of the canal",
+  "being # due west of the canal",
+  "being # (6 m) westerly from the canal",
+  "being #, more or less, W. of the canal",
+  "being # from the road",
+  "set # north and # west of the well",
+  "on the south line of the north #",
+  "from which an oak bears N 40 E #",
+  "from which an oak bears N. 40°30' E., a distance of #",
+  "from which an oak bears north #",
+  "and an oak lies # northeast",
+  "witnessed by an oak bearing N 40 E #",
+  "as found (moved #)",
+]
+
+// In each of these, the edge goes on for #.
+const continuations = [
+  "and continuing #",
+  "continuing # to the canal",
+  "continuing #, more or less",
+  "continuing #, north of the road",
+  "continuing # (as fenced)",
+  "continuing # along the ditch",
+  "continuing # northerly",
+  "continuing # north and along the fence",
+  "continuing # in the same direction",
+  "continuing on the same bearing #",
+  "continuing on the same bearing N 12 E #",
+  "continuing the # to the canal",
+  "then # farther",
+  "in all #",
+]
+
+test "an edge is refused if it goes on, and not for what's said about its corner" {
+  measure = each("20 feet", "20 ft.", "20'")
+  remark = each(corner_remarks).replace("#", measure)
+  start = "thence N 12 E 30 feet{each(" to a pin,", ";")}"
+  expect readings("{start} {remark};") == ["N 12° E 30 ft"]
+
+  onward = each(continuations).replace("#", measure)
+  for words in [onward, "{remark}, {onward}", "{onward}, {remark}"] {
+    expect readings("{start} {words};") == ["two_distances"]
+  }
+}
+
+test "a measure is passed over after the corner's “beginning”, and not before it" {
+  onward = each(continuations).replace("#", "20 feet")
+  expect readings("thence N 5 ft to the point of beginning, {onward}") == ["North 5 ft"]
+  expect readings("thence N 5 ft to a pin, {onward}, at the beginning") == ["two_distances"]
+}

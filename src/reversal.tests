@@ -96,6 +96,7 @@ const walks = [
   "5 rods west",
   "N 3 W 7' along Elm Rd.",
   "along the canal, South 9 m (30 ft)",
+  "from the point of beginning, East 8 ft. along the road",
 ]
 
 const tails = [
@@ -109,6 +110,8 @@ const tails = [
   ", more or less, and",
   " to a pin, from which an oak bears N 5 W 22 feet;",
   ", containing 4 acres",
+  " to a pin 3 ft. north and 2 ft. west of the well",
+  " to the place of beginning, subject to an easement of 20 feet.",
   "\n\n",
 ]
 
@@ -130,4 +133,11 @@ test "a measure after the point of beginning is passed over, both ways round" {
 
   expect report.acreage(plat.of(each(text, reverse(text)), foot)).starts_with("4.408 acres")
   expect reverse(reverse(text)) == text
+}
+
+// A corner's words move to another clause, so whether they can be read mustn't depend on its walk.
+test "a measure about a corner is read the same way after any walk" {
+  corner = each("to a pin, subject to an easement of 20 feet", "to a pin 3 feet north and")
+  text = "thence {each(walks)} {corner} thence {each(walks)} to a post; thence South 5 feet"
+  if courses_in(text) is not none { expect restores_every_course(text) }
 }
