@@ -1,6 +1,8 @@
 # Notes
 
 ## Open questions
+- **Should a second distance be refused where there's no "to"?** It is, anywhere in the words about the corner. Those also start at a semicolon, a new sentence, a blank line or "containing", and "North 30 feet; continuing 610 feet" would otherwise be cut short.
+- **Should "beginning" excuse a later measure when it comes before the "to"?** It doesn't, as in "thence from the point of beginning North 640 feet to a pin, subject to an easement of 20 feet". Reversing moves the corner's words away from that "beginning", so the description could be read but not reversed.
 - **Should a file remember its tolerance?** It doesn't, since the file is just the words that go in the lease. The tolerance starts at 1 foot, or at `--tolerance`, and the saved sketch says which one was used.
 - **Is it a crossing when the last edge overshoots the start and nicks the first edge?** Many sound descriptions do that by an inch. It isn't counted if the two cross within the tolerance of both the start and the end. Farther out, it's a crossing like any other.
 - **Are curves, tie lines ("Commencing at …") and excepted areas wanted?** The spec has only straight edges around one parcel, so every clause is taken as one of those. A curve is refused.

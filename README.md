@@ -41,7 +41,9 @@ A measure, which is a number and its unit, can be the edge's length only if both
 
 An offset, such as "30 feet west of the canal", is never the length. A clause with no measure that can be its length is refused, as needing a distance.
 
-The rule is simple, and **other wording may still be misread, so check what's read back.** For example, "along an existing 20 foot, graded road" has punctuation after its measure, so with no other length it's drawn 20 feet long.
+Two lengths are never added up. If the words about the corner have a measure that could be a length, as in "30 feet to an iron pin and continuing 610 feet to the canal", the clause is refused as having a second distance. These are passed over there: an offset, a landmark's bearing and distance ("an oak bears N 40 E 30 feet"), anything in parentheses, and any measure once those words have said "beginning".
+
+The rule is simple, and **other wording may still be misread, so check what's read back.** For example, "North along said east 330 feet to the canal" is drawn 330 feet long, and "North 30 feet to a pin and continuing 610 feet upstream" is drawn 30 feet long.
 
 The words that were read are bold, and the line above the keys says what they were read as. A clause that can't be read turns red, and the report says why.
 

@@ -59,7 +59,7 @@ pub fn has_another(tokens: [Token]) -> Bool {
   var at: Size = 0
   while at < tokens.size {
     bearing = phrases.bearing_at(tokens, at)
-    is_landmark = text_at(tokens, at - 1) is "bears" | "bearing" | "being" | "lies"
+    is_landmark = phrases.places_landmark(text_at(tokens, at - 1))
     if not is_landmark and (bearing is not none or starts_plain_call(tokens, at)) { return true }
     at = bearing?.end else (at + 1)
   }

@@ -5,6 +5,7 @@
 //           └──────────────────── walk ────────────────────┘└─── corner ──┘
 import ./calls { Call, Problem }
 import ./course { Course }
+import ./measures
 import ./phrases { compass_point, text_at }
 import ./tokens { Span, Token }
 
@@ -58,7 +59,8 @@ fn read_clause(words: [Token], end: Size) -> Clause {
 
 fn reading_of(walk: [Token], rest: [Token]) -> Reading {
   call = calls.read(walk) catch problem { return :unreadable(problem) }
-  if calls.has_another(rest) { :unreadable(:two_directions) } else { :call(call) }
+  if calls.has_another(rest) { return :unreadable(:two_directions) }
+  if measures.has_further_length(rest) { :unreadable(:two_distances) } else { :call(call) }
 }
 
 fn ends_walk(words: [Token], at: Size) -> Bool {

@@ -92,7 +92,7 @@ test "a length doesn't excuse another measure that might be one" {
   expect readings("thence N 12 E along {beside}, 640 feet;") == ["two_distances"]
 }
 
-const measures = ["20 feet", "20 foot", "20 ft", "20 ft.", "20'", "12\"", "9 Mile", "1.5 chs."]
+const sizes = ["20 feet", "20 foot", "20 ft", "20 ft.", "20'", "12\"", "9 Mile", "1.5 chs."]
 
 // In each of these, # is a measure that isn't the edge's length.
 const things_beside = [
@@ -129,7 +129,7 @@ const lengths = [
 const endings = ["", ";", " to the canal;", ", and", " containing 4 acres.", "\n\nSigned"]
 
 test "an edge is only ever as long as the words say that it is" {
-  beside = each(things_beside).replace("#", each(measures))
+  beside = each(things_beside).replace("#", each(sizes))
   ending = each(endings)
   expect readings("thence N 12 E along {beside}{ending}") == ["no_distance"]
   for reading in readings("thence N 12 E along {beside}, 640 feet{ending}") {
@@ -160,7 +160,8 @@ const corner_remarks = [
   "being # (6 m) westerly from the canal",
   "being #, more or less, W. of the canal",
   "being # from the road",
-  "set # north and # west of the well",
+  "set # north and 20 feet west of the well",
+  "set # north and 20 ft. west of the well",
   "on the south line of the north #",
   "from which an oak bears N 40 E #",
   "from which an oak bears N. 40°30' E., a distance of #",
@@ -199,6 +200,9 @@ test "an edge is refused if it goes on, and not for what's said about its corner
     expect readings("{start} {words};") == ["two_distances"]
   }
 }
+
+// "north and 20' west" is also a bearing of 20 minutes.
+expect readings("thence N 5 ft to a pin 20' north and 20' west of the well") == ["two_directions"]
 
 test "a measure is passed over after the corner's “beginning”, and not before it" {
   onward = each(continuations).replace("#", "20 feet")

@@ -1,15 +1,41 @@
 // A measure is a number and a unit. It may be an edge's length, the size of something else, or how
 // far away something is, and only the words around it can say which.
-import ./phrases { Phrase, compass_point, text_at }
+import ./phrases { Phrase, bearing_at, compass_point, distance_at, text_at }
 import ./plane { Length }
 import ./tokens { Token }
 
 // This is README.md's rule for a length.
 pub fn could_be_length(tokens: [Token], measure: Phrase<Length>) -> Bool {
-  next = skip_abbreviation_dot(tokens, measure.end)
-  can_follow_length(tokens, next)
+  can_follow_length(tokens, skip_abbreviation_dot(tokens, measure.end))
     and not names_part_of_lot(tokens, measure.first)
-    and not starts_side_of(tokens, next)
+    and not is_to_one_side(tokens, measure)
+}
+
+// Whether the words about a corner have a measure that could be more of the edge. Those words move
+// to another clause when the description is reversed, so nothing outside them has a say in this.
+pub fn has_further_length(tokens: [Token]) -> Bool {
+  var at: Size = 0
+  while at < tokens.size and tokens[at].text != "beginning" {
+    if distance_at(tokens, at) is some(measure) and could_be_length(tokens, measure) { return true }
+    at = end_of_landmark(tokens, at) else bearing_at(tokens, at)?.end else (at + 1)
+  }
+
+  false
+}
+
+// Returns where words such as "bears N 40 E 30 feet" or "lies 30 feet north" end, if they start
+// here. In "on the same bearing N 12 E 610 feet", the bearing is the edge's own.
+fn end_of_landmark(tokens: [Token], verb: Size) -> Size? {
+  if not phrases.places_landmark(tokens[verb].text) { return none }
+  if text_at(tokens, verb - 1) is "a" | "the" | "said" | "same" | "continuing" { return none }
+  if distance_at(tokens, verb + 1) is some(measure) { return end_of_side(tokens, measure.end) }
+
+  var at = try (bearing_at(tokens, verb + 1)?.end else end_of_side(tokens, verb + 1))
+  while text_at(tokens, at) is "." | "," | "at" | "a" | "distance" | "distant" | "of" | "about" {
+    at += 1
+  }
+
+  distance_at(tokens, at)?.end
 }
 
 fn can_follow_length(tokens: [Token], at: Size) -> Bool {
@@ -22,9 +48,9 @@ fn can_follow_length(tokens: [Token], at: Size) -> Bool {
 }
 
 fn links_length(word: Str) -> Bool {
-  word is "across" | "along" | "and" | "at" | "containing" | "farther" | "following" | "further"
-    or word is "more" | "on" | "over" | "parallel" | "running" | "through" | "to" | "toward"
-      | "with"
+  word is "across" | "along" | "and" | "at" | "containing" | "farther" | "following"
+    or word is "further" | "more" | "on" | "over" | "parallel" | "running" | "through"
+    or word is "to" | "toward" | "with"
 }
 
 // Whether the measure that starts here is as in "the east 330 feet" or "the E. 330 feet".
@@ -33,16 +59,20 @@ fn names_part_of_lot(tokens: [Token], at: Size) -> Bool {
   is_compass_word(text_at(tokens, point)) and text_at(tokens, point - 1) == "the"
 }
 
-// Whether words such as "west of" or ", more or less, due west from" start here. They make the
-// measure before them an offset.
-fn starts_side_of(tokens: [Token], from: Size) -> Bool {
-  after = end_of_side(tokens, from) else return false
-  text_at(tokens, after) is "of" | "from"
+// Whether a measure is an offset, as in "30 ft. due west of the canal" or "30 feet north and 20
+// feet west of the well".
+fn is_to_one_side(tokens: [Token], measure: Phrase<Length>) -> Bool {
+  var end = end_of_side(tokens, measure.end) else return false
+  if text_at(tokens, end) == "and" and distance_at(tokens, end + 1) is some(second) {
+    end = end_of_side(tokens, second.end) else return false
+  }
+
+  text_at(tokens, end) is "of" | "from"
 }
 
-// Returns where the compass word that goes with a measure ends, if it has one.
-fn end_of_side(tokens: [Token], measure_end: Size) -> Size? {
-  var at = measure_end
+// Returns where words such as "west" or ", more or less, due west" end, if they start here.
+fn end_of_side(tokens: [Token], from: Size) -> Size? {
+  var at = skip_abbreviation_dot(tokens, from)
   if tokens.get(at)?.kind is some(:aside) { at += 1 }
   at = skip_more_or_less(tokens, at)
   if text_at(tokens, at) == "due" { at += 1 }

@@ -51,6 +51,9 @@ pub table angle_place(word: Str) -> Size? {
   else => none
 }
 
+// Whether a word can lead to a landmark's bearing, as in "an oak bears N 12 E".
+pub fn places_landmark(word: Str) -> Bool { word is "bears" | "bearing" | "being" | "lies" }
+
 const seconds_in_place = [3600, 60, 1]
 
 // The text of a token, or "" before the first or after the last.

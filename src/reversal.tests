@@ -137,7 +137,13 @@ test "a measure after the point of beginning is passed over, both ways round" {
 
 // A corner's words move to another clause, so whether they can be read mustn't depend on its walk.
 test "a measure about a corner is read the same way after any walk" {
-  corner = each("to a pin, subject to an easement of 20 feet", "to a pin 3 feet north and")
+  corner = each(
+    "to a pin, subject to an easement of 20 feet",
+    "to a pin 3 feet north and",
+    "to a pin from which an oak bears N 5 W 22 ft., and",
+    "to the beginning of a ditch of 20 feet",
+  )
+
   text = "thence {each(walks)} {corner} thence {each(walks)} to a post; thence South 5 feet"
   if courses_in(text) is not none { expect restores_every_course(text) }
 }
