@@ -175,3 +175,16 @@ test "a lot's width isn't taken for an edge's length, on the screen or in the sk
   sketch = Fs.files["north/sketch.svg"]
   expect sketch.contains("No acreage") and not sketch.contains("acres")
 }
+
+test "an extra first digit is called that" {
+  var screen = Screen.new("""
+    Beginning at the well; thence North 640 feet; thence East 300 feet; thence South 1640 feet;
+    thence West 300 feet to the point of beginning.
+    """)
+
+  expect screen.press("").contains("Misses the start by 1,000 ft")
+  shown = screen.press("\x06")
+  expect screen.state.app.fixes.size == 2
+  expect shown.contains("1  Clause 3: 1640 feet → 640 feet (an extra digit;")
+  expect shown.contains("2  Clause 1: 640 feet → 1640 feet (a missing digit;")
+}
