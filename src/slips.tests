@@ -22,3 +22,37 @@ test "a distance may have one digit, its point or its unit wrong" {
   expect phrases_for(guesses, :missing_digit).has("13,320.5 ft")
   expect phrases_for(guesses, :wrong_unit).has("1,320.5 yards")
 }
+
+// The numbers that are left when one digit is struck out.
+fn shortened(number: Str) -> List<Int?> {
+  List.filled_by(number.size, at => tokens.millionths("0{number[..at]}{number[at + 1..]}"))
+}
+
+fn places_that_differ(was: Str, now: Str) -> List<Int> {
+  List.filled_by(min(was.size, now.size), at => at).filter(at => was[at] != now[at])
+}
+
+fn is_true_of(label: Str, was: Str, now: Str) -> Bool {
+  changed = places_that_differ(was, now)
+  match label {
+    "a wrong digit" => was.size == now.size and changed.size == 1
+    "swapped digits" => was.size == now.size
+      and changed is [left, right]
+      and (right, was[left], was[right]) == (left + 1, now[right], now[left])
+    "an extra digit" => shortened(was).has(tokens.millionths(now))
+    "a missing digit" => shortened(now).has(tokens.millionths(was))
+    "a misplaced point" =>
+      was.replace(".", "").trim_chars("0") == now.replace(".", "").trim_chars("0")
+    else => false
+  }
+}
+
+test "a slip's name is true of the change that's shown" (whole: u16, hundredths: u8?) {
+  was = if hundredths is some(places) { "{whole}.{places % 100}" } else { "{whole}" }
+  for guess in for_distance("{was} feet") + for_direction("N {was} E") {
+    if guess.slip is :wrong_unit | :wrong_way | :wrong_axis { continue }
+    now = tokens.split(guess.phrase).first_where(token => token.kind is :number)
+      else panic("a guess has a number")
+    expect is_true_of(guess.slip.label, was, now.text)
+  }
+}
