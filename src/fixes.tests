@@ -17,6 +17,8 @@ table Mistake | meant: Str              | written: Str            | slip: Slip {
   digit       | "415.25"                | "475.25"                | :wrong_digit
   dropped     | "640"                   | "60"                    | :missing_digit
   doubled     | "640"                   | "6440"                  | :extra_digit
+  first       | "640"                   | "1640"                  | :extra_at_front
+  second      | "640"                   | "6040"                  | :extra_at_front
   unit        | "chains"                | "rods"                  | :wrong_unit
 }
 

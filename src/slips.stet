@@ -8,6 +8,7 @@ import ./tokens { Span, Token }
 pub table Slip    | label: Str {
   wrong_way       | "the wrong way"
   swapped_digits  | "swapped digits"
+  extra_at_front  | "an extra digit"
   misplaced_point | "a misplaced point"
   wrong_digit     | "a wrong digit"
   missing_digit   | "a missing digit"
@@ -62,11 +63,20 @@ fn for_number(phrase: Str, number: Token) -> List<Guess> {
   var guesses = List<Guess>()
   for (slip, meant) in numbers_near(number.text.replace(",", "")) {
     if in_style_of(number.text, meant) is some(written) and written != number.text {
-      guesses.push(Guess { slip, phrase: replaced(phrase, number.span, written) })
+      // A zero in front isn't written, so 1640 to 0640, or 604 to 064, takes a digit away.
+      is_shortened = slip is :wrong_digit | :swapped_digits
+        and has_leading_zero(meant)
+        and not has_leading_zero(number.text)
+      named = if is_shortened { Slip.extra_at_front } else { slip }
+      guesses.push(Guess { slip: named, phrase: replaced(phrase, number.span, written) })
     }
   }
 
   guesses
+}
+
+fn has_leading_zero(number: Str) -> Bool {
+  number.size > 1 and number[0] == '0' and number[1] != '.'
 }
 
 fn numbers_near(number: Str) -> List<(Slip, Text)> {

@@ -18,7 +18,8 @@ test "a distance may have one digit, its point or its unit wrong" {
     == ["0.13205 ft", "1.3205 ft", "13.205 ft", "132.05 ft", "13,205 ft"]
   expect phrases_for(guesses, :extra_digit)
     == ["320.5 ft", "120.5 ft", "130.5 ft", "132.5 ft", "1,320 ft"]
-  expect phrases_for(guesses, :wrong_digit).size == 5 * 9
+  expect phrases_for(guesses, :wrong_digit).size == 5 * 9 - 1
+  expect phrases_for(guesses, :extra_at_front) == ["320.5 ft"]
   expect phrases_for(guesses, :missing_digit).has("13,320.5 ft")
   expect phrases_for(guesses, :wrong_unit).has("1,320.5 yards")
 }
