@@ -3,9 +3,6 @@
 ## Open questions
 - **Should a second distance be refused where there's no "to"?** It is, anywhere in the words about the corner. Those also start at a semicolon, a new sentence, a blank line or "containing", and "North 30 feet; continuing 610 feet" would otherwise be cut short.
 - **Should "beginning" excuse a later measure when it comes before the "to"?** It doesn't, as in "thence from the point of beginning North 640 feet to a pin, subject to an easement of 20 feet". Reversing moves the corner's words away from that "beginning", so the description could be read but not reversed.
-- **Should a file remember its tolerance?** It doesn't, since the file is just the words that go in the lease. The tolerance starts at 1 foot, or at `--tolerance`, and the saved sketch says which one was used.
-- **Is it a crossing when the last edge overshoots the start and nicks the first edge?** Many sound descriptions do that by an inch. It isn't counted if the two cross within the tolerance of both the start and the end. Farther out, it's a crossing like any other.
-- **Are curves, tie lines ("Commencing at …") and excepted areas wanted?** The spec has only straight edges around one parcel, so every clause is taken as one of those. A curve is refused.
 
 ## Rules that must always hold
 1. Reversing my description twice gives me back every bearing and distance exactly.
@@ -24,6 +21,8 @@
 - A distance is more than 0 and at most 1,000,000 feet, since the ground is taken to be flat. A tolerance is from 0 to the same. A foot is the international foot.
 - "Northeast" is exactly North 45 degrees East. "Northerly" isn't a direction.
 - A miss of exactly the tolerance closes. The area is measured as if a straight line closed the gap, so it's the same in both directions, and no edge may pass through that line.
+- The tolerance isn't remembered between sessions. The saved sketch says which one was used.
+- A last edge that overshoots the start and nicks the first edge isn't a crossing, if the two cross within the tolerance of both the start and the end.
 - An outline that only touches itself, or comes within about a thousandth of a foot of that, counts as crossing.
 - A slip is one of these, in one clause: a compass word or a whole direction turned around, two neighboring digits swapped, one digit wrong, missing or extra, a misplaced decimal point, the wrong unit, or an angle in degrees measured from east or west. A clause that's missing or repeated isn't one.
 - Fixes are offered once there are three edges. At most nine are, with at most one for each direction or distance. Those that leave the smallest gap come first, but any that leave a crossing come last, and say so.

@@ -33,6 +33,10 @@ Each edge is a clause that begins with "thence", and has one direction and one d
 - **Directions:** `North 12 degrees 30 minutes East`, `N12°30'15"E`, `N. 12.5 deg. E.`, `N 12-30 E`, `due West` or `northeast`.
 - **Distances:** `1,320.5 feet`, `640 ft` or `640'`, or a number of yards, meters, rods, chains, links, miles or inches.
 
+The words that were read are bold, and the line above the keys says what they were read as. A clause that can't be read turns red, and the report says why.
+
+**Tie lines, curves and excepted areas aren't understood.** A curve is refused. Every other "thence" is taken as an edge of the one parcel, even in a tie line ("Commencing at …") or an exception. **An exception isn't taken off the acreage.**
+
 ### Which measure is the length
 A measure, which is a number and its unit, can be the edge's length only if both of these are so:
 
@@ -44,8 +48,6 @@ An offset, such as "30 feet west of the canal", is never the length. A clause wi
 Two lengths are never added up. If the words about the corner have a measure that could be a length, as in "30 feet to an iron pin and continuing 610 feet to the canal", the clause is refused as having a second distance. These are passed over there: an offset, a landmark's bearing and distance ("an oak bears N 40 E 30 feet"), anything in parentheses, and any measure once those words have said "beginning".
 
 The rule is simple, and **other wording may still be misread, so check what's read back.** For example, "North along said east 330 feet to the canal" is drawn 330 feet long, and "North 30 feet to a pin and continuing 610 feet upstream" is drawn 30 feet long.
-
-The words that were read are bold, and the line above the keys says what they were read as. A clause that can't be read turns red, and the report says why.
 
 ## What's proved
 These are about the directions and distances as they were read. Reading them from the prose, and the trigonometry that turns each into a step east and north, are only tested.
