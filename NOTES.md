@@ -16,6 +16,7 @@
 ## Other rules
 - Words before the first "thence" only name the starting point. A bearing there isn't drawn.
 - A clause that can't be read is left out of the sketch, and the edges after it are drawn from where the one before it ended. Until it's mended there's no acreage, fix or reversal.
+- A dot before a capitalized word starts the words about the corner, unless that's a compass word, or the dot could end an abbreviation, as in "Co. Rd. A". That's a word of up to three letters, other than an ordinary one in lower case such as "row". After a distance, or before a word such as "The", "An" or "This", the dot ends the sentence anyway.
 - A number is written in digits, with at most six decimal places. Fractions, and sums such as "10 chains 25 links", are refused.
 - Beside an edge's length, another measure is refused as a second distance even if it couldn't be the length, as in "along an existing 20 foot road 640 feet". It's passed over if it comes straight after "a", "an", "the", "said" or "its", or straight before "from", "wide" or words such as "west of".
 - A distance is more than 0 and at most 1,000,000 feet, since the ground is taken to be flat. A tolerance is from 0 to the same. A foot is the international foot.

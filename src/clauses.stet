@@ -72,18 +72,25 @@ fn ends_walk(words: [Token], at: Size) -> Bool {
   }
 }
 
-// A dot doesn't end a sentence in "N. 12 deg. E." or "Co. Road 9", but it does in "640 ft. Lot 3"
-// and "Elm Rd. The".
+// A dot doesn't end a sentence in "N. 12 deg. E." or "Co. Road 9", but it does in "640 ft. Lot 3",
+// "Elm Rd. The" and "the row. A post".
 fn ends_sentence(words: [Token], dot: Size) -> Bool {
   after = words.get(dot + 1) else return true
-  before = words[dot - 1]
-  is_abbreviation = before.kind is :word and before.text.size <= 3
-  opens_sentence = after.text is "the" | "this" | "that" | "said" | "it" | "there" | "here"
+  opens_sentence = after.text is "an" | "the" | "this" | "that" | "said" | "it" | "there" | "here"
   after.is_capitalized
     and compass_point(after.text) is none
     and (opens_sentence
-      or not is_abbreviation
+      or not could_be_abbreviation(words[dot - 1])
       or phrases.distance_at(words, max(dot - 2, 0)) is not none)
+}
+
+// A short word in lower case with a vowel, such as "row" or "dam", is usually a whole word.
+fn could_be_abbreviation(word: Token) -> Bool {
+  if word.kind is not :word or word.text.size > 3 { return false }
+  word.is_capitalized
+    or word.text.size == 1
+    or not word.text.bytes.any(letter => letter is 'a' | 'e' | 'i' | 'o' | 'u')
+    or word.text is "ave" | "co" | "deg" | "min" | "ne" | "no" | "se" | "sec" | "vol"
 }
 
 // Returns how many words are left without those at the end that only lead on to the next clause.

@@ -47,6 +47,16 @@ test "a clause has words about its edge, and then words about its corner" {
   expect parts("thence N 5 ft\n\nSigned") == " N 5 ft|\n\nSigned"
 }
 
+test "a sentence can end in a short word, but an abbreviation doesn't end one" {
+  word = each("row", "way", "dam", "lot")
+  expect parts("thence N 5 ft along the {word}. A post stands here.")
+    == " N 5 ft along the {word}|. A post stands here"
+  expect parts("thence N 5 ft along Elm Rd. An oak") == " N 5 ft along Elm Rd|. An oak"
+
+  road = each("Co. Rd. A", "county rd. No. 9", "hwy. A", "ave. B", "St. Mary's Road")
+  expect readings("thence along {road}, N 12 E 640 feet") == ["N 12° E 640 ft"]
+}
+
 test "the caret is in the last clause that starts at or before it" {
   clauses = read("At A; thence N 5 ft; thence E 5 ft")
   expect index_at(clauses, 5) is none

@@ -90,6 +90,21 @@ test "a sentence about a corner can move to follow an abbreviation" {
   expect restores_every_course("thence N 5 feet. The well is 9 feet off. thence W 5 ft on Elm Rd.")
 }
 
+test "a sentence about a corner can move to follow a short word" {
+  sentence = each("An oak bears N 40 E 30 feet.", "A post stands here.")
+  text = """
+    Beginning at the well. Thence North 640 feet. Thence East 300 feet. {sentence}
+    Thence South 640 feet along the row. Thence West 300 ft to the point of beginning.
+    """
+
+  expect reverse(text) == """
+    Beginning at the well. Thence East 300 ft. Thence North 640 feet along the row. {sentence}
+    Thence West 300 feet. Thence South 640 feet to the point of beginning.
+    """
+  expect report.acreage(plat.of(each(text, reverse(text)), foot)).starts_with("4.408 acres")
+  expect reverse(reverse(text)) == text
+}
+
 const walks = [
   "North 12 degrees East 640 feet",
   "S. 78° E. 300 ft.",
