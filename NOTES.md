@@ -27,7 +27,7 @@
 - An outline that only touches itself, or comes within about a thousandth of a foot of that, counts as crossing.
 - A slip is one of these, in one clause: a compass word or a whole direction turned around, two neighboring digits swapped, one digit wrong, missing or extra, a misplaced decimal point, the wrong unit, or an angle in degrees measured from east or west. A clause that's missing or repeated isn't one.
 - Fixes are offered once there are three edges. At most nine are, with at most one for each direction or distance. Those that leave the smallest gap come first, but any that leave a crossing come last, and say so.
-- Reversing moves the words about each edge and corner, and turns around words such as "northerly". It doesn't change "upstream", "left" or anything in parentheses, and says to check those.
+- Reversing moves the words about each edge and corner, and turns around words such as "northerly". It doesn't change "upstream", "left" or anything in parentheses, and says to check those. Where moved words would run together, it adds a space or a semicolon, as in "along Elm Rd; Iron pin here", and reversing again doesn't take that out.
 - A description can be saved in any state. Its sketch then says why there's no acreage.
 - Saving asks before it overwrites a description that something else has changed. A save that fails may leave no sketch, but never one for other words.
 - After a signal or a lost terminal, as after Ctrl-C, unsaved words go in a new `unsaved-N.txt`, or are printed if that fails. The editor names those files each time it starts, until they're deleted.

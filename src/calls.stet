@@ -153,8 +153,8 @@ fn can_follow_heading(tokens: [Token], from: Size) -> Bool {
 }
 
 fn is_linking_word(word: Str) -> Bool {
-  word is "a" | "about" | "across" | "along" | "and" | "approximately" | "at" | "following" | "for"
-    or word is "leaving" | "more" | "on" | "over" | "parallel" | "through" | "with"
+  word is "a" | "about" | "across" | "along" | "an" | "and" | "approximately" | "at" | "following"
+    or word is "for" | "leaving" | "more" | "on" | "over" | "parallel" | "through" | "with"
 }
 
 // A word such as "northerly" gives no bearing, but it does say which way the edge is walked.

@@ -19,6 +19,13 @@ pub fn Clause.course(self) -> Course? {
   if @reading is :call(call) { call.course } else { none }
 }
 
+// The words about the corner, without the punctuation that leads up to them.
+pub fn Clause.corner_words(self, text: Str) -> Str {
+  corner = @corner.of(text)
+  first = tokens.split(corner).first_where(word => not is_joiner(word)) else return ""
+  corner[first.span.start..]
+}
+
 pub fn read(text: Str) -> List<Clause> {
   all = tokens.split(text)
   var starts = List<Size>()
@@ -47,13 +54,15 @@ fn read_clause(words: [Token], end: Size) -> Clause {
   // The dot in "640 ft. to a post" belongs to neither, so that the corner's words can be moved.
   has_dot = text_at(words, walk_end) == "." and text_at(words, walk_end + 1) is "to" | "," | ";"
   corner_start = if has_dot { words[walk_end].span.end } else { walk.end }
-  corner_end = max(corner_start, words[trimmed_size(words) - 1].span.end)
+  said = words[..trimmed_size(words)]
+  corner_end = max(corner_start, said[said.size - 1].span.end)
 
+  // What leads on to the next clause stays behind in a reversal, so it has no say in the reading.
   Clause {
     span: Span { start: words[0].span.start, end },
     walk,
     corner: Span { start: corner_start, end: corner_end },
-    reading: reading_of(words[1..walk_end], words[stop..]),
+    reading: reading_of(words[1..walk_end], said[min(stop, said.size)..]),
   }
 }
 
@@ -95,12 +104,11 @@ fn could_be_abbreviation(word: Token) -> Bool {
 
 // Returns how many words are left without those at the end that only lead on to the next clause.
 fn trimmed_size(words: [Token]) -> Size {
-  last = words.find_last_where(
-    word => word.kind is not :blank_line
-      and word.text is not "." | "," | ";" | ":" | "and" | "running"
-  )
+  (words.find_last_where(word => not is_joiner(word)) else panic("a clause begins with thence")) + 1
+}
 
-  (last else panic("a clause begins with thence")) + 1
+fn is_joiner(word: Token) -> Bool {
+  word.kind is :blank_line or word.text is "." | "," | ";" | ":" | "and" | "running"
 }
 
 // Returns every clause's course, or none if any clause can't be read.

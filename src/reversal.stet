@@ -19,16 +19,26 @@ pub fn reverse(text: Str) -> Text {
     courses_in(text) is some(forward) and courses_in(result) == walked_back(forward)
   }
 
+  claim if succeeds { corners_in(result) == met_backward(corners_in(text)) }
+
   found = clauses.read(text)
   before = clauses.courses(found) else fail Refusal.unreadable
   if before.is_empty() { fail Refusal.no_clauses }
 
   reversed = rearrange(text, found)
-  if courses_in(reversed) != walked_back(before) { fail Refusal.misread }
+  again = clauses.read(reversed)
+  if clauses.courses(again) != walked_back(before) { fail Refusal.misread }
+  if corners_of(again, reversed) != met_backward(corners_of(found, text)) { fail Refusal.misread }
   reversed
 }
 
 fn courses_in(text: Str) -> List<Course>? { clauses.courses(clauses.read(text)) }
+
+fn corners_in(text: Str) -> List<Text> { corners_of(clauses.read(text), text) }
+
+fn corners_of(found: [Clause], text: Str) -> List<Text> {
+  found.map(clause => copy clause.corner_words(text))
+}
 
 // Reversing twice restores every bearing and distance exactly.
 pub fn restores_every_course(text: Str) -> Bool {
@@ -37,11 +47,27 @@ pub fn restores_every_course(text: Str) -> Bool {
   courses_in(reverse(reverse(text))) == courses_in(text)
 }
 
+// Reversing twice brings the words about each corner back to that corner.
+pub fn restores_every_corner(text: Str) -> Bool {
+  claim if succeeds { result }
+
+  corners_in(reverse(reverse(text))) == corners_in(text)
+}
+
 fn walked_back(courses: [Course]) -> List<Course> {
   claim result.size == courses.size
   claim every i in 0..courses.size { result[i] == courses[courses.size - 1 - i].reversed() }
 
   courses.reversed().map(each => each.reversed())
+}
+
+// The last corner is the start, which is reached last whichever way round the walk goes.
+fn met_backward(corners: [Text]) -> List<Text> {
+  claim result.size == corners.size and result.last() == corners.last()
+  claim every i in 0..corners.size - 1 { result[i] == corners[corners.size - 2 - i] }
+
+  last = corners.size - 1
+  List.filled_by(corners.size, i => copy corners[if i == last { last } else { last - 1 - i }])
 }
 
 fn rearrange(text: Str, found: [Clause]) -> Text {
@@ -53,13 +79,24 @@ fn rearrange(text: Str, found: [Clause]) -> Text {
     corner = found[if index == last { last } else { last - index - 1 }].corner
 
     out += text[copied_to..clause.walk.start]
-    out += turned_walk(text, edge, call)
-    out += text[clause.walk.end..clause.corner.start]
-    out += corner.of(text)
+    dot = text[clause.walk.end..clause.corner.start]
+    out += joined(turned_walk(text, edge, call), dot, corner.of(text))
     copied_to = clause.corner.end
+
+    // The next word needed no space before it in "5'thence", but it may now.
+    if text.get(copied_to) is some(next) and next.is_letter() { out += " " }
   }
 
   out + text[copied_to..]
+}
+
+// A semicolon keeps the corner's words apart from the walk where they'd be read as more of it, as
+// in "along Elm Rd. Iron pin set here".
+fn joined(walk: Str, dot: Str, corner: Str) -> Text {
+  plain = "{walk}{dot}{corner}"
+  clause = "thence{plain}"
+  if clauses.read(clause)[0].walk.of(clause) == walk { return plain }
+  "{walk}{dot};{corner.trim_prefix(".")}"
 }
 
 fn turned_walk(text: Str, clause: Clause, call: Call) -> Text {

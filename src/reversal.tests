@@ -1,3 +1,4 @@
+import random
 import ./plane { foot }
 import ./plat
 import ./report
@@ -21,6 +22,11 @@ test "words that give the way are turned, and names aren't" {
   ) == "THENCE in an easterly direction along Avenue E, East 1 ft; thence 5 RODS DUE SOUTHWEST"
 }
 
+test "an article that follows the direction changes with the word after it" {
+  (west, east) = ("thence 5 ft west a westerly direction", "thence 5 ft east an easterly direction")
+  expect reverse(west) == east and reverse(east) == west
+}
+
 test "the acreage is the same both ways, even with a small miss" {
   text = block_with("640.7 feet")
   expect plat.of(text, foot).verdict() is :area(_)
@@ -30,9 +36,15 @@ test "the acreage is the same both ways, even with a small miss" {
 test "the refusals" {
   expect reverse("Beginning at the well") fails :no_clauses
   expect reverse("{block} thence North") fails :unreadable
-  expect reverse(
-    "thence North 5 feet; thence East 5'thence South 5 feet thence W 5 ft"
-  ) fails :misread
+}
+
+test "moved words are kept from running together" {
+  expect reverse("thence North 5 feet; thence East 5'thence South 5 feet thence W 5 ft")
+    == "thence E 5 ft; thence North 5 feet thence West 5' thence South 5 feet"
+  expect reverse("thence N 5 feet. Iron pin here. thence W 5 ft on Elm Rd.")
+    == "thence E 5 ft on Elm Rd; Iron pin here. thence S 5 feet."
+  expect reverse("thence N 5 ft to a post; thence W 5 ft parallel")
+    == "thence E 5 ft parallel; to a post; thence S 5 ft"
 }
 
 type Degrees = Int where 0 <= it < 90
@@ -112,6 +124,9 @@ const walks = [
   "N 3 W 7' along Elm Rd.",
   "along the canal, South 9 m (30 ft)",
   "from the point of beginning, East 8 ft. along the road",
+  "South 640 feet along the row",
+  "SOUTH 640 FEET ALONG THE ROW",
+  "West 9 feet and parallel",
 ]
 
 const tails = [
@@ -127,6 +142,9 @@ const tails = [
   ", containing 4 acres",
   " to a pin 3 ft. north and 2 ft. west of the well",
   " to the place of beginning, subject to an easement of 20 feet.",
+  " to the beginning 3 feet north and",
+  ". An oak bears N 40 E 30 feet.",
+  ". Iron pin set here.",
   "\n\n",
 ]
 
@@ -138,6 +156,26 @@ test "whatever the punctuation, what can be read can be reversed twice" (
     .map(((walk, tail)) => "thence {walks[walk % walks.size]}{tails[tail % tails.size]}")
     .join(" ")
   if courses_in(text) is not none { expect restores_every_course(text) }
+}
+
+// This finds the clauses and the corner without the code that reads them.
+test "a remark stays at its corner, whichever walk it comes to follow" {
+  (lead, remark) = each(
+    (" ", "to a post"),
+    (". ", "A post stands here"),
+    (". ", "Oak bears N 40 E 30 feet"),
+    ("; ", "a post"),
+    ("\n\n", "A post"),
+  )
+
+  text = "thence N 1 foot{lead}{remark}. thence {each(walks)}; thence E 1 foot"
+  once = reverse(text)
+  expect clauses_with(remark, once) == [2] and clauses_with(remark, reverse(once)) == [1]
+}
+
+fn clauses_with(remark: Str, text: Str) -> List<Int> {
+  pieces = text.split_text("thence").list()
+  List.filled_by(pieces.size, at => at).filter(at => pieces[at].contains(remark))
 }
 
 test "a measure after the point of beginning is passed over, both ways round" {
@@ -157,8 +195,53 @@ test "a measure about a corner is read the same way after any walk" {
     "to a pin 3 feet north and",
     "to a pin from which an oak bears N 5 W 22 ft., and",
     "to the beginning of a ditch of 20 feet",
+    "to the beginning 3 feet north and",
   )
 
   text = "thence {each(walks)} {corner} thence {each(walks)} to a post; thence South 5 feet"
   if courses_in(text) is not none { expect restores_every_course(text) }
+}
+
+const jumbled_calls = [
+  "North 640 feet",
+  "N 12 E 5'",
+  "S. 78° E. 300 ft.",
+  "5 rods west",
+  "9 m N. 3 deg. W.",
+  "due SE, 7 chs",
+]
+
+const jumbled_words = """
+  . . . , ; : ( ) ' " - & é 5 and running to to To containing parallel next the The An A a an Iron
+  row Rd beginning along direction westerly Easterly north N of bears feet 3ft. 20' Smith's
+  """
+
+// Up to `most` words, not all of which have a space before them.
+fn jumble(edit rng: random.Rng, most: Int) -> Text {
+  var text = ""
+  words = jumbled_words.words().list()
+  for _ in 0..rng.between(0, most) {
+    text += ["", "", " ", " ", " ", " ", " ", "\n", "\n\n", "\u{a0}"][rng.below(10)]
+    text += words[rng.below(words.size)]
+  }
+
+  text
+}
+
+// Returns a clause that can be read. It may run straight into the next "thence".
+fn jumbled_clause(edit rng: random.Rng) -> Text {
+  loop {
+    call = jumbled_calls[rng.below(jumbled_calls.size)]
+    before = jumble(edit rng, 2)
+    clause = "thence{before} {call}{jumble(edit rng, 7)}{if rng.chance(0.8) { " " } else { "" }}"
+    if courses_in("{clause}thence N 1 ft") is some([_, _]) { return clause }
+  }
+}
+
+test "whatever the words, what can be read can be reversed again and again" (seed: u64) {
+  var rng = random.new(seed)
+  for _ in 0..20 {
+    text = List.filled_by(rng.between(1, 5), _ => jumbled_clause(edit rng)).join("")
+    expect restores_every_course(text) and restores_every_corner(reverse(text))
+  }
 }
