@@ -2,6 +2,7 @@
 import ./calls { Problem }
 import ./clauses { Clause }
 import ./plane { Length, Point }
+import ./segments { Segment }
 import ./survey { Crossing, Survey }
 
 // The outline leaves out a clause that can't be read, so that the rest stays in sight while that
@@ -63,6 +64,9 @@ fn steps_of(found: [Clause]) -> (List<Size>, List<Point>) {
 pub fn Plat.verdict(self) -> Verdict {
   claim (result is :area(_))
     == (@clauses.all(clause => clause.reading is :call(_)) and @outline.square_feet is not none)
+  claim if result is :area(square_feet) {
+    @outline.square_feet is some(surveyed) and identical(square_feet, surveyed)
+  }
 
   for index, clause in @clauses {
     if clause.reading is :unreadable(problem) { return :unreadable(index, problem) }
@@ -71,6 +75,32 @@ pub fn Plat.verdict(self) -> Verdict {
   if @outline.square_feet is some(square_feet) { return :area(square_feet) }
   if @outline.crossing is some(crossing) { return :crosses(crossing) }
   if @outline.edges.size < 3 { :too_few_edges } else { :misses }
+}
+
+// An acreage is that of the outline that the words describe, and only if that outline closes.
+pub proof fn area_is_the_outlines(text: Str, tolerance: Length) {
+  claim if of(text, tolerance) returns made and made.verdict() is :area(square_feet) {
+    made.clauses == clauses.read(text)
+      and made.clauses.size >= 3
+      and is_walk_of(made.outline.edges, made.clauses)
+      and ends_near_start(made.outline.edges, tolerance)
+      and survey.is_area_of(made.outline.edges, square_feet)
+  }
+}
+
+// Every clause can be read, and its edge makes its step from where the one before it ended.
+pub spec fn is_walk_of(edges: [Segment], found: [Clause]) -> Bool {
+  edges.size == found.size and every i in 0..found.size {
+    found[i].course() is some(course)
+      and edges[i].from == (if i == 0 { Point {} } else { edges[i - 1].to })
+      and edges[i].to.east == edges[i].from.east + course.step().east
+      and edges[i].to.north == edges[i].from.north + course.step().north
+  }
+}
+
+// A millionth of a foot for each edge is allowed for rounding.
+pub spec fn ends_near_start(edges: [Segment], tolerance: Length) -> Bool {
+  survey.is_near_start(edges.last()?.to else Point {}, tolerance + edges.size)
 }
 
 // Whether every clause can be read.

@@ -27,6 +27,7 @@ pub fn of(steps: [Point], tolerance: Length) -> Survey {
       and result.closes
       and has_no_clash(result.edges, tolerance)
       and has_clear_gap(result.edges, result.miss))
+  claim if result.square_feet is some(square_feet) { is_area_of(result.edges, square_feet) }
 
   edges = walk(steps)
   miss = edges.last()?.to else Point {}
@@ -72,6 +73,16 @@ pub spec fn follows(edges: [Segment], steps: [Point]) -> Bool {
 
 pub spec fn is_near_start(end: Point, distance: Int) -> Bool {
   end.east * end.east + end.north * end.north <= distance * distance
+}
+
+// The shoelace formula gives twice the area, in square millionths of a foot. The line that closes
+// the gap ends at (0, 0), so it adds nothing.
+pub spec fn shoelace(edges: [Segment]) -> Int {
+  edges.sum(edge => edge.from.east * edge.to.north - edge.to.east * edge.from.north)
+}
+
+pub spec fn is_area_of(edges: [Segment], square_feet: F64) -> Bool {
+  i128.of(shoelace(edges).abs()) is some(doubled) and identical(square_feet, F64(doubled) / 2e12)
 }
 
 spec fn has_no_clash(edges: [Segment], tolerance: Length) -> Bool {
@@ -155,6 +166,8 @@ fn find_in_gap(edges: [Segment], miss: Point) -> Crossing? {
 
 // Adds up the triangles between the start and each edge.
 fn area(edges: [Segment]) -> F64 {
+  claim is_area_of(edges, result)
+
   var doubled: i128 = 0
   for edge in edges { doubled += edge.side(Point {}) }
   F64(doubled.abs()) / F64(2 * foot * foot)
