@@ -1,4 +1,4 @@
-// The proof that `meets` misses no point that two segments share.
+// The proofs that no point that two segments share is missed, or put nearer than it is.
 part of segments
 
 // Whether the point that's `i` parts in `parts` along `a` is the one that's `j` parts along `b`.
@@ -26,6 +26,118 @@ pub proof fn shared_point_is_found(a: Segment, i: Int, b: Segment, j: Int, parts
   on_line_is_touched(b, a.from)
   on_line_is_touched(b, a.to)
 }
+
+pub proof fn retracing_is_found(a: Segment, i: Int, next: Segment, j: Int, parts: Int) {
+  require coincide(a, i, next, j, parts)
+
+  claim if a.to == next.from and (i != parts or j != 0) { a.is_retraced_by(next) }
+
+  // Both leave the corner the same way, so the shorter one ends on the longer.
+  if a.to == next.from {
+    if 0 < j and parts - i <= j { ends_on(a.to, next.to, j, a.from, parts - i) }
+    if j < parts - i { ends_on(a.to, a.from, parts - i, next.to, j) }
+  }
+}
+
+proof fn ends_on(corner: Point, near: Point, more: Int, far: Point, fewer: Int) {
+  require more > 0, 0 <= fewer <= more
+  require (near.east - corner.east) * more == (far.east - corner.east) * fewer
+  require (near.north - corner.north) * more == (far.north - corner.north) * fewer
+
+  claim Segment { from: corner, to: far }.touches(near)
+  claim Segment { from: far, to: corner }.touches(near)
+
+  prove is_between(near.east, corner.east, far.east)
+  prove is_between(near.north, corner.north, far.north)
+  prove Segment { from: corner, to: far }.side(near) * more == 0
+}
+
+// Whether this many parts of the segment are no longer than `distance`.
+pub spec fn share_is_within(line: Segment, share: Int, parts: Int, distance: Int) -> Bool {
+  squared((line.to.east - line.from.east) * share)
+      + squared((line.to.north - line.from.north) * share)
+    <= squared(distance * parts)
+}
+
+pub proof fn crossing_is_measured(
+  a: Segment,
+  i: Int,
+  b: Segment,
+  j: Int,
+  parts: Int,
+  distance: Size,
+) {
+  require coincide(a, i, b, j, parts), b.separates(a)
+
+  claim if a.is_crossed_within(b, distance) returns true { share_is_within(a, i, parts, distance) }
+
+  spec before = b.side(a.from).abs()
+  spec whole = before + b.side(a.to).abs()
+  prove parts * b.side(a.from) == -i * turn(b, a)
+  prove b.side(a.to) == b.side(a.from) + turn(b, a)
+  prove before * parts == i * whole
+  if a.is_crossed_within(b, distance) returns true {
+    spec east = share_of(a.east().abs(), before, whole)
+    spec north = share_of(a.north().abs(), before, whole)
+    share_is_bounded(a.east(), i, parts, before, whole, east)
+    share_is_bounded(a.north(), i, parts, before, whole, north)
+    scaled_is_within(east, north, distance, parts)
+  }
+}
+
+proof fn share_is_bounded(length: Int, i: Int, parts: Int, before: Int, whole: Int, share: Int) {
+  require parts > 0, whole > 0, i >= 0, before * parts == i * whole
+  require share * whole >= length.abs() * before
+
+  claim squared(length * i) <= squared(share * parts)
+
+  prove share * whole * parts >= length.abs() * before * parts
+  prove share * parts * whole >= length.abs() * i * whole
+  prove share * parts >= length.abs() * i
+
+  square_grows(length * i, share * parts)
+}
+
+proof fn scaled_is_within(east: Int, north: Int, distance: Int, parts: Int) {
+  require east * east + north * north <= distance * distance
+
+  claim squared(east * parts) + squared(north * parts) <= squared(distance * parts)
+}
+
+proof fn square_grows(small: Int, large: Int) {
+  require small.abs() <= large
+
+  claim squared(small) <= squared(large)
+}
+
+// Whether a point is in the segment's box, give or take a thousandth of a foot, and no further
+// from its line than the diagonal of a square of that size.
+pub spec fn is_almost_on(line: Segment, point: Point) -> Bool {
+  (east, north) = (line.to.east - line.from.east, line.to.north - line.from.north)
+  across = east * (point.north - line.from.north) - north * (point.east - line.from.east)
+  min(line.from.east, line.to.east) - 1000 <= point.east <= max(line.from.east, line.to.east) + 1000
+    and min(line.from.north, line.to.north) - 1000 <= point.north
+    and point.north <= max(line.from.north, line.to.north) + 1000
+    and squared(across) <= 2 * squared(1000) * (squared(east) + squared(north))
+}
+
+pub proof fn touching_is_near(line: Segment, point: Point) {
+  claim if line.touches(point) { is_almost_on(line, point) }
+
+  if line.touches(point) {
+    square_grows(line.side(point), 1000 * (line.east().abs() + line.north().abs()))
+    sum_is_under_diagonal(line.east(), line.north())
+  }
+}
+
+proof fn sum_is_under_diagonal(east: Int, north: Int) {
+  claim squared(1000 * (east.abs() + north.abs()))
+    <= 2 * squared(1000) * (squared(east) + squared(north))
+
+  prove squared(east.abs() - north.abs()) >= 0
+}
+
+spec fn squared(x: Int) -> Int { x * x }
 
 // This is 0 if the two are parallel.
 spec fn turn(a: Segment, b: Segment) -> Int { a.east() * b.north() - a.north() * b.east() }

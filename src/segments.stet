@@ -54,13 +54,24 @@ pub fn Segment.is_retraced_by(self, next: Segment) -> Bool {
   @touches(next.to) or next.touches(@from)
 }
 
-// Returns how far along this segment the other one crosses it.
-pub fn Segment.distance_to_crossing(self, other: Segment) -> F64 {
+// Whether the other one crosses this segment within `distance` of where this one starts.
+pub fn Segment.is_crossed_within(self, other: Segment, distance: Int) -> Bool {
   require other.separates(self)
 
-  before = F64(other.side(@from).abs())
-  after = F64(other.side(@to).abs())
-  F64(@east()).hypot(F64(@north())) * before / (before + after)
+  before = other.side(@from).abs()
+  whole = before + other.side(@to).abs()
+  east = share_of(@east().abs(), before, whole)
+  north = share_of(@north().abs(), before, whole)
+  east * east + north * north <= i128(distance) * distance
+}
+
+// It's rounded up, so that a crossing never seems nearer than it is.
+fn share_of(length: Int, part: i128, whole: i128) -> i128 {
+  require length >= 0, 0 <= part <= whole, whole > 0
+
+  claim 0 <= result <= length and result * whole >= length * part
+
+  i128(length).mul_div(part, whole, :ceiling) else never
 }
 
 pub fn Segment.reversed(self) -> Segment { Segment { from: @to, to: @from } }

@@ -47,4 +47,11 @@ test "turning right around retraces a segment, and going straight on doesn't" {
   expect not segment(0, 0, 2, 2).is_retraced_by(each(segment(2, 2, 3, 3), segment(2, 2, 0, 1)))
 }
 
-expect segment(0, 0, 4, 0).distance_to_crossing(segment(1, -1, 1, 9)) == F64(foot)
+test "a crossing is measured from the start of the segment" {
+  (line, other) = each(
+    (segment(0, 0, 20, 0), segment(5, -1, 5, 9)),
+    (segment(0, 0, -9, 12), segment(-4, 3, 0, 7)),
+  )
+
+  expect line.is_crossed_within(other, 5 * foot) and not line.is_crossed_within(other, 5 * foot - 1)
+}

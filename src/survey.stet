@@ -1,4 +1,6 @@
 // Walks an outline, and decides whether it encloses an area.
+part crossing_proofs
+
 import ./plane { Length, Point, foot }
 import ./segments { Segment, hair }
 
@@ -36,30 +38,6 @@ pub fn of(steps: [Point], tolerance: Length) -> Survey {
     find_crossing(edges, tolerance) else (if closes { find_in_gap(edges, miss) } else { none })
   has_area = edges.size >= 3 and closes and crossing is none
   Survey { edges, miss, closes, crossing, square_feet: if has_area { area(edges) } else { none } }
-}
-
-// If an outline has an area, two edges that aren't neighbors have no point in common.
-pub proof fn area_means_no_shared_point(
-  steps: [Point],
-  tolerance: Length,
-  first: Size,
-  i: Int,
-  second: Size,
-  j: Int,
-  parts: Int,
-) {
-  require first + 1 < second < steps.size, first != 0 or second != steps.size - 1
-
-  claim if of(steps, tolerance) returns outline {
-    outline.square_feet is none
-      or not segments.coincide(outline.edges[first], i, outline.edges[second], j, parts)
-  }
-
-  if of(steps, tolerance) returns outline {
-    if segments.coincide(outline.edges[first], i, outline.edges[second], j, parts) {
-      segments.shared_point_is_found(outline.edges[first], i, outline.edges[second], j, parts)
-    }
-  }
 }
 
 // Each edge makes its step, from where the one before it ended.
@@ -120,7 +98,13 @@ fn find_crossing(edges: [Segment], tolerance: Length) -> Crossing? {
   claim (result is none) == has_no_clash(edges, tolerance)
 
   for second in 1..edges.size {
+    invariant every later in 1..second {
+      every earlier in 0..later { not clash(edges, earlier, later, tolerance) }
+    }
+
     for first in 0..second {
+      invariant every earlier in 0..first { not clash(edges, earlier, second, tolerance) }
+
       if clash(edges, first, second, tolerance) { return Crossing { first, second } }
     }
   }
@@ -148,8 +132,8 @@ fn ends_clash(first: Segment, last: Segment, tolerance: Length) -> Bool {
 
   // An edge that only reaches the other may have been rounded to its far side.
   if not first.crosses(last) or first.touches(last.to) or last.touches(first.from) { return false }
-  max(first.distance_to_crossing(last), last.reversed().distance_to_crossing(first))
-    > F64(tolerance + hair)
+  reach = tolerance + hair
+  not (first.is_crossed_within(last, reach) and last.reversed().is_crossed_within(first, reach))
 }
 
 // The area is measured as if a straight line closed the gap, so no edge may pass through that line.
