@@ -51,3 +51,9 @@ test "there's no acreage if an edge goes on past a marker" {
   expect acreage(made).starts_with("No acreage: clause 1 has a second distance.")
   expect clause(made, 2).starts_with("Clause 3 has a second distance.")
 }
+
+test "an edge that runs between the end and the start is named" {
+  hooked = "thence N 50 ft thence E 2 ft thence S 100 ft thence E 2 ft thence N 50 ft"
+  expect summary(hooked, 5 * foot)
+    .starts_with("No acreage: the outline crosses itself, since edge 3 runs through the gap.")
+}
