@@ -13,6 +13,8 @@ pub type App { editor: Editor, pub readonly plat: Plat, pub readonly fixes: List
   claim @fixes == fixes.suggest(@plat)
 
 pub fn App.new(text: Str, tolerance: Length) -> App {
+  claim result.text() == text and result.plat.tolerance == tolerance
+
   App.of(Editor.with_text(text, []), tolerance)
 }
 
@@ -67,6 +69,9 @@ pub fn App.move_caret(edit self, rows: Int, columns: Size) {
 
 // Walks the boundary the other way, as one undo step. The caret stays with its edge.
 pub fn App.reverse(edit self) {
+  claim if fails { @text() == old @text() }
+  claim @plat.tolerance == old @plat.tolerance
+
   reversed = reversal.reverse(@text())
   caret = if @current_clause() is some(index) {
     clauses.read(reversed)[@plat.clauses.size - 1 - index].walk.end
@@ -81,11 +86,17 @@ pub fn App.reverse(edit self) {
 pub fn App.apply_fix(edit self, index: Size) {
   require index < @fixes.size
 
+  claim @plat.tolerance == old @plat.tolerance
+
   change = @fixes[index].change
   @rewrite(change.applied_to(@text()), change.span.start + change.phrase.size)
 }
 
-pub fn App.set_tolerance(edit self, tolerance: Length) { self = App.of(@editor, tolerance) }
+pub fn App.set_tolerance(edit self, tolerance: Length) {
+  claim @plat.tolerance == tolerance and @text() == old @text()
+
+  self = App.of(@editor, tolerance)
+}
 
 fn App.rewrite(edit self, text: Str, caret: Size) {
   @editor.set_text(text[..caret], text[caret..])

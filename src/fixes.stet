@@ -23,17 +23,20 @@ pub data Fix { change: Change, miss: Point, still_crosses: Bool }
 // Returns the best fixes, which are those that leave no crossing and the smallest gap.
 pub fn suggest(current: Plat) -> List<Fix> {
   claim every fix in result {
-    closes(plat.of(fix.change.applied_to(current.text), current.tolerance))
+    is_outcome(fix, plat.of(fix.change.applied_to(current.text), current.tolerance))
   }
+
+  claim if not current.is_complete() or current.outline.closes { result.is_empty() }
+  claim result.size <= 9
 
   var fixes = List<Fix>()
   for change in propose(current) {
     invariant every fix in fixes {
-      closes(plat.of(fix.change.applied_to(current.text), current.tolerance))
+      is_outcome(fix, plat.of(fix.change.applied_to(current.text), current.tolerance))
     }
 
     changed = plat.of(change.applied_to(current.text), current.tolerance)
-    if closes(changed) {
+    if changed.is_complete() and changed.outline.closes {
       still_crosses = changed.outline.crossing is not none
       fixes.push(Fix { change, miss: changed.outline.miss, still_crosses })
     }
@@ -42,7 +45,13 @@ pub fn suggest(current: Plat) -> List<Fix> {
   fixes.sorted_by(fix => fix.still_crosses)
 }
 
-fn closes(changed: Plat) -> Bool { changed.is_complete() and changed.outline.closes }
+// The changed words can all be read, and end within the tolerance of the start, where the fix says.
+spec fn is_outcome(fix: Fix, changed: Plat) -> Bool {
+  plat.is_walk_of(changed.outline.edges, changed.clauses)
+    and plat.ends_near_start(changed.outline.edges, changed.tolerance)
+    and fix.miss == (changed.outline.edges.last()?.to else Point {})
+    and fix.still_crosses == (changed.outline.crossing is not none)
+}
 
 data Candidate { change: Change, miss: Point }
 
