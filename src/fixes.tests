@@ -1,5 +1,7 @@
+import random
 import ./clauses
 import ./samples { block, block_with, bow_tie, orchard }
+import ./slip_model { Edge, Part }
 
 fn suggested(text: Str, tolerance: plane.Length = foot) -> List<Text> {
   suggest(plat.of(text, tolerance)).map(fix => "{fix.change.clause + 1}: {fix.change.phrase}")
@@ -27,6 +29,17 @@ test "each kind of slip is found, and its fix gives back the words that were mea
   text = orchard.replace(mistake.meant, mistake.written)
   best = suggest(plat.of(text, foot)).first() else panic("nothing was suggested")
   expect best.change.applied_to(text) == orchard and best.change.slip == mistake.slip
+}
+
+test "a unit may have been meant as miles or inches" {
+  (meant, written) = each(("0.25 miles", "0.25 yards"), ("15840 inches", "15840 feet"))
+  text = "thence N 1,320 ft thence E 9 ft thence S {written} thence W 9 ft"
+  expect suggested(text).has("3: {meant}")
+}
+
+test "a missing digit may be the only decimal place" {
+  text = "thence N 70.7 m thence E 9 ft thence S 70 m thence W 9 ft"
+  expect suggested(text) == ["1: 70.0 m", "3: 70.7 m"]
 }
 
 test "where either of two edges could be at fault, both are offered" {
@@ -83,4 +96,84 @@ test "no fix is offered to the size of something beside an edge" {
 
   expect suggested(text).is_empty()
   expect plat.of(text, foot).verdict() is :unreadable(0, :no_distance)
+}
+
+fn with_edge(edges: [Edge], index: Size, edge: Edge) -> List<Edge> {
+  var changed = copy edges
+  changed[index] = edge
+  changed
+}
+
+// The smallest gap that any slip in this part of this clause would leave, in feet.
+fn least_gap(edges: [Edge], index: Size, part: Part) -> F64 {
+  var least = F64.infinity()
+  for slip in slip_model.Slip.all {
+    for edge in edges[index].after(slip, part) {
+      least = min(least, slip_model.gap(with_edge(edges, index, edge)))
+    }
+  }
+
+  least
+}
+
+fn is_for(fix: Fix, index: Size, part: Part) -> Bool {
+  fix.change.clause == index and fix.change.phrase.contains("°") == (part is :direction)
+}
+
+// Gaps are compared to a hundredth of a foot.
+const as_good = 0.0101
+
+test "the slip that was made is undone, unless a change to the same words is as good" (seed: u64) {
+  var rng = random.new(seed)
+  for slip in slip_model.Slip.all {
+    for part in Part.all {
+      meant = slip_model.closed_outline(edit rng)
+      index = rng.below(meant.size)
+      some(written) = rng.choice(meant[index].after(slip, part)) else continue
+      edges = with_edge(meant, index, written)
+      if slip_model.gap(edges) < 1.001 { continue }
+
+      text = slip_model.description(edges)
+      found = suggest(plat.of(text, foot)).filter(fix => is_for(fix, index, part))
+      expect found is [fix]
+        and plain_gap(fix.change.applied_to(text)) <= slip_model.gap(meant) + as_good
+    }
+  }
+}
+
+// A loose tolerance lets several clauses explain the miss, and a second slip may leave none that
+// do.
+test "the fixes are the best that a search of every slip finds" (seed: u64, loose: u8) {
+  var rng = random.new(seed), edges = slip_model.closed_outline(edit rng)
+  for _ in 0..rng.between(1, 2) {
+    index = rng.below(edges.size)
+    slips = slip_model.Slip.all.flat_map(slip => edges[index].after(slip, Part.all[rng.below(2)]))
+    edges[index] = rng.choice(slips) else panic("any edge can have a slip")
+  }
+
+  tolerance = 1.0 + F64(loose) + 1.0 / 1024.0
+  text = slip_model.description(edges)
+  fixes = suggest(plat.of(text, nearest_int(tolerance * 1e6)))
+  if slip_model.gap(edges) <= tolerance {
+    expect fixes.is_empty()
+    return
+  }
+
+  gaps = fixes.map(fix => plain_gap(fix.change.applied_to(text)))
+  for index in 0..edges.size {
+    for part in Part.all {
+      least = least_gap(edges, index, part)
+      if fixes.find_where(fix => is_for(fix, index, part)) is some(at) {
+        expect fixes.count(fix => is_for(fix, index, part)) == 1
+        expect least - 1e-4 <= gaps[at] <= min(least + as_good, tolerance)
+      } else {
+        expect least > tolerance or (fixes.size == 9 and gaps.all(gap => gap <= least + as_good))
+      }
+    }
+  }
+
+  for at in 1..fixes.size {
+    (earlier, later) = (fixes[at - 1].still_crosses, fixes[at].still_crosses)
+    expect if earlier == later { gaps[at - 1] <= gaps[at] + as_good } else { later }
+  }
 }

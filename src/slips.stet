@@ -1,5 +1,5 @@
 // The single slips that a writer makes, and what a phrase might have been before each of them.
-import ./phrases { compass_point }
+import ./phrases { Unit, compass_point }
 import ./plane { millionths_text }
 import ./reversal { opposite }
 import ./tokens { Span, Token }
@@ -20,7 +20,6 @@ pub table Slip    | label: Str {
 pub data Guess { slip: Slip, phrase: Text }
 
 const digits = "0123456789"
-const units = ["feet", "yards", "meters", "rods", "chains", "links"]
 
 // `phrase` is a direction, such as "North 12 degrees East" or "West".
 pub fn for_direction(phrase: Str) -> List<Guess> {
@@ -52,7 +51,7 @@ pub fn for_direction(phrase: Str) -> List<Guess> {
 pub fn for_distance(phrase: Str) -> List<Guess> {
   number = tokens.split(phrase)[0]
   for_number(phrase, number)
-    + units.map(unit => Guess { slip: :wrong_unit, phrase: "{number.text} {unit}" })
+    + Unit.all.map(unit => Guess { slip: :wrong_unit, phrase: "{number.text} {unit.name}" })
 }
 
 pub fn replaced(text: Str, span: Span, replacement: Str) -> Text {
@@ -91,6 +90,11 @@ fn numbers_near(number: Str) -> List<(Slip, Text)> {
     if rest.size >= 2 and rest[1] != '.' {
       near.push((:swapped_digits, "{before}{rest[1..2]}{rest[..1]}{rest[2..]}"))
     }
+  }
+
+  // A number that loses its one decimal place loses its point too.
+  if not number.has('.') {
+    for digit in digits.chars { near.push((:missing_digit, "{number}.{digit}")) }
   }
 
   bare = number.replace(".", "")
