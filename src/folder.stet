@@ -31,6 +31,16 @@ fn read_description(path: Path) -> Text? {
 
 // The old sketch goes first, so whatever fails, none is left beside words that it isn't for.
 pub fn Folder.save(edit self, plat: Plat, may_overwrite: Bool) {
+  // Words only count as saved once they've been written, and the sketch that follows is theirs.
+  claim @saved == old @saved
+    or (@saved == plat.text and any io.save(_, bytes) returned _ { bytes == plat.text.bytes })
+  claim if succeeds { @saved == plat.text and io.save.calls.size == 2 }
+  claim before io.save(_, bytes) {
+    io.remove returned _
+      and io.save never failed
+      and bytes == if io.save called { svg.of(plat).bytes } else { plat.text.bytes }
+  }
+
   io.make_folders(@path)
   _lock = io.lock("{@path}/", longest_wait)
   if not may_overwrite and read_description(@path) is some(found) {

@@ -51,3 +51,16 @@ test "whatever fails, the words are the old or the new, and any sketch is theirs
     expect io.read_text("north/sketch.svg") == sketch_of(text)
   }
 }
+
+test "editors that are interrupted at once each keep their words" {
+  texts = [block, orchard, "thence"]
+  names = simulate(only: [], () => tasks.map_index(3, index => open("north").rescue(texts[index])))
+  for index, name in names { expect io.read_text("north/{name}") == texts[index] }
+  expect open("north").rescued == names.sorted()
+}
+
+test "words that are said to be kept survive a power cut" {
+  name: Text? = simulate(() => open("north").rescue(block) catch _ { none })
+  Disk.restart(Sim.below(9))
+  if name is some(kept) { expect io.read_text("north/{kept}") == block }
+}

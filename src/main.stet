@@ -38,6 +38,10 @@ fn run_on_screen(edit state: view.State) -> ui.Ending {
 }
 
 fn main() -> u8 {
+  // However else the editor ends, it tries to keep any unsaved words.
+  claim after run_on_screen(_) returned ending { ending is :quit or rescue called }
+  claim after run_on_screen(_) failed _ { rescue called }
+
   options = cli.read<Options>("parcel") catch e { return cli.report(e) }
   tolerance = tokens.read_feet(options.tolerance)
     else return cli.report(cli.invalid("parcel", "--tolerance takes feet, from 0 to 1,000,000"))

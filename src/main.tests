@@ -43,6 +43,13 @@ test "the terminal is put back after SIGTERM, and the words are kept" {
   expect Fs.files["north/unsaved-1.txt"] == "thence"
 }
 
+test "the words are kept if the terminal is lost" {
+  run_as_written()
+  Stdin.input = copy "thence".bytes
+  Stdin.stays_open = false
+  expect main() != 0 and Fs.files["north/unsaved-1.txt"] == "thence"
+}
+
 test "it says so if there's no terminal" {
   Terminal.attached = false
   expect main() == 1 and Log.lines.any(line => line.contains("can't use the terminal"))

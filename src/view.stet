@@ -44,6 +44,10 @@ pub fn State.unsaved_text(self) -> Str? {
 
 // This runs again after every key, so it changes the app only inside a handler.
 pub fn show(edit state: State) {
+  // It only quits with the words saved, or straight after the key that discards them.
+  claim never uses ui.quit except [quit, discard]
+  claim before discard() { last ui.is_pressed(key) returned true and key == :char('d') }
+
   ui.intercept_keys(_ => {
     state.notice.clear()
     false
@@ -57,7 +61,7 @@ pub fn show(edit state: State) {
   }
 
   if ui.is_pressed(:char('q'), mods: :ctrl, help: "quit") {
-    if state.unsaved_text() is none { ui.quit() } else { state.dialog = :unsaved }
+    if state.unsaved_text() is none { quit(state) } else { state.dialog = :unsaved }
   }
 
   ui.row(height: :fill, () => {
@@ -155,6 +159,8 @@ fn tolerance_dialog(edit state: State, take entry: Entry) {
 
 // Returns whether both the words and the sketch were saved.
 fn save(edit state: State, may_overwrite: Bool = false) -> Bool {
+  claim if result { state.app.text() == state.folder.saved }
+
   state.dialog = none
   state.folder.save(state.app.plat, may_overwrite) catch e {
     match e {
@@ -169,11 +175,19 @@ fn save(edit state: State, may_overwrite: Bool = false) -> Bool {
   true
 }
 
+fn quit(state: State) {
+  proved require state.app.text() == state.folder.saved
+
+  ui.quit()
+}
+
+fn discard() { ui.quit() }
+
 fn unsaved_dialog(edit state: State) {
   ui.dialog("unsaved", "Quit", () => {
     ui.text("The description has changes that aren't saved.")
-    if ui.is_pressed(:char('s'), help: "save") and save(edit state) { ui.quit() }
-    if ui.is_pressed(:char('d'), help: "discard") { ui.quit() }
+    if ui.is_pressed(:char('s'), help: "save") and save(edit state) { quit(state) }
+    if ui.is_pressed(:char('d'), help: "discard") { discard() }
     if ui.is_pressed(:escape, help: "go back") { state.dialog = none }
     ui.key_help()
   })
