@@ -1,13 +1,17 @@
 // These tests type into the view, with no terminal.
 import system { FakeDisk }
 import ./plane { foot }
-import ./samples { block, block_with }
+import ./plat
+import ./reversal
+import ./samples { block, block_with, bow_tie }
+import ./svg
 
 with Fs, Disk, FileInfo, FileControl = FakeDisk.new()
 
 const up = "\x1b[A"
 const page_up = "\x1b[5~"
 const ctrl_home = "\x1b[1;5H"
+const ctrl_end = "\x1b[1;5F"
 
 type Screen { state: State, session: ui.Session }
 
@@ -187,4 +191,114 @@ test "an extra first digit is called that" {
   expect screen.state.app.fixes.size == 2
   expect shown.contains("1  Clause 3: 1640 feet → 640 feet (an extra digit;")
   expect shown.contains("2  Clause 1: 640 feet → 1640 feet (a missing digit;")
+}
+
+type Action =
+  | write(u8)
+  | erase
+  | move(u8)
+  | undo
+  | redo
+  | turn_around
+  | fix(u8)
+  | choose_tolerance(u8)
+  | keep(overwrites: Bool)
+  | other_editor_saves
+  | fill_disk(Bool)
+
+type Actions = List<Action> where it.size <= 16
+
+const snippets = ["1", " ", "\r", "é", "; thence", " thence East 2 ft"]
+const moves = [up, "\x1b[B", "\x1b[D", "\x1b[C", page_up, "\x1b[6~", ctrl_home, ctrl_end]
+
+// `saved` is what this editor last read or wrote, and `on_disk` is what any editor last wrote.
+data Model { tolerance: Length = foot, saved: Text, on_disk: Text, is_full: Bool = false }
+
+fn Screen.act(edit self, action: Action, edit model: Model) {
+  was = copy @state.app.text()
+  match action {
+    :write(pick) => _ = @press(snippets[pick % snippets.size])
+    :erase => _ = @press("\x7f")
+    :undo => _ = @press("\x1a")
+    :redo => _ = @press("\x19")
+    :move(pick) => {
+      _ = @press(moves[pick % moves.size])
+      expect @state.app.text() == was
+    }
+    :turn_around => {
+      _ = @press("\x12")
+      expect @state.app.text() == (reversal.reverse(was) catch _ { copy was })
+    }
+    :fix(pick) => if not @state.app.fixes.is_empty() {
+      index = pick % @state.app.fixes.size
+      fixed = @state.app.fixes[index].change.applied_to(was)
+      expect @press("\x06{index + 1}").contains("within the") and @state.app.text() == fixed
+    }
+    :choose_tolerance(feet) => {
+      _ = @press("\x14{feet}\r")
+      model.tolerance = Int(feet) * foot
+      expect @state.app.text() == was
+    }
+    :keep(overwrites) => @keep(overwrites, edit model)
+    :other_editor_saves => if not model.is_full {
+      var other = folder.open("north")
+      other.save(plat.of(bow_tie, foot), false)
+      model.on_disk = bow_tie
+    }
+    :fill_disk(is_full) => {
+      // With just `free_bytes` at 0, removing the old sketch would make room for some saves.
+      Fs.max_file_size = if is_full { 0 } else { 1 << 30 }
+      model.is_full = is_full
+    }
+  }
+}
+
+fn Screen.keep(edit self, overwrites: Bool, edit model: Model) {
+  text = copy @state.app.text()
+  var shown = @press("\x13")
+  is_asked = model.on_disk != model.saved and model.on_disk != text
+  expect shown.contains("Something else has changed") == is_asked
+  if is_asked {
+    shown = @press(if overwrites { "o" } else { "\x1b" })
+  }
+
+  is_written = (overwrites or not is_asked) and not model.is_full
+  expect shown.contains("Saved description.txt") == is_written
+  if is_written {
+    (model.saved, model.on_disk) = (text, text)
+    expect Fs.files["north/sketch.svg"] == svg.of(plat.of(text, model.tolerance)).bytes
+  }
+}
+
+// The text, the sketch, the report and the reading of the last clause.
+fn Screen.picture(edit self) -> List<Text> { @press(ctrl_end).lines()[1..].map(line => copy line) }
+
+test "after any actions, the screen and the files are for the words, and none are lost" (
+  starts_wrong: Bool,
+  actions: Actions,
+) {
+  start = if starts_wrong { block_with("460 feet") } else { copy block }
+  var screen = Screen.new(start, (100, 50)), model = Model { saved: start, on_disk: start }
+  for action in actions {
+    screen.act(action, edit model)
+    expect saved_text() == model.on_disk
+    expect screen.frame().text().contains("(not saved)") == (screen.state.app.text() != model.saved)
+  }
+
+  text = copy screen.state.app.text()
+  var fresh = Screen {
+    state: State { app: App.new(text, model.tolerance), folder: folder.open("north") },
+    session: ui.Session.new((100, 50)),
+  }
+
+  expect screen.picture() == fresh.picture()
+  _ = screen.press("\x11")
+  expect screen.session.has_quit() == (text == model.saved)
+
+  // Whatever was done to the words can be undone.
+  if not screen.session.has_quit() {
+    _ = screen.press("\x1b")
+    _ = screen.press("\x1a".repeat(actions.size * 4))
+    expect screen.state.app.text() == start
+  }
 }
