@@ -89,7 +89,6 @@ pub proof fn area_means_ends_meet_nearby(
 
   if of(steps, tolerance) returns outline and outline.square_feet is not none {
     prove not clash(outline.edges, 0, steps.size - 1, tolerance)
-    prove not ends_clash(outline.edges[0], outline.edges[steps.size - 1], tolerance)
     ends_only_nick(outline.edges[0], i, outline.edges[steps.size - 1], j, parts, tolerance)
   }
 }
@@ -123,6 +122,8 @@ proof fn ends_only_nick(
 
   if segments.coincide(first, i, last, j, parts) {
     segments.shared_point_is_found(first, i, last, j, parts)
+
+    // Unless they cross, the end or the start is on the other edge.
     segments.touching_is_near(first, last.to)
     segments.touching_is_near(last, first.from)
     if first.crosses(last) {

@@ -23,7 +23,7 @@ pub proof fn shared_point_is_found(a: Segment, i: Int, b: Segment, j: Int, parts
   // Unless they cross, one of the four ends is on the other segment.
   on_line_is_touched(a, b.from)
   on_line_is_touched(a, b.to)
-  on_line_is_touched(b, a.from)
+  on_line_is_touched(b, a.from)  // These two are the same, the other way about.
   on_line_is_touched(b, a.to)
 }
 
@@ -46,10 +46,6 @@ proof fn ends_on(corner: Point, near: Point, more: Int, far: Point, fewer: Int) 
 
   claim Segment { from: corner, to: far }.touches(near)
   claim Segment { from: far, to: corner }.touches(near)
-
-  prove is_between(near.east, corner.east, far.east)
-  prove is_between(near.north, corner.north, far.north)
-  prove Segment { from: corner, to: far }.side(near) * more == 0
 }
 
 // Whether this many parts of the segment are no longer than `distance`.
@@ -73,8 +69,8 @@ pub proof fn crossing_is_measured(
 
   spec before = b.side(a.from).abs()
   spec whole = before + b.side(a.to).abs()
-  prove parts * b.side(a.from) == -i * turn(b, a)
-  prove b.side(a.to) == b.side(a.from) + turn(b, a)
+
+  // The two sides are in the same ratio as the two pieces of `a`.
   prove before * parts == i * whole
   if a.is_crossed_within(b, distance) returns true {
     spec east = share_of(a.east().abs(), before, whole)
@@ -90,10 +86,6 @@ proof fn share_is_bounded(length: Int, i: Int, parts: Int, before: Int, whole: I
   require share * whole >= length.abs() * before
 
   claim squared(length * i) <= squared(share * parts)
-
-  prove share * whole * parts >= length.abs() * before * parts
-  prove share * parts * whole >= length.abs() * i * whole
-  prove share * parts >= length.abs() * i
 
   square_grows(length * i, share * parts)
 }
@@ -133,8 +125,6 @@ pub proof fn touching_is_near(line: Segment, point: Point) {
 proof fn sum_is_under_diagonal(east: Int, north: Int) {
   claim squared(1000 * (east.abs() + north.abs()))
     <= 2 * squared(1000) * (squared(east) + squared(north))
-
-  prove squared(east.abs() - north.abs()) >= 0
 }
 
 spec fn squared(x: Int) -> Int { x * x }
@@ -155,8 +145,6 @@ proof fn ranges_overlap(a0: Int, a1: Int, i: Int, b0: Int, b1: Int, j: Int, part
   claim if i == 0 or a0 == a1 { is_between(a0, b0, b1) }
   claim if i == parts { is_between(a1, b0, b1) }
   claim if b0 == b1 { is_between(b0, a0, a1) }
-
-  prove min(b0, b1) * parts <= b0 * (parts - j) + b1 * j <= max(b0, b1) * parts
 }
 
 // The ends of `b` are on opposite sides of `a`, unless one is the shared point or they're in line.

@@ -98,10 +98,6 @@ fn find_crossing(edges: [Segment], tolerance: Length) -> Crossing? {
   claim (result is none) == has_no_clash(edges, tolerance)
 
   for second in 1..edges.size {
-    invariant every later in 1..second {
-      every earlier in 0..later { not clash(edges, earlier, later, tolerance) }
-    }
-
     for first in 0..second {
       invariant every earlier in 0..first { not clash(edges, earlier, second, tolerance) }
 
