@@ -3,9 +3,10 @@
 ## Open questions
 - **Should a second distance be refused where there's no "to"?** It is, anywhere in the words about the corner. Those also start at a semicolon, a new sentence, a blank line or "containing", and "North 30 feet; continuing 610 feet" would otherwise be cut short.
 - **Should "beginning" excuse a later measure when it comes before the "to"?** It doesn't, as in "thence from the point of beginning North 640 feet to a pin, subject to an easement of 20 feet". Reversing moves the corner's words away from that "beginning", so the description could be read but not reversed.
+- **Should a dot after a short capitalized word end a sentence?** It doesn't, so that "along Geo. Smith's fence" and "Co. Rd. A" stay whole. But in "along Almond Way. A post stands here", the post is then taken for words about the edge, and a reversal moves it with the edge. No bearing or distance changes, and a semicolon mends it.
 
 ## Rules that must always hold
-1. Reversing my description twice gives me back every bearing and distance exactly.
+1. If my description can be read, it can be reversed, and what's read as the words about a corner stays with that corner. Reversing it twice gives me back every bearing and distance exactly.
 2. An outline that crosses itself gets no acreage.
 3. An outline that misses closing by more than my tolerance gets no acreage.
 4. A fix is only suggested if making it brings the gap within my tolerance.
@@ -16,16 +17,16 @@
 ## Other rules
 - Words before the first "thence" only name the starting point. A bearing there isn't drawn.
 - A clause that can't be read is left out of the sketch, and the edges after it are drawn from where the one before it ended. Until it's mended there's no acreage, fix or reversal.
-- A dot before a capitalized word starts the words about the corner, unless that's a compass word, or the dot could end an abbreviation, as in "Co. Rd. A". That's a word of up to three letters, other than an ordinary one in lower case such as "row". After a distance, or before a word such as "The", "An" or "This", the dot ends the sentence anyway.
+- A dot ends a sentence if a capitalized word follows, other than a compass word. It doesn't after what could be an abbreviation, which is any word of up to three letters but an ordinary one in lower case, such as "row". Even then it does after a distance, or before a word such as "The", "An" or "This".
 - A number is written in digits, with at most six decimal places. Fractions, and sums such as "10 chains 25 links", are refused.
 - Beside an edge's length, another measure is refused as a second distance even if it couldn't be the length, as in "along an existing 20 foot road 640 feet". It's passed over if it comes straight after "a", "an", "the", "said" or "its", or straight before "from", "wide" or words such as "west of".
 - A distance is more than 0 and at most 1,000,000 feet, since the ground is taken to be flat. A tolerance is from 0 to the same. A foot is the international foot.
 - "Northeast" is exactly North 45 degrees East. "Northerly" isn't a direction.
 - A miss of exactly the tolerance closes. The area is measured as if a straight line closed the gap, so it's the same in both directions, and no edge may pass through that line.
 - The tolerance isn't remembered between sessions. The saved sketch says which one was used.
-- A last edge that overshoots the start and nicks the first edge isn't a crossing, if the two cross within the tolerance of both the start and the end.
+- A last edge that overshoots the start and nicks the first edge isn't a crossing, if the two cross within the tolerance of both the start and the end. Nor is it one, wherever they cross, if the end is within about a thousandth of a foot of the first edge, or the start is as near the last, since rounding can do that.
 - An outline that only touches itself, or comes within about a thousandth of a foot of that, counts as crossing.
-- A slip is one of these, in one clause: a compass word or a whole direction turned around, two neighboring digits swapped, one digit wrong, missing or extra, a misplaced decimal point, the wrong unit, or an angle in degrees measured from east or west. A clause that's missing or repeated isn't one.
+- A slip is one of these, in one clause: a compass word or a whole direction turned around, two neighboring digits swapped, one digit wrong, missing or extra, a misplaced decimal point, the wrong unit, or an angle in degrees measured from east or west. A clause that's missing or repeated isn't one. Digits aren't swapped across a point, and a point is only moved among the digits that are written.
 - Fixes are offered once there are three edges. At most nine are, with at most one for each direction or distance. Those that leave the smallest gap come first, but any that leave a crossing come last, and say so.
 - Reversing moves the words about each edge and corner, and turns around words such as "northerly". It doesn't change "upstream", "left" or anything in parentheses, and says to check those. Where moved words would run together, it adds a space or a semicolon, as in "along Elm Rd; Iron pin here", and reversing again doesn't take that out.
 - A description can be saved in any state. Its sketch then says why there's no acreage.

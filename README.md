@@ -53,23 +53,39 @@ The rule is simple, and **other wording may still be misread, so check what's re
 These are about the directions and distances as they were read. Reading them from the prose, and the trigonometry that turns each into a step east and north, are only tested.
 
 - There's an acreage only if every clause was read, there are at least three edges, and they end within the tolerance of the start. A millionth of a foot for each edge is allowed for rounding.
-- If there's an acreage, no two edges that aren't neighbors have a point in common. The first and last edges count as neighbors. The rules for neighbors, which mustn't run back along each other or cross beyond a small overshoot, are only tested.
+- The area is that outline's, by the shoelace formula, with a straight line across any gap. It's exact until it's turned into square feet. Turning those into acres, and writing them, are only tested.
+- If there's an acreage, the outline doesn't cross or touch itself:
+  - Two edges that follow each other have only their corner in common, and no other two have any point in common, apart from the first and the last.
+  - Those two only meet within the tolerance and a thousandth of a foot of both the start and the end. That isn't claimed if the end is within about a thousandth of a foot of the first edge, or the start is as near the last.
+  - No other edge touches the line across the gap.
+- No fix is offered while a clause can't be read, or once the outline closes, and there are never more than nine.
 - The report and the fixes that the editor holds are always those of its current text and tolerance. Putting them on the screen and in the SVG is only tested.
+- The editor only quits by itself if its words are those that it last read or wrote, or straight after the key that discards them. After Ctrl-C, a signal or a terminal error, it goes on to the step that rescues them. That this step keeps them is only tested.
+- A save removes a file, writes the words, and only then writes their sketch, and the words don't count as saved until they've been written. Which files those are, and what's on the disk after a failure, are only tested.
+
+That a sound outline does get its acreage is only tested.
 
 ## What's checked on every call
 It's proved that these checks can't be skipped.
 
-- Each suggested fix is made on a copy of the text, which is read again, and the fix is dropped unless that closes within the tolerance. That the right slips are found is only tested.
-- A reversed description is read again, and refused unless it has the same distances and the opposite bearings, in the opposite order. From that it's proved that two reversals that go through restore every bearing and distance exactly. That they do go through, and that each corner keeps its words, is only tested.
+- Each suggested fix is made on a copy of the text, which is read again. The fix is dropped unless every clause can be read, and the edges end within the tolerance of the start. That the right slips are found, and that choosing one puts those words in the editor, are only tested.
+- A reversed description is read again, and refused unless it has the same distances and the opposite bearings, in the opposite order, and the same words at each corner. From that it's proved that two reversals that go through restore every bearing and distance exactly, and every corner's words. That they do go through, and which words are about a corner, are only tested.
 
 ## What's only tested
-Also the size of the area, the sketch, the keys, and saving. Saving is tested with crashes, power cuts, a full disk and two editors at once. test/run.stet takes 2,002 clauses through the built program.
+Besides the examples, these run on generated input:
+
+- **Outlines** with slanting edges are written out in words. Their crossings and areas are compared with a model that has none of the program's geometry (src/plat.tests).
+- **Slips** of every kind are made in outlines that close. Each has to be undone, unless another change to the same words is as good, and the fixes are compared with a search of every slip (src/fixes.tests).
+- **Jumbled descriptions** that can be read have to be reversed, and reversed again (src/reversal.tests).
+- **Sessions** of typing, undoing, reversing, fixing and saving, with a failing disk and a second editor, have to leave the screen as a new editor would draw it, and the files as a model says (src/view.tests).
+
+The sketch's drawing is tested on examples. Saving is also tested with crashes, power cuts, a full disk and two editors at once. test/run.stet takes 2,002 clauses through the built program.
 
 ## Where things are
 | In src/ | What it does |
 |-|-|
 | tokens, phrases, measures, calls, clauses | Read prose into courses |
-| plane, course, segments, segment_proofs, survey | Geometry: the miss, crossings and area |
+| plane, course, segments, segment_proofs, survey, crossing_proofs | Geometry: the miss, crossings and area |
 | plat, report | All that follows from a text, and the sentences that say it |
 | reversal, slips, fixes | Rewrite the text |
 | viewport, sketch, svg | Draw the outline |
