@@ -302,3 +302,10 @@ test "after any actions, the screen and the files are for the words, and none ar
     expect screen.state.app.text() == start
   }
 }
+
+test "a description that a word processor has saved in another encoding can be overwritten" {
+  var screen = Screen.new("a")
+  Fs.files["north/description.txt"] = [0x31, 0x32, 0xb0]  // 12° in Windows-1252
+  expect screen.press("b\x13").contains("Something else has changed")
+  expect screen.press("o").contains("Saved") and saved_text() == "ab"
+}
