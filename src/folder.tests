@@ -64,3 +64,16 @@ test "words that are said to be kept survive a power cut" {
   Disk.restart(Sim.below(9))
   if name is some(kept) { expect io.read_text("north/{kept}") == block }
 }
+
+test "whatever something else has written is kept until I say to overwrite it" (theirs: List<u8>) {
+  var folder = open("north")
+  save_text(edit folder, block)
+  Fs.files["north/description.txt"] = copy theirs
+  if theirs != block.bytes and theirs != orchard.bytes {
+    expect save_text(edit folder, orchard) fails ChangedElsewhere {}
+    expect Fs.files["north/description.txt"] == theirs
+  }
+
+  save_text(edit folder, orchard, may_overwrite: true)
+  expect open("north").saved == orchard
+}
