@@ -20,13 +20,14 @@ pub fn open(path: Path) -> Folder {
   names = io.list_names(path) catch io.Error { reason: :missing, .. } { [] }
   Folder {
     path,
-    saved: read_description(path) else "",
+    saved: io.read_text("{path}/description.txt") catch io.Error { reason: :missing, .. } { "" },
     rescued: names.filter(name => name.starts_with(rescue_prefix)),
   }
 }
 
-fn read_description(path: Path) -> Text? {
-  io.read_text("{path}/description.txt") catch io.Error { reason: :missing, .. } { none }
+// What something else has written needn't be UTF-8.
+fn Folder.read_bytes(self) -> List<u8>? {
+  io.read("{@path}/description.txt") catch io.Error { reason: :missing, .. } { none }
 }
 
 // The old sketch goes first, so whatever fails, none is left beside words that it isn't for.
@@ -43,8 +44,8 @@ pub fn Folder.save(edit self, plat: Plat, may_overwrite: Bool) {
 
   io.make_folders(@path)
   _lock = io.lock("{@path}/", longest_wait)
-  if not may_overwrite and read_description(@path) is some(found) {
-    if found != @saved and found != plat.text { fail ChangedElsewhere {} }
+  if not may_overwrite and @read_bytes() is some(found) {
+    if found != @saved.bytes and found != plat.text.bytes { fail ChangedElsewhere {} }
   }
 
   io.remove("{@path}/sketch.svg")
