@@ -177,3 +177,16 @@ test "the fixes are the best that a search of every slip finds" (seed: u64, loos
     expect if earlier == later { gaps[at - 1] <= gaps[at] + as_good } else { later }
   }
 }
+
+// A block with notches in its north side. Making one much deeper would cut through the south side.
+fn comb(notches: Size, last_side: Str) -> Text {
+  notch = "thence East 10 feet; thence South 50 feet; thence East 10 feet; thence North 50 feet; "
+  """
+    thence North 60 feet; {notch.repeat(notches)}
+    thence East 10 feet; thence South {last_side}; thence West {notches * 20 + 10} feet.
+    """
+}
+
+test "fixes that leave a crossing don't crowd out the one that doesn't" {
+  expect suggested(comb(10, "30 feet"))[0] == "43: 60 feet"
+}

@@ -309,3 +309,10 @@ test "a description that a word processor has saved in another encoding can be o
   expect screen.press("b\x13").contains("Something else has changed")
   expect screen.press("o").contains("Saved") and saved_text() == "ab"
 }
+
+test "a full list of fixes doesn't pass for all that there are" {
+  steps = "thence North 10 feet; thence East 10 feet; ".repeat(10)
+  var screen = Screen.new("{steps}thence South 100 feet; thence West 130 feet.", (80, 24))
+  expect screen.press("")
+    .contains("Found 9 or more slips that would explain the miss. Ctrl-F chooses a fix.")
+}
