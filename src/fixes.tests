@@ -1,5 +1,6 @@
 import random
 import ./clauses
+import ./reversal
 import ./samples { block, block_with, bow_tie, orchard }
 import ./slip_model { Edge, Part }
 
@@ -189,4 +190,20 @@ fn comb(notches: Size, last_side: Str) -> Text {
 
 test "fixes that leave a crossing don't crowd out the one that doesn't" {
   expect suggested(comb(10, "30 feet"))[0] == "43: 60 feet"
+}
+
+test "the slip that was made is only left out for nine fixes that each give an acreage" (
+  notches: u8,
+  digit: u8,
+  is_reversed: Bool,
+) {
+  var texts = [comb(notches % 25, "60 feet"), comb(notches % 25, "{digit % 9 + 1}0 feet")]
+  for edit text in texts {
+    if is_reversed { text = reversal.reverse(text) }
+  }
+
+  fixed = suggest(plat.of(texts[1], foot)).map(fix => fix.change.applied_to(texts[1]))
+  expect texts[1] == texts[0]
+    or fixed.has(texts[0])
+    or fixed.count(text => plat.of(text, foot).verdict() is :area(_)) == 9
 }
