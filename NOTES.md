@@ -27,7 +27,7 @@
 - A last edge that overshoots the start and nicks the first edge isn't a crossing, if the two cross within the tolerance of both the start and the end. Nor is it one, wherever they cross, if the end is within about a thousandth of a foot of the first edge, or the start is as near the last, since rounding can do that.
 - An outline that only touches itself, or comes within about a thousandth of a foot of that, counts as crossing.
 - A slip is one of these, in one clause: a compass word or a whole direction turned around, two neighboring digits swapped, one digit wrong, missing or extra, a misplaced decimal point, the wrong unit, or an angle in degrees measured from east or west. A clause that's missing or repeated isn't one. Digits aren't swapped across a point, and a point is only moved among the digits that are written.
-- Fixes are offered once there are three edges. At most nine are, with at most one for each direction or distance. Those that leave the smallest gap come first, but any that leave a crossing come last, and say so.
+- Fixes are offered once there are three edges. At most nine are, and for each direction or distance just the one that leaves the smallest gap. Those that leave the smallest gap come first, but any that leave a crossing come last, say so, and are the first to be left out. Beyond 100 clauses, not every change may be tried, so one that leaves no crossing can be missed.
 - Reversing moves the words about each edge and corner, and turns around words such as "northerly". It doesn't change "upstream", "left" or anything in parentheses, and says to check those. Where moved words would run together, it adds a space or a semicolon, as in "along Elm Rd; Iron pin here", and reversing again doesn't take that out.
 - A description can be saved in any state. Its sketch then says why there's no acreage.
 - Saving asks before it overwrites a description that something else has changed. A save that fails may leave no sketch, but never one for other words.

@@ -10,7 +10,11 @@ import ./survey
 import ./tokens { Span }
 
 // Each is chosen by one digit.
-const most_shown = 9
+pub const most_shown = 9
+
+// Trying a change takes a survey of the whole outline, on every key. This many edges in all is
+// enough to try a change to every direction and distance in 100 clauses.
+const most_edges_tried = 20_000
 
 // Puts `phrase` in place of the words at `span`.
 pub data Change { clause: Size, span: Span, phrase: Text, slip: Slip }
@@ -35,6 +39,7 @@ pub fn suggest(current: Plat) -> List<Fix> {
       is_outcome(fix, plat.of(fix.change.applied_to(current.text), current.tolerance))
     }
 
+    if fixes.count(fix => not fix.still_crosses) == most_shown { break }
     changed = plat.of(change.applied_to(current.text), current.tolerance)
     if changed.is_complete() and changed.outline.closes {
       still_crosses = changed.outline.crossing is not none
@@ -42,7 +47,9 @@ pub fn suggest(current: Plat) -> List<Fix> {
     }
   }
 
-  fixes.sorted_by(fix => fix.still_crosses)
+  fixes.sort_by(fix => fix.still_crosses)
+  fixes.truncate(most_shown)
+  fixes
 }
 
 // The changed words can all be read, and end within the tolerance of the start, where the fix says.
@@ -86,7 +93,8 @@ fn propose(current: Plat) -> List<Change> {
   }
 
   candidates.sort_by(candidate => candidate.rank())
-  candidates.first_items(most_shown).map(candidate => copy candidate.change)
+  most_tried = max(most_edges_tried / outline.edges.size, most_shown)
+  candidates.first_items(most_tried).map(candidate => copy candidate.change)
 }
 
 // A new direction can only help if the edge already has the length that's needed.

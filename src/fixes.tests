@@ -188,8 +188,8 @@ fn comb(notches: Size, last_side: Str) -> Text {
     """
 }
 
-test "fixes that leave a crossing don't crowd out the one that doesn't" {
-  expect suggested(comb(10, "30 feet"))[0] == "43: 60 feet"
+test "fixes that leave a crossing don't crowd out those that don't" {
+  expect suggested(comb(10, "30 feet"))[..3] == ["41: 20 feet", "43: 60 feet", "1: 30 feet"]
 }
 
 test "the slip that was made is only left out for nine fixes that each give an acreage" (

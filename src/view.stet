@@ -3,6 +3,7 @@ import io
 import extra/term_ui as ui
 import extra/tui { Style, StyledRange }
 import ./app { App }
+import ./fixes { most_shown }
 import ./folder { ChangedElsewhere, Folder }
 import ./plane { Length, feet_text }
 import ./report
@@ -95,7 +96,12 @@ fn report_pane(app: App) {
 
     ui.text(report.closure(app.plat))
     if not app.fixes.is_empty() {
-      count = app.fixes.size.with_noun("single slip", "single slips")
+      count = if app.fixes.size == most_shown {
+        "{most_shown} or more slips"
+      } else {
+        app.fixes.size.with_noun("single slip", "single slips")
+      }
+
       ui.label("Found {count} that would explain the miss. Ctrl-F chooses a fix.")
     } else if app.plat.verdict() is :misses {
       ui.label("No single slip was found that would explain the miss.", style: Style { dim: true })
