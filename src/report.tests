@@ -57,3 +57,13 @@ test "an edge that runs between the end and the start is named" {
   expect summary(hooked, 5 * foot)
     .starts_with("No acreage: the outline crosses itself, since edge 3 runs through the gap.")
 }
+
+test "there's no acreage if the last edge crosses the first far away, and ends just beside it" {
+  // The last edge crosses the first some 180 feet from the start, and ends 0.0009 feet west of it.
+  text = """
+    thence North 1000 feet; thence East 300 feet; thence South 200 feet; thence West 299.997 feet;
+    thence S 0°0'1" W 800 feet.
+    """
+
+  expect summary(text).starts_with("No acreage: the outline crosses itself, at edges 1 and 5.")
+}
