@@ -75,7 +75,8 @@ pub proof fn area_means_clear_gap(
 spec fn gap_of(outline: Survey) -> Segment { Segment { from: outline.miss, to: Point {} } }
 
 // If an outline has an area, its first and last edges only meet within the tolerance and a
-// thousandth of a foot of both the start and the end, unless one of those is on the other edge.
+// thousandth of a foot of both the start and the end, unless one of those is on the other edge,
+// give or take a millionth of a foot for each edge.
 pub proof fn area_means_ends_meet_nearby(
   steps: [Point],
   tolerance: Length,
@@ -84,12 +85,20 @@ pub proof fn area_means_ends_meet_nearby(
   parts: Int,
 ) {
   claim if of(steps, tolerance) returns outline and outline.square_feet is not none {
-    only_nicks(outline.edges[0], i, outline.edges[steps.size - 1], j, parts, tolerance)
+    only_nicks(outline.edges[0], i, outline.edges[steps.size - 1], j, parts, tolerance, steps.size)
   }
 
   if of(steps, tolerance) returns outline and outline.square_feet is not none {
     prove not clash(outline.edges, 0, steps.size - 1, tolerance)
-    ends_only_nick(outline.edges[0], i, outline.edges[steps.size - 1], j, parts, tolerance)
+    ends_only_nick(
+      outline.edges[0],
+      i,
+      outline.edges[steps.size - 1],
+      j,
+      parts,
+      tolerance,
+      steps.size,
+    )
   }
 }
 
@@ -100,10 +109,13 @@ spec fn only_nicks(
   j: Int,
   parts: Int,
   tolerance: Int,
+  rounding: Int,
 ) -> Bool {
   not segments.coincide(first, i, last, j, parts)
-    or segments.is_almost_on(first, last.to)
-    or segments.is_almost_on(last, first.from)
+    or (segments.is_almost_on(first, last.to)
+      and segments.could_be_in_line(first, last.to, rounding))
+    or (segments.is_almost_on(last, first.from)
+      and segments.could_be_in_line(last, first.from, rounding))
     or (segments.share_is_within(first, i, parts, tolerance + 1000)
       and segments.share_is_within(last, parts - j, parts, tolerance + 1000))
 }
@@ -115,9 +127,10 @@ proof fn ends_only_nick(
   j: Int,
   parts: Int,
   tolerance: Length,
+  rounding: Size,
 ) {
   claim if ends_clash(first, last, tolerance) returns false {
-    only_nicks(first, i, last, j, parts, tolerance)
+    only_nicks(first, i, last, j, parts, tolerance, rounding)
   }
 
   if segments.coincide(first, i, last, j, parts) {

@@ -113,6 +113,13 @@ pub spec fn is_almost_on(line: Segment, point: Point) -> Bool {
     and squared(across) <= 2 * squared(1000) * (squared(east) + squared(north))
 }
 
+// Whether moving the point by up to `rounding` on each axis could put it in line with the segment.
+pub spec fn could_be_in_line(line: Segment, point: Point, rounding: Int) -> Bool {
+  (east, north) = (line.to.east - line.from.east, line.to.north - line.from.north)
+  across = east * (point.north - line.from.north) - north * (point.east - line.from.east)
+  across.abs() <= rounding * (east.abs() + north.abs())
+}
+
 pub proof fn touching_is_near(line: Segment, point: Point) {
   claim if line.touches(point) { is_almost_on(line, point) }
 
