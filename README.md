@@ -56,7 +56,7 @@ These are about the directions and distances as they were read. Reading them fro
 - The area is that outline's, by the shoelace formula, with a straight line across any gap. It's exact until it's turned into square feet. Turning those into acres, and writing them, are only tested.
 - If there's an acreage, the outline doesn't cross or touch itself:
   - Two edges that follow each other have only their corner in common, and no other two have any point in common, apart from the first and the last.
-  - Those two only meet within the tolerance and a thousandth of a foot of both the start and the end. That isn't claimed if the end is within about a thousandth of a foot of the first edge, or the start is as near the last.
+  - Those two only meet within the tolerance and a thousandth of a foot of both the start and the end. That isn't claimed if the end is on the first edge or the start is on the last, give or take about a millionth of a foot for each edge.
   - No other edge touches the line across the gap.
 - No fix is offered while a clause can't be read, or once the outline closes, and there are never more than nine.
 - The report and the fixes that the editor holds are always those of its current text and tolerance. Putting them on the screen and in the SVG is only tested.

@@ -129,14 +129,13 @@ proof fn ends_only_nick(
   tolerance: Length,
   rounding: Size,
 ) {
-  claim if ends_clash(first, last, tolerance) returns false {
+  claim if ends_clash(first, last, tolerance, rounding) returns false {
     only_nicks(first, i, last, j, parts, tolerance, rounding)
   }
 
   if segments.coincide(first, i, last, j, parts) {
-    segments.shared_point_is_found(first, i, last, j, parts)
-
     // Unless they cross, the end or the start is on the other edge.
+    segments.cross_or_end_on(first, i, last, j, parts)
     segments.touching_is_near(first, last.to)
     segments.touching_is_near(last, first.from)
     if first.crosses(last) {

@@ -17,10 +17,23 @@ pub proof fn shared_point_is_found(a: Segment, i: Int, b: Segment, j: Int, parts
 
   ranges_overlap(a.from.east, a.to.east, i, b.from.east, b.to.east, j, parts)
   ranges_overlap(a.from.north, a.to.north, i, b.from.north, b.to.north, j, parts)
+  cross_or_end_on(a, i, b, j, parts)
+}
+
+// Unless they cross, one of the four ends is exactly on the other segment.
+pub proof fn cross_or_end_on(a: Segment, i: Int, b: Segment, j: Int, parts: Int) {
+  require coincide(a, i, b, j, parts)
+
+  claim a.crosses(b)
+    or a.reaches(b.from, 0)
+    or a.reaches(b.to, 0)
+    or b.reaches(a.from, 0)
+    or b.reaches(a.to, 0)
+
+  ranges_overlap(a.from.east, a.to.east, i, b.from.east, b.to.east, j, parts)
+  ranges_overlap(a.from.north, a.to.north, i, b.from.north, b.to.north, j, parts)
   sides_of_ends(a, i, b, j, parts)
   sides_of_ends(b, j, a, i, parts)
-
-  // Unless they cross, one of the four ends is on the other segment.
   on_line_is_touched(a, b.from)
   on_line_is_touched(a, b.to)
   on_line_is_touched(b, a.from)  // These two are the same, the other way about.

@@ -28,8 +28,16 @@ fn Segment.is_far_from(self, other: Segment) -> Bool {
 }
 
 pub fn Segment.touches(self, point: Point) -> Bool {
-  not @is_far_from(Segment { from: point, to: point })
-    and @side(point).abs() <= i128(hair) * (@east().abs() + @north().abs())
+  not @is_far_from(Segment { from: point, to: point }) and @is_in_line_with(point, hair)
+}
+
+// Whether the point is on the segment, but for having been moved this far on each axis.
+pub fn Segment.reaches(self, point: Point, rounding: Size) -> Bool {
+  @touches(point) and @is_in_line_with(point, rounding)
+}
+
+fn Segment.is_in_line_with(self, point: Point, slack: Size) -> Bool {
+  @side(point).abs() <= i128(slack) * (@east().abs() + @north().abs())
 }
 
 fn Segment.separates(self, other: Segment) -> Bool {

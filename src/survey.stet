@@ -115,7 +115,7 @@ fn clash(edges: [Segment], first: Size, second: Size, tolerance: Length) -> Bool
   if second == first + 1 {
     edges[first].is_retraced_by(edges[second])
   } else if first == 0 and second == edges.size - 1 {
-    ends_clash(edges[first], edges[second], tolerance)
+    ends_clash(edges[first], edges[second], tolerance, edges.size)
   } else {
     edges[first].meets(edges[second])
   }
@@ -123,11 +123,12 @@ fn clash(edges: [Segment], first: Size, second: Size, tolerance: Length) -> Bool
 
 // A last edge that overshoots the start often nicks the first. Within the tolerance of both ends,
 // that's part of the miss and not a crossing.
-fn ends_clash(first: Segment, last: Segment, tolerance: Length) -> Bool {
+fn ends_clash(first: Segment, last: Segment, tolerance: Length, rounding: Size) -> Bool {
   if last.is_retraced_by(first) { return true }
+  if not first.crosses(last) { return false }
 
   // An edge that only reaches the other may have been rounded to its far side.
-  if not first.crosses(last) or first.touches(last.to) or last.touches(first.from) { return false }
+  if first.reaches(last.to, rounding) or last.reaches(first.from, rounding) { return false }
   reach = tolerance + hair
   not (first.is_crossed_within(last, reach) and last.reversed().is_crossed_within(first, reach))
 }

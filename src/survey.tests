@@ -64,6 +64,19 @@ test "the last edge may nick the first only within the tolerance of the start" {
   expect sliver.closes and sliver.crossing == Crossing { first: 0, second: 3 }
 }
 
+test "a thin wedge that closes exactly has an area, however its ends were rounded" {
+  (angle, turn) = (each(1..90) * degree, each(1, 60) * course.second)
+  radians = (F64(turn) / F64(degree)).to_radians()
+  base = plane.nearest_int(2.0 * F64(5000 * foot) * radians.sin())
+  courses = [
+    Course { azimuth: angle - turn, length: 5000 * foot },
+    Course { azimuth: angle + 90 * degree, length: base },
+    Course { azimuth: angle + turn + 180 * degree, length: 5000 * foot },
+  ]
+
+  expect of(courses.map(side => side.step()), 0).square_feet is not none
+}
+
 test "no edge may pass between the end and the start" {
   hooked = through([(0, 50), (2, 50), (2, -50), (4, -50), (4, 0)], 5)
   expect hooked.closes and hooked.crossing == Crossing { first: 2, second: 5 }
