@@ -219,3 +219,9 @@ test "a measure is passed over after the corner's “beginning”, and not befor
   expect readings("thence N 5 ft to the point of beginning, {onward}") == ["North 5 ft"]
   expect readings("thence N 5 ft to a pin, {onward}, at the beginning") == ["two_distances"]
 }
+
+test "one piece of a length isn't taken for all of it" {
+  length =
+    each("ten chains and 25 links", "2 miles and a half", "640 ft. 6 in.", "about 1, 320 feet")
+  expect readings("thence N 12 E {length} to a post;") == ["bad_distance"]
+}

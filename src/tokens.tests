@@ -25,3 +25,5 @@ test "tokens are in order, and skip nothing but white space" (prose: Text) {
 
   expect unicode.trim(prose[at..]).is_empty()
 }
+
+expect read_feet("0,500") is none
