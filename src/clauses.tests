@@ -225,3 +225,40 @@ test "one piece of a length isn't taken for all of it" {
     each("ten chains and 25 links", "2 miles and a half", "640 ft. 6 in.", "about 1, 320 feet")
   expect readings("thence N 12 E {length} to a post;") == ["bad_distance"]
 }
+
+const larger_pieces = ["600", "six hundred", "10 chains", "ten chains", "Ten (10) chains", "a mile"]
+
+const smaller_pieces = [
+  "6 in.", "25 lk", "25 links", "twenty links", "a half", "1/2", "½", "½ inch",
+]
+
+test "a length that's in two pieces is refused, however either is spelled" {
+  joiner = each(" ", ", ", " and ", ", and ", " plus ", " + ", " & ", "-")
+  measure = each("40 feet", "40 ft.", "40'")
+  ending = each(endings)
+  sums = larger_pieces.map(piece => "{piece}{joiner}{measure}")
+    + smaller_pieces.map(piece => "{measure}{joiner}{piece}")
+
+  for sum in sums {
+    for lead in ["", "about ", "a distance of "] {
+      expect readings("thence N 12 E {lead}{sum}{ending}")
+        is ["bad_distance" | "no_distance" | "two_distances"]
+    }
+  }
+}
+
+test "a number or a fraction that's part of a name, or of a list, isn't a piece of the length" {
+  words = each(
+    "along row 1, 640 feet",
+    "along Row Ten, 640 feet",
+    "along Lots 3 and 4, 640 feet",
+    "along the west line of the southeast quarter 640 feet",
+    "along the west line of the SE¼ 640 feet",
+    "along the line of power poles, 640 feet",
+    "640 feet, 30 feet west of the canal",
+    "640 feet.\n2.",
+    "640 feet,\n2)",
+  )
+
+  expect readings("thence N 12 E {words} thence East 5 feet") == ["N 12° E 640 ft", "East 5 ft"]
+}
