@@ -84,7 +84,7 @@ The sketch's drawing is tested on examples. Saving is also tested with crashes, 
 ## Where things are
 | In src/ | What it does |
 |-|-|
-| tokens, phrases, measures, calls, clauses | Read prose into courses |
+| tokens, phrases, measures, pieces, calls, clauses | Read prose into courses |
 | plane, course, segments, segment_proofs, survey, crossing_proofs | Geometry: the miss, crossings and area |
 | plat, report | All that follows from a text, and the sentences that say it |
 | reversal, slips, fixes | Rewrite the text |

@@ -3,6 +3,7 @@
 import ./course { Azimuth, Course }
 import ./measures { could_be_length }
 import ./phrases { Phrase, angle_place, compass_point, is_number_at, text_at }
+import ./pieces { is_piece }
 import ./plane { Length }
 import ./tokens { Span, Token }
 
@@ -43,7 +44,7 @@ pub fn read(tokens: [Token]) -> Call {
     else fail Problem.no_distance
   if found.distances.size > 1 { fail Problem.two_distances }
   length = distance.value else fail Problem.bad_distance
-  if is_part_of_number(tokens, distance.first, direction.end) { fail Problem.bad_distance }
+  if is_piece(tokens, distance, direction.end) { fail Problem.bad_distance }
 
   Call {
     course: Course { azimuth, length },
@@ -183,21 +184,6 @@ fn is_offset(tokens: [Token], distance: Phrase<Length>) -> Bool {
     or next is "from" | "wide"
     or (compass_point(next.trim_suffix("erly")) is not none
       and text_at(tokens, distance.end + 1) is "of" | "from")
-}
-
-// Whether a distance's number is just the end of a longer one, as in "1 320", "640 1/2", "6O5" or
-// "1, 320". It isn't in "Lot 1, 320 feet".
-fn is_part_of_number(tokens: [Token], at: Size, direction_end: Size) -> Bool {
-  if at == 0 or at == direction_end { return false }
-  before = tokens[at - 1]
-  if before.text is "," | "." | ":" {
-    is_named = at >= 3 and tokens[at - 3].kind is :word and tokens[at - 3].text is not "of" | "for"
-    return is_number_at(tokens, at - 2) and (at - 2 == direction_end or not is_named)
-  }
-
-  before.kind is :number
-    or before.text is "/" | "hundred" | "thousand"
-    or before.span.end == tokens[at].span.start
 }
 
 fn span_of<T>(tokens: [Token], phrase: Phrase<T>) -> Span {

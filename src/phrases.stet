@@ -19,7 +19,7 @@ pub table Unit | times: Int | per: Int {
   inches       | 1          | 12
 }
 
-table unit_named(word: Str) -> Unit? {
+pub table unit_named(word: Str) -> Unit? {
   "feet" or "foot" or "ft" or "'"      => :feet
   "yards" or "yard" or "yds" or "yd"   => :yards
   "meters" or "meter" or "metres" or "metre" or "m" => :meters

@@ -115,6 +115,7 @@ pub fn millionths(number: Str) -> Int? {
   groups = whole.split(',').list()
   if groups.size > 1 {
     if not 1 <= groups[0].size <= 3 or groups[1..].any(group => group.size != 3) { return none }
+    if groups[0].starts_with("0") { return none }  // "0,500" is a decimal comma.
   }
 
   (try SixPlaces.read(number.replace(",", ""))).units
