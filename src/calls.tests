@@ -112,3 +112,21 @@ test "how far the edge is from something else isn't its length" {
 
 expect has_another(split("; then 300 feet east"))
 expect not has_another(split("to a pin 30 feet north and 20 feet west of the well"))
+
+test "a bearing that can't be read isn't taken for its last word" {
+  expect reading(
+    each(
+      "North Twelve (12) degrees East 640 feet",
+      "along Elm Road North 12½ degrees East 640 feet",
+      "along Elm Road North by East 640 feet",
+    )
+  ) is "unfinished_bearing" | "no_direction"
+}
+
+expect reading("N. 12°.30' E. 640 feet") == "bad_angle"
+
+test "a bearing doesn't take the place of the edge's own direction" {
+  expect reading(
+    each("West 300 feet, from which an oak bears N 40 E", "West 300 feet, then N 12 E")
+  ) == "two_directions"
+}
