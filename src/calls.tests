@@ -130,3 +130,44 @@ test "a bearing doesn't take the place of the edge's own direction" {
     each("West 300 feet, from which an oak bears N 40 E", "West 300 feet, then N 12 E")
   ) == "two_directions"
 }
+
+test "however a bearing's angle is spelled, it's read as that bearing or refused" {
+  lead = each("", "along Elm Road ", "along Elm Road, ", "along the canal ", "ALONG THE CANAL ")
+  angle = each(
+    "12.5 degrees",
+    "12½ degrees",
+    "12½ deg.",
+    "12 1/2 degrees",
+    "twelve and a half degrees",
+    "Twelve (12.5) degrees",
+    "Twelve degrees thirty minutes",
+    "12 degrees thirty minutes",
+    "I2.5 degrees",
+    "12°30'",
+    "12°.30'",
+    "12°.5",
+    "12 deg.30 min.",
+  )
+
+  read_as = reading("{lead}{each("North", "N.")} {angle} {each("East", "E.")} 640 feet")
+  expect read_as == "N 12°30' E 640 ft" or Problem.from_name(read_as) is not none
+}
+
+const points = [
+  "north", "northeast", "east", "southeast", "south", "southwest", "west", "northwest",
+]
+
+test "a compass word beside a bearing is only passed over if it can be that bearing's drift" {
+  (eighths, angle) = (each(0..8), each(0, 12, 45, 46, 90))
+  point = points[eighths]
+  apart = (eighths * 45 - angle).abs()
+  alone = reading("N {angle} E 640 feet")
+  expected = if min(apart, 360 - apart) <= 45 { alone } else { "two_directions" }
+  expect reading("{point} along the canal, N {angle} E 640 feet") == expected
+  expect reading("N {angle} E 640 feet {point} along the canal") == expected
+
+  // These have said which way and how far before they come to the bearing.
+  for call in ["{point} 640 feet", "640 feet {point}", "{point} along the canal 640 feet"] {
+    expect reading("{call}, from which an oak bears N {angle} E") == "two_directions"
+  }
+}
