@@ -22,6 +22,8 @@
 - Beside an edge's length, another measure is refused as a second distance even if it couldn't be the length, as in "along an existing 20 foot road 640 feet". It's passed over if it comes straight after "a", "an", "the", "said" or "its", or straight before "from", "wide" or words such as "west of".
 - A distance is more than 0 and at most 1,000,000 feet, since the ground is taken to be flat. A tolerance is from 0 to the same. A foot is the international foot.
 - "Northeast" is exactly North 45 degrees East. "Northerly" isn't a direction.
+- Beside a bearing, a compass word is passed over as its drift, as in "north along the canal, N 12 E 640 feet". It's a second direction if it's more than 45 degrees from the bearing, or if both it and the distance come before the bearing.
+- An angle in words, such as "twelve degrees", is refused, and so is one like 12°.30'.
 - A miss of exactly the tolerance closes. The area is measured as if a straight line closed the gap, so it's the same in both directions, and no edge may pass through that line.
 - The tolerance isn't remembered between sessions. The saved sketch says which one was used.
 - A last edge that overshoots the start and nicks the first edge isn't a crossing, if the two cross within the tolerance of both the start and the end. Nor is it one, wherever they cross, if the end is on the first edge or the start is on the last, give or take about a millionth of a foot for each edge, since rounding can do that.

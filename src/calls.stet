@@ -1,6 +1,6 @@
 // Reads a call, which is the part of a clause that says which way an edge goes and how far. Where
 // the words could mean two things, it reports a problem, since a guess would draw the wrong parcel.
-import ./course { Azimuth, Course }
+import ./course { Azimuth, Course, degree }
 import ./measures { could_be_length }
 import ./phrases { Phrase, angle_place, compass_point, is_number_at, text_at }
 import ./pieces { is_piece }
@@ -32,7 +32,6 @@ pub fn read(tokens: [Token]) -> Call {
   found = find_phrases(tokens)
   if found.has_stray_angle { fail Problem.unfinished_bearing }
 
-  // Beside a bearing, a plain "north" only gives its drift, as in "north along the canal, N 12 E".
   directions = if found.bearings.is_empty() { found.points } else { found.bearings }
   direction = directions.first() else fail Problem.no_direction
   if directions.size > 1 { fail Problem.two_directions }
@@ -45,6 +44,10 @@ pub fn read(tokens: [Token]) -> Call {
   if found.distances.size > 1 { fail Problem.two_distances }
   length = distance.value else fail Problem.bad_distance
   if is_piece(tokens, distance, direction.end) { fail Problem.bad_distance }
+  if not found.bearings.is_empty()
+      and not found.points.all(point => is_drift(point, direction, distance)) {
+    fail Problem.two_directions
+  }
 
   Call {
     course: Course { azimuth, length },
@@ -52,6 +55,15 @@ pub fn read(tokens: [Token]) -> Call {
     distance: span_of(tokens, distance),
     compass_words: found.compass_words,
   }
+}
+
+// Whether a plain "north" only gives a bearing's drift, as in "north along the canal, N 12 E". It
+// doesn't in "north 300 feet, from which an oak bears N 12 E", which is a call without the bearing.
+fn is_drift(point: Phrase<Azimuth>, bearing: Phrase<Azimuth>, distance: Phrase<Length>) -> Bool {
+  (some(roughly), some(exactly)) = (point.value, bearing.value) else panic("both are angles")
+  apart = (roughly - exactly).abs()
+  min(apart, 360 * degree - apart) <= 45 * degree
+    and bearing.first < max(point.first, distance.first)
 }
 
 // Whether the words after a call go on to another, as they do if a "thence" is misspelled. A
@@ -112,15 +124,25 @@ fn find_phrases(tokens: [Token]) -> Found {
       }
 
       if is_rough_heading(tokens, at) { found.compass_words.push(tokens[at].span) }
-      if angle_place(word) is not none and is_number_at(tokens, at - 1) {
-        found.has_stray_angle = true
-      }
-
+      if marks_angle(tokens, at) { found.has_stray_angle = true }
       at += 1
     }
   }
 
   found
+}
+
+// "Degrees" always marks an angle, however its number is written, but "second" has other uses.
+// "North by East" is an angle too.
+fn marks_angle(tokens: [Token], at: Size) -> Bool {
+  word = tokens[at].text
+  if word == "by" {
+    return compass_point(text_at(tokens, at - 1)) is not none
+      and compass_point(text_at(tokens, at + 1)) is not none
+  }
+
+  word is "degrees" | "degree" | "degs" | "deg" | "°" | "minutes"
+    or (angle_place(word) is not none and is_number_at(tokens, at - 1))
 }
 
 // After one of these, words name a thing, as in "the north line" or "a 20 foot road".

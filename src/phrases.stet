@@ -95,13 +95,15 @@ pub fn bearing_at(tokens: [Token], first: Size) -> Phrase<Azimuth>? {
 
 data AnglePart { number: Str, place: Size }
 
-// The parts have to be in order, and only the last may have a fraction.
+// The parts have to be in order, and only the last may have a fraction. In 12°.30', the dot could
+// be a decimal point or a separator.
 fn angle_of(parts: [AnglePart]) -> QuadrantAngle? {
   var angle = 0
   for index, part in parts {
     amount = try millionths(part.number)
     is_too_large = if part.place == 0 { amount > 90_000_000 } else { amount >= 60_000_000 }
     if is_too_large or part.place > 2 { return none }
+    if index > 0 and part.number.starts_with(".") { return none }
     if index > 0 and part.place <= parts[index - 1].place { return none }
     if index < parts.size - 1 and part.number.has('.') { return none }
     angle += amount * seconds_in_place[part.place]

@@ -51,7 +51,8 @@ fn Edge.words(self) -> Text {
     if @bearing.is_east { "East" } else { "West" },
   )
 
-  minutes = if @bearing.minutes.is_empty() { "" } else { "{@bearing.minutes}'" }
+  zero = if @bearing.minutes.starts_with(".") { "0" } else { "" }
+  minutes = if @bearing.minutes.is_empty() { "" } else { "{zero}{@bearing.minutes}'" }
   "{pole} {@bearing.degrees}°{minutes} {side} {@distance.number} {@distance.unit.name}"
 }
 
