@@ -262,3 +262,13 @@ test "a number or a fraction that's part of a name, or of a list, isn't a piece 
 
   expect readings("thence N 12 E {words} thence East 5 feet") == ["N 12° E 640 ft", "East 5 ft"]
 }
+
+test "an edge that's said to continue isn't cut short, whatever word follows its further length" {
+  words = each(
+    "30 feet to a pin and continuing 610 feet upstream",
+    "30 feet to a pin, continuing on this bearing N 12 E 610 feet to the canal",
+    "30 feet and continuing 610 feet from there to the canal",
+  )
+
+  expect readings("thence North 12 degrees East {words};") == ["two_distances"]
+}
