@@ -272,3 +272,21 @@ test "an edge that's said to continue isn't cut short, whatever word follows its
 
   expect readings("thence North 12 degrees East {words};") == ["two_distances"]
 }
+
+test "no word after a measure hides that the edge goes on for it" (letters: List<u8>) {
+  word = letters.first_items(12).map(letter => "{Char('a' + letter % 26)}").join("")
+  goes_on = "{each("and continuing", "then", "and the line continues")} 610 feet"
+  for after in [word, "up the hill", "from said pin", "in length", "wide of the barn"] {
+    for marker in ["", " to a pin", ";"] {
+      text = "thence N 12 E 30 feet{marker} {goes_on} {after} to the canal"
+      expect read(text)[0].reading is :unreadable(_)
+    }
+  }
+}
+
+test "“continuing” doesn't make a length of what's said about the next corner" {
+  remark = each(corner_remarks).replace("#", "20 feet")
+  expect readings("thence N 12 E 640 feet, continuing to a pin, {remark}") == ["N 12° E 640 ft"]
+  expect readings("thence N 12 E 640 feet to a ditch that continues to a pin, {remark}")
+    == ["N 12° E 640 ft"]
+}
