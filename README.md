@@ -45,9 +45,9 @@ A measure, which is a number and its unit, can be the edge's length only if both
 
 An offset, such as "30 feet west of the canal", is never the length. A clause with no measure that can be its length is refused, as needing a distance.
 
-Two lengths are never added up. If the words about the corner have a measure that could be a length, as in "30 feet to an iron pin and continuing 610 feet to the canal", the clause is refused as having a second distance. These are passed over there: an offset, a landmark's bearing and distance ("an oak bears N 40 E 30 feet"), anything in parentheses, and any measure once those words have said "beginning".
+Two lengths are never added up. If the words about the corner have a measure that could be a length, as in "30 feet to an iron pin and continuing 610 feet to the canal", the clause is refused as having a second distance. So it is for any measure between "continuing", "continues" or "then" and the next "to". Otherwise these are passed over there: an offset, a landmark's bearing and distance ("an oak bears N 40 E 30 feet"), anything in parentheses, and any measure once those words have said "beginning".
 
-The rule is simple, and **other wording may still be misread, so check what's read back.** For example, "North along said east 330 feet to the canal" is drawn 330 feet long, and "North 30 feet to a pin and continuing 610 feet upstream" is drawn 30 feet long.
+The rule is simple, and **other wording may still be misread, so check what's read back.** For example, "North along said east 330 feet to the canal" is drawn 330 feet long, and "North 30 feet to a pin and 610 feet upstream" is drawn 30 feet long.
 
 ## What's proved
 These are about the directions and distances as they were read. Reading them from the prose, and the trigonometry that turns each into a step east and north, are only tested.

@@ -1,7 +1,7 @@
 // Reads a call, which is the part of a clause that says which way an edge goes and how far. Where
 // the words could mean two things, it reports a problem, since a guess would draw the wrong parcel.
 import ./course { Azimuth, Course, degree }
-import ./measures { could_be_length }
+import ./measures { could_be_length, says_to_go_on }
 import ./phrases { Phrase, angle_place, compass_point, is_number_at, text_at }
 import ./pieces { is_piece }
 import ./plane { Length }
@@ -201,6 +201,7 @@ fn is_proper_noun(tokens: [Token], at: Int) -> Bool {
 
 // Whether a distance says where something else is, as in "a line 30 feet west of the canal".
 fn is_offset(tokens: [Token], distance: Phrase<Length>) -> Bool {
+  if says_to_go_on(text_at(tokens, distance.first - 1)) { return false }
   next = text_at(tokens, distance.end)
   follows_article(tokens, distance.first)
     or next is "from" | "wide"

@@ -17,7 +17,20 @@ pub fn has_further_length(tokens: [Token]) -> Bool {
   var at: Size = 0
   while at < tokens.size and tokens[at].text != "beginning" {
     if distance_at(tokens, at) is some(measure) and could_be_length(tokens, measure) { return true }
+    if says_to_go_on(tokens[at].text) and has_measure_before_corner(tokens, at) { return true }
     at = end_of_landmark(tokens, at) else bearing_at(tokens, at)?.end else (at + 1)
+  }
+
+  false
+}
+
+pub fn says_to_go_on(word: Str) -> Bool { word is "continuing" | "continues" | "continue" | "then" }
+
+// This stops at the next word that says to go on, whose own turn will come.
+fn has_measure_before_corner(tokens: [Token], verb: Size) -> Bool {
+  for at in verb + 1..tokens.size {
+    if tokens[at].text is "to" | "beginning" or says_to_go_on(tokens[at].text) { return false }
+    if distance_at(tokens, at) is not none { return true }
   }
 
   false
@@ -27,7 +40,7 @@ pub fn has_further_length(tokens: [Token]) -> Bool {
 // here. In "on the same bearing N 12 E 610 feet", the bearing is the edge's own.
 fn end_of_landmark(tokens: [Token], verb: Size) -> Size? {
   if not phrases.places_landmark(tokens[verb].text) { return none }
-  if text_at(tokens, verb - 1) is "a" | "the" | "said" | "same" | "continuing" { return none }
+  if text_at(tokens, verb - 1) is "a" | "the" | "said" | "same" { return none }
   if distance_at(tokens, verb + 1) is some(measure) { return end_of_side(tokens, measure.end) }
 
   var at = try (bearing_at(tokens, verb + 1)?.end else end_of_side(tokens, verb + 1))
