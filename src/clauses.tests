@@ -290,3 +290,16 @@ test "“continuing” doesn't make a length of what's said about the next corne
   expect readings("thence N 12 E 640 feet to a ditch that continues to a pin, {remark}")
     == ["N 12° E 640 ft"]
 }
+
+test "a size isn't the edge's length in capitals, with a hyphen or after “said”" {
+  text = each(
+    "THENCE NORTH 12 EAST ALONG AN EXISTING 20 FT. ROAD TO THE CANAL;",
+    "thence North along an existing 20 foot-wide road to the canal;",
+    "thence North along said east 330 feet to the canal;",
+  )
+
+  expect readings(text) == ["no_distance"]
+}
+
+expect parts("THENCE N 12 E 640 FT. ALONG THE CANAL TO A POST")
+  == " N 12 E 640 FT. ALONG THE CANAL| TO A POST"
