@@ -121,6 +121,10 @@ const things_beside = [
   "a line # (6 m) westerly from the canal",
   "a line #, more or less, W. of the canal",
   "a line # from the canal",
+  "an existing #-wide road",
+  "said east #",
+  "its northerly #, as fenced",
+  "the eastern #",
 ]
 
 // In each of these, # is a length.
@@ -150,6 +154,18 @@ test "an edge is only ever as long as the words say that it is" {
 test "a length that's plainly given is read" {
   length = each(lengths).replace("#", each("640 feet", "640 ft", "640 ft.", "640'"))
   expect readings("thence N 12 E {length}{each(endings)}") == ["N 12° E 640 ft"]
+}
+
+test "capitals change neither an edge's length nor which words are about it" {
+  (ending, size) = (each(endings), each(sizes))
+  walks = things_beside.map(thing => "along {thing}") + lengths.map(length => copy length)
+  for walk in walks {
+    text = "thence N 12 E {walk.replace("#", size)}{ending}"
+    expect readings(text.upper_ascii()) == readings(text)
+    if courses(read(text)) is not none {
+      expect parts(text.upper_ascii()) == parts(text).upper_ascii()
+    }
+  }
 }
 
 test "an edge that goes on past a marker isn't cut short there" {
