@@ -17,7 +17,7 @@
 ## Other rules
 - Words before the first "thence" only name the starting point. A bearing there isn't drawn.
 - A clause that can't be read is left out of the sketch, and the edges after it are drawn from where the one before it ended. Until it's mended there's no acreage, fix or reversal.
-- A dot ends a sentence if a capitalized word follows, other than a compass word. It doesn't after what could be an abbreviation, which is any word of up to three letters but an ordinary one in lower case, such as "row". Even then it does after a distance, or before a word such as "The", "An" or "This".
+- A dot ends a sentence if a capitalized word follows, other than a compass word. It doesn't after what could be an abbreviation, which is any word of up to three letters but an ordinary one in lower case, such as "row". Even then it does before a word such as "The", "An" or "This", and after a distance. If that one's unit is capitalized, as in "20 FT. ROAD", it only does before those words and "A".
 - A number is written in digits, with at most six decimal places. Fractions, and sums such as "10 chains 25 links" or "2 miles and a half", are refused. So is a length that's followed by another number, as in "640 feet, 3 rows from the barn", unless that one starts an offset or numbers the next clause. "Row 1, 320 feet" is 320 feet, and so is "the canal 1, 320 feet".
 - Beside an edge's length, another measure is refused as a second distance even if it couldn't be the length, as in "along an existing 20 foot road 640 feet". It's passed over if it comes straight after "a", "an", "the", "said" or "its", or straight before "from", "wide" or words such as "west of".
 - A distance is more than 0 and at most 1,000,000 feet, since the ground is taken to be flat. A tolerance is from 0 to the same. A foot is the international foot.

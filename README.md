@@ -40,14 +40,14 @@ The words that were read are bold, and the line above the keys says what they we
 ### Which measure is the length
 A measure, which is a number and its unit, can be the edge's length only if both of these are so:
 
-- Straight after it comes the end of the clause, punctuation, a parenthesis, a direction (even a rough one, such as "northerly"), or a linking word. Those are **across, along, and, at, containing, farther, following, further, more, on, over, parallel, running, through, to, toward** and **with**, and **in** before "a", "an", "the" or "all". The dot in "20 ft. road" is part of the measure, and isn't punctuation.
-- It doesn't come straight after "the" and a compass word, as in "the east 330 feet" or "the easterly 330 feet".
+- Straight after it comes the end of the clause, punctuation, a parenthesis, a direction (even a rough one, such as "northerly"), or a linking word. Those are **across, along, and, at, containing, farther, following, further, more, on, over, parallel, running, through, to, toward** and **with**, and **in** before "a", "an", "the" or "all". The dot in "20 ft. road" or "20 FT. ROAD" and the hyphen in "20 foot-wide road" aren't punctuation.
+- It doesn't come straight after "the", "said" or "its" and a compass word, as in "the east 330 feet" or "said easterly 330 feet".
 
 An offset, such as "30 feet west of the canal", is never the length. A clause with no measure that can be its length is refused, as needing a distance.
 
 Two lengths are never added up. If the words about the corner have a measure that could be a length, as in "30 feet to an iron pin and continuing 610 feet to the canal", the clause is refused as having a second distance. So it is for any measure between "continuing", "continues" or "then" and the next "to". Otherwise these are passed over there: an offset, a landmark's bearing and distance ("an oak bears N 40 E 30 feet"), anything in parentheses, and any measure once those words have said "beginning".
 
-The rule is simple, and **other wording may still be misread, so check what's read back.** For example, "North along said east 330 feet to the canal" is drawn 330 feet long, and "North 30 feet to a pin and 610 feet upstream" is drawn 30 feet long.
+The rule is simple, and **other wording may still be misread, so check what's read back.** For example, "North along an existing 20 ft. Road to the canal" is drawn 20 feet long, and "North 30 feet to a pin and 610 feet upstream" is drawn 30 feet long.
 
 ## What's proved
 These are about the directions and distances as they were read. Reading them from the prose, and the trigonometry that turns each into a step east and north, are only tested.

@@ -1,7 +1,7 @@
 // Reads a call, which is the part of a clause that says which way an edge goes and how far. Where
 // the words could mean two things, it reports a problem, since a guess would draw the wrong parcel.
 import ./course { Azimuth, Course, degree }
-import ./measures { could_be_length, says_to_go_on }
+import ./measures { is_plainly_length, says_to_go_on }
 import ./phrases { Phrase, angle_place, compass_point, is_number_at, text_at }
 import ./pieces { is_piece }
 import ./plane { Length }
@@ -39,7 +39,7 @@ pub fn read(tokens: [Token]) -> Call {
   azimuth = direction.value else fail Problem.bad_angle
 
   // A measure that can't be the length still counts as a second distance.
-  distance = found.distances.first_where(measure => could_be_length(tokens, measure))
+  distance = found.distances.first_where(measure => is_plainly_length(tokens, measure))
     else fail Problem.no_distance
   if found.distances.size > 1 { fail Problem.two_distances }
   length = distance.value else fail Problem.bad_distance

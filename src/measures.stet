@@ -4,8 +4,15 @@ import ./phrases { Phrase, bearing_at, compass_point, distance_at, text_at }
 import ./plane { Length }
 import ./tokens { Token }
 
-// This is README.md's rule for a length.
-pub fn could_be_length(tokens: [Token], measure: Phrase<Length>) -> Bool {
+// This is README.md's rule for a length. Doubt leads to a refusal on both sides of the "to", so an
+// edge's own length has to pass more tests than a second one does.
+pub fn is_plainly_length(tokens: [Token], measure: Phrase<Length>) -> Bool {
+  could_be_length(tokens, measure)
+    and not might_name_part_of_lot(tokens, measure.first)
+    and not leads_to_noun(tokens, measure.end)
+}
+
+fn could_be_length(tokens: [Token], measure: Phrase<Length>) -> Bool {
   can_follow_length(tokens, skip_abbreviation_dot(tokens, measure.end))
     and not names_part_of_lot(tokens, measure.first)
     and not is_to_one_side(tokens, measure)
@@ -68,8 +75,26 @@ fn links_length(word: Str) -> Bool {
 
 // Whether the measure that starts here is as in "the east 330 feet" or "the E. 330 feet".
 fn names_part_of_lot(tokens: [Token], at: Size) -> Bool {
-  point = if is_abbreviation_dot(tokens, at - 1) { at - 2 } else { at - 1 }
+  point = word_before(tokens, at)
   is_compass_word(text_at(tokens, point)) and text_at(tokens, point - 1) == "the"
+}
+
+// The same, but as in "said east 330 feet" or "the eastern 330 feet".
+fn might_name_part_of_lot(tokens: [Token], at: Size) -> Bool {
+  point = word_before(tokens, at)
+  is_compass_word(text_at(tokens, point).trim_suffix("ern"))
+    and text_at(tokens, point - 1) is "the" | "said" | "its"
+}
+
+fn word_before(tokens: [Token], at: Size) -> Int {
+  if is_abbreviation_dot(tokens, at - 1) { at - 2 } else { at - 1 }
+}
+
+// Whether the measure that ends here is as in "20 FT. ROAD" or "20 foot-wide road".
+fn leads_to_noun(tokens: [Token], end: Size) -> Bool {
+  var at = if is_abbreviation_dot(tokens, end) { end + 1 } else { end }
+  if text_at(tokens, at) == "-" and tokens[at - 1].span.end == tokens[at].span.start { at += 1 }
+  tokens.get(at)?.kind is some(:word) and not can_follow_length(tokens, at)
 }
 
 // Whether a measure is an offset, as in "30 ft. due west of the canal" or "30 feet north and 20
@@ -89,7 +114,11 @@ fn end_of_side(tokens: [Token], from: Size) -> Size? {
   if tokens.get(at)?.kind is some(:aside) { at += 1 }
   at = skip_more_or_less(tokens, at)
   if text_at(tokens, at) == "due" { at += 1 }
-  if is_compass_word(text_at(tokens, at)) { skip_abbreviation_dot(tokens, at + 1) } else { none }
+  if not is_compass_word(text_at(tokens, at)) { return none }
+
+  // No sentence ends in "W. OF THE CANAL".
+  goes_on = is_abbreviation_dot(tokens, at + 1) and text_at(tokens, at + 2) is "of" | "from"
+  if goes_on { at + 2 } else { skip_abbreviation_dot(tokens, at + 1) }
 }
 
 fn skip_more_or_less(tokens: [Token], from: Size) -> Size {
@@ -106,7 +135,7 @@ fn skip_comma(tokens: [Token], at: Size) -> Size {
 fn skip_abbreviation_dot(tokens: [Token], at: Size) -> Size {
   next = tokens.get(at + 1) else return at
   goes_on = next.kind is :aside
-    or next.text == ","
+    or next.text is "," | "due" | "more"
     or (next.kind is :word and (not next.is_capitalized or is_compass_word(next.text)))
 
   if goes_on and is_abbreviation_dot(tokens, at) { at + 1 } else { at }
