@@ -319,3 +319,8 @@ test "a size isn't the edge's length in capitals, with a hyphen or after “said
 
 expect parts("THENCE N 12 E 640 FT. ALONG THE CANAL TO A POST")
   == " N 12 E 640 FT. ALONG THE CANAL| TO A POST"
+
+test "a curve isn't drawn as a straight edge" {
+  words = each("along a curved line N 12 E 640 feet", "N 12 E 640 feet to a post along a curve")
+  expect readings("thence {words};") == ["curve"]
+}
