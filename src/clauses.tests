@@ -324,3 +324,32 @@ test "a curve isn't drawn as a straight edge" {
   words = each("along a curved line N 12 E 640 feet", "N 12 E 640 feet to a post along a curve")
   expect readings("thence {words};") == ["curve"]
 }
+
+test "an edge that follows a curve is refused, wherever the clause says so" {
+  way = each("along", "following", "around", "with")
+  curve = each(
+    "a curve",
+    "the curves",
+    "a curved line",
+    "an arc",
+    "the arcs",
+    "a tangent curve",
+    "a circular fence",
+    "the curvature",
+  )
+  clause = each(
+    "# N 12 E 640 feet to a post",
+    "N 12 E 640 feet, #, to a post",
+    "N 12 E 640 feet to a post #",
+    "N 12 E 640 feet to the left, #",
+    "N 12 E 640 feet; #",
+    "N 12 E 640 feet to the point of beginning, #",
+  )
+
+  expect readings("thence {clause.replace("#", "{way} {curve}")};") == ["curve"]
+}
+
+test "a straight edge may end at a curve" {
+  corner = each("the beginning of a curve", "a point on a curve", "a point of curvature")
+  expect readings("thence N 12 E 640 feet to {corner};") == ["N 12° E 640 ft"]
+}
