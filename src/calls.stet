@@ -25,9 +25,7 @@ pub data Call { course: Course, direction: Span, distance: Span, compass_words: 
 
 pub fn read(tokens: [Token]) -> Call {
   if tokens.any(token => token.text == "(") { fail Problem.open_parenthesis }
-  if tokens.any(token => token.text is "curve" | "curving" | "arc" | "radius") {
-    fail Problem.curve
-  }
+  if tokens.any(token => is_about_curve(token.text)) { fail Problem.curve }
 
   found = find_phrases(tokens)
   if found.has_stray_angle { fail Problem.unfinished_bearing }
@@ -55,6 +53,20 @@ pub fn read(tokens: [Token]) -> Call {
     distance: span_of(tokens, distance),
     compass_words: found.compass_words,
   }
+}
+
+fn is_about_curve(word: Str) -> Bool {
+  word.starts_with("curv") or word is "arc" | "arcs" | "circular" | "radius"
+}
+
+// Whether the words after a call say that it follows a curve, and not just that it ends at one.
+pub fn follows_curve(tokens: [Token]) -> Bool {
+  for at, token in tokens {
+    if token.text is not "along" | "following" | "around" | "with" { continue }
+    if tokens[at + 1..].first_items(3).any(next => is_about_curve(next.text)) { return true }
+  }
+
+  false
 }
 
 // Whether a plain "north" only gives a bearing's drift, as in "north along the canal, N 12 E". It

@@ -68,6 +68,7 @@ fn read_clause(words: [Token], end: Size) -> Clause {
 
 fn reading_of(walk: [Token], rest: [Token]) -> Reading {
   call = calls.read(walk) catch problem { return :unreadable(problem) }
+  if calls.follows_curve(rest) { return :unreadable(:curve) }
   if calls.has_another(rest) { return :unreadable(:two_directions) }
   if measures.has_further_length(rest) { :unreadable(:two_distances) } else { :call(call) }
 }
