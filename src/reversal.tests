@@ -245,3 +245,9 @@ test "whatever the words, what can be read can be reversed again and again" (see
     expect restores_every_course(text) and restores_every_corner(reverse(text))
   }
 }
+
+expect reverse("thence along row N, N 12 E 640 feet") == "thence along row N, S 12 W 640 feet"
+expect reverse("thence northerly N 12 E 640 feet") == "thence southerly S 12 W 640 feet"
+
+expect reverse("thence in a Westerly direction, West 5 ft")
+  == "thence in an Easterly direction, East 5 ft"
