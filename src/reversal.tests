@@ -251,3 +251,57 @@ expect reverse("thence northerly N 12 E 640 feet") == "thence southerly S 12 W 6
 
 expect reverse("thence in a Westerly direction, West 5 ft")
   == "thence in an Easterly direction, East 5 ft"
+
+// In each of these, # says which way the edge is walked, and @ is its bearing and distance.
+const ways = [
+  "# @",
+  "#, @",
+  "# along the canal, @",
+  "# up the canal, @",
+  "# by the fence, @",
+  "# in a straight line, @",
+  "# between the rows, @",
+  "along the canal # @",
+  "along Elm Road #, @",
+  "@ # along the canal",
+]
+
+test "a word for the way that an edge is walked is turned with its bearing, in any case" {
+  (way, suffix) = (each(ways), each("erly", "ward", "wards", "wardly"))
+  there = "thence {way.replace("#", "north{suffix}").replace("@", "N 12 E 640 feet")}"
+  back = "thence {way.replace("#", "south{suffix}").replace("@", "S 12 W 640 feet")}"
+  expect reverse(there) == back and reverse(there.upper_ascii()) == back.upper_ascii()
+}
+
+test "so is a plain compass word, and the article before either" {
+  (there, back) = each(
+    ("west up the canal", "east up the canal"),
+    ("in a west direction", "in an east direction"),
+    ("in a\nwesterly direction", "in an\neasterly direction"),
+    ("In A Westerly Direction", "In An Easterly Direction"),
+    ("IN A WESTERLY DIRECTION", "IN AN EASTERLY DIRECTION"),
+  )
+
+  (west, east) = ("thence {there}, N 82 W 5 ft", "thence {back}, S 82 E 5 ft")
+  expect reverse(west) == east and reverse(east) == west
+}
+
+test "what an edge runs along keeps its name and its side" {
+  letter = each("N", "S", "E", "W")
+  name = each(
+    "row {letter}",
+    "Row {letter}",
+    "said block {letter}",
+    "the near side of lateral {letter}",
+    "the northerly line",
+    "the most northerly fence",
+    "Smith's northerly fence",
+    "a line northerly of the canal",
+    "Westward Road",
+  )
+
+  (there, back) = each(("N 12 E 640 feet", "S 12 W 640 feet"), ("North 9 ft", "South 9 ft"))
+  expect reverse("thence along {name}, {there}") == "thence along {name}, {back}"
+  expect reverse("thence {there} along {name}") == "thence {back} along {name}"
+  expect reverse("thence along {name} 640 feet") fails :unreadable
+}
