@@ -21,7 +21,7 @@
 - A number is written in digits, with at most six decimal places. Fractions, and sums such as "10 chains 25 links" or "2 miles and a half", are refused. So is a length that's followed by another number, as in "640 feet, 3 rows from the barn", unless that one starts an offset or numbers the next clause. "Row 1, 320 feet" is 320 feet, and so is "the canal 1, 320 feet".
 - Beside an edge's length, another measure is refused as a second distance even if it couldn't be the length, as in "along an existing 20 foot road 640 feet". It's passed over if it comes straight after "a", "an", "the", "said" or "its", or straight before "from", "wide" or words such as "west of".
 - A distance is more than 0 and at most 1,000,000 feet, since the ground is taken to be flat. A tolerance is from 0 to the same. A foot is the international foot.
-- "Northeast" is exactly North 45 degrees East. "Northerly" isn't a direction.
+- "Northeast" is exactly North 45 degrees East. "Northerly" isn't a direction. The letter in "along row E" is a name, but the one in "along the row E" is a direction.
 - Beside a bearing, a compass word is passed over as its drift, as in "north along the canal, N 12 E 640 feet". It's a second direction if it's more than 45 degrees from the bearing, or if both it and the distance come before the bearing.
 - A clause is a curve if the words about its edge have "curve", "curved", "arc", "circular", "radius" or the like, or if those about its corner say something like "along a curve". A straight edge may run "to the beginning of a curve".
 - An angle in words, such as "twelve degrees", is refused, and so is one like 12°.30'.
@@ -31,7 +31,7 @@
 - An outline that only touches itself, or comes within about a thousandth of a foot of that, counts as crossing.
 - A slip is one of these, in one clause: a compass word or a whole direction turned around, two neighboring digits swapped, one digit wrong, missing or extra, a misplaced decimal point, the wrong unit, or an angle in degrees measured from east or west. A clause that's missing or repeated isn't one. Digits aren't swapped across a point, and a point is only moved among the digits that are written.
 - Fixes are offered once there are three edges. At most nine are, and for each direction or distance just the one that leaves the smallest gap. Those that leave the smallest gap come first, but any that leave a crossing come last, say so, and are the first to be left out. Beyond 100 clauses, not every change may be tried, so one that leaves no crossing can be missed.
-- Reversing moves the words about each edge and corner, and turns around words such as "northerly". It doesn't change "upstream", "left" or anything in parentheses, and says to check those. Where moved words would run together, it adds a space or a semicolon, as in "along Elm Rd; Iron pin here", and reversing again doesn't take that out.
+- Reversing moves the words about each edge and corner, and turns around words such as "northerly" and "northward". It doesn't change "Nly", "upstream", "left", "from said post" or anything in parentheses, and says to check such words. Where moved words would run together, it adds a space or a semicolon, as in "along Elm Rd; Iron pin here", and reversing again doesn't take that out.
 - A description can be saved in any state. Its sketch then says why there's no acreage.
 - Saving asks before it overwrites a description that something else has changed. A save that fails may leave no sketch, but never one for other words.
 - After a signal or a lost terminal, as after Ctrl-C, unsaved words go in a new `unsaved-N.txt`, or are printed if that fails. The editor names those files each time it starts, until they're deleted.

@@ -2,7 +2,7 @@
 // the words could mean two things, it reports a problem, since a guess would draw the wrong parcel.
 import ./course { Azimuth, Course, degree }
 import ./measures { is_plainly_length, says_to_go_on }
-import ./phrases { Phrase, angle_place, compass_point, is_number_at, text_at }
+import ./phrases { Phrase, angle_place, compass_point, is_compass_word, is_number_at, text_at }
 import ./pieces { is_piece }
 import ./plane { Length }
 import ./tokens { Span, Token }
@@ -131,11 +131,13 @@ fn find_phrases(tokens: [Token]) -> Found {
       if compass_point(word) is some(azimuth) and is_heading(tokens, at) {
         found.points.push(Phrase { first: at, end: at + 1, value: azimuth })
         found.compass_words.push(tokens[at].span)
-      } else if compass_point(word) is not none and not is_part_of_name(tokens, at) {
-        found.has_stray_point = true
+      } else {
+        if is_rough_heading(tokens, at) { found.compass_words.push(tokens[at].span) }
+        if compass_point(word) is not none and not is_part_of_name(tokens, at) {
+          found.has_stray_point = true
+        }
       }
 
-      if is_rough_heading(tokens, at) { found.compass_words.push(tokens[at].span) }
       if marks_angle(tokens, at) { found.has_stray_angle = true }
       at += 1
     }
@@ -179,6 +181,18 @@ fn can_precede_heading(tokens: [Token], at: Size) -> Bool {
     and compass_point(before.text) is none
     and not follows_article(tokens, at)
     and not is_number_at(tokens, at - 2)
+    and not is_label(tokens, at)
+}
+
+// Whether a letter is a name, as in "along row E" or "along rows D and E". In "along the row E", it
+// would be a heading.
+fn is_label(tokens: [Token], at: Size) -> Bool {
+  is_second = text_at(tokens, at - 1) == "and" and text_at(tokens, at - 2).size == 1
+  noun = if is_second { at - 3 } else { at - 1 }
+  tokens[at].text.size == 1
+    and tokens.get(noun)?.kind is some(:word)
+    and text_at(tokens, noun - 1) is "along" | "beside" | "following" | "of" | "on" | "said"
+      | "with"
 }
 
 fn can_follow_heading(tokens: [Token], from: Size) -> Bool {
@@ -192,16 +206,25 @@ fn is_linking_word(word: Str) -> Bool {
     or word is "for" | "leaving" | "more" | "on" | "over" | "parallel" | "through" | "with"
 }
 
-// A word such as "northerly" gives no bearing, but it does say which way the edge is walked.
+// A word such as "northerly", or the "north" of "north up the canal", gives no bearing, but it does
+// say which way the edge is walked.
 fn is_rough_heading(tokens: [Token], at: Size) -> Bool {
-  some(point) = tokens[at].text.strip_suffix("erly") else return false
-  compass_point(point) is not none
-    and (is_heading(tokens, at) or text_at(tokens, at + 1) == "direction")
+  if not is_compass_word(tokens[at].text) { return false }
+  next = text_at(tokens, at + 1)
+  if next == "direction" { return true }
+
+  leads_on = can_follow_heading(tokens, at + 1)
+    or phrases.bearing_at(tokens, at + 1) is not none
+    or next is "beside" | "between" | "by" | "down" | "downstream" | "in" | "up" | "upstream"
+  if not leads_on { return false }
+  if phrases.is_rough_point(tokens[at].text) { return not follows_article(tokens, at) }
+  can_precede_heading(tokens, at)
 }
 
 // Whether a compass word that isn't a heading is accounted for, as the name or place of something.
 fn is_part_of_name(tokens: [Token], at: Size) -> Bool {
   follows_article(tokens, at)
+    or is_label(tokens, at)
     or text_at(tokens, at + 1) is "of" | "line" | "boundary" | "side" | "corner" | "bank" | "edge"
     or is_proper_noun(tokens, at - 1)
     or is_proper_noun(tokens, at + 1)
@@ -217,8 +240,7 @@ fn is_offset(tokens: [Token], distance: Phrase<Length>) -> Bool {
   next = text_at(tokens, distance.end)
   follows_article(tokens, distance.first)
     or next is "from" | "wide"
-    or (compass_point(next.trim_suffix("erly")) is not none
-      and text_at(tokens, distance.end + 1) is "of" | "from")
+    or (is_compass_word(next) and text_at(tokens, distance.end + 1) is "of" | "from")
 }
 
 fn span_of<T>(tokens: [Token], phrase: Phrase<T>) -> Span {

@@ -1,6 +1,6 @@
 // A measure is a number and a unit. It may be an edge's length, the size of something else, or how
 // far away something is, and only the words around it can say which.
-import ./phrases { Phrase, bearing_at, compass_point, distance_at, text_at }
+import ./phrases { Phrase, bearing_at, distance_at, is_compass_word, text_at }
 import ./plane { Length }
 import ./tokens { Token }
 
@@ -147,5 +147,3 @@ fn is_abbreviation_dot(tokens: [Token], at: Int) -> Bool {
     and before.kind is :word
     and before.text.size <= 3
 }
-
-fn is_compass_word(word: Str) -> Bool { compass_point(word.trim_suffix("erly")) is not none }

@@ -43,6 +43,17 @@ pub table compass_point(word: Str) -> Azimuth? {
   else                => none
 }
 
+// Whether a word is a rough direction, such as "northerly" or "northward".
+pub fn is_rough_point(word: Str) -> Bool {
+  ["erly", "ward", "wards", "wardly"].any(suffix => {
+    word.strip_suffix(suffix) is some(point) and compass_point(point) is not none
+  })
+}
+
+pub fn is_compass_word(word: Str) -> Bool {
+  compass_point(word) is not none or is_rough_point(word)
+}
+
 // The place in an angle that a mark names: degrees, minutes or seconds.
 pub table angle_place(word: Str) -> Size? {
   "degrees" or "degree" or "degs" or "deg" or "d" or "°" => 0

@@ -6,6 +6,8 @@
 import ./calls { Call }
 import ./clauses { Clause }
 import ./course { Course }
+import ./phrases { text_at }
+import ./tokens
 
 pub table Refusal | message: Str {
   no_clauses      | "There's nothing to reverse yet."
@@ -111,11 +113,20 @@ fn turned_walk(text: Str, clause: Clause, call: Call) -> Text {
   out + text[copied_to..clause.walk.end]
 }
 
-// The reverse of "in a westerly direction" is "in an easterly direction".
+// The reverse of "in a westerly direction" is "in an easterly direction". A capital A is only taken
+// for the article after "in".
 fn with_article_for(words: Str, next: Str) -> Text {
-  if next.starts_with("east") and words.strip_suffix(" a ") is some(rest) { return "{rest} an " }
-  if next.starts_with("west") and words.strip_suffix(" an ") is some(rest) { return "{rest} a " }
-  words
+  before = tokens.split(words)
+  article = before.last() else return words
+  if article.is_capitalized and text_at(before, before.size - 2) != "in" { return words }
+
+  (start, rest) = (article.span.start, words[article.span.end..])
+  match article.text {
+    "a" if article.is_capitalized and next.starts_with("EAST") => "{words[..start + 1]}N{rest}"
+    "a" if next.lower_ascii().starts_with("east") => "{words[..start + 1]}n{rest}"
+    "an" if next.lower_ascii().starts_with("west") => "{words[..start + 1]}{rest}"
+    else => words
+  }
 }
 
 // Turns a word such as "North", "NE" or "southwesterly" around, and keeps its capitals.

@@ -209,11 +209,13 @@ const jumbled_calls = [
   "5 rods west",
   "9 m N. 3 deg. W.",
   "due SE, 7 chs",
+  "N 80 E 20 FT.",
 ]
 
 const jumbled_words = """
   . . . , ; : ( ) ' " - & é 5 and running to to To containing parallel next the The An A a an Iron
   row Rd beginning along direction westerly Easterly north N of bears feet 3ft. 20' Smith's
+  in IN EASTERLY northward E W by up FT ROAD continuing then half ten chains ½ + 2 said curve OF DUE
   """
 
 // Up to `most` words, not all of which have a space before them.
@@ -291,6 +293,7 @@ test "what an edge runs along keeps its name and its side" {
   name = each(
     "row {letter}",
     "Row {letter}",
+    "rows N and {letter}",
     "said block {letter}",
     "the near side of lateral {letter}",
     "the northerly line",
