@@ -70,6 +70,10 @@ pub fn App.move_caret(edit self, rows: Int, columns: Size) {
 // Walks the boundary the other way, as one undo step. The caret stays with its edge.
 pub fn App.reverse(edit self) {
   claim if fails { @text() == old @text() }
+  claim if succeeds {
+    reversal.reverse(old @text()) returns reversed and @text() == reversed
+  }
+
   claim @plat.tolerance == old @plat.tolerance
 
   reversed = reversal.reverse(@text())
@@ -86,6 +90,8 @@ pub fn App.reverse(edit self) {
 pub fn App.apply_fix(edit self, index: Size) {
   require index < @fixes.size
 
+  claim @text() == old @fixes[index].change.applied_to(@text())
+  claim @plat.is_complete() and @plat.outline.closes
   claim @plat.tolerance == old @plat.tolerance
 
   change = @fixes[index].change
@@ -99,6 +105,10 @@ pub fn App.set_tolerance(edit self, tolerance: Length) {
 }
 
 fn App.rewrite(edit self, text: Str, caret: Size) {
+  claim @text() == text and @plat.tolerance == old @plat.tolerance
+
+  // The library claims nothing about the text that this leaves.
   @editor.set_text(text[..caret], text[caret..])
+  if @editor.text() != text { panic("the editor holds the words that it's given") }
   self = App.of(@editor, @plat.tolerance)
 }
