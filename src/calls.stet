@@ -43,7 +43,7 @@ pub fn read(tokens: [Token]) -> Call {
   length = distance.value else fail Problem.bad_distance
   if is_piece(tokens, distance, direction.end) { fail Problem.bad_distance }
   if not found.bearings.is_empty()
-      and not found.points.all(point => is_drift(point, direction, distance)) {
+      and not found.points.all(point => is_drift(tokens, point, direction, distance)) {
     fail Problem.two_directions
   }
 
@@ -71,11 +71,17 @@ pub fn follows_curve(tokens: [Token]) -> Bool {
 
 // Whether a plain "north" only gives a bearing's drift, as in "north along the canal, N 12 E". It
 // doesn't in "north 300 feet, from which an oak bears N 12 E", which is a call without the bearing.
-fn is_drift(point: Phrase<Azimuth>, bearing: Phrase<Azimuth>, distance: Phrase<Length>) -> Bool {
+fn is_drift(
+  tokens: [Token],
+  point: Phrase<Azimuth>,
+  bearing: Phrase<Azimuth>,
+  distance: Phrase<Length>,
+) -> Bool {
   (some(roughly), some(exactly)) = (point.value, bearing.value) else panic("both are angles")
   apart = (roughly - exactly).abs()
-  min(apart, 360 * degree - apart) <= 45 * degree
-    and bearing.first < max(point.first, distance.first)
+  comes_later = bearing.first > max(point.first, distance.first)
+    and tokens[distance.end..bearing.first].any(token => token.kind is :word)
+  min(apart, 360 * degree - apart) <= 45 * degree and not comes_later
 }
 
 // Whether the words after a call go on to another, as they do if a "thence" is misspelled. A

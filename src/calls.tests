@@ -164,6 +164,7 @@ test "a compass word beside a bearing is only passed over if it can be that bear
   alone = reading("N {angle} E 640 feet")
   expected = if min(apart, 360 - apart) <= 45 { alone } else { "two_directions" }
   expect reading("{point} along the canal, N {angle} E 640 feet") == expected
+  expect reading("{point} along the canal, 640 feet, N {angle} E") == expected
   expect reading("N {angle} E 640 feet {point} along the canal") == expected
 
   // These have said which way and how far before they come to the bearing.
