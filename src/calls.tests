@@ -172,3 +172,5 @@ test "a compass word beside a bearing is only passed over if it can be that bear
     expect reading("{call}, from which an oak bears N {angle} E") == "two_directions"
   }
 }
+
+expect reading("640 ft. north") == "North 640 ft"
