@@ -174,3 +174,13 @@ test "a compass word beside a bearing is only passed over if it can be that bear
 }
 
 expect reading("640 ft. north") == "North 640 ft"
+
+test "a direction and a distance are read in either order, however each is spelled" {
+  direction = each("north", "North", "N.", "due north", "northeast", "N 12 E", "N. 12° E.")
+  distance = each("66 feet", "66 ft", "66 ft.", "66 FT.", "66'", "22 yds.", "1 ch.", "100 lks.")
+  expected = reading("{direction} 66 feet")
+  expect expected.ends_with(" 66 ft")
+  for call in ["{direction} {distance}", "{distance} {direction}", "{distance}, {direction}"] {
+    expect reading("{call}{each("", " along the canal")}") == expected
+  }
+}
