@@ -180,7 +180,8 @@ fn can_precede_heading(tokens: [Token], at: Size) -> Bool {
   if at == 0 { return true }
   before = tokens[at - 1]
   if before.text is "," | ":" | "due" | "running" | "continuing" { return true }
-  if at >= 2 and phrases.distance_at(tokens, at - 2) is not none { return true }
+  unit = measures.word_before(tokens, at)
+  if unit >= 1 and phrases.distance_at(tokens, unit - 1) is not none { return true }
   before.kind is :word
     and not before.is_capitalized
     and before.text != "of"

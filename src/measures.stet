@@ -86,7 +86,8 @@ fn might_name_part_of_lot(tokens: [Token], at: Size) -> Bool {
     and text_at(tokens, point - 1) is "the" | "said" | "its"
 }
 
-fn word_before(tokens: [Token], at: Size) -> Int {
+// The position of the word before this one, past the dot of an abbreviation such as "ft.".
+pub fn word_before(tokens: [Token], at: Size) -> Int {
   if is_abbreviation_dot(tokens, at - 1) { at - 2 } else { at - 1 }
 }
 
