@@ -300,6 +300,8 @@ test "what an edge runs along keeps its name and its side" {
     "the most northerly fence",
     "Smith's northerly fence",
     "a line northerly of the canal",
+    "a line lying westerly and outside the fence",
+    "A LINE LOCATED WESTERLY BY THE FENCE",
     "Westward Road",
   )
 
