@@ -216,7 +216,8 @@ fn is_linking_word(word: Str) -> Bool {
 // A word such as "northerly", or the "north" of "north up the canal", gives no bearing, but it does
 // say which way the edge is walked.
 fn is_rough_heading(tokens: [Token], at: Size) -> Bool {
-  if not is_compass_word(tokens[at].text) { return false }
+  says_where = text_at(tokens, at - 1) is "being" | "lies" | "located" | "lying" | "situated"
+  if says_where or not is_compass_word(tokens[at].text) { return false }
   next = text_at(tokens, at + 1)
   if next == "direction" { return true }
 
