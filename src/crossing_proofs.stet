@@ -137,7 +137,7 @@ proof fn ends_only_nick(
     // Unless they cross, the end or the start is on the other edge.
     segments.cross_or_end_on(first, i, last, j, parts)
     segments.touching_is_near(first, last.to)
-    segments.touching_is_near(last, first.from)
+    segments.touching_is_near(last, first.from)  // This is the same, the other way about.
     if first.crosses(last) {
       segments.crossing_is_measured(first, i, last, j, parts, tolerance + hair)
       segments.crossing_is_measured(last.reversed(), parts - j, first, i, parts, tolerance + hair)

@@ -15,8 +15,6 @@ pub proof fn shared_point_is_found(a: Segment, i: Int, b: Segment, j: Int, parts
 
   claim a.meets(b)
 
-  ranges_overlap(a.from.east, a.to.east, i, b.from.east, b.to.east, j, parts)
-  ranges_overlap(a.from.north, a.to.north, i, b.from.north, b.to.north, j, parts)
   cross_or_end_on(a, i, b, j, parts)
 }
 
