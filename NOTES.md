@@ -4,6 +4,9 @@
 - **Should a second distance be refused where there's no "to"?** It is, anywhere in the words about the corner. Those also start at a semicolon, a new sentence, a blank line or "containing", and "North 30 feet; continuing 610 feet" would otherwise be cut short.
 - **Should "beginning" excuse a later measure when it comes before the "to"?** It doesn't, as in "thence from the point of beginning North 640 feet to a pin, subject to an easement of 20 feet". Reversing moves the corner's words away from that "beginning", so the description could be read but not reversed.
 - **Should a dot after a short capitalized word end a sentence?** It doesn't, so that "along Geo. Smith's fence" and "Co. Rd. A" stay whole. But in "along Almond Way. A post stands here", the post is then taken for words about the edge, and a reversal moves it with the edge. No bearing or distance changes, and a semicolon mends it.
+- **Should a measure that might place something else be refused as a length?** It isn't, if it fits README.md's rule. So "North, crossing the ditch at 30 feet, to the canal" is drawn 30 feet long, "along an existing 20 ft. Road" 20 feet, and "along “Road 28”, to the canal" 28 inches. A stricter rule could ask for the length straight beside the direction or after "a distance of", and would refuse "North along the canal 640 feet".
+- **Should any "beginning" excuse a later measure?** It does, so "North 30 feet to the beginning of a ditch and continuing 610 feet" is drawn 30 feet long. It could be just the one in the last clause, or in "point of beginning".
+- **Is "northeast" for "northwest" a slip?** It isn't, since a word is only turned right around, but N 45 E for N 45 W is.
 
 ## Rules that must always hold
 1. If my description can be read, it can be reversed, and what's read as the words about a corner stays with that corner. Reversing it twice gives me back every bearing and distance exactly.

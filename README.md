@@ -35,7 +35,7 @@ Each edge is a clause that begins with "thence", and has one direction and one d
 
 The words that were read are bold, and the line above the keys says what they were read as. A clause that can't be read turns red, and the report says why.
 
-**Tie lines, curves and excepted areas aren't understood.** A curve is refused. Every other "thence" is taken as an edge of the one parcel, even in a tie line ("Commencing at …") or an exception. **An exception isn't taken off the acreage.**
+**Tie lines, curves and excepted areas aren't understood.** A clause that says "curve", "arc" or the like of its edge is refused, but one "along the winding creek" is drawn straight. Every other "thence" is taken as an edge of the one parcel, even in a tie line ("Commencing at …") or an exception. **An exception isn't taken off the acreage.**
 
 ### Which measure is the length
 A measure, which is a number and its unit, can be the edge's length only if both of these are so:
@@ -56,7 +56,7 @@ These are about the directions and distances as they were read. Reading them fro
 - The area is that outline's, by the shoelace formula, with a straight line across any gap. It's exact until it's turned into square feet. Turning those into acres, and writing them, are only tested.
 - If there's an acreage, the outline doesn't cross or touch itself:
   - Two edges that follow each other have only their corner in common, and no other two have any point in common, apart from the first and the last.
-  - Those two only meet within the tolerance and a thousandth of a foot of both the start and the end. That isn't claimed if the end is on the first edge or the start is on the last, give or take about a millionth of a foot for each edge.
+  - Those two only meet within the tolerance and a thousandth of a foot of both the start and the end. That isn't claimed if the end is within about a thousandth of a foot of the first edge and is also in line with it, give or take about a millionth of a foot for each edge, or if the same is so of the start and the last edge.
   - No other edge touches the line across the gap.
 - No fix is offered while a clause can't be read, or once the outline closes, and there are never more than nine.
 - The report and the fixes that the editor holds are always those of its current text and tolerance. Putting them on the screen and in the SVG is only tested.
@@ -68,8 +68,9 @@ That a sound outline does get its acreage is only tested.
 ## What's checked on every call
 It's proved that these checks can't be skipped.
 
-- Each suggested fix is made on a copy of the text, which is read again. The fix is dropped unless every clause can be read, and the edges end within the tolerance of the start. That the right slips are found, and that choosing one puts those words in the editor, are only tested.
-- A reversed description is read again, and refused unless it has the same distances and the opposite bearings, in the opposite order, and the same words at each corner. From that it's proved that two reversals that go through restore every bearing and distance exactly, and every corner's words. That they do go through, and which words are about a corner, are only tested.
+- Each suggested fix is made on a copy of the text, which is read again. The fix is dropped unless every clause can be read, and the edges end within the tolerance of the start. That the right slips are found is only tested.
+- After a fix or a reversal, the editor is checked to hold exactly the new words. From that it's proved that the outline closes after any fix that's made. That a key chooses the fix that's shown beside it is only tested.
+- A reversed description is read again, and refused unless it has the same distances and the opposite bearings, in the opposite order, and the same words at each corner. From that it's proved that two reversals that go through restore every bearing and distance exactly, and every corner's words. That they do go through, which words are about a corner, and what becomes of an edge's other words, such as "northerly", are only tested.
 
 ## What's only tested
 Besides the examples, these run on generated input:
