@@ -51,8 +51,7 @@ fn Edge.words(self) -> Text {
     if @bearing.is_east { "East" } else { "West" },
   )
 
-  zero = if @bearing.minutes.starts_with(".") { "0" } else { "" }
-  minutes = if @bearing.minutes.is_empty() { "" } else { "{zero}{@bearing.minutes}'" }
+  minutes = if @bearing.minutes.is_empty() { "" } else { "{@bearing.minutes}'" }
   "{pole} {@bearing.degrees}°{minutes} {side} {@distance.number} {@distance.unit.name}"
 }
 
@@ -114,7 +113,10 @@ pub fn Edge.after(self, slip: Slip, part: Part) -> List<Edge> {
 fn Bearing.after(self, slip: Slip) -> List<Bearing> {
   var found = numbers_after(slip, @degrees).map(degrees => Bearing { ..self, degrees })
   if not @minutes.is_empty() {
-    found += numbers_after(slip, @minutes).map(minutes => Bearing { ..self, minutes })
+    // Minutes that start with a point are refused, so they're written with a zero before it.
+    found += numbers_after(slip, @minutes)
+      .map(minutes => if minutes.starts_with(".") { "0{minutes}" } else { copy minutes })
+      .map(minutes => Bearing { ..self, minutes })
   }
 
   if slip is :wrong_way {
