@@ -353,3 +353,16 @@ test "a straight edge may end at a curve" {
   corner = each("the beginning of a curve", "a point on a curve", "a point of curvature")
   expect readings("thence N 12 E 640 feet to {corner};") == ["N 12° E 640 ft"]
 }
+
+test "a quoted name that ends in a number isn't a measure" {
+  expect readings(`thence North along "Road 28", 640 feet to a cap stamped "1234";`)
+    == ["North 640 ft"]
+}
+
+test "marks for inches and seconds are still read beside a quotation" {
+  expect readings(`thence along the "Home Ditch", N 12°30'15" E 640' to a 1" pipe;`)
+    == [`N 12°30'15" E 640 ft`]
+  expect readings(`thence along the "Home Ditch", North 36" to a post;`) == ["North 3 ft"]
+  expect readings(`thence North 640 feet to a post marked "A" and 6" to a pin;`)
+    == ["two_distances"]
+}

@@ -67,3 +67,15 @@ test "there's no acreage if the last edge crosses the first far away, and ends j
 
   expect summary(text).starts_with("No acreage: the outline crosses itself, at edges 1 and 5.")
 }
+
+test "there's no acreage if a quoted name is all that an edge has for a length" {
+  text = """
+    Beginning at the well; thence North 640 feet; thence East along "Road 28" to the canal;
+    thence South 640 feet; thence West along "Road 28" to the point of beginning.
+    """
+
+  made = plat.of(text, foot)
+  expect acreage(made).starts_with("No acreage: clause 2 needs a distance")
+  expect clause(made, 3).starts_with("Clause 4 needs a distance")
+  expect fixes.suggest(made).is_empty()
+}

@@ -310,3 +310,23 @@ test "what an edge runs along keeps its name and its side" {
   expect reverse("thence {there} along {name}") == "thence {back} along {name}"
   expect reverse("thence along {name} 640 feet") fails :unreadable
 }
+
+test "a block with quoted names has its acreage, and each name keeps its edge or its corner" {
+  text = """
+    Beginning at the well;
+    thence North 640 feet to a 5/8" rebar with cap stamped "LS 1234";
+    thence East 300 feet along “Road 28” to the corner of “Lot 4”;
+    thence South 640 feet;
+    thence West 300 feet to the point of beginning.
+    """
+
+  expect report.acreage(plat.of(text, foot)).starts_with("4.408 acres")
+  expect reverse(text) == """
+    Beginning at the well;
+    thence East 300 feet;
+    thence North 640 feet to the corner of “Lot 4”;
+    thence West 300 feet along “Road 28” to a 5/8" rebar with cap stamped "LS 1234";
+    thence South 640 feet to the point of beginning.
+    """
+  expect reverse(reverse(text)) == text
+}
