@@ -366,3 +366,74 @@ test "marks for inches and seconds are still read beside a quotation" {
   expect readings(`thence North 640 feet to a post marked "A" and 6" to a pin;`)
     == ["two_distances"]
 }
+
+// In each of these, # is a quoted name.
+const places_for_names = [
+  ("North 640 feet to the corner of #", "North 640 ft"),
+  ("North 640 feet along # to a post stamped #, as shown on #", "North 640 ft"),
+  ("North along #, 640 feet", "North 640 ft"),
+  ("North along # 640 feet", "North 640 ft"),
+  ("North along # and # for 640 feet", "North 640 ft"),
+  (`along #, N 12°30'15" E 640'`, `N 12°30'15" E 640 ft`),
+  (`along #, North 36" along #`, "North 3 ft"),
+  ("North 640 feet, continuing past # to a post", "North 640 ft"),
+  ("North 640 feet to a ditch that continues past #", "North 640 ft"),
+  ("North 640 feet to a post # east", "North 640 ft"),
+  ("North along #", "no_distance"),
+  ("N 12 E along # and the canal", "no_distance"),
+  (`North 640 feet to # and 6" to a pin`, "two_distances"),
+  ("North 30 feet to # and continuing 610 feet", "two_distances"),
+]
+
+test "a quoted name has no say in a reading, whatever it ends in" (
+  number: u16,
+  marks: (u8, u8),
+  ending: u8,
+) {
+  (open, close) = ([`"`, "“", "”"][marks.0 % 3], [`"`, "”", "“"][marks.1 % 3])
+  names = ["{number}", "Road {number}", "Étang {number}.5", "Lot {number} ", "Row A", "Row Ten"]
+  for name in names {
+    for space in [" ", "\n", "\u{a0}"] {
+      for (place, expected) in places_for_names {
+        words = place.replace(" #", "{space}{open}{name}{close}")
+        expect readings("thence {words}{endings[ending % endings.size]}") == [expected]
+      }
+    }
+  }
+}
+
+// `is_quote` is for a double quotation mark that isn't in parentheses.
+table Marked  | words: Str      | is_quote: Bool | opens: Bool | follows_number: Bool {
+  opening     | `"Lot`          | true           | true        | false
+  curly       | "“7 Oaks"       | true           | true        | false
+  straight    | `Lot 4"`        | true           | false       | true
+  closing     | "Lot 4”"        | true           | false       | true
+  spaced      | `Lot " Four`    | true           | false       | false
+  attached    | `Lot"Four`      | true           | false       | false
+  prime       | "Lot 4\u{2033}" | false          | false       | true
+  apostrophes | "Lot 4''"       | false          | false       | true
+  single      | "'Lot"          | false          | false       | false
+  aside       | `(see "Map)`    | false          | false       | false
+}
+
+// A model of README.md's rule for a quotation, on the words about one edge or one corner.
+fn has_inches(run: [Marked]) -> Bool {
+  var is_open = false
+  for marked in run {
+    if marked.follows_number and not (marked.is_quote and is_open) { return true }
+    if marked.is_quote { is_open = marked.opens }
+  }
+
+  false
+}
+
+test "a mark after a number is inches unless it closes a quotation of the same edge or corner" {
+  run = [each(Marked.all), each(Marked.all), each(Marked.all)]
+  for cut in 0..=run.size {
+    walk = run[..cut].map(marked => ", {marked.words}").join("")
+    corner = run[cut..].map(marked => ", {marked.words}").join("")
+    is_refused = has_inches(run[..cut]) or has_inches(run[cut..])
+    expect readings("thence North 640 feet along the row{walk} to a pin{corner}")
+      == [if is_refused { "two_distances" } else { "North 640 ft" }]
+  }
+}

@@ -207,3 +207,10 @@ test "the slip that was made is only left out for nine fixes that each give an a
     or fixed.has(texts[0])
     or fixed.count(text => plat.of(text, foot).verdict() is :area(_)) == 9
 }
+
+test "a slip is found beside a quoted name" {
+  mistake = each(Mistake.all)
+  named = orchard.replace("thence", `thence along "Road 28",`).replace(";", " to “Lot 4”;")
+  text = named.replace(mistake.meant, mistake.written)
+  expect suggest(plat.of(text, foot)).first()?.change.applied_to(text) == named
+}

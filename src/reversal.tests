@@ -216,6 +216,7 @@ const jumbled_words = """
   . . . , ; : ( ) ' " - & é 5 and running to to To containing parallel next the The An A a an Iron
   row Rd beginning along direction westerly Easterly north N of bears feet 3ft. 20' Smith's
   in IN EASTERLY northward E W by up FT ROAD continuing then half ten chains ½ + 2 said curve OF DUE
+  "Lot “Lot 4" 4” “28”
   """
 
 // Up to `most` words, not all of which have a space before them.
