@@ -1,10 +1,11 @@
 # Notes
 
 ## Open questions
+- **Should the mark that closes a quotation still be seconds inside a bearing?** It is, since it's only ruled out as inches. That keeps `"N 12°30'15" E"` whole, but `along "Row S 4" West 300 feet` is drawn as S 0°00'04" W. A comma doesn't mend it, and parentheses round the name do.
 - **Should a second distance be refused where there's no "to"?** It is, anywhere in the words about the corner. Those also start at a semicolon, a new sentence, a blank line or "containing", and "North 30 feet; continuing 610 feet" would otherwise be cut short.
 - **Should "beginning" excuse a later measure when it comes before the "to"?** It doesn't, as in "thence from the point of beginning North 640 feet to a pin, subject to an easement of 20 feet". Reversing moves the corner's words away from that "beginning", so the description could be read but not reversed.
 - **Should a dot after a short capitalized word end a sentence?** It doesn't, so that "along Geo. Smith's fence" and "Co. Rd. A" stay whole. But in "along Almond Way. A post stands here", the post is then taken for words about the edge, and a reversal moves it with the edge. No bearing or distance changes, and a semicolon mends it.
-- **Should a measure that might place something else be refused as a length?** It isn't, if it fits README.md's rule. So "North, crossing the ditch at 30 feet, to the canal" is drawn 30 feet long, "along an existing 20 ft. Road" 20 feet, and "along “Road 28”, to the canal" 28 inches. A stricter rule could ask for the length straight beside the direction or after "a distance of", and would refuse "North along the canal 640 feet".
+- **Should a measure that might place something else be refused as a length?** It isn't, if it fits README.md's rule. So "North, crossing the ditch at 30 feet, to the canal" is drawn 30 feet long, and "along an existing 20 ft. Road" 20 feet. A stricter rule could ask for the length straight beside the direction or after "a distance of", and would refuse "North along the canal 640 feet".
 - **Should any "beginning" excuse a later measure?** It does, so "North 30 feet to the beginning of a ditch and continuing 610 feet" is drawn 30 feet long. It could be just the one in the last clause, or in "point of beginning".
 - **Is "northeast" for "northwest" a slip?** It isn't, since a word is only turned right around, but N 45 E for N 45 W is.
 
@@ -16,12 +17,14 @@
 5. A clause that can't be read, or whose length isn't plain by README.md's rule, is never guessed at: I'm told, and there's no acreage, fix or reversal until I mend it.
 6. What I see, and the sketch that's saved, are for the words as they are now.
 7. My words aren't lost unless I choose to discard them.
+8. The mark that closes a quotation is never read as inches.
 
 ## Other rules
 - Words before the first "thence" only name the starting point. A bearing there isn't drawn.
 - A clause that can't be read is left out of the sketch, and the edges after it are drawn from where the one before it ended. Until it's mended there's no acreage, fix or reversal.
 - A dot ends a sentence if a capitalized word follows, other than a compass word. It doesn't after what could be an abbreviation, which is any word of up to three letters but an ordinary one in lower case, such as "row". Even then it does before a word such as "The", "An" or "This", and after a distance. If that one's unit is capitalized, as in "20 FT. ROAD", it only does before those words and "A".
 - A number is written in digits, with at most six decimal places. Fractions, and sums such as "10 chains 25 links" or "2 miles and a half", are refused. So is a length that's followed by another number, as in "640 feet, 3 rows from the barn", unless that one starts an offset or numbers the next clause. "Row 1, 320 feet" is 320 feet, and so is "the canal 1, 320 feet".
+- Two apostrophes, a double prime, and any mark in parentheses neither open nor close a quotation. The start of a line counts as a space. A mark that could open a quotation does, even as it closes one that was left open, as the second does in `"Home Ditch and "Road 28"`.
 - Beside an edge's length, another measure is refused as a second distance even if it couldn't be the length, as in "along an existing 20 foot road 640 feet". It's passed over if it comes straight after "a", "an", "the", "said" or "its", or straight before "from", "wide" or words such as "west of".
 - A distance is more than 0 and at most 1,000,000 feet, since the ground is taken to be flat. A tolerance is from 0 to the same. A foot is the international foot.
 - "Northeast" is exactly North 45 degrees East. "Northerly" isn't a direction. The letter in "along row E" is a name, but the one in "along the row E" is a direction.

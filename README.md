@@ -37,6 +37,11 @@ The words that were read are bold, and the line above the keys says what they we
 
 **Tie lines, curves and excepted areas aren't understood.** A clause that says "curve", "arc" or the like of its edge is refused, but one "along the winding creek" is drawn straight. Every other "thence" is taken as an edge of the one parcel, even in a tie line ("Commencing at …") or an exception. **An exception isn't taken off the acreage.**
 
+### Quoted names
+A double quotation mark, straight or curly, that closes a quotation is never the mark for inches, so `along "Road 28"` and `to a cap stamped “LS 1234”` have no measure in them. A quotation opens with such a mark that comes after a space and straight before a letter or a digit, and closes at the next one. It doesn't run on past the words about the edge, or those about the corner. Any other mark after a number is inches or seconds, as in `5/8" rebar`, `36"` and `12°30'15"`.
+
+**Single quotation marks aren't understood.** `along 'Road 28'` is read as 28 feet, so use double ones.
+
 ### Which measure is the length
 A measure, which is a number and its unit, can be the edge's length only if both of these are so:
 
@@ -77,6 +82,7 @@ Besides the examples, these run on generated input:
 
 - **Outlines** with slanting edges are written out in words. Their crossings and areas are compared with a model that has none of the program's geometry (src/plat.tests).
 - **Slips** of every kind are made in outlines that close. Each has to be undone, unless another change to the same words is as good, and the fixes are compared with a search of every slip (src/fixes.tests).
+- **Quoted names** are put in each part of a clause, and mustn't change how it's read. Which marks are inches is compared with a model of the rule (src/clauses.tests).
 - **Jumbled descriptions** that can be read have to be reversed, and reversed again (src/reversal.tests).
 - **Sessions** of typing, undoing, reversing, fixing and saving, with a failing disk and a second editor, have to leave the screen as a new editor would draw it, and the files as a model says (src/view.tests).
 

@@ -5,7 +5,7 @@ import ./measures { is_plainly_length, says_to_go_on }
 import ./phrases { Phrase, angle_place, compass_point, is_compass_word, is_number_at, text_at }
 import ./pieces { is_piece }
 import ./plane { Length }
-import ./tokens { Span, Token }
+import ./tokens { Span, Token, closes_quotation }
 
 pub table Problem    | message: Str {
   no_direction       | "needs a direction, such as “North 12 degrees East” or “due North”"
@@ -155,6 +155,7 @@ fn find_phrases(tokens: [Token]) -> Found {
 // "Degrees" always marks an angle, however its number is written, but "second" has other uses.
 // "North by East" is an angle too.
 fn marks_angle(tokens: [Token], at: Size) -> Bool {
+  if closes_quotation(tokens, at) { return false }
   word = tokens[at].text
   if word == "by" {
     return compass_point(text_at(tokens, at - 1)) is not none

@@ -1,7 +1,7 @@
 // Recognizes a bearing or a distance at one place in a clause's tokens.
 import ./course { Azimuth, QuadrantAngle, azimuth_of, degree }
 import ./plane { Length }
-import ./tokens { Token, millionths }
+import ./tokens { Token, closes_quotation, millionths }
 
 // A phrase covers the tokens from `first` up to `end`. Its value is none if it has the right shape
 // but an impossible number, as in "North 120 degrees East".
@@ -19,7 +19,7 @@ pub table Unit | times: Int | per: Int {
   inches       | 1          | 12
 }
 
-pub table unit_named(word: Str) -> Unit? {
+table unit_named(word: Str) -> Unit? {
   "feet" or "foot" or "ft" or "'"      => :feet
   "yards" or "yard" or "yds" or "yd"   => :yards
   "meters" or "meter" or "metres" or "metre" or "m" => :meters
@@ -29,6 +29,12 @@ pub table unit_named(word: Str) -> Unit? {
   "miles" or "mile"                    => :miles
   "inches" or "inch" or "\""           => :inches
   else                                 => none
+}
+
+// The mark that closes a quotation, as in "Road 28", is never the mark for inches.
+pub fn unit_at(tokens: [Token], at: Size) -> Unit? {
+  unit = try unit_named(text_at(tokens, at))
+  if closes_quotation(tokens, at) { none } else { unit }
 }
 
 pub table compass_point(word: Str) -> Azimuth? {
@@ -126,7 +132,7 @@ fn angle_of(parts: [AnglePart]) -> QuadrantAngle? {
 // Reads a distance such as "640 feet" or "9.7 chains". It has to be more than nothing.
 pub fn distance_at(tokens: [Token], first: Size) -> Phrase<Length>? {
   if not is_number_at(tokens, first) { return none }
-  unit = try unit_named(text_at(tokens, first + 1))
+  unit = try unit_at(tokens, first + 1)
   Phrase { first, end: first + 2, value: length_of(tokens[first].text, unit) }
 }
 

@@ -1,6 +1,6 @@
 // Whether a measure is just one piece of a longer length, whose other piece isn't a measure. Pieces
 // are never added up, so such a length is refused.
-import ./phrases { Phrase, distance_at, is_number_at, text_at, unit_named }
+import ./phrases { Phrase, distance_at, is_number_at, text_at, unit_at }
 import ./plane { Length }
 import ./tokens { Token }
 
@@ -19,7 +19,7 @@ fn ends_longer_length(tokens: [Token], first: Size, direction_end: Size) -> Bool
   last = tokens[..first].find_last_where(token => not is_joiner(token.text)) else return false
   word = tokens[last].text
   if word is "hundred" | "thousand" { return true }
-  if unit_named(word) is not none {
+  if unit_at(tokens, last) is not none {
     count = if tokens.get(last - 1)?.kind is some(:aside) { last - 2 } else { last - 1 }
     return is_amount_at(tokens, count) or text_at(tokens, count) is "a" | "an"
   }

@@ -11,7 +11,23 @@ pub fn Span.of(self, text: Str) -> Str { text[@start..@end] }
 pub type Kind = word | number | mark | aside | blank_line
 
 // `text` is in lower case, with one spelling for each mark. `is_capitalized` is about the original.
-pub data Token { kind: Kind, text: Text, span: Span, is_capitalized: Bool = false }
+pub data Token {
+  kind: Kind,
+  text: Text,
+  span: Span,
+  is_capitalized: Bool = false,
+  quote: Quote? = none,
+}
+
+// A double quotation mark is `opening` after a space and straight before a letter or a digit.
+pub type Quote = opening | other
+
+// A quotation doesn't run on past the words about an edge or a corner, so pass only those.
+pub fn closes_quotation(tokens: [Token], at: Size) -> Bool {
+  if tokens[at].quote is none { return false }
+  previous = tokens[..at].last_where(token => token.quote is not none) else return false
+  previous.quote is some(:opening)
+}
 
 // Word processors put these in place of the marks on the keyboard.
 table plain_mark(char: Char) -> Char? {
@@ -72,7 +88,17 @@ fn token_at(text: Str, start: Size) -> (Token?, Size) {
     (char, start + char.utf8_size())
   }
 
-  (Token { kind: :mark, text: "{mark_of(mark)}", span: Span { start, end } }, end)
+  span = Span { start, end }
+  (Token { kind: :mark, text: "{mark_of(mark)}", span, quote: quote_at(text, span) }, end)
+}
+
+// Two apostrophes and a double prime stand for inches or seconds too, but they quote nothing.
+fn quote_at(text: Str, mark: Span) -> Quote? {
+  if mark.of(text) is not `"` | "“" | "”" { return none }
+  var before = text[..mark.start]
+  follows_space = before.next_back() is some(char) and char.is_space()
+  next = char_at(text, mark.end)
+  if follows_space and (is_letter(next) or next.is_digit()) { :opening } else { :other }
 }
 
 // The end of the text reads as a NUL, which continues nothing.
