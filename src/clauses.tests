@@ -236,6 +236,15 @@ test "a measure is passed over after the corner's “beginning”, and not befor
   expect readings("thence N 5 ft to a pin, {onward}, at the beginning") == ["two_distances"]
 }
 
+test "a “beginning” excuses a curve's radius, and a road that was there then" {
+  corner = each(
+    "the beginning of a curve having a radius of 500 feet;",
+    "the point of beginning. Subject to the then existing 20 foot road.",
+  )
+
+  expect readings("thence North 640 feet to {corner}") == ["North 640 ft"]
+}
+
 test "one piece of a length isn't taken for all of it" {
   length =
     each("ten chains and 25 links", "2 miles and a half", "640 ft. 6 in.", "about 1, 320 feet")

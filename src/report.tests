@@ -79,3 +79,17 @@ test "there's no acreage if a quoted name is all that an edge has for a length" 
   expect clause(made, 3).starts_with("Clause 4 needs a distance")
   expect fixes.suggest(made).is_empty()
 }
+
+test "there's no acreage if an edge goes on past the beginning of something" {
+  text = """
+    Beginning at the well;
+    thence North 30 feet to the beginning of a ditch and continuing 610 feet to the canal;
+    thence East 300 feet;
+    thence South 30 feet to the beginning of a fence, then 610 feet to a post;
+    thence West 300 feet to the point of beginning.
+    """
+
+  made = plat.of(text, foot)
+  expect acreage(made).starts_with("No acreage: clause 1 has a second distance.")
+  expect clause(made, 2).starts_with("Clause 3 has a second distance.")
+}
