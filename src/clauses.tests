@@ -245,6 +245,48 @@ test "a “beginning” excuses a curve's radius, and a road that was there then
   expect readings("thence North 640 feet to {corner}") == ["North 640 ft"]
 }
 
+type CornerWords = goes_on | to | beginning_of | beginning | length | size
+
+fn CornerWords.text(self, style: Size) -> Str {
+  spellings: List<Str> = match self {
+    :goes_on => ["and continuing", "then", "the line continues"]
+    :to => ["to a pin", "to"]
+    :beginning_of => ["the beginning of a ditch", "BEGINNING\nOF", "beginning (as staked) of"]
+    :beginning => ["the point of beginning", "BEGINNING"]
+    :length => ["610 feet", "610 ft. along the ditch"]
+    :size => ["610 feet upstream", "an existing 20 foot road"]
+  }
+
+  spellings[style % spellings.size]
+}
+
+// A model of README.md's rule for a second distance.
+fn has_second_distance(corner: [CornerWords]) -> Bool {
+  var is_going_on = false, is_excused = false
+  for words in corner {
+    match words {
+      :goes_on => is_going_on = true
+      :to => is_going_on = false
+      :beginning_of => is_excused = true
+      :beginning => return false
+      :length => if is_going_on or not is_excused { return true }
+      :size => if is_going_on { return true }
+    }
+  }
+
+  false
+}
+
+test "an edge that goes on is refused, in any order of words about its corner" {
+  kinds = CornerWords.all
+  corner = [each(kinds), each(kinds), each(kinds), each(kinds)]
+  expected = if has_second_distance(corner) { "two_distances" } else { "North 30 ft" }
+  for style in 0..6 {
+    words = corner.map(kind => kind.text(style)).join(", ")
+    expect readings("thence North 30 feet to {words};") == [expected]
+  }
+}
+
 test "one piece of a length isn't taken for all of it" {
   length =
     each("ten chains and 25 links", "2 miles and a half", "640 ft. 6 in.", "about 1, 320 feet")
