@@ -21,9 +21,15 @@ fn could_be_length(tokens: [Token], measure: Phrase<Length>) -> Bool {
 // Whether the words about a corner have a measure that could be more of the edge. Those words move
 // to another clause when the description is reversed, so nothing outside them has a say in this.
 pub fn has_further_length(tokens: [Token]) -> Bool {
-  var at: Size = 0
-  while at < tokens.size and tokens[at].text != "beginning" {
-    if distance_at(tokens, at) is some(measure) and could_be_length(tokens, measure) { return true }
+  var at: Size = 0, is_past_beginning = false
+  while at < tokens.size and not is_plain_beginning(tokens, at) {
+    if tokens[at].text == "beginning" { is_past_beginning = true }
+    if not is_past_beginning
+        and distance_at(tokens, at) is some(measure)
+        and could_be_length(tokens, measure) {
+      return true
+    }
+
     if says_to_go_on(tokens[at].text) and has_measure_before_corner(tokens, at) { return true }
     at = end_of_landmark(tokens, at) else bearing_at(tokens, at)?.end else (at + 1)
   }
@@ -31,12 +37,19 @@ pub fn has_further_length(tokens: [Token]) -> Bool {
   false
 }
 
+// A plain "beginning" excuses every later measure, but an edge may go on past the "beginning of"
+// something, such as a ditch.
+fn is_plain_beginning(tokens: [Token], at: Size) -> Bool {
+  tokens[at].text == "beginning" and text_at(tokens, skip_aside(tokens, at + 1)) != "of"
+}
+
 pub fn says_to_go_on(word: Str) -> Bool { word is "continuing" | "continues" | "continue" | "then" }
 
 // This stops at the next word that says to go on, whose own turn will come.
 fn has_measure_before_corner(tokens: [Token], verb: Size) -> Bool {
   for at in verb + 1..tokens.size {
-    if tokens[at].text is "to" | "beginning" or says_to_go_on(tokens[at].text) { return false }
+    word = tokens[at].text
+    if word == "to" or is_plain_beginning(tokens, at) or says_to_go_on(word) { return false }
     if distance_at(tokens, at) is not none { return true }
   }
 
@@ -111,8 +124,7 @@ fn is_to_one_side(tokens: [Token], measure: Phrase<Length>) -> Bool {
 
 // Returns where words such as "west" or ", more or less, due west" end, if they start here.
 fn end_of_side(tokens: [Token], from: Size) -> Size? {
-  var at = skip_abbreviation_dot(tokens, from)
-  if tokens.get(at)?.kind is some(:aside) { at += 1 }
+  var at = skip_aside(tokens, skip_abbreviation_dot(tokens, from))
   at = skip_more_or_less(tokens, at)
   if text_at(tokens, at) == "due" { at += 1 }
   if not is_compass_word(text_at(tokens, at)) { return none }
@@ -126,6 +138,10 @@ fn skip_more_or_less(tokens: [Token], from: Size) -> Size {
   at = skip_comma(tokens, from)
   is_there = text_at(tokens, at) == "more" and text_at(tokens, at + 2) == "less"
   if is_there { skip_comma(tokens, at + 3) } else { from }
+}
+
+fn skip_aside(tokens: [Token], at: Size) -> Size {
+  if tokens.get(at)?.kind is some(:aside) { at + 1 } else { at }
 }
 
 fn skip_comma(tokens: [Token], at: Size) -> Size {
