@@ -1,5 +1,6 @@
 import random
 import ./clauses
+import ./report
 import ./reversal
 import ./samples { block, block_with, bow_tie, orchard }
 import ./slip_model { Edge, Part }
@@ -213,4 +214,34 @@ test "a slip is found beside a quoted name" {
   named = orchard.replace("thence", `thence along "Road 28",`).replace(";", " to “Lot 4”;")
   text = named.replace(mistake.meant, mistake.written)
   expect suggest(plat.of(text, foot)).first()?.change.applied_to(text) == named
+}
+
+// Returns the acreage after each of the fixes that are called "the wrong way".
+fn acreages_once_turned(text: Str) -> List<Text> {
+  suggest(plat.of(text, foot))
+    .filter(fix => fix.change.slip.label == "the wrong way")
+    .map(fix => report.acreage(plat.of(fix.change.applied_to(text), foot)))
+}
+
+test "“southeast” may be a slip for “southwest”" {
+  (written, meant) = each(("southeast", "southwest"), ("SOUTHEAST", "SOUTHWEST"))
+  text = """
+    Beginning at the well; thence North 500 feet; thence East 500 feet;
+    thence {written} 707.11 feet to the point of beginning.
+    """
+
+  expect report.closure(plat.of(text, foot)).starts_with("Misses the start by 1,000 ft")
+  expect suggested(text) == ["2: West", "3: {meant}"]
+  expect acreages_once_turned(text) is [_, acreage] and acreage.starts_with("2.870 acres")
+}
+
+test "“NE” may be a slip for “SE”" {
+  text = """
+    Beginning at the well; thence North 860 feet; thence East 275 feet; thence NE 424.26 feet;
+    thence South 560 feet; thence West 575 feet to the point of beginning.
+    """
+
+  expect report.closure(plat.of(text, foot)).starts_with("Misses the start by 600 ft")
+  expect suggested(text) == ["3: SE", "1: 260 feet"]
+  expect acreages_once_turned(text) is [acreage] and acreage.starts_with("10.319 acres")
 }
