@@ -119,7 +119,7 @@ fn least_gap(edges: [Edge], index: Size, part: Part) -> F64 {
 }
 
 fn is_for(fix: Fix, index: Size, part: Part) -> Bool {
-  fix.change.clause == index and fix.change.phrase.contains("°") == (part is :direction)
+  fix.change.clause == index and fix.change.phrase[0].is_letter() == (part is :direction)
 }
 
 // Gaps are compared to a hundredth of a foot.
@@ -149,7 +149,8 @@ test "the fixes are the best that a search of every slip finds" (seed: u64, loos
   var rng = random.new(seed), edges = slip_model.closed_outline(edit rng)
   for _ in 0..rng.between(1, 2) {
     index = rng.below(edges.size)
-    slips = slip_model.Slip.all.flat_map(slip => edges[index].after(slip, Part.all[rng.below(2)]))
+    part = Part.all[rng.below(2)]
+    slips = slip_model.Slip.all.flat_map(slip => edges[index].after(slip, part))
     edges[index] = rng.choice(slips) else panic("any edge can have a slip")
   }
 

@@ -3,9 +3,12 @@
 import random
 
 // `degrees` and `minutes` are as they're written, and `minutes` may be empty.
-pub data Bearing { is_north: Bool, degrees: Text, minutes: Text, is_east: Bool }
+pub data Bearing { is_north: Bool, degrees: Text, minutes: Text, is_east: Bool, form: Form }
 pub data Distance { number: Text, unit: Unit }
 pub data Edge { bearing: Bearing, distance: Distance }
+
+// A bearing of 45 degrees may be written as "North 45° East", "Northeast" or "NE".
+pub type Form = angle | word | letters
 
 pub table Unit | in_feet: F64 {
   feet         | 1.0
@@ -45,14 +48,18 @@ fn Edge.can_be_read(self) -> Bool {
     and (@distance.number.cut('.').1 else "").size <= 6
 }
 
-fn Edge.words(self) -> Text {
-  (pole, side) = (
-    if @bearing.is_north { "North" } else { "South" },
-    if @bearing.is_east { "East" } else { "West" },
-  )
+fn Bearing.words(self) -> Text {
+  (pole, side) = (if @is_north { "North" } else { "South" }, if @is_east { "East" } else { "West" })
+  minutes = if @minutes.is_empty() { "" } else { "{@minutes}'" }
+  match @form {
+    :angle => "{pole} {@degrees}°{minutes} {side}"
+    :word => "{pole}{side.lower_ascii()}"
+    :letters => "{pole[..1]}{side[..1]}"
+  }
+}
 
-  minutes = if @bearing.minutes.is_empty() { "" } else { "{@bearing.minutes}'" }
-  "{pole} {@bearing.degrees}°{minutes} {side} {@distance.number} {@distance.unit.name}"
+fn Edge.words(self) -> Text {
+  "{@bearing.words()} {@distance.number} {@distance.unit.name}"
 }
 
 pub fn description(edges: [Edge]) -> Text {
@@ -111,6 +118,8 @@ pub fn Edge.after(self, slip: Slip, part: Part) -> List<Edge> {
 }
 
 fn Bearing.after(self, slip: Slip) -> List<Bearing> {
+  if @form is not :angle and slip is not :wrong_way { return [] }
+
   var found = numbers_after(slip, @degrees).map(degrees => Bearing { ..self, degrees })
   if not @minutes.is_empty() {
     // Minutes that start with a point are refused, so they're written with a zero before it.
@@ -150,6 +159,7 @@ pub fn closed_outline(edit rng: random.Rng) -> List<Edge> {
         degrees: "{minutes / 60}",
         minutes: (minutes % 60).zero_pad(2),
         is_east: east < 0.0,
+        form: :angle,
       },
       distance: Distance { number: east.hypot(north).to_fixed(2), unit: :feet },
     })
@@ -160,15 +170,18 @@ pub fn closed_outline(edit rng: random.Rng) -> List<Edge> {
 }
 
 fn any_edge(edit rng: random.Rng) -> Edge {
-  style = rng.below(3)
+  style = rng.below(4)
+  form = if style < 3 { Form.angle } else if rng.chance(0.5) { Form.word } else { Form.letters }
+  degrees = if form is :angle { rng.float() * 89.0 } else { 45.0 }
   unit = if rng.chance(0.5) { Unit.feet } else { Unit.all[rng.below(Unit.all.size)] }
   places = if unit is :miles { 2 } else { rng.below(3) }
   Edge {
     bearing: Bearing {
       is_north: rng.chance(0.5),
-      degrees: (rng.float() * 89.0).to_fixed(if style == 0 { 1 } else { 0 }),
+      degrees: degrees.to_fixed(if style == 0 { 1 } else { 0 }),
       minutes: if style == 1 { rng.below(60).zero_pad(2) } else { "" },
       is_east: rng.chance(0.5),
+      form,
     },
     distance: Distance {
       number: ((40.0 + rng.float() * 1500.0) / unit.in_feet).to_fixed(places),

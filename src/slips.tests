@@ -57,3 +57,32 @@ test "a slip's name is true of the change that's shown" (whole: u16, hundredths:
     expect is_true_of(guess.slip.label, was, now.text)
   }
 }
+
+// Writes the letters that `capitals` has a bit for in upper case.
+fn in_capitals(word: Str, capitals: u16) -> Text {
+  List
+    .filled_by(word.size, at => {
+      letter = word[at..at + 1]
+      if (capitals >> at) & 1 == 1 { letter.upper_ascii() } else { copy letter }
+    })
+    .join("")
+}
+
+test "a compass word may be any other of its group, in the same form and capitals" (capitals: u16) {
+  for group in [
+    "north south",
+    "east west",
+    "n s",
+    "e w",
+    "northeast northwest southeast southwest",
+    "ne nw se sw",
+  ] {
+    words = group.words().map(word => in_capitals(word, capitals))
+    for written in words {
+      guesses = for_direction(written)
+      expect guesses.all(guess => guess.slip is :wrong_way)
+      expect phrases_for(guesses, :wrong_way).sorted()
+        == words.filter(word => word != written).sorted()
+    }
+  }
+}
