@@ -7,7 +7,6 @@
 - **Should a dot after a short capitalized word end a sentence?** It doesn't, so that "along Geo. Smith's fence" and "Co. Rd. A" stay whole. But in "along Almond Way. A post stands here", the post is then taken for words about the edge, and a reversal moves it with the edge. No bearing or distance changes, and a semicolon mends it.
 - **Should a measure that might place something else be refused as a length?** It isn't, if it fits README.md's rule. So "North, crossing the ditch at 30 feet, to the canal" is drawn 30 feet long, and "along an existing 20 ft. Road" 20 feet. A stricter rule could ask for the length straight beside the direction or after "a distance of", and would refuse "North along the canal 640 feet".
 - **Is "the point of beginning of this tract" a "beginning of"?** It is, so a later "the then existing 20 foot road" is refused as a second distance, though it isn't after a plain "point of beginning".
-- **Is "northeast" for "northwest" a slip?** It isn't, since a word is only turned right around, but N 45 E for N 45 W is.
 
 ## Rules that must always hold
 1. If my description can be read, it can be reversed, and what's read as the words about a corner stays with that corner. Reversing it twice gives me back every bearing and distance exactly.
@@ -36,7 +35,7 @@
 - The tolerance isn't remembered between sessions. The saved sketch says which one was used.
 - A last edge that overshoots the start and nicks the first edge isn't a crossing, if the two cross within the tolerance of both the start and the end. Nor is it one, wherever they cross, if the end is on the first edge or the start is on the last, give or take about a millionth of a foot for each edge, since rounding can do that.
 - An outline that only touches itself, or comes within about a thousandth of a foot of that, counts as crossing.
-- A slip is one of these, in one clause: a compass word or a whole direction turned around, two neighboring digits swapped, one digit wrong, missing or extra, a misplaced decimal point, the wrong unit, or an angle in degrees measured from east or west. A clause that's missing or repeated isn't one. Digits aren't swapped across a point, and a point is only moved among the digits that are written.
+- A slip is one of these, in one clause: a compass word or a whole direction turned around, either half of a word such as "northeast" or "NE" turned around, two neighboring digits swapped, one digit wrong, missing or extra, a misplaced decimal point, the wrong unit, or an angle in degrees measured from east or west. "North" for "East" isn't one, and nor is a clause that's missing or repeated. A compass word that's turned keeps its form and capitals, and that slip is called "the wrong way". Digits aren't swapped across a point, and a point is only moved among the digits that are written.
 - Fixes are offered once there are three edges. At most nine are, and for each direction or distance just the one that leaves the smallest gap. Those that leave the smallest gap come first, but any that leave a crossing come last, say so, and are the first to be left out. Beyond 100 clauses, not every change may be tried, so one that leaves no crossing can be missed.
 - Reversing moves the words about each edge and corner, and turns around words such as "northerly" and "northward". It doesn't change "Nly", "upstream", "left", "from said post" or anything in parentheses, and says to check such words. Where moved words would run together, it adds a space or a semicolon, as in "along Elm Rd; Iron pin here", and reversing again doesn't take that out.
 - A description can be saved in any state. Its sketch then says why there's no acreage.

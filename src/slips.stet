@@ -32,6 +32,10 @@ pub fn for_direction(phrase: Str) -> List<Guess> {
     turned = opposite(word.span.of(phrase))
     guesses.push(Guess { slip: :wrong_way, phrase: replaced(phrase, word.span, turned) })
     backward = replaced(backward, word.span, turned)
+    for half in halves_of(word) {
+      half_turned = replaced(phrase, half, opposite(half.of(phrase)))
+      guesses.push(Guess { slip: :wrong_way, phrase: half_turned })
+    }
   }
 
   guesses.push_unique(Guess { slip: :wrong_way, phrase: backward })
@@ -45,6 +49,17 @@ pub fn for_direction(phrase: Str) -> List<Guess> {
   }
 
   guesses
+}
+
+// Returns where the halves of a word such as "northeast" or "NE" are. "North" has none.
+fn halves_of(word: Token) -> List<Span> {
+  middle = word.span.start + match word.text {
+    "northeast" | "northwest" | "southeast" | "southwest" => "north".size
+    "ne" | "nw" | "se" | "sw" => 1
+    else => return []
+  }
+
+  [Span { ..word.span, end: middle }, Span { ..word.span, start: middle }]
 }
 
 // `phrase` is a distance, such as "640 feet".
