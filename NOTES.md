@@ -2,10 +2,6 @@
 
 ## Open questions
 - **Should the mark that closes a quotation still be seconds inside a bearing?** It is, since it's only ruled out as inches. That keeps `"N 12°30'15" E"` whole, but `along "Row S 4" West 300 feet` is drawn as S 0°00'04" W. A comma doesn't mend it, and parentheses round the name do.
-- **Should a second distance be refused where there's no "to"?** It is, anywhere in the words about the corner. Those also start at a semicolon, a new sentence, a blank line or "containing", and "North 30 feet; continuing 610 feet" would otherwise be cut short.
-- **Should "beginning" excuse a later measure when it comes before the "to"?** It doesn't, as in "thence from the point of beginning North 640 feet to a pin, subject to an easement of 20 feet". Reversing moves the corner's words away from that "beginning", so the description could be read but not reversed.
-- **Should a dot after a short capitalized word end a sentence?** It doesn't, so that "along Geo. Smith's fence" and "Co. Rd. A" stay whole. But in "along Almond Way. A post stands here", the post is then taken for words about the edge, and a reversal moves it with the edge. No bearing or distance changes, and a semicolon mends it.
-- **Should a measure that might place something else be refused as a length?** It isn't, if it fits README.md's rule. So "North, crossing the ditch at 30 feet, to the canal" is drawn 30 feet long, and "along an existing 20 ft. Road" 20 feet. A stricter rule could ask for the length straight beside the direction or after "a distance of", and would refuse "North along the canal 640 feet".
 - **Is "the point of beginning of this tract" a "beginning of"?** It is, so a later "the then existing 20 foot road" is refused as a second distance, though it isn't after a plain "point of beginning".
 
 ## Rules that must always hold
@@ -25,6 +21,8 @@
 - A number is written in digits, with at most six decimal places. Fractions, and sums such as "10 chains 25 links" or "2 miles and a half", are refused. So is a length that's followed by another number, as in "640 feet, 3 rows from the barn", unless that one starts an offset or numbers the next clause. "Row 1, 320 feet" is 320 feet, and so is "the canal 1, 320 feet".
 - Two apostrophes, a double prime, and any mark in parentheses neither open nor close a quotation. The start of a line counts as a space. A mark that could open a quotation does, even as it closes one that was left open, as the second does in `"Home Ditch and "Road 28"`.
 - Beside an edge's length, another measure is refused as a second distance even if it couldn't be the length, as in "along an existing 20 foot road 640 feet". It's passed over if it comes straight after "a", "an", "the", "said" or "its", or straight before "from", "wide" or words such as "west of".
+- The words about a corner start at a "to", a semicolon, a new sentence, a blank line or "containing". A second distance is refused anywhere in them, even with no "to", as in "North 30 feet; continuing 610 feet".
+- A "beginning" among the words about the edge, as in "thence from the point of beginning North 640 feet", excuses no measure, since a reversal moves the corner's words away from it.
 - A "beginning" with no "of" excuses every later measure about that corner, even if a "beginning of" comes before or after it. Words in parentheses don't part a "beginning" from its "of".
 - A distance is more than 0 and at most 1,000,000 feet, since the ground is taken to be flat. A tolerance is from 0 to the same. A foot is the international foot.
 - "Northeast" is exactly North 45 degrees East. "Northerly" isn't a direction. The letter in "along row E" is a name, but the one in "along the row E" is a direction.

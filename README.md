@@ -54,7 +54,13 @@ Two lengths are never added up. If the words about the corner have a measure tha
 
 Once the words about the corner have said "beginning", any later measure is passed over. But after "beginning of", one between "continuing", "continues" or "then" and the next "to" is still refused. So "to the beginning of a curve having a radius of 500 feet" is read, and "to the beginning of a ditch and continuing 610 feet" isn't.
 
-The rule is simple, and **other wording may still be misread, so check what's read back.** For example, "North along an existing 20 ft. Road to the canal" is drawn 20 feet long, and "North 30 feet to a pin and 610 feet upstream" is drawn 30 feet long.
+The rule is simple, and **other wording may still be misread, so check what's read back.** For example, "North along an existing 20 ft. Road to the canal" is drawn 20 feet long. "North 30 feet to a pin and 610 feet upstream" and "North, crossing the ditch at 30 feet, to the canal" are each drawn 30 feet long.
+
+### Which dots end a sentence
+A new sentence starts the words about the corner, as "to" does. **The dot after a word of up to three letters can be taken the wrong way,** since it may or may not mark an abbreviation:
+
+- In "along Almond Way. A post stands here", the dot doesn't end the sentence, so a reversal moves the post with the edge. Use a semicolon: "along Almond Way; a post stands here".
+- In "along the adj. Smith tract", the dot does end it. So a direction or a distance after it isn't found, and a reversal leaves "Smith tract" at the corner. Write the word out: "along the adjoining Smith tract".
 
 ## What's proved
 These are about the directions and distances as they were read. Reading them from the prose, and the trigonometry that turns each into a step east and north, are only tested.

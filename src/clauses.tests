@@ -57,6 +57,16 @@ test "a sentence can end in a short word, but an abbreviation doesn't end one" {
   expect readings("thence along {road}, N 12 E 640 feet") == ["N 12° E 640 ft"]
 }
 
+test "README.md's two dots are taken the wrong way, and what it says to write instead isn't" {
+  expect parts("thence N 5 ft along Almond Way. A post stands here")
+    == " N 5 ft along Almond Way. A post stands here|"
+  expect parts("thence N 5 ft along Almond Way; a post stands here")
+    == " N 5 ft along Almond Way|; a post stands here"
+  expect parts("thence N 5 ft along the adj. Smith tract") == " N 5 ft along the adj|. Smith tract"
+  expect parts("thence N 5 ft along the adjoining Smith tract")
+    == " N 5 ft along the adjoining Smith tract|"
+}
+
 test "the caret is in the last clause that starts at or before it" {
   clauses = read("At A; thence N 5 ft; thence E 5 ft")
   expect index_at(clauses, 5) is none
@@ -234,6 +244,12 @@ test "a measure is passed over after the corner's “beginning”, and not befor
   onward = each(continuations).replace("#", "20 feet")
   expect readings("thence N 5 ft to the point of beginning, {onward}") == ["North 5 ft"]
   expect readings("thence N 5 ft to a pin, {onward}, at the beginning") == ["two_distances"]
+}
+
+test "a “beginning” among the words about the edge excuses nothing" {
+  text = "thence from the point of beginning North 640 feet to a pin"
+  expect readings(text) == ["North 640 ft"]
+  expect readings("{text}, subject to an easement of 20 feet") == ["two_distances"]
 }
 
 test "a “beginning” excuses a curve's radius, and a road that was there then" {
