@@ -1,29 +1,42 @@
 # Notes
 
 ## Open questions
-- **Should the mark that closes a quotation still be seconds inside a bearing?** It is, since it's only ruled out as inches. That keeps `"N 12°30'15" E"` whole, but `along "Row S 4" West 300 feet` is drawn as S 0°00'04" W. A comma doesn't mend it, and parentheses round the name do.
-- **Is "the point of beginning of this tract" a "beginning of"?** It is, so a later "the then existing 20 foot road" is refused as a second distance, though it isn't after a plain "point of beginning".
+- **Should a tie that comes back to where it started be refused?** It isn't, since a tie "may cross anything". So if a block opens with "Commencing", has no tie and is followed by "Parcel 2: …", the whole block is read as a tie, and the acreage is the second parcel's.
+- **Should "to the said point of beginning" arrive?** It doesn't, since "said" only stands in place of "the". Nor does `to the "True Point of Beginning"`. A tie that ends so is read as edges of the outline.
+- **Should "excepting" be reported when it starts no exception?** It isn't. In the parcel's opening words, or in those about an edge, it's passed over. That includes "1320 feet, excepting the well" and "1320 FT. EXCEPTING THE WELL", where no corner's words have begun.
 
 ## Rules that must always hold
-1. If my description can be read, it can be reversed, and what's read as the words about a corner stays with that corner. Reversing it twice gives me back every bearing and distance exactly.
-2. An outline that crosses itself gets no acreage.
-3. An outline that misses closing by more than my tolerance gets no acreage.
-4. A fix is only suggested if making it brings the gap within my tolerance.
+1. If my description can be read, it can be reversed, and what's read as the words about a corner stays with that corner. Reversing it twice gives me back every bearing and distance exactly, in every part.
+2. There's no acreage if any outline crosses itself.
+3. There's no acreage if any outline misses closing by more than my tolerance.
+4. A fix is only suggested if making it brings its own outline's gap within my tolerance.
 5. A clause that can't be read, or whose length isn't plain by README.md's rule, is never guessed at: I'm told, and there's no acreage, fix or reversal until I mend it.
 6. What I see, and the sketch that's saved, are for the words as they are now.
 7. My words aren't lost unless I choose to discard them.
 8. The mark that closes a quotation is never read as inches.
+9. No ground is taken off twice, or from outside my parcel, beyond each exception's allowance: 1 square foot plus my tolerance times its longest edge.
+10. A tie never adds to an outline's gap or area, and no fix or reversal changes it.
 
 ## Other rules
-- Words before the first "thence" only name the starting point. A bearing there isn't drawn.
+- A bearing or a distance in a part's opening words isn't drawn, and doesn't move its start.
+- An arrival only says "true" in "the true point of beginning" itself. A blank line or a mark inside such a name breaks it.
+- A clause that can't be read still arrives. What's wrong with its own words is reported before an early arrival or an exception's start.
+- An exception that doesn't say where it starts is drawn from the parcel's point of beginning, without its first clause.
+- Exceptions are numbered in order, including those with no clauses. Messages only name the parcel if there's an exception.
+- If a part is at fault and a later one has a refused clause, the report gives both, since that clause is why there are no fixes.
+- An exception's longest edge is the longest distance in its outline, and not in its tie. Exactly the allowance isn't a fault, and a millionth of a square foot more is allowed for rounding.
+- Nothing is left if the exceptions leave under half a square foot, which would be written as 0 sq ft. No one part is at fault for that.
+- A reversed outline keeps its start, so one that has a gap moves by that gap. That can take an exception over its allowance, or back under.
+- While the caret is in any tie, all ties count toward the scale. They always do in the saved sketch. In a part's opening words, the caret highlights the point that they name, if that's in sight.
 - A clause that can't be read is left out of the sketch, and the edges after it are drawn from where the one before it ended. Until it's mended there's no acreage, fix or reversal.
 - A dot ends a sentence if a capitalized word follows, other than a compass word. It doesn't after what could be an abbreviation, which is any word of up to three letters but an ordinary one in lower case, such as "row". Even then it does before a word such as "The", "An" or "This", and after a distance. If that one's unit is capitalized, as in "20 FT. ROAD", it only does before those words and "A".
 - A number is written in digits, with at most six decimal places. Fractions, and sums such as "10 chains 25 links" or "2 miles and a half", are refused. So is a length that's followed by another number, as in "640 feet, 3 rows from the barn", unless that one starts an offset or numbers the next clause. "Row 1, 320 feet" is 320 feet, and so is "the canal 1, 320 feet".
 - Two apostrophes, a double prime, and any mark in parentheses neither open nor close a quotation. The start of a line counts as a space. A mark that could open a quotation does, even as it closes one that was left open, as the second does in `"Home Ditch and "Road 28"`.
+- Inside a bearing, the mark that closes a quotation is still seconds.
 - Beside an edge's length, another measure is refused as a second distance even if it couldn't be the length, as in "along an existing 20 foot road 640 feet". It's passed over if it comes straight after "a", "an", "the", "said" or "its", or straight before "from", "wide" or words such as "west of".
 - The words about a corner start at a "to", a semicolon, a new sentence, a blank line or "containing". A second distance is refused anywhere in them, even with no "to", as in "North 30 feet; continuing 610 feet".
 - A "beginning" among the words about the edge, as in "thence from the point of beginning North 640 feet", excuses no measure, since a reversal moves the corner's words away from it.
-- A "beginning" with no "of" excuses every later measure about that corner, even if a "beginning of" comes before or after it. Words in parentheses don't part a "beginning" from its "of".
+- A "beginning" with no "of" excuses every later measure about that corner, even if a "beginning of" comes before or after it, unless the edge goes on at the end of a tie. "The point of beginning of this tract" is a "beginning of". Words in parentheses don't part a "beginning" from its "of".
 - A distance is more than 0 and at most 1,000,000 feet, since the ground is taken to be flat. A tolerance is from 0 to the same. A foot is the international foot.
 - "Northeast" is exactly North 45 degrees East. "Northerly" isn't a direction. The letter in "along row E" is a name, but the one in "along the row E" is a direction.
 - Beside a bearing, a compass word is passed over as its drift, as in "north along the canal, N 12 E 640 feet". It's a second direction if it's more than 45 degrees from the bearing, or if the bearing comes last and other words part it from the distance, as in "north 640 feet, from which an oak bears N 12 E".
@@ -34,7 +47,7 @@
 - A last edge that overshoots the start and nicks the first edge isn't a crossing, if the two cross within the tolerance of both the start and the end. Nor is it one, wherever they cross, if the end is on the first edge or the start is on the last, give or take about a millionth of a foot for each edge, since rounding can do that.
 - An outline that only touches itself, or comes within about a thousandth of a foot of that, counts as crossing.
 - A slip is one of these, in one clause: a compass word or a whole direction turned around, either half of a word such as "northeast" or "NE" turned around, two neighboring digits swapped, one digit wrong, missing or extra, a misplaced decimal point, the wrong unit, or an angle in degrees measured from east or west. "North" for "East" isn't one, and nor is a clause that's missing or repeated. A compass word that's turned keeps its form and capitals, and that slip is called "the wrong way". Digits aren't swapped across a point, and a point is only moved among the digits that are written.
-- Fixes are offered once there are three edges. At most nine are, and for each direction or distance just the one that leaves the smallest gap. Those that leave the smallest gap come first, but any that leave a crossing come last, say so, and are the first to be left out. Beyond 100 clauses, not every change may be tried, so one that leaves no crossing can be missed.
+- Fixes are offered once there are three edges. At most nine are, and for each direction or distance just the one that leaves the smallest gap. Those that leave the smallest gap come first, but any that leave a crossing come last, say so, and are the first to be left out. Beyond 100 clauses in all, not every change may be tried, so one that leaves no crossing can be missed.
 - Reversing moves the words about each edge and corner, and turns around words such as "northerly" and "northward". It doesn't change "Nly", "upstream", "left", "from said post" or anything in parentheses, and says to check such words. Where moved words would run together, it adds a space or a semicolon, as in "along Elm Rd; Iron pin here", and reversing again doesn't take that out.
 - A description can be saved in any state. Its sketch then says why there's no acreage.
 - Saving asks before it overwrites a description that something else has changed. A save that fails may leave no sketch, but never one for other words.
