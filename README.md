@@ -40,6 +40,8 @@ The words that were read are bold, and the line above the keys says what they we
 ### Quoted names
 A double quotation mark, straight or curly, that closes a quotation is never the mark for inches, so `along "Road 28"` and `to a cap stamped “LS 1234”` have no measure in them. A quotation opens with such a mark that comes after a space and straight before a letter or a digit, and closes at the next one. It doesn't run on past the words about the edge, or those about the corner. Any other mark after a number is inches or seconds, as in `5/8" rebar`, `36"` and `12°30'15"`.
 
+**Inside a bearing, a closing mark is still seconds.** That keeps `"N 12°30'15" E"` whole, but `along "Row S 4" West 300 feet` is drawn as S 0°00'04" W. A comma doesn't mend it, so put the name in parentheses: `along the row ("Row S 4"), West 300 feet`.
+
 **Single quotation marks aren't understood.** `along 'Road 28'` is read as 28 feet, so use double ones.
 
 ### Which measure is the length
@@ -52,7 +54,7 @@ An offset, such as "30 feet west of the canal", is never the length. A clause wi
 
 Two lengths are never added up. If the words about the corner have a measure that could be a length, as in "30 feet to an iron pin and continuing 610 feet to the canal", the clause is refused as having a second distance. So it is for any measure between "continuing", "continues" or "then" and the next "to". Otherwise these are passed over there: an offset, a landmark's bearing and distance ("an oak bears N 40 E 30 feet"), and anything in parentheses.
 
-Once the words about the corner have said "beginning", any later measure is passed over. But after "beginning of", one between "continuing", "continues" or "then" and the next "to" is still refused. So "to the beginning of a curve having a radius of 500 feet" is read, and "to the beginning of a ditch and continuing 610 feet" isn't.
+Once the words about the corner have said "beginning", any later measure is passed over. But after "beginning of", one between "continuing", "continues" or "then" and the next "to" is still refused. So "to the beginning of a curve having a radius of 500 feet" is read, and "to the beginning of a ditch and continuing 610 feet" isn't. **"The point of beginning of this tract" is a "beginning of" too,** so a later "the then existing 20 foot road" is refused as a second distance. Leave out "of this tract", or put the road in parentheses.
 
 The rule is simple, and **other wording may still be misread, so check what's read back.** For example, "North along an existing 20 ft. Road to the canal" is drawn 20 feet long. "North 30 feet to a pin and 610 feet upstream" and "North, crossing the ditch at 30 feet, to the canal" are each drawn 30 feet long.
 

@@ -504,3 +504,16 @@ test "a mark after a number is inches unless it closes a quotation of the same e
       == [if is_refused { "two_distances" } else { "North 640 ft" }]
   }
 }
+
+test "a closing mark is seconds inside a bearing, unless the name is in parentheses" {
+  expect readings(`thence "N 12°30'15" E" 640 feet`) == [`N 12°30'15" E 640 ft`]
+  expect readings("thence along \"Row S 4\"{each("", ",")} West 300 feet")
+    == [`S 0°00'04" W 300 ft`]
+  expect readings(`thence along the row ("Row S 4"), West 300 feet`) == ["West 300 ft"]
+}
+
+test "“the point of beginning of this tract” is a “beginning of”" {
+  (edge, road) = ("thence N 5 ft to the point of beginning", "on the then existing 20 foot road")
+  expect readings("{edge} of this tract, {road}") == ["two_distances"]
+  expect readings(each("{edge}, {road}", "{edge} of this tract ({road})")) == ["North 5 ft"]
+}
