@@ -3,6 +3,7 @@
 //
 //     thence along the canal, North 12 degrees East 640 feet to an iron pin; and
 //           └──────────────────── walk ────────────────────┘└─── corner ──┘
+import ./beginnings { Arrival }
 import ./calls { Call, Problem }
 import ./course { Course }
 import ./measures
@@ -13,7 +14,7 @@ pub type Reading = call(Call) | unreadable(Problem)
 
 // `walk` has the words about the edge, and `corner` has those about where it ends, if there are
 // any. Each includes the space before it, and neither includes the punctuation after it.
-pub data Clause { span: Span, walk: Span, corner: Span, reading: Reading }
+pub data Clause { span: Span, walk: Span, corner: Span, reading: Reading, arrival: Arrival? }
 
 pub fn Clause.course(self) -> Course? {
   if @reading is :call(call) { call.course } else { none }
@@ -58,11 +59,13 @@ fn read_clause(words: [Token], end: Size) -> Clause {
   corner_end = max(corner_start, said[said.size - 1].span.end)
 
   // What leads on to the next clause stays behind in a reversal, so it has no say in the reading.
+  rest = said[min(stop, said.size)..]
   Clause {
     span: Span { start: words[0].span.start, end },
     walk,
     corner: Span { start: corner_start, end: corner_end },
-    reading: reading_of(words[1..walk_end], said[min(stop, said.size)..]),
+    reading: reading_of(words[1..walk_end], rest),
+    arrival: beginnings.arrival(rest),
   }
 }
 

@@ -30,8 +30,18 @@ pub fn has_further_length(tokens: [Token]) -> Bool {
       return true
     }
 
-    if says_to_go_on(tokens[at].text) and has_measure_before_corner(tokens, at) { return true }
+    if goes_on_at(tokens, at, stops_at_beginning: true) { return true }
     at = end_of_landmark(tokens, at) else bearing_at(tokens, at)?.end else (at + 1)
+  }
+
+  false
+}
+
+// Whether the words about a corner say that the edge goes on, even after a "beginning". No gap
+// would show that a tie was cut short, so nothing excuses that at the end of one.
+pub fn goes_on_anywhere(tokens: [Token]) -> Bool {
+  for at in 0..tokens.size {
+    if goes_on_at(tokens, at, stops_at_beginning: false) { return true }
   }
 
   false
@@ -45,11 +55,14 @@ fn is_plain_beginning(tokens: [Token], at: Size) -> Bool {
 
 pub fn says_to_go_on(word: Str) -> Bool { word is "continuing" | "continues" | "continue" | "then" }
 
-// This stops at the next word that says to go on, whose own turn will come.
-fn has_measure_before_corner(tokens: [Token], verb: Size) -> Bool {
+// Whether this word says to go on, with a measure before the next "to". It stops at the next word
+// that says to go on, whose own turn will come.
+fn goes_on_at(tokens: [Token], verb: Size, stops_at_beginning: Bool) -> Bool {
+  if not says_to_go_on(tokens[verb].text) { return false }
   for at in verb + 1..tokens.size {
     word = tokens[at].text
-    if word == "to" or is_plain_beginning(tokens, at) or says_to_go_on(word) { return false }
+    if word == "to" or says_to_go_on(word) { return false }
+    if stops_at_beginning and is_plain_beginning(tokens, at) { return false }
     if distance_at(tokens, at) is not none { return true }
   }
 
