@@ -12,6 +12,20 @@ pub fn arrival(corner: [Token]) -> Arrival? {
   Arrival { says_true, goes_on: measures.goes_on_anywhere(corner) }
 }
 
+// The parcel's outline starts at the point of `beginning`, and its first clause at the point of
+// `commencement`.
+pub type Start = beginning | commencement
+
+// Returns where an exception's opening words say that it starts, or none for neither or both.
+pub fn start_named(opening: [Token]) -> Start? {
+  names = names_after(["at"], opening)
+  match (names.has(:beginning) or names.has(:true_beginning), names.has(:commencement)) {
+    (true, false) => :beginning
+    (false, true) => :commencement
+    else => none
+  }
+}
+
 type Name = beginning | true_beginning | commencement
 
 // Returns the names that come straight after one of `leads`, passing over parentheses.

@@ -17,6 +17,9 @@ pub table Problem    | message: Str {
   two_distances      | "has a second distance. Give it its own “thence”, or put it in parentheses"
   curve              | "follows a curve, and only straight edges can be drawn"
   open_parenthesis   | "has a parenthesis that isn't closed"
+  early_arrival      | "reaches the point of beginning, but more clauses follow. If it ends a tie, say “the true point of beginning”"
+  second_arrival     | "is back at the point of beginning, but more clauses follow. There's only one parcel, and an exception starts with “excepting”"
+  no_start           | "has no start. Before it, say either “at the point of beginning” or “at the point of commencement”"
 }
 
 // `compass_words` are those that say which way the edge is walked, and not the "north" of "the

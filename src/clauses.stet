@@ -1,5 +1,5 @@
-// Splits a description into clauses. Each runs from one "thence" to the next, and what comes before
-// the first only names the starting point.
+// Splits one part of a description into clauses. Each runs from one "thence" to the next, and is
+// read on its own here. Whether it may stand where it does is up to its part.
 //
 //     thence along the canal, North 12 degrees East 640 feet to an iron pin; and
 //           └──────────────────── walk ────────────────────┘└─── corner ──┘
@@ -27,8 +27,10 @@ pub fn Clause.corner_words(self, text: Str) -> Str {
   corner[first.span.start..]
 }
 
-pub fn read(text: Str) -> List<Clause> {
-  all = tokens.split(text)
+pub fn read(text: Str) -> List<Clause> { among(tokens.split(text), text.size) }
+
+// `part_end` is where the last clause ends in the text.
+pub fn among(all: [Token], part_end: Size) -> List<Clause> {
   var starts = List<Size>()
   for at, token in all {
     if token.text == "thence" { starts.push(at) }
@@ -37,7 +39,7 @@ pub fn read(text: Str) -> List<Clause> {
   var clauses = List<Clause>()
   for index, start in starts {
     next = starts.get(index + 1) else all.size
-    end = if next < all.size { all[next].span.start } else { text.size }
+    end = if next < all.size { all[next].span.start } else { part_end }
     clauses.push(read_clause(all[start..next], end))
   }
 
@@ -76,7 +78,7 @@ fn reading_of(walk: [Token], rest: [Token]) -> Reading {
   if measures.has_further_length(rest) { :unreadable(:two_distances) } else { :call(call) }
 }
 
-fn ends_walk(words: [Token], at: Size) -> Bool {
+pub fn ends_walk(words: [Token], at: Size) -> Bool {
   match words[at].text {
     ";" | "containing" => true
     "to" => words[at - 1].text is not "parallel" | "perpendicular" | "angles" | "adjacent" | "next"

@@ -25,3 +25,41 @@ pub const orchard = """
   thence South 55 degrees West 7 chains;
   thence N 68°10' W 836.35 feet to the point of beginning.
   """
+
+// 660 by 1,320 feet is 20 acres. These are clauses 1 to 5.
+pub const tied_block =
+  "Commencing at the northwest corner of Section 9; thence South 30 feet to the true point of "
+    + "beginning; thence East 660 feet to a post; thence South 1320 feet; thence West 660 feet; "
+    + "thence North 1320 feet to the true point of beginning."
+
+// 50,000 square feet in that block's northwest corner, as clauses 6 to 9.
+pub const home =
+  "EXCEPTING a homesite: Beginning at the true point of beginning; thence East 200 feet; thence "
+    + "South 250 feet to a pin; thence West 200 feet; thence North 250 feet to the point of "
+    + "beginning."
+
+// 5,000 square feet on its north line, as clauses 10 to 15.
+pub const well =
+  "ALSO EXCEPTING a well lot: Commencing at said point of commencement; thence East 300 feet; "
+    + "thence South 30 feet to an iron pin at the point of beginning; thence East 50 feet; thence "
+    + "South 100 feet; thence West 50 feet; thence North 100 feet to the point of beginning."
+
+pub const ranch = "{tied_block} {home} {well}"
+
+// It has neither a tie nor an exception, though it has their words.
+pub const jogged_block =
+  "Commencing at the well; thence East 660 feet; thence South 1320 feet along the fence, except "
+    + "where it jogs, to a post; thence West 660 feet to a point due south of the point of "
+    + "beginning; thence North 1320 feet to the point of beginning."
+
+const second_parcel =
+  "Parcel 2: Beginning at the pump; thence East 100 feet; thence South 100 feet; thence northwest "
+    + "141.42 feet to the point of beginning."
+
+// Each has one clause that's refused for where it stands: the first, first, sixth and fifth.
+pub const misworded: List<Text> = [
+  tied_block.replace("Commencing", "Beginning").replace("30 feet to the true", "30 feet to the"),
+  tied_block.replace("beginning;", "beginning and continuing 610 feet;"),
+  "{tied_block} {home.replace("at the true", "at a point 100 feet east of the true")}",
+  "{tied_block} {second_parcel}",
+]

@@ -1,0 +1,80 @@
+// Splits a description into its parts, which are the parcel and then each exception.
+//
+//     EXCEPTING a lot: Commencing at …; thence … to the point of beginning; thence …; thence …
+//     └────────── opening ────────────┘ └─────────────── tie ─────────────┘ └─── outline ────┘
+import ./beginnings { Start }
+import ./calls { Problem }
+import ./clauses { Clause }
+import ./tokens { Span, Token }
+
+// `start` is where the first clause starts, or none for an exception that doesn't plainly say.
+pub data Part { opening: Span, start: Start?, tie: List<Clause>, outline: List<Clause> }
+
+pub fn Part.clauses(self) -> List<Clause> { @tie + @outline }
+
+pub fn read(text: Str) -> List<Part> {
+  claim result.size >= 1
+
+  all = tokens.split(text)
+  var parts = List<Part>(), first: Size = 0, start: Size = 0
+  for next in exception_starts(all) {
+    end = all[next].span.start
+    parts.push(read_part(all[first..next], Span { start, end }, parts.is_empty()))
+    (first, start) = (next, end)
+  }
+
+  parts.push(read_part(all[first..], Span { start, end: text.size }, parts.is_empty()))
+  parts
+}
+
+// "Except" starts no exception in the parcel's opening words, or in the words about an edge.
+fn exception_starts(all: [Token]) -> List<Size> {
+  var starts = List<Size>(), thence: Size? = none, is_past_walk = false
+  for at, token in all {
+    if token.text == "thence" {
+      (thence, is_past_walk) = (at, false)
+    } else if is_past_walk {
+      if token.text is "except" | "excepting" { starts.push(at) }
+    } else if thence is some(first) {
+      is_past_walk = clauses.ends_walk(all[first..], at - first)
+    }
+  }
+
+  starts
+}
+
+fn read_part(words: [Token], span: Span, is_parcel: Bool) -> Part {
+  opening = words[..words.find_where(word => word.text == "thence") else words.size]
+  start = if is_parcel { Start.commencement } else { beginnings.start_named(opening) }
+  var found = clauses.among(words, span.end)
+  if start is none and not found.is_empty() { refuse(edit found[0], :no_start) }
+
+  tie_size = size_of_tie(found, opening)
+  for index in 0..found.size - 1 {
+    some(arrival) = found[index].arrival else continue
+    if index >= tie_size {
+      refuse(edit found[index], if tie_size == 0 { :early_arrival } else { :second_arrival })
+    } else if arrival.goes_on {
+      refuse(edit found[index], :two_distances)
+    }
+  }
+
+  opening_end = found.first()?.span.start else span.end
+  outline = found.split_off(tie_size)
+  Part { opening: Span { ..span, end: opening_end }, start, tie: found, outline }
+}
+
+fn size_of_tie(found: [Clause], opening: [Token]) -> Size {
+  for index in 0..found.size - 1 {
+    some(arrival) = found[index].arrival else continue
+    ends_tie = arrival.says_true or opening.any(word => word.text == "commencing")
+    return if ends_tie { index + 1 } else { 0 }
+  }
+
+  0
+}
+
+// What's wrong with a clause's own words is told first.
+fn refuse(edit clause: Clause, problem: Problem) {
+  if clause.reading is :call(_) { clause.reading = :unreadable(problem) }
+}

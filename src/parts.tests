@@ -1,0 +1,105 @@
+import ./samples { home, jogged_block, misworded, ranch, tied_block }
+
+// The number of clauses in each part's tie, and in its outline.
+fn sizes(text: Str) -> List<(Int, Int)> {
+  read(text).map(part => (Int(part.tie.size), Int(part.outline.size)))
+}
+
+fn refusals(text: Str) -> List<Text> {
+  var found = List<Text>()
+  for index, clause in read(text).flat_map(part => part.clauses()) {
+    if clause.reading is :unreadable(problem) { found.push("{index + 1} {problem.name}") }
+  }
+
+  found
+}
+
+test "each part has opening words, perhaps a tie, and an outline" {
+  text = each(copy ranch, ranch.upper_ascii(), ranch.lower_ascii())
+  expect sizes(text) == [(1, 4), (0, 4), (2, 4)] and refusals(text).is_empty()
+  expect read(text).map(part => part.start) == [:commencement, :beginning, :commencement]
+  expect read(text)[1].opening.of(ranch)
+    == "EXCEPTING a homesite: Beginning at the true point of beginning; "
+}
+
+expect sizes("") == [(0, 0)]
+expect sizes(jogged_block) == [(0, 4)] and refusals(jogged_block).is_empty()
+
+test "“except” starts an exception in a corner's words, or an exception's opening words" {
+  lead = each(" to a post, ", "; ", ". ", "\n\n", " containing 4 acres, save and ")
+  text = "thence North 5 feet{lead}{each("Except", "EXCEPTING")} a strip of 30 feet along a curve"
+  expect sizes(text) == [(0, 1), (0, 0)] and refusals(text).is_empty()
+  expect sizes("{text} and {home}") == [(0, 1), (0, 0), (0, 4)]
+}
+
+test "it starts none anywhere else" {
+  text = each(
+    "All of Lot 4; except the road. Beginning at a pin; thence North 5 feet to a post",
+    "thence North 5 feet, excepting the well",
+    "THENCE NORTH 5 FT. EXCEPTING THE WELL",
+    "thence North 5 feet to a post (except in a flood)",
+    "thence North 5 feet to the excepted lot, with no exception",
+  )
+
+  expect sizes(text) == [(0, 1)]
+}
+
+test "an exception has to say where it starts, in one way" {
+  (words, start): (Str, Start?) = each(
+    ("at the point of beginning", :beginning),
+    ("AT SAID TRUE PLACE OF BEGINNING", :beginning),
+    ("at (a pin at) the point of beginning (not at the point of commencement)", :beginning),
+    ("at the point of beginning, that is, at the true point of beginning", :beginning),
+    ("at the point of beginning, 30 feet south of the point of commencement", :beginning),
+    ("at a pin at said place of commencement", :commencement),
+    ("at the point of beginning and at the point of commencement", none),
+    ("at a pin, being the point of beginning", none),
+    ("at a pin (at the point of beginning)", none),
+    ("at the pump", none),
+  )
+
+  text = "{tied_block} {home.replace("at the true point of beginning", words)}"
+  expect read(text)[1].start == start
+  expect refusals(text) == if start is none { ["6 no_start"] } else { [] }
+}
+
+test "a clause can be refused for where it stands" {
+  expect misworded.map(text => refusals(text).join(", "))
+    == ["1 early_arrival", "1 two_distances", "6 no_start", "5 second_arrival"]
+}
+
+test "a clause that can't be read still ends its tie, and keeps its own problem" {
+  text = tied_block.replace("South 30 feet", "South")
+  expect sizes(text) == [(1, 4)] and refusals(text) == ["1 no_distance"]
+  expect refusals(misworded[0].replace("South 30 feet", "South")) == ["1 no_distance"]
+}
+
+table Ending | words: Str                       | is_true: Bool {
+  post       | "to a post"                      | false
+  plain      | "to the point of beginning"      | false
+  truly      | "to the true point of beginning" | true
+  going_on   | "to the point of beginning, and continuing 610 feet" | false
+}
+
+// This follows README.md's rule for a tie, one clause at a time.
+test "every order of arrivals gives the rule's tie and refusals, in the parcel or an exception" {
+  endings = List.filled_by(each(1..=4), _ => each(Ending.all))
+  (is_commencing, before) = (each(false, true), each(0, 5))
+  var text = if before == 0 { "" } else { "{tied_block} Except a lot: " }
+  text += "{if is_commencing { "Commencing" } else { "Beginning" }} at the point of commencement"
+
+  var tie = 0, arrivals = 0, refused = List<Text>()
+  for index, ending in endings {
+    text += "; thence North 5 feet {ending.words}"
+    if ending is :post or index == endings.size - 1 { continue }
+    arrivals += 1
+    if arrivals == 1 and (ending.is_true or is_commencing) {
+      tie = index + 1
+      if ending is :going_on { refused.push("{before + index + 1} two_distances") }
+    } else {
+      refused.push("{before + index + 1} {if tie == 0 { "early" } else { "second" }}_arrival")
+    }
+  }
+
+  expect sizes(text).last() == (tie, endings.size - tie) and refusals(text) == refused
+}
