@@ -3,7 +3,7 @@
 ## Open questions
 - **Should a tie that comes back to where it started be refused?** It isn't, since a tie "may cross anything". So if a block opens with "Commencing", has no tie and is followed by "Parcel 2: …", the whole block is read as a tie, and the acreage is the second parcel's.
 - **Should "to the said point of beginning" arrive?** It doesn't, since "said" only stands in place of "the". Nor does `to the "True Point of Beginning"`. A tie that ends so is read as edges of the outline.
-- **Should "excepting" be reported when it starts no exception?** It isn't. In the parcel's opening words, or in those about an edge, it's passed over. That includes "1320 feet, excepting the well" and "1320 FT. EXCEPTING THE WELL", where no corner's words have begun.
+- **Should "excepting" be reported when it starts no exception?** It isn't. In the parcel's opening words, or in those about an edge, it's passed over. That includes "1320 feet, excepting the well" and "along Elm Rd. EXCEPTING the well", where no corner's words have begun.
 
 ## Rules that must always hold
 1. If my description can be read, it can be reversed, and what's read as the words about a corner stays with that corner. Reversing it twice gives me back every bearing and distance exactly, in every part.

@@ -2,6 +2,7 @@
 import extra/tui { Editor, Event }
 import ./clauses
 import ./fixes { Fix }
+import ./parts
 import ./plane { Length }
 import ./plat { Plat }
 import ./reversal
@@ -67,7 +68,7 @@ pub fn App.move_caret(edit self, rows: Int, columns: Size) {
   }
 }
 
-// Walks the boundary the other way, as one undo step. The caret stays with its edge.
+// Walks each outline the other way, as one undo step. The caret stays with its edge.
 pub fn App.reverse(edit self) {
   claim if fails { @text() == old @text() }
   claim if succeeds {
@@ -77,13 +78,17 @@ pub fn App.reverse(edit self) {
   claim @plat.tolerance == old @plat.tolerance
 
   reversed = reversal.reverse(@text())
-  caret = if @current_clause() is some(index) {
-    clauses.read(reversed)[@plat.clauses.size - 1 - index].walk.end
-  } else {
-    @editor.before_cursor.size
-  }
+  @rewrite(reversed, @caret_in(reversed))
+}
 
-  @rewrite(reversed, caret)
+// Returns where the caret belongs in the reversed words. Earlier parts may have changed in size.
+fn App.caret_in(self, reversed: Str) -> Size {
+  caret = @editor.before_cursor.size
+  number = @plat.part_at(caret)
+  (was, now) = (@plat.tracts[number].part, parts.read(reversed)[number])
+  index =
+    clauses.index_at(was.outline, caret) else return now.opening.start + (caret - was.opening.start)
+  now.outline[was.outline.size - 1 - index].walk.end
 }
 
 // Makes one of `fixes`, as one undo step, and leaves the caret after the new words.
@@ -91,7 +96,7 @@ pub fn App.apply_fix(edit self, index: Size) {
   require index < @fixes.size
 
   claim @text() == old @fixes[index].change.applied_to(@text())
-  claim @plat.is_complete() and @plat.outline.closes
+  claim @plat.is_complete() and @plat.tracts[old @plat.reported_part()].outline.closes
   claim @plat.tolerance == old @plat.tolerance
 
   change = @fixes[index].change

@@ -12,7 +12,7 @@ import ./tokens { Span }
 // Each is chosen by one digit.
 pub const most_shown = 9
 
-// Trying a change takes a survey of the whole outline, on every key. This many edges in all is
+// Trying a change takes a survey of every outline, on every key. This many edges in all is
 // enough to try a change to every direction and distance in 100 clauses.
 const most_edges_tried = 20_000
 
@@ -24,26 +24,31 @@ pub fn Change.applied_to(self, text: Str) -> Text { slips.replaced(text, @span, 
 // `miss` and `still_crosses` are about the outline once the change is made.
 pub data Fix { change: Change, miss: Point, still_crosses: Bool }
 
-// Returns the best fixes, which are those that leave no crossing and the smallest gap.
+// Returns the best fixes for the part that's reported, which are those that leave its outline with
+// no crossing and the smallest gap.
 pub fn suggest(current: Plat) -> List<Fix> {
   claim every fix in result {
-    is_outcome(fix, plat.of(fix.change.applied_to(current.text), current.tolerance))
+    is_outcome(fix, current, plat.of(fix.change.applied_to(current.text), current.tolerance))
   }
 
-  claim if not current.is_complete() or current.outline.closes { result.is_empty() }
+  claim if not current.is_complete() or current.tracts[current.reported_part()].outline.closes {
+    result.is_empty()
+  }
+
   claim result.size <= 9
 
   var fixes = List<Fix>()
   for change in propose(current) {
     invariant every fix in fixes {
-      is_outcome(fix, plat.of(fix.change.applied_to(current.text), current.tolerance))
+      is_outcome(fix, current, plat.of(fix.change.applied_to(current.text), current.tolerance))
     }
 
     if fixes.count(fix => not fix.still_crosses) == most_shown { break }
     changed = plat.of(change.applied_to(current.text), current.tolerance)
-    if changed.is_complete() and changed.outline.closes {
-      still_crosses = changed.outline.crossing is not none
-      fixes.push(Fix { change, miss: changed.outline.miss, still_crosses })
+    if not changed.is_complete() or not has_same_ties(current, changed) { continue }
+    outline = changed.tracts[current.reported_part()].outline
+    if outline.closes {
+      fixes.push(Fix { change, miss: outline.miss, still_crosses: outline.crossing is not none })
     }
   }
 
@@ -52,12 +57,28 @@ pub fn suggest(current: Plat) -> List<Fix> {
   fixes
 }
 
-// The changed words can all be read, and end within the tolerance of the start, where the fix says.
-spec fn is_outcome(fix: Fix, changed: Plat) -> Bool {
-  plat.is_walk_of(changed.outline.edges, changed.clauses)
-    and plat.ends_near_start(changed.outline.edges, changed.tolerance)
-    and fix.miss == (changed.outline.edges.last()?.to else Point {})
-    and fix.still_crosses == (changed.outline.crossing is not none)
+// The changed words can all be read, and have the same ties. The outline that was reported ends
+// within the tolerance of its start, where the fix says.
+spec fn is_outcome(fix: Fix, current: Plat, changed: Plat) -> Bool {
+  changed.is_complete()
+    and changed.tracts.size == current.tracts.size
+    and (every i in 0..current.tracts.size { changed.tracts[i].tie == current.tracts[i].tie })
+    and changed.tracts.get(current.reported_part()) is some(fixed)
+    and plat.is_walk_of(fixed.outline.edges, fixed.part.outline)
+    and plat.ends_near_start(fixed.outline.edges, changed.tolerance)
+    and fix.miss == (fixed.outline.edges.last()?.to else Point {})
+    and fix.still_crosses == (fixed.outline.crossing is not none)
+}
+
+// A new unit can change where a sentence ends, as "feet." does for "FT.", and so make a new tie or
+// a new exception.
+fn has_same_ties(current: Plat, changed: Plat) -> Bool {
+  if changed.tracts.size != current.tracts.size { return false }
+  for part, each in current.tracts {
+    if changed.tracts[part].tie != each.tie { return false }
+  }
+
+  true
 }
 
 data Candidate { change: Change, miss: Point }
@@ -68,14 +89,15 @@ fn Candidate.rank(self) -> (Int, Int) {
 }
 
 fn propose(current: Plat) -> List<Change> {
-  outline = current.outline
+  reported = current.tracts[current.reported_part()]
+  outline = reported.outline
   if not current.is_complete() or outline.closes or outline.edges.size < 3 { return [] }
 
   // This only saves time, so it errs toward trying a clause.
   reach = F64(current.tolerance + outline.edges.size + hair)
   var candidates = List<Candidate>()
-  for index, clause in current.clauses {
-    :call(call) = clause.reading else panic("every clause was readable")
+  for index in reported.edge_clauses {
+    :call(call) = current.clauses[index].reading else panic("every clause was readable")
     needed = call.course.step().minus(outline.miss)
     if could_turn_to(call.course, needed, reach) {
       guesses = slips.for_direction(call.direction.of(current.text))
@@ -122,11 +144,12 @@ fn best_guess(
 ) -> Candidate? {
   walk = current.clauses[clause].walk
   (before, after) = (current.text[walk.start..span.start], current.text[span.end..walk.end])
+  edge_count = current.tracts[current.reported_part()].outline.edges.size
   var closing = List<Candidate>()
   for guess in guesses {
     call = calls.read(tokens.split("{before}{guess.phrase}{after}")) catch _ { continue }
     miss = call.course.step().minus(needed)
-    if survey.is_within(miss, current.tolerance, current.outline.edges.size) {
+    if survey.is_within(miss, current.tolerance, edge_count) {
       change = Change { clause, span, phrase: guess.phrase, slip: guess.slip }
       closing.push(Candidate { change, miss })
     }

@@ -2,7 +2,7 @@ import random
 import ./clauses
 import ./report
 import ./reversal
-import ./samples { block, block_with, bow_tie, orchard }
+import ./samples { block, block_with, bow_tie, home, misworded, orchard, tied_block }
 import ./slip_model { Edge, Part }
 
 fn suggested(text: Str, tolerance: plane.Length = foot) -> List<Text> {
@@ -83,7 +83,7 @@ test "one wrong digit anywhere has a fix, and every fix closes" (place: u8, digi
   tolerance = 1 + loose % 40
   current = plat.of(text, Int(tolerance) * foot)
   fixes = suggest(current)
-  expect fixes.is_empty() == (not current.is_complete() or current.outline.closes)
+  expect fixes.is_empty() == (not current.is_complete() or current.parcel().outline.closes)
   for fix in fixes {
     expect plain_gap(fix.change.applied_to(text)) <= F64(tolerance) + 1e-5
   }
@@ -245,4 +245,22 @@ test "“NE” may be a slip for “SE”" {
   expect report.closure(plat.of(text, foot)).starts_with("Misses the start by 600 ft")
   expect suggested(text) == ["3: SE", "1: 260 feet"]
   expect acreages_once_turned(text) is [acreage] and acreage.starts_with("10.319 acres")
+}
+
+test "the fixes are for the outline of the first part at fault, and never for a tie" {
+  (long_block, long_home) =
+    (tied_block.replace("North 1320", "North 1350"), home.replace("South 250", "South 520"))
+  expect suggested(long_block) == ["3: 1350 feet", "5: 1320 feet"]
+  expect suggested("{tied_block} {long_home}") == ["7: 250 feet", "9: 520 feet"]
+  expect suggested("{long_block} {long_home}") == ["3: 1350 feet", "5: 1320 feet"]
+}
+
+test "a refused clause in any part stops the fixes" {
+  expect suggested(each(misworded).replace("South 1320", "South 1350")).is_empty()
+}
+
+test "a fix isn't offered if its words would start an exception" {
+  text = "THENCE N 30 FEET THENCE E 47 FEET THENCE S 30 FEET THENCE W 47 YDS."
+  expect suggested(text).has("4: 47 feet")
+  expect suggested("{text} ALONG THE FENCE, EXCEPT WHERE IT JOGS") == ["2: 47 yards"]
 }

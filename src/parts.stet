@@ -12,6 +12,13 @@ pub data Part { opening: Span, start: Start?, tie: List<Clause>, outline: List<C
 
 pub fn Part.clauses(self) -> List<Clause> { @tie + @outline }
 
+pub fn Part.has_clauses(self) -> Bool { @tie.size + @outline.size > 0 }
+
+pub fn Part.is_readable(self) -> Bool {
+  @tie.all(clause => clause.reading is :call(_))
+    and @outline.all(clause => clause.reading is :call(_))
+}
+
 pub fn read(text: Str) -> List<Part> {
   claim result.size >= 1
 

@@ -37,6 +37,7 @@ test "it starts none anywhere else" {
     "All of Lot 4; except the road. Beginning at a pin; thence North 5 feet to a post",
     "thence North 5 feet, excepting the well",
     "THENCE NORTH 5 FT. EXCEPTING THE WELL",
+    "thence North 5 feet along Elm Rd. EXCEPTING the well",
     "thence North 5 feet to a post (except in a flood)",
     "thence North 5 feet to the excepted lot, with no exception",
   )

@@ -1,18 +1,19 @@
-// A plat is all that's worked out from a description: its clauses, its outline and its acreage.
+// A plat is all that's worked out from a description: its clauses, its outlines and its acreage.
 import ./calls { Problem }
 import ./clauses { Clause }
+import ./parts
 import ./plane { Length, Point }
 import ./segments { Segment }
-import ./survey { Crossing, Survey }
+import ./survey { Crossing }
+import ./tract { Tract }
 
-// The outline leaves out a clause that can't be read, so that the rest stays in sight while that
-// one is typed. `edge_clauses` has the position of each edge's clause.
+// The first tract is the parcel, and the rest are its exceptions. `clauses` has those of them all.
 pub data Plat {
   text: Text,
   tolerance: Length,
   clauses: List<Clause>,
-  edge_clauses: List<Size>,
-  outline: Survey,
+  tracts: List<Tract>,
+  fault: Fault?,
 }
 
 // The area in square feet, or why there's none.
@@ -23,68 +24,73 @@ pub type Verdict =
   | too_few_edges
   | misses
 
+// The first part that stops the acreage, and why.
+pub data Fault { part: Size, verdict: Verdict }
+
 pub fn of(text: Str, tolerance: Length) -> Plat {
   claim result.text == text and result.tolerance == tolerance
-  claim result.clauses == clauses.read(text)
-  claim identical(result.outline, survey.of(steps_of(result.clauses).1, tolerance))
-  claim result.is_complete() == result.clauses.all(clause => clause.reading is :call(_))
+  claim identical(result.tracts, tract.lay_out(parts.read(text), tolerance))
 
-  found = clauses.read(text)
-  (edge_clauses, steps) = steps_of(found)
-  Plat { text, tolerance, clauses: found, edge_clauses, outline: survey.of(steps, tolerance) }
+  found = parts.read(text)
+  tracts = tract.lay_out(found, tolerance)
+  fault = first_fault(tracts)
+  Plat { text, tolerance, clauses: found.flat_map(part => part.clauses()), tracts, fault }
 }
 
-// Returns the positions of the clauses that can be read, and the step that each makes.
-fn steps_of(found: [Clause]) -> (List<Size>, List<Point>) {
-  claim result.0.size == result.1.size
-  claim (result.1.size == found.size) == found.all(clause => clause.reading is :call(_))
-  claim if result.1.size == found.size {
-    every i in 0..found.size {
-      found[i].course() is some(course) and result.1[i] == course.step()
-    }
+fn first_fault(tracts: [Tract]) -> Fault? {
+  for part, each in tracts {
+    if part > 0 and not each.part.has_clauses() { continue }
+    verdict = own_verdict(each)
+    if verdict is not :area(_) { return Fault { part, verdict } }
   }
 
-  var edge_clauses = List<Size>(), steps = List<Point>()
-  for index, clause in found {
-    invariant if steps.size == index {
-      every i in 0..index {
-        found[i].course() is some(course) and steps[i] == course.step()
-      }
-    }
-
-    if clause.course() is some(course) {
-      edge_clauses.push(index)
-      steps.push(course.step())
-    }
-  }
-
-  (edge_clauses, steps)
+  none
 }
 
-pub fn Plat.verdict(self) -> Verdict {
-  claim (result is :area(_))
-    == (@clauses.all(clause => clause.reading is :call(_)) and @outline.square_feet is not none)
+fn own_verdict(laid: Tract) -> Verdict {
+  claim (result is :area(_)) == (laid.part.is_readable() and laid.outline.square_feet is not none)
   claim if result is :area(square_feet) {
-    @outline.square_feet is some(surveyed) and identical(square_feet, surveyed)
+    laid.outline.square_feet is some(surveyed) and identical(square_feet, surveyed)
   }
 
-  for index, clause in @clauses {
-    if clause.reading is :unreadable(problem) { return :unreadable(index, problem) }
+  for index, clause in laid.part.tie {
+    if clause.reading is :unreadable(problem) {
+      return :unreadable(laid.first_clause + index, problem)
+    }
   }
 
-  if @outline.square_feet is some(square_feet) { return :area(square_feet) }
-  if @outline.crossing is some(crossing) { return :crosses(crossing) }
-  if @outline.edges.size < 3 { :too_few_edges } else { :misses }
+  for index, clause in laid.part.outline {
+    if clause.reading is :unreadable(problem) {
+      return :unreadable(laid.first_edge_clause() + index, problem)
+    }
+  }
+
+  if laid.outline.square_feet is some(square_feet) { return :area(square_feet) }
+  if laid.outline.crossing is some(crossing) { return :crosses(crossing) }
+  if laid.outline.edges.size < 3 { :too_few_edges } else { :misses }
+}
+
+pub fn Plat.verdict(self) -> Verdict { @fault?.verdict else own_verdict(@parcel()) }
+
+pub fn Plat.parcel(self) -> read Tract { @tracts[0] }
+
+// The part whose gap and fixes are reported.
+pub fn Plat.reported_part(self) -> Size { @fault?.part else 0 }
+
+// Returns the part that the caret is in. At the border between two, that's the later one.
+pub fn Plat.part_at(self, caret: Size) -> Size {
+  @tracts.find_last_where(each => each.part.opening.start <= caret)
+    else panic("the parcel starts where the text does")
 }
 
 // An acreage is that of the outline that the words describe, and only if that outline closes.
 pub proof fn area_is_the_outlines(text: Str, tolerance: Length) {
   claim if of(text, tolerance) returns made and made.verdict() is :area(square_feet) {
-    made.clauses == clauses.read(text)
-      and made.clauses.size >= 3
-      and is_walk_of(made.outline.edges, made.clauses)
-      and ends_near_start(made.outline.edges, tolerance)
-      and survey.is_area_of(made.outline.edges, square_feet)
+    made.parcel().part == parts.read(text)[0]
+      and made.parcel().part.outline.size >= 3
+      and is_walk_of(made.parcel().outline.edges, made.parcel().part.outline)
+      and ends_near_start(made.parcel().outline.edges, tolerance)
+      and survey.is_area_of(made.parcel().outline.edges, square_feet)
   }
 }
 
@@ -104,4 +110,4 @@ pub spec fn ends_near_start(edges: [Segment], tolerance: Length) -> Bool {
 }
 
 // Whether every clause can be read.
-pub fn Plat.is_complete(self) -> Bool { @edge_clauses.size == @clauses.size }
+pub fn Plat.is_complete(self) -> Bool { @tracts.all(each => each.part.is_readable()) }

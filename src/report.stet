@@ -3,33 +3,58 @@ import ./course { bearing_text, direction_of }
 import ./fixes { Fix }
 import ./plane { Length, Point, feet_text, foot, nearest_int }
 import ./plat { Plat }
+import ./survey { Crossing }
 
 const square_feet_per_acre = 43_560.0
 
 pub fn acreage(plat: Plat) -> Text {
+  name = name_of(plat, plat.reported_part())
   match plat.verdict() {
     :area(square_feet) => "{(square_feet / square_feet_per_acre).to_fixed(3)} acres ({nearest_int(square_feet).with_commas()} sq ft)"
-    :unreadable(index, problem) => "No acreage: clause {index + 1} {problem.message}."
-    :crosses(crossing) if crossing.second == plat.outline.edges.size => "No acreage: the outline crosses itself, since edge {crossing.first + 1} runs through the gap."
-    :crosses(crossing) => "No acreage: the outline crosses itself, at edges {crossing.first + 1} and {crossing.second + 1}."
-    :too_few_edges => "No acreage: an outline needs at least three edges."
-    :misses => "No acreage: the outline doesn't close."
+    :unreadable(index, problem) if plat.tracts.size == 1 =>
+      "No acreage: clause {index + 1} {problem.message}."
+    :unreadable(index, problem) => "No acreage: in {name}, clause {index + 1} {problem.message}."
+    :crosses(crossing) => "No acreage: {name} crosses itself, {crossing_text(plat, crossing)}."
+    :too_few_edges if plat.tracts.size == 1 => "No acreage: an outline needs at least three edges."
+    :too_few_edges => "No acreage: {name} needs at least three edges."
+    :misses => "No acreage: {name} doesn't close."
   }
 }
 
-pub fn closure(plat: Plat) -> Text {
-  tolerance = "{feet_text(plat.tolerance)} tolerance"
-  if plat.outline.edges.is_empty() { return "There are no edges yet to hold to the {tolerance}." }
+fn name_of(plat: Plat, part: Size) -> Text {
+  if part > 0 { return "exception {part}" }
+  if plat.tracts.size == 1 { "the outline" } else { "the parcel" }
+}
 
-  miss = miss_text(plat.outline.miss, plat.tolerance, plat.outline.closes)
-  if not plat.is_complete() {
+fn crossing_text(plat: Plat, crossing: Crossing) -> Text {
+  positions = plat.tracts[plat.reported_part()].edge_clauses
+  first = positions[crossing.first] + 1
+  if crossing.second == positions.size { return "since edge {first} runs through the gap" }
+  "at edges {first} and {positions[crossing.second] + 1}"
+}
+
+pub fn closure(plat: Plat) -> Text {
+  reported = plat.tracts[plat.reported_part()]
+  outline = reported.outline
+  tolerance = "{feet_text(plat.tolerance)} tolerance"
+  if outline.edges.is_empty() { return "There are no edges yet to hold to the {tolerance}." }
+
+  miss = miss_text(outline.miss, plat.tolerance, outline.closes)
+  if outline.edges.size < reported.part.outline.size {
     return "The edges that can be read end {miss} from the start."
   }
 
-  if plat.outline.closes { return "Misses the start by {miss}, within the {tolerance}." }
+  if outline.closes { return "Misses the start by {miss}, within the {tolerance}." }
 
-  way_back = bearing_text(direction_of(plat.outline.miss.negated()))
+  way_back = bearing_text(direction_of(outline.miss.negated()))
   "Misses the start by {miss}, over the {tolerance}. The way back is {way_back}."
+}
+
+// A refused clause stops the fixes, even where it's an earlier part that stops the acreage.
+pub fn later_refusal(plat: Plat) -> Text? {
+  if plat.verdict() is :unreadable(_, _) { return none }
+  index = try plat.clauses.find_where(each => each.reading is :unreadable(_))
+  "No fixes yet. {clause(plat, index)}"
 }
 
 // To a hundredth of a foot, or finer if that would put it on the wrong side of the tolerance.

@@ -1,4 +1,4 @@
-import ./samples { block, block_with, bow_tie }
+import ./samples { block, block_with, bow_tie, home, jogged_block, misworded, tied_block }
 
 fn summary(text: Str, tolerance: plane.Length = foot) -> Text {
   made = plat.of(text, tolerance)
@@ -32,7 +32,8 @@ test "an outline that crosses itself has none, though it closes" {
 }
 
 test "a clause that can't be read withholds the acreage, even if the others close" {
-  expect summary("{block} thence North")
+  expect summary("{block} thence North").starts_with("No acreage: clause 4 reaches the point of")
+  expect summary("{block.replace("point of beginning", "well")} thence North")
     == "No acreage: clause 5 needs a distance, such as “640 feet”, before any “to …”. The edges that can be read end 0 ft from the start."
 }
 
@@ -92,4 +93,47 @@ test "there's no acreage if an edge goes on past the beginning of something" {
   made = plat.of(text, foot)
   expect acreage(made).starts_with("No acreage: clause 1 has a second distance.")
   expect clause(made, 2).starts_with("Clause 3 has a second distance.")
+}
+
+test "a tie adds nothing to the gap or the area, whatever it crosses" {
+  text = each(
+    copy tied_block,
+    tied_block.replace("Commencing", "Beginning"),
+    tied_block.replace("30 feet", "5280 feet"),
+    tied_block.replace("South 30 feet", "W 500 ft thence NE 99 ft thence S 99 ft thence NW 900 ft"),
+    copy jogged_block,
+  )
+
+  expect summary(text)
+    == "20.000 acres (871,200 sq ft) Misses the start by 0 ft, within the 1 ft tolerance."
+}
+
+test "the first part at fault is named, with its gap and its clauses' numbers" {
+  (long_block, long_home) =
+    (tied_block.replace("North 1320", "North 1350"), home.replace("South 250", "South 520"))
+  expect summary(long_block)
+    .starts_with("No acreage: the outline doesn't close. Misses the start by 30 ft, over")
+  expect summary("{long_block} {long_home}")
+    .starts_with("No acreage: the parcel doesn't close. Misses the start by 30 ft, over")
+  expect summary("{tied_block} {long_home}")
+    .starts_with("No acreage: exception 1 doesn't close. Misses the start by 270 ft, over")
+
+  opening = "{tied_block} Except the road. Except a lot at the point of beginning,"
+  expect summary("{opening} {bow_tie}")
+    .starts_with("No acreage: exception 2 crosses itself, at edges 6 and 8.")
+  expect summary("{opening} thence East 9 feet")
+    .starts_with("No acreage: exception 2 needs at least three edges. Misses the start by 9 ft")
+}
+
+test "a clause that's refused for where it stands stops the acreage, and says why" {
+  reasons = [
+    "clause 1 reaches the point of beginning, but more clauses follow. If it ends a tie, say",
+    "clause 1 has a second distance.",
+    "in exception 1, clause 6 has no start. Before it, say either “at the point of beginning” or",
+    "clause 5 is back at the point of beginning, but more clauses follow. There's only one parcel",
+  ]
+
+  for index, text in misworded {
+    expect summary(text).starts_with("No acreage: {reasons[index]}")
+  }
 }

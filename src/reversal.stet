@@ -1,4 +1,5 @@
-// Rewrites a description so that it walks the same boundary the other way round.
+// Rewrites a description so that it walks each outline the other way round. Ties, opening words and
+// the order of the parts are left alone.
 //
 // The clauses' walks go in the opposite order, each with its compass words turned around. No number
 // is ever rewritten. A corner is now reached by another edge, so the words about corners move
@@ -6,6 +7,7 @@
 import ./calls { Call }
 import ./clauses { Clause }
 import ./course { Course }
+import ./parts { Part }
 import ./phrases { text_at }
 import ./tokens
 
@@ -18,28 +20,44 @@ pub table Refusal | message: Str {
 pub fn reverse(text: Str) -> Text {
   // This holds because the new words are read again, and refused if they say anything else.
   claim if succeeds {
-    courses_in(text) is some(forward) and courses_in(result) == walked_back(forward)
+    routes_in(text) is some(forward) and routes_in(result) == turned_round(forward)
   }
 
-  claim if succeeds { corners_in(result) == met_backward(corners_in(text)) }
-
-  found = clauses.read(text)
-  before = clauses.courses(found) else fail Refusal.unreadable
-  if before.is_empty() { fail Refusal.no_clauses }
+  found = parts.read(text)
+  before = routes_of(found, text) else fail Refusal.unreadable
+  if not found[0].has_clauses() { fail Refusal.no_clauses }
 
   reversed = rearrange(text, found)
-  again = clauses.read(reversed)
-  if clauses.courses(again) != walked_back(before) { fail Refusal.misread }
-  if corners_of(again, reversed) != met_backward(corners_of(found, text)) { fail Refusal.misread }
+  if routes_in(reversed) != turned_round(before) { fail Refusal.misread }
   reversed
 }
 
-fn courses_in(text: Str) -> List<Course>? { clauses.courses(clauses.read(text)) }
+// What one part says. `lead` is all of its words before its outline.
+data Route { lead: Text, tie: List<Course>, outline: List<Course>, corners: List<Text> }
 
-fn corners_in(text: Str) -> List<Text> { corners_of(clauses.read(text), text) }
+fn routes_in(text: Str) -> List<Route>? { routes_of(parts.read(text), text) }
 
-fn corners_of(found: [Clause], text: Str) -> List<Text> {
-  found.map(clause => copy clause.corner_words(text))
+// Returns none if any clause is refused.
+fn routes_of(found: [Part], text: Str) -> List<Route>? {
+  var routes = List<Route>()
+  for part in found {
+    routes.push(Route {
+      lead: text[part.opening.start..part.outline.first()?.span.start else part.opening.end],
+      tie: try clauses.courses(part.tie),
+      outline: try clauses.courses(part.outline),
+      corners: part.outline.map(clause => copy clause.corner_words(text)),
+    })
+  }
+
+  routes
+}
+
+fn courses_in(text: Str) -> List<Course>? {
+  (try routes_in(text)).flat_map(route => route.tie + route.outline)
+}
+
+fn corners_in(text: Str) -> List<Text>? {
+  (try routes_in(text)).flat_map(route => copy route.corners)
 }
 
 // Reversing twice restores every bearing and distance exactly.
@@ -54,6 +72,17 @@ pub fn restores_every_corner(text: Str) -> Bool {
   claim if succeeds { result }
 
   corners_in(reverse(reverse(text))) == corners_in(text)
+}
+
+fn turned_round(routes: [Route]) -> List<Route> {
+  claim result.size == routes.size
+  claim every i in 0..routes.size {
+    result[i].lead == routes[i].lead and result[i].tie == routes[i].tie
+  }
+
+  routes.map(route => {
+    Route { ..route, outline: walked_back(route.outline), corners: met_backward(route.corners) }
+  })
 }
 
 fn walked_back(courses: [Course]) -> List<Course> {
@@ -72,21 +101,30 @@ fn met_backward(corners: [Text]) -> List<Text> {
   List.filled_by(corners.size, i => copy corners[if i == last { last } else { last - 1 - i }])
 }
 
-fn rearrange(text: Str, found: [Clause]) -> Text {
+fn rearrange(text: Str, found: [Part]) -> Text {
   var out = "", copied_to = 0
-  last = found.size - 1
-  for index, clause in found {
-    edge = found[last - index]
-    :call(call) = edge.reading else panic("every clause was readable")
-    corner = found[if index == last { last } else { last - index - 1 }].corner
+  for number, part in found {
+    last = part.outline.size - 1
+    for index, clause in part.outline {
+      edge = part.outline[last - index]
+      :call(call) = edge.reading else panic("every clause was readable")
+      walk = turned_walk(text, edge, call)
+      corner = part.outline[if index == last { last } else { last - index - 1 }].corner
 
-    out += text[copied_to..clause.walk.start]
-    dot = text[clause.walk.end..clause.corner.start]
-    out += joined(turned_walk(text, edge, call), dot, corner.of(text))
-    copied_to = clause.corner.end
+      out += text[copied_to..clause.walk.start]
+      dot = text[clause.walk.end..clause.corner.start]
+      if index == last and found.get(number + 1) is some(next) {
+        // Like a corner's words, the next part's "except" mustn't be read as more of the walk.
+        copied_to = next.opening.end
+        out += joined(walk, dot, text[corner.start..copied_to])
+      } else {
+        copied_to = clause.corner.end
+        out += joined(walk, dot, corner.of(text))
 
-    // The next word needed no space before it in "5'thence", but it may now.
-    if text.get(copied_to) is some(next) and next.is_letter() { out += " " }
+        // The next word needed no space before it in "5'thence", but it may now.
+        if text.get(copied_to) is some(next) and next.is_letter() { out += " " }
+      }
+    }
   }
 
   out + text[copied_to..]

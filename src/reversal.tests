@@ -2,7 +2,7 @@ import random
 import ./plane { foot }
 import ./plat
 import ./report
-import ./samples { block, block_with }
+import ./samples { block, block_with, home, misworded, tied_block }
 
 test "each edge is turned around, and each corner keeps its words" {
   expect reverse(block) == """
@@ -330,4 +330,56 @@ test "a block with quoted names has its acreage, and each name keeps its edge or
     thence South 640 feet to the point of beginning.
     """
   expect reverse(reverse(text)) == text
+}
+
+test "each outline is turned round where it stands" {
+  text = "{tied_block} {home}"
+  expect reverse(text)
+    == """
+      Commencing at the northwest corner of Section 9; thence South 30 feet to the true point of
+      beginning; thence South 1320 feet; thence East 660 feet; thence North 1320 feet to a post;
+      thence West 660 feet to the true point of beginning. EXCEPTING a homesite: Beginning at the
+      true point of beginning; thence South 250 feet; thence East 200 feet to a pin; thence North 250
+      feet; thence West 200 feet to the point of beginning.
+      """.replace("\n", " ")
+  expect plat.of(reverse(text), foot).verdict() == plat.of(text, foot).verdict()
+  expect reverse(reverse(text)) == text
+}
+
+test "a refused clause in any part stops the reversal" {
+  expect reverse(each(misworded)) fails :unreadable
+}
+
+test "an exception isn't lost behind an abbreviation that moves in front of it" {
+  expect reverse("thence N 5 ft on Elm Rd; thence W 5 feet. EXCEPTING the well.")
+    == "thence E 5 feet; thence S 5 ft on Elm Rd; EXCEPTING the well."
+}
+
+// Returns the words of a part up to its outline.
+fn jumbled_lead(edit rng: random.Rng, is_parcel: Bool) -> Text {
+  var lead: Text = if is_parcel { "" } else { ["Except", "EXCEPTING", "except"][rng.below(3)] }
+  lead += " {jumble(edit rng, 2)} commencing at the point of beginning{[" ", ";"][rng.below(2)]}"
+  if rng.chance(0.5) {
+    lead += "{jumbled_clause(edit rng)}thence W 9 ft to the point of beginning "
+  }
+
+  lead
+}
+
+test "whatever the words of its parts, what can be read can be reversed" (seed: u64) {
+  var rng = random.new(seed)
+  for _ in 0..10 {
+    var text = "", leads = List<Text>()
+    for number in 0..rng.between(1, 3) {
+      leads.push(jumbled_lead(edit rng, number == 0))
+      text += leads[number]
+      for _ in 0..rng.between(1, 3) { text += jumbled_clause(edit rng) }
+      text += ["", ". ", "; ", ". And ", "\n\n", " to the point of beginning, "][rng.below(6)]
+    }
+
+    if courses_in(text) is none { continue }
+    once = reverse(text)
+    expect restores_every_course(text) and restores_every_corner(once)
+    if parts.read(text).size == leads.size { expect leads.all(lead => once.contains(lead)) }
+  }
 }

@@ -30,16 +30,22 @@ pub fn draw(edit frame: Frame, plat: Plat, current: Size?) {
   if frame.columns == 0 or frame.rows < 2 { return }
 
   // The last row is for the scale.
-  view = viewport.fit(plat.outline, F64(frame.columns * 2), F64((frame.rows - 1) * 4), margin)
-  current_edge = if current is some(clause) { plat.edge_clauses.find(clause) } else { none }
+  view =
+    viewport.fit(plat.parcel().outline, F64(frame.columns * 2), F64((frame.rows - 1) * 4), margin)
+  current_edge = if current is some(clause) {
+    plat.parcel().edge_clauses.find(clause)
+  } else {
+    none
+  }
+
   for (column, row), cell in draw_lines(plat, view, current_edge) {
     braille = Char.of(blank_braille + u32(cell.dots)) else panic("braille is a block of Unicode")
     frame.put(column, row, "{braille}", cell.ink.style)
   }
 
   draw_labels(edit frame, plat, view, current_edge)
-  if not plat.outline.closes {
-    put(edit frame, view.place(plat.outline.miss), "×", Ink.gap.style)
+  if not plat.parcel().outline.closes {
+    put(edit frame, view.place(plat.parcel().outline.miss), "×", Ink.gap.style)
   }
 
   start_style = if current is none { Ink.current.style } else { Style { color: :green } }
@@ -47,7 +53,7 @@ pub fn draw(edit frame: Frame, plat: Plat, current: Size?) {
 
   legend = Style { dim: true }
   frame.put(1, frame.rows - 1, "↑N  ● start", legend)
-  if not plat.outline.edges.is_empty() {
+  if not plat.parcel().outline.edges.is_empty() {
     (length, dots) = view.scale_bar(F64(frame.columns) * 0.6)
     bar = "├{"─".repeat(max(nearest_int(dots / 2.0) - 1, 0))}┤"
     frame.append("  {bar} {feet_text(length)}", legend)
@@ -57,11 +63,11 @@ pub fn draw(edit frame: Frame, plat: Plat, current: Size?) {
 type Cells = Map<(Int, Int), Cell>
 
 fn draw_lines(plat: Plat, view: Viewport, current_edge: Size?) -> Cells {
-  edges = plat.outline.edges
+  edges = plat.parcel().outline.edges
   var cells = Map<(Int, Int), Cell>()
-  draw_line(edit cells, view, Segment { from: plat.outline.miss, to: Point {} }, :gap)
+  draw_line(edit cells, view, Segment { from: plat.parcel().outline.miss, to: Point {} }, :gap)
   for edge in edges { draw_line(edit cells, view, edge, :edge) }
-  if plat.outline.crossing is some(crossing) {
+  if plat.parcel().outline.crossing is some(crossing) {
     for index in [crossing.first, crossing.second] {
       if edges.get(index) is some(edge) { draw_line(edit cells, view, edge, :crossing) }
     }
@@ -100,10 +106,10 @@ fn set_dot(edit cells: Cells, x: Int, y: Int, ink: Ink) {
 // Numbers each edge by its clause, where there's room. The current one always has its number, with
 // an arrow that shows which way it's walked.
 fn draw_labels(edit frame: Frame, plat: Plat, view: Viewport, current_edge: Size?) {
-  edges = plat.outline.edges
+  edges = plat.parcel().outline.edges
   var taken = Set<(Int, Int)>()
   if current_edge is some(index) {
-    label = "{plat.edge_clauses[index] + 1}{arrow(edges[index])}"
+    label = "{plat.parcel().edge_clauses[index] + 1}{arrow(edges[index])}"
     spot = view.beside(edges[index], label_distance)
     _ = reserve(edit taken, spot, label)
     put(edit frame, spot, label, Style { ..Ink.current.style, reverse: true })
@@ -112,7 +118,7 @@ fn draw_labels(edit frame: Frame, plat: Plat, view: Viewport, current_edge: Size
   for index, edge in edges {
     (from, to) = (view.place(edge.from), view.place(edge.to))
     if index == current_edge or (to.x - from.x).hypot(to.y - from.y) < label_distance { continue }
-    label = "{plat.edge_clauses[index] + 1}"
+    label = "{plat.parcel().edge_clauses[index] + 1}"
     spot = view.beside(edge, label_distance)
     if reserve(edit taken, spot, label) { put(edit frame, spot, label, Style {}) }
   }

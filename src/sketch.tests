@@ -26,10 +26,10 @@ test "an open outline, with the caret in its second clause" {
 
 test "only the current clause's edge is in its ink" {
   made = plat.of(three_sides, foot)
-  view = viewport.fit(made.outline, 120.0, 120.0, margin)
+  view = viewport.fit(made.parcel().outline, 120.0, 120.0, margin)
   current = each(0..3)
   cells = draw_lines(made, view, current)
-  for index, edge in made.outline.edges {
+  for index, edge in made.parcel().outline.edges {
     middle = view.beside(edge, 0.0)
     cell = cells.get(cell_for(middle, "x")) else panic("an edge passes through its middle")
     expect (cell.ink is :current) == (index == current)

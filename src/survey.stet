@@ -73,7 +73,7 @@ spec fn has_clear_gap(edges: [Segment], miss: Point) -> Bool {
   every i in 1..edges.size - 1 { not edges[i].meets(Segment { from: miss, to: Point {} }) }
 }
 
-fn walk(steps: [Point]) -> List<Segment> {
+pub fn walk(steps: [Point]) -> List<Segment> {
   claim follows(result, steps)
   claim (result.last()?.to else Point {}).east == steps.sum(step => step.east)
   claim (result.last()?.to else Point {}).north == steps.sum(step => step.north)

@@ -19,7 +19,7 @@ const line_height = 22
 const line_length = 90
 
 pub fn of(plat: Plat) -> Text {
-  view = viewport.fit(plat.outline, F64(width), F64(map_height), margin)
+  view = viewport.fit(plat.parcel().outline, F64(width), F64(map_height), margin)
   lines = caption(plat)
   height = map_height + (lines.size + 2) * line_height
   page: Html = """
@@ -34,7 +34,7 @@ pub fn of(plat: Plat) -> Text {
 
 fn outline(plat: Plat, view: Viewport) -> List<Html> {
   var shapes = List<Html>()
-  edges = plat.outline.edges
+  edges = plat.parcel().outline.edges
   start = view.place(Point {})
   if plat.verdict() is :area(_) {
     corners =
@@ -42,13 +42,15 @@ fn outline(plat: Plat, view: Viewport) -> List<Html> {
     shapes.push("<polygon points=\"{corners.join(" ")}\" fill=\"#e6f2dc\"/>\n")
   }
 
-  shapes.push(line(view, Segment { from: plat.outline.miss, to: Point {} }, "#c62828", "6 6"))
+  shapes.push(
+    line(view, Segment { from: plat.parcel().outline.miss, to: Point {} }, "#c62828", "6 6")
+  )
   for index, edge in edges {
     is_crossing =
-      plat.outline.crossing is some(pair) and (index == pair.first or index == pair.second)
+      plat.parcel().outline.crossing is some(pair) and (index == pair.first or index == pair.second)
     shapes.push(line(view, edge, if is_crossing { "#c62828" } else { "#222222" }, "none"))
     shapes.push(dot(view.place(edge.to), 3, "#222222"))
-    shapes.push(label(view.beside(edge, 16.0), "{plat.edge_clauses[index] + 1}"))
+    shapes.push(label(view.beside(edge, 16.0), "{plat.parcel().edge_clauses[index] + 1}"))
   }
 
   shapes.push(dot(start, 6, "#2e7d32"))
@@ -64,7 +66,7 @@ fn legend(plat: Plat, view: Viewport) -> List<Html> {
     label(Spot { x: 710.0, y }, "Point of beginning"),
   ]
 
-  if not plat.outline.edges.is_empty() {
+  if not plat.parcel().outline.edges.is_empty() {
     (length, size) = view.scale_bar(200.0)
     bar = "M {text_left} {px(y - 3.0)} v 6 h {px(size)} v -6"
     shapes.push("<path d=\"{bar}\" fill=\"none\" stroke=\"#222222\"/>\n")

@@ -103,6 +103,8 @@ fn report_pane(app: App) {
       }
 
       ui.label("Found {count} that would explain the miss. Ctrl-F chooses a fix.")
+    } else if report.later_refusal(app.plat) is some(refusal) {
+      ui.text(refusal, style: Style { color: :red })
     } else if app.plat.verdict() is :misses {
       ui.label("No single slip was found that would explain the miss.", style: Style { dim: true })
     }

@@ -3,7 +3,7 @@ import system { FakeDisk }
 import ./plane { foot }
 import ./plat
 import ./reversal
-import ./samples { block, block_with, bow_tie }
+import ./samples { block, block_with, bow_tie, misworded, ranch }
 import ./svg
 
 with Fs, Disk, FileInfo, FileControl = FakeDisk.new()
@@ -173,7 +173,7 @@ test "a lot's width isn't taken for an edge's length, on the screen or in the sk
 
   var screen = Screen.new(text)
   expect screen.press("").contains("No acreage: clause 1 needs a distance")
-  expect screen.state.app.plat.edge_clauses == [1, 3]
+  expect screen.state.app.plat.parcel().edge_clauses == [1, 3]
   expect screen.press("\x12").contains("Every clause has to be readable")
   expect screen.press("\x13").contains("Saved") and saved_text() == text
   sketch = Fs.files["north/sketch.svg"]
@@ -315,4 +315,34 @@ test "a full list of fixes doesn't pass for all that there are" {
   var screen = Screen.new("{steps}thence South 100 feet; thence West 130 feet.", (80, 24))
   expect screen.press("")
     .contains("Found 9 or more slips that would explain the miss. Ctrl-F chooses a fix.")
+}
+
+test "a refused clause is told of, even behind an earlier part's miss" {
+  var screen = Screen.new(misworded[2].replace("North 1320", "North 1350"), (80, 24))
+  shown = screen.press("")
+  expect shown.contains("the parcel doesn't close") and shown.contains("No fixes yet. Clause 6 has")
+  expect not shown.contains("No single slip")
+}
+
+// Puts the caret just before these words.
+fn Screen.go_to(edit self, words: Str) -> Text {
+  (before, _) = @state.app.text().cut_text(words)
+  @press("{ctrl_home}{"\x1b[C".repeat(before.char_count())}")
+}
+
+test "Ctrl-R leaves the caret with its edge, its tie or its opening words" {
+  (words, typed) = each(
+    ("Section", "of |Section"),
+    ("30 feet", "South |30 feet to the true"),
+    ("South 250", "North 250 feet|; thence West 200"),
+    ("well lot", "a |well lot"),
+    ("300 feet", "East |300 feet"),
+    ("East 50", "West 50 feet| to the point"),
+  )
+
+  // The parcel's words get shorter, since "an" becomes "a".
+  var screen = Screen.new(ranch.replace("East 660", "in an easterly direction, East 660"))
+  _ = screen.go_to(words)
+  _ = screen.press("\x12|")
+  expect screen.state.app.text().contains(typed) and screen.state.app.text().contains("a westerly")
 }

@@ -1,0 +1,100 @@
+// A tract is one part of a description, laid out on the ground. The parcel's point of beginning is
+// at (0, 0).
+import ./clauses { Clause }
+import ./parts { Part }
+import ./plane { Length, Point }
+import ./segments { Segment }
+import ./survey { Survey }
+
+// `tie` is measured from `origin`, and `outline` from `start`, where the tie ends. Both leave out a
+// clause that can't be read, so that the rest stays in sight while that one is typed. So
+// `tie_clauses` and `edge_clauses` have the position of each line's clause in the description.
+pub data Tract {
+  part: Part,
+  first_clause: Size,
+  origin: Point,
+  tie: List<Segment>,
+  tie_clauses: List<Size>,
+  start: Point,
+  outline: Survey,
+  edge_clauses: List<Size>,
+}
+
+// The position of the first clause after the tie.
+pub fn Tract.first_edge_clause(self) -> Size { @first_clause + @part.tie.size }
+
+pub fn lay_out(found: [Part], tolerance: Length) -> List<Tract> {
+  require found.size >= 1
+
+  claim result.size == found.size
+  claim every i in 0..found.size {
+    result[i].part == found[i] and is_surveyed(result[i], tolerance)
+  }
+
+  commencement = end_of(survey.walk(steps_of(found[0].tie))).negated()
+  var tracts = List<Tract>(), first_clause: Size = 0
+  for part in found {
+    origin = if part.start is some(:commencement) { commencement } else { Point {} }
+    tracts.push(of(part, first_clause, origin, tolerance))
+    first_clause += part.tie.size + part.outline.size
+  }
+
+  tracts
+}
+
+fn of(part: Part, first_clause: Size, origin: Point, tolerance: Length) -> Tract {
+  claim result.part == part and is_surveyed(result, tolerance)
+
+  tie = survey.walk(steps_of(part.tie))
+  Tract {
+    part,
+    first_clause,
+    origin,
+    tie,
+    tie_clauses: positions_of(part.tie, first_clause),
+    start: origin.plus(end_of(tie)),
+    outline: survey.of(steps_of(part.outline), tolerance),
+    edge_clauses: positions_of(part.outline, first_clause + part.tie.size),
+  }
+}
+
+// The outline's edges, gap and area come from its own clauses, and the tie has no say in them.
+pub spec fn is_surveyed(tract: Tract, tolerance: Length) -> Bool {
+  survey.of(steps_of(tract.part.outline), tolerance) returns _
+    and identical(tract.outline, survey.of(steps_of(tract.part.outline), tolerance))
+}
+
+fn end_of(lines: [Segment]) -> Point { lines.last()?.to else Point {} }
+
+// Returns the step that each clause makes, leaving out those that can't be read.
+fn steps_of(found: [Clause]) -> List<Point> {
+  claim (result.size == found.size) == found.all(clause => clause.reading is :call(_))
+  claim if result.size == found.size {
+    every i in 0..found.size {
+      found[i].course() is some(course) and result[i] == course.step()
+    }
+  }
+
+  var steps = List<Point>()
+  for index, clause in found {
+    invariant if steps.size == index {
+      every i in 0..index {
+        found[i].course() is some(course) and steps[i] == course.step()
+      }
+    }
+
+    if clause.course() is some(course) { steps.push(course.step()) }
+  }
+
+  steps
+}
+
+// Returns the positions of the clauses that can be read, counting from `first`.
+fn positions_of(found: [Clause], first: Size) -> List<Size> {
+  var positions = List<Size>()
+  for index, clause in found {
+    if clause.reading is :call(_) { positions.push(first + index) }
+  }
+
+  positions
+}
