@@ -4,6 +4,7 @@ import ./clauses { Clause }
 import ./parts
 import ./plane { Length, Point }
 import ./segments { Segment }
+import ./strays { Stray }
 import ./survey { Crossing }
 import ./tract { Tract }
 
@@ -16,13 +17,15 @@ pub data Plat {
   fault: Fault?,
 }
 
-// The area in square feet, or why there's none.
+// The net area in square feet, or why there's none.
 pub type Verdict =
   | area(F64)
   | unreadable(clause: Size, Problem)
   | crosses(Crossing)
   | too_few_edges
   | misses
+  | strays(Stray)
+  | nothing_left
 
 // The first part that stops the acreage, and why.
 pub data Fault { part: Size, verdict: Verdict }
@@ -33,15 +36,20 @@ pub fn of(text: Str, tolerance: Length) -> Plat {
 
   found = parts.read(text)
   tracts = tract.lay_out(found, tolerance)
-  fault = first_fault(tracts)
+  fault = first_fault(tracts, tolerance)
   Plat { text, tolerance, clauses: found.flat_map(part => part.clauses()), tracts, fault }
 }
 
-fn first_fault(tracts: [Tract]) -> Fault? {
+fn first_fault(tracts: [Tract], tolerance: Length) -> Fault? {
+  rings = tracts.map(each => each.ring())
   for part, each in tracts {
     if part > 0 and not each.part.has_clauses() { continue }
     verdict = own_verdict(each)
     if verdict is not :area(_) { return Fault { part, verdict } }
+    if part == 0 { continue }
+
+    stray = strays.of(each, rings[..part + 1], tolerance)
+    if not stray.is_allowed() { return Fault { part, verdict: :strays(stray) } }
   }
 
   none
@@ -70,7 +78,25 @@ fn own_verdict(laid: Tract) -> Verdict {
   if laid.outline.edges.size < 3 { :too_few_edges } else { :misses }
 }
 
-pub fn Plat.verdict(self) -> Verdict { @fault?.verdict else own_verdict(@parcel()) }
+// Rounded corners can leave a sliver where exceptions cover the whole parcel. Any less than this
+// would be written as 0 sq ft.
+const least_left = 0.5
+
+pub fn Plat.verdict(self) -> Verdict {
+  if @fault is some(fault) { return fault.verdict }
+  gross = @parcel().square_feet()
+  excepted = @excepted() else return :area(gross)
+  if gross - excepted >= least_left { :area(gross - excepted) } else { :nothing_left }
+}
+
+// The square feet that are taken off, or none if no exception has any clauses.
+pub fn Plat.excepted(self) -> F64? {
+  require @fault is none
+
+  exceptions = @tracts[1..]
+  if not exceptions.any(each => each.part.has_clauses()) { return none }
+  exceptions.sum(each => each.square_feet())
+}
 
 pub fn Plat.parcel(self) -> read Tract { @tracts[0] }
 
@@ -90,7 +116,8 @@ pub proof fn area_is_the_outlines(text: Str, tolerance: Length) {
       and made.parcel().part.outline.size >= 3
       and is_walk_of(made.parcel().outline.edges, made.parcel().part.outline)
       and ends_near_start(made.parcel().outline.edges, tolerance)
-      and survey.is_area_of(made.parcel().outline.edges, square_feet)
+      and (made.excepted() is not none
+        or survey.is_area_of(made.parcel().outline.edges, square_feet))
   }
 }
 

@@ -3,6 +3,7 @@ import ./course { bearing_text, direction_of }
 import ./fixes { Fix }
 import ./plane { Length, Point, feet_text, foot, nearest_int }
 import ./plat { Plat }
+import ./strays { Stray }
 import ./survey { Crossing }
 
 const square_feet_per_acre = 43_560.0
@@ -10,7 +11,7 @@ const square_feet_per_acre = 43_560.0
 pub fn acreage(plat: Plat) -> Text {
   name = name_of(plat, plat.reported_part())
   match plat.verdict() {
-    :area(square_feet) => "{(square_feet / square_feet_per_acre).to_fixed(3)} acres ({nearest_int(square_feet).with_commas()} sq ft)"
+    :area(square_feet) => net_text(plat, square_feet)
     :unreadable(index, problem) if plat.tracts.size == 1 =>
       "No acreage: clause {index + 1} {problem.message}."
     :unreadable(index, problem) => "No acreage: in {name}, clause {index + 1} {problem.message}."
@@ -18,6 +19,69 @@ pub fn acreage(plat: Plat) -> Text {
     :too_few_edges if plat.tracts.size == 1 => "No acreage: an outline needs at least three edges."
     :too_few_edges => "No acreage: {name} needs at least three edges."
     :misses => "No acreage: {name} doesn't close."
+    :strays(stray) => "No acreage: {name} {stray_text(stray)}."
+    :nothing_left => "No acreage: nothing is left of the parcel once its exceptions are taken off."
+  }
+}
+
+fn net_text(plat: Plat, net: F64) -> Text {
+  excepted = plat.excepted() else return area_text(net)
+  "{area_text(net)}: {acres(plat.parcel().square_feet())} less {acres(excepted)} excepted"
+}
+
+fn area_text(square_feet: F64) -> Text {
+  "{acres(square_feet)} acres ({nearest_int(square_feet).with_commas()} sq ft)"
+}
+
+fn acres(square_feet: F64) -> Text { (square_feet / square_feet_per_acre).to_fixed(3) }
+
+// Any less would be written as 0 sq ft, and may only be rounding along an edge that's shared.
+const least_stray = 0.005
+
+fn stray_text(stray: Stray) -> Text {
+  var reasons = List<Text>(), others = List<Size>()
+  if stray.outside >= least_stray {
+    reasons.push("has {fine_area_text(stray.outside)} outside the parcel")
+  }
+
+  for index, shared in stray.shared {
+    if shared >= least_stray { others.push(index + 1) }
+  }
+
+  if not others.is_empty() {
+    noun = if others.size == 1 { "exception" } else { "exceptions" }
+    reasons.push("shares {fine_area_text(stray.shared.sum())} with {noun} {listed(others)}")
+  }
+
+  "{reasons.join(" and ")}, over the {fine_area_text(stray.allowance)} allowed"
+}
+
+// To a hundredth, since an allowance can be as small as 1 square foot.
+fn fine_area_text(square_feet: F64) -> Text {
+  figure = square_feet.to_fixed(2)
+  point = figure.size - 3
+  whole = figure[..point].to_int() else panic("every measurement fits in an Int")
+  "{whole.with_commas()}{figure[point..].trim_suffix(".00")} sq ft"
+}
+
+// As in "1, 2 and 4".
+fn listed(numbers: [Size]) -> Text {
+  last = numbers[numbers.size - 1]
+  if numbers.size == 1 { return "{last}" }
+  "{numbers[..numbers.size - 1].map(number => "{number}").join(", ")} and {last}"
+}
+
+// Names the exceptions that have no clauses, if there are any.
+pub fn not_taken_off(plat: Plat) -> Text? {
+  var numbers = List<Size>()
+  for part in 1..plat.tracts.size {
+    if not plat.tracts[part].part.has_clauses() { numbers.push(part) }
+  }
+
+  match numbers.size {
+    0 => none
+    1 => "Exception {numbers[0]} isn't taken off, since it has no clauses."
+    else => "Exceptions {listed(numbers)} aren't taken off, since they have no clauses."
   }
 }
 

@@ -1,4 +1,4 @@
-import ./samples { block, block_with, bow_tie, home, jogged_block, misworded, tied_block }
+import ./samples { block, block_with, bow_tie, home, jogged_block, misworded, ranch, tied_block }
 
 fn summary(text: Str, tolerance: plane.Length = foot) -> Text {
   made = plat.of(text, tolerance)
@@ -136,4 +136,70 @@ test "a clause that's refused for where it stands stops the acreage, and says wh
   for index, text in misworded {
     expect summary(text).starts_with("No acreage: {reasons[index]}")
   }
+}
+
+fn net(text: Str, tolerance: plane.Length = foot) -> Text { acreage(plat.of(text, tolerance)) }
+
+test "exceptions are taken off, even if they touch the parcel's edges or each other" {
+  expect net("{tied_block} {home}") == "18.852 acres (821,200 sq ft): 20.000 less 1.148 excepted"
+  expect net(ranch.replace("East 300", each("East 300", "East 200")))
+    == "18.737 acres (816,200 sq ft): 20.000 less 1.263 excepted"
+}
+
+test "each figure is rounded separately, and the gap is the parcel's" {
+  lot = "thence N 12 E 11 ft thence S 78 E 10 ft thence S 12 W 10 ft thence N 78 W 10 ft"
+  expect summary("{block_with("639.9 feet")} Except at the point of beginning {lot}", 2 * foot)
+    .starts_with(
+      "4.405 acres (191,870 sq ft): 4.407 less 0.002 excepted Misses the start by 0.1 ft"
+    )
+  expect net("{block} Except at the point of beginning {lot}", 2 * foot)
+    == "4.405 acres (191,900 sq ft): 4.408 less 0.002 excepted"
+}
+
+test "no ground is taken off twice" {
+  expect net(ranch.replace("East 300", "East 190"))
+    == "No acreage: exception 2 shares 1,000 sq ft with exception 1, over the 101 sq ft allowed."
+  expect net("{tied_block} {home} {home}").starts_with("No acreage: exception 2 shares 50,000 sq")
+}
+
+test "no ground is taken off from outside the parcel, beyond the allowance" {
+  text = "{tied_block} {home.replace("true point of beginning", "point of commencement")}"
+  expect net(text)
+    == "No acreage: exception 1 has 6,000 sq ft outside the parcel, over the 251 sq ft allowed."
+  expect net(text, each(23 * foot, 23_995_999)).starts_with("No acreage: exception 1 has 6,000")
+  expect net(text, each(24 * foot, 23_996_000)).starts_with("18.852 acres")
+}
+
+test "what's outside and what's shared are added together" {
+  text =
+    ranch.replace("East 300", "East 199.5").replace("30 feet to an iron", "28.5 feet to an iron")
+  expect net(text)
+    == "No acreage: exception 2 has 75 sq ft outside the parcel and shares 49.25 sq ft with exception 1, over the 101 sq ft allowed."
+}
+
+test "an exception that strays is at fault before a later one that misses" {
+  text = "{tied_block} {home} {home} {home.replace("South 250", "South 520")}"
+  expect summary(text).starts_with("No acreage: exception 2 shares")
+  expect summary(text).contains("by 0 ft") and fixes.suggest(plat.of(text, foot)).is_empty()
+}
+
+test "there's no acreage if nothing is left" {
+  whole = "thence East 660 feet; thence South 1320 feet; thence West 660 feet; thence North 1320 ft"
+  text = "{tied_block} Except, beginning at the point of beginning;"
+  expect net("{text} {whole}").starts_with("No acreage: nothing is left")
+  expect net("{text} {whole.replace("1320", "1320.5")}").starts_with("No acreage: nothing is left")
+  expect net("{text} {whole.replace("1320", "1319.999")}").starts_with("0.000 acres (1 sq ft)")
+}
+
+test "an exception with no clauses isn't taken off, and keeps its number" {
+  strip = "EXCEPTING the north 30 feet."
+  expect net("{jogged_block} {strip}") == "20.000 acres (871,200 sq ft)"
+  expect not_taken_off(plat.of("{jogged_block} {strip}", foot))
+    == "Exception 1 isn't taken off, since it has no clauses."
+
+  made = plat.of("{tied_block} {strip} {home} {strip} {strip}", foot)
+  expect acreage(made).starts_with("18.852 acres")
+  expect not_taken_off(made)
+    == "Exceptions 1, 3 and 4 aren't taken off, since they have no clauses."
+  expect not_taken_off(plat.of(ranch, foot)) is none
 }

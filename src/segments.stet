@@ -83,3 +83,7 @@ fn share_of(length: Int, part: i128, whole: i128) -> i128 {
 }
 
 pub fn Segment.reversed(self) -> Segment { Segment { from: @to, to: @from } }
+
+pub fn Segment.moved(self, step: Point) -> Segment {
+  Segment { from: @from.plus(step), to: @to.plus(step) }
+}

@@ -23,6 +23,20 @@ pub data Tract {
 // The position of the first clause after the tie.
 pub fn Tract.first_edge_clause(self) -> Size { @first_clause + @part.tie.size }
 
+// An exception with no clauses takes up no ground. Any other part has to have an area.
+pub fn Tract.square_feet(self) -> F64 {
+  if not @part.has_clauses() { return 0.0 }
+  @outline.square_feet else panic("only an outline that has an area is measured")
+}
+
+// The line from where the outline ends back to its start, where it lies on the ground.
+pub fn Tract.gap(self) -> Segment { Segment { from: @start.plus(@outline.miss), to: @start } }
+
+// The outline's edges where they lie on the ground, and then its gap.
+pub fn Tract.ring(self) -> List<Segment> {
+  @outline.edges.map(edge => edge.moved(@start)) + [@gap()]
+}
+
 pub fn lay_out(found: [Part], tolerance: Length) -> List<Tract> {
   require found.size >= 1
 

@@ -95,6 +95,10 @@ fn report_pane(app: App) {
     })
 
     ui.text(report.closure(app.plat))
+    if report.not_taken_off(app.plat) is some(warning) {
+      ui.text(warning, style: Style { bold: true })
+    }
+
     if not app.fixes.is_empty() {
       count = if app.fixes.size == most_shown {
         "{most_shown} or more slips"

@@ -3,7 +3,7 @@ import system { FakeDisk }
 import ./plane { foot }
 import ./plat
 import ./reversal
-import ./samples { block, block_with, bow_tie, misworded, ranch }
+import ./samples { block, block_with, bow_tie, home, jogged_block, misworded, ranch, tied_block }
 import ./svg
 
 with Fs, Disk, FileInfo, FileControl = FakeDisk.new()
@@ -345,4 +345,20 @@ test "Ctrl-R leaves the caret with its edge, its tie or its opening words" {
   _ = screen.go_to(words)
   _ = screen.press("\x12|")
   expect screen.state.app.text().contains(typed) and screen.state.app.text().contains("a westerly")
+}
+
+test "an exception's slip is fixed, and then it's taken off" {
+  var screen = Screen.new("{tied_block} {home.replace("South 250", "South 520")}", (80, 24))
+  shown = screen.press("")
+  expect shown.contains("exception 1 doesn't close") and shown.contains("by 270 ft")
+  expect shown.contains("Clause 7: 520 feet → 250 feet")
+    and shown.contains("Clause 9: 250 feet → 5")
+  expect screen.press("\x061").contains("18.852 acres (821,200 sq ft): 20.000 less 1.148 excepted")
+}
+
+test "the screen says when an exception isn't taken off" {
+  var screen = Screen.new(jogged_block, (80, 24))
+  expect not screen.press("").contains("taken off")
+  shown = screen.press(" EXCEPTING the north 30 feet.")
+  expect shown.contains("20.000 acres") and shown.contains("Exception 1 isn't taken off")
 }
