@@ -92,9 +92,11 @@ fn Drawing.square_feet(self) -> F64 {
   squares * F64(spacing * spacing)
 }
 
-fn Drawing.description(self, turn: F64) -> Text {
-  var text = "Beginning at the well"
-  for line in @lines {
+fn Drawing.description(self, turn: F64) -> Text { "Beginning at the well{words_for(@lines, turn)}" }
+
+fn words_for(lines: [Line], turn: F64) -> Text {
+  var text = ""
+  for line in lines {
     radians = F64(line.dx()).atan2(F64(line.dy())) + turn
     (east, north) = (radians.sin(), radians.cos())
     seconds = plane.nearest_int(east.abs().atan2(north.abs()).to_degrees() * 3600.0 * 1e6)
@@ -144,5 +146,89 @@ test "a drawn outline has the model's verdict and area, both ways round" (seed: 
       // A nick leaves a small loop, which has no one right area.
       expect verdict is :area(_) and backward == verdict
     }
+  }
+}
+
+// A rectangle of the grid's squares, less a square notch in the corner that's furthest from `peg`.
+data Lot { peg: Peg, width: Int, height: Int, notch: Int }
+
+fn Lot.squares(self) -> Set<Peg> {
+  var squares = Set<Peg>()
+  for x in 0..@width {
+    for y in 0..@height {
+      if x < @width - @notch or y < @height - @notch {
+        squares.add(Peg { x: @peg.x + x, y: @peg.y + y })
+      }
+    }
+  }
+
+  squares
+}
+
+fn lines_through(pegs: [Peg]) -> List<Line> {
+  List
+    .filled_by(pegs.size - 1, i => Line { from: pegs[i], to: pegs[i + 1] })
+    .filter(line => line.from != line.to)
+}
+
+fn any_peg(edit rng: random.Rng) -> Peg { Peg { x: rng.between(-9, 9), y: rng.between(-9, 9) } }
+
+// The clauses of a tie from `origin`, if it takes one, and then those of the outline.
+fn Lot.words(self, origin: Peg, turn: F64, edit rng: random.Rng) -> Text {
+  tie = lines_through([origin, if rng.chance(0.5) { origin } else { any_peg(edit rng) }, @peg])
+  (w, h, n) = (@width, @height, @notch)
+  var pegs = [(0, 0), (w, 0), (w, h - n), (w - n, h - n), (w - n, h), (0, h), (0, 0)].map(
+    ((x, y)) => Peg { x: @peg.x + x, y: @peg.y + y }
+  )
+  if rng.chance(0.5) { pegs.reverse() }
+
+  arrival = if tie.is_empty() { "" } else { " to the true point of beginning" }
+  "{words_for(tie, turn)}{arrival}{words_for(lines_through(pegs), turn)}."
+}
+
+// Returns the first exception that's over its allowance, by counting squares.
+fn first_astray(parcel: Lot, exceptions: [Lot], tolerance: Int) -> Size? {
+  for index, lot in exceptions {
+    squares = lot.squares().difference(parcel.squares()).size
+      + exceptions[..index].sum(earlier => earlier.squares().intersection(lot.squares()).size)
+    if squares * spacing * spacing > 1 + tolerance * max(lot.width, lot.height) * spacing {
+      return index + 1
+    }
+  }
+
+  none
+}
+
+test "ties and exceptions leave the squares that the model counts, both ways round" (seed: u64) {
+  var rng = random.new(seed)
+  for _ in 0..30 {
+    turn = if rng.chance(0.25) { 0.0 } else { rng.float() * 7.0 }
+    (side, commencement) = (rng.between(2, 9), any_peg(edit rng))
+    parcel = Lot { peg: Peg { x: 0, y: 0 }, width: side, height: side, notch: rng.below(side) }
+    var text = "Beginning at the well{parcel.words(commencement, turn, edit rng)}"
+    var exceptions = List<Lot>()
+    for _ in 0..rng.between(0, 4) {
+      peg = Peg { x: rng.between(-1, side - 1), y: rng.between(0, side - 2) }
+      (width, height) = (rng.between(1, 3), rng.between(1, 3))
+      lot = Lot { peg, width, height, notch: rng.below(min(width, height)) }
+      (name, origin) = [("beginning", parcel.peg), ("commencement", commencement)][rng.below(2)]
+      text += " Except a lot at the point of {name}{lot.words(origin, turn, edit rng)}"
+      exceptions.push(lot)
+    }
+
+    tolerance = [1, 50, 100, 199][rng.below(4)]
+    left = parcel.squares().size - exceptions.sum(lot => lot.squares().size)
+    for words in [text, reversal.reverse(text)] {
+      made = of(words, tolerance * foot)
+      if first_astray(parcel, exceptions, tolerance) is some(part) {
+        expect made.verdict() is :strays(_) and made.reported_part() == part
+      } else if left <= 0 {
+        expect made.verdict() is :nothing_left
+      } else {
+        expect made.verdict() is :area(net) and (net - F64(left * spacing * spacing)).abs() < 0.01
+      }
+    }
+
+    expect reversal.reverse(reversal.reverse(text)) == text
   }
 }
