@@ -71,6 +71,22 @@ fn listed(numbers: [Size]) -> Text {
   "{numbers[..numbers.size - 1].map(number => "{number}").join(", ")} and {last}"
 }
 
+// Says whether an exception is taken off.
+pub fn exception(plat: Plat, part: Size) -> Text {
+  tract = plat.tracts[part]
+  if not tract.part.has_clauses() {
+    return "Exception {part} isn't taken off, since it has no clauses."
+  }
+
+  if plat.verdict() is not :area(_) {
+    return "Exception {part} isn't taken off, since there's no acreage."
+  }
+
+  first = tract.first_edge_clause()
+  edges = "edges {first + 1} to {first + tract.part.outline.size}"
+  "Exception {part} is taken off: {area_text(tract.square_feet())}, within {edges}."
+}
+
 // Names the exceptions that have no clauses, if there are any.
 pub fn not_taken_off(plat: Plat) -> Text? {
   var numbers = List<Size>()
@@ -80,7 +96,7 @@ pub fn not_taken_off(plat: Plat) -> Text? {
 
   match numbers.size {
     0 => none
-    1 => "Exception {numbers[0]} isn't taken off, since it has no clauses."
+    1 => exception(plat, numbers[0])
     else => "Exceptions {listed(numbers)} aren't taken off, since they have no clauses."
   }
 }

@@ -5,17 +5,20 @@ import extra/tui { Frame, Style }
 import ./plane { Point, feet_text, nearest_int }
 import ./plat { Plat }
 import ./segments { Segment }
+import ./strokes { Role, Stroke }
 import ./viewport { Spot, Viewport }
 
-// A cell has only one color, which is that of the last line drawn through it.
-table Ink  | style: Style {
-  gap      | Style { color: :red }
-  edge     | Style { color: :cyan }
-  crossing | Style { color: :red, bold: true }
-  current  | Style { color: :yellow, bold: true }
+// A cell has only one color, which is the last here of those that are drawn through it.
+table Ink   | style: Style {
+  gap       | Style { color: :red }
+  tie       | Style { dim: true }
+  edge      | Style { color: :cyan }
+  exception | Style { color: :magenta }
+  crossing  | Style { color: :red, bold: true }
+  current   | Style { color: :yellow, bold: true }
 }
 
-data Cell { dots: u8 = 0, ink: Ink = :edge }
+data Cell { dots: u8 = 0, ink: Ink = :gap }
 
 // The bit for each dot of a braille character, by its row and column.
 const dot_bits: [[u8; 2]; 4] = [[0x01, 0x08], [0x02, 0x10], [0x04, 0x20], [0x40, 0x80]]
@@ -30,22 +33,19 @@ pub fn draw(edit frame: Frame, plat: Plat, current: Size?) {
   if frame.columns == 0 or frame.rows < 2 { return }
 
   // The last row is for the scale.
-  view =
-    viewport.fit(plat.parcel().outline, F64(frame.columns * 2), F64((frame.rows - 1) * 4), margin)
-  current_edge = if current is some(clause) {
-    plat.parcel().edge_clauses.find(clause)
-  } else {
-    none
-  }
-
-  for (column, row), cell in draw_lines(plat, view, current_edge) {
+  all = strokes.of(plat)
+  view = viewport.fit(all, F64(frame.columns * 2), F64((frame.rows - 1) * 4), margin)
+  cells = draw_lines(plat, all, view, current)
+  for (column, row), cell in cells {
     braille = Char.of(blank_braille + u32(cell.dots)) else panic("braille is a block of Unicode")
     frame.put(column, row, "{braille}", cell.ink.style)
   }
 
-  draw_labels(edit frame, plat, view, current_edge)
-  if not plat.parcel().outline.closes {
-    put(edit frame, view.place(plat.parcel().outline.miss), "×", Ink.gap.style)
+  draw_labels(edit frame, all, view, current, cells)
+  for tract in plat.tracts {
+    if not tract.outline.closes {
+      put(edit frame, view.place(tract.gap().from), "×", Ink.gap.style)
+    }
   }
 
   start_style = if current is none { Ink.current.style } else { Style { color: :green } }
@@ -53,7 +53,7 @@ pub fn draw(edit frame: Frame, plat: Plat, current: Size?) {
 
   legend = Style { dim: true }
   frame.put(1, frame.rows - 1, "↑N  ● start", legend)
-  if not plat.parcel().outline.edges.is_empty() {
+  if not all.is_empty() {
     (length, dots) = view.scale_bar(F64(frame.columns) * 0.6)
     bar = "├{"─".repeat(max(nearest_int(dots / 2.0) - 1, 0))}┤"
     frame.append("  {bar} {feet_text(length)}", legend)
@@ -62,37 +62,61 @@ pub fn draw(edit frame: Frame, plat: Plat, current: Size?) {
 
 type Cells = Map<(Int, Int), Cell>
 
-fn draw_lines(plat: Plat, view: Viewport, current_edge: Size?) -> Cells {
-  edges = plat.parcel().outline.edges
+fn draw_lines(plat: Plat, all: [Stroke], view: Viewport, current: Size?) -> Cells {
   var cells = Map<(Int, Int), Cell>()
-  draw_line(edit cells, view, Segment { from: plat.parcel().outline.miss, to: Point {} }, :gap)
-  for edge in edges { draw_line(edit cells, view, edge, :edge) }
-  if plat.parcel().outline.crossing is some(crossing) {
-    for index in [crossing.first, crossing.second] {
-      if edges.get(index) is some(edge) { draw_line(edit cells, view, edge, :crossing) }
+  for part, tract in plat.tracts {
+    draw_line(edit cells, view, tract.gap(), :gap, :parcel)
+
+    // A very small exception could fall between the dots of its pattern.
+    if part > 0 and not tract.outline.edges.is_empty() {
+      start = view.place(tract.start)
+      set_dot(edit cells, nearest_int(start.x), nearest_int(start.y), :exception)
     }
   }
 
-  if current_edge is some(index) { draw_line(edit cells, view, edges[index], :current) }
+  for stroke in all {
+    ink = ink_of(stroke.clause == current, stroke.is_crossing, stroke.role)
+    draw_line(edit cells, view, stroke.line, ink, stroke.role)
+  }
+
   cells
 }
 
-// The gap is dotted and the current edge is thick, so that neither depends on color.
-fn draw_line(edit cells: Cells, view: Viewport, line: Segment, ink: Ink) {
+table ink_of(is_current: Bool, is_crossing: Bool, role: Role) -> Ink {
+  true | _    | _          => :current
+  _    | true | _          => :crossing
+  _    | _    | :tie       => :tie
+  _    | _    | :parcel    => :edge
+  _    | _    | :exception => :exception
+}
+
+// A tie is dashed, and an exception is finely dotted. The pattern goes by the dot's column or row,
+// so that two lines that run along each other don't fill in each other's spaces.
+fn has_dot(role: Role, position: Int) -> Bool {
+  match role {
+    :tie => position.floor_mod(6) < 4
+    :parcel => true
+    :exception => position.floor_mod(2) == 0
+  }
+}
+
+// The gap is sparsely dotted and the current edge is thick, so that neither depends on color.
+fn draw_line(edit cells: Cells, view: Viewport, line: Segment, ink: Ink, role: Role) {
   (from, to) = (view.place(line.from), view.place(line.to))
   (across, down) = (to.x - from.x, to.y - from.y)
+  is_level = across.abs() > down.abs()
   steps = nearest_int(max(across.abs(), down.abs())) + 1
   for step in 0..=steps {
     if ink is :gap and step % 4 != 2 { continue }
     part = F64(step) / F64(steps)
     (x, y) = (nearest_int(from.x + across * part), nearest_int(from.y + down * part))
+
+    // However short the current edge is, some of it shows.
+    is_current_end = ink is :current and (step == 0 or step == steps)
+    if not has_dot(role, if is_level { x } else { y }) and not is_current_end { continue }
     set_dot(edit cells, x, y, ink)
     if ink is :current {
-      if across.abs() > down.abs() {
-        set_dot(edit cells, x, y + 1, ink)
-      } else {
-        set_dot(edit cells, x + 1, y, ink)
-      }
+      if is_level { set_dot(edit cells, x, y + 1, ink) } else { set_dot(edit cells, x + 1, y, ink) }
     }
   }
 }
@@ -100,28 +124,42 @@ fn draw_line(edit cells: Cells, view: Viewport, line: Segment, ink: Ink) {
 fn set_dot(edit cells: Cells, x: Int, y: Int, ink: Ink) {
   edit cell = cells.get_or_insert((x.floor_div(2), y.floor_div(4)), Cell {})
   cell.dots |= dot_bits[y.floor_mod(4)][x.floor_mod(2)]
-  cell.ink = ink
+  if Int(ink) > Int(cell.ink) { cell.ink = ink }
 }
 
 // Numbers each edge by its clause, where there's room. The current one always has its number, with
 // an arrow that shows which way it's walked.
-fn draw_labels(edit frame: Frame, plat: Plat, view: Viewport, current_edge: Size?) {
-  edges = plat.parcel().outline.edges
+fn draw_labels(edit frame: Frame, all: [Stroke], view: Viewport, current: Size?, cells: Cells) {
   var taken = Set<(Int, Int)>()
-  if current_edge is some(index) {
-    label = "{plat.parcel().edge_clauses[index] + 1}{arrow(edges[index])}"
-    spot = view.beside(edges[index], label_distance)
+  if all.first_where(stroke => stroke.clause == current) is some(stroke) {
+    label = "{stroke.clause + 1}{arrow(stroke.line)}"
+    spot = view.beside(stroke, label_distance)
     _ = reserve(edit taken, spot, label)
     put(edit frame, spot, label, Style { ..Ink.current.style, reverse: true })
   }
 
-  for index, edge in edges {
-    (from, to) = (view.place(edge.from), view.place(edge.to))
-    if index == current_edge or (to.x - from.x).hypot(to.y - from.y) < label_distance { continue }
-    label = "{plat.parcel().edge_clauses[index] + 1}"
-    spot = view.beside(edge, label_distance)
+  for stroke in all {
+    (from, to) = (view.place(stroke.line.from), view.place(stroke.line.to))
+    if stroke.clause == current or (to.x - from.x).hypot(to.y - from.y) < label_distance {
+      continue
+    }
+
+    label = "{stroke.clause + 1}"
+    spot = view.beside(stroke, label_distance)
+
+    // One label inside the parcel could hide the whole of a small exception.
+    if stroke.role is not :parcel and covers_line(cells, spot, label) { continue }
     if reserve(edit taken, spot, label) { put(edit frame, spot, label, Style {}) }
   }
+}
+
+fn covers_line(cells: Cells, spot: Spot, label: Str) -> Bool {
+  (first, row) = cell_for(spot, label)
+  for column in first..first + label.char_count() {
+    if cells.has((column, row)) { return true }
+  }
+
+  false
 }
 
 fn arrow(edge: Segment) -> Str {

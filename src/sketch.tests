@@ -1,5 +1,5 @@
 import ./plane { foot }
-import ./samples { block, bow_tie }
+import ./samples { block, bow_tie, tied_block }
 
 fn drawn(text: Str, current: Size?, size: (Int, Int) = (32, 10)) -> Text {
   var frame = Frame.new(size)
@@ -26,10 +26,11 @@ test "an open outline, with the caret in its second clause" {
 
 test "only the current clause's edge is in its ink" {
   made = plat.of(three_sides, foot)
-  view = viewport.fit(made.parcel().outline, 120.0, 120.0, margin)
+  all = strokes.of(made)
+  view = viewport.fit(all, 120.0, 120.0, margin)
   current = each(0..3)
-  cells = draw_lines(made, view, current)
-  for index, edge in made.parcel().outline.edges {
+  cells = draw_lines(made, all, view, current)
+  for index, edge in all {
     middle = view.beside(edge, 0.0)
     cell = cells.get(cell_for(middle, "x")) else panic("an edge passes through its middle")
     expect (cell.ink is :current) == (index == current)
@@ -47,4 +48,36 @@ test "any outline can be drawn in any room" {
   (columns, rows) = (each(0, 1, 5, 300), each(0, 1, 2, 100))
   picture = drawn(text, none, (columns, rows))
   if columns == 300 and rows == 100 { expect picture.count("●") == 2 }
+}
+
+const with_lot = """
+  Commencing at a pin; thence E 80 ft to the point of beginning; thence N 100 ft; thence E 200 ft;
+  thence S 100 ft; thence W 200 ft. Except, commencing at the point of beginning; thence N 70 E 80 ft
+  to the point of beginning; thence N 50 ft; thence E 90 ft; thence S 50 ft; thence W 90 ft.
+  """
+
+test "a tie is dashed, the parcel is solid and an exception is dotted" {
+  expect drawn(with_lot, 0, (48, 12)).lines() == [
+    "                              3",
+    "               ⣀⣀⣀⣀⣀⣀⣀⣀⣀⣀⣀⣀⣀⣀⣀⣀⣀⣀⣀⣀⣀⣀⣀⣀⣀⣀⣀⣀⣀⣀",
+    "               ⡇                 8          ⢸",
+    "               ⡇          ⠄⠄⠄⠄⠄⠄⠄⠄⠄⠄⠄⠄⠄⠤    ⢸",
+    "               ⡇          ⠅            ⠨    ⢸",
+    "            2  ⡇       7  ⠅            ⠨  9 ⢸  4",
+    "               ⡇    6     ⠅            ⠨    ⢸",
+    "         1→    ⡇      ⢀ ⠤⠔⠃⠂⠂⠂⠂⠂⠂⠂⠂⠂⠂⠂⠂⠊    ⢸",
+    "               ⡇  ⡠⠤ ⠉⠁         10          ⢸",
+    "   ⠰⠶ ⠶⠶ ⠶⠶ ⠶⠶ ●⠛⠒⠒⠒⠒⠒⠒⠒⠒⠒⠒⠒⠒⠒⠒⠒⠒⠒⠒⠒⠒⠒⠒⠒⠒⠒⠒⠒⠚",
+    "                              5",
+    " ↑N  ● start  ├──────┤ 50 ft",
+  ]
+}
+
+test "an exception shows, however small it is" {
+  lot = "thence S 1 ft thence E 1 ft thence N 1 ft thence W 1 ft"
+  tie = "thence S {each(15..25)} E {each(500, 540)} ft to the true point of beginning"
+  made = plat.of("{tied_block} Except at the point of beginning {tie} {lot}", foot)
+  all = strokes.of(made)
+  cells = draw_lines(made, all, viewport.fit(all, 76.0, 52.0, margin), none)
+  expect cells.values().any(cell => cell.ink is :exception)
 }

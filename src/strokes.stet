@@ -1,0 +1,43 @@
+// The lines that a sketch draws, which are one for each clause that can be read.
+import ./plane { Point }
+import ./plat { Plat }
+import ./segments { Segment }
+
+pub type Role = tie | parcel | exception
+
+// `line` is where it lies on the ground. Its label goes on the outside of its outline.
+pub data Stroke {
+  clause: Size,
+  role: Role,
+  line: Segment,
+  is_crossing: Bool = false,
+  is_labeled_on_left: Bool = true,
+}
+
+pub fn of(plat: Plat) -> List<Stroke> {
+  var strokes = List<Stroke>()
+  for part, tract in plat.tracts {
+    outline = tract.outline
+    is_clockwise = outline.edges.sum(edge => F64(edge.side(Point {}))) <= 0.0
+    for index, edge in outline.edges {
+      strokes.push(Stroke {
+        clause: tract.edge_clauses[index],
+        role: if part == 0 { :parcel } else { :exception },
+        line: edge.moved(tract.start),
+        is_crossing: outline.crossing is some(pair)
+          and (index == pair.first or index == pair.second),
+        is_labeled_on_left: is_clockwise,
+      })
+    }
+
+    for index, line in tract.tie {
+      strokes.push(Stroke {
+        clause: tract.tie_clauses[index],
+        role: :tie,
+        line: line.moved(tract.origin),
+      })
+    }
+  }
+
+  strokes
+}
