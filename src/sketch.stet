@@ -32,16 +32,21 @@ const label_distance = 5.5
 pub fn draw(edit frame: Frame, plat: Plat, current: Size?) {
   if frame.columns == 0 or frame.rows < 2 { return }
 
-  // The last row is for the scale.
+  // A long tie would shrink the block, so ties run out of sight unless the caret is in one.
   all = strokes.of(plat)
-  view = viewport.fit(all, F64(frame.columns * 2), F64((frame.rows - 1) * 4), margin)
-  cells = draw_lines(plat, all, view, current)
+  is_in_tie = current is some(clause) and plat.tracts.any(tract => tract.has_in_tie(clause))
+  fitted = all.filter(stroke => is_in_tie or stroke.role is not :tie)
+
+  // The last row is for the scale.
+  view = viewport.fit(fitted, F64(frame.columns * 2), F64((frame.rows - 1) * 4), margin)
+  shown = all.filter_map(stroke => Stroke { ..stroke, line: try view.clip(stroke.line) })
+  cells = draw_lines(plat, shown, view, current)
   for (column, row), cell in cells {
     braille = Char.of(blank_braille + u32(cell.dots)) else panic("braille is a block of Unicode")
     frame.put(column, row, "{braille}", cell.ink.style)
   }
 
-  draw_labels(edit frame, all, view, current, cells)
+  draw_labels(edit frame, shown, view, current, cells)
   for tract in plat.tracts {
     if not tract.outline.closes {
       put(edit frame, view.place(tract.gap().from), "×", Ink.gap.style)
@@ -51,9 +56,10 @@ pub fn draw(edit frame: Frame, plat: Plat, current: Size?) {
   start_style = if current is none { Ink.current.style } else { Style { color: :green } }
   put(edit frame, view.place(Point {}), "●", start_style)
 
+  frame.put(0, frame.rows - 1, " ".repeat(frame.columns), Style {})  // A tie may reach this row.
   legend = Style { dim: true }
   frame.put(1, frame.rows - 1, "↑N  ● start", legend)
-  if not all.is_empty() {
+  if not fitted.is_empty() {
     (length, dots) = view.scale_bar(F64(frame.columns) * 0.6)
     bar = "├{"─".repeat(max(nearest_int(dots / 2.0) - 1, 0))}┤"
     frame.append("  {bar} {feet_text(length)}", legend)

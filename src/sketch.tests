@@ -81,3 +81,20 @@ test "an exception shows, however small it is" {
   cells = draw_lines(made, all, viewport.fit(all, 76.0, 52.0, margin), none)
   expect cells.values().any(cell => cell.ink is :exception)
 }
+
+test "a tie runs out of sight in any direction, however long it is, and leaves the last row alone" {
+  way = each("N", "NE", "E", "SE", "S", "SW", "W", "NW")
+  room = (38, 13)
+  outline = each(three_sides, "thence N .000001 ft", "thence oops")
+  tie = "thence E 1000000 ft thence {way} 1000000 ft to the true point of beginning"
+  picture = drawn("{tie} {outline}", 2, room)
+  expect picture.lines()[12] == drawn(outline, 0, room).lines()[12]
+  expect picture.chars.any(char => char is '\u{2801}'..='\u{28ff}')
+}
+
+test "ties count toward the scale while the caret is in any, even in a clause that can't be read" {
+  text = with_lot.replace("N 70 E", "oops thence N 70 E")
+  for clause in 0..11 {
+    expect drawn(text, clause, (32, 20)).ends_with("100 ft") == (clause is 0 | 5 | 6)
+  }
+}

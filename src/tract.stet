@@ -23,6 +23,10 @@ pub data Tract {
 // The position of the first clause after the tie.
 pub fn Tract.first_edge_clause(self) -> Size { @first_clause + @part.tie.size }
 
+pub fn Tract.has_in_tie(self, clause: Size) -> Bool {
+  @first_clause <= clause < @first_edge_clause()
+}
+
 // An exception with no clauses takes up no ground. Any other part has to have an area.
 pub fn Tract.square_feet(self) -> F64 {
   if not @part.has_clauses() { return 0.0 }

@@ -362,3 +362,14 @@ test "the screen says when an exception isn't taken off" {
   shown = screen.press(" EXCEPTING the north 30 feet.")
   expect shown.contains("20.000 acres") and shown.contains("Exception 1 isn't taken off")
 }
+
+test "a long tie doesn't shrink the block until the caret goes into it" {
+  var near = Screen.new(tied_block, (80, 24))
+  var far = Screen.new(tied_block.replace("30 feet", "5280 feet"), (80, 24))
+  for shown in [near.press(""), far.press(""), far.go_to("Section"), far.go_to("East 660")] {
+    expect shown.lines()[2].contains("●") and shown.lines()[11].contains("⠒⠒⠒⠒⠒⠒⠒⠚")
+    expect shown.contains("├─────┤ 500 ft")
+  }
+
+  expect far.go_to("5280").contains("2,000 ft") and ui.highlighted_text(far.frame()) == "1↓"
+}

@@ -1,5 +1,6 @@
 // Fits a sketch into a picture, with north up and the same scale both ways.
-import ./plane { Point, foot }
+import ./plane { Point, foot, nearest_int }
+import ./segments { Segment }
 import ./strokes { Stroke }
 import ./survey
 
@@ -7,7 +8,7 @@ import ./survey
 pub data Spot { x: F64, y: F64 }
 
 // `scale` is the picture's units for each of the ground's.
-pub type Viewport { start: Spot, scale: F64 }
+pub type Viewport { start: Spot, scale: F64, width: F64, height: F64 }
 
 // Centers these strokes and the point of beginning in a picture of this size, with `margin` to
 // spare on each side.
@@ -31,11 +32,34 @@ pub fn fit(shown: [Stroke], width: F64, height: F64, margin: F64) -> Viewport {
     y: (height + F64(north + south) * scale) / 2.0,
   }
 
-  Viewport { start, scale }
+  Viewport { start, scale, width, height }
 }
 
 pub fn Viewport.place(self, point: Point) -> Spot {
   Spot { x: @start.x + F64(point.east) * @scale, y: @start.y - F64(point.north) * @scale }
+}
+
+// Returns the part of a line that's in the picture, if any is.
+pub fn Viewport.clip(self, line: Segment) -> Segment? {
+  (from, to) = (@place(line.from), @place(line.to))
+  var enters = 0.0, leaves = 1.0
+  for (start, end, size) in [(from.x, to.x, @width), (from.y, to.y, @height)] {
+    if max(start, end) < 0.0 or min(start, end) > size { return none }
+    if start == end { continue }
+    (near, far) = (-start / (end - start), (size - start) / (end - start))
+    (enters, leaves) = (max(enters, min(near, far)), min(leaves, max(near, far)))
+  }
+
+  if enters > leaves { return none }
+  Segment { from: point_along(line, enters), to: point_along(line, leaves) }
+}
+
+fn point_along(line: Segment, share: F64) -> Point {
+  step = line.to.minus(line.from)
+  line.from.plus(Point {
+    east: nearest_int(F64(step.east) * share),
+    north: nearest_int(F64(step.north) * share),
+  })
 }
 
 // Returns the spot that's this far outside the middle of an edge, for its label.
