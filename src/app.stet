@@ -4,7 +4,7 @@ import ./clauses
 import ./fixes { Fix }
 import ./parts
 import ./plane { Length }
-import ./plat { Plat }
+import ./plat { Caret, Plat }
 import ./reversal
 
 // `plat` and `fixes` are worked out again whenever the text or the tolerance changes.
@@ -26,10 +26,7 @@ fn App.of(take editor: Editor, tolerance: Length) -> App {
 
 pub fn App.text(self) -> Str { @plat.text }
 
-// The position of the clause that the caret is in, or none before the first.
-pub fn App.current_clause(self) -> Size? {
-  clauses.index_at(@plat.clauses, @editor.before_cursor.size)
-}
+pub fn App.caret(self) -> Caret { @plat.caret_at(@editor.before_cursor.size) }
 
 // Returns the text wrapped to this width, and the caret's column and row in it.
 pub fn App.rows(

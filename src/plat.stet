@@ -109,6 +109,21 @@ pub fn Plat.part_at(self, caret: Size) -> Size {
     else panic("the parcel starts where the text does")
 }
 
+// The caret is in some part's opening words, or else in a clause.
+pub type Caret = opening(part: Size) | clause(Size)
+
+pub fn Caret.clause_index(self) -> Size? {
+  if self is :clause(index) { index } else { none }
+}
+
+pub fn Plat.caret_at(self, at: Size) -> Caret {
+  part = @part_at(at)
+  match clauses.index_at(@clauses, at) {
+    some(index) if index >= @tracts[part].first_clause => :clause(index)
+    else => :opening(part)
+  }
+}
+
 // An acreage is that of the outline that the words describe, and only if that outline closes.
 pub proof fn area_is_the_outlines(text: Str, tolerance: Length) {
   claim if of(text, tolerance) returns made and made.verdict() is :area(square_feet) {

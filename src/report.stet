@@ -2,7 +2,7 @@
 import ./course { bearing_text, direction_of }
 import ./fixes { Fix }
 import ./plane { Length, Point, feet_text, foot, nearest_int }
-import ./plat { Plat }
+import ./plat { Caret, Plat }
 import ./strays { Stray }
 import ./survey { Crossing }
 
@@ -157,12 +157,31 @@ pub fn fix(plat: Plat, suggested: Fix) -> Text {
 
 fn on_one_line(phrase: Str) -> Text { phrase.words().list().join(" ") }
 
-// Says how a clause was read. With none, the caret is before the first.
-pub fn clause(plat: Plat, position: Size?) -> Text {
-  index =
-    position else return "The starting point. Each edge is a clause that begins with “thence”."
+// Says how the words at the caret were read.
+pub fn reading(plat: Plat, caret: Caret) -> Text {
+  match caret {
+    :clause(index) => clause(plat, index)
+    :opening(0) => "The starting point. Each edge is a clause that begins with “thence”."
+    :opening(part) => match plat.tracts[part].part.start {
+      some(start) => "Exception {part} starts at the parcel's point of {start.name}."
+      none => "Exception {part} needs “at the point of beginning” or “… of commencement”."
+    }
+  }
+}
+
+pub fn clause(plat: Plat, index: Size) -> Text {
   match plat.clauses[index].reading {
-    :call(call) => "Clause {index + 1}: {call.course.summary()}"
+    :call(call) => "Clause {index + 1}: {call.course.summary()}{role_text(plat, index)}"
     :unreadable(problem) => "Clause {index + 1} {problem.message}."
+  }
+}
+
+fn role_text(plat: Plat, index: Size) -> Text {
+  part = plat.part_at(plat.clauses[index].span.start)
+  match (part, plat.tracts[part].has_in_tie(index)) {
+    (0, false) => ""
+    (0, true) => " (tie)"
+    (_, false) => " (exception {part})"
+    (_, true) => " (tie to exception {part})"
   }
 }

@@ -3,9 +3,10 @@
 import math { tau }
 import extra/tui { Frame, Style }
 import ./plane { Point, feet_text, nearest_int }
-import ./plat { Plat }
+import ./plat { Caret, Plat }
 import ./segments { Segment }
 import ./strokes { Role, Stroke }
+import ./tract { Tract }
 import ./viewport { Spot, Viewport }
 
 // A cell has only one color, which is the last here of those that are drawn through it.
@@ -28,9 +29,18 @@ const blank_braille = 0x2800
 const margin = 7.0
 const label_distance = 5.5
 
-// `current` is the clause whose edge is highlighted. With none, it's the starting point that is.
-pub fn draw(edit frame: Frame, plat: Plat, current: Size?) {
+// The title has a key to the lines, since there's no room for one beside the scale.
+pub fn title(plat: Plat) -> Text {
+  var text = "Sketch"
+  if plat.tracts.any(tract => not tract.tie.is_empty()) { text += "  - - tie" }
+  if plat.tracts[1..].any(tract => tract.part.has_clauses()) { text += "  ··· exception" }
+  text
+}
+
+// It highlights the edge of the caret's clause, or the point that its opening words name.
+pub fn draw(edit frame: Frame, plat: Plat, caret: Caret) {
   if frame.columns == 0 or frame.rows < 2 { return }
+  current = caret.clause_index()
 
   // A long tie would shrink the block, so ties run out of sight unless the caret is in one.
   all = strokes.of(plat)
@@ -53,8 +63,8 @@ pub fn draw(edit frame: Frame, plat: Plat, current: Size?) {
     }
   }
 
-  start_style = if current is none { Ink.current.style } else { Style { color: :green } }
-  put(edit frame, view.place(Point {}), "●", start_style)
+  put(edit frame, view.place(Point {}), "●", Style { color: :green })
+  if caret is :opening(part) { highlight_origin(edit frame, view, plat.tracts[part]) }
 
   frame.put(0, frame.rows - 1, " ".repeat(frame.columns), Style {})  // A tie may reach this row.
   legend = Style { dim: true }
@@ -64,6 +74,17 @@ pub fn draw(edit frame: Frame, plat: Plat, current: Size?) {
     bar = "├{"─".repeat(max(nearest_int(dots / 2.0) - 1, 0))}┤"
     frame.append("  {bar} {feet_text(length)}", legend)
   }
+}
+
+fn highlight_origin(edit frame: Frame, view: Viewport, tract: Tract) {
+  origin = tract.origin
+  if tract.part.start is none or view.clip(Segment { from: origin, to: origin }) is none { return }
+  put(
+    edit frame,
+    view.place(origin),
+    if origin == (Point {}) { "●" } else { "○" },
+    Ink.current.style,
+  )
 }
 
 type Cells = Map<(Int, Int), Cell>

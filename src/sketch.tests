@@ -3,7 +3,11 @@ import ./samples { block, bow_tie, tied_block }
 
 fn drawn(text: Str, current: Size?, size: (Int, Int) = (32, 10)) -> Text {
   var frame = Frame.new(size)
-  draw(edit frame, plat.of(text, foot), current)
+  draw(
+    edit frame,
+    plat.of(text, foot),
+    if current is some(index) { :clause(index) } else { :opening(0) },
+  )
   frame.text()
 }
 

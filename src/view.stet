@@ -68,8 +68,8 @@ pub fn show(edit state: State) {
   ui.row(height: :fill, () => {
     title = if state.unsaved_text() is none { "Description" } else { "Description (not saved)" }
     ui.panel(title, width: :fill, () => text_pane(edit state))
-    ui.panel("Sketch", width: :fill, () => {
-      ui.canvas((edit frame) => sketch.draw(edit frame, state.app.plat, state.app.current_clause()))
+    ui.panel(sketch.title(state.app.plat), width: :fill, () => {
+      ui.canvas((edit frame) => sketch.draw(edit frame, state.app.plat, state.app.caret()))
     })
   })
 
@@ -216,8 +216,8 @@ fn overwrite_dialog(edit state: State) {
 
 fn status_line(state: State) {
   if state.notice.is_empty() {
-    clause = report.clause(state.app.plat, state.app.current_clause())
-    ui.label(" {clause}", style: Style { color: :yellow })
+    reading = report.reading(state.app.plat, state.app.caret())
+    ui.label(" {reading}", style: Style { color: :yellow })
   } else {
     ui.label(" {state.notice}", style: Style { bold: true })
   }
@@ -268,7 +268,7 @@ fn draw_text(edit frame: tui.Frame, edit state: State) {
 // its edge is, and one that can't be read is red and underlined.
 fn text_styles(app: App) -> List<StyledRange> {
   var ranges = List<StyledRange>()
-  current = app.current_clause()
+  current = app.caret().clause_index()
   for index, clause in app.plat.clauses {
     :call(call) = clause.reading else {
       style = Style { color: :red, underline: true }

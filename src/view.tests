@@ -275,9 +275,16 @@ fn Screen.picture(edit self) -> List<Text> { @press(ctrl_end).lines()[1..].map(l
 
 test "after any actions, the screen and the files are for the words, and none are lost" (
   starts_wrong: Bool,
+  has_parts: Bool,
   actions: Actions,
 ) {
-  start = if starts_wrong { block_with("460 feet") } else { copy block }
+  start = match (has_parts, starts_wrong) {
+    (false, false) => copy block
+    (false, true) => block_with("460 feet")
+    (true, false) => copy ranch
+    (true, true) => ranch.replace("South 250", "South 520")
+  }
+
   var screen = Screen.new(start, (100, 50)), model = Model { saved: start, on_disk: start }
   for action in actions {
     screen.act(action, edit model)
@@ -372,4 +379,25 @@ test "a long tie doesn't shrink the block until the caret goes into it" {
   }
 
   expect far.go_to("5280").contains("2,000 ft") and ui.highlighted_text(far.frame()) == "1↓"
+}
+
+test "the caret highlights an edge of a tie, the parcel or an exception, and none in opening words" {
+  (words, label, reading) = each(
+    ("Section", "", "The starting point."),
+    ("30 feet", "1↓", "Clause 1: South 30 ft (tie)"),
+    (" EXCEPTING a home", "5↑", "Clause 5: North 1,320 ft\n"),
+    ("EXCEPTING a home", "", "Exception 1 starts at the parcel's point of beginning."),
+    ("South 250", "7↓", "Clause 7: South 250 ft (exception 1)"),
+    ("well lot", "", "Exception 2 starts at the parcel's point of commencement."),
+    ("East 300", "10→", "Clause 10: East 300 ft (tie to exception 2)"),
+    ("West 50", "14←", "Clause 14: West 50 ft (exception 2)"),
+    ("the road", "", "Exception 3 needs “at the point of beginning”"),
+  )
+
+  var screen = Screen.new("{ranch} Except the road.", (80, 24))
+  shown = screen.go_to(words)
+  expect shown.contains(reading) and ui.highlighted_text(screen.frame()) == label
+  expect shown.contains("○") == (words is "Section" | "well lot")
+  expect shown.contains("Sketch  - - tie  ··· exception")
+  expect shown.contains("18.737 acres (816,200 sq ft): 20.000 less 1.263 excepted")
 }
