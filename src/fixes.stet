@@ -8,6 +8,7 @@ import ./segments { hair }
 import ./slips { Guess, Slip }
 import ./survey
 import ./tokens { Span }
+import ./tract
 
 // Each is chosen by one digit.
 pub const most_shown = 9
@@ -27,11 +28,9 @@ pub data Fix { change: Change, miss: Point, still_crosses: Bool }
 // Returns the best fixes for the part that's reported, which are those that leave its outline with
 // no crossing and the smallest gap.
 pub fn suggest(current: Plat) -> List<Fix> {
-  claim every fix in result {
-    is_outcome(fix, current, plat.of(fix.change.applied_to(current.text), current.tolerance))
-  }
-
-  claim if not current.is_complete() or current.tracts[current.reported_part()].outline.closes {
+  claim every fix in result { is_borne_out(fix, current) }
+  claim if not current.is_complete()
+      or current.tracts.get(current.reported_part())?.outline.closes == true {
     result.is_empty()
   }
 
@@ -39,22 +38,39 @@ pub fn suggest(current: Plat) -> List<Fix> {
 
   var fixes = List<Fix>()
   for change in propose(current) {
-    invariant every fix in fixes {
-      is_outcome(fix, current, plat.of(fix.change.applied_to(current.text), current.tolerance))
-    }
+    invariant every fix in fixes { is_borne_out(fix, current) }
 
     if fixes.count(fix => not fix.still_crosses) == most_shown { break }
     changed = plat.of(change.applied_to(current.text), current.tolerance)
-    if not changed.is_complete() or not has_same_ties(current, changed) { continue }
-    outline = changed.tracts[current.reported_part()].outline
-    if outline.closes {
-      fixes.push(Fix { change, miss: outline.miss, still_crosses: outline.crossing is not none })
-    }
+    if judge(change, current, changed) is some(fix) { fixes.push(fix) }
   }
 
-  fixes.sort_by(fix => fix.still_crosses)
-  fixes.truncate(most_shown)
-  fixes
+  best_of(fixes)
+}
+
+fn best_of(fixes: [Fix]) -> List<Fix> {
+  claim result.size == min(fixes.size, 9) and every fix in result { fixes.has(fix) }
+
+  var best = fixes.sorted_by(fix => fix.still_crosses)
+  best.truncate(most_shown)
+  best
+}
+
+// A fix is judged by its own outline alone, so it may leave an exception outside the parcel.
+fn judge(change: Change, current: Plat, changed: Plat) -> Fix? {
+  proved require every each in changed.tracts { tract.is_surveyed(each, changed.tolerance) }
+
+  claim if result is some(fix) { fix.change == change and is_outcome(fix, current, changed) }
+
+  if not changed.is_complete() or not has_same_ties(current, changed) { return none }
+  outline = changed.tracts[current.reported_part()].outline
+  if not outline.closes { return none }
+  Fix { change, miss: outline.miss, still_crosses: outline.crossing is not none }
+}
+
+spec fn is_borne_out(fix: Fix, current: Plat) -> Bool {
+  plat.of(fix.change.applied_to(current.text), current.tolerance) returns _
+    and is_outcome(fix, current, plat.of(fix.change.applied_to(current.text), current.tolerance))
 }
 
 // The changed words can all be read, and have the same ties. The outline that was reported ends
@@ -64,8 +80,8 @@ spec fn is_outcome(fix: Fix, current: Plat, changed: Plat) -> Bool {
     and changed.tracts.size == current.tracts.size
     and (every i in 0..current.tracts.size { changed.tracts[i].tie == current.tracts[i].tie })
     and changed.tracts.get(current.reported_part()) is some(fixed)
-    and plat.is_walk_of(fixed.outline.edges, fixed.part.outline)
-    and plat.ends_near_start(fixed.outline.edges, changed.tolerance)
+    and tract.is_walk_of(fixed.outline.edges, fixed.part.outline)
+    and tract.ends_near_start(fixed.outline.edges, changed.tolerance)
     and fix.miss == (fixed.outline.edges.last()?.to else Point {})
     and fix.still_crosses == (fixed.outline.crossing is not none)
 }
@@ -73,6 +89,11 @@ spec fn is_outcome(fix: Fix, current: Plat, changed: Plat) -> Bool {
 // A new unit can change where a sentence ends, as "feet." does for "FT.", and so make a new tie or
 // a new exception.
 fn has_same_ties(current: Plat, changed: Plat) -> Bool {
+  claim if result {
+    changed.tracts.size == current.tracts.size
+      and every i in 0..current.tracts.size { changed.tracts[i].tie == current.tracts[i].tie }
+  }
+
   if changed.tracts.size != current.tracts.size { return false }
   for part, each in current.tracts {
     if changed.tracts[part].tie != each.tie { return false }

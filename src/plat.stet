@@ -33,6 +33,7 @@ pub data Fault { part: Size, verdict: Verdict }
 pub fn of(text: Str, tolerance: Length) -> Plat {
   claim result.text == text and result.tolerance == tolerance
   claim identical(result.tracts, tract.lay_out(parts.read(text), tolerance))
+  claim identical(result.fault, first_fault(result.tracts, tolerance))
 
   found = parts.read(text)
   tracts = tract.lay_out(found, tolerance)
@@ -41,8 +42,17 @@ pub fn of(text: Str, tolerance: Length) -> Plat {
 }
 
 fn first_fault(tracts: [Tract], tolerance: Length) -> Fault? {
-  rings = tracts.map(each => each.ring())
+  claim every part in 0..(result?.part else tracts.size) { is_sound(tracts, part, tolerance) }
+  claim if result is some(fault) {
+    fault.part < tracts.size
+      and fault.verdict is not :area(_) | :nothing_left
+      and not is_sound(tracts, fault.part, tolerance)
+  }
+
+  rings = strays.rings_of(tracts)
   for part, each in tracts {
+    invariant every earlier in 0..part { is_sound(tracts, earlier, tolerance) }
+
     if part > 0 and not each.part.has_clauses() { continue }
     verdict = own_verdict(each)
     if verdict is not :area(_) { return Fault { part, verdict } }
@@ -53,6 +63,15 @@ fn first_fault(tracts: [Tract], tolerance: Length) -> Fault? {
   }
 
   none
+}
+
+// A part can be read, has an area and is within its allowance, or is an exception with no clauses.
+spec fn is_sound(tracts: [Tract], part: Int, tolerance: Length) -> Bool {
+  laid = tracts.get(part) else return false
+  if part > 0 and not laid.part.has_clauses() { return true }
+  laid.part.is_readable()
+    and laid.outline.square_feet is not none
+    and (part == 0 or strays.of(laid, strays.rings_of(tracts)[..part + 1], tolerance).is_allowed())
 }
 
 fn own_verdict(laid: Tract) -> Verdict {
@@ -83,6 +102,18 @@ fn own_verdict(laid: Tract) -> Verdict {
 const least_left = 0.5
 
 pub fn Plat.verdict(self) -> Verdict {
+  claim if @fault is none and result is :area(net) {
+    if @tracts[1..].any(each => each.part.has_clauses()) {
+      net > 0.0 and identical(net, @tracts[0].square_feet() - (@excepted() else 0.0))
+    } else {
+      identical(net, @tracts[0].square_feet())
+    }
+  }
+
+  claim if @fault is none and result is :nothing_left {
+    @excepted() is some(excepted) and not @tracts[0].square_feet() - excepted >= 0.5
+  }
+
   if @fault is some(fault) { return fault.verdict }
   gross = @parcel().square_feet()
   excepted = @excepted() else return :area(gross)
@@ -92,6 +123,11 @@ pub fn Plat.verdict(self) -> Verdict {
 // The square feet that are taken off, or none if no exception has any clauses.
 pub fn Plat.excepted(self) -> F64? {
   require @fault is none
+
+  claim (result is not none) == @tracts[1..].any(each => each.part.has_clauses())
+  claim if result is some(total) {
+    identical(total, @tracts[1..].sum(each => each.square_feet()))
+  }
 
   exceptions = @tracts[1..]
   if not exceptions.any(each => each.part.has_clauses()) { return none }
@@ -124,31 +160,31 @@ pub fn Plat.caret_at(self, at: Size) -> Caret {
   }
 }
 
-// An acreage is that of the outline that the words describe, and only if that outline closes.
-pub proof fn area_is_the_outlines(text: Str, tolerance: Length) {
-  claim if of(text, tolerance) returns made and made.verdict() is :area(square_feet) {
-    made.parcel().part == parts.read(text)[0]
-      and made.parcel().part.outline.size >= 3
-      and is_walk_of(made.parcel().outline.edges, made.parcel().part.outline)
-      and ends_near_start(made.parcel().outline.edges, tolerance)
-      and (made.excepted() is not none
-        or survey.is_area_of(made.parcel().outline.edges, square_feet))
+// If there's an acreage, each part can be read, and its area is that of the outline that its words
+// describe after its tie. That outline closes.
+pub proof fn areas_are_the_outlines(text: Str, tolerance: Length, part: Size) {
+  claim if of(text, tolerance) returns made
+      and made.verdict() is :area(_)
+      and made.tracts.get(part) is some(laid) {
+    laid.part == parts.read(text)[part]
+      and laid.part.is_readable()
+      and tract.is_surveyed(laid, tolerance)
+      and if part == 0 or laid.part.has_clauses() {
+        laid.part.outline.size >= 3
+          and tract.is_walk_of(laid.outline.edges, laid.part.outline)
+          and tract.ends_near_start(laid.outline.edges, tolerance)
+          and laid.outline.square_feet is not none
+          and survey.is_area_of(laid.outline.edges, laid.square_feet())
+      }
   }
 }
 
-// Every clause can be read, and its edge makes its step from where the one before it ended.
-pub spec fn is_walk_of(edges: [Segment], found: [Clause]) -> Bool {
-  edges.size == found.size and every i in 0..found.size {
-    found[i].course() is some(course)
-      and edges[i].from == (if i == 0 { Point {} } else { edges[i - 1].to })
-      and edges[i].to.east == edges[i].from.east + course.step().east
-      and edges[i].to.north == edges[i].from.north + course.step().north
+// Unless nothing is left, there's an acreage exactly when every part is sound.
+pub proof fn acreage_needs_sound_parts(text: Str, tolerance: Length) {
+  claim if of(text, tolerance) returns made and made.verdict() returns verdict {
+    (verdict is :area(_) | :nothing_left)
+      == every part in 0..made.tracts.size { is_sound(made.tracts, part, tolerance) }
   }
-}
-
-// A millionth of a foot for each edge is allowed for rounding.
-pub spec fn ends_near_start(edges: [Segment], tolerance: Length) -> Bool {
-  survey.is_near_start(edges.last()?.to else Point {}, tolerance + edges.size)
 }
 
 // Whether every clause can be read.

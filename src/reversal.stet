@@ -77,7 +77,10 @@ pub fn restores_every_corner(text: Str) -> Bool {
 fn turned_round(routes: [Route]) -> List<Route> {
   claim result.size == routes.size
   claim every i in 0..routes.size {
-    result[i].lead == routes[i].lead and result[i].tie == routes[i].tie
+    result[i].lead == routes[i].lead
+      and result[i].tie == routes[i].tie
+      and result[i].outline == walked_back(routes[i].outline)
+      and result[i].corners == met_backward(routes[i].corners)
   }
 
   routes.map(route => {

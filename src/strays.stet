@@ -10,10 +10,19 @@ pub data Stray { outside: F64, shared: List<F64>, allowance: F64 }
 // This keeps rounding from making a fault of exactly the allowance.
 const rounding = 1e-6
 
-pub fn Stray.is_allowed(self) -> Bool { @outside + @shared.sum() <= @allowance + rounding }
+pub fn Stray.is_allowed(self) -> Bool {
+  claim result == (@outside + @shared.sum() <= @allowance + 0.000001)
+
+  @outside + @shared.sum() <= @allowance + rounding
+}
+
+pub fn rings_of(tracts: [Tract]) -> List<List<Segment>> { tracts.map(each => each.ring()) }
 
 // `rings` are those of the parcel and of each exception, up to and including this one.
 pub fn of(exception: Tract, rings: [List<Segment>], tolerance: Length) -> Stray {
+  claim result.shared.size == rings.size - 2
+  claim identical(result.allowance, 1.0 + F64(tolerance) * F64(longest_edge(exception)) / 1e12)
+
   own = rings[rings.size - 1]
   Stray {
     outside: exception.square_feet() - overlap.square_feet(own, rings[0]),

@@ -80,6 +80,24 @@ fn of(part: Part, first_clause: Size, origin: Point, tolerance: Length) -> Tract
 pub spec fn is_surveyed(tract: Tract, tolerance: Length) -> Bool {
   survey.of(steps_of(tract.part.outline), tolerance) returns _
     and identical(tract.outline, survey.of(steps_of(tract.part.outline), tolerance))
+    and (not tract.part.is_readable() or is_walk_of(tract.outline.edges, tract.part.outline))
+    and tract.outline.miss == (tract.outline.edges.last()?.to else Point {})
+    and tract.outline.closes == ends_near_start(tract.outline.edges, tolerance)
+}
+
+// Every clause can be read, and its edge makes its step from where the one before it ended.
+pub spec fn is_walk_of(edges: [Segment], found: [Clause]) -> Bool {
+  edges.size == found.size and every i in 0..found.size {
+    found[i].course() is some(course)
+      and edges[i].from == (if i == 0 { Point {} } else { edges[i - 1].to })
+      and edges[i].to.east == edges[i].from.east + course.step().east
+      and edges[i].to.north == edges[i].from.north + course.step().north
+  }
+}
+
+// A millionth of a foot for each edge is allowed for rounding.
+pub spec fn ends_near_start(edges: [Segment], tolerance: Length) -> Bool {
+  survey.is_near_start(edges.last()?.to else Point {}, tolerance + edges.size)
 }
 
 fn end_of(lines: [Segment]) -> Point { lines.last()?.to else Point {} }
