@@ -1,6 +1,7 @@
 // Types into the built program, PROGRAM, on a terminal of its own, and checks what it draws.
 //
 // It opens a description of some 2,000 clauses, mends its slip, reverses it twice and saves it.
+// Then it does the same with 400 exceptions, which have 2,000 more.
 import exec
 import io
 import net
@@ -22,9 +23,28 @@ fn staircase(width: Str) -> Text {
   "{steps.repeat(1000)}thence S 12 W 10,000 feet; thence N 78 W {width} feet to the start."
 }
 
+// Lots that are 10 feet square, side by side along the staircase's last edge. Each has a tie.
+fn lots(count: Size) -> Text {
+  List
+    .filled_by(count, index => """
+
+      Except a lot, commencing at the point of beginning;
+      thence S 78 E {index * 10 + 10} feet to the point of beginning;
+      thence N 12 E 10 feet; thence S 78 E 10 feet; thence S 12 W 10 feet; thence N 78 W 10 feet.
+      """)
+    .join("")
+}
+
 fn main() {
+  mend_and_save("", "1148.990 acres")
+
+  // Rounding each of the staircase's steps to a millionth of a foot adds a square foot in all.
+  mend_and_save(lots(400), "1148.072 acres (50,010,001 sq ft): 1148.990 less 0.918 excepted")
+}
+
+fn mend_and_save(exceptions: Str, acreage: Str) {
   io.make_folders("north")
-  io.save("north/description.txt", staircase("17,000"))
+  io.save("north/description.txt", staircase("17,000") + exceptions)
 
   program = settings.program("PROGRAM") else panic("PROGRAM isn't set")
   options = exec.Start {
@@ -40,7 +60,7 @@ fn main() {
   var screen = tui.Pane.new(80, 24, 0)
   wait_for(terminal, edit screen, "Clause 2002: 17,000 feet → 10,000 feet")
   terminal.add("\x061".bytes)  // Ctrl-F, and the first fix
-  wait_for(terminal, edit screen, "1148.990 acres")
+  wait_for(terminal, edit screen, acreage)
   terminal.add("\x12".bytes)  // Ctrl-R
   wait_for(terminal, edit screen, "S 78 E 10,000 feet")
   terminal.add("\x12\x13\x11".bytes)  // Ctrl-R, Ctrl-S and Ctrl-Q
@@ -48,8 +68,9 @@ fn main() {
   // Read to the end, since it can't end while the terminal's buffer is full.
   while tasks.limit_waits(10s, () => terminal.next()) is not none {}
   if not exec.wait_for_end(child) is :exited(0) { panic("it didn't end cleanly") }
-  if io.read_text("north/description.txt") != staircase("10,000") { panic("the words are wrong") }
-  if not io.read_text("north/sketch.svg").contains("1148.990 acres") {
-    panic("the sketch is wrong")
+  if io.read_text("north/description.txt") != staircase("10,000") + exceptions {
+    panic("the words are wrong")
   }
+
+  if not io.read_text("north/sketch.svg").contains(acreage) { panic("the sketch is wrong") }
 }
