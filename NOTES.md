@@ -20,6 +20,7 @@
 ## Other rules
 - A bearing or a distance in a part's opening words isn't drawn, and doesn't move its start.
 - An arrival only says "true" in "the true point of beginning" itself. A blank line or a mark inside such a name breaks it.
+- The rule for a tie that goes on is about its last corner's words, so "thence continuing South 30 feet to the true point of beginning" is read.
 - A clause that can't be read still arrives. What's wrong with its own words is reported before an early arrival or an exception's start.
 - An exception that doesn't say where it starts is drawn from the parcel's point of beginning, without its first clause.
 - Exceptions are numbered in order, including those with no clauses. Messages only name the parcel if there's an exception.

@@ -1,6 +1,6 @@
 # Land Description Editor
 
-A full-screen terminal editor that sketches a parcel from its written boundary as you type. It highlights the edge that the caret's clause describes, reports the acreage and how far the outline misses its start, and suggests single slips that would explain a miss.
+A full-screen terminal editor that sketches a parcel from its written boundary as you type. It highlights the edge that the caret's clause describes, reports the acreage less any exceptions and how far the outline misses its start, and suggests single slips that would explain a miss.
 
     stet release -o out/parcel
     out/parcel north-block --tolerance 0.5
@@ -20,7 +20,7 @@ It misses by 180 feet, so there's no acreage. Press Ctrl-F and then 2 to change 
 | Key | What it does |
 |-|-|
 | Ctrl-S | Saves the description and the sketch |
-| Ctrl-R | Reverses the description, so that it goes round the other way |
+| Ctrl-R | Reverses the description, so that each outline goes round the other way |
 | Ctrl-F | Chooses one of the suggested fixes |
 | Ctrl-T | Sets the tolerance |
 | Ctrl-Z, Ctrl-Y | Undo and redo |
@@ -35,7 +35,7 @@ Each edge is a clause that begins with "thence", and has one direction and one d
 
 The words that were read are bold, and the line above the keys says what they were read as. A clause that can't be read turns red, and the report says why.
 
-**Tie lines, curves and excepted areas aren't understood.** A clause that says "curve", "arc" or the like of its edge is refused, but one "along the winding creek" is drawn straight. Every other "thence" is taken as an edge of the one parcel, even in a tie line ("Commencing at …") or an exception. **An exception isn't taken off the acreage.**
+**Curves aren't understood.** A clause that says "curve", "arc" or the like of its edge is refused, but one "along the winding creek" is drawn straight.
 
 ### Quoted names
 A double quotation mark, straight or curly, that closes a quotation is never the mark for inches, so `along "Road 28"` and `to a cap stamped “LS 1234”` have no measure in them. A quotation opens with such a mark that comes after a space and straight before a letter or a digit, and closes at the next one. It doesn't run on past the words about the edge, or those about the corner. Any other mark after a number is inches or seconds, as in `5/8" rebar`, `36"` and `12°30'15"`.
@@ -54,7 +54,7 @@ An offset, such as "30 feet west of the canal", is never the length. A clause wi
 
 Two lengths are never added up. If the words about the corner have a measure that could be a length, as in "30 feet to an iron pin and continuing 610 feet to the canal", the clause is refused as having a second distance. So it is for any measure between "continuing", "continues" or "then" and the next "to". Otherwise these are passed over there: an offset, a landmark's bearing and distance ("an oak bears N 40 E 30 feet"), and anything in parentheses.
 
-Once the words about the corner have said "beginning", any later measure is passed over. But after "beginning of", one between "continuing", "continues" or "then" and the next "to" is still refused. So "to the beginning of a curve having a radius of 500 feet" is read, and "to the beginning of a ditch and continuing 610 feet" isn't. **"The point of beginning of this tract" is a "beginning of" too,** so a later "the then existing 20 foot road" is refused as a second distance. Leave out "of this tract", or put the road in parentheses.
+Once the words about the corner have said "beginning", any later measure is passed over, unless it carries on a tie (see below). But after "beginning of", one between "continuing", "continues" or "then" and the next "to" is still refused. So "to the beginning of a curve having a radius of 500 feet" is read, and "to the beginning of a ditch and continuing 610 feet" isn't. **"The point of beginning of this tract" is a "beginning of" too,** so a later "the then existing 20 foot road" is refused as a second distance. Leave out "of this tract", or put the road in parentheses.
 
 The rule is simple, and **other wording may still be misread, so check what's read back.** For example, "North along an existing 20 ft. Road to the canal" is drawn 20 feet long. "North 30 feet to a pin and 610 feet upstream" and "North, crossing the ditch at 30 feet, to the canal" are each drawn 30 feet long.
 
@@ -64,16 +64,53 @@ A new sentence starts the words about the corner, as "to" does. **The dot after 
 - In "along Almond Way. A post stands here", the dot doesn't end the sentence, so a reversal moves the post with the edge. Use a semicolon: "along Almond Way; a post stands here".
 - In "along the adj. Smith tract", the dot does end it. So a direction or a distance after it isn't found, and a reversal leaves "Smith tract" at the corner. Write the word out: "along the adjoining Smith tract".
 
-## What's proved
-These are about the directions and distances as they were read. Reading them from the prose, and the trigonometry that turns each into a step east and north, are only tested.
+## Ties and exceptions
+    Commencing at the northwest corner of Section 9;
+    thence South 30 feet to the true point of beginning;
+    thence East 660 feet to a post;
+    thence South 1320 feet;
+    thence West 660 feet;
+    thence North 1320 feet to the true point of beginning.
+    EXCEPTING a homesite: Beginning at the true point of beginning;
+    thence East 200 feet;
+    thence South 250 feet to a pin;
+    thence West 200 feet;
+    thence North 250 feet to the point of beginning.
 
-- There's an acreage only if every clause was read, there are at least three edges, and they end within the tolerance of the start. A millionth of a foot for each edge is allowed for rounding.
-- The area is that outline's, by the shoelace formula, with a straight line across any gap. It's exact until it's turned into square feet. Turning those into acres, and writing them, are only tested.
-- If there's an acreage, the outline doesn't cross or touch itself:
+Clause 1 is a tie, 2 to 5 are the parcel, and 6 to 9 are exception 1. It's "18.852 acres (821,200 sq ft): 20.000 less 1.148 excepted". Each figure is rounded separately.
+
+**There's only one parcel.** Give another its own folder. The clause that returns to the point of beginning is refused if more follow it, unless they're an exception's. But if the parcel has no tie, and opens with "commencing" or returns to the "true" point of beginning, all of it is read as a tie to what follows.
+
+**Parts.** "Except" or "excepting", in the words about a corner or in an exception's opening words, starts an exception. What comes before the first is the parcel. Each part has opening words, perhaps a tie, and an outline. Anywhere else those two words are passed over without warning, so write "1320 feet; excepting …" with a semicolon, and not a comma. In the wording below, capitals don't matter, parentheses are passed over, "said" may stand for "the", and "place" for "point".
+
+**Ties.** A clause *arrives* if the words about its corner have "the point of beginning" or "the true point of beginning" straight after "to", "at", "and", "being" or a comma. A part's first arrival ends a tie if it isn't the part's last clause, and either it says "true" or the part's opening words say "commencing". Any other arrival before a part's last clause is refused. At the corner that ends a tie, a measure between "continuing", "continues" or "then" and the next "to" is a second distance, even after "beginning". A tie only places its outline, and may cross anything. No fix or reversal changes it, so **a slip in a tie isn't found.**
+
+**Exceptions.** An exception's opening words have to say one of these, and not both:
+
+- "at the point of beginning", with or without "true", which is where the parcel's outline starts.
+- "at the point of commencement", which is where the parcel's first clause starts.
+
+Nothing else in those words is read, so "100 feet east of a pin at the point of beginning" starts at the pin. To start anywhere else, use a tie. **An exception with no clauses, such as "EXCEPTING the north 30 feet", isn't taken off,** and the report says so.
+
+**Acreage.** Every clause has to be read, and every outline has to close and not cross itself. An exception may touch the parcel's edges, or another exception's. Its area outside the parcel is added to the area that it shares with each earlier exception. If that's over its allowance, which is 1 square foot plus the tolerance times its longest edge, there's no acreage. Otherwise its whole area is taken off. There's no acreage if nothing is left.
+
+The report names the first part at fault. The gap and the fixes are that part's, or else the parcel's. A fix is judged by its own outline alone, so it may leave an exception outside the parcel.
+
+**Sketches.** The parcel is solid, ties are dashed and exceptions are dotted. On screen, ties only count toward the scale while the caret is in one. The saved sketch shows them whole, and says what's taken off and what isn't.
+
+## What's proved
+These are about the directions and distances as they were read. Reading them from the prose, which clauses are a tie or an exception, and the trigonometry that turns each into a step east and north, are only tested.
+
+- There's an acreage only if every clause of every part was read, and each outline has at least three edges, which end within the tolerance of its start. An exception with no clauses is let off. A millionth of a foot for each edge is allowed for rounding.
+- A part's gap and area come from its outline's clauses, and its tie has no say in them. The area is by the shoelace formula, with a straight line across any gap. It's exact until it's turned into square feet.
+- The acreage is the parcel's area less the whole area of each exception, and something is left after any are taken off. Turning square feet into acres, and writing them, are only tested.
+- There's an acreage only if what's measured as outside the parcel or shared is within each exception's allowance, give or take a millionth of a square foot. **Placing the outlines and measuring that ground are only tested.**
+- The part that's held to be at fault breaks one of the rules for an acreage, and no earlier part does.
+- If there's an acreage, no outline crosses or touches itself:
   - Two edges that follow each other have only their corner in common, and no other two have any point in common, apart from the first and the last.
   - Those two only meet within the tolerance and a thousandth of a foot of both the start and the end. That isn't claimed if the end is within about a thousandth of a foot of the first edge and is also in line with it, give or take about a millionth of a foot for each edge, or if the same is so of the start and the last edge.
   - No other edge touches the line across the gap.
-- No fix is offered while a clause can't be read, or once the outline closes, and there are never more than nine.
+- No fix is offered while a clause in any part can't be read, or once the outline that's reported closes, and there are never more than nine.
 - The report and the fixes that the editor holds are always those of its current text and tolerance. Putting them on the screen and in the SVG is only tested.
 - The editor only quits by itself if its words are those that it last read or wrote, or straight after the key that discards them. After Ctrl-C, a signal or a terminal error, it goes on to the step that rescues them. That this step keeps them is only tested.
 - A save removes a file, writes the words, and only then writes their sketch, and the words don't count as saved until they've been written. Which files those are, and what's on the disk after a failure, are only tested.
@@ -83,27 +120,29 @@ That a sound outline does get its acreage is only tested.
 ## What's checked on every call
 It's proved that these checks can't be skipped.
 
-- Each suggested fix is made on a copy of the text, which is read again. The fix is dropped unless every clause can be read, and the edges end within the tolerance of the start. That the right slips are found is only tested.
-- After a fix or a reversal, the editor is checked to hold exactly the new words. From that it's proved that the outline closes after any fix that's made. That a key chooses the fix that's shown beside it is only tested.
-- A reversed description is read again, and refused unless it has the same distances and the opposite bearings, in the opposite order, and the same words at each corner. From that it's proved that two reversals that go through restore every bearing and distance exactly, and every corner's words. That they do go through, which words are about a corner, and what becomes of an edge's other words, such as "northerly", are only tested.
+- Each suggested fix is made on a copy of the text, which is read again. The fix is dropped unless every clause can be read, every tie has the same lines, and its own outline's edges end within the tolerance of their start. That the right slips are found is only tested.
+- After a fix or a reversal, the editor is checked to hold exactly the new words. From that it's proved that its outline closes after any fix that's made. That a key chooses the fix that's shown beside it is only tested.
+- A reversed description is read again, and refused unless each part has the same opening words and tie, and its outline has the same distances and the opposite bearings, in the opposite order, and the same words at each corner. From that it's proved that two reversals that go through restore every bearing and distance exactly, in every part, and every corner's words. That they do go through, which words are about a corner, and what becomes of an edge's other words, such as "northerly", are only tested.
 
 ## What's only tested
 Besides the examples, these run on generated input:
 
 - **Outlines** with slanting edges are written out in words. Their crossings and areas are compared with a model that has none of the program's geometry (src/plat.tests).
+- **Ties and exceptions** are laid out on a grid, at any slant, and written out in words. The net area or the exception at fault is compared with a count of the grid's squares (src/plat.tests), and so is the ground that two outlines share (src/overlap.tests).
 - **Slips** of every kind are made in outlines that close. Each has to be undone, unless another change to the same words is as good, and the fixes are compared with a search of every slip (src/fixes.tests).
 - **Quoted names** are put in each part of a clause, and mustn't change how it's read. Which marks are inches is compared with a model of the rule (src/clauses.tests).
 - **Jumbled descriptions** that can be read have to be reversed, and reversed again (src/reversal.tests).
 - **Sessions** of typing, undoing, reversing, fixing and saving, with a failing disk and a second editor, have to leave the screen as a new editor would draw it, and the files as a model says (src/view.tests).
 
-The sketch's drawing is tested on examples. Saving is also tested with crashes, power cuts, a full disk and two editors at once. test/run.stet takes 2,002 clauses through the built program.
+The sketch's drawing is tested on examples. Saving is also tested with crashes, power cuts, a full disk and two editors at once. test/run.stet takes 2,002 clauses through the built program, alone and with 400 exceptions.
 
 ## Where things are
 | In src/ | What it does |
 |-|-|
-| tokens, phrases, measures, pieces, calls, clauses | Read prose into courses |
-| plane, course, segments, segment_proofs, survey, crossing_proofs | Geometry: the miss, crossings and area |
+| tokens, phrases, measures, pieces, calls, beginnings, clauses, parts | Read prose into parts and their courses |
+| plane, course, segments, segment_proofs, survey, crossing_proofs, overlap | Geometry: the miss, crossings, area and shared ground |
+| tract, strays | Lay each part out on the ground, and hold an exception to its allowance |
 | plat, report | All that follows from a text, and the sentences that say it |
 | reversal, slips, fixes | Rewrite the text |
-| viewport, sketch, svg | Draw the outline |
+| strokes, viewport, sketch, svg | Draw the ties and outlines |
 | app, view, folder, main | The editor's state, its screen, its files and its start |

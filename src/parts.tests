@@ -22,6 +22,7 @@ test "each part has opening words, perhaps a tie, and an outline" {
     == "EXCEPTING a homesite: Beginning at the true point of beginning; "
 }
 
+expect refusals(tied_block.replace("South 30", "continuing South 30")).is_empty()
 expect sizes("") == [(0, 0)]
 expect sizes(jogged_block) == [(0, 4)] and refusals(jogged_block).is_empty()
 
@@ -52,6 +53,7 @@ test "an exception has to say where it starts, in one way" {
     ("at (a pin at) the point of beginning (not at the point of commencement)", :beginning),
     ("at the point of beginning, that is, at the true point of beginning", :beginning),
     ("at the point of beginning, 30 feet south of the point of commencement", :beginning),
+    ("100 feet east of a pin at the point of beginning", :beginning),
     ("at a pin at said place of commencement", :commencement),
     ("at the point of beginning and at the point of commencement", none),
     ("at a pin, being the point of beginning", none),
