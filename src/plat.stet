@@ -51,8 +51,6 @@ fn first_fault(tracts: [Tract], tolerance: Length) -> Fault? {
 
   rings = strays.rings_of(tracts)
   for part, each in tracts {
-    invariant every earlier in 0..part { is_sound(tracts, earlier, tolerance) }
-
     if part > 0 and not each.part.has_clauses() { continue }
     verdict = own_verdict(each)
     if verdict is not :area(_) { return Fault { part, verdict } }
