@@ -32,6 +32,7 @@ pub data Fault { part: Size, verdict: Verdict }
 
 pub fn of(text: Str, tolerance: Length) -> Plat {
   claim result.text == text and result.tolerance == tolerance
+  claim result.clauses == parts.read(text).flat_map(part => part.clauses())
   claim identical(result.tracts, tract.lay_out(parts.read(text), tolerance))
   claim identical(result.fault, first_fault(result.tracts, tolerance))
 

@@ -39,6 +39,13 @@ fn routes_in(text: Str) -> List<Route>? { routes_of(parts.read(text), text) }
 
 // Returns none if any clause is refused.
 fn routes_of(found: [Part], text: Str) -> List<Route>? {
+  claim if result is some(routes) {
+    routes.size == found.size and every i in 0..found.size {
+      clauses.courses(found[i].tie) == routes[i].tie
+        and clauses.courses(found[i].outline) == routes[i].outline
+    }
+  }
+
   var routes = List<Route>()
   for part in found {
     routes.push(Route {
@@ -64,14 +71,20 @@ fn corners_in(text: Str) -> List<Text>? {
 pub fn restores_every_course(text: Str) -> Bool {
   claim if succeeds { result }
 
-  courses_in(reverse(reverse(text))) == courses_in(text)
+  courses_in(reversed_twice(text)) == courses_in(text)
 }
 
 // Reversing twice brings the words about each corner back to that corner.
 pub fn restores_every_corner(text: Str) -> Bool {
   claim if succeeds { result }
 
-  corners_in(reverse(reverse(text))) == corners_in(text)
+  corners_in(reversed_twice(text)) == corners_in(text)
+}
+
+fn reversed_twice(text: Str) -> Text {
+  claim if succeeds { routes_in(result) == routes_in(text) }
+
+  reverse(reverse(text))
 }
 
 fn turned_round(routes: [Route]) -> List<Route> {

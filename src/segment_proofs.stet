@@ -35,7 +35,7 @@ pub proof fn cross_or_end_on(a: Segment, i: Int, b: Segment, j: Int, parts: Int)
   on_line_is_touched(a, b.from)
   on_line_is_touched(a, b.to)
   on_line_is_touched(b, a.from)  // These two are the same, the other way about.
-  on_line_is_touched(b, a.to)  // That makes all four ends.
+  on_line_is_touched(b, a.to)    // That makes all four ends.
 }
 
 pub proof fn retracing_is_found(a: Segment, i: Int, next: Segment, j: Int, parts: Int) {
