@@ -32,8 +32,8 @@ pub proof fn cross_or_end_on(a: Segment, i: Int, b: Segment, j: Int, parts: Int)
   ranges_overlap(a.from.north, a.to.north, i, b.from.north, b.to.north, j, parts)
   sides_of_ends(a, i, b, j, parts)
   sides_of_ends(b, j, a, i, parts)
-  on_line_is_touched(a, b.from)
-  on_line_is_touched(a, b.to)
+  on_line_is_touched(a, b.from)  // Where b starts may be on a,
+  on_line_is_touched(a, b.to)    // and so may where it ends.
   on_line_is_touched(b, a.from)  // These two are the same, the other way about.
   on_line_is_touched(b, a.to)    // That makes all four ends.
 }
