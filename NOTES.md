@@ -1,9 +1,7 @@
 # Notes
 
 ## Open questions
-- **Should a tie that comes back to where it started be refused?** It isn't, since a tie "may cross anything". So if a block opens with "Commencing", has no tie and is followed by "Parcel 2: …", the whole block is read as a tie, and the acreage is the second parcel's.
-- **Should "to the said point of beginning" arrive?** It doesn't, since "said" only stands in place of "the". Nor does `to the "True Point of Beginning"`. A tie that ends so is read as edges of the outline.
-- **Should "excepting" be reported when it starts no exception?** It isn't. In the parcel's opening words, or in those about an edge, it's passed over. That includes "1320 feet, excepting the well" and "along Elm Rd. EXCEPTING the well", where no corner's words have begun.
+- **Should the way back be written more finely when a minute or a hundredth of a foot is too coarse?** It isn't, and then it isn't offered, since rule 4 outranks "whenever". At a tolerance of 1 foot, that can happen once the miss is over about 6,875 feet. At a tolerance of 0, it happens to nearly every slant.
 
 ## Rules that must always hold
 1. If my description can be read, it can be reversed, and what's read as the words about a corner stays with that corner. Reversing it twice gives me back every bearing and distance exactly, in every part.
@@ -16,11 +14,15 @@
 8. The mark that closes a quotation is never read as inches.
 9. No ground is taken off twice, or from outside my parcel, beyond each exception's allowance: 1 square foot plus my tolerance times its longest edge.
 10. A tie never adds to an outline's gap or area, and no fix or reversal changes it.
+11. Adding the way back as a last clause changes none of my other words.
+12. One Ctrl-Z takes that clause out again.
 
 ## Other rules
 - A bearing or a distance in a part's opening words isn't drawn, and doesn't move its start.
 - An arrival only says "true" in "the true point of beginning" itself. A blank line or a mark inside such a name breaks it.
 - The rule for a tie that goes on is about its last corner's words, so "thence continuing South 30 feet to the true point of beginning" is read.
+- "The said" may stand for "the" wherever "said" may. A name in quotation marks doesn't arrive, and an "excepting" that starts no exception is passed over.
+- A tie of three or more clauses that ends within 10 feet of its own start is really an outline, and is drawn as one. Its last clause is refused, as being back at the point of beginning. The 10 feet don't depend on the tolerance, and a millionth of a foot for each clause is allowed for rounding. While one of those clauses is refused for another reason, they're still a tie.
 - A clause that can't be read still arrives. What's wrong with its own words is reported before an early arrival or an exception's start.
 - An exception that doesn't say where it starts is drawn from the parcel's point of beginning, without its first clause.
 - Exceptions are numbered in order, including those with no clauses. Messages only name the parcel if there's an exception.
@@ -48,7 +50,9 @@
 - A last edge that overshoots the start and nicks the first edge isn't a crossing, if the two cross within the tolerance of both the start and the end. Nor is it one, wherever they cross, if the end is on the first edge or the start is on the last, give or take about a millionth of a foot for each edge, since rounding can do that.
 - An outline that only touches itself, or comes within about a thousandth of a foot of that, counts as crossing.
 - A slip is one of these, in one clause: a compass word or a whole direction turned around, either half of a word such as "northeast" or "NE" turned around, two neighboring digits swapped, one digit wrong, missing or extra, a misplaced decimal point, the wrong unit, or an angle in degrees measured from east or west. "North" for "East" isn't one, and nor is a clause that's missing or repeated. A compass word that's turned keeps its form and capitals, and that slip is called "the wrong way". Digits aren't swapped across a point, and a point is only moved among the digits that are written.
-- Fixes are offered once there are three edges. At most nine are, and for each direction or distance just the one that leaves the smallest gap. Those that leave the smallest gap come first, but any that leave a crossing come last, say so, and are the first to be left out. Beyond 100 clauses in all, not every change may be tried, so one that leaves no crossing can be missed.
+- Fixes are offered once there are three edges. At most nine are, and for each direction or distance just the slip that leaves the smallest gap. The slips that leave the smallest gap come first, but any that leave a crossing come after the other slips, say so, and are the first to be left out. Beyond 100 clauses in all, not every change may be tried, so one that leaves no crossing can be missed.
+- The way back is offered as a fix if the reported outline misses its start and its last clause doesn't arrive. It adds a clause with the report's bearing and the miss to a hundredth of a foot, which says "true" if that part's tie does. It's listed after the slips, or in place of the ninth. The report doesn't count it as a slip, and does count a slip that it displaces. It isn't offered if its distance would be 0 or over 1,000,000 feet.
+- That clause goes at the end of the last clause's sentence, and before any exception. A blank line ends the sentence too, but a dot inside a quotation doesn't. It goes before any punctuation, "and" or "running" that's left at the end, and before an "also", "but", "less", "reserving", "save" or "saving" that leads up to an exception. A space follows it if it would run into the next word.
 - Reversing moves the words about each edge and corner, and turns around words such as "northerly" and "northward". It doesn't change "Nly", "upstream", "left", "from said post" or anything in parentheses, and says to check such words. Where moved words would run together, it adds a space or a semicolon, as in "along Elm Rd; Iron pin here", and reversing again doesn't take that out.
 - A description can be saved in any state. Its sketch then says why there's no acreage.
 - Saving asks before it overwrites a description that something else has changed. A save that fails may leave no sketch, but never one for other words.
