@@ -44,6 +44,7 @@ fn names_after(leads: [Str], tokens: [Token]) -> List<Name> {
 
 fn name_at_start(words: [Str]) -> Name? {
   match words {
+    ["the", "said", ..] => name_at_start(words[1..])
     ["the" | "said", "point" | "place", "of", "beginning", ..] => :beginning
     ["the" | "said", "true", "point" | "place", "of", "beginning", ..] => :true_beginning
     ["the" | "said", "point" | "place", "of", "commencement", ..] => :commencement

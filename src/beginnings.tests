@@ -5,7 +5,8 @@ fn arrival_in(words: Str) -> Arrival? { clauses.read("thence South 30 feet{words
 test "a clause arrives in any of these words, and in any capitals" {
   lead = each(" to", " to a pin at", " to a pin and", "; the same being", " to a pin,")
   says_true = each(false, true)
-  name = "{each("the", "said")}{if says_true { " true" } else { "" }} {each("point", "place")}"
+  article = each("the", "said", "the said")
+  name = "{article}{if says_true { " true" } else { "" }} {each("point", "place")}"
   words = "{lead}{" {name} of beginning".replace(" ", each(" ", "\n", " (as staked) (twice) "))}"
   for written in [words, words.upper_ascii(), "{words} of this tract; and"] {
     expect arrival_in(written) == Arrival { says_true, goes_on: false }
@@ -24,7 +25,8 @@ test "other talk of the point of beginning isn't an arrival" {
     " to a point of beginning",
     " to the beginning",
     " to the point of commencement",
-    " to the said point of beginning",
+    " to said the point of beginning",
+    ` to the said "Point of Beginning"`,
     ` to the "True Point of Beginning"`,
   )
 

@@ -55,6 +55,8 @@ test "an exception has to say where it starts, in one way" {
     ("at the point of beginning, 30 feet south of the point of commencement", :beginning),
     ("100 feet east of a pin at the point of beginning", :beginning),
     ("at a pin at said place of commencement", :commencement),
+    ("at the said true point of beginning", :beginning),
+    ("at the said point of commencement", :commencement),
     ("at the point of beginning and at the point of commencement", none),
     ("at a pin, being the point of beginning", none),
     ("at a pin (at the point of beginning)", none),

@@ -108,6 +108,17 @@ test "a tie adds nothing to the gap or the area, whatever it crosses" {
     == "20.000 acres (871,200 sq ft) Misses the start by 0 ft, within the 1 ft tolerance."
 }
 
+test "a tie may end at “the said true point of beginning”" {
+  text = """
+    Commencing at the section corner; thence South 30 feet to the said true point of beginning;
+    thence East 660 feet; thence South 1320 feet; thence West 660 feet; thence North 1320 feet to
+    the said true point of beginning.
+    """
+
+  expect plat.of(text, foot).parcel().tie_clauses == [0]
+  expect net(text) == "20.000 acres (871,200 sq ft)"
+}
+
 test "the first part at fault is named, with its gap and its clauses' numbers" {
   (long_block, long_home) =
     (tied_block.replace("North 1320", "North 1350"), home.replace("South 250", "South 520"))
