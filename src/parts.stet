@@ -5,6 +5,8 @@
 import ./beginnings { Start }
 import ./calls { Problem }
 import ./clauses { Clause }
+import ./plane { Point, foot }
+import ./survey
 import ./tokens { Span, Token }
 
 // `start` is where the first clause starts, or none for an exception that doesn't plainly say.
@@ -56,7 +58,7 @@ fn read_part(words: [Token], span: Span, is_parcel: Bool) -> Part {
   var found = clauses.among(words, span.end)
   if start is none and not found.is_empty() { refuse(edit found[0], :no_start) }
 
-  tie_size = size_of_tie(found, opening)
+  var tie_size = size_of_tie(found, opening)
   for index in 0..found.size - 1 {
     some(arrival) = found[index].arrival else continue
     if index >= tie_size {
@@ -64,6 +66,11 @@ fn read_part(words: [Token], span: Span, is_parcel: Bool) -> Part {
     } else if arrival.goes_on {
       refuse(edit found[index], :two_distances)
     }
+  }
+
+  if is_really_outline(found[..tie_size]) {
+    refuse(edit found[tie_size - 1], :second_arrival)
+    tie_size = 0
   }
 
   opening_end = found.first()?.span.start else span.end
@@ -79,6 +86,14 @@ fn size_of_tie(found: [Clause], opening: [Token]) -> Size {
   }
 
   0
+}
+
+// Whether a tie comes back to its own start. Where it ends isn't known while a clause is refused.
+fn is_really_outline(tie: [Clause]) -> Bool {
+  courses = clauses.courses(tie) else return false
+  var end = Point {}
+  for course in courses { end = end.plus(course.step()) }
+  courses.size >= 3 and survey.is_within(end, 10 * foot, courses.size)
 }
 
 // What's wrong with a clause's own words is told first.

@@ -1,4 +1,4 @@
-import ./samples { home, jogged_block, misworded, ranch, tied_block }
+import ./samples { block_less_lot, home, jogged_block, misworded, ranch, tied_block }
 
 // The number of clauses in each part's tie, and in its outline.
 fn sizes(text: Str) -> List<(Int, Int)> {
@@ -77,6 +77,53 @@ test "a clause that can't be read still ends its tie, and keeps its own problem"
   text = tied_block.replace("South 30 feet", "South")
   expect sizes(text) == [(1, 4)] and refusals(text) == ["1 no_distance"]
   expect refusals(misworded[0].replace("South 30 feet", "South")) == ["1 no_distance"]
+}
+
+test "a tie that ends within 10 feet of its start is an outline, whose last clause is refused" {
+  (feet, is_outline) = each(
+    ("1320", true),
+    ("1310", true),
+    ("1330", true),
+    ("1309.999", false),
+    ("1309", false),
+    ("1331", false),
+  )
+
+  var text = block_less_lot.replace("North 1320", "North {feet}")
+  if each(false, true) {
+    for (plain, slanted) in [("East", "S 78 E"), ("South", "S 12 W"), ("West", "N 78 W")] {
+      text = text.replace(plain, slanted)
+    }
+
+    text = text.replace("North", "N 12 E")
+  }
+
+  expect sizes(text) == if is_outline { [(0, 7)] } else { [(4, 3)] }
+  expect refusals(text) == if is_outline { ["4 second_arrival"] } else { [] }
+}
+
+test "it takes three clauses, in the parcel or an exception, and the 10 feet are in a line" {
+  (calls, is_outline) = each(
+    ("North 5 feet", false),
+    ("North 90 feet; thence South 90 feet", false),
+    ("North 90 feet; thence East 6 feet; thence South 82 feet", true),
+    ("North 90 feet; thence East 8 feet; thence South 82 feet", false),
+  )
+
+  before = each(0, 5)
+  opening = if before == 0 { "" } else { "{tied_block} Except at the point of commencement" }
+  text = "{opening} thence {calls} to the true point of beginning; thence East 5 feet"
+  expect refusals(text) == if is_outline { ["{before + 3} second_arrival"] } else { [] }
+}
+
+test "a tie isn't held to be an outline while one of its clauses is refused" {
+  (was, now, refusal) = each(
+    ("East 660 feet", "East 660 feet; thence North", "2 no_distance"),
+    ("beginning. LESS", "beginning and continuing 610 feet. LESS", "4 two_distances"),
+  )
+
+  text = block_less_lot.replace(was, now)
+  expect read(text)[0].outline.size == 3 and refusals(text) == [refusal]
 }
 
 table Ending | words: Str                       | is_true: Bool {

@@ -1,4 +1,6 @@
-import ./samples { block, block_with, bow_tie, home, jogged_block, misworded, ranch, tied_block }
+import ./samples {
+  block, block_less_lot, block_with, bow_tie, home, jogged_block, misworded, ranch, tied_block,
+}
 
 fn summary(text: Str, tolerance: plane.Length = foot) -> Text {
   made = plat.of(text, tolerance)
@@ -117,6 +119,12 @@ test "a tie may end at “the said true point of beginning”" {
 
   expect plat.of(text, foot).parcel().tie_clauses == [0]
   expect net(text) == "20.000 acres (871,200 sq ft)"
+}
+
+test "a block that's followed by a lot isn't taken for a tie to it" {
+  expect net(block_less_lot.replace("North 1320", each("North 1320", "North 1310")))
+    .starts_with("No acreage: clause 4 is back at the point of beginning, but more clauses follow.")
+  expect net(block_less_lot.replace("North 1320", "North 1309")).starts_with("0.115 acres")
 }
 
 test "the first part at fault is named, with its gap and its clauses' numbers" {

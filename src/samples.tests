@@ -52,6 +52,13 @@ pub const jogged_block =
     + "where it jogs, to a post; thence West 660 feet to a point due south of the point of "
     + "beginning; thence North 1320 feet to the point of beginning."
 
+// The block has no tie, and "LESS" starts no exception.
+pub const block_less_lot =
+  "Commencing at the well; thence East 660 feet; thence South 1320 feet; thence West 660 feet; "
+    + "thence North 1320 feet to the point of beginning. LESS the pump lot: Beginning at the point "
+    + "of beginning; thence East 100 feet; thence South 100 feet; thence northwest 141.42 feet to "
+    + "the point of beginning."
+
 const second_parcel =
   "Parcel 2: Beginning at the pump; thence East 100 feet; thence South 100 feet; thence northwest "
     + "141.42 feet to the point of beginning."
