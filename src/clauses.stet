@@ -27,6 +27,31 @@ pub fn Clause.corner_words(self, text: Str) -> Str {
   corner[first.span.start..]
 }
 
+// Returns where in the text the clause's first sentence ends, before the punctuation after it. The
+// "save and" of "save and except" belongs with the exception that follows.
+pub fn Clause.sentence_end(self, text: Str, precedes_exception: Bool) -> Size {
+  words = tokens.split(@span.of(text))
+  var stop: Size = 1
+  while stop < words.size and not is_sentence_break(words, stop) { stop += 1 }
+
+  var size = trimmed_size(words[..stop])
+  if precedes_exception and stop == words.size {
+    while leads_to_exception(words, size - 1) { size = trimmed_size(words[..size - 1]) }
+  }
+
+  @span.start + words[size - 1].span.end
+}
+
+fn is_sentence_break(words: [Token], at: Size) -> Bool {
+  words[at].kind is :blank_line
+    or (words[at].text == "." and ends_sentence(words, at) and not tokens.is_quoted(words, at))
+}
+
+fn leads_to_exception(words: [Token], at: Size) -> Bool {
+  words[at].text is "also" | "but" | "reserving" | "save" | "saving"
+    or (words[at].text == "less" and text_at(words, at - 1) != "or")
+}
+
 pub fn read(text: Str) -> List<Clause> { among(tokens.split(text), text.size) }
 
 // `part_end` is where the last clause ends in the text.

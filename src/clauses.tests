@@ -517,3 +517,44 @@ test "“the point of beginning of this tract” is a “beginning of”" {
   expect readings("{edge} of this tract, {road}") == ["two_distances"]
   expect readings(each("{edge}, {road}", "{edge} of this tract ({road})")) == ["North 5 ft"]
 }
+
+// Checks that the sentence ends at the "|".
+fn ends_at_bar(words: Str, precedes_exception: Bool) -> Bool {
+  marked = "Beginning at the café. Thence East 9 feet. Thence South 520 {words}"
+  text = marked.replace("|", "")
+  marked.find('|') == read(text)[1].sentence_end(text, precedes_exception)
+}
+
+test "a clause's sentence ends before its dot, a blank line or the punctuation that's left" {
+  words = each(
+    "feet|",
+    "feet|\n",
+    "ft|.",
+    "feet|; and ",
+    "feet to the canal|.\n",
+    "feet to a post|. Containing 4.4 acres. The well is dry.",
+    "ft|. Containing 4.4 acres.",
+    "feet to a post, containing 4.4 acres|.",
+    "feet; a post stands here|. It is red.",
+    "feet to a post|.\n\nContaining 4.4 acres",
+    "feet to a post|\n\ncontaining 4.4 acres",
+    "ft. along Co. Road 9 to J. Smith's pin|. The end.",
+    "feet to a pin (set 1999. See the map)|. The end.",
+    `feet to a cap stamped "Calif. Water"|. The end.`,
+    `feet to a cap stamped "LS 1234."|`,
+    `feet to "Home Ditch|. See "Map 4".`,
+    `feet to “Lot 4”|. A 5/8" rebar is here.`,
+    "feet, excepting the well|.",
+    "feet, more or less|, ",
+  )
+
+  expect ends_at_bar(words, each(false, true))
+}
+
+test "the words that lead up to an exception are left with it" {
+  lead = each("; ALSO ", ", save and ", " LESS AND ", ", and also, less, save and ", ". but ")
+  expect ends_at_bar("feet to a post|{lead}", true)
+  expect ends_at_bar("feet to a post, more or less|{lead}", true)
+  expect ends_at_bar("feet to a post also|", false)
+  expect ends_at_bar("feet to a post also|. Also ", true)
+}
