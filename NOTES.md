@@ -52,7 +52,7 @@
 - A slip is one of these, in one clause: a compass word or a whole direction turned around, either half of a word such as "northeast" or "NE" turned around, two neighboring digits swapped, one digit wrong, missing or extra, a misplaced decimal point, the wrong unit, or an angle in degrees measured from east or west. "North" for "East" isn't one, and nor is a clause that's missing or repeated. A compass word that's turned keeps its form and capitals, and that slip is called "the wrong way". Digits aren't swapped across a point, and a point is only moved among the digits that are written.
 - Fixes are offered once there are three edges. At most nine are, and for each direction or distance just the slip that leaves the smallest gap. The slips that leave the smallest gap come first, but any that leave a crossing come after the other slips, say so, and are the first to be left out. Beyond 100 clauses in all, not every change may be tried, so one that leaves no crossing can be missed.
 - The way back is offered as a fix if the reported outline misses its start and its last clause doesn't arrive. It adds a clause with the report's bearing and the miss to a hundredth of a foot, which says "true" if that part's tie does. It's listed after the slips, or in place of the ninth. The report doesn't count it as a slip, and does count a slip that it displaces. It isn't offered if its distance would be 0 or over 1,000,000 feet.
-- That clause goes at the end of the last clause's sentence, and before any exception. A blank line ends the sentence too, but a dot inside a quotation doesn't. It goes before any punctuation, "and" or "running" that's left at the end, and before an "also", "but", "less", "reserving", "save" or "saving" that leads up to an exception. A space follows it if it would run into the next word.
+- That clause goes at the end of the last clause's sentence, and before any exception. A blank line ends the sentence too, but nothing inside a quotation does. It goes before any punctuation, "and" or "running" that's left at the end, and before an "also", "but", "less", "reserving", "save" or "saving" that leads up to an exception. If that place would cut the last clause so that it couldn't be read, it goes after all of that clause's words. A space follows it if it would run into the next word.
 - Reversing moves the words about each edge and corner, and turns around words such as "northerly" and "northward". It doesn't change "Nly", "upstream", "left", "from said post" or anything in parentheses, and says to check such words. Where moved words would run together, it adds a space or a semicolon, as in "along Elm Rd; Iron pin here", and reversing again doesn't take that out.
 - A description can be saved in any state. Its sketch then says why there's no acreage.
 - Saving asks before it overwrites a description that something else has changed. A save that fails may leave no sketch, but never one for other words.

@@ -1,17 +1,17 @@
 // The editor's state, and what the user can do to it. Nothing here knows about the screen.
 import extra/tui { Editor, Event }
 import ./clauses
-import ./fixes { Fix }
+import ./fixes { Offer }
 import ./parts
 import ./plane { Length }
 import ./plat { Caret, Plat }
 import ./reversal
 
-// `plat` and `fixes` are worked out again whenever the text or the tolerance changes.
-pub type App { editor: Editor, pub readonly plat: Plat, pub readonly fixes: List<Fix> }
+// `plat` and `offer` are worked out again whenever the text or the tolerance changes.
+pub type App { editor: Editor, pub readonly plat: Plat, pub readonly offer: Offer }
   claim @plat.text == @editor.text()
   claim identical(@plat, plat.of(@plat.text, @plat.tolerance))
-  claim @fixes == fixes.suggest(@plat)
+  claim @offer == fixes.suggest(@plat)
 
 pub fn App.new(text: Str, tolerance: Length) -> App {
   claim result.text() == text and result.plat.tolerance == tolerance
@@ -21,7 +21,7 @@ pub fn App.new(text: Str, tolerance: Length) -> App {
 
 fn App.of(take editor: Editor, tolerance: Length) -> App {
   current = plat.of(editor.text(), tolerance)
-  App { editor, fixes: fixes.suggest(current), plat: current }
+  App { editor, offer: fixes.suggest(current), plat: current }
 }
 
 pub fn App.text(self) -> Str { @plat.text }
@@ -88,15 +88,15 @@ fn App.caret_in(self, reversed: Str) -> Size {
   now.outline[was.outline.size - 1 - index].walk.end
 }
 
-// Makes one of `fixes`, as one undo step, and leaves the caret after the new words.
+// Makes one of the fixes on offer, as one undo step, and leaves the caret after the new words.
 pub fn App.apply_fix(edit self, index: Size) {
-  require index < @fixes.size
+  require index < @offer.fixes.size
 
-  claim @text() == old @fixes[index].change.applied_to(@text())
+  claim @text() == old @offer.fixes[index].change.applied_to(@text())
   claim @plat.is_complete() and @plat.tracts[old @plat.reported_part()].outline.closes
   claim @plat.tolerance == old @plat.tolerance
 
-  change = @fixes[index].change
+  change = @offer.fixes[index].change
   @rewrite(change.applied_to(@text()), change.span.start + change.phrase.size)
 }
 

@@ -39,12 +39,14 @@ pub fn Clause.sentence_end(self, text: Str, precedes_exception: Bool) -> Size {
     while leads_to_exception(words, size - 1) { size = trimmed_size(words[..size - 1]) }
   }
 
-  @span.start + words[size - 1].span.end
+  // Words that can only be read together stay together, as in "20 ft. Due west of the well".
+  cut = read_clause(words[..size], words[size - 1].span.end)
+  if cut.reading is :call(_) { @span.start + cut.span.end } else { @corner.end }
 }
 
 fn is_sentence_break(words: [Token], at: Size) -> Bool {
-  words[at].kind is :blank_line
-    or (words[at].text == "." and ends_sentence(words, at) and not tokens.is_quoted(words, at))
+  (words[at].kind is :blank_line or (words[at].text == "." and ends_sentence(words, at)))
+    and not tokens.is_quoted(words, at)
 }
 
 fn leads_to_exception(words: [Token], at: Size) -> Bool {

@@ -542,7 +542,9 @@ test "a clause's sentence ends before its dot, a blank line or the punctuation t
     "feet to a pin (set 1999. See the map)|. The end.",
     `feet to a cap stamped "Calif. Water"|. The end.`,
     `feet to a cap stamped "LS 1234."|`,
-    `feet to "Home Ditch|. See "Map 4".`,
+    `feet to "Home Ditch|. See the map.`,
+    "feet to “Lot\n\n4” north of the well|. The end.",
+    "feet to a pin 20 ft. Due west of the well|.",
     `feet to “Lot 4”|. A 5/8" rebar is here.`,
     "feet, excepting the well|.",
     "feet, more or less|, ",
@@ -555,6 +557,7 @@ test "the words that lead up to an exception are left with it" {
   lead = each("; ALSO ", ", save and ", " LESS AND ", ", and also, less, save and ", ". but ")
   expect ends_at_bar("feet to a post|{lead}", true)
   expect ends_at_bar("feet to a post, more or less|{lead}", true)
+  expect ends_at_bar(`feet ; é4"less| `, true)
   expect ends_at_bar("feet to a post also|", false)
   expect ends_at_bar("feet to a post also|. Also ", true)
 }

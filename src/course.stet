@@ -76,3 +76,6 @@ fn angle_text(angle: QuadrantAngle) -> Text {
 }
 
 pub fn Course.summary(self) -> Text { "{bearing_text(@azimuth)} {feet_text(@length)}" }
+
+// The summary, as it's written in a clause.
+pub fn Course.words(self) -> Text { "{bearing_text(@azimuth)} {millionths_text(@length)} feet" }

@@ -1,8 +1,9 @@
-// Finds single slips that would explain why an outline misses its start. A quick search proposes
-// them, and each is then tried on the whole description, just as if the user had typed it.
+// Finds single slips that would explain why an outline misses its start, and writes the way back as
+// a last clause. Each change that's proposed is tried on the whole description, just as if the user
+// had typed it.
 import ./calls
-import ./course { Course }
-import ./plane { Point, foot, nearest_int }
+import ./course { Course, direction_of }
+import ./plane { Length, Point, foot, nearest_int }
 import ./plat { Plat }
 import ./segments { hair }
 import ./slips { Guess, Slip }
@@ -17,17 +18,48 @@ pub const most_shown = 9
 // enough to try a change to every direction and distance in 100 clauses.
 const most_edges_tried = 20_000
 
-// Puts `phrase` in place of the words at `span`.
-pub data Change { clause: Size, span: Span, phrase: Text, slip: Slip }
+// Puts `phrase` in place of the words at `span`. For the way back, `span` is empty and `clause` is
+// the position that the new clause takes.
+pub data Change { clause: Size, span: Span, phrase: Text, kind: Kind }
+
+pub type Kind = slip(Slip) | way_back(Course)
 
 pub fn Change.applied_to(self, text: Str) -> Text { slips.replaced(text, @span, @phrase) }
 
 // `miss` and `still_crosses` are about the outline once the change is made.
 pub data Fix { change: Change, miss: Point, still_crosses: Bool }
 
-// Returns the best fixes for the part that's reported, which are those that leave its outline with
-// no crossing and the smallest gap.
-pub fn suggest(current: Plat) -> List<Fix> {
+// `slip_count` includes a slip whose place in `fixes` went to the way back.
+pub data Offer { fixes: List<Fix>, slip_count: Size }
+
+// Returns the fixes for the part that's reported, with the way back last.
+pub fn suggest(current: Plat) -> Offer {
+  claim every fix in result.fixes { is_borne_out(fix, current) }
+  claim if not current.is_complete()
+      or current.tracts.get(current.reported_part())?.outline.closes == true {
+    result.fixes.is_empty()
+  }
+
+  claim result.fixes.size <= 9
+
+  var fixes = for_slips(current)
+  slip_count = fixes.size
+  if for_way_back(current) is some(fix) {
+    fixes.truncate(most_shown - 1)
+    fixes.push(fix)
+  }
+
+  Offer { fixes, slip_count }
+}
+
+// The clause's figures are rounded, so even the way back may leave too large a gap to be offered.
+fn for_way_back(current: Plat) -> Fix? {
+  change = try propose_way_back(current)
+  judge(change, current, plat.of(change.applied_to(current.text), current.tolerance))
+}
+
+// Returns the best slips, which are those that leave no crossing and the smallest gap.
+fn for_slips(current: Plat) -> List<Fix> {
   claim every fix in result { is_borne_out(fix, current) }
   claim if not current.is_complete()
       or current.tracts.get(current.reported_part())?.outline.closes == true {
@@ -37,7 +69,7 @@ pub fn suggest(current: Plat) -> List<Fix> {
   claim result.size <= 9
 
   var fixes = List<Fix>()
-  for change in propose(current) {
+  for change in propose_slips(current) {
     invariant every fix in fixes { is_borne_out(fix, current) }
 
     if fixes.count(fix => not fix.still_crosses) == most_shown { break }
@@ -102,17 +134,45 @@ fn has_same_ties(current: Plat, changed: Plat) -> Bool {
   true
 }
 
-data Candidate { change: Change, miss: Point }
-
-// Gaps that agree to a hundredth of a foot are as good as each other, so the likelier slip wins.
-fn Candidate.rank(self) -> (Int, Int) {
-  (nearest_int(@miss.length() / F64(foot / 100)), Int(@change.slip))
+fn could_be_fixed(current: Plat) -> Bool {
+  outline = current.tracts[current.reported_part()].outline
+  current.is_complete() and not outline.closes and outline.edges.size >= 3
 }
 
-fn propose(current: Plat) -> List<Change> {
+fn propose_way_back(current: Plat) -> Change? {
+  if not could_be_fixed(current) { return none }
+  reported = current.tracts[current.reported_part()]
+  last = reported.part.outline.last() else panic("an outline that misses has clauses")
+  if last.arrival is not none { return none }
+
+  miss = reported.outline.miss
+  length = try Length.of(hundredths(miss) * (foot / 100))
+  back = Course { azimuth: direction_of(miss.negated()), length }
+  says_true = reported.part.tie.last()?.arrival?.says_true == true
+  name = if says_true { "the true point of beginning" } else { "the point of beginning" }
+
+  at = last.sentence_end(current.text, current.reported_part() + 1 < current.tracts.size)
+  space = if current.text.get(at) is some(next) and next.is_letter() { " " } else { "" }
+  Change {
+    clause: reported.first_edge_clause() + reported.part.outline.size,
+    span: Span { start: at, end: at },
+    phrase: "; thence {back.words()} to {name}{space}",
+    kind: :way_back(back),
+  }
+}
+
+// The length of a gap, to the nearest hundredth of a foot.
+fn hundredths(miss: Point) -> Int { nearest_int(miss.length() / F64(foot / 100)) }
+
+data Candidate { change: Change, slip: Slip, miss: Point }
+
+// Gaps that agree to a hundredth of a foot are as good as each other, so the likelier slip wins.
+fn Candidate.rank(self) -> (Int, Int) { (hundredths(@miss), Int(@slip)) }
+
+fn propose_slips(current: Plat) -> List<Change> {
+  if not could_be_fixed(current) { return [] }
   reported = current.tracts[current.reported_part()]
   outline = reported.outline
-  if not current.is_complete() or outline.closes or outline.edges.size < 3 { return [] }
 
   // This only saves time, so it errs toward trying a clause.
   reach = F64(current.tolerance + outline.edges.size + hair)
@@ -171,8 +231,8 @@ fn best_guess(
     call = calls.read(tokens.split("{before}{guess.phrase}{after}")) catch _ { continue }
     miss = call.course.step().minus(needed)
     if survey.is_within(miss, current.tolerance, edge_count) {
-      change = Change { clause, span, phrase: guess.phrase, slip: guess.slip }
-      closing.push(Candidate { change, miss })
+      change = Change { clause, span, phrase: guess.phrase, kind: :slip(guess.slip) }
+      closing.push(Candidate { change, slip: guess.slip, miss })
     }
   }
 

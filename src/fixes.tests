@@ -1,12 +1,13 @@
 import random
 import ./clauses
+import ./parts
 import ./report
 import ./reversal
 import ./samples { block, block_with, bow_tie, home, misworded, orchard, tied_block }
 import ./slip_model { Edge, Part }
 
 fn suggested(text: Str, tolerance: plane.Length = foot) -> List<Text> {
-  suggest(plat.of(text, tolerance)).map(fix => "{fix.change.clause + 1}: {fix.change.phrase}")
+  suggest(plat.of(text, tolerance)).fixes.map(fix => "{fix.change.clause + 1}: {fix.change.phrase}")
 }
 
 table Mistake | meant: Str              | written: Str            | slip: Slip {
@@ -29,8 +30,8 @@ table Mistake | meant: Str              | written: Str            | slip: Slip {
 test "each kind of slip is found, and its fix gives back the words that were meant" {
   mistake = each(Mistake.all)
   text = orchard.replace(mistake.meant, mistake.written)
-  best = suggest(plat.of(text, foot)).first() else panic("nothing was suggested")
-  expect best.change.applied_to(text) == orchard and best.change.slip == mistake.slip
+  best = suggest(plat.of(text, foot)).fixes.first() else panic("nothing was suggested")
+  expect best.change.applied_to(text) == orchard and best.change.kind == :slip(mistake.slip)
 }
 
 test "a unit may have been meant as miles or inches" {
@@ -41,7 +42,8 @@ test "a unit may have been meant as miles or inches" {
 
 test "a missing digit may be the only decimal place" {
   text = "thence N 70.7 m thence E 9 ft thence S 70 m thence W 9 ft"
-  expect suggested(text) == ["1: 70.0 m", "3: 70.7 m"]
+  expect suggested(text)
+    == ["1: 70.0 m", "3: 70.7 m", "5: ; thence South 2.3 feet to the point of beginning"]
 }
 
 test "where either of two edges could be at fault, both are offered" {
@@ -60,14 +62,14 @@ test "nothing is offered unless a whole outline misses" {
 }
 
 test "a fix that leaves a crossing says so" {
-  fixes = suggest(plat.of(bow_tie.replace("100 ft.", "10 ft."), foot))
+  fixes = suggest(plat.of(bow_tie.replace("100 ft.", "10 ft."), foot)).fixes
   expect not fixes.is_empty() and fixes.all(fix => fix.still_crosses)
 }
 
-// Works out a description's gap in feet, with none of the code that surveys one.
+// Works out the parcel's gap in feet, with none of the code that surveys one.
 fn plain_gap(text: Str) -> F64 {
   var east = 0.0, north = 0.0
-  for each in clauses.courses(clauses.read(text)) else panic("a fix can be read") {
+  for each in clauses.courses(parts.read(text)[0].outline) else panic("a fix can be read") {
     radians = (F64(each.azimuth) / 3.6e9).to_radians()
     east += F64(each.length) / 1e6 * radians.sin()
     north += F64(each.length) / 1e6 * radians.cos()
@@ -82,7 +84,7 @@ test "one wrong digit anywhere has a fix, and every fix closes" (place: u8, digi
   text = slips.replaced(orchard, Span { start: at, end: at + 1 }, "{digit % 10}")
   tolerance = 1 + loose % 40
   current = plat.of(text, Int(tolerance) * foot)
-  fixes = suggest(current)
+  fixes = suggest(current).fixes
   expect fixes.is_empty() == (not current.is_complete() or current.parcel().outline.closes)
   for fix in fixes {
     expect plain_gap(fix.change.applied_to(text)) <= F64(tolerance) + 1e-5
@@ -136,7 +138,7 @@ test "the slip that was made is undone, unless a change to the same words is as 
       if slip_model.gap(edges) < 1.001 { continue }
 
       text = slip_model.description(edges)
-      found = suggest(plat.of(text, foot)).filter(fix => is_for(fix, index, part))
+      found = for_slips(plat.of(text, foot)).filter(fix => is_for(fix, index, part))
       expect found is [fix]
         and plain_gap(fix.change.applied_to(text)) <= slip_model.gap(meant) + as_good
     }
@@ -156,7 +158,7 @@ test "the fixes are the best that a search of every slip finds" (seed: u64, loos
 
   tolerance = 1.0 + F64(loose) + 1.0 / 1024.0
   text = slip_model.description(edges)
-  fixes = suggest(plat.of(text, nearest_int(tolerance * 1e6)))
+  fixes = for_slips(plat.of(text, nearest_int(tolerance * 1e6)))
   if slip_model.gap(edges) <= tolerance {
     expect fixes.is_empty()
     return
@@ -204,7 +206,7 @@ test "the slip that was made is only left out for nine fixes that each give an a
     if is_reversed { text = reversal.reverse(text) }
   }
 
-  fixed = suggest(plat.of(texts[1], foot)).map(fix => fix.change.applied_to(texts[1]))
+  fixed = for_slips(plat.of(texts[1], foot)).map(fix => fix.change.applied_to(texts[1]))
   expect texts[1] == texts[0]
     or fixed.has(texts[0])
     or fixed.count(text => plat.of(text, foot).verdict() is :area(_)) == 9
@@ -214,13 +216,13 @@ test "a slip is found beside a quoted name" {
   mistake = each(Mistake.all)
   named = orchard.replace("thence", `thence along "Road 28",`).replace(";", " to “Lot 4”;")
   text = named.replace(mistake.meant, mistake.written)
-  expect suggest(plat.of(text, foot)).first()?.change.applied_to(text) == named
+  expect suggest(plat.of(text, foot)).fixes.first()?.change.applied_to(text) == named
 }
 
 // Returns the acreage after each of the fixes that are called "the wrong way".
 fn acreages_once_turned(text: Str) -> List<Text> {
-  suggest(plat.of(text, foot))
-    .filter(fix => fix.change.slip.label == "the wrong way")
+  suggest(plat.of(text, foot)).fixes
+    .filter(fix => fix.change.kind is :slip(slip) and slip.label == "the wrong way")
     .map(fix => report.acreage(plat.of(fix.change.applied_to(text), foot)))
 }
 
@@ -262,5 +264,120 @@ test "a refused clause in any part stops the fixes" {
 test "a fix isn't offered if its words would start an exception" {
   text = "THENCE N 30 FEET THENCE E 47 FEET THENCE S 30 FEET THENCE W 47 YDS."
   expect suggested(text).has("4: 47 feet")
-  expect suggested("{text} ALONG THE FENCE, EXCEPT WHERE IT JOGS") == ["2: 47 yards"]
+  expect suggested("{text} ALONG THE FENCE, EXCEPT WHERE IT JOGS")
+    == ["2: 47 yards", "5: ; thence East 94 feet to the point of beginning"]
+}
+
+fn listed(text: Str, tolerance: Length = foot) -> List<Text> {
+  current = plat.of(text, tolerance)
+  suggest(current).fixes.map(fix => report.fix(current, fix))
+}
+
+fn after_last_fix(text: Str) -> Text {
+  fix = suggest(plat.of(text, foot)).fixes.last() else panic("nothing was suggested")
+  fix.change.applied_to(text)
+}
+
+test "the way back closes the parcel and then its exception, each with its own tie's name" {
+  parcel =
+    "Commencing at the section corner; thence South 30 feet to the true point of beginning; thence "
+      + "East 660 feet; thence South 1320 feet; thence West 660 feet"
+  lot = ". EXCEPTING a homesite: Beginning at the true point of beginning; thence East 200 feet; "
+    + "thence South 250 feet; thence West 200 feet"
+
+  expect listed(parcel + lot).last() is some(line) and line.starts_with("Add clause 5: North 1,320")
+  once = after_last_fix(parcel + lot)
+  expect once == "{parcel}; thence North 1,320 feet to the true point of beginning{lot}"
+  expect listed(once).last() is some(next) and next.starts_with("Add clause 9: North 250 feet")
+  twice = after_last_fix(once)
+  expect twice == "{once}; thence North 250 feet to the point of beginning"
+  expect report.acreage(plat.of(twice, foot))
+    == "18.852 acres (821,200 sq ft): 20.000 less 1.148 excepted"
+}
+
+const three_sides = "thence East 50 feet; thence South 100 feet; thence West 50 feet"
+
+test "the way back says “true” just if its part's tie does" {
+  name = each("the point of beginning", "the true point of beginning")
+  lead = each("Commencing at a pin", "{tied_block} Except, commencing at the point of beginning")
+  text = "{lead}; thence East 9 feet to a post; thence South 9 feet to {name}; {three_sides}"
+  expect after_last_fix(text) == "{text}; thence North 100 feet to {name}"
+}
+
+test "the way back goes before an exception, and doesn't run into the next word" {
+  (corner, rest, space) = each(
+    (" to a post", ", except the road", ""),
+    ("", "; SAVE AND EXCEPT the road", ""),
+    (" to Lot 4", "Excepting the road", " "),
+    (", excepting the well", ".", ""),
+  )
+
+  expect after_last_fix("{three_sides}{corner}{rest}")
+    == "{three_sides}{corner}; thence North 100 feet to the point of beginning{space}{rest}"
+}
+
+test "a way back that leaves a crossing says so" {
+  text =
+    "Beginning at the well; thence North 600 feet; thence West 300 feet; thence North 300 feet."
+  expect listed(text) == [
+    "Add clause 4: S 18°26' E 948.68 feet (the way back; misses by 0.03 ft, but crosses itself)",
+  ]
+  expect plat.of(after_last_fix(text), foot).verdict() is :crosses(_)
+}
+
+test "there's no way back after an arrival, or with under three edges" {
+  two = "Beginning at the well; thence North 640 feet; thence East 300 feet"
+  name = each("the point of beginning", "the said point of beginning")
+  expect suggested("{two}; thence South 460 feet; thence West 300 feet to {name}.")
+    == ["1: 460 feet", "3: 640 feet"]
+  expect suggested(two).is_empty()
+  expect suggested("thence South 30 feet to the true point of beginning; {two}").is_empty()
+}
+
+test "there's no way back if its rounded figures wouldn't close the outline, or can't be read" {
+  (text, tight, loose) = each(
+    ("thence N 900 ft thence E 1250 ft thence S 520 ft", foot / 10, foot / 5),
+    ("thence N 9000 ft thence E 12500 ft thence S 5200 ft", foot, 2 * foot),
+    ("thence N 9 ft thence E 9.004 ft thence S 9 ft", 0, foot / 200),
+  )
+
+  expect not listed(text, tight).any(line => line.starts_with("Add"))
+  expect listed(text, loose).any(line => line.starts_with("Add"))
+  expect listed("thence N 9 ft thence E 9 ft thence S 9 ft thence W 9.004 ft", 0)
+    .all(line => not line.starts_with("Add"))
+  expect listed("thence N 777,777 ft ".repeat(3)).is_empty()
+}
+
+const remarks = """
+  . . . , ; : ( ) " and running to containing The A Iron post row Rd é 4 north beginning of less or
+  save also except EXCEPTING "Lot 4" “28”
+  """
+
+test "the way back closes any outline, and adds to its words without changing them" (seed: u64) {
+  var rng = random.new(seed)
+  words = remarks.words().list()
+  for _ in 0..10 {
+    edges = slip_model.closed_outline(edit rng)[1..]
+    var text = copy slip_model.description(edges).trim_suffix(" to a post;")
+    for _ in 0..rng.below(8) {
+      text += ["", " ", " ", " ", "\n\n"][rng.below(5)] + words[rng.below(words.size)]
+    }
+
+    // Half a minute is under 2 feet at the longest miss.
+    current = plat.of(text, 2 * foot)
+    if edges.size < 3 or not current.is_complete() or plain_gap(text) < 2.01 { continue }
+
+    (offer, slip_fixes) = (suggest(current), for_slips(current))
+    [.., fix] = offer.fixes else panic("nothing was offered for {text}")
+    expect offer.fixes == slip_fixes.first_items(8) + [fix] and offer.slip_count == slip_fixes.size
+    :way_back(back) = fix.change.kind else panic("there's no way back for {text}")
+    expect (F64(back.length) / 1e6 - plain_gap(text)).abs() < 0.00501
+
+    fixed = fix.change.applied_to(text)
+    expect fixed.replace(fix.change.phrase, "") == text and plain_gap(fixed) <= 2.0
+    found = plat.of(fixed, 2 * foot).clauses
+    expect found[..edges.size].map(each => each.reading)
+      == current.clauses.map(each => each.reading)
+    expect found[edges.size..] is [added] and added.course() == back and added.arrival is not none
+  }
 }

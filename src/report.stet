@@ -149,10 +149,16 @@ fn miss_text(miss: Point, tolerance: Length, closes: Bool) -> Text {
 
 pub fn fix(plat: Plat, suggested: Fix) -> Text {
   change = suggested.change
-  was = on_one_line(change.span.of(plat.text))
   miss = miss_text(suggested.miss, plat.tolerance, true)
   warning = if suggested.still_crosses { ", but crosses itself" } else { "" }
-  "Clause {change.clause + 1}: {was} → {on_one_line(change.phrase)} ({change.slip.label}; misses by {miss}{warning})"
+  outcome = "misses by {miss}{warning}"
+  match change.kind {
+    :slip(slip) => {
+      (was, now) = (on_one_line(change.span.of(plat.text)), on_one_line(change.phrase))
+      "Clause {change.clause + 1}: {was} → {now} ({slip.label}; {outcome})"
+    }
+    :way_back(back) => "Add clause {change.clause + 1}: {back.words()} (the way back; {outcome})"
+  }
 }
 
 fn on_one_line(phrase: Str) -> Text { phrase.words().list().join(" ") }

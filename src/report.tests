@@ -80,7 +80,7 @@ test "there's no acreage if a quoted name is all that an edge has for a length" 
   made = plat.of(text, foot)
   expect acreage(made).starts_with("No acreage: clause 2 needs a distance")
   expect clause(made, 3).starts_with("Clause 4 needs a distance")
-  expect fixes.suggest(made).is_empty()
+  expect fixes.suggest(made).fixes.is_empty()
 }
 
 test "there's no acreage if an edge goes on past the beginning of something" {
@@ -199,7 +199,7 @@ test "what's outside and what's shared are added together" {
 test "an exception that strays is at fault before a later one that misses" {
   text = "{tied_block} {home} {home} {home.replace("South 250", "South 520")}"
   expect summary(text).starts_with("No acreage: exception 2 shares")
-  expect summary(text).contains("by 0 ft") and fixes.suggest(plat.of(text, foot)).is_empty()
+  expect summary(text).contains("by 0 ft") and fixes.suggest(plat.of(text, foot)).fixes.is_empty()
 }
 
 test "there's no acreage if nothing is left" {

@@ -32,7 +32,7 @@ pub fn closes_quotation(tokens: [Token], at: Size) -> Bool {
 // Whether a token is inside a quotation that's closed later.
 pub fn is_quoted(tokens: [Token], at: Size) -> Bool {
   next = tokens[at..].find_where(token => token.quote is not none) else return false
-  tokens[at + next].quote is some(:other) and closes_quotation(tokens, at + next)
+  closes_quotation(tokens, at + next)
 }
 
 // Word processors put these in place of the marks on the keyboard.

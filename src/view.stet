@@ -99,11 +99,11 @@ fn report_pane(app: App) {
       ui.text(warning, style: Style { bold: true })
     }
 
-    if not app.fixes.is_empty() {
-      count = if app.fixes.size == most_shown {
+    if app.offer.slip_count > 0 {
+      count = if app.offer.slip_count == most_shown {
         "{most_shown} or more slips"
       } else {
-        app.fixes.size.with_noun("single slip", "single slips")
+        app.offer.slip_count.with_noun("single slip", "single slips")
       }
 
       ui.label("Found {count} that would explain the miss. Ctrl-F chooses a fix.")
@@ -113,14 +113,18 @@ fn report_pane(app: App) {
       ui.label("No single slip was found that would explain the miss.", style: Style { dim: true })
     }
 
-    for fix in app.fixes {
+    if app.offer.fixes.any(fix => fix.change.kind is :way_back(_)) {
+      ui.label("Ctrl-F offers the way back as a last clause.")
+    }
+
+    for fix in app.offer.fixes {
       ui.label("  {report.fix(app.plat, fix)}", style: Style { color: :cyan })
     }
   })
 }
 
 fn offer_fixes(edit state: State) {
-  if state.app.fixes.is_empty() {
+  if state.app.offer.fixes.is_empty() {
     state.notice = "There's no fix to suggest."
   } else {
     state.dialog = :fixes
@@ -130,7 +134,7 @@ fn offer_fixes(edit state: State) {
 fn fixes_dialog(edit state: State) {
   ui.dialog("fixes", "Press the number of the fix to make", width: :percent(95), () => {
     var chosen: Size? = none
-    for index, fix in state.app.fixes {
+    for index, fix in state.app.offer.fixes {
       ui.text("{index + 1}  {report.fix(state.app.plat, fix)}")
       if ui.is_pressed(:char(Char('1' + u8(index)))) { chosen = index }
     }

@@ -115,9 +115,9 @@ test "Esc leaves the fixes alone, and Ctrl-F says if there are none" {
 
 test "Ctrl-T chooses the tolerance, which decides the acreage and the fixes" {
   var screen = Screen.new(block_with("643 feet"))
-  expect screen.press("").contains("No acreage") and not screen.state.app.fixes.is_empty()
+  expect screen.press("").contains("No acreage") and not screen.state.app.offer.fixes.is_empty()
   expect screen.press("\x143\r").contains("within the 3 ft tolerance")
-  expect screen.press("").contains("acres (") and screen.state.app.fixes.is_empty()
+  expect screen.press("").contains("acres (") and screen.state.app.offer.fixes.is_empty()
   expect screen.press("\x142.99\r").contains("No acreage")
   expect screen.state.app.text() == block_with("643 feet")
 }
@@ -188,7 +188,7 @@ test "an extra first digit is called that" {
 
   expect screen.press("").contains("Misses the start by 1,000 ft")
   shown = screen.press("\x06")
-  expect screen.state.app.fixes.size == 2
+  expect screen.state.app.offer.fixes.size == 2
   expect shown.contains("1  Clause 3: 1640 feet → 640 feet (an extra digit;")
   expect shown.contains("2  Clause 1: 640 feet → 1640 feet (a missing digit;")
 }
@@ -229,9 +229,9 @@ fn Screen.act(edit self, action: Action, edit model: Model) {
       _ = @press("\x12")
       expect @state.app.text() == (reversal.reverse(was) catch _ { copy was })
     }
-    :fix(pick) => if not @state.app.fixes.is_empty() {
-      index = pick % @state.app.fixes.size
-      fixed = @state.app.fixes[index].change.applied_to(was)
+    :fix(pick) => if not @state.app.offer.fixes.is_empty() {
+      index = pick % @state.app.offer.fixes.size
+      fixed = @state.app.offer.fixes[index].change.applied_to(was)
       expect @press("\x06{index + 1}").contains("within the") and @state.app.text() == fixed
     }
     :choose_tolerance(feet) => {
@@ -400,4 +400,56 @@ test "the caret highlights an edge of a tie, the parcel or an exception, and non
   expect shown.contains("○") == (words is "Section" | "well lot")
   expect shown.contains("Sketch  - - tie  ··· exception")
   expect shown.contains("18.737 acres (816,200 sq ft): 20.000 less 1.263 excepted")
+}
+
+const canal_block =
+  "Beginning at the well; thence North 900 feet; thence East 1250 feet; thence South 520 feet to "
+    + "the canal"
+
+test "Ctrl-F adds the way back as a last clause, and one Ctrl-Z takes it out again" {
+  var screen = Screen.new("", (80, 24))
+  listed = "Add clause 4: S 73°05' W 1,306.48 feet (the way back; misses by 0.17 ft)"
+  shown = screen.press("{canal_block}.")
+  expect shown.contains(listed) and shown.contains("Ctrl-F offers the way back")
+  expect shown.contains("No single slip was found") and screen.state.app.offer.fixes.size == 1
+  expect screen.press("\x06").contains("1  Add clause 4: S 73°05' W 1,306.48 feet")
+
+  fixed = "{canal_block}; thence S 73°05' W 1,306.48 feet to the point of beginning."
+  added = screen.press("1")
+  expect added.contains("20.377 acres (887,610 sq ft)") and not added.contains("way back")
+  expect screen.state.app.text() == fixed and ui.highlighted_text(screen.frame()) == "4←"
+  expect screen.press("!\x1a").contains("20.377 acres") and screen.state.app.text() == fixed
+  expect screen.press("\x1a").contains(listed) and screen.state.app.text() == "{canal_block}."
+}
+
+test "the way back is listed after the slips, and isn't counted as one" {
+  sides =
+    "Beginning at the well; thence North 640 feet; thence East 300 feet; thence South 640 feet"
+  var screen = Screen.new("{sides} to a post. Containing 4.4 acres.", (80, 24))
+  shown = screen.press("")
+  expect shown.contains("Found 1 single slip that") and shown.contains("Ctrl-F offers the way back")
+  listed = screen.press("\x06")
+  expect listed.contains("1  Clause 2: 300 feet → 0.300 feet")
+  expect listed.contains("2  Add clause 4: West 300 feet") and not listed.contains("3  ")
+  expect screen.press("2").contains("4.408 acres (192,000 sq ft)")
+  expect screen.state.app.text()
+    == "{sides} to a post; thence West 300 feet to the point of beginning. Containing 4.4 acres."
+}
+
+// Each step east could be the slip.
+test "the way back takes the ninth place, and the count of slips is still right" {
+  (steps, count) = each((7, "7 single"), (8, "8 single"), (9, "9 or more"), (20, "9 or more"))
+  stairs = "thence North 10 feet; thence East 10 feet; ".repeat(steps)
+  text = "{stairs}thence South {steps * 10} feet; thence West {steps * 10 + 30} feet"
+  var screen = Screen.new(text, (80, 24))
+  expect screen.press("").contains("Found {count} slips")
+  place = min(steps + 1, 9)
+  expect screen.press("\x06").contains("{place}  Add clause {steps * 2 + 3}: East 30 feet")
+  _ = screen.press("{place}")
+  expect screen.state.app.text() == "{text}; thence East 30 feet to the point of beginning"
+}
+
+test "the report doesn't speak of a way back that isn't offered" {
+  var screen = Screen.new(each(block_with("460 feet"), block_with("777 feet"), "thence N 5 ft"))
+  expect not screen.press("").contains("Ctrl-F offers")
 }
