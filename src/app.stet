@@ -1,7 +1,7 @@
 // The editor's state, and what the user can do to it. Nothing here knows about the screen.
 import extra/tui { Editor, Event }
 import ./clauses
-import ./fixes { Offer }
+import ./fixes { Change, Offer }
 import ./parts
 import ./plane { Length }
 import ./plat { Caret, Plat }
@@ -12,6 +12,10 @@ pub type App { editor: Editor, pub readonly plat: Plat, pub readonly offer: Offe
   claim @plat.text == @editor.text()
   claim identical(@plat, plat.of(@plat.text, @plat.tolerance))
   claim @offer == fixes.suggest(@plat)
+  claim every fix in @offer.fixes { fixes.is_borne_out(fix, @plat) }
+  claim every fix in @offer.fixes {
+    if fix.change.kind is :way_back(_) { fix.change.span.start == fix.change.span.end }
+  }
 
 pub fn App.new(text: Str, tolerance: Length) -> App {
   claim result.text() == text and result.plat.tolerance == tolerance
@@ -93,6 +97,12 @@ pub fn App.apply_fix(edit self, index: Size) {
   require index < @offer.fixes.size
 
   claim @text() == old @offer.fixes[index].change.applied_to(@text())
+
+  // The way back only adds words. All that came before and after them stays as it was.
+  claim if (old @offer.fixes[index].change) is Change { kind: :way_back(_), span, phrase, .. } {
+    @text() == "{(old @text())[..span.start]}{phrase}{(old @text())[span.start..]}"
+  }
+
   claim @plat.is_complete() and @plat.tracts[old @plat.reported_part()].outline.closes
   claim @plat.tolerance == old @plat.tolerance
 

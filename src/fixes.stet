@@ -41,6 +41,11 @@ pub fn suggest(current: Plat) -> Offer {
   }
 
   claim result.fixes.size <= 9
+  claim every i, fix in result.fixes {
+    if fix.change.kind is :way_back(_) {
+      i == result.fixes.size - 1 and fix.change.span.start == fix.change.span.end
+    }
+  }
 
   var fixes = for_slips(current)
   slip_count = fixes.size
@@ -54,6 +59,12 @@ pub fn suggest(current: Plat) -> Offer {
 
 // The clause's figures are rounded, so even the way back may leave too large a gap to be offered.
 fn for_way_back(current: Plat) -> Fix? {
+  claim if result is some(fix) {
+    could_be_fixed(current)
+      and is_borne_out(fix, current)
+      and fix.change.span.start == fix.change.span.end
+  }
+
   change = try propose_way_back(current)
   judge(change, current, plat.of(change.applied_to(current.text), current.tolerance))
 }
@@ -66,11 +77,11 @@ fn for_slips(current: Plat) -> List<Fix> {
     result.is_empty()
   }
 
-  claim result.size <= 9
+  claim result.size <= 9 and every fix in result { fix.change.kind is :slip(_) }
 
   var fixes = List<Fix>()
   for change in propose_slips(current) {
-    invariant every fix in fixes { is_borne_out(fix, current) }
+    invariant every fix in fixes { is_borne_out(fix, current) and fix.change.kind is :slip(_) }
 
     if fixes.count(fix => not fix.still_crosses) == most_shown { break }
     changed = plat.of(change.applied_to(current.text), current.tolerance)
@@ -100,7 +111,7 @@ fn judge(change: Change, current: Plat, changed: Plat) -> Fix? {
   Fix { change, miss: outline.miss, still_crosses: outline.crossing is not none }
 }
 
-spec fn is_borne_out(fix: Fix, current: Plat) -> Bool {
+pub spec fn is_borne_out(fix: Fix, current: Plat) -> Bool {
   plat.of(fix.change.applied_to(current.text), current.tolerance) returns _
     and is_outcome(fix, current, plat.of(fix.change.applied_to(current.text), current.tolerance))
 }
@@ -170,6 +181,9 @@ data Candidate { change: Change, slip: Slip, miss: Point }
 fn Candidate.rank(self) -> (Int, Int) { (hundredths(@miss), Int(@slip)) }
 
 fn propose_slips(current: Plat) -> List<Change> {
+  claim every change in result { change.kind is :slip(_) }
+  claim could_be_fixed(current) or result.is_empty()
+
   if not could_be_fixed(current) { return [] }
   reported = current.tracts[current.reported_part()]
   outline = reported.outline
@@ -223,6 +237,8 @@ fn best_guess(
   guesses: [Guess],
   needed: Point,
 ) -> Candidate? {
+  claim if result is some(best) { best.change.kind is :slip(_) }
+
   walk = current.clauses[clause].walk
   (before, after) = (current.text[walk.start..span.start], current.text[span.end..walk.end])
   edge_count = current.tracts[current.reported_part()].outline.edges.size
