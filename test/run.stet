@@ -1,7 +1,8 @@
 // Types into the built program, PROGRAM, on a terminal of its own, and checks what it draws.
 //
-// It opens a description of some 2,000 clauses, mends its slip, reverses it twice and saves it.
-// Then it does the same with 400 exceptions, which have 2,000 more.
+// It opens a description of some 2,000 clauses, adds the way back and undoes that. Next it mends
+// the slip, reverses the description twice and saves it. Then it does the same with 400 exceptions,
+// which have 2,000 more.
 import exec
 import io
 import net
@@ -58,6 +59,10 @@ fn mend_and_save(exceptions: Str, acreage: Str) {
   :started(child) = exec.start("{program} north", options) else panic("it didn't start")
   terminal = Exec.stream(child, :input) else panic("it has no terminal")
   var screen = tui.Pane.new(80, 24, 0)
+  wait_for(terminal, edit screen, "Add clause 2003: S 78° E 7,000 feet")
+  terminal.add("\x062".bytes)  // Ctrl-F, and the second fix
+  wait_for(terminal, edit screen, "by 0 ft, within the 1 ft tolerance")
+  terminal.add("\x1a".bytes)  // Ctrl-Z
   wait_for(terminal, edit screen, "Clause 2002: 17,000 feet → 10,000 feet")
   terminal.add("\x061".bytes)  // Ctrl-F, and the first fix
   wait_for(terminal, edit screen, acreage)
