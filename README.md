@@ -1,6 +1,6 @@
 # Land Description Editor
 
-A full-screen terminal editor that sketches a parcel from its written boundary as you type. It highlights the edge that the caret's clause describes, reports the acreage less any exceptions and how far the outline misses its start, and suggests single slips that would explain a miss.
+A full-screen terminal editor that sketches a parcel from its written boundary as you type. It highlights the edge that the caret's clause describes, reports the acreage less any exceptions and how far the outline misses its start, suggests single slips that would explain a miss, and offers the way back as a last clause.
 
     stet release -o out/parcel
     out/parcel north-block --tolerance 0.5
@@ -21,7 +21,7 @@ It misses by 180 feet, so there's no acreage. Press Ctrl-F and then 2 to change 
 |-|-|
 | Ctrl-S | Saves the description and the sketch |
 | Ctrl-R | Reverses the description, so that each outline goes round the other way |
-| Ctrl-F | Chooses one of the suggested fixes |
+| Ctrl-F | Chooses one of the suggested fixes, such as the way back |
 | Ctrl-T | Sets the tolerance |
 | Ctrl-Z, Ctrl-Y | Undo and redo |
 | Ctrl-Q | Quits, and asks about unsaved changes |
@@ -64,6 +64,19 @@ A new sentence starts the words about the corner, as "to" does. **The dot after 
 - In "along Almond Way. A post stands here", the dot doesn't end the sentence, so a reversal moves the post with the edge. Use a semicolon: "along Almond Way; a post stands here".
 - In "along the adj. Smith tract", the dot does end it. So a direction or a distance after it isn't found, and a reversal leaves "Smith tract" at the corner. Write the word out: "along the adjoining Smith tract".
 
+## The way back
+If you know every side but the last, leave that one out:
+
+    Beginning at the well; thence North 900 feet; thence East 1250 feet; thence South 520 feet to the canal.
+
+Press Ctrl-F and then 1, and it ends `to the canal; thence S 73°05' W 1,306.48 feet to the point of beginning.` That's 20.377 acres. One Ctrl-Z takes the clause out again.
+
+It's offered if the outline that's reported misses its start, has three edges or more, and ends with a clause that doesn't arrive (see below). The bearing is to the nearest minute, and the distance to the nearest hundredth of a foot. It says "the true point of beginning" if that part's tie does. It's listed after the slips, or in place of the ninth, and says if the outline then crosses itself. **It closes the gap whatever caused it, so check the other sides first.**
+
+**It isn't offered if those rounded figures would still miss by more than the tolerance.** At 1 foot, that can happen once the miss is over about 6,875 feet, and at 0 it nearly always does on a slant. A larger tolerance brings it back.
+
+The clause goes at the end of the last clause's sentence, and before any exception, along with words such as the "save and" of "save and except". That sentence ends at a blank line, or by the rule for dots above. So the clause comes after the acres in "to Elm Rd. Containing 4.4 acres", and **straight after "Calif" in "to the Calif. Aqueduct".**
+
 ## Ties and exceptions
     Commencing at the northwest corner of Section 9;
     thence South 30 feet to the true point of beginning;
@@ -79,11 +92,11 @@ A new sentence starts the words about the corner, as "to" does. **The dot after 
 
 Clause 1 is a tie, 2 to 5 are the parcel, and 6 to 9 are exception 1. It's "18.852 acres (821,200 sq ft): 20.000 less 1.148 excepted". Each figure is rounded separately.
 
-**There's only one parcel.** Give another its own folder. The clause that returns to the point of beginning is refused if more follow it, unless they're an exception's. But if the parcel has no tie, and opens with "commencing" or returns to the "true" point of beginning, all of it is read as a tie to what follows.
+**There's only one parcel.** Give another its own folder. The clause that returns to the point of beginning is refused if more follow it, unless they're an exception's. A tie of three or more clauses that ends within 10 feet of its own start is really an outline, so its last clause is refused too. **But a parcel that misses by more than 10 feet is still read as a tie to what follows,** if it has no tie, and opens with "commencing" or returns to the "true" point of beginning. And a real tie can't end that near its start, unless it has just one or two clauses.
 
-**Parts.** "Except" or "excepting", in the words about a corner or in an exception's opening words, starts an exception. What comes before the first is the parcel. Each part has opening words, perhaps a tie, and an outline. Anywhere else those two words are passed over without warning, so write "1320 feet; excepting …" with a semicolon, and not a comma. In the wording below, capitals don't matter, parentheses are passed over, "said" may stand for "the", and "place" for "point".
+**Parts.** "Except" or "excepting", in the words about a corner or in an exception's opening words, starts an exception. What comes before the first is the parcel. Each part has opening words, perhaps a tie, and an outline. **Anywhere else those two words are passed over without warning,** so write "1320 feet; excepting …" with a semicolon, and not a comma. In the wording below, capitals don't matter, parentheses are passed over, "said" or "the said" may stand for "the", and "place" for "point".
 
-**Ties.** A clause *arrives* if the words about its corner have "the point of beginning" or "the true point of beginning" straight after "to", "at", "and", "being" or a comma. A part's first arrival ends a tie if it isn't the part's last clause, and either it says "true" or the part's opening words say "commencing". Any other arrival before a part's last clause is refused. At the corner that ends a tie, a measure between "continuing", "continues" or "then" and the next "to" is a second distance, even after "beginning". A tie only places its outline, and may cross anything. No fix or reversal changes it, so **a slip in a tie isn't found.**
+**Ties.** A clause *arrives* if the words about its corner have "the point of beginning" or "the true point of beginning" straight after "to", "at", "and", "being" or a comma. **A name in quotation marks doesn't arrive,** so a tie that ends `to the "True Point of Beginning"` is read as edges of the outline. A part's first arrival ends a tie if it isn't the part's last clause, and either it says "true" or the part's opening words say "commencing". Any other arrival before a part's last clause is refused. At the corner that ends a tie, a measure between "continuing", "continues" or "then" and the next "to" is a second distance, even after "beginning". A tie only places its outline, and may cross anything. No fix or reversal changes it, so **a slip in a tie isn't found.**
 
 **Exceptions.** An exception's opening words have to say one of these, and not both:
 
@@ -111,6 +124,7 @@ These are about the directions and distances as they were read. Reading them fro
   - Those two only meet within the tolerance and a thousandth of a foot of both the start and the end. That isn't claimed if the end is within about a thousandth of a foot of the first edge and is also in line with it, give or take about a millionth of a foot for each edge, or if the same is so of the start and the last edge.
   - No other edge touches the line across the gap.
 - No fix is offered while a clause in any part can't be read, or once the outline that's reported closes, and there are never more than nine.
+- The way back is only ever the last fix. Making it puts its words in at one place, and leaves all the words before and after them as they were. When it's offered, what it says, where it goes, that the other clauses are still read the same way, and that one Ctrl-Z takes it out, are only tested.
 - The report and the fixes that the editor holds are always those of its current text and tolerance. Putting them on the screen and in the SVG is only tested.
 - The editor only quits by itself if its words are those that it last read or wrote, or straight after the key that discards them. After Ctrl-C, a signal or a terminal error, it goes on to the step that rescues them. That this step keeps them is only tested.
 - A save removes a file, writes the words, and only then writes their sketch, and the words don't count as saved until they've been written. Which files those are, and what's on the disk after a failure, are only tested.
@@ -120,7 +134,7 @@ That a sound outline does get its acreage is only tested.
 ## What's checked on every call
 It's proved that these checks can't be skipped.
 
-- Each suggested fix is made on a copy of the text, which is read again. The fix is dropped unless every clause can be read, every tie has the same lines, and its own outline's edges end within the tolerance of their start. That the right slips are found is only tested.
+- Each suggested fix, including the way back, is made on a copy of the text, which is read again. The fix is dropped unless every clause can be read, every tie has the same lines, and its own outline's edges end within the tolerance of their start. That the right slips are found is only tested.
 - After a fix or a reversal, the editor is checked to hold exactly the new words. From that it's proved that its outline closes after any fix that's made. That a key chooses the fix that's shown beside it is only tested.
 - A reversed description is read again, and refused unless each part has the same opening words and tie, and its outline has the same distances and the opposite bearings, in the opposite order, and the same words at each corner. From that it's proved that two reversals that go through restore every bearing and distance exactly, in every part, and every corner's words. That they do go through, which words are about a corner, and what becomes of an edge's other words, such as "northerly", are only tested.
 
@@ -129,7 +143,8 @@ Besides the examples, these run on generated input:
 
 - **Outlines** with slanting edges are written out in words. Their crossings and areas are compared with a model that has none of the program's geometry (src/plat.tests).
 - **Ties and exceptions** are laid out on a grid, at any slant, and written out in words. The net area or the exception at fault is compared with a count of the grid's squares (src/plat.tests), and so is the ground that two outlines share (src/overlap.tests).
-- **Slips** of every kind are made in outlines that close. Each has to be undone, unless another change to the same words is as good, and the fixes are compared with a search of every slip (src/fixes.tests).
+- **Slips** of every kind are made in outlines that close. Each has to be undone, unless another change to the same words is as good, and those that are found are compared with a search of every slip (src/fixes.tests).
+- **Outlines that lack a side,** with jumbled words after the last clause, have to be offered the way back. It has to close them, and leave every other clause read as it was (src/fixes.tests).
 - **Quoted names** are put in each part of a clause, and mustn't change how it's read. Which marks are inches is compared with a model of the rule (src/clauses.tests).
 - **Jumbled descriptions** that can be read have to be reversed, and reversed again (src/reversal.tests).
 - **Sessions** of typing, undoing, reversing, fixing and saving, with a failing disk and a second editor, have to leave the screen as a new editor would draw it, and the files as a model says (src/view.tests).
