@@ -112,22 +112,22 @@ The report names the first part at fault. The gap and the fixes are that part's,
 **Sketches.** The parcel is solid, ties are dashed and exceptions are dotted. On screen, ties only count toward the scale while the caret is in one. The saved sketch shows them whole, and says what's taken off and what isn't.
 
 ## What's proved
-These are about the directions and distances as they were read. Reading them from the prose, which clauses are a tie or an exception, and the trigonometry that turns each into a step east and north, are only tested.
+These are about the directions and distances as they were read. Reading them from the prose is only tested, and so is deciding which clauses are a tie or an exception. **So words that are misread can still get a wrong acreage.** Also only tested are the trigonometry that turns a clause into an edge, and all that's written or drawn on the screen and in the saved sketch.
 
-- There's an acreage only if every clause of every part was read, and each outline has at least three edges, which end within the tolerance of its start. An exception with no clauses is let off. A millionth of a foot for each edge is allowed for rounding.
+- There's an acreage only if every clause of every part was read, and each outline has at least three edges, which end within the tolerance of its start. An exception with no clauses needs no outline. A millionth of a foot for each edge is allowed for rounding.
 - A part's gap and area come from its outline's clauses, and its tie has no say in them. The area is by the shoelace formula, with a straight line across any gap. It's exact until it's turned into square feet.
-- The acreage is the parcel's area less the whole area of each exception, and something is left after any are taken off. Turning square feet into acres, and writing them, are only tested.
+- The acreage is the parcel's area less the whole area of each exception, and something is left after any are taken off. Turning square feet into acres is only tested.
 - There's an acreage only if what's measured as outside the parcel or shared is within each exception's allowance, give or take a millionth of a square foot. **Placing the outlines and measuring that ground are only tested.**
-- The part that's held to be at fault breaks one of the rules for an acreage, and no earlier part does.
-- If there's an acreage, no outline crosses or touches itself:
+- The part that's held to be at fault breaks one of the rules for an acreage, and no earlier part does. The reason that's given is only tested.
+- If there's an acreage, no outline crosses or touches itself, except where its last edge comes back to its first:
   - Two edges that follow each other have only their corner in common, and no other two have any point in common, apart from the first and the last.
-  - Those two only meet within the tolerance and a thousandth of a foot of both the start and the end. That isn't claimed if the end is within about a thousandth of a foot of the first edge and is also in line with it, give or take about a millionth of a foot for each edge, or if the same is so of the start and the last edge.
+  - The first and last edges only meet near both the start and the end: within the tolerance, plus a thousandth of a foot. That isn't claimed if the outline ends on its first edge, or starts on its last, give or take rounding.
   - No other edge touches the line across the gap.
 - No fix is offered while a clause in any part can't be read, or once the outline that's reported closes, and there are never more than nine.
-- The way back is only ever the last fix. Making it puts its words in at one place, and leaves all the words before and after them as they were. When it's offered, what it says, where it goes, that the other clauses are still read the same way, and that one Ctrl-Z takes it out, are only tested.
-- The report and the fixes that the editor holds are always those of its current text and tolerance. Putting them on the screen and in the SVG is only tested.
-- The editor only quits by itself if its words are those that it last read or wrote, or straight after the key that discards them. After Ctrl-C, a signal or a terminal error, it goes on to the step that rescues them. That this step keeps them is only tested.
-- A save removes a file, writes the words, and only then writes their sketch, and the words don't count as saved until they've been written. Which files those are, and what's on the disk after a failure, are only tested.
+- The way back is only ever the last fix. Making it adds words in one place, and changes no others. The rest is only tested: when it's offered, what it says, where it goes, that the other clauses are still read the same way, and that one Ctrl-Z takes it out.
+- The report and the fixes that the editor holds are always those of its current text and tolerance.
+- The editor only quits by itself if there are no unsaved changes, or straight after the key that discards them. If it's told of an interruption or a terminal error, it tries to rescue the words. That Ctrl-C and signals count as interruptions, and that the rescue keeps the words, are only tested.
+- A save writes the words before their sketch, and they don't count as saved until they've been written. Which files it writes and removes, and what's on the disk after a failure, are only tested.
 
 That a sound outline does get its acreage is only tested.
 
@@ -136,7 +136,8 @@ It's proved that these checks can't be skipped.
 
 - Each suggested fix, including the way back, is made on a copy of the text, which is read again. The fix is dropped unless every clause can be read, every tie has the same lines, and its own outline's edges end within the tolerance of their start. That the right slips are found is only tested.
 - After a fix or a reversal, the editor is checked to hold exactly the new words. From that it's proved that its outline closes after any fix that's made. That a key chooses the fix that's shown beside it is only tested.
-- A reversed description is read again, and refused unless each part has the same opening words and tie, and its outline has the same distances and the opposite bearings, in the opposite order, and the same words at each corner. From that it's proved that two reversals that go through restore every bearing and distance exactly, in every part, and every corner's words. That they do go through, which words are about a corner, and what becomes of an edge's other words, such as "northerly", are only tested.
+- A reversed description is read again. It's refused unless each tie has the same bearings and distances, and each outline has the same distances and the opposite bearings, in the opposite order. From that it's proved that two reversals that go through restore every bearing and distance exactly, in every part. That they do go through, and what becomes of an edge's other words, such as "northerly", are only tested.
+- A reversal is also refused if it changes a part's opening words or a corner's words, so two reversals restore those too. Finding those words is only tested. **The check takes the last corner to be the start.** If an outline lacks its last side, reversing it swaps the names of those two corners, so add the way back first.
 
 ## What's only tested
 Besides the examples, these run on generated input:
