@@ -50,3 +50,72 @@ These follow the rules as they're written, but could hurt a user.
 - **One slip gets past the 10-foot rule for ties.** The ticket's case 6, with "North 1230 feet" for 1320, is 0.115 acres.
 - **An exception that's wholly outside the parcel can be taken off.** One that's `Beginning 1000 feet west of a pin at the point of beginning` is placed at the pin. At a tolerance of 10 feet, a 10-foot lane along the outside takes off 0.303 acres.
 - **An abbreviation splits a name.** The way back gives `to Smith Bros; thence … to the point of beginning. Ranch.` A reversal puts `along the adj` and `Smith tract` in different clauses.
+
+## 2027-01-07, a second review, at 739caac
+Seven more bugs were found, and are numbered on from those above. Each was seen in the built program, at a tolerance of 1 foot.
+
+**Tried on a terminal:** keys, pastes and Ctrl-C in dialogs, undo across a reversal and typing, editing keys, tabs, a byte order mark, a file that isn't UTF-8, and quitting after something else changed the file. 9,000 random keys, with resizing, on ties and sides from a millionth of a foot to 1,000,000 feet, caused no panic, and each saved sketch was well-formed. Typing keeps up in a 100 KB lease. A paste that comes as single keys takes 1 second for 100 clauses, and 18 for 400.
+
+**Tried through a caller of its modules:** some 110 wordings in the style of deeds and leases. For 5,000 irregular parcels, each with a tie and up to three exceptions, the net area or the exception at fault matched a separate calculation. Each of 2,262 slips, in bearings written to the second or in distances, was offered a fix in the right clause.
+
+### Bugs
+"The block" is this one, of 20.000 acres:
+
+    Beginning at the well; thence East 660 feet; thence South 1320 feet; thence West 660 feet; thence North 1320 feet to the point of beginning.
+
+**5. A reversal moves a boundary to the other side of the canal.** It turns around compass words that don't say which way the edge is walked, and misses some that do. Put these in the block, and press Ctrl-R.
+
+| Clause | Its words | Seen |
+|-|-|-|
+| 2 | `South 1320 feet along a line parallel with and distant westerly 30 feet from the canal` | `distant easterly 30 feet from the canal` |
+| 2 | `South 1320 feet along the most easterly and oldest row` | `the most westerly and oldest row` |
+| 2 | `South 1320 feet along the canal, which flows southerly, to a post` | `which flows northerly` |
+| 3 | `S 90 W 660 feet along the land sold by West in 1985` | `sold by East in 1985` |
+| 2 | `southerly past the barn, S 0 E 1320 feet` | `southerly past the barn, N 0 W 1320 feet` |
+
+- Right: in the first four, only the edge's own direction turns, since the reversed words have to describe the same ground. The last becomes "northerly", as NOTES.md says. So should `southerly toward the canal`.
+- The notice only says to check words such as "upstream", and those in parentheses.
+
+**6. Ground that isn't excepted is taken off, if "except" was said of something else.** Add this to the block:
+
+    EXCEPTING all oil and gas. SUBJECT TO a road easement: Beginning at the point of beginning; thence East 60 feet; thence South 1320 feet; thence West 60 feet; thence North 1320 feet to the point of beginning.
+
+- Right: 20.000 acres, or a refusal, which is what it gets without the oil and gas. The words except no ground.
+- Seen: "18.182 acres (792,000 sq ft): 20.000 less 1.818 excepted", and the saved sketch says that it's taken off. So it is with `Tenant pays all costs except taxes. The lease includes the lane: Beginning …`. This follows README.md's rule for parts, but the acreage is plainly wrong.
+
+**7. An edge that says it follows a curve is drawn straight, and gets an acreage.** Make the block's clause 2 `South 1320 feet to a post along a 700 foot radius curve`.
+
+- Right: it's refused, as README.md says of a clause that says "curve" of its edge, and as `to a post along a tangent curve` is.
+- Seen: 20.000 acres, with no warning, though that curve would add 10.3. So it is with `along a non-tangent curve`, `along a long, gentle curve` and `to a post, curving to the left`.
+
+**8. A "thence" in parentheses is drawn as an edge, and a reversal garbles the words.** Make the block's clause 2 `South 1320 feet to a post (the old deed says thence South 1300 feet)`.
+
+- Right: 20.000 acres, as without that "thence", since README.md says that anything in parentheses is passed over. Or else a refusal.
+- Seen: five edges, and a miss of 1,300 feet. The fix rewrites the old deed's figure as `0.1300 feet`, for 20.002 acres. Ctrl-R gives `thence East 660 feet thence North 1300 feet) to a post (the old deed says; thence North 1320 feet`.
+
+**9. An offset is taken for the edge's length.**
+
+    Beginning at the well; thence North 900 feet; thence East 1250 feet; thence South along a line 30 feet, more or less, from the canal to a post.
+
+- Right: clause 3 is refused as needing a distance, as it is without "more or less". README.md says that an offset is never the length.
+- Seen: "Clause 3: South 30 ft", and the way back gives 13.342 acres. So it is with `30 feet to the west of the canal` and `30 feet at right angles from the canal`.
+
+**10. A direction that should be refused is guessed at.** As the block's clause 2, each of these is drawn due South, and gives 20.000 acres.
+
+| The words | Right, by NOTES.md |
+|-|-|
+| `S. Twelve E. 1320 feet` or `South, Twelve East, 1320 feet` | An angle in words is refused, as `S. twelve E.` is |
+| `SOUTH AND WEST ALONG THE CANAL 1320 FEET` | It's refused, as it is in lower case (rule 5) |
+| `north past the barn, S 0 E 1320 feet` | A compass word over 45 degrees from the bearing is a second direction, as it is with "along" for "past" |
+
+**11. A reversal jumbles the numbers of numbered clauses.** Put `(1)` to `(4)` before the block's four "thence"s, and press Ctrl-R.
+
+- Right: they still run 1, 2, 3, 4, or else each number stays with its edge. NOTES.md allows for numbered clauses.
+- Seen: `(1) thence South 1320 feet; (4) thence East 660 feet; (3) thence North 1320 feet; (2) thence West 660 feet`, which is neither. So it is with `1)` to `4)`.
+
+### For the owner to decide
+These follow the rules as they're written, but could hurt a user.
+
+- **A first side with no "thence" is dropped without warning.** `Beginning at the well and running North 900 feet; thence East 1250 feet; thence South 520 feet; thence West 300 feet.` is 9.250 acres after the way back. With "running thence North", it's 19.065.
+- **An exception in the parcel's opening words is reported as the parcel.** `All of Lot 4, EXCEPTING a homesite: Beginning at the well; …`, with sides of 200 and 250 feet, is "1.148 acres". That's the only ground that isn't leased.
+- **Mentioning a point of beginning counts as arriving.** After "Commencing", a first side that runs `to the point of beginning of the Smith tract` becomes a tie. And the ticket's case 1 gets no way back, and no reason, if `The pump at the point of beginning is shared.` follows it.
