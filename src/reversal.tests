@@ -2,7 +2,7 @@ import random
 import ./plane { foot }
 import ./plat
 import ./report
-import ./samples { block, block_with, home, misworded, tied_block }
+import ./samples { block, block_with, home, misworded, plain_block, tied_block }
 
 test "each edge is turned around, and each corner keeps its words" {
   expect reverse(block) == """
@@ -382,4 +382,28 @@ test "whatever the words of its parts, what can be read can be reversed" (seed: 
     expect restores_every_course(text) and restores_every_corner(once)
     if parts.read(text).size == leads.size { expect leads.all(lead => once.contains(lead)) }
   }
+}
+
+test "a reversal keeps the boundary on its side of the canal, and turns the way it's walked" {
+  words = each(
+    "South 1320 feet along a line parallel with and distant westerly 30 feet from the canal",
+    "South 1320 feet along the fence, westerly 30 feet from the canal",
+    "South 1320 feet along the most easterly and oldest row",
+    "along the canal, which flows southerly, S 0 E 1320 feet",
+    "# past the barn, S 0 E 1320 feet",
+    "leaving the road, # along the canal, S 0 E 1320 feet",
+    "along the canal in a # direction, South 1320 feet",
+  )
+
+  text = plain_block.replace("South 1320 feet", words.replace("#", "southerly"))
+  back = words.replace("South", "North").replace("S 0 E", "N 0 W").replace("#", "northerly")
+  once = reverse(text)
+  expect report.acreage(plat.of(each(text, once), foot)) == "20.000 acres (871,200 sq ft)"
+  expect clauses_with(" {back};", once) == [3] and reverse(once) == text
+}
+
+test "a reversal doesn't rename the seller" {
+  land = "660 feet along the land sold by West{each(" in 1985", "")}"
+  text = plain_block.replace("West 660 feet", "S 90 W {land}")
+  expect clauses_with(" N 90 E {land};", reverse(text)) == [2] and reverse(reverse(text)) == text
 }

@@ -70,3 +70,8 @@ pub const misworded: List<Text> = [
   "{tied_block} {home.replace("at the true", "at a point 100 feet east of the true")}",
   "{tied_block} {second_parcel}",
 ]
+
+// 660 by 1,320 feet, with no tie.
+pub const plain_block =
+  "Beginning at the well; thence East 660 feet; thence South 1320 feet; thence West 660 feet; "
+    + "thence North 1320 feet to the point of beginning."
