@@ -407,3 +407,108 @@ test "a reversal doesn't rename the seller" {
   text = plain_block.replace("West 660 feet", "S 90 W {land}")
   expect clauses_with(" N 90 E {land};", reverse(text)) == [2] and reverse(reverse(text)) == text
 }
+
+// In these, # is a compass word that README.md's rule turns, and % is one that it leaves alone.
+// @ is the edge's bearing.
+const marked_calls = [
+  "@ 640 feet",
+  "along the canal # @ 640 feet",
+  "along the canal # and # @, 640 feet",
+  "along the canal %, @ 640 feet",
+  "@ # past the barn 640 feet",
+  "@ and # past the barn, 640 feet",
+  "@ along the canal # 640 feet",
+  "@ 640 feet # past the barn",
+  "@ 640 ft. # and #",
+  "@ 640 feet (195 m) #",
+  "@ 640 feet and % beyond the barn",
+  "@ along a line lying % 640 feet",
+]
+
+const marked_remarks = [
+  "#",
+  "# past the barn",
+  "# toward the canal",
+  "# crossing the ditch",
+  "(as fenced) # beneath the wires",
+  "# 30 feet % of the canal",
+  "and running # from the well",
+  "and continuing # and # and # downhill",
+  "going due # past the barn",
+  "in a generally # direction",
+  "in the # and # direction",
+  "by a ditch that flows %",
+  "by a ditch that flows % and % through the rows",
+  "along the most % and oldest row",
+  "along the fence (running %)",
+  "along the old, % fence",
+  "along the lot, % and % lines",
+  "% of the canal",
+  "along a line due % of the well",
+  "along a line, % from the canal",
+  "along a line, % and % of the barn",
+  "% 30 feet from the canal",
+  "% about thirty (30) feet from the canal",
+  "parallel with and distant % 30 feet from the canal",
+]
+
+test "a compass word is turned just where the rule says, and turned back again" (seed: u64) {
+  var rng = random.new(seed)
+  for _ in 0..20 {
+    var pieces = List.filled_by(rng.below(4), _ => marked_remarks[rng.below(marked_remarks.size)])
+    pieces.insert(rng.below(pieces.size + 1), marked_calls[rng.below(marked_calls.size)])
+
+    var there = "thence ", back = "thence "
+    for char in pieces.join(", ").chars {
+      (way, other) =
+        [("north", "south"), ("east", "west"), ("northeast", "southwest")][rng.below(3)]
+      suffix = ["", "erly", "ward"][rng.below(3)]
+      (was, now): (Text, Text) = match char {
+        '#' => ("{way}{suffix}", "{other}{suffix}")
+        '%' => ("{way}{suffix}", "{way}{suffix}")
+        '@' => ("N 45 E", "S 45 W")
+        else => ("{char}", "{char}")
+      }
+
+      there += was
+      back += now
+    }
+
+    expect reverse(there) == back and reverse(back) == there
+    expect reverse(there.upper_ascii()) == back.upper_ascii()
+  }
+}
+
+test "a name is left alone, even where another compass word would be turned" {
+  words = each(
+    "West Road being on the left, @ 660 feet",
+    "@ 660 feet along the ditch, West Side Canal",
+    "@ 660 feet along the lane, Westward Road",
+    "@ 660 feet along the land of the seller, W. Smith",
+    "@ 660 feet along the land of Smith, West and Jones",
+    "@ 660 feet along Due West Road",
+    `@ 660 feet along the "Running West" ranch`,
+    "@ 660 feet along rows V, W and X",
+    "@ along the land sold by West 660 feet",
+    "@ along the land of Smith and West 660 feet",
+    "@ along Highway 4 West 660 feet",
+    "@ along row W 660 feet",
+    "along the land of Mr. West @ 660 feet",
+    "along Avenue W and @ 660 feet",
+  )
+
+  (there, back) = ("thence {words.replace("@", "S 80 W")}", "thence {words.replace("@", "N 80 E")}")
+  expect reverse(there) == back and reverse(back) == there
+  expect reverse(there.upper_ascii()) == back.upper_ascii()
+}
+
+test "a compass word that's written in two halves is turned whole" {
+  (way, other) = each(
+    ("north-easterly", "south-westerly"),
+    ("North Easterly", "South Westerly"),
+    ("N.E.", "S.W."),
+  )
+
+  expect reverse("thence {way} along the canal, N 30 E 640 feet")
+    == "thence {other} along the canal, S 30 W 640 feet"
+}
