@@ -16,6 +16,7 @@
 10. A tie never adds to an outline's gap or area, and no fix or reversal changes it.
 11. Adding the way back as a last clause changes none of my other words.
 12. One Ctrl-Z takes that clause out again.
+13. Ctrl-R turns no compass word but those that README.md's rule allows.
 
 ## Other rules
 - A bearing or a distance in a part's opening words isn't drawn, and doesn't move its start.
@@ -42,7 +43,7 @@
 - A "beginning" with no "of" excuses every later measure about that corner, even if a "beginning of" comes before or after it, unless the edge goes on at the end of a tie. "The point of beginning of this tract" is a "beginning of". Words in parentheses don't part a "beginning" from its "of".
 - A distance is more than 0 and at most 1,000,000 feet, since the ground is taken to be flat. A tolerance is from 0 to the same. A foot is the international foot.
 - "Northeast" is exactly North 45 degrees East. "Northerly" isn't a direction. The letter in "along row E" is a name, but the one in "along the row E" is a direction.
-- Beside a bearing, a compass word is passed over as its drift, as in "north along the canal, N 12 E 640 feet". It's a second direction if it's more than 45 degrees from the bearing, or if the bearing comes last and other words part it from the distance, as in "north 640 feet, from which an oak bears N 12 E".
+- Beside a bearing, a compass word is passed over as its drift, as in "north along the canal, N 12 E 640 feet". It's a second direction if it's more than 45 degrees from the bearing, or if the bearing comes last and other words part it from the distance, as in "north 640 feet, from which an oak bears N 12 E". One that Ctrl-R doesn't turn, as in "which flows north", may also be within 45 degrees of the opposite bearing, so that the reversed words can be read.
 - A clause is a curve if the words about its edge have "curve", "curved", "arc", "circular", "radius" or the like, or if those about its corner say something like "along a curve". A straight edge may run "to the beginning of a curve".
 - An angle in words, such as "twelve degrees", is refused, and so is one like 12°.30'.
 - A miss of exactly the tolerance closes. The area is measured as if a straight line closed the gap, so it's the same in both directions, and no edge may pass through that line.
@@ -53,7 +54,8 @@
 - Fixes are offered once there are three edges. At most nine are, and for each direction or distance just the slip that leaves the smallest gap. The slips that leave the smallest gap come first, but any that leave a crossing come after the other slips, say so, and are the first to be left out. Beyond 100 clauses in all, not every change may be tried, so one that leaves no crossing can be missed.
 - The way back is offered as a fix if the reported outline misses its start and its last clause doesn't arrive. It adds a clause with the report's bearing and the miss to a hundredth of a foot, which says "true" if that part's tie does. It's listed after the slips, or in place of the ninth. The report doesn't count it as a slip, and does count a slip that it displaces. It isn't offered if its distance would be 0 or over 1,000,000 feet.
 - That clause goes at the end of the last clause's sentence, and before any exception. A blank line ends the sentence too, but nothing inside a quotation does. It goes before any punctuation, "and" or "running" that's left at the end, and before an "also", "but", "less", "reserving", "save" or "saving" that leads up to an exception. If that place would cut the last clause so that it couldn't be read, it goes after all of that clause's words. A space follows it if it would run into the next word.
-- Reversing moves the words about each edge and corner, and turns around words such as "northerly" and "northward". It doesn't change "Nly", "upstream", "left", "from said post" or anything in parentheses, and says to check such words. Where moved words would run together, it adds a space or a semicolon, as in "along Elm Rd; Iron pin here", and reversing again doesn't take that out.
+- Reversing moves the words about each edge and corner, and only turns compass words among those about an edge. Parentheses and the dot of "ft." don't keep two words apart, and a word in two halves, such as "north-easterly" or "N.E.", is turned whole. Where moved words would run together, it adds a space or a semicolon, as in "along Elm Rd; Iron pin here", and reversing again doesn't take that out.
+- For a reversal, a compass word *places* something before "of", before a measure and "from", or after "being", "distant", "lies", "located", "lying" or "situated". So it does straight before "from", unless it follows "thence", "running" or "continuing". It's a *name* after "the", "said", "its" or "most" (unless "direction" follows), before a noun such as "line" or "fence", in quotation marks, or as a letter in "rows D, E". So is a capitalized one beside another capitalized word, as in "West Side Canal" or "Mr. West", or after "by" or "of". A word such as "Along" makes no name, and a word such as "Westerly" never ends one.
 - A description can be saved in any state. Its sketch then says why there's no acreage.
 - Saving asks before it overwrites a description that something else has changed. A save that fails may leave no sketch, but never one for other words.
 - After a signal or a lost terminal, as after Ctrl-C, unsaved words go in a new `unsaved-N.txt`, or are printed if that fails. The editor names those files each time it starts, until they're deleted.

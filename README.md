@@ -64,6 +64,21 @@ A new sentence starts the words about the corner, as "to" does. **The dot after 
 - In "along Almond Way. A post stands here", the dot doesn't end the sentence, so a reversal moves the post with the edge. Use a semicolon: "along Almond Way; a post stands here".
 - In "along the adj. Smith tract", the dot does end it. So a direction or a distance after it isn't found, and a reversal leaves "Smith tract" at the corner. Write the word out: "along the adjoining Smith tract".
 
+## Reversing
+Ctrl-R turns each edge's own direction around. It turns another compass word about that edge if, and only if, it's:
+
+- straight after "thence", "running", "continuing", "due" or a comma,
+- straight before "direction",
+- next to the edge's direction or length, with no comma between, or
+- joined by "and" to one that's turned.
+
+Even there, it leaves a name alone, and a word that places something, as in "westerly of" or "westerly 30 feet from". **The rule goes by the neighboring words, so read the result:**
+
+- "Along Elm Road northerly, N 12 E" keeps its "northerly". Write "thence northerly along Elm Road".
+- "Along a ditch running southerly" is turned, though it's the ditch that runs. So is a name that doesn't look like one, as in "the seller, West, in 1985". Put such words in parentheses.
+- In capitals, a word may be taken for a name, as in "ALONG THE CANAL SOUTH S 5 E". Write "THENCE SOUTHERLY ALONG THE CANAL".
+- "Nly", "upstream", "left", "from said post", the words about a corner and anything in parentheses are never changed.
+
 ## The way back
 If you know every side but the last, leave that one out:
 

@@ -1,11 +1,15 @@
 // Reads a call, which is the part of a clause that says which way an edge goes and how far. Where
 // the words could mean two things, it reports a problem, since a guess would draw the wrong parcel.
+part headings
+
 import ./course { Azimuth, Course, degree }
 import ./measures { is_plainly_length, says_to_go_on }
-import ./phrases { Phrase, angle_place, compass_point, is_compass_word, is_number_at, text_at }
-import ./pieces { is_piece }
+import ./phrases {
+  Phrase, angle_place, compass_point, compass_word_at, is_compass_word, is_number_at, text_at,
+}
+import ./pieces { is_amount_at, is_piece }
 import ./plane { Length }
-import ./tokens { Span, Token, closes_quotation }
+import ./tokens { Span, Token, closes_quotation, is_quoted, word_set }
 
 pub table Problem    | message: Str {
   no_direction       | "needs a direction, such as “North 12 degrees East” or “due North”"
@@ -45,16 +49,22 @@ pub fn read(tokens: [Token]) -> Call {
   if found.distances.size > 1 { fail Problem.two_distances }
   length = distance.value else fail Problem.bad_distance
   if is_piece(tokens, distance, direction.end) { fail Problem.bad_distance }
-  if not found.bearings.is_empty()
-      and not found.points.all(point => is_drift(tokens, point, direction, distance)) {
-    fail Problem.two_directions
+
+  headings = find_headings(tokens, direction, distance)
+  for point in found.points {
+    is_turned = headings.any(word => word.first <= point.first < word.end)
+    if point != direction and not is_drift(tokens, point, is_turned, direction, distance) {
+      fail Problem.two_directions
+    }
   }
 
   Call {
     course: Course { azimuth, length },
     direction: span_of(tokens, direction),
     distance: span_of(tokens, distance),
-    compass_words: found.compass_words,
+    compass_words: headings
+      .flat_map(word => tokens[word.first..word.end].filter(token => is_compass_word(token.text)))
+      .map(token => token.span),
   }
 }
 
@@ -77,14 +87,19 @@ pub fn follows_curve(tokens: [Token]) -> Bool {
 fn is_drift(
   tokens: [Token],
   point: Phrase<Azimuth>,
+  is_turned: Bool,
   bearing: Phrase<Azimuth>,
   distance: Phrase<Length>,
 ) -> Bool {
   (some(roughly), some(exactly)) = (point.value, bearing.value) else panic("both are angles")
-  apart = (roughly - exactly).abs()
+  turn = (roughly - exactly).abs()
+  apart = min(turn, 360 * degree - turn)
+
+  // A word that a reversal leaves alone, as in "which flows north", has to suit both ways round.
+  is_near = apart <= 45 * degree or (not is_turned and apart >= 135 * degree)
   comes_later = bearing.first > max(point.first, distance.first)
     and tokens[distance.end..bearing.first].any(token => token.kind is :word)
-  min(apart, 360 * degree - apart) <= 45 * degree and not comes_later
+  is_near and not comes_later
 }
 
 // Whether the words after a call go on to another, as they do if a "thence" is misspelled. A
@@ -120,7 +135,6 @@ data Found {
   bearings: List<Phrase<Azimuth>> = [],
   points: List<Phrase<Azimuth>> = [],
   distances: List<Phrase<Length>> = [],
-  compass_words: List<Span> = [],
   has_stray_angle: Bool = false,
   has_stray_point: Bool = false,
 }
@@ -131,7 +145,6 @@ fn find_phrases(tokens: [Token]) -> Found {
     word = tokens[at].text
     if phrases.bearing_at(tokens, at) is some(bearing) {
       found.bearings.push(bearing)
-      found.compass_words.extend([tokens[at].span, tokens[bearing.end - 1].span])
       at = bearing.end
     } else if phrases.distance_at(tokens, at) is some(distance) {
       if not is_offset(tokens, distance) { found.distances.push(distance) }
@@ -139,12 +152,8 @@ fn find_phrases(tokens: [Token]) -> Found {
     } else {
       if compass_point(word) is some(azimuth) and is_heading(tokens, at) {
         found.points.push(Phrase { first: at, end: at + 1, value: azimuth })
-        found.compass_words.push(tokens[at].span)
-      } else {
-        if is_rough_heading(tokens, at) { found.compass_words.push(tokens[at].span) }
-        if compass_point(word) is not none and not is_part_of_name(tokens, at) {
-          found.has_stray_point = true
-        }
+      } else if compass_point(word) is not none and not is_part_of_name(tokens, at) {
+        found.has_stray_point = true
       }
 
       if marks_angle(tokens, at) { found.has_stray_angle = true }
@@ -215,22 +224,6 @@ fn can_follow_heading(tokens: [Token], from: Size) -> Bool {
 fn is_linking_word(word: Str) -> Bool {
   word is "a" | "about" | "across" | "along" | "an" | "and" | "approximately" | "at" | "following"
     or word is "for" | "leaving" | "more" | "on" | "over" | "parallel" | "through" | "with"
-}
-
-// A word such as "northerly", or the "north" of "north up the canal", gives no bearing, but it does
-// say which way the edge is walked.
-fn is_rough_heading(tokens: [Token], at: Size) -> Bool {
-  says_where = text_at(tokens, at - 1) is "being" | "lies" | "located" | "lying" | "situated"
-  if says_where or not is_compass_word(tokens[at].text) { return false }
-  next = text_at(tokens, at + 1)
-  if next == "direction" { return true }
-
-  leads_on = can_follow_heading(tokens, at + 1)
-    or phrases.bearing_at(tokens, at + 1) is not none
-    or next is "beside" | "between" | "by" | "down" | "downstream" | "in" | "up" | "upstream"
-  if not leads_on { return false }
-  if phrases.is_rough_point(tokens[at].text) { return not follows_article(tokens, at) }
-  can_precede_heading(tokens, at)
 }
 
 // Whether a compass word that isn't a heading is accounted for, as the name or place of something.

@@ -171,7 +171,7 @@ fn skip_abbreviation_dot(tokens: [Token], at: Size) -> Size {
   if goes_on and is_abbreviation_dot(tokens, at) { at + 1 } else { at }
 }
 
-fn is_abbreviation_dot(tokens: [Token], at: Int) -> Bool {
+pub fn is_abbreviation_dot(tokens: [Token], at: Int) -> Bool {
   text_at(tokens, at) == "."
     and tokens.get(at - 1) is some(before)
     and before.kind is :word

@@ -49,15 +49,32 @@ pub table compass_point(word: Str) -> Azimuth? {
   else                => none
 }
 
-// Whether a word is a rough direction, such as "northerly" or "northward".
-pub fn is_rough_point(word: Str) -> Bool {
-  ["erly", "ward", "wards", "wardly"].any(suffix => {
-    word.strip_suffix(suffix) is some(point) and compass_point(point) is not none
-  })
+// Reads a rough direction, such as "northerly" or "northward". "Seward" isn't one.
+fn rough_point(word: Str) -> Azimuth? {
+  for suffix in ["erly", "ward", "wards", "wardly"] {
+    if word.strip_suffix(suffix) is some(point) and point.size > 2 { return compass_point(point) }
+  }
+
+  none
 }
+
+pub fn is_rough_point(word: Str) -> Bool { rough_point(word) is not none }
 
 pub fn is_compass_word(word: Str) -> Bool {
   compass_point(word) is not none or is_rough_point(word)
+}
+
+// Reads a compass word, which may be in two halves, as in "north-easterly" or "N.E.".
+pub fn compass_word_at(tokens: [Token], first: Size) -> Phrase<Azimuth>? {
+  half = text_at(tokens, first)
+  alone = try (compass_point(half) else rough_point(half))
+  second = if text_at(tokens, first + 1) is "-" | "." { first + 2 } else { first + 1 }
+  whole = "{half}{text_at(tokens, second)}"
+  if whole != half and (compass_point(whole) else rough_point(whole)) is some(value) {
+    return Phrase { first, end: second + 1, value }
+  }
+
+  Phrase { first, end: first + 1, value: alone }
 }
 
 // The place in an angle that a mark names: degrees, minutes or seconds.

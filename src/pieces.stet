@@ -2,7 +2,7 @@
 // are never added up, so such a length is refused.
 import ./phrases { Phrase, distance_at, is_number_at, text_at, unit_at }
 import ./plane { Length }
-import ./tokens { Token }
+import ./tokens { Token, word_set }
 
 // `direction_end` is where the clause's direction ends, since a measure may run straight into that.
 pub fn is_piece(tokens: [Token], measure: Phrase<Length>, direction_end: Size) -> Bool {
@@ -56,14 +56,12 @@ fn adds(word: Str) -> Bool { word is "and" | "plus" | "+" | "&" | "-" }
 
 fn is_joiner(word: Str) -> Bool { is_punctuation(word) or adds(word) }
 
-const amount_words = """
+const amounts = word_set("""
   one two three four five six seven eight nine ten eleven twelve thirteen fourteen fifteen sixteen
   seventeen eighteen nineteen twenty thirty forty fifty sixty seventy eighty ninety hundred thousand
   half third quarter fourth fifth eighth tenth ½ ⅓ ⅔ ¼ ¾ ⅛ ⅜ ⅝ ⅞
-  """
+  """)
 
-const amounts = Set.of(amount_words.words().map(word => copy word))
-
-fn is_amount_at(tokens: [Token], at: Int) -> Bool {
+pub fn is_amount_at(tokens: [Token], at: Int) -> Bool {
   is_number_at(tokens, at) or amounts.has(text_at(tokens, at))
 }

@@ -35,6 +35,8 @@ pub fn is_quoted(tokens: [Token], at: Size) -> Bool {
   closes_quotation(tokens, at + next)
 }
 
+pub fn word_set(words: Str) -> Set<Text> { Set.of(words.words().map(word => copy word)) }
+
 // Word processors put these in place of the marks on the keyboard.
 table plain_mark(char: Char) -> Char? {
   'º' or '˚'               => '°'
