@@ -515,3 +515,16 @@ test "a compass word that's written in two halves is turned whole" {
   expect reverse("thence {way} along the canal, N 30 E 640 feet")
     == "thence {other} along the canal, S 30 W 640 feet"
 }
+
+test "the dot of “ft.” moves with its word" {
+  text = """
+    Beginning at the well; thence North 640 ft. to a post; thence East 300 ft.;
+    thence South 640 ft. along the row to a pin; thence West 300 ft. to the point of beginning.
+    """
+
+  expect reverse(text) == """
+    Beginning at the well; thence East 300 ft. to a pin; thence North 640 ft. along the row;
+    thence West 300 ft. to a post; thence South 640 ft. to the point of beginning.
+    """
+  expect reverse(reverse(text)) == text
+}
