@@ -528,3 +528,27 @@ test "the dot of “ft.” moves with its word" {
     """
   expect reverse(reverse(text)) == text
 }
+
+const last_words = ["feet", "ft", "ft.", "FT.", "chs.", "ft. along the row", "feet along Elm Rd."]
+const corners = ["", "", " to a post", ", to a pin", " to Oak St.", " to the land of Acme Co."]
+
+// Writes the edges and corners in this order. Where a sentence ends, one dot does for both.
+fn punctuated(walks_in_order: [Text], corners_in_order: [Str], links: [Str]) -> Text {
+  var text = "Thence"
+  for at, link in links { text += " {walks_in_order[at]}{corners_in_order[at]}{link}" }
+  text.replace("..", ".")
+}
+
+test "every dot stays with its word or at its sentence's end, and none is doubled" (seed: u64) {
+  var rng = random.new(seed)
+  count = rng.between(2, 6)
+  ends = List.filled_by(count, _ => last_words[rng.below(last_words.size)])
+  met = List.filled_by(count, _ => corners[rng.below(corners.size)])
+  between = ["; thence", ", and thence", " and running thence", ". Thence", ".\n\nthence"]
+  links = List.filled_by(count - 1, _ => between[rng.below(between.size)])
+    + [[".", ";", "; excepting the well."][rng.below(3)]]
+
+  there = punctuated(ends.map(end => "North 9 {end}"), met, links)
+  met_back = met[..count - 1].reversed() + [met[count - 1]]
+  expect reverse(there) == punctuated(ends.reversed().map(end => "South 9 {end}"), met_back, links)
+}
