@@ -55,6 +55,7 @@
 - The way back is offered as a fix if the reported outline misses its start and its last clause doesn't arrive. It adds a clause with the report's bearing and the miss to a hundredth of a foot, which says "true" if that part's tie does. It's listed after the slips, or in place of the ninth. The report doesn't count it as a slip, and does count a slip that it displaces. It isn't offered if its distance would be 0 or over 1,000,000 feet.
 - That clause goes at the end of the last clause's sentence, and before any exception. A blank line ends the sentence too, but nothing inside a quotation does. It goes before any punctuation, "and" or "running" that's left at the end, and before an "also", "but", "less", "reserving", "save" or "saving" that leads up to an exception. If that place would cut the last clause so that it couldn't be read, it goes after all of that clause's words. A space follows it if it would run into the next word.
 - Reversing moves the words about each edge and corner, and only turns compass words among those about an edge. Parentheses and the dot of "ft." don't keep two words apart, and a word in two halves, such as "north-easterly" or "N.E.", is turned whole. Where moved words would run together, it adds a space or a semicolon, as in "along Elm Rd; Iron pin here", and reversing again doesn't take that out.
+- The dot of a word such as "ft." moves with it in a reversal, unless it ends a sentence, as it does before "Thence", a blank line or the end of a part. Where the word comes to end a sentence, one dot does for both, and reversing again leaves that dot there.
 - For a reversal, a compass word *places* something before "of", before a measure and "from", or after "being", "distant", "lies", "located", "lying" or "situated". So it does straight before "from", unless it follows "thence", "running" or "continuing". It's a *name* after "the", "said", "its" or "most" (unless "direction" follows), before a noun such as "line" or "fence", in quotation marks, or as a letter in "rows D, E". So is a capitalized one beside another capitalized word, as in "West Side Canal" or "Mr. West", or after "by" or "of". A word such as "Along" makes no name, and a word such as "Westerly" never ends one.
 - A description can be saved in any state. Its sketch then says why there's no acreage.
 - Saving asks before it overwrites a description that something else has changed. A save that fails may leave no sketch, but never one for other words.

@@ -79,6 +79,8 @@ Even there, it leaves a name alone, and a word that places something, as in "wes
 - In capitals, a word may be taken for a name, as in "ALONG THE CANAL SOUTH S 5 E". Write "THENCE SOUTHERLY ALONG THE CANAL".
 - "Nly", "upstream", "left", "from said post", the words about a corner and anything in parentheses are never changed.
 
+The dot of "ft." moves with its word, unless it ends a sentence. So an "ft." that moves away from a sentence's end becomes "ft". Write "feet" to avoid that.
+
 ## The way back
 If you know every side but the last, leave that one out:
 

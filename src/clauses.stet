@@ -13,18 +13,19 @@ import ./tokens { Span, Token }
 pub type Reading = call(Call) | unreadable(Problem)
 
 // `walk` has the words about the edge, and `corner` has those about where it ends, if there are
-// any. Each includes the space before it, and neither includes the punctuation after it.
+// any. Each includes the space before it, and the dot of a last word such as "ft.", but no other
+// punctuation after it.
 pub data Clause { span: Span, walk: Span, corner: Span, reading: Reading, arrival: Arrival? }
 
 pub fn Clause.course(self) -> Course? {
   if @reading is :call(call) { call.course } else { none }
 }
 
-// The words about the corner, without the punctuation that leads up to them.
+// The words about the corner, without the punctuation around them.
 pub fn Clause.corner_words(self, text: Str) -> Str {
   corner = @corner.of(text)
   first = tokens.split(corner).first_where(word => not is_joiner(word)) else return ""
-  corner[first.span.start..]
+  corner[first.span.start..].trim_suffix(".")
 }
 
 // Returns where in the text the clause's first sentence ends, before the punctuation after it. The
@@ -67,35 +68,46 @@ pub fn among(all: [Token], part_end: Size) -> List<Clause> {
   for index, start in starts {
     next = starts.get(index + 1) else all.size
     end = if next < all.size { all[next].span.start } else { part_end }
-    clauses.push(read_clause(all[start..next], end))
+    runs_on = next < all.size and not all[next].is_capitalized
+    clauses.push(read_clause(all[start..next], end, runs_on))
   }
 
   clauses
 }
 
-// `words` begins with the clause's "thence".
-fn read_clause(words: [Token], end: Size) -> Clause {
+// `words` begins with the clause's "thence". It `runs_on` if the next "thence" has no capital.
+fn read_clause(words: [Token], end: Size, runs_on: Bool = false) -> Clause {
   var stop: Size = 1
   while stop < words.size and not ends_walk(words, stop) { stop += 1 }
 
   walk_end = trimmed_size(words[..stop])
-  walk = Span { start: words[0].span.end, end: words[walk_end - 1].span.end }
-
-  // The dot in "640 ft. to a post" belongs to neither, so that the corner's words can be moved.
-  has_dot = text_at(words, walk_end) == "." and text_at(words, walk_end + 1) is "to" | "," | ";"
-  corner_start = if has_dot { words[walk_end].span.end } else { walk.end }
+  walk = Span { start: words[0].span.end, end: end_with_dot(words, walk_end, runs_on) }
   said = words[..trimmed_size(words)]
-  corner_end = max(corner_start, said[said.size - 1].span.end)
 
   // What leads on to the next clause stays behind in a reversal, so it has no say in the reading.
   rest = said[min(stop, said.size)..]
   Clause {
     span: Span { start: words[0].span.start, end },
     walk,
-    corner: Span { start: corner_start, end: corner_end },
+    corner: Span { start: walk.end, end: end_with_dot(words, said.size, runs_on) },
     reading: reading_of(words[1..walk_end], rest),
     arrival: beginnings.arrival(rest),
   }
+}
+
+// Returns where the first `size` words end in the text, with the last one's own dot.
+fn end_with_dot(words: [Token], size: Size, runs_on: Bool) -> Size {
+  words[if is_own_dot(words, size, runs_on) { size } else { size - 1 }].span.end
+}
+
+// Whether there's a dot here that belongs to the word before it, and doesn't end a sentence.
+fn is_own_dot(words: [Token], dot: Size, runs_on: Bool) -> Bool {
+  word = words[dot - 1]
+  if text_at(words, dot) != "." or word.span.end != words[dot].span.start { return false }
+  after = words.get(dot + 1) else return runs_on and could_be_abbreviation(word)
+  after.kind is not :blank_line
+    and not ends_sentence(words, dot)
+    and (after.text is "to" | "," | ";" or could_be_abbreviation(word))
 }
 
 fn reading_of(walk: [Token], rest: [Token]) -> Reading {

@@ -38,7 +38,7 @@ expect readings("Beginning at the well.").is_empty()
 test "a clause has words about its edge, and then words about its corner" {
   expect parts("thence N 5 ft along the ditch to a post; and thence")
     == " N 5 ft along the ditch| to a post"
-  expect parts("thence N 5 ft. to a post.") == " N 5 ft| to a post"
+  expect parts("thence N 5 ft. to a post.") == " N 5 ft.| to a post"
   expect parts("thence N 5 ft. This corner is 9 feet high.")
     == " N 5 ft|. This corner is 9 feet high"
   expect parts("thence N 5 ft along Co. Road 9;") == " N 5 ft along Co. Road 9|"

@@ -128,14 +128,13 @@ fn rearrange(text: Str, found: [Part]) -> Text {
       corner = part.outline[if index == last { last } else { last - index - 1 }].corner
 
       out += text[copied_to..clause.walk.start]
-      dot = text[clause.walk.end..clause.corner.start]
       if index == last and found.get(number + 1) is some(next) {
         // Like a corner's words, the next part's "except" mustn't be read as more of the walk.
         copied_to = next.opening.end
-        out += joined(walk, dot, text[corner.start..copied_to])
+        out += joined(walk, text[corner.start..copied_to])
       } else {
         copied_to = clause.corner.end
-        out += joined(walk, dot, corner.of(text))
+        out += without_second_dot(joined(walk, corner.of(text)), text[copied_to..])
 
         // The next word needed no space before it in "5'thence", but it may now.
         if text.get(copied_to) is some(next) and next.is_letter() { out += " " }
@@ -148,11 +147,17 @@ fn rearrange(text: Str, found: [Part]) -> Text {
 
 // A semicolon keeps the corner's words apart from the walk where they'd be read as more of it, as
 // in "along Elm Rd. Iron pin set here".
-fn joined(walk: Str, dot: Str, corner: Str) -> Text {
-  plain = "{walk}{dot}{corner}"
+fn joined(walk: Str, corner: Str) -> Text {
+  plain = "{without_second_dot(walk, corner)}{corner}"
   clause = "thence{plain}"
-  if clauses.read(clause)[0].walk.of(clause) == walk { return plain }
-  "{walk}{dot};{corner.trim_prefix(".")}"
+  read_as = clauses.read(clause)[0].walk.of(clause)
+  if read_as.trim_suffix(".") == walk.trim_suffix(".") { return plain }
+  "{walk};{corner.trim_prefix(".")}"
+}
+
+// Where "ft." comes to end a sentence, the sentence's dot does for both.
+fn without_second_dot(words: Str, next: Str) -> Text {
+  if next.starts_with(".") { words.trim_suffix(".") } else { words }
 }
 
 fn turned_walk(text: Str, clause: Clause, call: Call) -> Text {

@@ -542,11 +542,18 @@ fn punctuated(walks_in_order: [Text], corners_in_order: [Str], links: [Str]) -> 
 test "every dot stays with its word or at its sentence's end, and none is doubled" (seed: u64) {
   var rng = random.new(seed)
   count = rng.between(2, 6)
-  ends = List.filled_by(count, _ => last_words[rng.below(last_words.size)])
-  met = List.filled_by(count, _ => corners[rng.below(corners.size)])
+  var ends = List.filled_by(count, _ => last_words[rng.below(last_words.size)])
+  var met = List.filled_by(count, _ => corners[rng.below(corners.size)])
   between = ["; thence", ", and thence", " and running thence", ". Thence", ".\n\nthence"]
   links = List.filled_by(count - 1, _ => between[rng.below(between.size)])
     + [[".", ";", "; excepting the well."][rng.below(3)]]
+
+  // A dot that ends a sentence doesn't move.
+  for at, link in links {
+    if not link.starts_with(".") { continue }
+    if met[at] == "" { ends[at] = ends[at].trim_suffix(".") }
+    met[at] = met[at].trim_suffix(".")
+  }
 
   there = punctuated(ends.map(end => "North 9 {end}"), met, links)
   met_back = met[..count - 1].reversed() + [met[count - 1]]
