@@ -1,5 +1,6 @@
 import ./samples {
-  block, block_less_lot, block_with, bow_tie, home, jogged_block, misworded, ranch, tied_block,
+  block, block_and_lane, block_less_lot, block_with, bow_tie, home, jogged_block, misworded, ranch,
+  tied_block,
 }
 
 fn summary(text: Str, tolerance: plane.Length = foot) -> Text {
@@ -221,4 +222,27 @@ test "an exception with no clauses isn't taken off, and keeps its number" {
   expect not_taken_off(made)
     == "Exceptions 1, 3 and 4 aren't taken off, since they have no clauses."
   expect not_taken_off(plat.of(ranch, foot)) is none
+}
+
+test "an easement isn't taken off because something else was excepted" {
+  words = each(
+    "EXCEPTING all oil and gas. SUBJECT TO a road easement:",
+    "EXCEPTING all oil and gas, and subject to a road easement:",
+    "Tenant pays all costs except taxes. The lease includes the lane:",
+  )
+
+  expect acreage(plat.of(block_and_lane(words), foot))
+    == "No acreage: in exception 1, clause 5 and those after it may not be what's excepted. If "
+      + "they are, write “EXCEPTING the lane: Beginning …” as one sentence, with no “subject to”."
+}
+
+test "clauses that follow on from their “except” are taken off" {
+  text = each(
+    block_and_lane("EXCEPTING the lane."),
+    block_and_lane("EXCEPTING AND RESERVING the lane (subject to a survey):"),
+    block_and_lane("EXCEPTING all oil and gas. ALSO EXCEPTING the lane:"),
+    block_and_lane("EXCEPTING the lane:").replace("; thence East 60 ", ". Thence East 60 "),
+  )
+
+  expect acreage(plat.of(text, foot)) == "18.182 acres (792,000 sq ft): 20.000 less 1.818 excepted"
 }

@@ -75,3 +75,9 @@ pub const misworded: List<Text> = [
 pub const plain_block =
   "Beginning at the well; thence East 660 feet; thence South 1320 feet; thence West 660 feet; "
     + "thence North 1320 feet to the point of beginning."
+
+// The plain block, and then these words before the clauses of a lane along its west side.
+pub fn block_and_lane(words: Str) -> Text {
+  "{plain_block} {words} Beginning at the point of beginning; thence East 60 feet; thence South "
+    + "1320 feet; thence West 60 feet; thence North 1320 feet to the point of beginning."
+}
