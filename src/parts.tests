@@ -1,4 +1,7 @@
-import ./samples { block_less_lot, home, jogged_block, misworded, ranch, tied_block }
+import ./plat
+import ./samples {
+  block_and_lane, block_less_lot, home, jogged_block, misworded, ranch, tied_block,
+}
 
 // The number of clauses in each part's tie, and in its outline.
 fn sizes(text: Str) -> List<(Int, Int)> {
@@ -154,4 +157,40 @@ test "every order of arrivals gives the rule's tie and refusals, in the parcel o
   }
 
   expect sizes(text).last() == (tie, endings.size - tie) and refusals(text) == refused
+}
+
+// What some opening words do to the link between an "except" and the clauses that follow.
+type Link = kept | broken | renewed
+
+// Each _ is a gap between two words.
+const openings: List<(Str, Link)> = [
+  (" and all minerals", :kept),
+  ("; described as follows", :kept),
+  (" along Co. Road 9", :kept),
+  (" of J. Smith, 60 ft. wide", :kept),
+  (" (subject to a survey. See the map)", :kept),
+  (" of the subject_land", :kept),
+  (" in the lane._Commencing there", :kept),
+  (" in the lane._BEGINNING there", :kept),
+  (", subject_to a road", :broken),
+  (" SUBJECT_TO A ROAD", :broken),
+  (" and taxes._The lease has a lane", :broken),
+  (" and gas._Tenant has a lane", :broken),
+  (" AND GAS.\n\nTENANT HAS A LANE", :broken),
+  (" and gas._ALSO EXCEPTING a lane", :renewed),
+  (", and except a lane", :renewed),
+]
+
+test "ground is taken off just if nothing parts it from the last “except”" (picks: List<(u8, u8)>) {
+  var words = "EXCEPTING the oil", is_parted = false
+  for (pick, gap) in picks.first_items(4) {
+    (more, link) = openings[pick % openings.size]
+    words += more.replace("_", [" ", "\n", "\n\n", " (See Exhibit A.) "][gap % 4])
+    if link is not :kept { is_parted = link is :broken }
+  }
+
+  tie = each("", "thence East 9 feet to the true point of beginning; ")
+  text = block_and_lane("{words}:").replace("thence East 60 ", "{tie}thence East 60 ")
+  verdict = plat.of(text, foot).verdict()
+  expect if is_parted { verdict is :unreadable(4, _) } else { verdict == :area(792_000.0) }
 }
