@@ -120,7 +120,9 @@ Clause 1 is a tie, 2 to 5 are the parcel, and 6 to 9 are exception 1. It's "18.8
 - "at the point of beginning", with or without "true", which is where the parcel's outline starts.
 - "at the point of commencement", which is where the parcel's first clause starts.
 
-Nothing else in those words is read, so "100 feet east of a pin at the point of beginning" starts at the pin. To start anywhere else, use a tie. **An exception with no clauses, such as "EXCEPTING the north 30 feet", isn't taken off,** and the report says so.
+Nothing else in those words moves its start, so "100 feet east of a pin at the point of beginning" starts at the pin. To start anywhere else, use a tie. **An exception with no clauses, such as "EXCEPTING the north 30 feet", isn't taken off,** and the report says so.
+
+An exception's clauses are *parted* from their "except" if its opening words say "subject to", or if a dot ends a sentence in them and the next word isn't "Beginning", "Commencing" or "Thence". The first is then refused, since they may not be what's excepted. If they are, write "EXCEPTING all oil and gas. ALSO EXCEPTING the lane: Beginning …". **An easement is still taken off after "EXCEPTING all oil and gas; together with an easement:",** or after a dot that isn't taken to end a sentence, as in "GAS. TENANT HAS" or "gas. West Side Water has". Give an easement's clauses their own folder.
 
 **Acreage.** Every clause has to be read, and every outline has to close and not cross itself. An exception may touch the parcel's edges, or another exception's. Its area outside the parcel is added to the area that it shares with each earlier exception. If that's over its allowance, which is 1 square foot plus the tolerance times its longest edge, there's no acreage. Otherwise its whole area is taken off. There's no acreage if nothing is left.
 

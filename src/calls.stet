@@ -24,6 +24,7 @@ pub table Problem    | message: Str {
   early_arrival      | "reaches the point of beginning, but more clauses follow. If it ends a tie, say “the true point of beginning”"
   second_arrival     | "is back at the point of beginning, but more clauses follow. There's only one parcel, and an exception starts with “excepting”"
   no_start           | "has no start. Before it, say either “at the point of beginning” or “at the point of commencement”"
+  parted             | "and those after it may not be what's excepted. If they are, write “EXCEPTING the lane: Beginning …” as one sentence, with no “subject to”"
 }
 
 // `compass_words` are those that say which way the edge is walked, and not the "north" of "the

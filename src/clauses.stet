@@ -128,7 +128,7 @@ pub fn ends_walk(words: [Token], at: Size) -> Bool {
 
 // A dot doesn't end a sentence in "N. 12 deg. E." or "Co. Road 9", but it does in "640 ft. Lot 3",
 // "Elm Rd. The" and "the row. A post". In "20 FT. ROAD", the capital says nothing.
-fn ends_sentence(words: [Token], dot: Size) -> Bool {
+pub fn ends_sentence(words: [Token], dot: Size) -> Bool {
   after = words.get(dot + 1) else return true
   opens_sentence = after.text is "an" | "the" | "this" | "that" | "said" | "it" | "there" | "here"
   follows_distance = phrases.distance_at(words, max(dot - 2, 0)) is not none

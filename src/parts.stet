@@ -56,7 +56,10 @@ fn read_part(words: [Token], span: Span, is_parcel: Bool) -> Part {
   opening = words[..words.find_where(word => word.text == "thence") else words.size]
   start = if is_parcel { Start.commencement } else { beginnings.start_named(opening) }
   var found = clauses.among(words, span.end)
-  if start is none and not found.is_empty() { refuse(edit found[0], :no_start) }
+  if not is_parcel and not found.is_empty() {
+    if is_parted(opening) { refuse(edit found[0], :parted) }
+    if start is none { refuse(edit found[0], :no_start) }
+  }
 
   var tie_size = size_of_tie(found, opening)
   for index in 0..found.size - 1 {
@@ -76,6 +79,24 @@ fn read_part(words: [Token], span: Span, is_parcel: Bool) -> Part {
   opening_end = found.first()?.span.start else span.end
   outline = found.split_off(tie_size)
   Part { opening: Span { ..span, end: opening_end }, start, tie: found, outline }
+}
+
+// Whether an exception's opening words move on to something else, which its clauses may be about.
+fn is_parted(opening: [Token]) -> Bool {
+  words = opening.filter(word => word.kind is not :aside)
+  var starts_sentence = false, follows_subject = false
+  for at, word in words {
+    if word.kind is :word {
+      if follows_subject and word.text == "to" { return true }
+      if starts_sentence and word.text is not "beginning" | "commencing" { return true }
+      (starts_sentence, follows_subject) = (false, word.text == "subject")
+    } else if word.text == "." {
+      ends_paragraph = words.get(at + 1)?.kind is some(:blank_line)
+      if ends_paragraph or clauses.ends_sentence(words, at) { starts_sentence = true }
+    }
+  }
+
+  false
 }
 
 fn size_of_tie(found: [Clause], opening: [Token]) -> Size {
