@@ -561,3 +561,24 @@ test "the words that lead up to an exception are left with it" {
   expect ends_at_bar("feet to a post also|", false)
   expect ends_at_bar("feet to a post also|. Also ", true)
 }
+
+test "a curve that's named after the corner is refused, however it's described" {
+  corner = each(
+    "to a post along a 700 foot radius curve",
+    "to a post along a non-tangent curve",
+    "to a post along a long, gentle curve",
+    "to a post, curving to the left",
+  )
+
+  expect readings("thence South 1320 feet {corner};") == ["curve"]
+}
+
+test "a straight edge may end at something that curves" {
+  corner = each(
+    "to a curving ditch",
+    "to a post along the canal, being the beginning of a curve",
+    "to a post along the canal. The road curves here",
+  )
+
+  expect readings("thence South 1320 feet {corner};") == ["South 1,320 ft"]
+}
