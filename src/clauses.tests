@@ -582,3 +582,37 @@ test "a straight edge may end at something that curves" {
 
   expect readings("thence South 1320 feet {corner};") == ["South 1,320 ft"]
 }
+
+type CurveWords = along | stop | curve | curving | other
+
+fn CurveWords.text(self, style: Size) -> Str {
+  spellings: List<Str> = match self {
+    :along => [" along", ", following", " AROUND"]
+    :stop => [" to an old", ", the beginning of a", " fence. The old road", "\n\nThe old road"]
+    :curve => [" wide curve", " flat ARC", " long radius", " gently curving"]
+    :curving => [", curving", " AND CURVING", ", (as fenced) curving"]
+    :other => [" a long, non-tangent", " Co. Road 9; a", " (to a pin) a 700 foot wide"]
+  }
+
+  spellings[style % spellings.size]
+}
+
+// A model of README.md's rule, which looks back from each word about a curve.
+fn is_curved(corner: [CurveWords]) -> Bool {
+  for at, words in corner {
+    latest = corner[..at].last_where(earlier => earlier is :along | :stop)
+    if words is :curve and latest is some(:along) { return true }
+  }
+
+  corner.has(:curving)
+}
+
+test "an edge that follows a curve is refused, in any order of words about its corner" {
+  kinds = CurveWords.all
+  corner = [each(kinds), each(kinds), each(kinds), each(kinds)]
+  expected = if is_curved(corner) { "curve" } else { "North 30 ft" }
+  for style in 0..12 {
+    words = corner.map(kind => kind.text(style)).join("")
+    expect readings("thence North 30 feet to a post{words};") == [expected]
+  }
+}
