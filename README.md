@@ -35,7 +35,7 @@ Each edge is a clause that begins with "thence", and has one direction and one d
 
 The words that were read are bold, and the line above the keys says what they were read as. A clause that can't be read turns red, and the report says why.
 
-**Curves aren't understood.** A clause that says "curve", "arc" or the like of its edge is refused, but one "along the winding creek" is drawn straight.
+**Curves aren't understood.** A clause is refused if the words about its edge have "curve", "arc", "radius" or the like. So it is if those about its corner have "curving" straight after a comma or "and", or such a word between "along", "following" or "around" and the next "to", "beginning" or end of a sentence. **"Along the winding creek" and "to a post on a curve" are still drawn straight,** so say "along a curve" of an edge that bends. And "to a post along the canal, where the road curves" is refused, so put such a remark in parentheses.
 
 ### Quoted names
 A double quotation mark, straight or curly, that closes a quotation is never the mark for inches, so `along "Road 28"` and `to a cap stamped “LS 1234”` have no measure in them. A quotation opens with such a mark that comes after a space and straight before a letter or a digit, and closes at the next one. It doesn't run on past the words about the edge, or those about the corner. Any other mark after a number is inches or seconds, as in `5/8" rebar`, `36"` and `12°30'15"`.

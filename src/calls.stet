@@ -69,18 +69,8 @@ pub fn read(tokens: [Token]) -> Call {
   }
 }
 
-fn is_about_curve(word: Str) -> Bool {
+pub fn is_about_curve(word: Str) -> Bool {
   word.starts_with("curv") or word is "arc" | "arcs" | "circular" | "radius"
-}
-
-// Whether the words after a call say that it follows a curve, and not just that it ends at one.
-pub fn follows_curve(tokens: [Token]) -> Bool {
-  for at, token in tokens {
-    if token.text is not "along" | "following" | "around" | "with" { continue }
-    if tokens[at + 1..].first_items(3).any(next => is_about_curve(next.text)) { return true }
-  }
-
-  false
 }
 
 // Whether a plain "north" only gives a bearing's drift, as in "north along the canal, N 12 E". It

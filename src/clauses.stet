@@ -4,7 +4,7 @@
 //     thence along the canal, North 12 degrees East 640 feet to an iron pin; and
 //           └──────────────────── walk ────────────────────┘└─── corner ──┘
 import ./beginnings { Arrival }
-import ./calls { Call, Problem }
+import ./calls { Call, Problem, is_about_curve }
 import ./course { Course }
 import ./measures
 import ./phrases { compass_point, text_at }
@@ -112,9 +112,30 @@ fn is_own_dot(words: [Token], dot: Size, runs_on: Bool) -> Bool {
 
 fn reading_of(walk: [Token], rest: [Token]) -> Reading {
   call = calls.read(walk) catch problem { return :unreadable(problem) }
-  if calls.follows_curve(rest) { return :unreadable(:curve) }
+  if follows_curve(rest) { return :unreadable(:curve) }
   if calls.has_another(rest) { return :unreadable(:two_directions) }
   if measures.has_further_length(rest) { :unreadable(:two_distances) } else { :call(call) }
+}
+
+// Whether the words about a corner say that the edge follows a curve, and doesn't just end at one.
+fn follows_curve(corner: [Token]) -> Bool {
+  words = corner.filter(word => word.kind is not :aside)
+  var is_following = false
+  for at, word in words {
+    if is_following and is_about_curve(word.text) { return true }
+    if word.text == "curving" and text_at(words, at - 1) is "," | "and" { return true }
+
+    follows = word.text is "along" | "following" | "around"
+    if (follows or word.text == "with")
+        and words[at + 1..].first_items(3).any(next => is_about_curve(next.text)) {
+      return true
+    }
+
+    is_following = follows
+      or (is_following and word.text is not "to" | "beginning" and not is_sentence_break(words, at))
+  }
+
+  false
 }
 
 pub fn ends_walk(words: [Token], at: Size) -> Bool {
