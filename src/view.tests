@@ -3,7 +3,9 @@ import system { FakeDisk }
 import ./plane { foot }
 import ./plat
 import ./reversal
-import ./samples { block, block_with, bow_tie, home, jogged_block, misworded, ranch, tied_block }
+import ./samples {
+  block, block_with, bow_tie, home, jogged_block, misworded, plain_block, ranch, tied_block,
+}
 import ./svg
 
 with Fs, Disk, FileInfo, FileControl = FakeDisk.new()
@@ -452,4 +454,41 @@ test "the way back takes the ninth place, and the count of slips is still right"
 test "the report doesn't speak of a way back that isn't offered" {
   var screen = Screen.new(each(block_with("460 feet"), block_with("777 feet"), "thence N 5 ft"))
   expect not screen.press("").contains("Ctrl-F offers")
+}
+
+test "three sides of a block aren't reversed until the way back is added" {
+  text =
+    "Beginning at the well; thence North 900 feet to a post; thence East 1250 feet to the barn; "
+      + "thence South 520 feet to the canal."
+  var screen = Screen.new(text, (80, 24))
+  shown = screen.press("\x12")
+  expect screen.state.app.text() == text
+  expect shown.contains("Not reversed, since the outline doesn't close. Close it first.")
+  _ = screen.press("\x061\x12")
+  expect screen.state.app.text()
+    == "Beginning at the well; thence N 73°05' E 1,306.48 feet to the canal; thence North 520 feet "
+      + "to the barn; thence West 1250 feet to a post; thence South 900 feet to the point of "
+      + "beginning."
+}
+
+test "Ctrl-R names the part that has to be closed" {
+  (text, name) = each(
+    ("{plain_block} {home.cut_text("; thence North").0}.", "exception 1"),
+    ("{canal_block}. {home}", "the parcel"),
+  )
+
+  var screen = Screen.new(text, (80, 24))
+  expect screen.press("\x12").contains("Not reversed, since {name} doesn't close. Close it first.")
+  expect screen.state.app.text() == text
+}
+
+test "an outline that arrives, or misses by no more than the tolerance, is still reversed" {
+  (last, is_reversed) = each(
+    ("North 1230 feet to the point of beginning", true),
+    ("North 1319 feet to the well", true),
+    ("North 1318 feet to the well", false),
+  )
+
+  var screen = Screen.new(plain_block.replace("North 1320 feet to the point of beginning", last))
+  expect screen.press("\x12").contains("Reversed.") == is_reversed
 }
