@@ -6,6 +6,7 @@ import ./parts
 import ./plane { Length }
 import ./plat { Caret, Plat }
 import ./reversal
+import ./tract
 
 // `plat` and `offer` are worked out again whenever the text or the tolerance changes.
 pub type App { editor: Editor, pub readonly plat: Plat, pub readonly offer: Offer }
@@ -76,6 +77,10 @@ pub fn App.reverse(edit self) {
     reversal.reverse(old @text()) returns reversed and @text() == reversed
   }
 
+  // The last corner's words stay last, which is only right if that corner is the start.
+  claim succeeds
+    == (reversal.reverse(old @text()) returns _
+      and every laid in old @plat.tracts { tract.comes_back(laid, old @plat.tolerance) })
   claim @plat.tolerance == old @plat.tolerance
 
   reversed = reversal.reverse(@text())

@@ -100,6 +100,12 @@ pub spec fn ends_near_start(edges: [Segment], tolerance: Length) -> Bool {
   survey.is_near_start(edges.last()?.to else Point {}, tolerance + edges.size)
 }
 
+// The outline ends at its start, by its figures or by its words. One with no clauses never leaves.
+pub spec fn comes_back(tract: Tract, tolerance: Length) -> Bool {
+  last = tract.part.outline.last() else return true
+  ends_near_start(tract.outline.edges, tolerance) or last.arrival is not none
+}
+
 fn end_of(lines: [Segment]) -> Point { lines.last()?.to else Point {} }
 
 // Returns the step that each clause makes, leaving out those that can't be read.
