@@ -4,7 +4,7 @@
 - **Should the way back be written more finely when a minute or a hundredth of a foot is too coarse?** It isn't, and then it isn't offered, since rule 4 outranks "whenever". At a tolerance of 1 foot, that can happen once the miss is over about 6,875 feet. At a tolerance of 0, it happens to nearly every slant.
 
 ## Rules that must always hold
-1. If my description can be read, it can be reversed, and what's read as the words about a corner stays with that corner. Reversing it twice gives me back every bearing and distance exactly, in every part.
+1. If my description can be read, it can be reversed, unless an outline both misses by more than my tolerance and ends with a clause that doesn't arrive. What's read as the words about a corner stays with that corner. Whatever I can reverse once I can reverse again, and get back every bearing and distance exactly, in every part.
 2. There's no acreage if any outline crosses itself.
 3. There's no acreage if any outline misses closing by more than my tolerance.
 4. A fix is only suggested if making it brings its own outline's gap within my tolerance.
@@ -32,6 +32,7 @@
 - If a part is at fault and a later one has a refused clause, the report gives both, since that clause is why there are no fixes.
 - An exception's longest edge is the longest distance in its outline, and not in its tie. Exactly the allowance isn't a fault, and a millionth of a square foot more is allowed for rounding.
 - Nothing is left if the exceptions leave under half a square foot, which would be written as 0 sq ft. No one part is at fault for that.
+- Ctrl-R tells of a clause that can't be read before an outline that has to be closed, and names only the first such outline.
 - A reversed outline keeps its start, so one that has a gap moves by that gap. That can take an exception over its allowance, or back under.
 - While the caret is in any tie, all ties count toward the scale. They always do in the saved sketch. In a part's opening words, the caret highlights the point that they name, if that's in sight.
 - A clause that can't be read is left out of the sketch, and the edges after it are drawn from where the one before it ended. Until it's mended there's no acreage, fix or reversal.

@@ -65,7 +65,9 @@ A new sentence starts the words about the corner, as "to" does. **The dot after 
 - In "along the adj. Smith tract", the dot does end it. So a direction or a distance after it isn't found, and a reversal leaves "Smith tract" at the corner. Write the word out: "along the adjoining Smith tract".
 
 ## Reversing
-Ctrl-R turns each edge's own direction around. It turns another compass word about that edge if, and only if, it's:
+Ctrl-R is refused while any outline both misses by more than the tolerance and ends with a clause that doesn't arrive (see below), so close it first. **One that says it arrives is reversed however far it misses,** and then lies that far from where it did. Mend the miss first.
+
+A reversal turns each edge's own direction around. It turns another compass word about that edge if, and only if, it's:
 
 - straight after "thence", "running", "continuing", "due" or a comma,
 - straight before "direction",
@@ -144,6 +146,7 @@ These are about the directions and distances as they were read. Reading them fro
   - No other edge touches the line across the gap.
 - No fix is offered while a clause in any part can't be read, or once the outline that's reported closes, and there are never more than nine.
 - The way back is only ever the last fix. Making it adds words in one place, and changes no others. The rest is only tested: when it's offered, what it says, where it goes, that the other clauses are still read the same way, and that one Ctrl-Z takes it out.
+- A reversal is refused, and changes no words, while any outline both misses by more than the tolerance and ends with a clause that doesn't arrive. Which clauses arrive, and which part is named, are only tested.
 - The report and the fixes that the editor holds are always those of its current text and tolerance.
 - The editor only quits by itself if there are no unsaved changes, or straight after the key that discards them. If it's told of an interruption or a terminal error, it tries to rescue the words. That Ctrl-C and signals count as interruptions, and that the rescue keeps the words, are only tested.
 - A save writes the words before their sketch, and they don't count as saved until they've been written. Which files it writes and removes, and what's on the disk after a failure, are only tested.
@@ -156,7 +159,7 @@ It's proved that these checks can't be skipped.
 - Each suggested fix, including the way back, is made on a copy of the text, which is read again. The fix is dropped unless every clause can be read, every tie has the same lines, and its own outline's edges end within the tolerance of their start. That the right slips are found is only tested.
 - After a fix or a reversal, the editor is checked to hold exactly the new words. From that it's proved that its outline closes after any fix that's made. That a key chooses the fix that's shown beside it is only tested.
 - A reversed description is read again. It's refused unless each tie has the same bearings and distances, and each outline has the same distances and the opposite bearings, in the opposite order. From that it's proved that two reversals that go through restore every bearing and distance exactly, in every part. That they do go through, and what becomes of an edge's other words, such as "northerly", are only tested.
-- A reversal is also refused if it changes a part's opening words or a corner's words, so two reversals restore those too. Finding those words is only tested. **The check takes the last corner to be the start.** If an outline lacks its last side, reversing it swaps the names of those two corners, so add the way back first.
+- A reversal is also refused if it changes a part's opening words or a corner's words, so two reversals restore those too. Finding those words is only tested. The check takes the last corner to be the start, and leaves out the punctuation around a corner's words.
 
 ## What's only tested
 Besides the examples, these run on generated input:

@@ -12,6 +12,7 @@ import ./tract
 pub type App { editor: Editor, pub readonly plat: Plat, pub readonly offer: Offer }
   claim @plat.text == @editor.text()
   claim identical(@plat, plat.of(@plat.text, @plat.tolerance))
+  claim every laid in @plat.tracts { tract.is_surveyed(laid, @plat.tolerance) }
   claim @offer == fixes.suggest(@plat)
   claim every fix in @offer.fixes { fixes.is_borne_out(fix, @plat) }
   claim every fix in @offer.fixes {
@@ -70,6 +71,8 @@ pub fn App.move_caret(edit self, rows: Int, columns: Size) {
   }
 }
 
+pub data Unclosed { part: Size }
+
 // Walks each outline the other way, as one undo step. The caret stays with its edge.
 pub fn App.reverse(edit self) {
   claim if fails { @text() == old @text() }
@@ -84,6 +87,7 @@ pub fn App.reverse(edit self) {
   claim @plat.tolerance == old @plat.tolerance
 
   reversed = reversal.reverse(@text())
+  if @plat.unclosed_part() is some(part) { fail Unclosed { part } }
   @rewrite(reversed, @caret_in(reversed))
 }
 

@@ -138,6 +138,17 @@ pub fn Plat.parcel(self) -> read Tract { @tracts[0] }
 // The part whose gap and fixes are reported.
 pub fn Plat.reported_part(self) -> Size { @fault?.part else 0 }
 
+// The first part whose outline misses its start, and ends with a clause that doesn't arrive.
+pub fn Plat.unclosed_part(self) -> Size? {
+  claim if every laid in @tracts { tract.is_surveyed(laid, @tolerance) } {
+    (result is none) == every laid in @tracts { tract.comes_back(laid, @tolerance) }
+  }
+
+  @tracts.find_where(each => {
+    not each.outline.closes and each.part.outline.last() is some(last) and last.arrival is none
+  })
+}
+
 // Returns the part that the caret is in. At the border between two, that's the later one.
 pub fn Plat.part_at(self, caret: Size) -> Size {
   @tracts.find_last_where(each => each.part.opening.start <= caret)

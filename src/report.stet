@@ -101,6 +101,10 @@ pub fn not_taken_off(plat: Plat) -> Text? {
   }
 }
 
+pub fn not_reversed(plat: Plat, unclosed: Size) -> Text {
+  "Not reversed, since {name_of(plat, unclosed)} doesn't close. Close it first."
+}
+
 fn name_of(plat: Plat, part: Size) -> Text {
   if part > 0 { return "exception {part}" }
   if plat.tracts.size == 1 { "the outline" } else { "the parcel" }

@@ -380,6 +380,8 @@ test "whatever the words of its parts, what can be read can be reversed" (seed: 
     if courses_in(text) is none { continue }
     once = reverse(text)
     expect restores_every_course(text) and restores_every_corner(once)
+    tolerance = rng.below(1000) * foot
+    expect plat.of(once, tolerance).unclosed_part() == plat.of(text, tolerance).unclosed_part()
     if parts.read(text).size == leads.size { expect leads.all(lead => once.contains(lead)) }
   }
 }

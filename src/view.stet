@@ -2,11 +2,12 @@
 import io
 import extra/term_ui as ui
 import extra/tui { Style, StyledRange }
-import ./app { App }
+import ./app { App, Unclosed }
 import ./fixes { most_shown }
 import ./folder { ChangedElsewhere, Folder }
 import ./plane { Length, feet_text }
 import ./report
+import ./reversal { Refusal }
 import ./sketch
 import ./tokens
 
@@ -228,7 +229,15 @@ fn status_line(state: State) {
 }
 
 fn reverse(edit state: State) {
-  state.app.reverse() catch refusal { return state.notice.add(refusal.message) }
+  state.app.reverse() catch e {
+    state.notice = match e {
+      Refusal(refusal) => refusal.message
+      Unclosed(unclosed) => report.not_reversed(state.app.plat, unclosed.part)
+    }
+
+    return
+  }
+
   state.notice = "Reversed. Check any words such as “upstream”, and those in parentheses."
 }
 

@@ -229,7 +229,9 @@ fn Screen.act(edit self, action: Action, edit model: Model) {
     }
     :turn_around => {
       _ = @press("\x12")
-      expect @state.app.text() == (reversal.reverse(was) catch _ { copy was })
+      is_unclosed = plat.of(was, model.tolerance).unclosed_part() is not none
+      reversed = reversal.reverse(was) catch _ { copy was }
+      expect @state.app.text() == if is_unclosed { was } else { reversed }
     }
     :fix(pick) => if not @state.app.offer.fixes.is_empty() {
       index = pick % @state.app.offer.fixes.size
