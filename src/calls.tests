@@ -184,3 +184,5 @@ test "a direction and a distance are read in either order, however each is spell
     expect reading("{call}{each("", " along the canal")}") == expected
   }
 }
+
+expect reading("southerly along the canal, S 45 E 520 feet") == "S 45° E 520 ft"

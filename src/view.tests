@@ -494,3 +494,17 @@ test "an outline that arrives, or misses by no more than the tolerance, is still
   var screen = Screen.new(plain_block.replace("North 1320 feet to the point of beginning", last))
   expect screen.press("\x12").contains("Reversed.") == is_reversed
 }
+
+test "an edge isn't drawn along something else's bearing, and then offered a way back" {
+  words = each(
+    "southerly 520 feet, from which an oak bears N 80 E",
+    "southerly 520 feet, from which an oak bears S 10 E",
+    "southerly, at right angles to a line bearing N 89 E, 520 feet",
+    "southerly 520 feet, leaving the road that runs east, to the canal",
+    "southerly along the canal, S 46 E 520 feet",
+  )
+
+  var screen = Screen.new(canal_block.replace("South 520 feet to the canal", "{words}."))
+  expect screen.press("").contains("No acreage: clause 3 has a second direction")
+  expect screen.state.app.offer.fixes.is_empty()
+}
