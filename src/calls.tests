@@ -186,3 +186,32 @@ test "a direction and a distance are read in either order, however each is spell
 }
 
 expect reading("southerly along the canal, S 45 E 520 feet") == "S 45° E 520 ft"
+
+test "a word such as “southerly” has to suit the direction, just where a reversal turns it" {
+  (eighths, suffix) = (each(0..8), each("erly", "ward"))
+  (direction, angle) = each(("North", 0), ("due East", 90), ("N 45 E", 45), ("N 46 W", 314))
+  apart = (eighths * 45 - angle).abs()
+  alone = reading("{direction} 640 feet")
+  if_near = if min(apart, 360 - apart) <= 45 { alone } else { "two_directions" }
+
+  // # is the word, and @ is the direction.
+  cases: List<(Str, Str)> = [
+    ("# past the barn, @ 640 feet", if_near),
+    ("# 640 feet (as fenced), @", if_near),
+    ("640 feet #, @", if_near),
+    ("@ 640 feet, running # past the barn", if_near),
+    ("along the canal in a # direction, @ 640 feet", if_near),
+    ("#, at right angles to a line bearing @, 640 feet", if_near),
+    ("# 640 feet, from which an oak bears @", "two_directions"),
+    ("640 feet # past the barn, leaving the road that runs @", "two_directions"),
+    ("along the canal, which flows #, @ 640 feet", alone),
+    ("640 feet along the most # row, @", alone),
+    ("@ 640 feet along the fence, # 30 feet from the canal", alone),
+    ("@ 640 feet, # of the canal", alone),
+  ]
+
+  for (words, expected) in cases {
+    expect reading(words.replace("#", "{points[eighths]}{suffix}").replace("@", direction))
+      == expected
+  }
+}
