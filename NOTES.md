@@ -47,6 +47,7 @@
 - A distance is more than 0 and at most 1,000,000 feet, since the ground is taken to be flat. A tolerance is from 0 to the same. A foot is the international foot.
 - "Northeast" is exactly North 45 degrees East. "Northerly" isn't a direction. The letter in "along row E" is a name, but the one in "along the row E" is a direction.
 - Beside a bearing, a compass word is passed over as its drift, as in "north along the canal, N 12 E 640 feet". It's a second direction if it's more than 45 degrees from the bearing, or if the bearing comes last and other words part it from the distance, as in "north 640 feet, from which an oak bears N 12 E". One that Ctrl-R doesn't turn, as in "which flows north", may also be within 45 degrees of the opposite bearing, so that the reversed words can be read.
+- A word such as "southerly" is held to the direction in the same way, wherever Ctrl-R would turn it, even if that direction is one word. Neither "due" nor a compass word parts the direction from the distance, so "520 feet southerly, due South" is read.
 - The words for a curve are "arc", "arcs", "circular", "radius" and any that starts with "curv". Besides README.md's rule, one is refused among the words about a corner if it's within three words or marks after "along", "following", "around" or "with".
 - An angle in words, such as "twelve degrees", is refused, and so is one like 12°.30'.
 - A miss of exactly the tolerance closes. The area is measured as if a straight line closed the gap, so it's the same in both directions, and no edge may pass through that line.

@@ -35,6 +35,8 @@ Each edge is a clause that begins with "thence", and has one direction and one d
 
 The words that were read are bold, and the line above the keys says what they were read as. A clause that can't be read turns red, and the report says why.
 
+A word such as "southerly" is no direction by itself. Where Ctrl-R would turn it (see below), it's refused as a second direction if it's over 45 degrees from the direction that's read. So it is if that direction comes last, and other words part it from the distance, as in "southerly 520 feet, from which an oak bears S 10 E". **Anywhere else it's passed over,** so "along the canal southerly, 520 feet, from which an oak bears N 80 E" is drawn along the oak's bearing. Give each edge its own direction, and put a landmark's after "to" or in parentheses.
+
 **Curves aren't understood.** A clause is refused if the words about its edge have "curve", "arc", "radius" or the like. So it is if those about its corner have "curving" straight after a comma or "and", or such a word between "along", "following" or "around" and the next "to", "beginning" or end of a sentence. **"Along the winding creek" and "to a post on a curve" are still drawn straight,** so say "along a curve" of an edge that bends. And "to a post along the canal, where the road curves" is refused, so put such a remark in parentheses.
 
 ### Quoted names

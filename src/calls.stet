@@ -52,7 +52,7 @@ pub fn read(tokens: [Token]) -> Call {
   if is_piece(tokens, distance, direction.end) { fail Problem.bad_distance }
 
   headings = find_headings(tokens, direction, distance)
-  for point in found.points {
+  for point in found.points + headings.filter(word => is_rough(tokens, word)) {
     is_turned = headings.any(word => word.first <= point.first < word.end)
     if point != direction and not is_drift(tokens, point, is_turned, direction, distance) {
       fail Problem.two_directions
@@ -73,24 +73,35 @@ pub fn is_about_curve(word: Str) -> Bool {
   word.starts_with("curv") or word is "arc" | "arcs" | "circular" | "radius"
 }
 
-// Whether a plain "north" only gives a bearing's drift, as in "north along the canal, N 12 E". It
-// doesn't in "north 300 feet, from which an oak bears N 12 E", which is a call without the bearing.
+fn is_rough(tokens: [Token], word: Phrase<Azimuth>) -> Bool {
+  phrases.is_rough_point(tokens[word.end - 1].text)
+}
+
+// Whether "north" or "northerly" only gives the direction's drift, as in "north along the canal,
+// N 12 E". It doesn't in "north 300 feet, from which an oak bears N 12 E", which is a call without
+// the bearing.
 fn is_drift(
   tokens: [Token],
   point: Phrase<Azimuth>,
   is_turned: Bool,
-  bearing: Phrase<Azimuth>,
+  direction: Phrase<Azimuth>,
   distance: Phrase<Length>,
 ) -> Bool {
-  (some(roughly), some(exactly)) = (point.value, bearing.value) else panic("both are angles")
+  (some(roughly), some(exactly)) = (point.value, direction.value) else panic("both are angles")
   turn = (roughly - exactly).abs()
   apart = min(turn, 360 * degree - turn)
 
   // A word that a reversal leaves alone, as in "which flows north", has to suit both ways round.
   is_near = apart <= 45 * degree or (not is_turned and apart >= 135 * degree)
-  comes_later = bearing.first > max(point.first, distance.first)
-    and tokens[distance.end..bearing.first].any(token => token.kind is :word)
-  is_near and not comes_later
+  if direction.first < max(point.first, distance.first) { return is_near }
+
+  // No other words come between in "300 feet northerly, due North".
+  var between = tokens[distance.end..direction.first].filter(token => token.kind is :word)
+  if is_rough(tokens, point) {
+    between.retain(word => word.text != "due" and not is_compass_word(word.text))
+  }
+
+  is_near and between.is_empty()
 }
 
 // Whether the words after a call go on to another, as they do if a "thence" is misspelled. A

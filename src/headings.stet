@@ -132,7 +132,7 @@ fn Edge.starts_offset(self, first: Size) -> Bool {
 fn Edge.starts_name(self, word: Phrase<Azimuth>) -> Bool {
   var next = word.end
   while @text(next) is "." | "-" | "&" | "and" or is_compass_word(@text(next)) { next += 1 }
-  is_verb = phrases.is_rough_point(@text(word.end - 1)) and @text(next).ends_with("ing")
+  is_verb = is_rough(@tokens, word) and @text(next).ends_with("ing")
   @tokens[word.first].is_capitalized and @is_name(next) and not is_verb
 }
 
@@ -140,7 +140,7 @@ fn Edge.starts_name(self, word: Phrase<Azimuth>) -> Bool {
 fn Edge.ends_name(self, word: Phrase<Azimuth>) -> Bool {
   previous = @before(word.first)
   if @text(previous) == "," { return @is_letter(word.first) and @is_letter(previous - 1) }
-  if @is_led(word) or phrases.is_rough_point(@text(word.end - 1)) { return false }
+  if @is_led(word) or is_rough(@tokens, word) { return false }
 
   name = if @text(previous) is "&" | "and" or is_number_at(@tokens, previous) {
     @before(previous)
