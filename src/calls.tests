@@ -215,3 +215,8 @@ test "a word such as “southerly” has to suit the direction, just where a rev
       == expected
   }
 }
+
+test "a minus sign isn't dropped, but a hyphen still joins a bearing's parts" {
+  expect reading("South -12 degrees East 520 feet") == "negative_angle"
+  expect reading("{each("S 12-30 E", "S-12-30-E")} 520 feet") == "S 12°30' E 520 ft"
+}
