@@ -220,3 +220,11 @@ test "a minus sign isn't dropped, but a hyphen still joins a bearing's parts" {
   expect reading("South -12 degrees East 520 feet") == "negative_angle"
   expect reading("{each("S 12-30 E", "S-12-30-E")} 520 feet") == "S 12°30' E 520 ft"
 }
+
+test "a hyphen before the degrees is a minus sign just if a space comes before it and none after" {
+  (pole, hyphen) = (each("S", "S.", "South", "SOUTH,"), each("-", "−", "–"))
+  (before, after) = (each("", " ", "\n", "\u{a0}"), each("", " "))
+  angle = each("12.5 degrees", "12°30'", "12-30", "12 -30")
+  expect reading("{pole}{before}{hyphen}{after}{angle} E 520 feet")
+    == if before != "" and after == "" { "negative_angle" } else { "S 12°30' E 520 ft" }
+}
