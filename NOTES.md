@@ -49,7 +49,7 @@
 - Beside a bearing, a compass word is passed over as its drift, as in "north along the canal, N 12 E 640 feet". It's a second direction if it's more than 45 degrees from the bearing, or if the bearing comes last and other words part it from the distance, as in "north 640 feet, from which an oak bears N 12 E". One that Ctrl-R doesn't turn, as in "which flows north", may also be within 45 degrees of the opposite bearing, so that the reversed words can be read.
 - A word such as "southerly" is held to the direction in the same way, wherever Ctrl-R would turn it, even if that direction is one word. Neither "due" nor a compass word parts the direction from the distance, so "520 feet southerly, due South" is read.
 - The words for a curve are "arc", "arcs", "circular", "radius" and any that starts with "curv". Besides README.md's rule, one is refused among the words about a corner if it's within three words or marks after "along", "following", "around" or "with".
-- An angle in words, such as "twelve degrees", is refused, and so is one like 12°.30'.
+- An angle in words, such as "twelve degrees", is refused, and so is one like 12°.30'. So are degrees that have a minus sign, which is a hyphen or a dash after a space and straight before the bearing's first number.
 - A miss of exactly the tolerance closes. The area is measured as if a straight line closed the gap, so it's the same in both directions, and no edge may pass through that line.
 - The tolerance isn't remembered between sessions. The saved sketch says which one was used.
 - A last edge that overshoots the start and nicks the first edge isn't a crossing, if the two cross within the tolerance of both the start and the end. Nor is it one, wherever they cross, if the end is on the first edge or the start is on the last, give or take about a millionth of a foot for each edge, since rounding can do that.

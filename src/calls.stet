@@ -16,6 +16,7 @@ pub table Problem    | message: Str {
   no_distance        | "needs a distance, such as “640 feet”, before any “to …”"
   unfinished_bearing | "has an unfinished bearing. Write it like “North 12 degrees East”"
   bad_angle          | "has an impossible angle. The most is 90 degrees, with minutes and seconds under 60"
+  negative_angle     | "has an impossible angle. Its degrees can't have a minus sign"
   bad_distance       | "needs one plain number for its distance, above 0 and up to 1,000,000 feet"
   two_directions     | "has a second direction. Give it its own “thence”, or put it in parentheses"
   two_distances      | "has a second distance. Give it its own “thence”, or put it in parentheses"
@@ -43,6 +44,7 @@ pub fn read(tokens: [Token]) -> Call {
   if directions.size > 1 { fail Problem.two_directions }
   if found.bearings.is_empty() and found.has_stray_point { fail Problem.unfinished_bearing }
   azimuth = direction.value else fail Problem.bad_angle
+  if has_minus_sign(tokens[direction.first..direction.end]) { fail Problem.negative_angle }
 
   // A measure that can't be the length still counts as a second distance.
   distance = found.distances.first_where(measure => is_plainly_length(tokens, measure))
@@ -67,6 +69,15 @@ pub fn read(tokens: [Token]) -> Call {
       .flat_map(word => tokens[word.first..word.end].filter(token => is_compass_word(token.text)))
       .map(token => token.span),
   }
+}
+
+// The hyphen in "S -12 E" is a minus sign, but those in "S-12-30-E" and "S - 12 E" only join.
+fn has_minus_sign(direction: [Token]) -> Bool {
+  degrees = direction.find_where(token => token.kind is :number) else return false
+  sign = direction[degrees - 1]
+  sign.text == "-"
+    and direction[degrees - 2].span.end < sign.span.start
+    and sign.span.end == direction[degrees].span.start
 }
 
 pub fn is_about_curve(word: Str) -> Bool {
