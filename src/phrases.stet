@@ -70,7 +70,9 @@ pub fn compass_word_at(tokens: [Token], first: Size) -> Phrase<Azimuth>? {
   alone = try (compass_point(half) else rough_point(half))
   second = if text_at(tokens, first + 1) is "-" | "." { first + 2 } else { first + 1 }
   whole = "{half}{text_at(tokens, second)}"
-  if whole != half and (compass_point(whole) else rough_point(whole)) is some(value) {
+  if half is "north" | "n" | "south" | "s"
+      and is_compass_word(text_at(tokens, second))
+      and (compass_point(whole) else rough_point(whole)) is some(value) {
     return Phrase { first, end: second + 1, value }
   }
 

@@ -216,7 +216,8 @@ const jumbled_words = """
   . . . , ; : ( ) ' " - & é 5 and running to to To containing parallel next the The An A a an Iron
   row Rd beginning along direction westerly Easterly north N of bears feet 3ft. 20' Smith's
   in IN EASTERLY northward E W by up FT ROAD continuing then half ten chains ½ + 2 said curve OF DUE
-  "Lot “Lot 4" 4” “28”
+  "Lot “Lot 4" 4” “28” , , and and southerly northeasterly east West S due from most lying flows past
+  curving following ft. Co. containing
   """
 
 // Up to `most` words, not all of which have a space before them.
@@ -491,6 +492,7 @@ test "a name is left alone, even where another compass word would be turned" {
     "@ 660 feet along the land of the seller, W. Smith",
     "@ 660 feet along the land of Smith, West and Jones",
     "@ 660 feet along Due West Road",
+    "@ 660 feet along the road, North Ward",
     "@ 660 feet along the land of the seller, Seward",
     `@ 660 feet along the "Running West" ranch`,
     "@ 660 feet along rows V, W and X",
@@ -517,6 +519,9 @@ test "a compass word that's written in two halves is turned whole" {
   expect reverse("thence {way} along the canal, N 30 E 640 feet")
     == "thence {other} along the canal, S 30 W 640 feet"
 }
+
+// "Northward S" isn't the two halves of "northwards", so it's a second direction both ways round.
+expect reverse("thence S. 78° E. 300 ft.northward S - ") fails :unreadable
 
 test "the dot of “ft.” moves with its word" {
   text = """
