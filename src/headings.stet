@@ -101,6 +101,7 @@ fn Edge.names_or_places(self, word: Phrase<Azimuth>) -> Bool {
     or (@text(next) == "from" and not is_walked)
     or @starts_offset(next)
     or nouns.has(@text(next).trim_suffix("s"))
+    or (@text(next) == "right" and @text(next + 1) is "of" | "-")
     or @text(previous) is "the" | "said" | "its" | "most"
     or (is_quoted(@tokens, word.first) and not is_quoted(@tokens, @direction.first))
     or @starts_name(word)
@@ -163,13 +164,13 @@ fn Edge.is_name(self, at: Int) -> Bool {
 // A compass word before one of these says which, as in "westerly fence".
 const nouns = word_set("""
   avenue bank boundary canal corner creek ditch edge end fence fork half lane line margin part
-  portion quarter road row side street wall
+  portion property quarter road row section side street wall
   """)
 
 // Like the linking words, these aren't names even in capitals, as in "WEST PAST THE BARN".
 const way_words = word_set("""
   above against alongside around away back behind below beneath beside between beyond by continuing
   crossing direction directly down downhill downstream due from generally in inside into near next
-  onto out outside passing past perpendicular running straight toward towards under up uphill upon
-  upstream via within
+  onto out outside passing past perpendicular right running straight toward towards under up uphill
+  upon upstream via within
   """)

@@ -445,6 +445,9 @@ const marked_remarks = [
   "along the most % and oldest row",
   "along the fence (running %)",
   "along the old, % fence",
+  "along the road, % property line",
+  "along the highway, % right of way line",
+  "# right past the barn",
   "along the lot, % and % lines",
   "% of the canal",
   "along a line due % of the well",
