@@ -27,7 +27,7 @@
 - A tie of three or more clauses that ends within 10 feet of its own start is really an outline, and is drawn as one. Its last clause is refused, as being back at the point of beginning. The 10 feet don't depend on the tolerance, and a millionth of a foot for each clause is allowed for rounding. While one of those clauses is refused for another reason, they're still a tie.
 - A clause that can't be read still arrives. What's wrong with its own words is reported before an early arrival or an exception's start.
 - An exception that doesn't say where it starts is drawn from the parcel's point of beginning, without its first clause.
-- In an exception's opening words, a dot before a blank line always ends a sentence. That its clauses are parted from their "except" is reported before a missing start, and after what's wrong with the first one's own words.
+- In an exception's opening words, a dot before a blank line always ends a sentence, and quotation marks beside a dot are passed over. That its clauses are parted from their "except" is reported before a missing start, and after what's wrong with the first one's own words.
 - Exceptions are numbered in order, including those with no clauses. Messages only name the parcel if there's an exception.
 - If a part is at fault and a later one has a refused clause, the report gives both, since that clause is why there are no fixes.
 - An exception's longest edge is the longest distance in its outline, and not in its tie. Exactly the allowance isn't a fault, and a millionth of a square foot more is allowed for rounding.

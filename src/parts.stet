@@ -83,7 +83,7 @@ fn read_part(words: [Token], span: Span, is_parcel: Bool) -> Part {
 
 // Whether an exception's opening words move on to something else, which its clauses may be about.
 fn is_parted(opening: [Token]) -> Bool {
-  words = opening.filter(word => word.kind is not :aside)
+  words = opening.filter(word => word.kind is not :aside and word.quote is none)
   var starts_sentence = false, follows_subject = false
   for at, word in words {
     if word.kind is :word {

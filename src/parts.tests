@@ -176,6 +176,7 @@ const openings: List<(Str, Link)> = [
   (" SUBJECT_TO A ROAD", :broken),
   (" and taxes._The lease has a lane", :broken),
   (" and gas._Tenant has a lane", :broken),
+  (" and “the minerals.”_“The Lane” is leased", :broken),
   (" AND GAS.\n\nTENANT HAS A LANE", :broken),
   (" and gas._ALSO EXCEPTING a lane", :renewed),
   (", and except a lane", :renewed),
