@@ -1,9 +1,12 @@
 # Notes
 
 ## Open questions
-- **Should the way back be written more finely when a minute or a hundredth of a foot is too coarse?** It isn't, and then it isn't offered, since rule 4 outranks "whenever". At a tolerance of 1 foot, that can happen once the miss is over about 6,875 feet. At a tolerance of 0, it happens to nearly every slant.
+- **Should a plain "north" be a second direction wherever "northerly" is?** It isn't before a word such as "past", since that's among the reviews' findings that stay as they are. So "south past the barn 520 feet, from which an oak bears N 80 E" is still drawn along the oak's bearing.
+- **May a plain compass word that Ctrl-R leaves alone point against the bearing?** It may, as in "along the canal north, S 0 E 1320 feet". Otherwise "which flows south, S 0 E" could be read but not reversed, against rule 1.
 
 ## Rules that must always hold
+These are about my words as they're read. README.md's limits say which wording is misread.
+
 1. If my description can be read, it can be reversed, unless an outline both misses by more than my tolerance and ends with a clause that doesn't arrive. What's read as the words about a corner stays with that corner. Whatever I can reverse once I can reverse again, and get back every bearing and distance exactly, in every part.
 2. There's no acreage if any outline crosses itself.
 3. There's no acreage if any outline misses closing by more than my tolerance.
@@ -37,7 +40,7 @@
 - While the caret is in any tie, all ties count toward the scale. They always do in the saved sketch. In a part's opening words, the caret highlights the point that they name, if that's in sight.
 - A clause that can't be read is left out of the sketch, and the edges after it are drawn from where the one before it ended. Until it's mended there's no acreage, fix or reversal.
 - A dot ends a sentence if a capitalized word follows, other than a compass word. It doesn't after what could be an abbreviation, which is any word of up to three letters but an ordinary one in lower case, such as "row". Even then it does before a word such as "The", "An" or "This", and after a distance. If that one's unit is capitalized, as in "20 FT. ROAD", it only does before those words and "A".
-- A number is written in digits, with at most six decimal places. Fractions, and sums such as "10 chains 25 links" or "2 miles and a half", are refused. So is a length that's followed by another number, as in "640 feet, 3 rows from the barn", unless that one starts an offset or numbers the next clause. "Row 1, 320 feet" is 320 feet, and so is "the canal 1, 320 feet".
+- A number is written in digits, with at most six decimal places. Fractions, and sums such as "10 chains 25 links" or "2 miles and a half", are refused. So is a length that's followed by another number, as in "640 feet, 3 rows from the barn", unless that one starts an offset or numbers the next clause. A reversal doesn't keep such numbers in order. "Row 1, 320 feet" is 320 feet, and so is "the canal 1, 320 feet".
 - Two apostrophes, a double prime, and any mark in parentheses neither open nor close a quotation. The start of a line counts as a space. A mark that could open a quotation does, even as it closes one that was left open, as the second does in `"Home Ditch and "Road 28"`.
 - Inside a bearing, the mark that closes a quotation is still seconds.
 - Beside an edge's length, another measure is refused as a second distance even if it couldn't be the length, as in "along an existing 20 foot road 640 feet". It's passed over if it comes straight after "a", "an", "the", "said" or "its", or straight before "from", "wide" or words such as "west of".
@@ -46,18 +49,18 @@
 - A "beginning" with no "of" excuses every later measure about that corner, even if a "beginning of" comes before or after it, unless the edge goes on at the end of a tie. "The point of beginning of this tract" is a "beginning of". Words in parentheses don't part a "beginning" from its "of".
 - A distance is more than 0 and at most 1,000,000 feet, since the ground is taken to be flat. A tolerance is from 0 to the same. A foot is the international foot.
 - "Northeast" is exactly North 45 degrees East. "Northerly" isn't a direction. The letter in "along row E" is a name, but the one in "along the row E" is a direction.
-- Beside a bearing, a compass word is passed over as its drift, as in "north along the canal, N 12 E 640 feet". It's a second direction if it's more than 45 degrees from the bearing, or if the bearing comes last and other words part it from the distance, as in "north 640 feet, from which an oak bears N 12 E". One that Ctrl-R doesn't turn, as in "which flows north", may also be within 45 degrees of the opposite bearing, so that the reversed words can be read.
+- Beside a bearing, a compass word is passed over as its drift, as in "north along the canal, N 12 E 640 feet". If it could be a direction by itself, which that of "north past the barn" couldn't, it's a second direction if it's more than 45 degrees from the bearing, or if the bearing comes last and other words part it from the distance, as in "north 640 feet, from which an oak bears N 12 E". One that Ctrl-R doesn't turn, as in "which flows north", may also be within 45 degrees of the opposite bearing, so that the reversed words can be read.
 - A word such as "southerly" is held to the direction in the same way, wherever Ctrl-R would turn it, even if that direction is one word. Neither "due" nor a compass word parts the direction from the distance, so "520 feet southerly, due South" is read.
 - The words for a curve are "arc", "arcs", "circular", "radius" and any that starts with "curv". Besides README.md's rule, one is refused among the words about a corner if it's within three words or marks after "along", "following", "around" or "with".
-- An angle in words, such as "twelve degrees", is refused, and so is one like 12°.30'. So are degrees that have a minus sign, which is a hyphen or a dash after a space and straight before the bearing's first number.
+- An angle in words is refused if it says "degrees", and so is one like 12°.30'. So are degrees that have a minus sign, which is a hyphen or a dash after a space and straight before the bearing's first number.
 - A miss of exactly the tolerance closes. The area is measured as if a straight line closed the gap, so it's the same in both directions, and no edge may pass through that line.
 - The tolerance isn't remembered between sessions. The saved sketch says which one was used.
 - A last edge that overshoots the start and nicks the first edge isn't a crossing, if the two cross within the tolerance of both the start and the end. Nor is it one, wherever they cross, if the end is on the first edge or the start is on the last, give or take about a millionth of a foot for each edge, since rounding can do that.
 - An outline that only touches itself, or comes within about a thousandth of a foot of that, counts as crossing.
 - A slip is one of these, in one clause: a compass word or a whole direction turned around, either half of a word such as "northeast" or "NE" turned around, two neighboring digits swapped, one digit wrong, missing or extra, a misplaced decimal point, the wrong unit, or an angle in degrees measured from east or west. "North" for "East" isn't one, and nor is a clause that's missing or repeated. A compass word that's turned keeps its form and capitals, and that slip is called "the wrong way". Digits aren't swapped across a point, and a point is only moved among the digits that are written.
 - Fixes are offered once there are three edges. At most nine are, and for each direction or distance just the slip that leaves the smallest gap. The slips that leave the smallest gap come first, but any that leave a crossing come after the other slips, say so, and are the first to be left out. Beyond 100 clauses in all, not every change may be tried, so one that leaves no crossing can be missed.
-- The way back is offered as a fix if the reported outline misses its start and its last clause doesn't arrive. It adds a clause with the report's bearing and the miss to a hundredth of a foot, which says "true" if that part's tie does. It's listed after the slips, or in place of the ninth. The report doesn't count it as a slip, and does count a slip that it displaces. It isn't offered if its distance would be 0 or over 1,000,000 feet.
-- That clause goes at the end of the last clause's sentence, and before any exception. A blank line ends the sentence too, but nothing inside a quotation does. It goes before any punctuation, "and" or "running" that's left at the end, and before an "also", "but", "less", "reserving", "save" or "saving" that leads up to an exception. If that place would cut the last clause so that it couldn't be read, it goes after all of that clause's words. A space follows it if it would run into the next word.
+- The way back is offered as a fix if the reported outline misses its start and its last clause doesn't arrive. It adds a clause with the report's bearing and the miss to a hundredth of a foot, which says "true" if that part's tie does. It's listed after the slips, or in place of the ninth. The report doesn't count it as a slip, and does count a slip that it displaces. It isn't offered if its distance would be 0 or over 1,000,000 feet. It's never written more finely, even where that leaves it out or makes the outline cross itself.
+- That clause goes at the end of the last clause's sentence, by the rule for dots above, and before any exception. A blank line ends the sentence too, but nothing inside a quotation does. It goes before any punctuation, "and" or "running" that's left at the end, and before an "also", "but", "less", "reserving", "save" or "saving" that leads up to an exception. If that place would cut the last clause so that it couldn't be read, it goes after all of that clause's words. A space follows it if it would run into the next word.
 - Reversing moves the words about each edge and corner, and only turns compass words among those about an edge. Parentheses and the dot of "ft." don't keep two words apart, and a word in two halves, such as "north-easterly" or "N.E.", is turned whole. Where moved words would run together, it adds a space or a semicolon, as in "along Elm Rd; Iron pin here", and reversing again doesn't take that out.
 - The dot of a word such as "ft." moves with it in a reversal, unless it ends a sentence, as it does before "Thence", a blank line or the end of a part. Where the word comes to end a sentence, one dot does for both, and reversing again leaves that dot there.
 - For a reversal, a compass word *places* something before "of", before a measure and "from", or after "being", "distant", "lies", "located", "lying" or "situated". So it does straight before "from", unless it follows "thence", "running" or "continuing". It's a *name* after "the", "said", "its" or "most" (unless "direction" follows), before a noun such as "line" or "fence", in quotation marks, or as a letter in "rows D, E". So is a capitalized one beside another capitalized word, as in "West Side Canal" or "Mr. West", or after "by" or "of". A word such as "Along" makes no name, and a word such as "Westerly" never ends one.

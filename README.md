@@ -28,9 +28,9 @@ It misses by 180 feet, so there's no acreage. Press Ctrl-F and then 2 to change 
 | Ctrl-C | Quits at once, and keeps unsaved words in a new file such as `unsaved-1.txt` |
 
 ## Writing a clause
-Each edge is a clause that begins with "thence", and has one direction and one distance in either order. Other prose may stand around them. Words about the corner come last, after "to", and anything in parentheses is passed over.
+Each edge is a clause that begins with "thence", and has one direction and one distance in either order. Other prose may stand around them. Words about the corner come last, after "to", and anything in parentheses is passed over, unless it has a "thence". Some wording is misread without warning, so see "Other limits" too.
 
-- **Directions:** `North 12 degrees 30 minutes East`, `N12°30'15"E`, `N. 12.5 deg. E.`, `N 12-30 E`, `due West` or `northeast`.
+- **Directions:** `North 12 degrees 30 minutes East`, `N12°30'15"E`, `N. 12.5 deg. E.`, `N 12-30 E`, `due West` or `northeast`. Degrees with a minus sign, as in `N -12 E`, are refused, but the hyphen in `N-12 E` or `N - 12 E` is no sign. Write `N 12 W`.
 - **Distances:** `1,320.5 feet`, `640 ft` or `640'`, or a number of yards, meters, rods, chains, links, miles or inches.
 
 The words that were read are bold, and the line above the keys says what they were read as. A clause that can't be read turns red, and the report says why.
@@ -52,7 +52,7 @@ A measure, which is a number and its unit, can be the edge's length only if both
 - Straight after it comes the end of the clause, punctuation, a parenthesis, a direction (even a rough one, such as "northerly"), or a linking word. Those are **across, along, and, at, containing, farther, following, further, more, on, over, parallel, running, through, to, toward** and **with**, and **in** before "a", "an", "the" or "all". The dot in "20 ft. road" or "20 FT. ROAD" and the hyphen in "20 foot-wide road" aren't punctuation.
 - It doesn't come straight after "the", "said" or "its" and a compass word, as in "the east 330 feet" or "said easterly 330 feet".
 
-An offset, such as "30 feet west of the canal", is never the length. A clause with no measure that can be its length is refused, as needing a distance.
+An offset that's worded like "30 feet west of the canal" or "30 feet from the canal" isn't the length. A clause with no measure that can be its length is refused, as needing a distance.
 
 Two lengths are never added up. If the words about the corner have a measure that could be a length, as in "30 feet to an iron pin and continuing 610 feet to the canal", the clause is refused as having a second distance. So it is for any measure between "continuing", "continues" or "then" and the next "to". Otherwise these are passed over there: an offset, a landmark's bearing and distance ("an oak bears N 40 E 30 feet"), and anything in parentheses.
 
@@ -79,7 +79,7 @@ A reversal turns each edge's own direction around. It turns another compass word
 Even there, it leaves a name alone, and a word that places something, as in "westerly of" or "westerly 30 feet from". **The rule goes by the neighboring words, so read the result:**
 
 - "Along Elm Road northerly, N 12 E" keeps its "northerly". Write "thence northerly along Elm Road".
-- "Along a ditch running southerly" is turned, though it's the ditch that runs. So is a name that doesn't look like one, as in "the seller, West, in 1985". Put such words in parentheses.
+- "Along a ditch running southerly" is turned, though it's the ditch that runs. So is a name that doesn't look like one, as in "the seller, West, in 1985". Either is refused as a second direction if it points another way than the edge. Put such words in parentheses.
 - In capitals, a word may be taken for a name, as in "ALONG THE CANAL SOUTH S 5 E". Write "THENCE SOUTHERLY ALONG THE CANAL".
 - "Nly", "upstream", "left", "from said post", the words about a corner and anything in parentheses are never changed.
 
@@ -94,9 +94,9 @@ Press Ctrl-F and then 1, and it ends `to the canal; thence S 73°05' W 1,306.48 
 
 It's offered if the outline that's reported misses its start, has three edges or more, and ends with a clause that doesn't arrive (see below). The bearing is to the nearest minute, and the distance to the nearest hundredth of a foot. It says "the true point of beginning" if that part's tie does. It's listed after the slips, or in place of the ninth, and says if the outline then crosses itself. **It closes the gap whatever caused it, so check the other sides first.**
 
-**It isn't offered if those rounded figures would still miss by more than the tolerance.** At 1 foot, that can happen once the miss is over about 6,875 feet, and at 0 it nearly always does on a slant. A larger tolerance brings it back.
+**It isn't offered if those rounded figures would still miss by more than the tolerance.** At 1 foot, that can happen once the miss is over about 6,875 feet, and at 0 it nearly always does on a slant. A larger tolerance brings it back. **The rounding can also make a narrow block cross itself.** Then write its bearing to the second yourself.
 
-The clause goes at the end of the last clause's sentence, and before any exception, along with words such as the "save and" of "save and except". That sentence ends at a blank line, or by the rule for dots above. So the clause comes after the acres in "to Elm Rd. Containing 4.4 acres", and **straight after "Calif" in "to the Calif. Aqueduct".**
+The clause goes at what's taken for the end of the last clause's sentence, and before any exception, along with words such as the "save and" of "save and except". That sentence ends at a blank line, or by the rule for dots above. So the clause comes after the acres in "to Elm Rd. Containing 4.4 acres", and **straight after "Calif" in "to the Calif. Aqueduct".**
 
 ## Ties and exceptions
     Commencing at the northwest corner of Section 9;
@@ -113,7 +113,7 @@ The clause goes at the end of the last clause's sentence, and before any excepti
 
 Clause 1 is a tie, 2 to 5 are the parcel, and 6 to 9 are exception 1. It's "18.852 acres (821,200 sq ft): 20.000 less 1.148 excepted". Each figure is rounded separately.
 
-**There's only one parcel.** Give another its own folder. The clause that returns to the point of beginning is refused if more follow it, unless they're an exception's. A tie of three or more clauses that ends within 10 feet of its own start is really an outline, so its last clause is refused too. **But a parcel that misses by more than 10 feet is still read as a tie to what follows,** if it has no tie, and opens with "commencing" or returns to the "true" point of beginning. And a real tie can't end that near its start, unless it has just one or two clauses.
+**There's only one parcel.** Give another its own folder. The clause that returns to the point of beginning is refused if more follow it, unless they're an exception's. A tie of three or more clauses that ends within 10 feet of its own start is really an outline, so its last clause is refused too. **But a parcel that misses by more than 10 feet is still read as a tie to what follows,** if it has no tie, and opens with "commencing" or returns to the "true" point of beginning. Start what follows with "EXCEPTING". And a real tie can't end that near its start, unless it has just one or two clauses.
 
 **Parts.** "Except" or "excepting", in the words about a corner or in an exception's opening words, starts an exception. What comes before the first is the parcel. Each part has opening words, perhaps a tie, and an outline. **Anywhere else those two words are passed over without warning,** so write "1320 feet; excepting …" with a semicolon, and not a comma. In the wording below, capitals don't matter, parentheses are passed over, "said" or "the said" may stand for "the", and "place" for "point".
 
@@ -133,6 +133,27 @@ An exception's clauses are *parted* from their "except" if its opening words say
 The report names the first part at fault. The gap and the fixes are that part's, or else the parcel's. A fix is judged by its own outline alone, so it may leave an exception outside the parcel.
 
 **Sketches.** The parcel is solid, ties are dashed and exceptions are dotted. On screen, ties only count toward the scale while the caret is in one. The saved sketch shows them whole, and says what's taken off and what isn't.
+
+## Other limits
+**None of these gets a warning.** REVIEWS.md has them in full.
+
+| These words | What happens | Instead |
+|-|-|-|
+| "Beginning at the well and running North 900 feet" | A side with no "thence" is dropped | Write "running thence North 900 feet" |
+| "(the old deed says thence South 1300 feet)" | It's drawn as an edge, and a reversal garbles it | Leave "thence" out of parentheses |
+| "along a line 30 feet, more or less, from the canal", "30 feet to the west of" or "30 feet at right angles from" | In a clause with no length, the offset is taken for it | Give the length, and put the offset in parentheses |
+| "S. Twelve E.", "South, Twelve East" or "SOUTH AND WEST" | It's drawn due South | Write the angle in digits: "S 12 E" |
+| "north past the barn, S 0 E" | A plain compass word before a word such as "past" isn't compared with the bearing | Write "northerly", or put a comma after "north" |
+| "(1) thence …; (2) thence …" | A reversal jumbles the numbers | Number the clauses after reversing |
+| "to the point of beginning of the Smith tract", or a later "The pump at the point of beginning is shared" | The clause arrives. So it may end a tie, gets no way back and doesn't stop Ctrl-R | Put the mention in parentheses |
+| "to true point of beginning", or any other misreading | The miss that would show it is closed by the way back, for a wrong acreage | Write "to the true point of beginning", and check each clause first |
+| "Commencing … to the point of commencement. LESS a lot: …", where the lot has a tie | Even a parcel that closes exactly becomes part of that tie, and the lot's acreage is given. So it does after an "excepting" that's passed over | Write "to the point of commencement. EXCEPTING a lot: …" |
+| "1320 feet, excepting the north half", "LESS the north 330 feet", "(excepting …)" or the strip in "EXCEPTING the north 330 feet and a homesite: …" | That ground is still counted | Give each piece its own "; excepting" and its own clauses |
+| "All of Lot 4, EXCEPTING a homesite: Beginning …" | The homesite is reported as the parcel | Give the parcel's own clauses first |
+| "Beginning 1000 feet west of a pin at the point of beginning", or a lane outside the parcel that's no wider than the tolerance | An exception that's wholly outside the parcel is taken off | Place it with a tie, and keep the tolerance small |
+| "to the canal." before "2. Term.", "West Side Water" or "(See Exhibit A.)" | The way back goes into that later sentence | Leave a blank line after "canal." |
+| "to the canal, expressly excepting" or "; subject to, and excepting" | The way back goes into the middle of the phrase | Write "to the canal. Excepting …" |
+| "to Smith Bros. Ranch" | The way back or a reversal can split a name at its dot | Write "Brothers" |
 
 ## What's proved
 These are about the directions and distances as they were read. Reading them from the prose is only tested, and so is deciding which clauses are a tie or an exception. **So words that are misread can still get a wrong acreage.** Also only tested are the trigonometry that turns a clause into an edge, and all that's written or drawn on the screen and in the saved sketch.
@@ -171,7 +192,9 @@ Besides the examples, these run on generated input:
 - **Slips** of every kind are made in outlines that close. Each has to be undone, unless another change to the same words is as good, and those that are found are compared with a search of every slip (src/fixes.tests).
 - **Outlines that lack a side,** with jumbled words after the last clause, have to be offered the way back. It has to close them, and leave every other clause read as it was (src/fixes.tests).
 - **Quoted names** are put in each part of a clause, and mustn't change how it's read. Which marks are inches is compared with a model of the rule (src/clauses.tests).
-- **Jumbled descriptions** that can be read have to be reversed, and reversed again (src/reversal.tests).
+- **Compass words and dots** are put all through a clause, each marked with what a reversal should do to it. The reversed words have to be exactly those (src/reversal.tests). A word such as "southerly" is tried against the direction in each kind of place (src/calls.tests).
+- **Words about a curve,** and **an exception's opening words,** are put in any order, and compared with models of their rules (src/clauses.tests and src/parts.tests).
+- **Jumbled descriptions** that can be read have to have their words reversed, and reversed again. A reversal mustn't change whether an outline has to be closed first (src/reversal.tests).
 - **Sessions** of typing, undoing, reversing, fixing and saving, with a failing disk and a second editor, have to leave the screen as a new editor would draw it, and the files as a model says (src/view.tests).
 
 The sketch's drawing is tested on examples. Saving is also tested with crashes, power cuts, a full disk and two editors at once. test/run.stet takes 2,002 clauses through the built program, alone and with 400 exceptions.
@@ -179,7 +202,7 @@ The sketch's drawing is tested on examples. Saving is also tested with crashes, 
 ## Where things are
 | In src/ | What it does |
 |-|-|
-| tokens, phrases, measures, pieces, calls, beginnings, clauses, parts | Read prose into parts and their courses |
+| tokens, phrases, measures, pieces, calls, headings, beginnings, clauses, parts | Read prose into parts and their courses |
 | plane, course, segments, segment_proofs, survey, crossing_proofs, overlap | Geometry: the miss, crossings, area and shared ground |
 | tract, strays | Lay each part out on the ground, and hold an exception to its allowance |
 | plat, report | All that follows from a text, and the sentences that say it |

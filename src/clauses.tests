@@ -616,3 +616,9 @@ test "an edge that follows a curve is refused, in any order of words about its c
     expect readings("thence North 30 feet to a post{words};") == [expected]
   }
 }
+
+test "a blank line ends the sentence where README.md says that a dot doesn't" {
+  later = each("2. Term.", "West Side Water keeps a lane.", "(See Exhibit A.) The rent is due.")
+  expect not ends_at_bar("feet to the canal|. {later}", false)
+  expect ends_at_bar("feet to the canal|.\n\n{later}", false)
+}

@@ -1,6 +1,6 @@
 import ./samples {
-  block, block_and_lane, block_less_lot, block_with, bow_tie, home, jogged_block, misworded, ranch,
-  tied_block,
+  block, block_and_lane, block_less_lot, block_with, bow_tie, home, jogged_block, misworded,
+  plain_block, ranch, tied_block,
 }
 
 fn summary(text: Str, tolerance: plane.Length = foot) -> Text {
@@ -245,4 +245,38 @@ test "clauses that follow on from their “except” are taken off" {
   )
 
   expect acreage(plat.of(text, foot)) == "18.182 acres (792,000 sq ft): 20.000 less 1.818 excepted"
+}
+
+test "README.md's limits are misread as it says, and what it says to write instead isn't" {
+  (words, read_as, mended, then) = each(
+    ("N - 12 E 9 feet", "N 12° E 9 ft", "N 12 W 9 feet", "N 12° W 9 ft"),
+    ("S. Twelve E. 9 feet", "South 9 ft", "S 12 E 9 feet", "S 12° E 9 ft"),
+    ("N 9 feet to a post on a curve", "North 9 ft", "N 9 feet to a post along a curve", "a curve"),
+    ("north past it, S 0 E 9 feet", "South 9 ft", "north, past it, S 0 E 9 feet", "second"),
+    (
+      "South along a line 30 feet, more or less, from the canal",
+      "South 30 ft",
+      "South 9 feet along a line (30 feet, more or less, from the canal)",
+      "South 9 ft",
+    ),
+    (
+      "along the canal southerly, 9 feet, from which an oak bears N 80 E",
+      "N 80° E 9 ft",
+      "along the canal, South 9 feet to a post, from which an oak bears N 80 E",
+      "South 9 ft",
+    ),
+  )
+
+  expect clause(plat.of("thence {words}", foot), 0) == "Clause 1: {read_as}"
+  expect clause(plat.of("thence {mended}", foot), 0).contains(then)
+}
+
+test "README.md's easements that the rule misses are still taken off" {
+  words = each(
+    "EXCEPTING all oil and gas; together with an easement:",
+    "EXCEPTING ALL OIL AND GAS. TENANT HAS AN EASEMENT:",
+    "EXCEPTING all oil and gas. West Side Water has an easement:",
+  )
+
+  expect acreage(plat.of(block_and_lane(words), foot)).starts_with("18.182 acres")
 }
