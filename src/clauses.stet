@@ -119,24 +119,32 @@ fn reading_of(walk: [Token], rest: [Token]) -> Reading {
 
 // Whether the words about a corner say that the edge follows a curve, and doesn't just end at one.
 fn follows_curve(corner: [Token]) -> Bool {
+  // A whole lease may follow the last corner, so its words aren't copied without need.
+  if not corner.any(word => is_about_curve(word.text)) { return false }
   words = corner.filter(word => word.kind is not :aside)
-  var is_following = false
   for at, word in words {
-    if is_following and is_about_curve(word.text) { return true }
     if word.text == "curving" and text_at(words, at - 1) is "," | "and" { return true }
-
-    follows = word.text is "along" | "following" | "around"
-    if (follows or word.text == "with")
-        and words[at + 1..].first_items(3).any(next => is_about_curve(next.text)) {
-      return true
-    }
-
-    is_following = follows
-      or (is_following and word.text is not "to" | "beginning" and not is_sentence_break(words, at))
+    if is_about_curve(word.text) and is_followed(words, at) { return true }
   }
 
   false
 }
+
+// Whether a word such as "along" leads up to the curve that's named here.
+fn is_followed(words: [Token], curve: Size) -> Bool {
+  if words[..curve].last_items(3).any(word => says_to_follow(word) or word.text == "with") {
+    return true
+  }
+
+  for at in reverse 0..curve {
+    if says_to_follow(words[at]) { return true }
+    if at == 0 or words[at].text is "to" | "beginning" or is_sentence_break(words, at) { break }
+  }
+
+  false
+}
+
+fn says_to_follow(word: Token) -> Bool { word.text is "along" | "following" | "around" }
 
 pub fn ends_walk(words: [Token], at: Size) -> Bool {
   match words[at].text {
