@@ -569,3 +569,56 @@ test "every dot stays with its word or at its sentence's end, and none is double
   met_back = met[..count - 1].reversed() + [met[count - 1]]
   expect reverse(there) == punctuated(ends.reversed().map(end => "South 9 {end}"), met_back, links)
 }
+
+// Puts these words in the block's second clause, and expects a reversal to give `back` for them.
+fn expect_reversed_in_block(words: Str, back: Str) {
+  text = plain_block.replace("South 1320 feet", words)
+  once = reverse(text)
+  expect once
+    == "Beginning at the well; thence South 1320 feet; thence East 660 feet; thence {back}; "
+      + "thence West 660 feet to the point of beginning."
+  expect report.acreage(plat.of(each(text, once), foot)) == "20.000 acres (871,200 sq ft)"
+  expect reverse(once) == text
+}
+
+test "a reversal doesn't change which quarter of the section is named" {
+  ground = each(
+    "the NE 1/4, SW 1/4 of Section 9",
+    "the N 1/2, NE1/4, SW1/4 of Section 9",
+    "the NE¼, SW¼, Section 9",
+    "Lot 4, W½ of Section 9",
+    "Lot 4, NW/4 of Section 9",
+    "Lot 4, S.W. 1/4 of Section 9",
+    "Lot 4, northwest one-quarter of Section 9",
+  )
+
+  line = "1320 feet along the east line of {ground}"
+  expect_reversed_in_block("S 0 E {line}", "N 0 W {line}")
+}
+
+test "a reversal turns the edge, but not what it runs along" {
+  words = each(
+    "S 0 E along the road, East 14th Street 1320 feet",
+    "S 0 E 1320 feet along the road, N. 7th Street",
+    "S 0 E 1320 feet along the lateral, E-4",
+    "southerly along Lot 4, SW 1/4 of Section 9, S 0 E 1320 feet",
+    "along the canal north, S 0 E 1320 feet",
+  )
+
+  expect_reversed_in_block(words, words.replace("S 0 E", "N 0 W").replace("southerly", "northerly"))
+}
+
+test "a word for the way that an edge is walked is turned, even before a number" {
+  (words, back) = each(
+    ("along Lot 4, South 1320 feet", "along Lot 4, North 1320 feet"),
+    ("along Lot 4, S-0-E 1320 feet", "along Lot 4, N-0-W 1320 feet"),
+    ("leaving the road, south 1320 feet, S 0 E", "leaving the road, north 1320 feet, N 0 W"),
+    ("south 3 rows from the barn, S 0 E 1320 feet", "north 3 rows from the barn, N 0 W 1320 feet"),
+    (
+      "leaving the road, southerly 3 rows from the barn, S 0 E 1320 feet",
+      "leaving the road, northerly 3 rows from the barn, N 0 W 1320 feet",
+    ),
+  )
+
+  expect_reversed_in_block(words, back)
+}
