@@ -622,3 +622,118 @@ test "a word for the way that an edge is walked is turned, even before a number"
 
   expect_reversed_in_block(words, back)
 }
+
+// In these, # is a compass word and its number, and @ is the edge's bearing. Each says whether
+// the word is straight after "thence", "running", "continuing" or "due". With no number, it would
+// be turned in all of them.
+const numbered_places = [
+  ("#, @ 640 feet", true),
+  ("(as fenced) #, @ 640 feet", true),
+  ("@ 640 feet along the road and running #", true),
+  ("leaving the road and continuing #, @ 640 feet", true),
+  ("@ 640 feet along the road, due #", true),
+  (", #, @ 640 feet", false),
+  ("along Lot 4, #, @ 640 feet", false),
+  ("@ 640 feet along the NE 1/4, #", false),
+  ("@ 640 feet #", false),
+  ("640 feet @ #", false),
+  ("640 feet @ and #", false),
+]
+
+const numbers = [
+  "4",
+  "1,320.5",
+  "1/4",
+  "1 / 4",
+  "/4",
+  "1/16th",
+  "¼",
+  "⅙",
+  "¹\u{2044}₄",
+  "1½",
+  "1 1/2",
+  "1-1/2",
+  "4 and 1/2",
+  "zero",
+  "four",
+  "seventeen",
+  "twenty-five",
+  "thirty (30)",
+  "one hundred and six",
+  "thirteen hundred twenty",
+  "one thousand three hundred ten",
+  "one-quarter",
+  "one half (½)",
+  "three-fourths",
+  "one-sixteenth",
+  "one and one-half",
+  "two and a half",
+]
+
+// None of these gives the number before it a unit, though some have a measure of their own.
+const after_bare_number = [
+  "",
+  " of section 9",
+  " street",
+  " rows from the barn",
+  " acres",
+  " (30 feet)",
+  " 30 feet wide",
+  " thirty feet wide",
+  " and 30 feet west of the canal",
+  " a quarter mile west of town",
+]
+
+test "a plain compass word is left alone just if its number has no unit" (seed: u64) {
+  var rng = random.new(seed)
+  for _ in 0..20 {
+    (place, is_walked) = one_of(edit rng, numbered_places)
+    (word, other) = one_of(edit rng, [
+      ("north", "south"),
+      ("e", "w"),
+      ("ne", "sw"),
+      ("n.e", "s.w"),
+      ("north-east", "south-west"),
+      ("northerly", "southerly"),
+      ("north-easterly", "south-westerly"),
+    ])
+
+    gap = one_of(edit rng, [
+      " ",
+      "\n",
+      "\u{a0}",
+      ".",
+      ". ",
+      "-",
+      " – ",
+      "\u{2011}",
+      ".-",
+      " (sic) ",
+    ])
+    number = one_of(edit rng, numbers)
+    has_unit = rng.chance(0.3)
+    rest = if has_unit {
+      "{one_of(edit rng, [" feet", " chains", "-mile"])} west of the canal"
+    } else {
+      "{one_of(edit rng, after_bare_number)}"
+    }
+
+    is_turned = is_walked or has_unit or word.ends_with("erly")
+    now = if is_turned { other } else { word }
+    there = "thence {place.replace("@", "N 45 E").replace("#", "{word}{gap}{number}{rest}")}"
+    back = "thence {place.replace("@", "S 45 W").replace("#", "{now}{gap}{number}{rest}")}"
+    expect reverse(there) == back and reverse(back) == there
+  }
+}
+
+fn one_of<T: Copy>(edit rng: random.Rng, choices: [T]) -> T { choices[rng.below(choices.size)] }
+
+test "the edge's length gives no unit to a name that comes just before it" {
+  word = each("N", "E", "SW", "N.W.", "south", "West", "southeast")
+  number =
+    each("½", " one-quarter", "-four", " twenty", " 2nd", " first", " twelfth", " forty-second")
+  there = "thence S 0 E along the road, {word}{number} 1320 feet"
+  back = there.replace("S 0 E", "N 0 W")
+  expect reverse(there) == back and reverse(back) == there
+  expect reverse(there.upper_ascii()) == back.upper_ascii()
+}
