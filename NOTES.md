@@ -21,6 +21,7 @@ These are about my words as they're read. README.md's limits say which wording i
 12. One Ctrl-Z takes that clause out again.
 13. Ctrl-R turns no compass word but those that README.md's rule allows.
 14. Clauses that README.md's rule parts from their "except" are never taken off.
+15. Ctrl-R never changes a compass word that README.md's rule for a number after it makes part of a name.
 
 ## Other rules
 - A bearing or a distance in a part's opening words isn't drawn, and doesn't move its start.
@@ -64,6 +65,7 @@ These are about my words as they're read. README.md's limits say which wording i
 - Reversing moves the words about each edge and corner, and only turns compass words among those about an edge. Parentheses and the dot of "ft." don't keep two words apart, and a word in two halves, such as "north-easterly" or "N.E.", is turned whole. Where moved words would run together, it adds a space or a semicolon, as in "along Elm Rd; Iron pin here", and reversing again doesn't take that out.
 - The dot of a word such as "ft." moves with it in a reversal, unless it ends a sentence, as it does before "Thence", a blank line or the end of a part. Where the word comes to end a sentence, one dot does for both, and reversing again leaves that dot there.
 - For a reversal, a compass word *places* something before "of", before a measure and "from", or after "being", "distant", "lies", "located", "lying" or "situated". So it does straight before "from", unless it follows "thence", "running" or "continuing". It's a *name* after "the", "said", "its" or "most" (unless "direction" follows), before a noun such as "line" or "fence", in quotation marks, or as a letter in "rows D, E". So is a capitalized one beside another capitalized word, as in "West Side Canal" or "Mr. West", or after "by" or "of". A word such as "Along" makes no name, and a word such as "Westerly" never ends one.
+- The number that makes a compass word part of a name may be an ordinal, such as "first". Only a unit of length is a unit, so "west 40 acres" is a name. The unit is looked for after the whole number, as in "one and a half miles", "1/4 of a mile" or "20-foot", and never after a second one, as in "W½ 1320 feet". Parentheses don't keep the word from its number, as in "Southwest (SW) 1/4", but a dot that ends a sentence does.
 - A description can be saved in any state. Its sketch then says why there's no acreage.
 - Saving asks before it overwrites a description that something else has changed. A save that fails may leave no sketch, but never one for other words.
 - After a signal or a lost terminal, as after Ctrl-C, unsaved words go in a new `unsaved-N.txt`, or are printed if that fails. The editor names those files each time it starts, until they're deleted.

@@ -83,6 +83,13 @@ Even there, it leaves a name alone, and a word that places something, as in "wes
 - In capitals, a word may be taken for a name, as in "ALONG THE CANAL SOUTH S 5 E". Write "THENCE SOUTHERLY ALONG THE CANAL".
 - "Nly", "upstream", "left", "from said post", the words about a corner and anything in parentheses are never changed.
 
+A plain compass word, such as "west", "SW" or "S.W.", is part of a name if a number with no unit comes straight after it, as in "SW 1/4", "W½", "NW/4", "northwest one-quarter", "East 14th Street" or "E-4". Spaces, a dot or a hyphen may come between the two. That doesn't apply to the edge's own direction, to a word such as "southerly", or to one that's straight after "thence", "running", "continuing" or "due". This rule has limits too:
+
+- **A name that ends in its compass word, straight before the length, can still be turned,** so "R-17-E 1320 feet" becomes "R-17-W 1320 feet". Put a comma after the name, as in "S 0 E along R-17-E, 1320 feet", or give the length first.
+- So can a name whose number seems to have a unit, as in "Lot 4, W½ chain link fence", and the "N" of "Lot 4, N and W 1/2". Write "Lot 4, the W½" and "Lot 4, the N and W 1/2".
+- "Leaving the road, south 3 rows" keeps its "south", since only lengths have units. Write "southerly".
+- It doesn't keep a name from being read as a direction. "South 1320 feet along Lot 4, SW 1/4" and "S 0 E 1320 feet along Lot 4, W. ½" are refused, and **with no other direction, "along Lot 4, S. ½" is drawn South.** Put "the" before the name.
+
 The dot of "ft." moves with its word, unless it ends a sentence. So an "ft." that moves away from a sentence's end becomes "ft". Write "feet" to avoid that.
 
 ## The way back
@@ -192,7 +199,7 @@ Besides the examples, these run on generated input:
 - **Slips** of every kind are made in outlines that close. Each has to be undone, unless another change to the same words is as good, and those that are found are compared with a search of every slip (src/fixes.tests).
 - **Outlines that lack a side,** with jumbled words after the last clause, have to be offered the way back. It has to close them, and leave every other clause read as it was (src/fixes.tests).
 - **Quoted names** are put in each part of a clause, and mustn't change how it's read. Which marks are inches is compared with a model of the rule (src/clauses.tests).
-- **Compass words and dots** are put all through a clause, each marked with what a reversal should do to it. The reversed words have to be exactly those (src/reversal.tests). A word such as "southerly" is tried against the direction in each kind of place (src/calls.tests).
+- **Compass words and dots** are put all through a clause, each marked with what a reversal should do to it. So is a compass word before each kind of number, with a unit and without. The reversed words have to be exactly those (src/reversal.tests). A word such as "southerly" is tried against the direction in each kind of place (src/calls.tests).
 - **Words about a curve,** and **an exception's opening words,** are put in any order, and compared with models of their rules (src/clauses.tests and src/parts.tests).
 - **Jumbled descriptions** that can be read have to have their words reversed, and reversed again. A reversal mustn't change whether an outline has to be closed first (src/reversal.tests).
 - **Sessions** of typing, undoing, reversing, fixing and saving, with a failing disk and a second editor, have to leave the screen as a new editor would draw it, and the files as a model says (src/view.tests).
@@ -202,7 +209,7 @@ The sketch's drawing is tested on examples. Saving is also tested with crashes, 
 ## Where things are
 | In src/ | What it does |
 |-|-|
-| tokens, phrases, measures, pieces, calls, headings, beginnings, clauses, parts | Read prose into parts and their courses |
+| tokens, phrases, measures, pieces, numbers, calls, headings, beginnings, clauses, parts | Read prose into parts and their courses |
 | plane, course, segments, segment_proofs, survey, crossing_proofs, overlap | Geometry: the miss, crossings, area and shared ground |
 | tract, strays | Lay each part out on the ground, and hold an exception to its allowance |
 | plat, report | All that follows from a text, and the sentences that say it |

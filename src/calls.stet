@@ -4,6 +4,7 @@ part headings
 
 import ./course { Azimuth, Course, degree }
 import ./measures { is_plainly_length, says_to_go_on }
+import ./numbers { is_bare_number_next }
 import ./phrases {
   Phrase, angle_place, compass_point, compass_word_at, is_compass_word, is_number_at, text_at,
 }

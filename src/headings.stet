@@ -104,6 +104,7 @@ fn Edge.names_or_places(self, word: Phrase<Azimuth>) -> Bool {
     or (@text(next) == "right" and @text(next + 1) is "of" | "-")
     or @text(previous) is "the" | "said" | "its" | "most"
     or (is_quoted(@tokens, word.first) and not is_quoted(@tokens, @direction.first))
+    or @is_numbered_name(word)
     or @starts_name(word)
     or @ends_name(word)
 }
@@ -127,6 +128,13 @@ fn Edge.starts_offset(self, first: Size) -> Bool {
   }
 
   phrases.unit_at(@tokens, at) is not none and @text(@after(at + 1)) == "from"
+}
+
+// As in "SW 1/4", "East 14th Street" or "E-4", but not "thence south 3 rows".
+fn Edge.is_numbered_name(self, word: Phrase<Azimuth>) -> Bool {
+  previous = @before(word.first)
+  if starts_walking(@tokens, previous) or @text(previous) == "due" { return false }
+  not is_rough(@tokens, word) and is_bare_number_next(@tokens, word.end)
 }
 
 // As in "West Side Canal", "W. E. Smith" or "West and Jones", but not "WEST ALONG THE CANAL".

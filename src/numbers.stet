@@ -1,0 +1,104 @@
+// Finds where a number ends, whether it's in digits, in words or a fraction, to see if it has a
+// unit. It can't just pass over every numeral, since "W½ 1320 feet" has two numbers.
+import unicode
+import ./phrases { is_number_at, text_at, unit_at }
+import ./tokens { Token, word_set }
+
+// Whether a number with no unit starts here, perhaps after a dot or a hyphen.
+pub fn is_bare_number_next(tokens: [Token], from: Size) -> Bool {
+  first = skip_gap(tokens, if text_at(tokens, from) == "." { from + 1 } else { from })
+  end = end_of_fraction(tokens, first)
+    else end_of_mixed(tokens, first)
+    else end_of_whole(tokens, first)
+    else return false
+  unit_at(tokens, skip_gap(tokens, end)) is none
+}
+
+// Passes over hyphens and parentheses, as in "twenty-five (25) feet".
+fn skip_gap(tokens: [Token], from: Size) -> Size {
+  var at = from
+  while tokens.get(at)?.kind is some(:aside)
+      or text_at(tokens, at) is "-" | "\u{2010}" | "\u{2011}" {
+    at += 1
+  }
+
+  at
+}
+
+// As in "1,320" or "one hundred and twenty-five".
+fn end_of_whole(tokens: [Token], first: Size) -> Size? {
+  if is_number_at(tokens, first) { return first + 1 }
+  var rank = try rank_of(text_at(tokens, first)), end = first + 1
+  loop {
+    has_and = rank is :large and text_at(tokens, end) == "and"
+    at = skip_gap(tokens, if has_and { end + 1 } else { end })
+    next = rank_of(text_at(tokens, at)) else return end
+    if not can_follow(rank, next) { return end }
+    rank = next
+    end = at + 1
+  }
+}
+
+type Rank = small | tens | large
+
+table rank_of(word: Str) -> Rank? {
+  "zero" or "one" or "two" or "three" or "four" or "five" or "six" or "seven" => :small
+  "eight" or "nine" or "ten" or "eleven" or "twelve" or "thirteen" or "fourteen" => :small
+  "fifteen" or "sixteen" or "seventeen" or "eighteen" or "nineteen" => :small
+  "twenty" or "thirty" or "forty" or "fifty" or "sixty" or "seventy" => :tens
+  "eighty" or "ninety"    => :tens
+  "hundred" or "thousand" => :large
+  else                    => none
+}
+
+// "Twenty-four" is one number, but "four twenty" is two.
+table can_follow(rank: Rank, next: Rank) -> Bool {
+  :large | _      => true
+  _      | :large => true
+  :tens  | :small => true
+  _      | _      => false
+}
+
+// As in "1½", "1-1/2" or "one and a half". Without an "and", the words in "E-4 a quarter mile from
+// town" are another number.
+fn end_of_mixed(tokens: [Token], first: Size) -> Size? {
+  at = skip_gap(tokens, try end_of_whole(tokens, first))
+  if tokens.get(at)?.kind is not some(:word) { return end_of_fraction(tokens, at) }
+  if text_at(tokens, at) != "and" { return none }
+  next = skip_gap(tokens, at + 1)
+  end_of_fraction(tokens, if is_article(tokens, next) { next + 1 } else { next })
+}
+
+// As in "1/4", "/4", "¼" or "three-fourths", with the "of a" of "1/4 of a mile".
+fn end_of_fraction(tokens: [Token], first: Size) -> Size? {
+  at = skip_gap(tokens, end_of_whole(tokens, first) else first)
+  end = skip_gap(tokens, try end_of_denominator(tokens, at))
+  if text_at(tokens, end) == "of" and is_article(tokens, end + 1) { end + 2 } else { end }
+}
+
+fn end_of_denominator(tokens: [Token], first: Size) -> Size? {
+  word = text_at(tokens, first)
+  if denominators.has(word.trim_suffix("s")) { return first + 1 }
+  if word is "/" | "\u{2044}" and is_number_at(tokens, first + 1) {
+    has_suffix = text_at(tokens, first + 2).trim_suffix("s") is "nd" | "rd" | "th"
+    return if has_suffix { first + 3 } else { first + 2 }
+  }
+
+  var end = first
+  while is_fraction_mark(text_at(tokens, end)) { end += 1 }
+  if end > first { end } else { none }
+}
+
+// A mark such as ¼, or one of the small digits and the slash that a word processor builds one from.
+fn is_fraction_mark(mark: Str) -> Bool {
+  mark == "\u{2044}" or mark.chars.any(char => unicode.category(char) is :other_number)
+}
+
+fn is_article(tokens: [Token], at: Size) -> Bool { text_at(tokens, at) is "a" | "an" }
+
+// An ordinal such as "twenty-first" has the shape of a fraction, so it's read as one.
+const denominators = word_set("""
+  half quarter first second third fourth fifth sixth seventh eighth ninth tenth eleventh twelfth
+  thirteenth fourteenth fifteenth sixteenth seventeenth eighteenth nineteenth twentieth thirtieth
+  fortieth fiftieth sixtieth seventieth eightieth ninetieth hundredth thousandth
+  """)
