@@ -1,8 +1,7 @@
 # Notes
 
 ## Open questions
-- **Should a plain "north" be a second direction wherever "northerly" is?** It isn't before a word such as "past", since that's among the reviews' findings that stay as they are. So "south past the barn 520 feet, from which an oak bears N 80 E" is still drawn along the oak's bearing.
-- **May a plain compass word that Ctrl-R leaves alone point against the bearing?** It may, as in "along the canal north, S 0 E 1320 feet". Otherwise "which flows south, S 0 E" could be read but not reversed, against rule 1.
+- **Should a name such as "SW 1/4" also be passed over when a clause is read?** Its rule is only applied to Ctrl-R. So "South 1320 feet along Lot 4, SW 1/4" is refused, as is "S 0 E 1320 feet along Lot 4, W. ½". Passing over every such word would also pass over the "North 12" that's left of a mistyped bearing.
 
 ## Rules that must always hold
 These are about my words as they're read. README.md's limits say which wording is misread.

@@ -142,7 +142,7 @@ The report names the first part at fault. The gap and the fixes are that part's,
 **Sketches.** The parcel is solid, ties are dashed and exceptions are dotted. On screen, ties only count toward the scale while the caret is in one. The saved sketch shows them whole, and says what's taken off and what isn't.
 
 ## Other limits
-**None of these gets a warning.** REVIEWS.md has them in full.
+**None of these gets a warning.** REVIEWS.md has most of them in full.
 
 | These words | What happens | Instead |
 |-|-|-|
@@ -151,6 +151,7 @@ The report names the first part at fault. The gap and the fixes are that part's,
 | "along a line 30 feet, more or less, from the canal", "30 feet to the west of" or "30 feet at right angles from" | In a clause with no length, the offset is taken for it | Give the length, and put the offset in parentheses |
 | "S. Twelve E.", "South, Twelve East" or "SOUTH AND WEST" | It's drawn due South | Write the angle in digits: "S 12 E" |
 | "north past the barn, S 0 E" | A plain compass word before a word such as "past" isn't compared with the bearing | Write "northerly", or put a comma after "north" |
+| "along the canal north, S 0 E" | A plain compass word that Ctrl-R leaves alone may point against the bearing, so this is drawn South | Write "thence north along the canal", which is compared with the bearing |
 | "(1) thence …; (2) thence …" | A reversal jumbles the numbers | Number the clauses after reversing |
 | "to the point of beginning of the Smith tract", or a later "The pump at the point of beginning is shared" | The clause arrives. So it may end a tie, gets no way back and doesn't stop Ctrl-R | Put the mention in parentheses |
 | "to true point of beginning", or any other misreading | The miss that would show it is closed by the way back, for a wrong acreage | Write "to the true point of beginning", and check each clause first |
