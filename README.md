@@ -142,7 +142,7 @@ The report names the first part at fault. The gap and the fixes are that part's,
 **Sketches.** The parcel is solid, ties are dashed and exceptions are dotted. On screen, ties only count toward the scale while the caret is in one. The saved sketch shows them whole, and says what's taken off and what isn't.
 
 ## Other limits
-**None of these gets a warning.** REVIEWS.md has most of them in full.
+**None of these gets a warning.**
 
 | These words | What happens | Instead |
 |-|-|-|
