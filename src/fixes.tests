@@ -1,9 +1,10 @@
 import random
+import ./choices { jumble, one_of }
 import ./clauses
 import ./parts
 import ./report
 import ./reversal
-import ./samples { block, block_with, bow_tie, home, misworded, orchard, tied_block }
+import ./samples { block, block_with, bow_tie, home, misworded, net, orchard, tied_block }
 import ./slip_model { Edge, Part }
 
 fn suggested(text: Str, tolerance: plane.Length = foot) -> List<Text> {
@@ -151,9 +152,9 @@ test "the fixes are the best that a search of every slip finds" (seed: u64, loos
   var rng = random.new(seed), edges = slip_model.closed_outline(edit rng)
   for _ in 0..rng.between(1, 2) {
     index = rng.below(edges.size)
-    part = Part.all[rng.below(2)]
+    part = one_of(edit rng, Part.all)
     slips = slip_model.Slip.all.flat_map(slip => edges[index].after(slip, part))
-    edges[index] = rng.choice(slips) else panic("any edge can have a slip")
+    edges[index] = one_of(edit rng, slips)
   }
 
   tolerance = 1.0 + F64(loose) + 1.0 / 1024.0
@@ -223,7 +224,7 @@ test "a slip is found beside a quoted name" {
 fn acreages_once_turned(text: Str) -> List<Text> {
   suggest(plat.of(text, foot)).fixes
     .filter(fix => fix.change.kind is :slip(slip) and slip.label == "the wrong way")
-    .map(fix => report.acreage(plat.of(fix.change.applied_to(text), foot)))
+    .map(fix => net(fix.change.applied_to(text)))
 }
 
 test "“southeast” may be a slip for “southwest”" {
@@ -291,8 +292,7 @@ test "the way back closes the parcel and then its exception, each with its own t
   expect listed(once).last() is some(next) and next.starts_with("Add clause 9: North 250 feet")
   twice = after_last_fix(once)
   expect twice == "{once}; thence North 250 feet to the point of beginning"
-  expect report.acreage(plat.of(twice, foot))
-    == "18.852 acres (821,200 sq ft): 20.000 less 1.148 excepted"
+  expect net(twice) == "18.852 acres (821,200 sq ft): 20.000 less 1.148 excepted"
 }
 
 const three_sides = "thence East 50 feet; thence South 100 feet; thence West 50 feet"
@@ -355,13 +355,10 @@ const remarks = """
 
 test "the way back closes any outline, and adds to its words without changing them" (seed: u64) {
   var rng = random.new(seed)
-  words = remarks.words().list()
   for _ in 0..10 {
     edges = slip_model.closed_outline(edit rng)[1..]
-    var text = copy slip_model.description(edges).trim_suffix(" to a post;")
-    for _ in 0..rng.below(8) {
-      text += ["", " ", " ", " ", "\n\n"][rng.below(5)] + words[rng.below(words.size)]
-    }
+    remark = jumble(edit rng, remarks, ["", " ", " ", " ", "\n\n"], 7)
+    text = "{slip_model.description(edges).trim_suffix(" to a post;")}{remark}"
 
     // Half a minute is under 2 feet at the longest miss.
     current = plat.of(text, 2 * foot)

@@ -2,6 +2,7 @@
 // turned by some angle and written out in words, and its verdict is compared with that of a model,
 // which follows NOTES.md and uses none of the program's geometry.
 import random
+import ./choices { one_of }
 import ./plane { foot }
 import ./reversal
 
@@ -211,12 +212,12 @@ test "ties and exceptions leave the squares that the model counts, both ways rou
       peg = Peg { x: rng.between(-1, side - 1), y: rng.between(0, side - 2) }
       (width, height) = (rng.between(1, 3), rng.between(1, 3))
       lot = Lot { peg, width, height, notch: rng.below(min(width, height)) }
-      (name, origin) = [("beginning", parcel.peg), ("commencement", commencement)][rng.below(2)]
+      (name, origin) = one_of(edit rng, [("beginning", parcel.peg), ("commencement", commencement)])
       text += " Except a lot at the point of {name}{lot.words(origin, turn, edit rng)}"
       exceptions.push(lot)
     }
 
-    tolerance = [1, 50, 100, 199][rng.below(4)]
+    tolerance = one_of(edit rng, [1, 50, 100, 199])
     left = parcel.squares().size - exceptions.sum(lot => lot.squares().size)
     for words in [text, reversal.reverse(text)] {
       made = of(words, tolerance * foot)

@@ -1,6 +1,6 @@
 import ./samples {
-  block, block_and_lane, block_less_lot, block_with, bow_tie, home, jogged_block, misworded,
-  plain_block, ranch, tied_block,
+  block, block_and_lane, block_less_lot, block_with, bow_tie, home, jogged_block, misworded, net,
+  ranch, tied_block, twenty_acres,
 }
 
 fn summary(text: Str, tolerance: plane.Length = foot) -> Text {
@@ -158,8 +158,6 @@ test "a clause that's refused for where it stands stops the acreage, and says wh
   }
 }
 
-fn net(text: Str, tolerance: plane.Length = foot) -> Text { acreage(plat.of(text, tolerance)) }
-
 test "exceptions are taken off, even if they touch the parcel's edges or each other" {
   expect net("{tied_block} {home}") == "18.852 acres (821,200 sq ft): 20.000 less 1.148 excepted"
   expect net(ranch.replace("East 300", each("East 300", "East 200")))
@@ -204,11 +202,12 @@ test "an exception that strays is at fault before a later one that misses" {
 }
 
 test "there's no acreage if nothing is left" {
-  whole = "thence East 660 feet; thence South 1320 feet; thence West 660 feet; thence North 1320 ft"
   text = "{tied_block} Except, beginning at the point of beginning;"
-  expect net("{text} {whole}").starts_with("No acreage: nothing is left")
-  expect net("{text} {whole.replace("1320", "1320.5")}").starts_with("No acreage: nothing is left")
-  expect net("{text} {whole.replace("1320", "1319.999")}").starts_with("0.000 acres (1 sq ft)")
+  expect net("{text} {twenty_acres}").starts_with("No acreage: nothing is left")
+  expect net("{text} {twenty_acres.replace("1320", "1320.5")}")
+    .starts_with("No acreage: nothing is left")
+  expect net("{text} {twenty_acres.replace("1320", "1319.999")}")
+    .starts_with("0.000 acres (1 sq ft)")
 }
 
 test "an exception with no clauses isn't taken off, and keeps its number" {
@@ -231,7 +230,7 @@ test "an easement isn't taken off because something else was excepted" {
     "Tenant pays all costs except taxes. The lease includes the lane:",
   )
 
-  expect acreage(plat.of(block_and_lane(words), foot))
+  expect net(block_and_lane(words))
     == "No acreage: in exception 1, clause 5 and those after it may not be what's excepted. If "
       + "they are, write “EXCEPTING the lane: Beginning …” as one sentence, with no “subject to”."
 }
@@ -244,7 +243,7 @@ test "clauses that follow on from their “except” are taken off" {
     block_and_lane("EXCEPTING the lane:").replace("; thence East 60 ", ". Thence East 60 "),
   )
 
-  expect acreage(plat.of(text, foot)) == "18.182 acres (792,000 sq ft): 20.000 less 1.818 excepted"
+  expect net(text) == "18.182 acres (792,000 sq ft): 20.000 less 1.818 excepted"
 }
 
 test "README.md's limits are misread as it says, and what it says to write instead isn't" {
@@ -278,5 +277,5 @@ test "README.md's easements that the rule misses are still taken off" {
     "EXCEPTING all oil and gas. West Side Water has an easement:",
   )
 
-  expect acreage(plat.of(block_and_lane(words), foot)).starts_with("18.182 acres")
+  expect net(block_and_lane(words)).starts_with("18.182 acres")
 }

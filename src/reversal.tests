@@ -1,8 +1,10 @@
 import random
+import ./choices { one_of }
 import ./plane { foot }
 import ./plat
-import ./report
-import ./samples { block, block_with, home, misworded, plain_block, tied_block }
+import ./samples {
+  block, block_with, home, misworded, net, plain_block, plain_block_with, tied_block,
+}
 
 test "each edge is turned around, and each corner keeps its words" {
   expect reverse(block) == """
@@ -113,7 +115,7 @@ test "a sentence about a corner can move to follow a short word" {
     Beginning at the well. Thence East 300 ft. Thence North 640 feet along the row. {sentence}
     Thence West 300 feet. Thence South 640 feet to the point of beginning.
     """
-  expect report.acreage(plat.of(each(text, reverse(text)), foot)).starts_with("4.408 acres")
+  expect net(each(text, reverse(text))).starts_with("4.408 acres")
   expect reverse(reverse(text)) == text
 }
 
@@ -184,7 +186,7 @@ test "a measure after the point of beginning is passed over, both ways round" {
     thence West 300 feet to the point of beginning, subject to an easement of 20 feet.
     """
 
-  expect report.acreage(plat.of(each(text, reverse(text)), foot)).starts_with("4.408 acres")
+  expect net(each(text, reverse(text))).starts_with("4.408 acres")
   expect reverse(reverse(text)) == text
 }
 
@@ -220,22 +222,17 @@ const jumbled_words = """
   curving following ft. Co. containing
   """
 
-// Up to `most` words, not all of which have a space before them.
-fn jumble(edit rng: random.Rng, most: Int) -> Text {
-  var text = ""
-  words = jumbled_words.words().list()
-  for _ in 0..rng.between(0, most) {
-    text += ["", "", " ", " ", " ", " ", " ", "\n", "\n\n", "\u{a0}"][rng.below(10)]
-    text += words[rng.below(words.size)]
-  }
+// Not every word has a space before it.
+const jumbled_gaps = ["", "", " ", " ", " ", " ", " ", "\n", "\n\n", "\u{a0}"]
 
-  text
+fn jumble(edit rng: random.Rng, most: Int) -> Text {
+  choices.jumble(edit rng, jumbled_words, jumbled_gaps, most)
 }
 
 // Returns a clause that can be read. It may run straight into the next "thence".
 fn jumbled_clause(edit rng: random.Rng) -> Text {
   loop {
-    call = jumbled_calls[rng.below(jumbled_calls.size)]
+    call = one_of(edit rng, jumbled_calls)
     before = jumble(edit rng, 2)
     clause = "thence{before} {call}{jumble(edit rng, 7)}{if rng.chance(0.8) { " " } else { "" }}"
     if courses_in("{clause}thence N 1 ft") is some([_, _]) { return clause }
@@ -322,7 +319,7 @@ test "a block with quoted names has its acreage, and each name keeps its edge or
     thence West 300 feet to the point of beginning.
     """
 
-  expect report.acreage(plat.of(text, foot)).starts_with("4.408 acres")
+  expect net(text).starts_with("4.408 acres")
   expect reverse(text) == """
     Beginning at the well;
     thence East 300 feet;
@@ -358,8 +355,8 @@ test "an exception isn't lost behind an abbreviation that moves in front of it" 
 
 // Returns the words of a part up to its outline.
 fn jumbled_lead(edit rng: random.Rng, is_parcel: Bool) -> Text {
-  var lead: Text = if is_parcel { "" } else { ["Except", "EXCEPTING", "except"][rng.below(3)] }
-  lead += " {jumble(edit rng, 2)} commencing at the point of beginning{[" ", ";"][rng.below(2)]}"
+  var lead: Text = if is_parcel { "" } else { one_of(edit rng, ["Except", "EXCEPTING", "except"]) }
+  lead += " {jumble(edit rng, 2)} commencing at the point of beginning{one_of(edit rng, [" ", ";"])}"
   if rng.chance(0.5) {
     lead += "{jumbled_clause(edit rng)}thence W 9 ft to the point of beginning "
   }
@@ -375,7 +372,7 @@ test "whatever the words of its parts, what can be read can be reversed" (seed: 
       leads.push(jumbled_lead(edit rng, number == 0))
       text += leads[number]
       for _ in 0..rng.between(1, 3) { text += jumbled_clause(edit rng) }
-      text += ["", ". ", "; ", ". And ", "\n\n", " to the point of beginning, "][rng.below(6)]
+      text += one_of(edit rng, ["", ". ", "; ", ". And ", "\n\n", " to the point of beginning, "])
     }
 
     if courses_in(text) is none { continue }
@@ -398,10 +395,10 @@ test "a reversal keeps the boundary on its side of the canal, and turns the way 
     "along the canal in a # direction, South 1320 feet",
   )
 
-  text = plain_block.replace("South 1320 feet", words.replace("#", "southerly"))
+  text = plain_block_with(words.replace("#", "southerly"))
   back = words.replace("South", "North").replace("S 0 E", "N 0 W").replace("#", "northerly")
   once = reverse(text)
-  expect report.acreage(plat.of(each(text, once), foot)) == "20.000 acres (871,200 sq ft)"
+  expect net(each(text, once)) == "20.000 acres (871,200 sq ft)"
   expect clauses_with(" {back};", once) == [3] and reverse(once) == text
 }
 
@@ -461,14 +458,14 @@ const marked_remarks = [
 test "a compass word is turned just where the rule says, and turned back again" (seed: u64) {
   var rng = random.new(seed)
   for _ in 0..20 {
-    var pieces = List.filled_by(rng.below(4), _ => marked_remarks[rng.below(marked_remarks.size)])
-    pieces.insert(rng.below(pieces.size + 1), marked_calls[rng.below(marked_calls.size)])
+    var pieces = List.filled_by(rng.below(4), _ => one_of(edit rng, marked_remarks))
+    pieces.insert(rng.below(pieces.size + 1), one_of(edit rng, marked_calls))
 
-    suffix = ["", "erly", "ward"][rng.below(3)]
+    suffix = one_of(edit rng, ["", "erly", "ward"])
     var there = "thence ", back = "thence "
     for char in pieces.join(", ").chars {
       (way, other) =
-        [("north", "south"), ("east", "west"), ("northeast", "southwest")][rng.below(3)]
+        one_of(edit rng, [("north", "south"), ("east", "west"), ("northeast", "southwest")])
       (was, now): (Text, Text) = match char {
         '#' => ("{way}{suffix}", "{other}{suffix}")
         '%' => ("{way}{suffix}", "{way}{suffix}")
@@ -552,11 +549,11 @@ fn punctuated(walks_in_order: [Text], corners_in_order: [Str], links: [Str]) -> 
 test "every dot stays with its word or at its sentence's end, and none is doubled" (seed: u64) {
   var rng = random.new(seed)
   count = rng.between(2, 6)
-  var ends = List.filled_by(count, _ => last_words[rng.below(last_words.size)])
-  var met = List.filled_by(count, _ => corners[rng.below(corners.size)])
+  var ends = List.filled_by(count, _ => one_of(edit rng, last_words))
+  var met = List.filled_by(count, _ => one_of(edit rng, corners))
   between = ["; thence", ", and thence", " and running thence", ". Thence", ".\n\nthence"]
-  links = List.filled_by(count - 1, _ => between[rng.below(between.size)])
-    + [[".", ";", "; excepting the well."][rng.below(3)]]
+  links = List.filled_by(count - 1, _ => one_of(edit rng, between))
+    + [one_of(edit rng, [".", ";", "; excepting the well."])]
 
   // A dot that ends a sentence doesn't move.
   for at, link in links {
@@ -572,12 +569,12 @@ test "every dot stays with its word or at its sentence's end, and none is double
 
 // Puts these words in the block's second clause, and expects a reversal to give `back` for them.
 fn expect_reversed_in_block(words: Str, back: Str) {
-  text = plain_block.replace("South 1320 feet", words)
+  text = plain_block_with(words)
   once = reverse(text)
   expect once
     == "Beginning at the well; thence South 1320 feet; thence East 660 feet; thence {back}; "
       + "thence West 660 feet to the point of beginning."
-  expect report.acreage(plat.of(each(text, once), foot)) == "20.000 acres (871,200 sq ft)"
+  expect net(each(text, once)) == "20.000 acres (871,200 sq ft)"
   expect reverse(once) == text
 }
 
@@ -725,8 +722,6 @@ test "a plain compass word is left alone just if its number has no unit" (seed: 
     expect reverse(there) == back and reverse(back) == there
   }
 }
-
-fn one_of<T: Copy>(edit rng: random.Rng, choices: [T]) -> T { choices[rng.below(choices.size)] }
 
 test "the edge's length gives no unit to a name that comes just before it" {
   word = each("N", "E", "SW", "N.W.", "south", "West", "southeast")

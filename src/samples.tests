@@ -1,4 +1,10 @@
 // Descriptions that several modules' tests use.
+import ./plane { Length, foot }
+import ./plat
+import ./report
+
+// What the report says of a description's acreage.
+pub fn net(text: Str, tolerance: Length = foot) -> Text { report.acreage(plat.of(text, tolerance)) }
 
 // 640 by 300 feet is 192,000 square feet.
 pub const block = """
@@ -26,11 +32,20 @@ pub const orchard = """
   thence N 68°10' W 836.35 feet to the point of beginning.
   """
 
-// 660 by 1,320 feet is 20 acres. These are clauses 1 to 5.
+// 660 by 1,320 feet is 20 acres.
+pub const twenty_acres =
+  "thence East 660 feet; thence South 1320 feet; thence West 660 feet; thence North 1320 feet"
+
+pub const plain_block = "Beginning at the well; {twenty_acres} to the point of beginning."
+
+// The plain block, with other words in its second clause.
+pub fn plain_block_with(words: Str) -> Text { plain_block.replace("South 1320 feet", words) }
+
+// The same ground, after a tie. These are clauses 1 to 5.
 pub const tied_block =
   "Commencing at the northwest corner of Section 9; thence South 30 feet to the true point of "
-    + "beginning; thence East 660 feet to a post; thence South 1320 feet; thence West 660 feet; "
-    + "thence North 1320 feet to the true point of beginning."
+    + "beginning; {twenty_acres.replace("East 660 feet", "East 660 feet to a post")} to the true "
+    + "point of beginning."
 
 // 50,000 square feet in that block's northwest corner, as clauses 6 to 9.
 pub const home =
@@ -47,17 +62,17 @@ pub const well =
 pub const ranch = "{tied_block} {home} {well}"
 
 // It has neither a tie nor an exception, though it has their words.
-pub const jogged_block =
-  "Commencing at the well; thence East 660 feet; thence South 1320 feet along the fence, except "
-    + "where it jogs, to a post; thence West 660 feet to a point due south of the point of "
-    + "beginning; thence North 1320 feet to the point of beginning."
+pub const jogged_block = plain_block_with(
+  "South 1320 feet along the fence, except where it jogs, to a post"
+)
+  .replace("Beginning", "Commencing")
+  .replace("West 660 feet", "West 660 feet to a point due south of the point of beginning")
 
 // The block has no tie, and "LESS" starts no exception.
 pub const block_less_lot =
-  "Commencing at the well; thence East 660 feet; thence South 1320 feet; thence West 660 feet; "
-    + "thence North 1320 feet to the point of beginning. LESS the pump lot: Beginning at the point "
-    + "of beginning; thence East 100 feet; thence South 100 feet; thence northwest 141.42 feet to "
-    + "the point of beginning."
+  "{plain_block.replace("Beginning", "Commencing")} LESS the pump lot: Beginning at the point of "
+    + "beginning; thence East 100 feet; thence South 100 feet; thence northwest 141.42 feet to the "
+    + "point of beginning."
 
 const second_parcel =
   "Parcel 2: Beginning at the pump; thence East 100 feet; thence South 100 feet; thence northwest "
@@ -70,11 +85,6 @@ pub const misworded: List<Text> = [
   "{tied_block} {home.replace("at the true", "at a point 100 feet east of the true")}",
   "{tied_block} {second_parcel}",
 ]
-
-// 660 by 1,320 feet, with no tie.
-pub const plain_block =
-  "Beginning at the well; thence East 660 feet; thence South 1320 feet; thence West 660 feet; "
-    + "thence North 1320 feet to the point of beginning."
 
 // The plain block, and then these words before the clauses of a lane along its west side.
 pub fn block_and_lane(words: Str) -> Text {

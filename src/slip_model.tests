@@ -1,6 +1,7 @@
 // A model of NOTES.md's slips, on the parts of a clause. It uses none of the program's code to
 // read, measure or change one.
 import random
+import ./choices { one_of }
 
 // `degrees` and `minutes` are as they're written, and `minutes` may be empty.
 pub data Bearing { is_north: Bool, degrees: Text, minutes: Text, is_east: Bool, form: Form }
@@ -173,7 +174,7 @@ fn any_edge(edit rng: random.Rng) -> Edge {
   style = rng.below(4)
   form = if style < 3 { Form.angle } else if rng.chance(0.5) { Form.word } else { Form.letters }
   degrees = if form is :angle { rng.float() * 89.0 } else { 45.0 }
-  unit = if rng.chance(0.5) { Unit.feet } else { Unit.all[rng.below(Unit.all.size)] }
+  unit = if rng.chance(0.5) { Unit.feet } else { one_of(edit rng, Unit.all) }
   places = if unit is :miles { 2 } else { rng.below(3) }
   Edge {
     bearing: Bearing {
