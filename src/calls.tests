@@ -6,6 +6,8 @@ fn reading(prose: Str) -> Text {
   call.course.summary()
 }
 
+// --- Directions and distances ---
+
 test "the bearing and the distance are found among other words" {
   expect reading(
     each(
@@ -48,6 +50,29 @@ test "a name or a landmark isn't a direction" {
   ) == "no_direction"
 }
 
+expect reading("640 ft. north") == "North 640 ft"
+
+test "a direction and a distance are read in either order, however each is spelled" {
+  direction = each("north", "North", "N.", "due north", "northeast", "N 12 E", "N. 12° E.")
+  distance = each("66 feet", "66 ft", "66 ft.", "66 FT.", "66'", "22 yds.", "1 ch.", "100 lks.")
+  expected = reading("{direction} 66 feet")
+  expect expected.ends_with(" 66 ft")
+  for call in ["{direction} {distance}", "{distance} {direction}", "{distance}, {direction}"] {
+    expect reading("{call}{each("", " along the canal")}") == expected
+  }
+}
+
+test "the other problems" {
+  expect reading("North 12 degrees East 640") == "no_distance"
+  expect reading("North 120 degrees East 640 feet") == "bad_angle"
+  expect reading("North 100 feet, East 200 feet") == "two_directions"
+  expect reading("North 640 feet 6 inches") == "two_distances"
+  expect reading("along a curve whose chord is N 12 E 640 feet") == "curve"
+  expect reading("N 12 E 640 feet (about") == "open_parenthesis"
+}
+
+// --- Mistyped bearings ---
+
 test "a mistyped bearing isn't read as the half of it that's left" {
   expect reading(
     each(
@@ -68,50 +93,10 @@ test "a mistyped bearing isn't read as the half of it that's left" {
   ) == "no_direction"
 }
 
-test "a mistyped distance isn't read as the end of it" {
-  expect reading("N 12 E {each("1 320", "640 1/2", "6O5", "-640", "12,5", "0")} feet")
-    == "bad_distance"
-}
-
-test "the other problems" {
-  expect reading("North 12 degrees East 640") == "no_distance"
-  expect reading("North 120 degrees East 640 feet") == "bad_angle"
-  expect reading("North 100 feet, East 200 feet") == "two_directions"
-  expect reading("North 640 feet 6 inches") == "two_distances"
-  expect reading("along a curve whose chord is N 12 E 640 feet") == "curve"
-  expect reading("N 12 E 640 feet (about") == "open_parenthesis"
-}
-
-test "another call is told from a landmark" {
-  expect has_another(split(each("; thense S 78 E", "to a post, West 300 feet")))
-  expect not has_another(
-    split(
-      each(
-        "to a pin 30 feet west of the canal",
-        "to a pin, from which an oak bears N 12 E 30 feet",
-        "to the corner of the north 300 feet of Lot 3",
-      )
-    )
-  )
-}
-
 test "a direction of two compass words isn't read as one of them" {
   expect reading("{each("North by East", "N.E.", "North 12½ degrees East")} 100 feet")
     == "unfinished_bearing"
 }
-
-test "a distance that's broken up isn't read as its last piece" {
-  expect reading("N 12 E {each("1, 320", "640. 5", "a distance of 1, 320", "six hundred 40")} feet")
-    == "bad_distance"
-}
-
-test "how far the edge is from something else isn't its length" {
-  expect reading("N 12 E along a line 30 feet from the canal") == "no_distance"
-  expect reading("N 12 E along a line 30 feet west of the canal, 640 feet") == "N 12° E 640 ft"
-}
-
-expect has_another(split("; then 300 feet east"))
-expect not has_another(split("to a pin 30 feet north and 20 feet west of the well"))
 
 test "a bearing that can't be read isn't taken for its last word" {
   expect reading(
@@ -124,12 +109,6 @@ test "a bearing that can't be read isn't taken for its last word" {
 }
 
 expect reading("N. 12°.30' E. 640 feet") == "bad_angle"
-
-test "a bearing doesn't take the place of the edge's own direction" {
-  expect reading(
-    each("West 300 feet, from which an oak bears N 40 E", "West 300 feet, then N 12 E")
-  ) == "two_directions"
-}
 
 test "however a bearing's angle is spelled, it's read as that bearing or refused" {
   lead = each("", "along Elm Road ", "along Elm Road, ", "along the canal ", "ALONG THE CANAL ")
@@ -153,6 +132,44 @@ test "however a bearing's angle is spelled, it's read as that bearing or refused
   expect read_as == "N 12°30' E 640 ft" or Problem.from_name(read_as) is not none
 }
 
+test "a minus sign isn't dropped, but a hyphen still joins a bearing's parts" {
+  expect reading("South -12 degrees East 520 feet") == "negative_angle"
+  expect reading("{each("S 12-30 E", "S-12-30-E")} 520 feet") == "S 12°30' E 520 ft"
+}
+
+test "a hyphen before the degrees is a minus sign just if a space comes before it and none after" {
+  (pole, hyphen) = (each("S", "S.", "South", "SOUTH,"), each("-", "−", "–"))
+  (before, after) = (each("", " ", "\n", "\u{a0}"), each("", " "))
+  angle = each("12.5 degrees", "12°30'", "12-30", "12 -30")
+  expect reading("{pole}{before}{hyphen}{after}{angle} E 520 feet")
+    == if before != "" and after == "" { "negative_angle" } else { "S 12°30' E 520 ft" }
+}
+
+// --- Mistyped distances, and offsets ---
+
+test "a mistyped distance isn't read as the end of it" {
+  expect reading("N 12 E {each("1 320", "640 1/2", "6O5", "-640", "12,5", "0")} feet")
+    == "bad_distance"
+}
+
+test "a distance that's broken up isn't read as its last piece" {
+  expect reading("N 12 E {each("1, 320", "640. 5", "a distance of 1, 320", "six hundred 40")} feet")
+    == "bad_distance"
+}
+
+test "how far the edge is from something else isn't its length" {
+  expect reading("N 12 E along a line 30 feet from the canal") == "no_distance"
+  expect reading("N 12 E along a line 30 feet west of the canal, 640 feet") == "N 12° E 640 ft"
+}
+
+// --- A second direction ---
+
+test "a bearing doesn't take the place of the edge's own direction" {
+  expect reading(
+    each("West 300 feet, from which an oak bears N 40 E", "West 300 feet, then N 12 E")
+  ) == "two_directions"
+}
+
 const points = [
   "north", "northeast", "east", "southeast", "south", "southwest", "west", "northwest",
 ]
@@ -170,18 +187,6 @@ test "a compass word beside a bearing is only passed over if it can be that bear
   // These have said which way and how far before they come to the bearing.
   for call in ["{point} 640 feet", "640 feet {point}", "{point} along the canal 640 feet"] {
     expect reading("{call}, from which an oak bears N {angle} E") == "two_directions"
-  }
-}
-
-expect reading("640 ft. north") == "North 640 ft"
-
-test "a direction and a distance are read in either order, however each is spelled" {
-  direction = each("north", "North", "N.", "due north", "northeast", "N 12 E", "N. 12° E.")
-  distance = each("66 feet", "66 ft", "66 ft.", "66 FT.", "66'", "22 yds.", "1 ch.", "100 lks.")
-  expected = reading("{direction} 66 feet")
-  expect expected.ends_with(" 66 ft")
-  for call in ["{direction} {distance}", "{distance} {direction}", "{distance}, {direction}"] {
-    expect reading("{call}{each("", " along the canal")}") == expected
   }
 }
 
@@ -216,15 +221,18 @@ test "a word such as “southerly” has to suit the direction, just where a rev
   }
 }
 
-test "a minus sign isn't dropped, but a hyphen still joins a bearing's parts" {
-  expect reading("South -12 degrees East 520 feet") == "negative_angle"
-  expect reading("{each("S 12-30 E", "S-12-30-E")} 520 feet") == "S 12°30' E 520 ft"
+test "another call is told from a landmark" {
+  expect has_another(split(each("; thense S 78 E", "to a post, West 300 feet")))
+  expect not has_another(
+    split(
+      each(
+        "to a pin 30 feet west of the canal",
+        "to a pin, from which an oak bears N 12 E 30 feet",
+        "to the corner of the north 300 feet of Lot 3",
+      )
+    )
+  )
 }
 
-test "a hyphen before the degrees is a minus sign just if a space comes before it and none after" {
-  (pole, hyphen) = (each("S", "S.", "South", "SOUTH,"), each("-", "−", "–"))
-  (before, after) = (each("", " ", "\n", "\u{a0}"), each("", " "))
-  angle = each("12.5 degrees", "12°30'", "12-30", "12 -30")
-  expect reading("{pole}{before}{hyphen}{after}{angle} E 520 feet")
-    == if before != "" and after == "" { "negative_angle" } else { "S 12°30' E 520 ft" }
-}
+expect has_another(split("; then 300 feet east"))
+expect not has_another(split("to a pin 30 feet north and 20 feet west of the well"))

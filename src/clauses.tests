@@ -11,6 +11,10 @@ fn parts(text: Str) -> Text {
   "{clause.walk.of(text)}|{clause.corner.of(text)}"
 }
 
+const endings = ["", ";", " to the canal;", ", and", " containing 4 acres.", "\n\nSigned"]
+
+// --- Splitting a description ---
+
 test "a description as a deed would give it" {
   deed = """
     That portion of the North half of Section 12, described as follows: Beginning at an iron pin
@@ -47,6 +51,27 @@ test "a clause has words about its edge, and then words about its corner" {
   expect parts("thence N 5 ft\n\nSigned") == " N 5 ft|\n\nSigned"
 }
 
+test "the caret is in the last clause that starts at or before it" {
+  clauses = read("At A; thence N 5 ft; thence E 5 ft")
+  expect index_at(clauses, 5) is none
+  expect index_at(clauses, each(6, 20)) == 0 and index_at(clauses, each(21, 34)) == 1
+}
+
+const vocabulary = "thence N E south 12 1,320.5 ° ' feet ft to . , ; ( ) and - the Road é \n\n"
+
+test "any jumble of words is split into clauses that follow one another" (picks: List<u8>) {
+  words = vocabulary.split(' ').list()
+  text = picks.map(pick => "{words[pick % words.size]}{if pick < 200 { " " } else { "" }}").join("")
+  var at = 0
+  for clause in read(text) {
+    expect at <= clause.span.start < clause.walk.start <= clause.walk.end
+    expect clause.walk.end <= clause.corner.start <= clause.corner.end <= clause.span.end
+    at = clause.span.end
+  }
+}
+
+// --- Where a sentence ends ---
+
 test "a sentence can end in a short word, but an abbreviation doesn't end one" {
   word = each("row", "way", "dam", "lot")
   expect parts("thence N 5 ft along the {word}. A post stands here.")
@@ -67,28 +92,74 @@ test "README.md's two dots are taken the wrong way, and what it says to write in
     == " N 5 ft along the adjoining Smith tract|"
 }
 
-test "the caret is in the last clause that starts at or before it" {
-  clauses = read("At A; thence N 5 ft; thence E 5 ft")
-  expect index_at(clauses, 5) is none
-  expect index_at(clauses, each(6, 20)) == 0 and index_at(clauses, each(21, 34)) == 1
+expect parts("THENCE N 12 E 640 FT. ALONG THE CANAL TO A POST")
+  == " N 12 E 640 FT. ALONG THE CANAL| TO A POST"
+
+// Checks that the sentence ends at the "|".
+fn ends_at_bar(words: Str, precedes_exception: Bool) -> Bool {
+  marked = "Beginning at the café. Thence East 9 feet. Thence South 520 {words}"
+  text = marked.replace("|", "")
+  marked.find('|') == read(text)[1].sentence_end(text, precedes_exception)
 }
 
-const vocabulary = "thence N E south 12 1,320.5 ° ' feet ft to . , ; ( ) and - the Road é \n\n"
+test "a clause's sentence ends before its dot, a blank line or the punctuation that's left" {
+  words = each(
+    "feet|",
+    "feet|\n",
+    "ft|.",
+    "feet|; and ",
+    "feet to the canal|.\n",
+    "feet to a post|. Containing 4.4 acres. The well is dry.",
+    "ft|. Containing 4.4 acres.",
+    "feet to a post, containing 4.4 acres|.",
+    "feet; a post stands here|. It is red.",
+    "feet to a post|.\n\nContaining 4.4 acres",
+    "feet to a post|\n\ncontaining 4.4 acres",
+    "ft. along Co. Road 9 to J. Smith's pin|. The end.",
+    "feet to a pin (set 1999. See the map)|. The end.",
+    `feet to a cap stamped "Calif. Water"|. The end.`,
+    `feet to a cap stamped "LS 1234."|`,
+    `feet to "Home Ditch|. See the map.`,
+    "feet to “Lot\n\n4” north of the well|. The end.",
+    "feet to a pin 20 ft. Due west of the well|.",
+    `feet to “Lot 4”|. A 5/8" rebar is here.`,
+    "feet, excepting the well|.",
+    "feet, more or less|, ",
+  )
 
-test "any jumble of words is split into clauses that follow one another" (picks: List<u8>) {
-  words = vocabulary.split(' ').list()
-  text = picks.map(pick => "{words[pick % words.size]}{if pick < 200 { " " } else { "" }}").join("")
-  var at = 0
-  for clause in read(text) {
-    expect at <= clause.span.start < clause.walk.start <= clause.walk.end
-    expect clause.walk.end <= clause.corner.start <= clause.corner.end <= clause.span.end
-    at = clause.span.end
-  }
+  expect ends_at_bar(words, each(false, true))
 }
+
+test "the words that lead up to an exception are left with it" {
+  lead = each("; ALSO ", ", save and ", " LESS AND ", ", and also, less, save and ", ". but ")
+  expect ends_at_bar("feet to a post|{lead}", true)
+  expect ends_at_bar("feet to a post, more or less|{lead}", true)
+  expect ends_at_bar(`feet ; é4"less| `, true)
+  expect ends_at_bar("feet to a post also|", false)
+  expect ends_at_bar("feet to a post also|. Also ", true)
+}
+
+test "a blank line ends the sentence where README.md says that a dot doesn't" {
+  later = each("2. Term.", "West Side Water keeps a lane.", "(See Exhibit A.) The rent is due.")
+  expect not ends_at_bar("feet to the canal|. {later}", false)
+  expect ends_at_bar("feet to the canal|.\n\n{later}", false)
+}
+
+// --- Which measure is the length ---
 
 test "the size of something beside the edge isn't its length" {
   beside = each("an existing 20 foot road", "an existing 12 inch pipeline", "9 Mile Road")
   expect readings("thence North along {beside} to the canal;") == ["no_distance"]
+}
+
+test "a size isn't the edge's length in capitals, with a hyphen or after “said”" {
+  text = each(
+    "THENCE NORTH 12 EAST ALONG AN EXISTING 20 FT. ROAD TO THE CANAL;",
+    "thence North along an existing 20 foot-wide road to the canal;",
+    "thence North along said east 330 feet to the canal;",
+  )
+
+  expect readings(text) == ["no_distance"]
 }
 
 test "a length is still found among other measures" {
@@ -150,8 +221,6 @@ const lengths = [
   "# northerly",
 ]
 
-const endings = ["", ";", " to the canal;", ", and", " containing 4 acres.", "\n\nSigned"]
-
 test "an edge is only ever as long as the words say that it is" {
   beside = each(things_beside).replace("#", each(sizes))
   ending = each(endings)
@@ -177,6 +246,53 @@ test "capitals change neither an edge's length nor which words are about it" {
     }
   }
 }
+
+// --- A length in pieces ---
+
+test "one piece of a length isn't taken for all of it" {
+  length =
+    each("ten chains and 25 links", "2 miles and a half", "640 ft. 6 in.", "about 1, 320 feet")
+  expect readings("thence N 12 E {length} to a post;") == ["bad_distance"]
+}
+
+const larger_pieces = ["600", "six hundred", "10 chains", "ten chains", "Ten (10) chains", "a mile"]
+
+const smaller_pieces = [
+  "6 in.", "25 lk", "25 links", "twenty links", "a half", "1/2", "½", "½ inch",
+]
+
+test "a length that's in two pieces is refused, however either is spelled" {
+  joiner = each(" ", ", ", " and ", ", and ", " plus ", " + ", " & ", "-")
+  measure = each("40 feet", "40 ft.", "40'")
+  ending = each(endings)
+  sums = larger_pieces.map(piece => "{piece}{joiner}{measure}")
+    + smaller_pieces.map(piece => "{measure}{joiner}{piece}")
+
+  for sum in sums {
+    for lead in ["", "about ", "a distance of "] {
+      expect readings("thence N 12 E {lead}{sum}{ending}")
+        is ["bad_distance" | "no_distance" | "two_distances"]
+    }
+  }
+}
+
+test "a number or a fraction that's part of a name, or of a list, isn't a piece of the length" {
+  words = each(
+    "along row 1, 640 feet",
+    "along Row Ten, 640 feet",
+    "along Lots 3 and 4, 640 feet",
+    "along the west line of the southeast quarter 640 feet",
+    "along the west line of the SE¼ 640 feet",
+    "along the line of power poles, 640 feet",
+    "640 feet, 30 feet west of the canal",
+    "640 feet.\n2.",
+    "640 feet,\n2)",
+  )
+
+  expect readings("thence N 12 E {words} thence East 5 feet") == ["N 12° E 640 ft", "East 5 ft"]
+}
+
+// --- A second distance at the corner ---
 
 test "an edge that goes on past a marker isn't cut short there" {
   words = each(
@@ -240,6 +356,34 @@ test "an edge is refused if it goes on, and not for what's said about its corner
 // "north and 20' west" is also a bearing of 20 minutes.
 expect readings("thence N 5 ft to a pin 20' north and 20' west of the well") == ["two_directions"]
 
+test "an edge that's said to continue isn't cut short, whatever word follows its further length" {
+  words = each(
+    "30 feet to a pin and continuing 610 feet upstream",
+    "30 feet to a pin, continuing on this bearing N 12 E 610 feet to the canal",
+    "30 feet and continuing 610 feet from there to the canal",
+  )
+
+  expect readings("thence North 12 degrees East {words};") == ["two_distances"]
+}
+
+test "no word after a measure hides that the edge goes on for it" (letters: List<u8>) {
+  word = letters.first_items(12).map(letter => "{Char('a' + letter % 26)}").join("")
+  goes_on = "{each("and continuing", "then", "and the line continues")} 610 feet"
+  for after in [word, "up the hill", "from said pin", "in length", "wide of the barn"] {
+    for marker in ["", " to a pin", ";"] {
+      text = "thence N 12 E 30 feet{marker} {goes_on} {after} to the canal"
+      expect read(text)[0].reading is :unreadable(_)
+    }
+  }
+}
+
+test "“continuing” doesn't make a length of what's said about the next corner" {
+  remark = each(corner_remarks).replace("#", "20 feet")
+  expect readings("thence N 12 E 640 feet, continuing to a pin, {remark}") == ["N 12° E 640 ft"]
+  expect readings("thence N 12 E 640 feet to a ditch that continues to a pin, {remark}")
+    == ["N 12° E 640 ft"]
+}
+
 test "a measure is passed over after the corner's “beginning”, and not before it" {
   onward = each(continuations).replace("#", "20 feet")
   expect readings("thence N 5 ft to the point of beginning, {onward}") == ["North 5 ft"]
@@ -259,6 +403,12 @@ test "a “beginning” excuses a curve's radius, and a road that was there then
   )
 
   expect readings("thence North 640 feet to {corner}") == ["North 640 ft"]
+}
+
+test "“the point of beginning of this tract” is a “beginning of”" {
+  (edge, road) = ("thence N 5 ft to the point of beginning", "on the then existing 20 foot road")
+  expect readings("{edge} of this tract, {road}") == ["two_distances"]
+  expect readings(each("{edge}, {road}", "{edge} of this tract ({road})")) == ["North 5 ft"]
 }
 
 type CornerWords = goes_on | to | beginning_of | beginning | length | size
@@ -303,89 +453,7 @@ test "an edge that goes on is refused, in any order of words about its corner" {
   }
 }
 
-test "one piece of a length isn't taken for all of it" {
-  length =
-    each("ten chains and 25 links", "2 miles and a half", "640 ft. 6 in.", "about 1, 320 feet")
-  expect readings("thence N 12 E {length} to a post;") == ["bad_distance"]
-}
-
-const larger_pieces = ["600", "six hundred", "10 chains", "ten chains", "Ten (10) chains", "a mile"]
-
-const smaller_pieces = [
-  "6 in.", "25 lk", "25 links", "twenty links", "a half", "1/2", "½", "½ inch",
-]
-
-test "a length that's in two pieces is refused, however either is spelled" {
-  joiner = each(" ", ", ", " and ", ", and ", " plus ", " + ", " & ", "-")
-  measure = each("40 feet", "40 ft.", "40'")
-  ending = each(endings)
-  sums = larger_pieces.map(piece => "{piece}{joiner}{measure}")
-    + smaller_pieces.map(piece => "{measure}{joiner}{piece}")
-
-  for sum in sums {
-    for lead in ["", "about ", "a distance of "] {
-      expect readings("thence N 12 E {lead}{sum}{ending}")
-        is ["bad_distance" | "no_distance" | "two_distances"]
-    }
-  }
-}
-
-test "a number or a fraction that's part of a name, or of a list, isn't a piece of the length" {
-  words = each(
-    "along row 1, 640 feet",
-    "along Row Ten, 640 feet",
-    "along Lots 3 and 4, 640 feet",
-    "along the west line of the southeast quarter 640 feet",
-    "along the west line of the SE¼ 640 feet",
-    "along the line of power poles, 640 feet",
-    "640 feet, 30 feet west of the canal",
-    "640 feet.\n2.",
-    "640 feet,\n2)",
-  )
-
-  expect readings("thence N 12 E {words} thence East 5 feet") == ["N 12° E 640 ft", "East 5 ft"]
-}
-
-test "an edge that's said to continue isn't cut short, whatever word follows its further length" {
-  words = each(
-    "30 feet to a pin and continuing 610 feet upstream",
-    "30 feet to a pin, continuing on this bearing N 12 E 610 feet to the canal",
-    "30 feet and continuing 610 feet from there to the canal",
-  )
-
-  expect readings("thence North 12 degrees East {words};") == ["two_distances"]
-}
-
-test "no word after a measure hides that the edge goes on for it" (letters: List<u8>) {
-  word = letters.first_items(12).map(letter => "{Char('a' + letter % 26)}").join("")
-  goes_on = "{each("and continuing", "then", "and the line continues")} 610 feet"
-  for after in [word, "up the hill", "from said pin", "in length", "wide of the barn"] {
-    for marker in ["", " to a pin", ";"] {
-      text = "thence N 12 E 30 feet{marker} {goes_on} {after} to the canal"
-      expect read(text)[0].reading is :unreadable(_)
-    }
-  }
-}
-
-test "“continuing” doesn't make a length of what's said about the next corner" {
-  remark = each(corner_remarks).replace("#", "20 feet")
-  expect readings("thence N 12 E 640 feet, continuing to a pin, {remark}") == ["N 12° E 640 ft"]
-  expect readings("thence N 12 E 640 feet to a ditch that continues to a pin, {remark}")
-    == ["N 12° E 640 ft"]
-}
-
-test "a size isn't the edge's length in capitals, with a hyphen or after “said”" {
-  text = each(
-    "THENCE NORTH 12 EAST ALONG AN EXISTING 20 FT. ROAD TO THE CANAL;",
-    "thence North along an existing 20 foot-wide road to the canal;",
-    "thence North along said east 330 feet to the canal;",
-  )
-
-  expect readings(text) == ["no_distance"]
-}
-
-expect parts("THENCE N 12 E 640 FT. ALONG THE CANAL TO A POST")
-  == " N 12 E 640 FT. ALONG THE CANAL| TO A POST"
+// --- Curves ---
 
 test "a curve isn't drawn as a straight edge" {
   words = each("along a curved line N 12 E 640 feet", "N 12 E 640 feet to a post along a curve")
@@ -416,10 +484,67 @@ test "an edge that follows a curve is refused, wherever the clause says so" {
   expect readings("thence {clause.replace("#", "{way} {curve}")};") == ["curve"]
 }
 
+test "a curve that's named after the corner is refused, however it's described" {
+  corner = each(
+    "to a post along a 700 foot radius curve",
+    "to a post along a non-tangent curve",
+    "to a post along a long, gentle curve",
+    "to a post, curving to the left",
+  )
+
+  expect readings("thence South 1320 feet {corner};") == ["curve"]
+}
+
 test "a straight edge may end at a curve" {
   corner = each("the beginning of a curve", "a point on a curve", "a point of curvature")
   expect readings("thence N 12 E 640 feet to {corner};") == ["N 12° E 640 ft"]
 }
+
+test "a straight edge may end at something that curves" {
+  corner = each(
+    "to a curving ditch",
+    "to a post along the canal, being the beginning of a curve",
+    "to a post along the canal. The road curves here",
+  )
+
+  expect readings("thence South 1320 feet {corner};") == ["South 1,320 ft"]
+}
+
+type CurveWords = along | stop | curve | curving | other
+
+fn CurveWords.text(self, style: Size) -> Str {
+  spellings: List<Str> = match self {
+    :along => [" along", ", following", " AROUND"]
+    :stop => [" to an old", ", the beginning of a", " fence. The old road", "\n\nThe old road"]
+    :curve => [" wide curve", " flat ARC", " long radius", " gently curving"]
+    :curving => [", curving", " AND CURVING", ", (as fenced) curving"]
+    :other => [" a long, non-tangent", " Co. Road 9; a", " (to a pin) a 700 foot wide"]
+  }
+
+  spellings[style % spellings.size]
+}
+
+// A model of README.md's rule, which looks back from each word about a curve.
+fn is_curved(corner: [CurveWords]) -> Bool {
+  for at, words in corner {
+    latest = corner[..at].last_where(earlier => earlier is :along | :stop)
+    if words is :curve and latest is some(:along) { return true }
+  }
+
+  corner.has(:curving)
+}
+
+test "an edge that follows a curve is refused, in any order of words about its corner" {
+  kinds = CurveWords.all
+  corner = [each(kinds), each(kinds), each(kinds), each(kinds)]
+  expected = if is_curved(corner) { "curve" } else { "North 30 ft" }
+  for style in 0..12 {
+    words = corner.map(kind => kind.text(style)).join("")
+    expect readings("thence North 30 feet to a post{words};") == [expected]
+  }
+}
+
+// --- Quoted names ---
 
 test "a quoted name that ends in a number isn't a measure" {
   expect readings(`thence North along "Road 28", 640 feet to a cap stamped "1234";`)
@@ -510,115 +635,4 @@ test "a closing mark is seconds inside a bearing, unless the name is in parenthe
   expect readings("thence along \"Row S 4\"{each("", ",")} West 300 feet")
     == [`S 0°00'04" W 300 ft`]
   expect readings(`thence along the row ("Row S 4"), West 300 feet`) == ["West 300 ft"]
-}
-
-test "“the point of beginning of this tract” is a “beginning of”" {
-  (edge, road) = ("thence N 5 ft to the point of beginning", "on the then existing 20 foot road")
-  expect readings("{edge} of this tract, {road}") == ["two_distances"]
-  expect readings(each("{edge}, {road}", "{edge} of this tract ({road})")) == ["North 5 ft"]
-}
-
-// Checks that the sentence ends at the "|".
-fn ends_at_bar(words: Str, precedes_exception: Bool) -> Bool {
-  marked = "Beginning at the café. Thence East 9 feet. Thence South 520 {words}"
-  text = marked.replace("|", "")
-  marked.find('|') == read(text)[1].sentence_end(text, precedes_exception)
-}
-
-test "a clause's sentence ends before its dot, a blank line or the punctuation that's left" {
-  words = each(
-    "feet|",
-    "feet|\n",
-    "ft|.",
-    "feet|; and ",
-    "feet to the canal|.\n",
-    "feet to a post|. Containing 4.4 acres. The well is dry.",
-    "ft|. Containing 4.4 acres.",
-    "feet to a post, containing 4.4 acres|.",
-    "feet; a post stands here|. It is red.",
-    "feet to a post|.\n\nContaining 4.4 acres",
-    "feet to a post|\n\ncontaining 4.4 acres",
-    "ft. along Co. Road 9 to J. Smith's pin|. The end.",
-    "feet to a pin (set 1999. See the map)|. The end.",
-    `feet to a cap stamped "Calif. Water"|. The end.`,
-    `feet to a cap stamped "LS 1234."|`,
-    `feet to "Home Ditch|. See the map.`,
-    "feet to “Lot\n\n4” north of the well|. The end.",
-    "feet to a pin 20 ft. Due west of the well|.",
-    `feet to “Lot 4”|. A 5/8" rebar is here.`,
-    "feet, excepting the well|.",
-    "feet, more or less|, ",
-  )
-
-  expect ends_at_bar(words, each(false, true))
-}
-
-test "the words that lead up to an exception are left with it" {
-  lead = each("; ALSO ", ", save and ", " LESS AND ", ", and also, less, save and ", ". but ")
-  expect ends_at_bar("feet to a post|{lead}", true)
-  expect ends_at_bar("feet to a post, more or less|{lead}", true)
-  expect ends_at_bar(`feet ; é4"less| `, true)
-  expect ends_at_bar("feet to a post also|", false)
-  expect ends_at_bar("feet to a post also|. Also ", true)
-}
-
-test "a curve that's named after the corner is refused, however it's described" {
-  corner = each(
-    "to a post along a 700 foot radius curve",
-    "to a post along a non-tangent curve",
-    "to a post along a long, gentle curve",
-    "to a post, curving to the left",
-  )
-
-  expect readings("thence South 1320 feet {corner};") == ["curve"]
-}
-
-test "a straight edge may end at something that curves" {
-  corner = each(
-    "to a curving ditch",
-    "to a post along the canal, being the beginning of a curve",
-    "to a post along the canal. The road curves here",
-  )
-
-  expect readings("thence South 1320 feet {corner};") == ["South 1,320 ft"]
-}
-
-type CurveWords = along | stop | curve | curving | other
-
-fn CurveWords.text(self, style: Size) -> Str {
-  spellings: List<Str> = match self {
-    :along => [" along", ", following", " AROUND"]
-    :stop => [" to an old", ", the beginning of a", " fence. The old road", "\n\nThe old road"]
-    :curve => [" wide curve", " flat ARC", " long radius", " gently curving"]
-    :curving => [", curving", " AND CURVING", ", (as fenced) curving"]
-    :other => [" a long, non-tangent", " Co. Road 9; a", " (to a pin) a 700 foot wide"]
-  }
-
-  spellings[style % spellings.size]
-}
-
-// A model of README.md's rule, which looks back from each word about a curve.
-fn is_curved(corner: [CurveWords]) -> Bool {
-  for at, words in corner {
-    latest = corner[..at].last_where(earlier => earlier is :along | :stop)
-    if words is :curve and latest is some(:along) { return true }
-  }
-
-  corner.has(:curving)
-}
-
-test "an edge that follows a curve is refused, in any order of words about its corner" {
-  kinds = CurveWords.all
-  corner = [each(kinds), each(kinds), each(kinds), each(kinds)]
-  expected = if is_curved(corner) { "curve" } else { "North 30 ft" }
-  for style in 0..12 {
-    words = corner.map(kind => kind.text(style)).join("")
-    expect readings("thence North 30 feet to a post{words};") == [expected]
-  }
-}
-
-test "a blank line ends the sentence where README.md says that a dot doesn't" {
-  later = each("2. Term.", "West Side Water keeps a lane.", "(See Exhibit A.) The rent is due.")
-  expect not ends_at_bar("feet to the canal|. {later}", false)
-  expect ends_at_bar("feet to the canal|.\n\n{later}", false)
 }

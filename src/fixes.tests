@@ -11,6 +11,101 @@ fn suggested(text: Str, tolerance: plane.Length = foot) -> List<Text> {
   suggest(plat.of(text, tolerance)).fixes.map(fix => "{fix.change.clause + 1}: {fix.change.phrase}")
 }
 
+// Works out the parcel's gap in feet, with none of the code that surveys one.
+fn plain_gap(text: Str) -> F64 {
+  var east = 0.0, north = 0.0
+  for each in clauses.courses(parts.read(text)[0].outline) else panic("a fix can be read") {
+    radians = (F64(each.azimuth) / 3.6e9).to_radians()
+    east += F64(each.length) / 1e6 * radians.sin()
+    north += F64(each.length) / 1e6 * radians.cos()
+  }
+
+  east.hypot(north)
+}
+
+// --- Which fixes are offered ---
+
+test "where either of two edges could be at fault, both are offered" {
+  expect suggested(block_with("460 feet")) == ["1: 460 feet", "3: 640 feet"]
+}
+
+test "a fix that only narrows the gap isn't offered" {
+  text = block_with("462 feet").replace("East 640", "East 643.5")
+  expect suggested(text).is_empty()
+  expect suggested(text, 3 * foot / 2) == ["1: 463.5 feet", "3: 642 feet"]
+}
+
+test "nothing is offered unless a whole outline misses" {
+  expect suggested(each(block, bow_tie, "", "thence N 5 ft thence N 5 ft")).is_empty()
+  expect suggested("{block_with("460 feet")} thence").is_empty()
+}
+
+test "a fix that leaves a crossing says so" {
+  fixes = suggest(plat.of(bow_tie.replace("100 ft.", "10 ft."), foot)).fixes
+  expect not fixes.is_empty() and fixes.all(fix => fix.still_crosses)
+}
+
+test "no fix is offered to the size of something beside an edge" {
+  beside = each("an existing 20 foot road", "an existing 12 inch pipeline", "9 Mile Road")
+  text = """
+    Beginning at the well; thence North along {beside} to the canal; thence East 300 feet;
+    thence South 620 feet; thence West 300 feet to the point of beginning.
+    """
+
+  expect suggested(text).is_empty()
+  expect plat.of(text, foot).verdict() is :unreadable(0, :no_distance)
+}
+
+test "the fixes are for the outline of the first part at fault, and never for a tie" {
+  (long_block, long_home) =
+    (tied_block.replace("North 1320", "North 1350"), home.replace("South 250", "South 520"))
+  expect suggested(long_block) == ["3: 1350 feet", "5: 1320 feet"]
+  expect suggested("{tied_block} {long_home}") == ["7: 250 feet", "9: 520 feet"]
+  expect suggested("{long_block} {long_home}") == ["3: 1350 feet", "5: 1320 feet"]
+}
+
+test "a refused clause in any part stops the fixes" {
+  expect suggested(each(misworded).replace("South 1320", "South 1350")).is_empty()
+}
+
+test "a fix isn't offered if its words would start an exception" {
+  text = "THENCE N 30 FEET THENCE E 47 FEET THENCE S 30 FEET THENCE W 47 YDS."
+  expect suggested(text).has("4: 47 feet")
+  expect suggested("{text} ALONG THE FENCE, EXCEPT WHERE IT JOGS")
+    == ["2: 47 yards", "5: ; thence East 94 feet to the point of beginning"]
+}
+
+// A block with notches in its north side. Making one much deeper would cut through the south side.
+fn comb(notches: Size, last_side: Str) -> Text {
+  notch = "thence East 10 feet; thence South 50 feet; thence East 10 feet; thence North 50 feet; "
+  """
+    thence North 60 feet; {notch.repeat(notches)}
+    thence East 10 feet; thence South {last_side}; thence West {notches * 20 + 10} feet.
+    """
+}
+
+test "fixes that leave a crossing don't crowd out those that don't" {
+  expect suggested(comb(10, "30 feet"))[..3] == ["41: 20 feet", "43: 60 feet", "1: 30 feet"]
+}
+
+test "the slip that was made is only left out for nine fixes that each give an acreage" (
+  notches: u8,
+  digit: u8,
+  is_reversed: Bool,
+) {
+  var texts = [comb(notches % 25, "60 feet"), comb(notches % 25, "{digit % 9 + 1}0 feet")]
+  for edit text in texts {
+    if is_reversed { text = reversal.reverse(text) }
+  }
+
+  fixed = for_slips(plat.of(texts[1], foot)).map(fix => fix.change.applied_to(texts[1]))
+  expect texts[1] == texts[0]
+    or fixed.has(texts[0])
+    or fixed.count(text => plat.of(text, foot).verdict() is :area(_)) == 9
+}
+
+// --- Kinds of slip ---
+
 table Mistake | meant: Str              | written: Str            | slip: Slip {
   pole        | "North 12"              | "South 12"              | :wrong_way
   side        | "55 degrees West"       | "55 degrees East"       | :wrong_way
@@ -47,36 +142,41 @@ test "a missing digit may be the only decimal place" {
     == ["1: 70.0 m", "3: 70.7 m", "5: ; thence South 2.3 feet to the point of beginning"]
 }
 
-test "where either of two edges could be at fault, both are offered" {
-  expect suggested(block_with("460 feet")) == ["1: 460 feet", "3: 640 feet"]
+test "a slip is found beside a quoted name" {
+  mistake = each(Mistake.all)
+  named = orchard.replace("thence", `thence along "Road 28",`).replace(";", " to “Lot 4”;")
+  text = named.replace(mistake.meant, mistake.written)
+  expect suggest(plat.of(text, foot)).fixes.first()?.change.applied_to(text) == named
 }
 
-test "a fix that only narrows the gap isn't offered" {
-  text = block_with("462 feet").replace("East 640", "East 643.5")
-  expect suggested(text).is_empty()
-  expect suggested(text, 3 * foot / 2) == ["1: 463.5 feet", "3: 642 feet"]
+// Returns the acreage after each of the fixes that are called "the wrong way".
+fn acreages_once_turned(text: Str) -> List<Text> {
+  suggest(plat.of(text, foot)).fixes
+    .filter(fix => fix.change.kind is :slip(slip) and slip.label == "the wrong way")
+    .map(fix => net(fix.change.applied_to(text)))
 }
 
-test "nothing is offered unless a whole outline misses" {
-  expect suggested(each(block, bow_tie, "", "thence N 5 ft thence N 5 ft")).is_empty()
-  expect suggested("{block_with("460 feet")} thence").is_empty()
+test "“southeast” may be a slip for “southwest”" {
+  (written, meant) = each(("southeast", "southwest"), ("SOUTHEAST", "SOUTHWEST"))
+  text = """
+    Beginning at the well; thence North 500 feet; thence East 500 feet;
+    thence {written} 707.11 feet to the point of beginning.
+    """
+
+  expect report.closure(plat.of(text, foot)).starts_with("Misses the start by 1,000 ft")
+  expect suggested(text) == ["2: West", "3: {meant}"]
+  expect acreages_once_turned(text) is [_, acreage] and acreage.starts_with("2.870 acres")
 }
 
-test "a fix that leaves a crossing says so" {
-  fixes = suggest(plat.of(bow_tie.replace("100 ft.", "10 ft."), foot)).fixes
-  expect not fixes.is_empty() and fixes.all(fix => fix.still_crosses)
-}
+test "“NE” may be a slip for “SE”" {
+  text = """
+    Beginning at the well; thence North 860 feet; thence East 275 feet; thence NE 424.26 feet;
+    thence South 560 feet; thence West 575 feet to the point of beginning.
+    """
 
-// Works out the parcel's gap in feet, with none of the code that surveys one.
-fn plain_gap(text: Str) -> F64 {
-  var east = 0.0, north = 0.0
-  for each in clauses.courses(parts.read(text)[0].outline) else panic("a fix can be read") {
-    radians = (F64(each.azimuth) / 3.6e9).to_radians()
-    east += F64(each.length) / 1e6 * radians.sin()
-    north += F64(each.length) / 1e6 * radians.cos()
-  }
-
-  east.hypot(north)
+  expect report.closure(plat.of(text, foot)).starts_with("Misses the start by 600 ft")
+  expect suggested(text) == ["3: SE", "1: 260 feet"]
+  expect acreages_once_turned(text) is [acreage] and acreage.starts_with("10.319 acres")
 }
 
 test "one wrong digit anywhere has a fix, and every fix closes" (place: u8, digit: u8, loose: u8) {
@@ -90,17 +190,6 @@ test "one wrong digit anywhere has a fix, and every fix closes" (place: u8, digi
   for fix in fixes {
     expect plain_gap(fix.change.applied_to(text)) <= F64(tolerance) + 1e-5
   }
-}
-
-test "no fix is offered to the size of something beside an edge" {
-  beside = each("an existing 20 foot road", "an existing 12 inch pipeline", "9 Mile Road")
-  text = """
-    Beginning at the well; thence North along {beside} to the canal; thence East 300 feet;
-    thence South 620 feet; thence West 300 feet to the point of beginning.
-    """
-
-  expect suggested(text).is_empty()
-  expect plat.of(text, foot).verdict() is :unreadable(0, :no_distance)
 }
 
 fn with_edge(edges: [Edge], index: Size, edge: Edge) -> List<Edge> {
@@ -184,90 +273,7 @@ test "the fixes are the best that a search of every slip finds" (seed: u64, loos
   }
 }
 
-// A block with notches in its north side. Making one much deeper would cut through the south side.
-fn comb(notches: Size, last_side: Str) -> Text {
-  notch = "thence East 10 feet; thence South 50 feet; thence East 10 feet; thence North 50 feet; "
-  """
-    thence North 60 feet; {notch.repeat(notches)}
-    thence East 10 feet; thence South {last_side}; thence West {notches * 20 + 10} feet.
-    """
-}
-
-test "fixes that leave a crossing don't crowd out those that don't" {
-  expect suggested(comb(10, "30 feet"))[..3] == ["41: 20 feet", "43: 60 feet", "1: 30 feet"]
-}
-
-test "the slip that was made is only left out for nine fixes that each give an acreage" (
-  notches: u8,
-  digit: u8,
-  is_reversed: Bool,
-) {
-  var texts = [comb(notches % 25, "60 feet"), comb(notches % 25, "{digit % 9 + 1}0 feet")]
-  for edit text in texts {
-    if is_reversed { text = reversal.reverse(text) }
-  }
-
-  fixed = for_slips(plat.of(texts[1], foot)).map(fix => fix.change.applied_to(texts[1]))
-  expect texts[1] == texts[0]
-    or fixed.has(texts[0])
-    or fixed.count(text => plat.of(text, foot).verdict() is :area(_)) == 9
-}
-
-test "a slip is found beside a quoted name" {
-  mistake = each(Mistake.all)
-  named = orchard.replace("thence", `thence along "Road 28",`).replace(";", " to “Lot 4”;")
-  text = named.replace(mistake.meant, mistake.written)
-  expect suggest(plat.of(text, foot)).fixes.first()?.change.applied_to(text) == named
-}
-
-// Returns the acreage after each of the fixes that are called "the wrong way".
-fn acreages_once_turned(text: Str) -> List<Text> {
-  suggest(plat.of(text, foot)).fixes
-    .filter(fix => fix.change.kind is :slip(slip) and slip.label == "the wrong way")
-    .map(fix => net(fix.change.applied_to(text)))
-}
-
-test "“southeast” may be a slip for “southwest”" {
-  (written, meant) = each(("southeast", "southwest"), ("SOUTHEAST", "SOUTHWEST"))
-  text = """
-    Beginning at the well; thence North 500 feet; thence East 500 feet;
-    thence {written} 707.11 feet to the point of beginning.
-    """
-
-  expect report.closure(plat.of(text, foot)).starts_with("Misses the start by 1,000 ft")
-  expect suggested(text) == ["2: West", "3: {meant}"]
-  expect acreages_once_turned(text) is [_, acreage] and acreage.starts_with("2.870 acres")
-}
-
-test "“NE” may be a slip for “SE”" {
-  text = """
-    Beginning at the well; thence North 860 feet; thence East 275 feet; thence NE 424.26 feet;
-    thence South 560 feet; thence West 575 feet to the point of beginning.
-    """
-
-  expect report.closure(plat.of(text, foot)).starts_with("Misses the start by 600 ft")
-  expect suggested(text) == ["3: SE", "1: 260 feet"]
-  expect acreages_once_turned(text) is [acreage] and acreage.starts_with("10.319 acres")
-}
-
-test "the fixes are for the outline of the first part at fault, and never for a tie" {
-  (long_block, long_home) =
-    (tied_block.replace("North 1320", "North 1350"), home.replace("South 250", "South 520"))
-  expect suggested(long_block) == ["3: 1350 feet", "5: 1320 feet"]
-  expect suggested("{tied_block} {long_home}") == ["7: 250 feet", "9: 520 feet"]
-  expect suggested("{long_block} {long_home}") == ["3: 1350 feet", "5: 1320 feet"]
-}
-
-test "a refused clause in any part stops the fixes" {
-  expect suggested(each(misworded).replace("South 1320", "South 1350")).is_empty()
-}
-
-test "a fix isn't offered if its words would start an exception" {
-  text = "THENCE N 30 FEET THENCE E 47 FEET THENCE S 30 FEET THENCE W 47 YDS."
-  expect suggested(text).has("4: 47 feet")
-  expect suggested("{text} ALONG THE FENCE, EXCEPT WHERE IT JOGS")
-    == ["2: 47 yards", "5: ; thence East 94 feet to the point of beginning"]
-}
+// --- The way back ---
 
 fn listed(text: Str, tolerance: Length = foot) -> List<Text> {
   current = plat.of(text, tolerance)

@@ -8,6 +8,8 @@ fn summary(text: Str, tolerance: plane.Length = foot) -> Text {
   "{acreage(made)} {closure(made)}"
 }
 
+// --- Closing and crossing ---
+
 test "an outline that closes has an acreage" {
   expect summary(block)
     == "4.408 acres (192,000 sq ft) Misses the start by 0 ft, within the 1 ft tolerance."
@@ -34,28 +36,6 @@ test "an outline that crosses itself has none, though it closes" {
     == "No acreage: the outline crosses itself, at edges 1 and 3. Misses the start by 0 ft, within the 1 ft tolerance."
 }
 
-test "a clause that can't be read withholds the acreage, even if the others close" {
-  expect summary("{block} thence North").starts_with("No acreage: clause 4 reaches the point of")
-  expect summary("{block.replace("point of beginning", "well")} thence North")
-    == "No acreage: clause 5 needs a distance, such as “640 feet”, before any “to …”. The edges that can be read end 0 ft from the start."
-}
-
-expect summary("").starts_with("No acreage: an outline needs at least three edges.")
-
-test "there's no acreage if an edge goes on past a marker" {
-  text = """
-    Beginning at the well;
-    thence North 30 feet to an iron pin and continuing 610 feet to the canal;
-    thence East 300 feet;
-    thence South 30 feet to an iron pin and continuing 610 feet to the road;
-    thence West 300 feet to the point of beginning.
-    """
-
-  made = plat.of(text, foot)
-  expect acreage(made).starts_with("No acreage: clause 1 has a second distance.")
-  expect clause(made, 2).starts_with("Clause 3 has a second distance.")
-}
-
 test "an edge that runs between the end and the start is named" {
   hooked = "thence N 50 ft thence E 2 ft thence S 100 ft thence E 2 ft thence N 50 ft"
   expect summary(hooked, 5 * foot)
@@ -72,16 +52,28 @@ test "there's no acreage if the last edge crosses the first far away, and ends j
   expect summary(text).starts_with("No acreage: the outline crosses itself, at edges 1 and 5.")
 }
 
-test "there's no acreage if a quoted name is all that an edge has for a length" {
+expect summary("").starts_with("No acreage: an outline needs at least three edges.")
+
+// --- Clauses that can't be read ---
+
+test "a clause that can't be read withholds the acreage, even if the others close" {
+  expect summary("{block} thence North").starts_with("No acreage: clause 4 reaches the point of")
+  expect summary("{block.replace("point of beginning", "well")} thence North")
+    == "No acreage: clause 5 needs a distance, such as “640 feet”, before any “to …”. The edges that can be read end 0 ft from the start."
+}
+
+test "there's no acreage if an edge goes on past a marker" {
   text = """
-    Beginning at the well; thence North 640 feet; thence East along "Road 28" to the canal;
-    thence South 640 feet; thence West along "Road 28" to the point of beginning.
+    Beginning at the well;
+    thence North 30 feet to an iron pin and continuing 610 feet to the canal;
+    thence East 300 feet;
+    thence South 30 feet to an iron pin and continuing 610 feet to the road;
+    thence West 300 feet to the point of beginning.
     """
 
   made = plat.of(text, foot)
-  expect acreage(made).starts_with("No acreage: clause 2 needs a distance")
-  expect clause(made, 3).starts_with("Clause 4 needs a distance")
-  expect fixes.suggest(made).fixes.is_empty()
+  expect acreage(made).starts_with("No acreage: clause 1 has a second distance.")
+  expect clause(made, 2).starts_with("Clause 3 has a second distance.")
 }
 
 test "there's no acreage if an edge goes on past the beginning of something" {
@@ -97,6 +89,33 @@ test "there's no acreage if an edge goes on past the beginning of something" {
   expect acreage(made).starts_with("No acreage: clause 1 has a second distance.")
   expect clause(made, 2).starts_with("Clause 3 has a second distance.")
 }
+
+test "there's no acreage if a quoted name is all that an edge has for a length" {
+  text = """
+    Beginning at the well; thence North 640 feet; thence East along "Road 28" to the canal;
+    thence South 640 feet; thence West along "Road 28" to the point of beginning.
+    """
+
+  made = plat.of(text, foot)
+  expect acreage(made).starts_with("No acreage: clause 2 needs a distance")
+  expect clause(made, 3).starts_with("Clause 4 needs a distance")
+  expect fixes.suggest(made).fixes.is_empty()
+}
+
+test "a clause that's refused for where it stands stops the acreage, and says why" {
+  reasons = [
+    "clause 1 reaches the point of beginning, but more clauses follow. If it ends a tie, say",
+    "clause 1 has a second distance.",
+    "in exception 1, clause 6 has no start. Before it, say either “at the point of beginning” or",
+    "clause 5 is back at the point of beginning, but more clauses follow. There's only one parcel",
+  ]
+
+  for index, text in misworded {
+    expect summary(text).starts_with("No acreage: {reasons[index]}")
+  }
+}
+
+// --- Ties ---
 
 test "a tie adds nothing to the gap or the area, whatever it crosses" {
   text = each(
@@ -128,6 +147,8 @@ test "a block that's followed by a lot isn't taken for a tie to it" {
   expect net(block_less_lot.replace("North 1320", "North 1309")).starts_with("0.115 acres")
 }
 
+// --- Exceptions ---
+
 test "the first part at fault is named, with its gap and its clauses' numbers" {
   (long_block, long_home) =
     (tied_block.replace("North 1320", "North 1350"), home.replace("South 250", "South 520"))
@@ -143,19 +164,6 @@ test "the first part at fault is named, with its gap and its clauses' numbers" {
     .starts_with("No acreage: exception 2 crosses itself, at edges 6 and 8.")
   expect summary("{opening} thence East 9 feet")
     .starts_with("No acreage: exception 2 needs at least three edges. Misses the start by 9 ft")
-}
-
-test "a clause that's refused for where it stands stops the acreage, and says why" {
-  reasons = [
-    "clause 1 reaches the point of beginning, but more clauses follow. If it ends a tie, say",
-    "clause 1 has a second distance.",
-    "in exception 1, clause 6 has no start. Before it, say either “at the point of beginning” or",
-    "clause 5 is back at the point of beginning, but more clauses follow. There's only one parcel",
-  ]
-
-  for index, text in misworded {
-    expect summary(text).starts_with("No acreage: {reasons[index]}")
-  }
 }
 
 test "exceptions are taken off, even if they touch the parcel's edges or each other" {
@@ -245,6 +253,8 @@ test "clauses that follow on from their “except” are taken off" {
 
   expect net(text) == "18.182 acres (792,000 sq ft): 20.000 less 1.818 excepted"
 }
+
+// --- Limits ---
 
 test "README.md's limits are misread as it says, and what it says to write instead isn't" {
   (words, read_as, mended, then) = each(

@@ -6,6 +6,24 @@ import ./samples {
   block, block_with, home, misworded, net, plain_block, plain_block_with, tied_block,
 }
 
+fn clauses_with(remark: Str, text: Str) -> List<Int> {
+  pieces = text.split_text("thence").list()
+  List.filled_by(pieces.size, at => at).filter(at => pieces[at].contains(remark))
+}
+
+// Puts these words in the block's second clause, and expects a reversal to give `back` for them.
+fn expect_reversed_in_block(words: Str, back: Str) {
+  text = plain_block_with(words)
+  once = reverse(text)
+  expect once
+    == "Beginning at the well; thence South 1320 feet; thence East 660 feet; thence {back}; "
+      + "thence West 660 feet to the point of beginning."
+  expect net(each(text, once)) == "20.000 acres (871,200 sq ft)"
+  expect reverse(once) == text
+}
+
+// --- Edges and corners ---
+
 test "each edge is turned around, and each corner keeps its words" {
   expect reverse(block) == """
     Beginning at the well;
@@ -14,19 +32,6 @@ test "each edge is turned around, and each corner keeps its words" {
     thence North 78 degrees West 300 feet to a post;
     thence South 12 degrees West 640 feet to the point of beginning.
     """
-}
-
-test "words that give the way are turned, and names aren't" {
-  expect reverse("thence northerly along the west line of East Road, N. 1°2' W. 5 ft.")
-    == "thence southerly along the west line of East Road, S. 1°2' E. 5 ft."
-  expect reverse(
-    "THENCE 5 RODS DUE NORTHEAST; thence in a westerly direction along Avenue E, West 1 ft"
-  ) == "THENCE in an easterly direction along Avenue E, East 1 ft; thence 5 RODS DUE SOUTHWEST"
-}
-
-test "an article that follows the direction changes with the word after it" {
-  (west, east) = ("thence 5 ft west a westerly direction", "thence 5 ft east an easterly direction")
-  expect reverse(west) == east and reverse(east) == west
 }
 
 test "the acreage is the same both ways, even with a small miss" {
@@ -38,15 +43,6 @@ test "the acreage is the same both ways, even with a small miss" {
 test "the refusals" {
   expect reverse("Beginning at the well") fails :no_clauses
   expect reverse("{block} thence North") fails :unreadable
-}
-
-test "moved words are kept from running together" {
-  expect reverse("thence North 5 feet; thence East 5'thence South 5 feet thence W 5 ft")
-    == "thence E 5 ft; thence North 5 feet thence West 5' thence South 5 feet"
-  expect reverse("thence N 5 feet. Iron pin here. thence W 5 ft on Elm Rd.")
-    == "thence E 5 ft on Elm Rd; Iron pin here. thence S 5 feet."
-  expect reverse("thence N 5 ft to a post; thence W 5 ft parallel")
-    == "thence E 5 ft parallel; to a post; thence S 5 ft"
 }
 
 type Degrees = Int where 0 <= it < 90
@@ -98,6 +94,52 @@ test "reversing twice gives back the very same words" (first: Written, rest: Lis
   }
 
   expect reverse(once) == text
+}
+
+test "a measure after the point of beginning is passed over, both ways round" {
+  text = """
+    Beginning at the well; thence North 640 feet; thence East 300 feet; thence South 640 feet;
+    thence West 300 feet to the point of beginning, subject to an easement of 20 feet.
+    """
+
+  expect net(each(text, reverse(text))).starts_with("4.408 acres")
+  expect reverse(reverse(text)) == text
+}
+
+// --- Ties and exceptions ---
+
+test "each outline is turned round where it stands" {
+  text = "{tied_block} {home}"
+  expect reverse(text)
+    == """
+      Commencing at the northwest corner of Section 9; thence South 30 feet to the true point of
+      beginning; thence South 1320 feet; thence East 660 feet; thence North 1320 feet to a post;
+      thence West 660 feet to the true point of beginning. EXCEPTING a homesite: Beginning at the
+      true point of beginning; thence South 250 feet; thence East 200 feet to a pin; thence North 250
+      feet; thence West 200 feet to the point of beginning.
+      """.replace("\n", " ")
+  expect plat.of(reverse(text), foot).verdict() == plat.of(text, foot).verdict()
+  expect reverse(reverse(text)) == text
+}
+
+test "a refused clause in any part stops the reversal" {
+  expect reverse(each(misworded)) fails :unreadable
+}
+
+test "an exception isn't lost behind an abbreviation that moves in front of it" {
+  expect reverse("thence N 5 ft on Elm Rd; thence W 5 feet. EXCEPTING the well.")
+    == "thence E 5 feet; thence S 5 ft on Elm Rd; EXCEPTING the well."
+}
+
+// --- Dots and other punctuation ---
+
+test "moved words are kept from running together" {
+  expect reverse("thence North 5 feet; thence East 5'thence South 5 feet thence W 5 ft")
+    == "thence E 5 ft; thence North 5 feet thence West 5' thence South 5 feet"
+  expect reverse("thence N 5 feet. Iron pin here. thence W 5 ft on Elm Rd.")
+    == "thence E 5 ft on Elm Rd; Iron pin here. thence S 5 feet."
+  expect reverse("thence N 5 ft to a post; thence W 5 ft parallel")
+    == "thence E 5 ft parallel; to a post; thence S 5 ft"
 }
 
 test "a sentence about a corner can move to follow an abbreviation" {
@@ -175,21 +217,6 @@ test "a remark stays at its corner, whichever walk it comes to follow" {
   expect clauses_with(remark, once) == [2] and clauses_with(remark, reverse(once)) == [1]
 }
 
-fn clauses_with(remark: Str, text: Str) -> List<Int> {
-  pieces = text.split_text("thence").list()
-  List.filled_by(pieces.size, at => at).filter(at => pieces[at].contains(remark))
-}
-
-test "a measure after the point of beginning is passed over, both ways round" {
-  text = """
-    Beginning at the well; thence North 640 feet; thence East 300 feet; thence South 640 feet;
-    thence West 300 feet to the point of beginning, subject to an easement of 20 feet.
-    """
-
-  expect net(each(text, reverse(text))).starts_with("4.408 acres")
-  expect reverse(reverse(text)) == text
-}
-
 // A corner's words move to another clause, so whether they can be read mustn't depend on its walk.
 test "a measure about a corner is read the same way after any walk" {
   corner = each(
@@ -204,47 +231,63 @@ test "a measure about a corner is read the same way after any walk" {
   if courses_in(text) is not none { expect restores_every_course(text) }
 }
 
-const jumbled_calls = [
-  "North 640 feet",
-  "N 12 E 5'",
-  "S. 78° E. 300 ft.",
-  "5 rods west",
-  "9 m N. 3 deg. W.",
-  "due SE, 7 chs",
-  "N 80 E 20 FT.",
-]
+test "the dot of “ft.” moves with its word" {
+  text = """
+    Beginning at the well; thence North 640 ft. to a post; thence East 300 ft.;
+    thence South 640 ft. along the row to a pin; thence West 300 ft. to the point of beginning.
+    """
 
-const jumbled_words = """
-  . . . , ; : ( ) ' " - & é 5 and running to to To containing parallel next the The An A a an Iron
-  row Rd beginning along direction westerly Easterly north N of bears feet 3ft. 20' Smith's
-  in IN EASTERLY northward E W by up FT ROAD continuing then half ten chains ½ + 2 said curve OF DUE
-  "Lot “Lot 4" 4” “28” , , and and southerly northeasterly east West S due from most lying flows past
-  curving following ft. Co. containing
-  """
-
-// Not every word has a space before it.
-const jumbled_gaps = ["", "", " ", " ", " ", " ", " ", "\n", "\n\n", "\u{a0}"]
-
-fn jumble(edit rng: random.Rng, most: Int) -> Text {
-  choices.jumble(edit rng, jumbled_words, jumbled_gaps, most)
+  expect reverse(text) == """
+    Beginning at the well; thence East 300 ft. to a pin; thence North 640 ft. along the row;
+    thence West 300 ft. to a post; thence South 640 ft. to the point of beginning.
+    """
+  expect reverse(reverse(text)) == text
 }
 
-// Returns a clause that can be read. It may run straight into the next "thence".
-fn jumbled_clause(edit rng: random.Rng) -> Text {
-  loop {
-    call = one_of(edit rng, jumbled_calls)
-    before = jumble(edit rng, 2)
-    clause = "thence{before} {call}{jumble(edit rng, 7)}{if rng.chance(0.8) { " " } else { "" }}"
-    if courses_in("{clause}thence N 1 ft") is some([_, _]) { return clause }
-  }
+const last_words = ["feet", "ft", "ft.", "FT.", "chs.", "ft. along the row", "feet along Elm Rd."]
+const corners = ["", "", " to a post", ", to a pin", " to Oak St.", " to the land of Acme Co."]
+
+// Writes the edges and corners in this order. Where a sentence ends, one dot does for both.
+fn punctuated(walks_in_order: [Text], corners_in_order: [Str], links: [Str]) -> Text {
+  var text = "Thence"
+  for at, link in links { text += " {walks_in_order[at]}{corners_in_order[at]}{link}" }
+  text.replace("..", ".")
 }
 
-test "whatever the words, what can be read can be reversed again and again" (seed: u64) {
+test "every dot stays with its word or at its sentence's end, and none is doubled" (seed: u64) {
   var rng = random.new(seed)
-  for _ in 0..20 {
-    text = List.filled_by(rng.between(1, 5), _ => jumbled_clause(edit rng)).join("")
-    expect restores_every_course(text) and restores_every_corner(reverse(text))
+  count = rng.between(2, 6)
+  var ends = List.filled_by(count, _ => one_of(edit rng, last_words))
+  var met = List.filled_by(count, _ => one_of(edit rng, corners))
+  between = ["; thence", ", and thence", " and running thence", ". Thence", ".\n\nthence"]
+  links = List.filled_by(count - 1, _ => one_of(edit rng, between))
+    + [one_of(edit rng, [".", ";", "; excepting the well."])]
+
+  // A dot that ends a sentence doesn't move.
+  for at, link in links {
+    if not link.starts_with(".") { continue }
+    if met[at] == "" { ends[at] = ends[at].trim_suffix(".") }
+    met[at] = met[at].trim_suffix(".")
   }
+
+  there = punctuated(ends.map(end => "North 9 {end}"), met, links)
+  met_back = met[..count - 1].reversed() + [met[count - 1]]
+  expect reverse(there) == punctuated(ends.reversed().map(end => "South 9 {end}"), met_back, links)
+}
+
+// --- Words that are turned ---
+
+test "words that give the way are turned, and names aren't" {
+  expect reverse("thence northerly along the west line of East Road, N. 1°2' W. 5 ft.")
+    == "thence southerly along the west line of East Road, S. 1°2' E. 5 ft."
+  expect reverse(
+    "THENCE 5 RODS DUE NORTHEAST; thence in a westerly direction along Avenue E, West 1 ft"
+  ) == "THENCE in an easterly direction along Avenue E, East 1 ft; thence 5 RODS DUE SOUTHWEST"
+}
+
+test "an article that follows the direction changes with the word after it" {
+  (west, east) = ("thence 5 ft west a westerly direction", "thence 5 ft east an easterly direction")
+  expect reverse(west) == east and reverse(east) == west
 }
 
 expect reverse("thence along row N, N 12 E 640 feet") == "thence along row N, S 12 W 640 feet"
@@ -287,102 +330,19 @@ test "so is a plain compass word, and the article before either" {
   expect reverse(west) == east and reverse(east) == west
 }
 
-test "what an edge runs along keeps its name and its side" {
-  letter = each("N", "S", "E", "W")
-  name = each(
-    "row {letter}",
-    "Row {letter}",
-    "rows N and {letter}",
-    "said block {letter}",
-    "the near side of lateral {letter}",
-    "the northerly line",
-    "the most northerly fence",
-    "Smith's northerly fence",
-    "a line northerly of the canal",
-    "a line lying westerly and outside the fence",
-    "A LINE LOCATED WESTERLY BY THE FENCE",
-    "Westward Road",
+test "a compass word that's written in two halves is turned whole" {
+  (way, other) = each(
+    ("north-easterly", "south-westerly"),
+    ("North Easterly", "South Westerly"),
+    ("N.E.", "S.W."),
   )
 
-  (there, back) = each(("N 12 E 640 feet", "S 12 W 640 feet"), ("North 9 ft", "South 9 ft"))
-  expect reverse("thence along {name}, {there}") == "thence along {name}, {back}"
-  expect reverse("thence {there} along {name}") == "thence {back} along {name}"
-  expect reverse("thence along {name} 640 feet") fails :unreadable
+  expect reverse("thence {way} along the canal, N 30 E 640 feet")
+    == "thence {other} along the canal, S 30 W 640 feet"
 }
 
-test "a block with quoted names has its acreage, and each name keeps its edge or its corner" {
-  text = """
-    Beginning at the well;
-    thence North 640 feet to a 5/8" rebar with cap stamped "LS 1234";
-    thence East 300 feet along “Road 28” to the corner of “Lot 4”;
-    thence South 640 feet;
-    thence West 300 feet to the point of beginning.
-    """
-
-  expect net(text).starts_with("4.408 acres")
-  expect reverse(text) == """
-    Beginning at the well;
-    thence East 300 feet;
-    thence North 640 feet to the corner of “Lot 4”;
-    thence West 300 feet along “Road 28” to a 5/8" rebar with cap stamped "LS 1234";
-    thence South 640 feet to the point of beginning.
-    """
-  expect reverse(reverse(text)) == text
-}
-
-test "each outline is turned round where it stands" {
-  text = "{tied_block} {home}"
-  expect reverse(text)
-    == """
-      Commencing at the northwest corner of Section 9; thence South 30 feet to the true point of
-      beginning; thence South 1320 feet; thence East 660 feet; thence North 1320 feet to a post;
-      thence West 660 feet to the true point of beginning. EXCEPTING a homesite: Beginning at the
-      true point of beginning; thence South 250 feet; thence East 200 feet to a pin; thence North 250
-      feet; thence West 200 feet to the point of beginning.
-      """.replace("\n", " ")
-  expect plat.of(reverse(text), foot).verdict() == plat.of(text, foot).verdict()
-  expect reverse(reverse(text)) == text
-}
-
-test "a refused clause in any part stops the reversal" {
-  expect reverse(each(misworded)) fails :unreadable
-}
-
-test "an exception isn't lost behind an abbreviation that moves in front of it" {
-  expect reverse("thence N 5 ft on Elm Rd; thence W 5 feet. EXCEPTING the well.")
-    == "thence E 5 feet; thence S 5 ft on Elm Rd; EXCEPTING the well."
-}
-
-// Returns the words of a part up to its outline.
-fn jumbled_lead(edit rng: random.Rng, is_parcel: Bool) -> Text {
-  var lead: Text = if is_parcel { "" } else { one_of(edit rng, ["Except", "EXCEPTING", "except"]) }
-  lead += " {jumble(edit rng, 2)} commencing at the point of beginning{one_of(edit rng, [" ", ";"])}"
-  if rng.chance(0.5) {
-    lead += "{jumbled_clause(edit rng)}thence W 9 ft to the point of beginning "
-  }
-
-  lead
-}
-
-test "whatever the words of its parts, what can be read can be reversed" (seed: u64) {
-  var rng = random.new(seed)
-  for _ in 0..10 {
-    var text = "", leads = List<Text>()
-    for number in 0..rng.between(1, 3) {
-      leads.push(jumbled_lead(edit rng, number == 0))
-      text += leads[number]
-      for _ in 0..rng.between(1, 3) { text += jumbled_clause(edit rng) }
-      text += one_of(edit rng, ["", ". ", "; ", ". And ", "\n\n", " to the point of beginning, "])
-    }
-
-    if courses_in(text) is none { continue }
-    once = reverse(text)
-    expect restores_every_course(text) and restores_every_corner(once)
-    tolerance = rng.below(1000) * foot
-    expect plat.of(once, tolerance).unclosed_part() == plat.of(text, tolerance).unclosed_part()
-    if parts.read(text).size == leads.size { expect leads.all(lead => once.contains(lead)) }
-  }
-}
+// "Northward S" isn't the two halves of "northwards", so it's a second direction both ways round.
+expect reverse("thence S. 78° E. 300 ft.northward S - ") fails :unreadable
 
 test "a reversal keeps the boundary on its side of the canal, and turns the way it's walked" {
   words = each(
@@ -400,12 +360,6 @@ test "a reversal keeps the boundary on its side of the canal, and turns the way 
   once = reverse(text)
   expect net(each(text, once)) == "20.000 acres (871,200 sq ft)"
   expect clauses_with(" {back};", once) == [3] and reverse(once) == text
-}
-
-test "a reversal doesn't rename the seller" {
-  land = "660 feet along the land sold by West{each(" in 1985", "")}"
-  text = plain_block.replace("West 660 feet", "S 90 W {land}")
-  expect clauses_with(" N 90 E {land};", reverse(text)) == [2] and reverse(reverse(text)) == text
 }
 
 // In these, # is a compass word that README.md's rule turns, and % is one that it leaves alone.
@@ -484,6 +438,57 @@ test "a compass word is turned just where the rule says, and turned back again" 
   }
 }
 
+// --- Names that are left alone ---
+
+test "what an edge runs along keeps its name and its side" {
+  letter = each("N", "S", "E", "W")
+  name = each(
+    "row {letter}",
+    "Row {letter}",
+    "rows N and {letter}",
+    "said block {letter}",
+    "the near side of lateral {letter}",
+    "the northerly line",
+    "the most northerly fence",
+    "Smith's northerly fence",
+    "a line northerly of the canal",
+    "a line lying westerly and outside the fence",
+    "A LINE LOCATED WESTERLY BY THE FENCE",
+    "Westward Road",
+  )
+
+  (there, back) = each(("N 12 E 640 feet", "S 12 W 640 feet"), ("North 9 ft", "South 9 ft"))
+  expect reverse("thence along {name}, {there}") == "thence along {name}, {back}"
+  expect reverse("thence {there} along {name}") == "thence {back} along {name}"
+  expect reverse("thence along {name} 640 feet") fails :unreadable
+}
+
+test "a block with quoted names has its acreage, and each name keeps its edge or its corner" {
+  text = """
+    Beginning at the well;
+    thence North 640 feet to a 5/8" rebar with cap stamped "LS 1234";
+    thence East 300 feet along “Road 28” to the corner of “Lot 4”;
+    thence South 640 feet;
+    thence West 300 feet to the point of beginning.
+    """
+
+  expect net(text).starts_with("4.408 acres")
+  expect reverse(text) == """
+    Beginning at the well;
+    thence East 300 feet;
+    thence North 640 feet to the corner of “Lot 4”;
+    thence West 300 feet along “Road 28” to a 5/8" rebar with cap stamped "LS 1234";
+    thence South 640 feet to the point of beginning.
+    """
+  expect reverse(reverse(text)) == text
+}
+
+test "a reversal doesn't rename the seller" {
+  land = "660 feet along the land sold by West{each(" in 1985", "")}"
+  text = plain_block.replace("West 660 feet", "S 90 W {land}")
+  expect clauses_with(" N 90 E {land};", reverse(text)) == [2] and reverse(reverse(text)) == text
+}
+
 test "a name is left alone, even where another compass word would be turned" {
   words = each(
     "West Road being on the left, @ 660 feet",
@@ -509,74 +514,7 @@ test "a name is left alone, even where another compass word would be turned" {
   expect reverse(there.upper_ascii()) == back.upper_ascii()
 }
 
-test "a compass word that's written in two halves is turned whole" {
-  (way, other) = each(
-    ("north-easterly", "south-westerly"),
-    ("North Easterly", "South Westerly"),
-    ("N.E.", "S.W."),
-  )
-
-  expect reverse("thence {way} along the canal, N 30 E 640 feet")
-    == "thence {other} along the canal, S 30 W 640 feet"
-}
-
-// "Northward S" isn't the two halves of "northwards", so it's a second direction both ways round.
-expect reverse("thence S. 78° E. 300 ft.northward S - ") fails :unreadable
-
-test "the dot of “ft.” moves with its word" {
-  text = """
-    Beginning at the well; thence North 640 ft. to a post; thence East 300 ft.;
-    thence South 640 ft. along the row to a pin; thence West 300 ft. to the point of beginning.
-    """
-
-  expect reverse(text) == """
-    Beginning at the well; thence East 300 ft. to a pin; thence North 640 ft. along the row;
-    thence West 300 ft. to a post; thence South 640 ft. to the point of beginning.
-    """
-  expect reverse(reverse(text)) == text
-}
-
-const last_words = ["feet", "ft", "ft.", "FT.", "chs.", "ft. along the row", "feet along Elm Rd."]
-const corners = ["", "", " to a post", ", to a pin", " to Oak St.", " to the land of Acme Co."]
-
-// Writes the edges and corners in this order. Where a sentence ends, one dot does for both.
-fn punctuated(walks_in_order: [Text], corners_in_order: [Str], links: [Str]) -> Text {
-  var text = "Thence"
-  for at, link in links { text += " {walks_in_order[at]}{corners_in_order[at]}{link}" }
-  text.replace("..", ".")
-}
-
-test "every dot stays with its word or at its sentence's end, and none is doubled" (seed: u64) {
-  var rng = random.new(seed)
-  count = rng.between(2, 6)
-  var ends = List.filled_by(count, _ => one_of(edit rng, last_words))
-  var met = List.filled_by(count, _ => one_of(edit rng, corners))
-  between = ["; thence", ", and thence", " and running thence", ". Thence", ".\n\nthence"]
-  links = List.filled_by(count - 1, _ => one_of(edit rng, between))
-    + [one_of(edit rng, [".", ";", "; excepting the well."])]
-
-  // A dot that ends a sentence doesn't move.
-  for at, link in links {
-    if not link.starts_with(".") { continue }
-    if met[at] == "" { ends[at] = ends[at].trim_suffix(".") }
-    met[at] = met[at].trim_suffix(".")
-  }
-
-  there = punctuated(ends.map(end => "North 9 {end}"), met, links)
-  met_back = met[..count - 1].reversed() + [met[count - 1]]
-  expect reverse(there) == punctuated(ends.reversed().map(end => "South 9 {end}"), met_back, links)
-}
-
-// Puts these words in the block's second clause, and expects a reversal to give `back` for them.
-fn expect_reversed_in_block(words: Str, back: Str) {
-  text = plain_block_with(words)
-  once = reverse(text)
-  expect once
-    == "Beginning at the well; thence South 1320 feet; thence East 660 feet; thence {back}; "
-      + "thence West 660 feet to the point of beginning."
-  expect net(each(text, once)) == "20.000 acres (871,200 sq ft)"
-  expect reverse(once) == text
-}
+// --- A compass word before a number ---
 
 test "a reversal doesn't change which quarter of the section is named" {
   ground = each(
@@ -731,4 +669,80 @@ test "the edge's length gives no unit to a name that comes just before it" {
   back = there.replace("S 0 E", "N 0 W")
   expect reverse(there) == back and reverse(back) == there
   expect reverse(there.upper_ascii()) == back.upper_ascii()
+}
+
+// --- Jumbled words ---
+
+const jumbled_calls = [
+  "North 640 feet",
+  "N 12 E 5'",
+  "S. 78° E. 300 ft.",
+  "5 rods west",
+  "9 m N. 3 deg. W.",
+  "due SE, 7 chs",
+  "N 80 E 20 FT.",
+]
+
+const jumbled_words = """
+  . . . , ; : ( ) ' " - & é 5 and running to to To containing parallel next the The An A a an Iron
+  row Rd beginning along direction westerly Easterly north N of bears feet 3ft. 20' Smith's
+  in IN EASTERLY northward E W by up FT ROAD continuing then half ten chains ½ + 2 said curve OF DUE
+  "Lot “Lot 4" 4” “28” , , and and southerly northeasterly east West S due from most lying flows past
+  curving following ft. Co. containing
+  """
+
+// Not every word has a space before it.
+const jumbled_gaps = ["", "", " ", " ", " ", " ", " ", "\n", "\n\n", "\u{a0}"]
+
+fn jumble(edit rng: random.Rng, most: Int) -> Text {
+  choices.jumble(edit rng, jumbled_words, jumbled_gaps, most)
+}
+
+// Returns a clause that can be read. It may run straight into the next "thence".
+fn jumbled_clause(edit rng: random.Rng) -> Text {
+  loop {
+    call = one_of(edit rng, jumbled_calls)
+    before = jumble(edit rng, 2)
+    clause = "thence{before} {call}{jumble(edit rng, 7)}{if rng.chance(0.8) { " " } else { "" }}"
+    if courses_in("{clause}thence N 1 ft") is some([_, _]) { return clause }
+  }
+}
+
+test "whatever the words, what can be read can be reversed again and again" (seed: u64) {
+  var rng = random.new(seed)
+  for _ in 0..20 {
+    text = List.filled_by(rng.between(1, 5), _ => jumbled_clause(edit rng)).join("")
+    expect restores_every_course(text) and restores_every_corner(reverse(text))
+  }
+}
+
+// Returns the words of a part up to its outline.
+fn jumbled_lead(edit rng: random.Rng, is_parcel: Bool) -> Text {
+  var lead: Text = if is_parcel { "" } else { one_of(edit rng, ["Except", "EXCEPTING", "except"]) }
+  lead += " {jumble(edit rng, 2)} commencing at the point of beginning{one_of(edit rng, [" ", ";"])}"
+  if rng.chance(0.5) {
+    lead += "{jumbled_clause(edit rng)}thence W 9 ft to the point of beginning "
+  }
+
+  lead
+}
+
+test "whatever the words of its parts, what can be read can be reversed" (seed: u64) {
+  var rng = random.new(seed)
+  for _ in 0..10 {
+    var text = "", leads = List<Text>()
+    for number in 0..rng.between(1, 3) {
+      leads.push(jumbled_lead(edit rng, number == 0))
+      text += leads[number]
+      for _ in 0..rng.between(1, 3) { text += jumbled_clause(edit rng) }
+      text += one_of(edit rng, ["", ". ", "; ", ". And ", "\n\n", " to the point of beginning, "])
+    }
+
+    if courses_in(text) is none { continue }
+    once = reverse(text)
+    expect restores_every_course(text) and restores_every_corner(once)
+    tolerance = rng.below(1000) * foot
+    expect plat.of(once, tolerance).unclosed_part() == plat.of(text, tolerance).unclosed_part()
+    if parts.read(text).size == leads.size { expect leads.all(lead => once.contains(lead)) }
+  }
 }
