@@ -1,6 +1,6 @@
 import ./samples {
   block, block_and_lane, block_less_lot, block_with, bow_tie, home, jogged_block, misworded, net,
-  ranch, tied_block, twenty_acres,
+  plain_block_with, ranch, tied_block, twenty_acres,
 }
 
 fn summary(text: Str, tolerance: plane.Length = foot) -> Text {
@@ -113,6 +113,38 @@ test "a clause that's refused for where it stands stops the acreage, and says wh
   for index, text in misworded {
     expect summary(text).starts_with("No acreage: {reasons[index]}")
   }
+}
+
+const whole_block = "20.000 acres (871,200 sq ft)"
+
+test "a name such as “SW 1/4” is only passed over in reading if it follows “the”" {
+  (words, answer) = each(
+    ("South 1320 feet along Lot 4, SW 1/4", "clause 2 has an unfinished bearing"),
+    ("S 0 E 1320 feet along Lot 4, W. ½", "clause 2 has a second direction"),
+    ("South 1320 feet along Lot 4, the SW 1/4", whole_block),
+  )
+
+  expect net(plain_block_with(words)).contains(answer)
+}
+
+test "an offset with “due” is passed over at the corner, and not beside the length" {
+  (words, answer) = each(
+    ("along a line 30 feet west of the canal", whole_block),
+    ("to a pin 30 feet due west of the canal", whole_block),
+    ("along a line 30 feet due west of the canal", "clause 2 has a second distance"),
+  )
+
+  expect net(plain_block_with("South 1320 feet {words}")).contains(answer)
+}
+
+test "an ordinal is only a piece of the length if it's also a common fraction" {
+  (ordinal, answer) = each(
+    ("third", "clause 2 needs one plain number for its distance"),
+    ("first", whole_block),
+    ("sixth", whole_block),
+  )
+
+  expect net(plain_block_with("South 1320 feet, {ordinal} row")).contains(answer)
 }
 
 // --- Ties ---

@@ -558,6 +558,32 @@ test "a word for the way that an edge is walked is turned, even before a number"
   expect_reversed_in_block(words, back)
 }
 
+test "a name is kept if it's written as README.md's limits advise, or ends in an ordinal" {
+  words = each(
+    "South 1320 feet along Lot 4, the SW 1/4",
+    "S 0 E along R-17-E, 1320 feet",
+    "S 0 E 1320 feet along Lot 4, the W½ chain link fence",
+    "S 0 E 1320 feet along the road, west sixth row",
+  )
+
+  expect_reversed_in_block(words, words.replace("S 0 E", "N 0 W").replace("South", "North"))
+}
+
+test "a compass word's number may follow parentheses, and its unit may follow “of a”" {
+  (words, back) = each(
+    (
+      "S 0 E 1320 feet along Lot 4, Southwest (SW) 1/4",
+      "N 0 W 1320 feet along Lot 4, Southwest (SW) 1/4",
+    ),
+    (
+      "leaving the road, south one quarter of a mile, S 0 E 1320 feet",
+      "leaving the road, north one quarter of a mile, N 0 W 1320 feet",
+    ),
+  )
+
+  expect_reversed_in_block(words, back)
+}
+
 // In these, # is a compass word and its number, and @ is the edge's bearing. Each says whether
 // the word is straight after "thence", "running", "continuing" or "due". With no number, it would
 // be turned in all of them.

@@ -174,6 +174,44 @@ test "an edge isn't drawn along something else's bearing, and then offered a way
   expect screen.state.app.offer.fixes.is_empty()
 }
 
+test "the report's lines come in order, and the way back goes before an exception" {
+  sides =
+    "Commencing at the well; thence South 30 feet to the true point of beginning; thence East "
+      + "300 feet; thence South 400 feet; thence West 30 feet"
+  var screen = Screen.new("{sides}. EXCEPTING the north 30 feet.")
+  expect screen.press("").lines().last_items(9)[..6] == [
+    " No acreage: the parcel doesn't close.",
+    " Misses the start by 482.6 ft, over the 1 ft tolerance. The way back is N 34°01' W.",
+    " Exception 1 isn't taken off, since it has no clauses.",
+    " No single slip was found that would explain the miss.",
+    " Ctrl-F offers the way back as a last clause.",
+    "   Add clause 5: N 34°01' W 482.6 feet (the way back; misses by 0.02 ft)",
+  ]
+
+  expect screen.press("\x061").contains("1.515 acres (65,995 sq ft)")
+  expect screen.state.app.text()
+    == "{sides}; thence N 34°01' W 482.6 feet to the true point of beginning. EXCEPTING the north "
+      + "30 feet."
+}
+
+test "clauses keep their numbers past those that can't be read, in a tie and in an outline" {
+  text =
+    "{plain_block} EXCEPTING a lot: Commencing at the point of beginning; thence East 300 feet; "
+      + "thence South to the point of beginning; thence East 50 feet; thence 100 feet; thence West 50 "
+      + "feet; thence North 100 feet to the point of beginning."
+  var screen = Screen.new(text)
+  shown = screen.press("\x13")
+  expect shown.contains("No acreage: in exception 1, clause 6 needs a distance")
+  expect shown.contains("The edges that can be read end 100 ft from the start.")
+
+  sketch = Fs.files["north/sketch.svg"].utf8_lossy()
+  labels = sketch.split_text(`"middle">`).filter_map(rest => rest.cut('<').0.to_int())
+  expect labels.sorted() == [1, 2, 3, 4, 5, 7, 9, 10]
+
+  screen = Screen.new(text.replace("South to", "South 30 feet to"))
+  expect screen.press("").contains("No acreage: in exception 1, clause 8 needs a direction")
+}
+
 // --- Ctrl-R ---
 
 test "Ctrl-R reverses the description, and the caret stays with its edge" {
