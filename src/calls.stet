@@ -4,11 +4,11 @@ part headings
 
 import ./course { Azimuth, Course, degree }
 import ./measures { is_plainly_length, says_to_go_on }
-import ./numbers { is_bare_number_next }
+import ./numbers { is_amount_at, is_bare_number_next }
 import ./phrases {
   Phrase, angle_place, compass_point, compass_word_at, is_compass_word, is_number_at, text_at,
 }
-import ./pieces { is_amount_at, is_piece }
+import ./pieces { is_piece }
 import ./plane { Length }
 import ./tokens { Span, Token, closes_quotation, is_quoted, word_set }
 

@@ -1,8 +1,9 @@
 // Whether a measure is just one piece of a longer length, whose other piece isn't a measure. Pieces
 // are never added up, so such a length is refused.
+import ./numbers { is_amount_at }
 import ./phrases { Phrase, distance_at, is_number_at, text_at, unit_at }
 import ./plane { Length }
-import ./tokens { Token, word_set }
+import ./tokens { Token }
 
 // `direction_end` is where the clause's direction ends, since a measure may run straight into that.
 pub fn is_piece(tokens: [Token], measure: Phrase<Length>, direction_end: Size) -> Bool {
@@ -55,13 +56,3 @@ fn is_punctuation(word: Str) -> Bool { word is "," | "." | ":" }
 fn adds(word: Str) -> Bool { word is "and" | "plus" | "+" | "&" | "-" }
 
 fn is_joiner(word: Str) -> Bool { is_punctuation(word) or adds(word) }
-
-const amounts = word_set("""
-  one two three four five six seven eight nine ten eleven twelve thirteen fourteen fifteen sixteen
-  seventeen eighteen nineteen twenty thirty forty fifty sixty seventy eighty ninety hundred thousand
-  half third quarter fourth fifth eighth tenth ½ ⅓ ⅔ ¼ ¾ ⅛ ⅜ ⅝ ⅞
-  """)
-
-pub fn is_amount_at(tokens: [Token], at: Int) -> Bool {
-  is_number_at(tokens, at) or amounts.has(text_at(tokens, at))
-}
