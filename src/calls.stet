@@ -3,6 +3,7 @@
 part headings
 
 import ./course { Azimuth, Course, degree }
+import ./dots
 import ./measures { is_plainly_length, says_to_go_on }
 import ./numbers { is_amount_at, is_bare_number_next }
 import ./phrases {
@@ -207,7 +208,7 @@ fn can_precede_heading(tokens: [Token], at: Size) -> Bool {
   if at == 0 { return true }
   before = tokens[at - 1]
   if before.text is "," | ":" | "due" | "running" | "continuing" { return true }
-  unit = measures.word_before(tokens, at)
+  unit = dots.word_before(tokens, at)
   if unit >= 1 and phrases.distance_at(tokens, unit - 1) is not none { return true }
   before.kind is :word
     and not before.is_capitalized

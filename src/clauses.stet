@@ -6,8 +6,9 @@
 import ./beginnings { Arrival }
 import ./calls { Call, Problem, is_about_curve }
 import ./course { Course }
+import ./dots
 import ./measures
-import ./phrases { compass_point, text_at }
+import ./phrases { text_at }
 import ./tokens { Span, Token }
 
 pub type Reading = call(Call) | unreadable(Problem)
@@ -33,7 +34,7 @@ pub fn Clause.corner_words(self, text: Str) -> Str {
 pub fn Clause.sentence_end(self, text: Str, precedes_exception: Bool) -> Size {
   words = tokens.split(@span.of(text))
   var stop: Size = 1
-  while stop < words.size and not is_sentence_break(words, stop) { stop += 1 }
+  while stop < words.size and not dots.ends_sentence_in_clause(words, stop) { stop += 1 }
 
   var size = trimmed_size(words[..stop])
   if precedes_exception and stop == words.size {
@@ -43,11 +44,6 @@ pub fn Clause.sentence_end(self, text: Str, precedes_exception: Bool) -> Size {
   // Words that can only be read together stay together, as in "20 ft. Due west of the well".
   cut = read_clause(words[..size], words[size - 1].span.end)
   if cut.reading is :call(_) { @span.start + cut.span.end } else { @corner.end }
-}
-
-fn is_sentence_break(words: [Token], at: Size) -> Bool {
-  (words[at].kind is :blank_line or (words[at].text == "." and ends_sentence(words, at)))
-    and not tokens.is_quoted(words, at)
 }
 
 fn leads_to_exception(words: [Token], at: Size) -> Bool {
@@ -97,17 +93,7 @@ fn read_clause(words: [Token], end: Size, runs_on: Bool = false) -> Clause {
 
 // Returns where the first `size` words end in the text, with the last one's own dot.
 fn end_with_dot(words: [Token], size: Size, runs_on: Bool) -> Size {
-  words[if is_own_dot(words, size, runs_on) { size } else { size - 1 }].span.end
-}
-
-// Whether there's a dot here that belongs to the word before it, and doesn't end a sentence.
-fn is_own_dot(words: [Token], dot: Size, runs_on: Bool) -> Bool {
-  word = words[dot - 1]
-  if text_at(words, dot) != "." or word.span.end != words[dot].span.start { return false }
-  after = words.get(dot + 1) else return runs_on and could_be_abbreviation(word)
-  after.kind is not :blank_line
-    and not ends_sentence(words, dot)
-    and (after.text is "to" | "," | ";" or could_be_abbreviation(word))
+  words[if dots.belongs_to_word(words, size, runs_on) { size } else { size - 1 }].span.end
 }
 
 fn reading_of(walk: [Token], rest: [Token]) -> Reading {
@@ -138,7 +124,9 @@ fn is_followed(words: [Token], curve: Size) -> Bool {
 
   for at in reverse 0..curve {
     if says_to_follow(words[at]) { return true }
-    if at == 0 or words[at].text is "to" | "beginning" or is_sentence_break(words, at) { break }
+    if at == 0 or words[at].text is "to" | "beginning" or dots.ends_sentence_in_clause(words, at) {
+      break
+    }
   }
 
   false
@@ -150,31 +138,9 @@ pub fn ends_walk(words: [Token], at: Size) -> Bool {
   match words[at].text {
     ";" | "containing" => true
     "to" => words[at - 1].text is not "parallel" | "perpendicular" | "angles" | "adjacent" | "next"
-    "." => ends_sentence(words, at)
+    "." => dots.ends_sentence(words, at)
     else => words[at].kind is :blank_line
   }
-}
-
-// A dot doesn't end a sentence in "N. 12 deg. E." or "Co. Road 9", but it does in "640 ft. Lot 3",
-// "Elm Rd. The" and "the row. A post". In "20 FT. ROAD", the capital says nothing.
-pub fn ends_sentence(words: [Token], dot: Size) -> Bool {
-  after = words.get(dot + 1) else return true
-  opens_sentence = after.text is "an" | "the" | "this" | "that" | "said" | "it" | "there" | "here"
-  follows_distance = phrases.distance_at(words, max(dot - 2, 0)) is not none
-    and (not words[dot - 1].is_capitalized or after.text == "a")
-
-  after.is_capitalized
-    and compass_point(after.text) is none
-    and (opens_sentence or follows_distance or not could_be_abbreviation(words[dot - 1]))
-}
-
-// A short word in lower case with a vowel, such as "row" or "dam", is usually a whole word.
-fn could_be_abbreviation(word: Token) -> Bool {
-  if word.kind is not :word or word.text.size > 3 { return false }
-  word.is_capitalized
-    or word.text.size == 1
-    or not word.text.bytes.any(letter => letter is 'a' | 'e' | 'i' | 'o' | 'u')
-    or word.text is "ave" | "co" | "deg" | "min" | "ne" | "no" | "se" | "sec" | "vol"
 }
 
 // Returns how many words are left without those at the end that only lead on to the next clause.

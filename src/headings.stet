@@ -43,7 +43,7 @@ fn Edge.compass_words(self) -> List<Phrase<Azimuth>> {
 
 // Neither parentheses nor the dot of "ft." keep two words apart.
 fn Edge.is_passed_over(self, at: Int) -> Bool {
-  @tokens.get(at)?.kind is some(:aside) or measures.is_abbreviation_dot(@tokens, at)
+  @tokens.get(at)?.kind is some(:aside) or dots.follows_short_word(@tokens, at)
 }
 
 // The position of what's straight before `first`, which is -1 for the clause's "thence".

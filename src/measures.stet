@@ -1,5 +1,6 @@
 // A measure is a number and a unit. It may be an edge's length, the size of something else, or how
 // far away something is, and only the words around it can say which.
+import ./dots
 import ./phrases { Phrase, bearing_at, distance_at, is_compass_word, text_at }
 import ./plane { Length }
 import ./tokens { Token }
@@ -13,7 +14,7 @@ pub fn is_plainly_length(tokens: [Token], measure: Phrase<Length>) -> Bool {
 }
 
 fn could_be_length(tokens: [Token], measure: Phrase<Length>) -> Bool {
-  can_follow_length(tokens, skip_abbreviation_dot(tokens, measure.end))
+  can_follow_length(tokens, dots.skip_within_sentence(tokens, measure.end))
     and not names_part_of_lot(tokens, measure.first)
     and not is_to_one_side(tokens, measure)
 }
@@ -101,25 +102,20 @@ fn links_length(word: Str) -> Bool {
 
 // Whether the measure that starts here is as in "the east 330 feet" or "the E. 330 feet".
 fn names_part_of_lot(tokens: [Token], at: Size) -> Bool {
-  point = word_before(tokens, at)
+  point = dots.word_before(tokens, at)
   is_compass_word(text_at(tokens, point)) and text_at(tokens, point - 1) == "the"
 }
 
 // The same, but as in "said east 330 feet" or "the eastern 330 feet".
 fn might_name_part_of_lot(tokens: [Token], at: Size) -> Bool {
-  point = word_before(tokens, at)
+  point = dots.word_before(tokens, at)
   is_compass_word(text_at(tokens, point).trim_suffix("ern"))
     and text_at(tokens, point - 1) is "the" | "said" | "its"
 }
 
-// The position of the word before this one, past the dot of an abbreviation such as "ft.".
-pub fn word_before(tokens: [Token], at: Size) -> Int {
-  if is_abbreviation_dot(tokens, at - 1) { at - 2 } else { at - 1 }
-}
-
 // Whether the measure that ends here is as in "20 FT. ROAD" or "20 foot-wide road".
 fn leads_to_noun(tokens: [Token], end: Size) -> Bool {
-  var at = if is_abbreviation_dot(tokens, end) { end + 1 } else { end }
+  var at = dots.skip(tokens, end)
   if text_at(tokens, at) == "-" and tokens[at - 1].span.end == tokens[at].span.start { at += 1 }
   tokens.get(at)?.kind is some(:word) and not can_follow_length(tokens, at)
 }
@@ -137,14 +133,11 @@ fn is_to_one_side(tokens: [Token], measure: Phrase<Length>) -> Bool {
 
 // Returns where words such as "west" or ", more or less, due west" end, if they start here.
 fn end_of_side(tokens: [Token], from: Size) -> Size? {
-  var at = skip_aside(tokens, skip_abbreviation_dot(tokens, from))
+  var at = skip_aside(tokens, dots.skip_within_sentence(tokens, from))
   at = skip_more_or_less(tokens, at)
   if text_at(tokens, at) == "due" { at += 1 }
   if not is_compass_word(text_at(tokens, at)) { return none }
-
-  // No sentence ends in "W. OF THE CANAL".
-  goes_on = is_abbreviation_dot(tokens, at + 1) and text_at(tokens, at + 2) is "of" | "from"
-  if goes_on { at + 2 } else { skip_abbreviation_dot(tokens, at + 1) }
+  dots.skip_after_compass_word(tokens, at + 1)
 }
 
 fn skip_more_or_less(tokens: [Token], from: Size) -> Size {
@@ -159,21 +152,4 @@ fn skip_aside(tokens: [Token], at: Size) -> Size {
 
 fn skip_comma(tokens: [Token], at: Size) -> Size {
   if text_at(tokens, at) == "," { at + 1 } else { at }
-}
-
-// The dot in "20 ft. road" is part of the measure, but the one in "640 ft. Lot 3" ends a sentence.
-fn skip_abbreviation_dot(tokens: [Token], at: Size) -> Size {
-  next = tokens.get(at + 1) else return at
-  goes_on = next.kind is :aside
-    or next.text is "," | "due" | "more"
-    or (next.kind is :word and (not next.is_capitalized or is_compass_word(next.text)))
-
-  if goes_on and is_abbreviation_dot(tokens, at) { at + 1 } else { at }
-}
-
-pub fn is_abbreviation_dot(tokens: [Token], at: Int) -> Bool {
-  text_at(tokens, at) == "."
-    and tokens.get(at - 1) is some(before)
-    and before.kind is :word
-    and before.text.size <= 3
 }

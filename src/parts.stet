@@ -5,6 +5,7 @@
 import ./beginnings { Start }
 import ./calls { Problem }
 import ./clauses { Clause }
+import ./dots
 import ./plane { Point, foot }
 import ./survey
 import ./tokens { Span, Token }
@@ -90,9 +91,8 @@ fn is_parted(opening: [Token]) -> Bool {
       if follows_subject and word.text == "to" { return true }
       if starts_sentence and word.text is not "beginning" | "commencing" { return true }
       (starts_sentence, follows_subject) = (false, word.text == "subject")
-    } else if word.text == "." {
-      ends_paragraph = words.get(at + 1)?.kind is some(:blank_line)
-      if ends_paragraph or clauses.ends_sentence(words, at) { starts_sentence = true }
+    } else if dots.ends_sentence_in_opening(words, at) {
+      starts_sentence = true
     }
   }
 
