@@ -1,4 +1,5 @@
 // Recognizes the words that name the point of beginning, and the point of commencement.
+import ./asides
 import ./measures
 import ./tokens { Token }
 
@@ -30,11 +31,8 @@ type Name = beginning | true_beginning | commencement
 
 // Returns the names that come straight after one of `leads`, passing over parentheses.
 fn names_after(leads: [Str], tokens: [Token]) -> List<Name> {
-  var words = List<Str>(), names = List<Name>()
-  for token in tokens {
-    if token.kind is not :aside { words.push(token.text) }
-  }
-
+  words = asides.texts_outside(tokens)
+  var names = List<Name>()
   for at, word in words {
     if leads.has(word) and name_at_start(words[at + 1..]) is some(name) { names.push(name) }
   }

@@ -2,6 +2,7 @@
 // the words could mean two things, it reports a problem, since a guess would draw the wrong parcel.
 part headings
 
+import ./asides
 import ./course { Azimuth, Course, degree }
 import ./dots
 import ./measures { is_plainly_length, says_to_go_on }
@@ -233,7 +234,7 @@ fn is_label(tokens: [Token], at: Size) -> Bool {
 fn can_follow_heading(tokens: [Token], from: Size) -> Bool {
   at = if text_at(tokens, from) is "," | "." { from + 1 } else { from }
   if is_number_at(tokens, at) { return phrases.distance_at(tokens, at) is not none }
-  at > from or at == tokens.size or tokens[at].kind is :aside or is_linking_word(tokens[at].text)
+  at > from or at == tokens.size or asides.is_at(tokens, at) or is_linking_word(tokens[at].text)
 }
 
 fn is_linking_word(word: Str) -> Bool {

@@ -3,6 +3,7 @@
 //
 //     thence along the canal, North 12 degrees East 640 feet to an iron pin; and
 //           └──────────────────── walk ────────────────────┘└─── corner ──┘
+import ./asides
 import ./beginnings { Arrival }
 import ./calls { Call, Problem, is_about_curve }
 import ./course { Course }
@@ -25,7 +26,7 @@ pub fn Clause.course(self) -> Course? {
 // The words about the corner, without the punctuation around them.
 pub fn Clause.corner_words(self, text: Str) -> Str {
   corner = @corner.of(text)
-  first = tokens.split(corner).first_where(word => not is_joiner(word)) else return ""
+  first = tokens.split(corner).first_where(word => not joins_clauses(word)) else return ""
   corner[first.span.start..].trim_suffix(".")
 }
 
@@ -107,7 +108,7 @@ fn reading_of(walk: [Token], rest: [Token]) -> Reading {
 fn follows_curve(corner: [Token]) -> Bool {
   // A whole lease may follow the last corner, so its words aren't copied without need.
   if not corner.any(word => is_about_curve(word.text)) { return false }
-  words = corner.filter(word => word.kind is not :aside)
+  words = asides.tokens_outside(corner)
   for at, word in words {
     if word.text == "curving" and text_at(words, at - 1) is "," | "and" { return true }
     if is_about_curve(word.text) and is_followed(words, at) { return true }
@@ -145,10 +146,12 @@ pub fn ends_walk(words: [Token], at: Size) -> Bool {
 
 // Returns how many words are left without those at the end that only lead on to the next clause.
 fn trimmed_size(words: [Token]) -> Size {
-  (words.find_last_where(word => not is_joiner(word)) else panic("a clause begins with thence")) + 1
+  (words.find_last_where(word => not joins_clauses(word)) else panic("a clause begins with thence"))
+    + 1
 }
 
-fn is_joiner(word: Token) -> Bool {
+// What may come between two clauses, as in "to a post; and running thence".
+fn joins_clauses(word: Token) -> Bool {
   word.kind is :blank_line or word.text is "." | "," | ";" | ":" | "and" | "running"
 }
 

@@ -41,23 +41,10 @@ fn Edge.compass_words(self) -> List<Phrase<Azimuth>> {
   words
 }
 
-// Neither parentheses nor the dot of "ft." keep two words apart.
-fn Edge.is_passed_over(self, at: Int) -> Bool {
-  @tokens.get(at)?.kind is some(:aside) or dots.follows_short_word(@tokens, at)
-}
-
 // The position of what's straight before `first`, which is -1 for the clause's "thence".
-fn Edge.before(self, first: Int) -> Int {
-  var at = first - 1
-  while @is_passed_over(at) { at -= 1 }
-  at
-}
+fn Edge.before(self, first: Int) -> Int { asides.skip_back_with_dots(@tokens, first - 1) }
 
-fn Edge.after(self, end: Size) -> Size {
-  var at = end
-  while @is_passed_over(at) { at += 1 }
-  at
-}
+fn Edge.after(self, end: Size) -> Size { asides.skip_with_dots(@tokens, end) }
 
 fn Edge.after_and(self, end: Size) -> Size? {
   next = @after(end)

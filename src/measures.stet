@@ -1,5 +1,6 @@
 // A measure is a number and a unit. It may be an edge's length, the size of something else, or how
 // far away something is, and only the words around it can say which.
+import ./asides
 import ./dots
 import ./phrases { Phrase, bearing_at, distance_at, is_compass_word, text_at }
 import ./plane { Length }
@@ -51,7 +52,7 @@ pub fn goes_on_anywhere(tokens: [Token]) -> Bool {
 // A plain "beginning" excuses every later measure, but an edge may go on past the "beginning of"
 // something, such as a ditch.
 fn is_plain_beginning(tokens: [Token], at: Size) -> Bool {
-  tokens[at].text == "beginning" and text_at(tokens, skip_aside(tokens, at + 1)) != "of"
+  tokens[at].text == "beginning" and text_at(tokens, asides.skip_one(tokens, at + 1)) != "of"
 }
 
 pub fn says_to_go_on(word: Str) -> Bool { word is "continuing" | "continues" | "continue" | "then" }
@@ -133,7 +134,7 @@ fn is_to_one_side(tokens: [Token], measure: Phrase<Length>) -> Bool {
 
 // Returns where words such as "west" or ", more or less, due west" end, if they start here.
 fn end_of_side(tokens: [Token], from: Size) -> Size? {
-  var at = skip_aside(tokens, dots.skip_within_sentence(tokens, from))
+  var at = asides.skip_one(tokens, dots.skip_within_sentence(tokens, from))
   at = skip_more_or_less(tokens, at)
   if text_at(tokens, at) == "due" { at += 1 }
   if not is_compass_word(text_at(tokens, at)) { return none }
@@ -144,10 +145,6 @@ fn skip_more_or_less(tokens: [Token], from: Size) -> Size {
   at = skip_comma(tokens, from)
   is_there = text_at(tokens, at) == "more" and text_at(tokens, at + 2) == "less"
   if is_there { skip_comma(tokens, at + 3) } else { from }
-}
-
-fn skip_aside(tokens: [Token], at: Size) -> Size {
-  if tokens.get(at)?.kind is some(:aside) { at + 1 } else { at }
 }
 
 fn skip_comma(tokens: [Token], at: Size) -> Size {

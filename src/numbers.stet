@@ -1,6 +1,7 @@
 // Recognizes a number, whether it's in digits, in words or a fraction. Its value is never needed,
 // since only digits are read as a bearing or a distance.
 import unicode
+import ./asides { skip_with_hyphens }
 import ./phrases { is_number_at, text_at, unit_at }
 import ./tokens { Token, word_set }
 
@@ -38,23 +39,12 @@ pub fn is_amount_at(tokens: [Token], at: Int) -> Bool {
 // reversal from changing a name, so every number counts. It has to find where the number ends, and
 // can't just pass over every numeral, since "W½ 1320 feet" has two numbers.
 pub fn is_bare_number_next(tokens: [Token], from: Size) -> Bool {
-  first = skip_gap(tokens, if text_at(tokens, from) == "." { from + 1 } else { from })
+  first = skip_with_hyphens(tokens, if text_at(tokens, from) == "." { from + 1 } else { from })
   end = end_of_fraction(tokens, first)
     else end_of_mixed(tokens, first)
     else end_of_whole(tokens, first)
     else return false
-  unit_at(tokens, skip_gap(tokens, end)) is none
-}
-
-// Passes over hyphens and parentheses, as in "twenty-five (25) feet".
-fn skip_gap(tokens: [Token], from: Size) -> Size {
-  var at = from
-  while tokens.get(at)?.kind is some(:aside)
-      or text_at(tokens, at) is "-" | "\u{2010}" | "\u{2011}" {
-    at += 1
-  }
-
-  at
+  unit_at(tokens, skip_with_hyphens(tokens, end)) is none
 }
 
 // As in "1,320" or "one hundred and twenty-five".
@@ -63,7 +53,7 @@ fn end_of_whole(tokens: [Token], first: Size) -> Size? {
   var rank = try rank_of(text_at(tokens, first)), end = first + 1
   loop {
     has_and = rank is :large and text_at(tokens, end) == "and"
-    at = skip_gap(tokens, if has_and { end + 1 } else { end })
+    at = skip_with_hyphens(tokens, if has_and { end + 1 } else { end })
     next = rank_of(text_at(tokens, at)) else return end
     if not can_follow(rank, next) { return end }
     rank = next
@@ -82,17 +72,17 @@ table can_follow(rank: Rank, next: Rank) -> Bool {
 // As in "1½", "1-1/2" or "one and a half". Without an "and", the words in "E-4 a quarter mile from
 // town" are another number.
 fn end_of_mixed(tokens: [Token], first: Size) -> Size? {
-  at = skip_gap(tokens, try end_of_whole(tokens, first))
+  at = skip_with_hyphens(tokens, try end_of_whole(tokens, first))
   if tokens.get(at)?.kind is not some(:word) { return end_of_fraction(tokens, at) }
   if text_at(tokens, at) != "and" { return none }
-  next = skip_gap(tokens, at + 1)
+  next = skip_with_hyphens(tokens, at + 1)
   end_of_fraction(tokens, if is_article(tokens, next) { next + 1 } else { next })
 }
 
 // As in "1/4", "/4", "¼" or "three-fourths", with the "of a" of "1/4 of a mile".
 fn end_of_fraction(tokens: [Token], first: Size) -> Size? {
-  at = skip_gap(tokens, end_of_whole(tokens, first) else first)
-  end = skip_gap(tokens, try end_of_denominator(tokens, at))
+  at = skip_with_hyphens(tokens, end_of_whole(tokens, first) else first)
+  end = skip_with_hyphens(tokens, try end_of_denominator(tokens, at))
   if text_at(tokens, end) == "of" and is_article(tokens, end + 1) { end + 2 } else { end }
 }
 

@@ -2,6 +2,7 @@
 //
 //     EXCEPTING a lot: Commencing at …; thence … to the point of beginning; thence …; thence …
 //     └────────── opening ────────────┘ └─────────────── tie ─────────────┘ └─── outline ────┘
+import ./asides
 import ./beginnings { Start }
 import ./calls { Problem }
 import ./clauses { Clause }
@@ -84,7 +85,9 @@ fn read_part(words: [Token], span: Span, is_parcel: Bool) -> Part {
 
 // Whether an exception's opening words move on to something else, which its clauses may be about.
 fn is_parted(opening: [Token]) -> Bool {
-  words = opening.filter(word => word.kind is not :aside and word.quote is none)
+  var words = asides.tokens_outside(opening)
+  words.retain(word => word.quote is none)
+
   var starts_sentence = false, follows_subject = false
   for at, word in words {
     if word.kind is :word {

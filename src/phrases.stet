@@ -101,7 +101,8 @@ pub fn is_number_at(tokens: [Token], at: Int) -> Bool {
   0 <= at < tokens.size and tokens[at].kind is :number
 }
 
-fn skip_joiners(tokens: [Token], from: Size) -> Size {
+// Passes over what may come between a bearing's parts, as in "N. 12-30 E" or "12 degrees and 30".
+fn skip_within_bearing(tokens: [Token], from: Size) -> Size {
   var at = from
   while text_at(tokens, at) is "." | "," | "-" | "and" { at += 1 }
   at
@@ -112,12 +113,12 @@ pub fn bearing_at(tokens: [Token], first: Size) -> Phrase<Azimuth>? {
   pole = text_at(tokens, first)
   if pole is not "north" | "n" | "south" | "s" { return none }
 
-  var parts = List<AnglePart>(), at = skip_joiners(tokens, first + 1)
+  var parts = List<AnglePart>(), at = skip_within_bearing(tokens, first + 1)
   while is_number_at(tokens, at) {
     named_place = angle_place(text_at(tokens, at + 1))
     next_place = if parts.last() is some(last) { last.place + 1 } else { 0 }
     parts.push(AnglePart { number: tokens[at].text, place: named_place else next_place })
-    at = skip_joiners(tokens, if named_place is none { at + 1 } else { at + 2 })
+    at = skip_within_bearing(tokens, if named_place is none { at + 1 } else { at + 2 })
   }
 
   side = text_at(tokens, at)

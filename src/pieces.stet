@@ -1,5 +1,6 @@
 // Whether a measure is just one piece of a longer length, whose other piece isn't a measure. Pieces
 // are never added up, so such a length is refused.
+import ./asides
 import ./numbers { is_amount_at }
 import ./phrases { Phrase, distance_at, is_number_at, text_at, unit_at }
 import ./plane { Length }
@@ -17,11 +18,11 @@ fn ends_longer_length(tokens: [Token], first: Size, direction_end: Size) -> Bool
   is_attached = before.span.end == tokens[first].span.start and not is_punctuation(before.text)
   if is_attached or before.kind is :number or before.text == "/" { return true }
 
-  last = tokens[..first].find_last_where(token => not is_joiner(token.text)) else return false
+  last = tokens[..first].find_last_where(token => not joins_pieces(token.text)) else return false
   word = tokens[last].text
   if word is "hundred" | "thousand" { return true }
   if unit_at(tokens, last) is not none {
-    count = if tokens.get(last - 1)?.kind is some(:aside) { last - 2 } else { last - 1 }
+    count = if asides.is_at(tokens, last - 1) { last - 2 } else { last - 1 }
     return is_amount_at(tokens, count) or text_at(tokens, count) is "a" | "an"
   }
 
@@ -41,7 +42,7 @@ fn could_be_name(tokens: [Token], at: Int) -> Bool {
 // As in "2 miles and a half" or "640 ft. 6 in.". A second measure is counted elsewhere.
 fn starts_longer_length(tokens: [Token], end: Size) -> Bool {
   var at = end
-  while is_joiner(text_at(tokens, at)) or text_at(tokens, at) is "a" | "an" { at += 1 }
+  while joins_pieces(text_at(tokens, at)) or text_at(tokens, at) is "a" | "an" { at += 1 }
   if not is_amount_at(tokens, at) or distance_at(tokens, at) is not none { return false }
 
   // Clauses may be numbered, as in "640 feet. 2) thence".
@@ -55,4 +56,5 @@ fn is_punctuation(word: Str) -> Bool { word is "," | "." | ":" }
 
 fn adds(word: Str) -> Bool { word is "and" | "plus" | "+" | "&" | "-" }
 
-fn is_joiner(word: Str) -> Bool { is_punctuation(word) or adds(word) }
+// What may come between two pieces of a length, as in "10 chains, and 25 links".
+fn joins_pieces(word: Str) -> Bool { is_punctuation(word) or adds(word) }
