@@ -5,10 +5,12 @@ part headings
 import ./asides
 import ./course { Azimuth, Course, degree }
 import ./dots
-import ./measures { is_plainly_length, says_to_go_on }
-import ./numbers { is_amount_at, is_bare_number_next }
+import ./measures { is_plainly_length }
+import ./numbers { is_bare_number_next }
+import ./offsets
 import ./phrases {
-  Phrase, angle_place, compass_point, compass_word_at, is_compass_word, is_number_at, text_at,
+  Phrase, angle_place, compass_point, compass_word_at, follows_article, is_compass_word,
+  is_number_at, text_at,
 }
 import ./pieces { is_piece }
 import ./plane { Length }
@@ -136,7 +138,7 @@ pub fn has_another(tokens: [Token]) -> Bool {
 fn starts_plain_call(tokens: [Token], at: Size) -> Bool {
   if phrases.distance_at(tokens, at) is some(distance) {
     return compass_point(text_at(tokens, distance.end)) is not none
-      and not is_offset(tokens, distance)
+      and not measures.is_passed_over(tokens, distance)
       and text_at(tokens, distance.end + 1) != "and"
   }
 
@@ -163,7 +165,7 @@ fn find_phrases(tokens: [Token]) -> Found {
       found.bearings.push(bearing)
       at = bearing.end
     } else if phrases.distance_at(tokens, at) is some(distance) {
-      if not is_offset(tokens, distance) { found.distances.push(distance) }
+      if not measures.is_passed_over(tokens, distance) { found.distances.push(distance) }
       at = distance.end
     } else {
       if compass_point(word) is some(azimuth) and is_heading(tokens, at) {
@@ -192,11 +194,6 @@ fn marks_angle(tokens: [Token], at: Size) -> Bool {
 
   word is "degrees" | "degree" | "degs" | "deg" | "°" | "minutes"
     or (angle_place(word) is not none and is_number_at(tokens, at - 1))
-}
-
-// After one of these, words name a thing, as in "the north line" or "a 20 foot road".
-fn follows_article(tokens: [Token], at: Size) -> Bool {
-  text_at(tokens, at - 1) is "the" | "said" | "its" | "a" | "an"
 }
 
 // Whether a lone compass word says which way to walk. It doesn't in "West Road", "Avenue E" or
@@ -253,15 +250,6 @@ fn is_part_of_name(tokens: [Token], at: Size) -> Bool {
 
 fn is_proper_noun(tokens: [Token], at: Int) -> Bool {
   tokens.get(at) is some(token) and token.is_capitalized and compass_point(token.text) is none
-}
-
-// Whether a distance says where something else is, as in "a line 30 feet west of the canal".
-fn is_offset(tokens: [Token], distance: Phrase<Length>) -> Bool {
-  if says_to_go_on(text_at(tokens, distance.first - 1)) { return false }
-  next = text_at(tokens, distance.end)
-  follows_article(tokens, distance.first)
-    or next is "from" | "wide"
-    or (is_compass_word(next) and text_at(tokens, distance.end + 1) is "of" | "from")
 }
 
 fn span_of<T>(tokens: [Token], phrase: Phrase<T>) -> Span {

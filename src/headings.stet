@@ -86,7 +86,7 @@ fn Edge.names_or_places(self, word: Phrase<Azimuth>) -> Bool {
 
   @text(next) == "of"
     or (@text(next) == "from" and not is_walked)
-    or @starts_offset(next)
+    or offsets.follows_compass_word(@tokens, next)
     or nouns.has(@text(next).trim_suffix("s"))
     or (@text(next) == "right" and @text(next + 1) is "of" | "-")
     or @text(previous) is "the" | "said" | "its" | "most"
@@ -104,17 +104,6 @@ fn Edge.end_of_run(self, word: Phrase<Azimuth>) -> Size {
   }
 
   end
-}
-
-// Whether words such as "30 feet from" or "about thirty (30) feet from" start here.
-fn Edge.starts_offset(self, first: Size) -> Bool {
-  var at = first
-  while is_amount_at(@tokens, at)
-      or @text(at) is "a" | "about" | "approximately" | "distance" | "distant" | "of" | "-" {
-    at = @after(at + 1)
-  }
-
-  phrases.unit_at(@tokens, at) is not none and @text(@after(at + 1)) == "from"
 }
 
 // As in "SW 1/4", "East 14th Street" or "E-4", but not "thence south 3 rows".

@@ -2,7 +2,8 @@
 // far away something is, and only the words around it can say which.
 import ./asides
 import ./dots
-import ./phrases { Phrase, bearing_at, distance_at, is_compass_word, text_at }
+import ./offsets
+import ./phrases { Phrase, bearing_at, distance_at, follows_article, is_compass_word, text_at }
 import ./plane { Length }
 import ./tokens { Token }
 
@@ -17,7 +18,16 @@ pub fn is_plainly_length(tokens: [Token], measure: Phrase<Length>) -> Bool {
 fn could_be_length(tokens: [Token], measure: Phrase<Length>) -> Bool {
   can_follow_length(tokens, dots.skip_within_sentence(tokens, measure.end))
     and not names_part_of_lot(tokens, measure.first)
-    and not is_to_one_side(tokens, measure)
+    and not offsets.is_to_one_side(tokens, measure)
+}
+
+// Whether a clause is read as if this measure weren't there, since it's plainly an offset or the
+// size of something, as in "a 20 foot road" or "20 feet wide".
+pub fn is_passed_over(tokens: [Token], measure: Phrase<Length>) -> Bool {
+  if says_to_go_on(text_at(tokens, measure.first - 1)) { return false }
+  follows_article(tokens, measure.first)
+    or text_at(tokens, measure.end) == "wide"
+    or offsets.is_plain(tokens, measure)
 }
 
 // Whether the words about a corner have a measure that could be more of the edge. Those words move
@@ -55,7 +65,7 @@ fn is_plain_beginning(tokens: [Token], at: Size) -> Bool {
   tokens[at].text == "beginning" and text_at(tokens, asides.skip_one(tokens, at + 1)) != "of"
 }
 
-pub fn says_to_go_on(word: Str) -> Bool { word is "continuing" | "continues" | "continue" | "then" }
+fn says_to_go_on(word: Str) -> Bool { word is "continuing" | "continues" | "continue" | "then" }
 
 // Whether this word says to go on, with a measure before the next "to". It stops at the next word
 // that says to go on, whose own turn will come.
@@ -76,9 +86,11 @@ fn goes_on_at(tokens: [Token], verb: Size, stops_at_beginning: Bool) -> Bool {
 fn end_of_landmark(tokens: [Token], verb: Size) -> Size? {
   if not phrases.places_landmark(tokens[verb].text) { return none }
   if text_at(tokens, verb - 1) is "a" | "the" | "said" | "same" { return none }
-  if distance_at(tokens, verb + 1) is some(measure) { return end_of_side(tokens, measure.end) }
+  if distance_at(tokens, verb + 1) is some(measure) {
+    return offsets.end_of_side(tokens, measure.end)
+  }
 
-  var at = try (bearing_at(tokens, verb + 1)?.end else end_of_side(tokens, verb + 1))
+  var at = try (bearing_at(tokens, verb + 1)?.end else offsets.end_of_side(tokens, verb + 1))
   while text_at(tokens, at) is "." | "," | "at" | "a" | "distance" | "distant" | "of" | "about" {
     at += 1
   }
@@ -119,34 +131,4 @@ fn leads_to_noun(tokens: [Token], end: Size) -> Bool {
   var at = dots.skip(tokens, end)
   if text_at(tokens, at) == "-" and tokens[at - 1].span.end == tokens[at].span.start { at += 1 }
   tokens.get(at)?.kind is some(:word) and not can_follow_length(tokens, at)
-}
-
-// Whether a measure is an offset, as in "30 ft. due west of the canal" or "30 feet north and 20
-// feet west of the well".
-fn is_to_one_side(tokens: [Token], measure: Phrase<Length>) -> Bool {
-  var end = end_of_side(tokens, measure.end) else return false
-  if text_at(tokens, end) == "and" and distance_at(tokens, end + 1) is some(second) {
-    end = end_of_side(tokens, second.end) else return false
-  }
-
-  text_at(tokens, end) is "of" | "from"
-}
-
-// Returns where words such as "west" or ", more or less, due west" end, if they start here.
-fn end_of_side(tokens: [Token], from: Size) -> Size? {
-  var at = asides.skip_one(tokens, dots.skip_within_sentence(tokens, from))
-  at = skip_more_or_less(tokens, at)
-  if text_at(tokens, at) == "due" { at += 1 }
-  if not is_compass_word(text_at(tokens, at)) { return none }
-  dots.skip_after_compass_word(tokens, at + 1)
-}
-
-fn skip_more_or_less(tokens: [Token], from: Size) -> Size {
-  at = skip_comma(tokens, from)
-  is_there = text_at(tokens, at) == "more" and text_at(tokens, at + 2) == "less"
-  if is_there { skip_comma(tokens, at + 3) } else { from }
-}
-
-fn skip_comma(tokens: [Token], at: Size) -> Size {
-  if text_at(tokens, at) == "," { at + 1 } else { at }
 }

@@ -90,6 +90,11 @@ pub table angle_place(word: Str) -> Size? {
 // Whether a word can lead to a landmark's bearing, as in "an oak bears N 12 E".
 pub fn places_landmark(word: Str) -> Bool { word is "bears" | "bearing" | "being" | "lies" }
 
+// After one of these, words name a thing, as in "the north line" or "a 20 foot road".
+pub fn follows_article(tokens: [Token], at: Size) -> Bool {
+  text_at(tokens, at - 1) is "the" | "said" | "its" | "a" | "an"
+}
+
 const seconds_in_place = [3600, 60, 1]
 
 // The text of a token, or "" before the first or after the last.
