@@ -1,6 +1,6 @@
 // Reads a call, which is the part of a clause that says which way an edge goes and how far. Where
 // the words could mean two things, it reports a problem, since a guess would draw the wrong parcel.
-part headings
+part names, turning
 
 import ./asides
 import ./course { Azimuth, Course, degree }
@@ -33,9 +33,14 @@ pub table Problem    | message: Str {
   parted             | "and those after it may not be what's excepted. If they are, write “EXCEPTING the lane: Beginning …” as one sentence, with no “subject to”"
 }
 
-// `compass_words` are those that say which way the edge is walked, and not the "north" of "the
-// north line".
-pub data Call { course: Course, direction: Span, distance: Span, compass_words: List<Span> }
+// `turned_words` are the compass words that say which way the edge is walked, so a reversal turns
+// them. The "north" of "the north line" isn't one.
+pub data Call { course: Course, direction: Span, distance: Span, turned_words: List<Span> }
+
+// The words about an edge, and those of them that were read.
+data Edge { tokens: [Token], direction: Phrase<Azimuth>, length: Phrase<Length> }
+
+fn Edge.text(self, at: Int) -> Str { text_at(@tokens, at) }
 
 pub fn read(tokens: [Token]) -> Call {
   if tokens.any(token => token.text == "(") { fail Problem.open_parenthesis }
@@ -58,9 +63,9 @@ pub fn read(tokens: [Token]) -> Call {
   length = distance.value else fail Problem.bad_distance
   if is_piece(tokens, distance, direction.end) { fail Problem.bad_distance }
 
-  headings = find_headings(tokens, direction, distance)
-  for point in found.points + headings.filter(word => is_rough(tokens, word)) {
-    is_turned = headings.any(word => word.first <= point.first < word.end)
+  turned = Edge { tokens, direction, length: distance }.turned_words()
+  for point in found.points + turned.filter(word => is_rough(tokens, word)) {
+    is_turned = turned.any(word => word.first <= point.first < word.end)
     if point != direction and not is_drift(tokens, point, is_turned, direction, distance) {
       fail Problem.two_directions
     }
@@ -70,7 +75,7 @@ pub fn read(tokens: [Token]) -> Call {
     course: Course { azimuth, length },
     direction: span_of(tokens, direction),
     distance: span_of(tokens, distance),
-    compass_words: headings
+    turned_words: turned
       .flat_map(word => tokens[word.first..word.end].filter(token => is_compass_word(token.text)))
       .map(token => token.span),
   }
@@ -168,9 +173,9 @@ fn find_phrases(tokens: [Token]) -> Found {
       if not measures.is_passed_over(tokens, distance) { found.distances.push(distance) }
       at = distance.end
     } else {
-      if compass_point(word) is some(azimuth) and is_heading(tokens, at) {
+      if compass_point(word) is some(azimuth) and is_lone_direction(tokens, at) {
         found.points.push(Phrase { first: at, end: at + 1, value: azimuth })
-      } else if compass_point(word) is not none and not is_part_of_name(tokens, at) {
+      } else if compass_point(word) is not none and not is_name_when_read(tokens, at) {
         found.has_stray_point = true
       }
 
@@ -196,13 +201,13 @@ fn marks_angle(tokens: [Token], at: Size) -> Bool {
     or (angle_place(word) is not none and is_number_at(tokens, at - 1))
 }
 
-// Whether a lone compass word says which way to walk. It doesn't in "West Road", "Avenue E" or
+// Whether a compass word is a direction by itself. It doesn't in "West Road", "Avenue E" or
 // "south of the well", or in what's left of a mistyped bearing.
-fn is_heading(tokens: [Token], at: Size) -> Bool {
-  can_precede_heading(tokens, at) and can_follow_heading(tokens, at + 1)
+fn is_lone_direction(tokens: [Token], at: Size) -> Bool {
+  can_precede_direction(tokens, at) and can_follow_direction(tokens, at + 1)
 }
 
-fn can_precede_heading(tokens: [Token], at: Size) -> Bool {
+fn can_precede_direction(tokens: [Token], at: Size) -> Bool {
   if at == 0 { return true }
   before = tokens[at - 1]
   if before.text is "," | ":" | "due" | "running" | "continuing" { return true }
@@ -217,18 +222,7 @@ fn can_precede_heading(tokens: [Token], at: Size) -> Bool {
     and not is_label(tokens, at)
 }
 
-// Whether a letter is a name, as in "along row E" or "along rows D and E". In "along the row E", it
-// would be a heading.
-fn is_label(tokens: [Token], at: Size) -> Bool {
-  is_second = text_at(tokens, at - 1) == "and" and text_at(tokens, at - 2).size == 1
-  noun = if is_second { at - 3 } else { at - 1 }
-  tokens[at].text.size == 1
-    and tokens.get(noun)?.kind is some(:word)
-    and text_at(tokens, noun - 1) is "along" | "beside" | "following" | "of" | "on" | "said"
-      | "with"
-}
-
-fn can_follow_heading(tokens: [Token], from: Size) -> Bool {
+fn can_follow_direction(tokens: [Token], from: Size) -> Bool {
   at = if text_at(tokens, from) is "," | "." { from + 1 } else { from }
   if is_number_at(tokens, at) { return phrases.distance_at(tokens, at) is not none }
   at > from or at == tokens.size or asides.is_at(tokens, at) or is_linking_word(tokens[at].text)
@@ -237,19 +231,6 @@ fn can_follow_heading(tokens: [Token], from: Size) -> Bool {
 fn is_linking_word(word: Str) -> Bool {
   word is "a" | "about" | "across" | "along" | "an" | "and" | "approximately" | "at" | "following"
     or word is "for" | "leaving" | "more" | "on" | "over" | "parallel" | "through" | "with"
-}
-
-// Whether a compass word that isn't a heading is accounted for, as the name or place of something.
-fn is_part_of_name(tokens: [Token], at: Size) -> Bool {
-  follows_article(tokens, at)
-    or is_label(tokens, at)
-    or text_at(tokens, at + 1) is "of" | "line" | "boundary" | "side" | "corner" | "bank" | "edge"
-    or is_proper_noun(tokens, at - 1)
-    or is_proper_noun(tokens, at + 1)
-}
-
-fn is_proper_noun(tokens: [Token], at: Int) -> Bool {
-  tokens.get(at) is some(token) and token.is_capitalized and compass_point(token.text) is none
 }
 
 fn span_of<T>(tokens: [Token], phrase: Phrase<T>) -> Span {

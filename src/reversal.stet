@@ -162,7 +162,7 @@ fn without_second_dot(words: Str, next: Str) -> Text {
 
 fn turned_walk(text: Str, clause: Clause, call: Call) -> Text {
   var out = "", copied_to = clause.walk.start
-  for word in call.compass_words {
+  for word in call.turned_words {
     turned = opposite(word.of(text))
     out += with_article_for(text[copied_to..word.start], turned)
     out += turned
