@@ -1,6 +1,6 @@
 // Reads a call, which is the part of a clause that says which way an edge goes and how far. Where
 // the words could mean two things, it reports a problem, since a guess would draw the wrong parcel.
-part names, turning
+part drift, names, turning
 
 import ./asides
 import ./course { Azimuth, Course, degree }
@@ -63,13 +63,9 @@ pub fn read(tokens: [Token]) -> Call {
   length = distance.value else fail Problem.bad_distance
   if is_piece(tokens, distance, direction.end) { fail Problem.bad_distance }
 
-  turned = Edge { tokens, direction, length: distance }.turned_words()
-  for point in found.points + turned.filter(word => is_rough(tokens, word)) {
-    is_turned = turned.any(word => word.first <= point.first < word.end)
-    if point != direction and not is_drift(tokens, point, is_turned, direction, distance) {
-      fail Problem.two_directions
-    }
-  }
+  edge = Edge { tokens, direction, length: distance }
+  turned = edge.turned_words()
+  if edge.has_second_direction(found.points, turned) { fail Problem.two_directions }
 
   Call {
     course: Course { azimuth, length },
@@ -96,33 +92,6 @@ pub fn is_about_curve(word: Str) -> Bool {
 
 fn is_rough(tokens: [Token], word: Phrase<Azimuth>) -> Bool {
   phrases.is_rough_point(tokens[word.end - 1].text)
-}
-
-// Whether "north" or "northerly" only gives the direction's drift, as in "north along the canal,
-// N 12 E". It doesn't in "north 300 feet, from which an oak bears N 12 E", which is a call without
-// the bearing.
-fn is_drift(
-  tokens: [Token],
-  point: Phrase<Azimuth>,
-  is_turned: Bool,
-  direction: Phrase<Azimuth>,
-  distance: Phrase<Length>,
-) -> Bool {
-  (some(roughly), some(exactly)) = (point.value, direction.value) else panic("both are angles")
-  turn = (roughly - exactly).abs()
-  apart = min(turn, 360 * degree - turn)
-
-  // A word that a reversal leaves alone, as in "which flows north", has to suit both ways round.
-  is_near = apart <= 45 * degree or (not is_turned and apart >= 135 * degree)
-  if direction.first < max(point.first, distance.first) { return is_near }
-
-  // No other words come between in "300 feet northerly, due North".
-  var between = tokens[distance.end..direction.first].filter(token => token.kind is :word)
-  if is_rough(tokens, point) {
-    between.retain(word => word.text != "due" and not is_compass_word(word.text))
-  }
-
-  is_near and between.is_empty()
 }
 
 // Whether the words after a call go on to another, as they do if a "thence" is misspelled. A
