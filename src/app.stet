@@ -1,7 +1,7 @@
 // The editor's state, and what the user can do to it. Nothing here knows about the screen.
 import extra/tui { Editor, Event }
 import ./clauses
-import ./fixes { Change, Offer }
+import ./fixes { Offer }
 import ./parts
 import ./plane { Length }
 import ./plat { Caret, Plat }
@@ -15,9 +15,6 @@ pub type App { editor: Editor, pub readonly plat: Plat, pub readonly offer: Offe
   claim every laid in @plat.tracts { tract.is_surveyed(laid, @plat.tolerance) }
   claim @offer == fixes.suggest(@plat)
   claim every fix in @offer.fixes { fixes.is_borne_out(fix, @plat) }
-  claim every fix in @offer.fixes {
-    if fix.change.kind is :way_back(_) { fix.change.span.start == fix.change.span.end }
-  }
 
 pub fn App.new(text: Str, tolerance: Length) -> App {
   claim result.text() == text and result.plat.tolerance == tolerance
@@ -108,15 +105,15 @@ pub fn App.apply_fix(edit self, index: Size) {
   claim @text() == old @offer.fixes[index].change.applied_to(@text())
 
   // The way back only adds words. All that came before and after them stays as it was.
-  claim if (old @offer.fixes[index].change) is Change { kind: :way_back(_), span, phrase, .. } {
-    @text() == "{(old @text())[..span.start]}{phrase}{(old @text())[span.start..]}"
+  claim if (old @offer.fixes[index].change) is :way_back(back) {
+    @text() == "{(old @text())[..back.at]}{back.phrase}{(old @text())[back.at..]}"
   }
 
   claim @plat.is_complete() and @plat.tracts[old @plat.reported_part()].outline.closes
   claim @plat.tolerance == old @plat.tolerance
 
   change = @offer.fixes[index].change
-  @rewrite(change.applied_to(@text()), change.span.start + change.phrase.size)
+  @rewrite(change.applied_to(@text()), change.end())
 }
 
 pub fn App.set_tolerance(edit self, tolerance: Length) {

@@ -1,30 +1,31 @@
-// Finds single slips that would explain why an outline misses its start, and writes the way back as
-// a last clause. Each change that's proposed is tried on the whole description, just as if the user
-// had typed it.
-import ./calls
-import ./course { Course, direction_of }
-import ./plane { Length, Point, foot, nearest_int }
+// Judges the changes that slip_search.stet and way_back.stet propose, and offers those that close
+// the outline. Each is tried on the whole description, just as if the user had typed it.
+import ./plane { Point }
 import ./plat { Plat }
-import ./segments { hair }
-import ./slips { Guess, Slip }
-import ./survey
-import ./tokens { Span }
+import ./slip_search { Correction }
+import ./slips
 import ./tract
+import ./way_back { WayBack }
 
 // Each is chosen by one digit.
 pub const most_shown = 9
 
-// Trying a change takes a survey of every outline, on every key. This many edges in all is
-// enough to try a change to every direction and distance in 100 clauses.
-const most_edges_tried = 20_000
+pub type Change = slip(Correction) | way_back(WayBack)
 
-// Puts `phrase` in place of the words at `span`. For the way back, `span` is empty and `clause` is
-// the position that the new clause takes.
-pub data Change { clause: Size, span: Span, phrase: Text, kind: Kind }
+pub fn Change.applied_to(self, text: Str) -> Text {
+  match self {
+    :slip(correction) => slips.replaced(text, correction.span, correction.phrase)
+    :way_back(back) => "{text[..back.at]}{back.phrase}{text[back.at..]}"
+  }
+}
 
-pub type Kind = slip(Slip) | way_back(Course)
-
-pub fn Change.applied_to(self, text: Str) -> Text { slips.replaced(text, @span, @phrase) }
+// Where the new words end, once the change is made.
+pub fn Change.end(self) -> Size {
+  match self {
+    :slip(correction) => correction.span.start + correction.phrase.size
+    :way_back(back) => back.at + back.phrase.size
+  }
+}
 
 // `miss` and `still_crosses` are about the outline once the change is made.
 pub data Fix { change: Change, miss: Point, still_crosses: Bool }
@@ -42,9 +43,7 @@ pub fn suggest(current: Plat) -> Offer {
 
   claim result.fixes.size <= 9
   claim every i, fix in result.fixes {
-    if fix.change.kind is :way_back(_) {
-      i == result.fixes.size - 1 and fix.change.span.start == fix.change.span.end
-    }
+    if fix.change is :way_back(_) { i == result.fixes.size - 1 }
   }
 
   var fixes = for_slips(current)
@@ -59,13 +58,10 @@ pub fn suggest(current: Plat) -> Offer {
 
 // The clause's figures are rounded, so even the way back may leave too large a gap to be offered.
 fn for_way_back(current: Plat) -> Fix? {
-  claim if result is some(fix) {
-    could_be_fixed(current)
-      and is_borne_out(fix, current)
-      and fix.change.span.start == fix.change.span.end
-  }
+  claim if result is some(fix) { could_be_fixed(current) and is_borne_out(fix, current) }
 
-  change = try propose_way_back(current)
+  if not could_be_fixed(current) { return none }
+  change = Change.way_back(try way_back.propose(current))
   judge(change, current, plat.of(change.applied_to(current.text), current.tolerance))
 }
 
@@ -77,13 +73,15 @@ fn for_slips(current: Plat) -> List<Fix> {
     result.is_empty()
   }
 
-  claim result.size <= 9 and every fix in result { fix.change.kind is :slip(_) }
+  claim result.size <= 9 and every fix in result { fix.change is :slip(_) }
 
+  if not could_be_fixed(current) { return [] }
   var fixes = List<Fix>()
-  for change in propose_slips(current) {
-    invariant every fix in fixes { is_borne_out(fix, current) and fix.change.kind is :slip(_) }
+  for correction in slip_search.propose(current, most_shown) {
+    invariant every fix in fixes { is_borne_out(fix, current) and fix.change is :slip(_) }
 
     if fixes.count(fix => not fix.still_crosses) == most_shown { break }
+    change = Change.slip(correction)
     changed = plat.of(change.applied_to(current.text), current.tolerance)
     if judge(change, current, changed) is some(fix) { fixes.push(fix) }
   }
@@ -146,111 +144,6 @@ fn has_same_ties(current: Plat, changed: Plat) -> Bool {
 }
 
 fn could_be_fixed(current: Plat) -> Bool {
-  outline = current.tracts[current.reported_part()].outline
+  outline = current.reported().outline
   current.is_complete() and not outline.closes and outline.edges.size >= 3
-}
-
-fn propose_way_back(current: Plat) -> Change? {
-  if not could_be_fixed(current) { return none }
-  reported = current.tracts[current.reported_part()]
-  last = reported.part.outline.last() else panic("an outline that misses has clauses")
-  if last.arrival is not none { return none }
-
-  miss = reported.outline.miss
-  length = try Length.of(hundredths(miss) * (foot / 100))
-  back = Course { azimuth: direction_of(miss.negated()), length }
-  says_true = reported.part.tie.last()?.arrival?.says_true == true
-  name = if says_true { "the true point of beginning" } else { "the point of beginning" }
-
-  at = last.sentence_end(current.text, current.reported_part() + 1 < current.tracts.size)
-  space = if current.text.get(at) is some(next) and next.is_letter() { " " } else { "" }
-  Change {
-    clause: reported.first_edge_clause() + reported.part.outline.size,
-    span: Span { start: at, end: at },
-    phrase: "; thence {back.words()} to {name}{space}",
-    kind: :way_back(back),
-  }
-}
-
-// The length of a gap, to the nearest hundredth of a foot.
-fn hundredths(miss: Point) -> Int { nearest_int(miss.length() / F64(foot / 100)) }
-
-data Candidate { change: Change, slip: Slip, miss: Point }
-
-// Gaps that agree to a hundredth of a foot are as good as each other, so the likelier slip wins.
-fn Candidate.rank(self) -> (Int, Int) { (hundredths(@miss), Int(@slip)) }
-
-fn propose_slips(current: Plat) -> List<Change> {
-  claim every change in result { change.kind is :slip(_) }
-  claim could_be_fixed(current) or result.is_empty()
-
-  if not could_be_fixed(current) { return [] }
-  reported = current.tracts[current.reported_part()]
-  outline = reported.outline
-
-  // This only saves time, so it errs toward trying a clause.
-  reach = F64(current.tolerance + outline.edges.size + hair)
-  var candidates = List<Candidate>()
-  for index in reported.edge_clauses {
-    :call(call) = current.clauses[index].reading else panic("every clause was readable")
-    needed = call.course.step().minus(outline.miss)
-    if could_turn_to(call.course, needed, reach) {
-      guesses = slips.for_direction(call.direction.of(current.text))
-      if best_guess(current, index, call.direction, guesses, needed) is some(best) {
-        candidates.push(best)
-      }
-    }
-
-    if could_stretch_to(call.course, needed, reach) {
-      guesses = slips.for_distance(call.distance.of(current.text))
-      if best_guess(current, index, call.distance, guesses, needed) is some(best) {
-        candidates.push(best)
-      }
-    }
-  }
-
-  candidates.sort_by(candidate => candidate.rank())
-  most_tried = max(most_edges_tried / outline.edges.size, most_shown)
-  candidates.first_items(most_tried).map(candidate => copy candidate.change)
-}
-
-// A new direction can only help if the edge already has the length that's needed.
-fn could_turn_to(course: Course, needed: Point, reach: F64) -> Bool {
-  (needed.length() - F64(course.length)).abs() <= reach
-}
-
-// A new distance can only help if the edge already points along the step that's needed.
-fn could_stretch_to(course: Course, needed: Point, reach: F64) -> Bool {
-  line = segments.Segment {
-    from: Point {},
-    to: Course { ..course, length: plane.max_length }.step(),
-  }
-
-  F64(line.side(needed).abs()) / F64(plane.max_length) <= reach
-}
-
-// `needed` is the step that the clause would have to make for the outline to close exactly.
-fn best_guess(
-  current: Plat,
-  clause: Size,
-  span: Span,
-  guesses: [Guess],
-  needed: Point,
-) -> Candidate? {
-  claim if result is some(best) { best.change.kind is :slip(_) }
-
-  walk = current.clauses[clause].walk
-  (before, after) = (current.text[walk.start..span.start], current.text[span.end..walk.end])
-  edge_count = current.tracts[current.reported_part()].outline.edges.size
-  var closing = List<Candidate>()
-  for guess in guesses {
-    call = calls.read(tokens.split("{before}{guess.phrase}{after}")) catch _ { continue }
-    miss = call.course.step().minus(needed)
-    if survey.is_within(miss, current.tolerance, edge_count) {
-      change = Change { clause, span, phrase: guess.phrase, kind: :slip(guess.slip) }
-      closing.push(Candidate { change, slip: guess.slip, miss })
-    }
-  }
-
-  closing.min_by(candidate => candidate.rank())
 }

@@ -2,13 +2,19 @@ import random
 import ./choices { jumble, one_of }
 import ./clauses
 import ./parts
+import ./plane { Length, foot, nearest_int }
 import ./report
 import ./reversal
 import ./samples { block, block_with, bow_tie, home, misworded, net, orchard, tied_block }
 import ./slip_model { Edge, Part }
+import ./slips { Slip }
+import ./tokens { Span }
 
-fn suggested(text: Str, tolerance: plane.Length = foot) -> List<Text> {
-  suggest(plat.of(text, tolerance)).fixes.map(fix => "{fix.change.clause + 1}: {fix.change.phrase}")
+fn suggested(text: Str, tolerance: Length = foot) -> List<Text> {
+  suggest(plat.of(text, tolerance)).fixes.map(fix => match fix.change {
+    :slip(correction) => "{correction.clause + 1}: {correction.phrase}"
+    :way_back(back) => "{back.new_clause + 1}: {back.phrase}"
+  })
 }
 
 // Works out the parcel's gap in feet, with none of the code that surveys one.
@@ -127,7 +133,8 @@ test "each kind of slip is found, and its fix gives back the words that were mea
   mistake = each(Mistake.all)
   text = orchard.replace(mistake.meant, mistake.written)
   best = suggest(plat.of(text, foot)).fixes.first() else panic("nothing was suggested")
-  expect best.change.applied_to(text) == orchard and best.change.kind == :slip(mistake.slip)
+  expect best.change.applied_to(text) == orchard
+  expect best.change is :slip(correction) and correction.slip == mistake.slip
 }
 
 test "a unit may have been meant as miles or inches" {
@@ -152,7 +159,7 @@ test "a slip is found beside a quoted name" {
 // Returns the acreage after each of the fixes that are called "the wrong way".
 fn acreages_once_turned(text: Str) -> List<Text> {
   suggest(plat.of(text, foot)).fixes
-    .filter(fix => fix.change.kind is :slip(slip) and slip.label == "the wrong way")
+    .filter(fix => fix.change is :slip(correction) and correction.slip.label == "the wrong way")
     .map(fix => net(fix.change.applied_to(text)))
 }
 
@@ -211,7 +218,9 @@ fn least_gap(edges: [Edge], index: Size, part: Part) -> F64 {
 }
 
 fn is_for(fix: Fix, index: Size, part: Part) -> Bool {
-  fix.change.clause == index and fix.change.phrase[0].is_letter() == (part is :direction)
+  fix.change is :slip(correction)
+    and correction.clause == index
+    and correction.phrase[0].is_letter() == (part is :direction)
 }
 
 // Gaps are compared to a hundredth of a foot.
@@ -373,14 +382,16 @@ test "the way back closes any outline, and adds to its words without changing th
     (offer, slip_fixes) = (suggest(current), for_slips(current))
     [.., fix] = offer.fixes else panic("nothing was offered for {text}")
     expect offer.fixes == slip_fixes.first_items(8) + [fix] and offer.slip_count == slip_fixes.size
-    :way_back(back) = fix.change.kind else panic("there's no way back for {text}")
-    expect (F64(back.length) / 1e6 - plain_gap(text)).abs() < 0.00501
+    :way_back(back) = fix.change else panic("there's no way back for {text}")
+    expect (F64(back.course.length) / 1e6 - plain_gap(text)).abs() < 0.00501
 
     fixed = fix.change.applied_to(text)
-    expect fixed.replace(fix.change.phrase, "") == text and plain_gap(fixed) <= 2.0
+    expect fixed.replace(back.phrase, "") == text and plain_gap(fixed) <= 2.0
     found = plat.of(fixed, 2 * foot).clauses
     expect found[..edges.size].map(each => each.reading)
       == current.clauses.map(each => each.reading)
-    expect found[edges.size..] is [added] and added.course() == back and added.arrival is not none
+    expect found[edges.size..] is [added]
+      and added.course() == back.course
+      and added.arrival is not none
   }
 }

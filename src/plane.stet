@@ -27,6 +27,9 @@ pub fn Point.negated(self) -> Point { Point { east: -@east, north: -@north } }
 
 pub fn Point.length(self) -> F64 { F64(@east).hypot(F64(@north)) }
 
+// The length, to the nearest hundredth of a foot.
+pub fn Point.hundredths(self) -> Int { nearest_int(@length() / F64(foot / 100)) }
+
 pub fn nearest_int(number: F64) -> Int {
   number.round().to_int() else panic("every measurement fits in an Int")
 }

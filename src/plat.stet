@@ -138,6 +138,8 @@ pub fn Plat.parcel(self) -> read Tract { @tracts[0] }
 // The part whose gap and fixes are reported.
 pub fn Plat.reported_part(self) -> Size { @fault?.part else 0 }
 
+pub fn Plat.reported(self) -> read Tract { @tracts[@reported_part()] }
+
 // The first part whose outline misses its start, and ends with a clause that doesn't arrive.
 pub fn Plat.unclosed_part(self) -> Size? {
   claim if every laid in @tracts { tract.is_surveyed(laid, @tolerance) } {

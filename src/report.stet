@@ -111,14 +111,14 @@ fn name_of(plat: Plat, part: Size) -> Text {
 }
 
 fn crossing_text(plat: Plat, crossing: Crossing) -> Text {
-  positions = plat.tracts[plat.reported_part()].edge_clauses
+  positions = plat.reported().edge_clauses
   first = positions[crossing.first] + 1
   if crossing.second == positions.size { return "since edge {first} runs through the gap" }
   "at edges {first} and {positions[crossing.second] + 1}"
 }
 
 pub fn closure(plat: Plat) -> Text {
-  reported = plat.tracts[plat.reported_part()]
+  reported = plat.reported()
   outline = reported.outline
   tolerance = "{feet_text(plat.tolerance)} tolerance"
   if outline.edges.is_empty() { return "There are no edges yet to hold to the {tolerance}." }
@@ -152,16 +152,16 @@ fn miss_text(miss: Point, tolerance: Length, closes: Bool) -> Text {
 }
 
 pub fn fix(plat: Plat, suggested: Fix) -> Text {
-  change = suggested.change
   miss = miss_text(suggested.miss, plat.tolerance, true)
   warning = if suggested.still_crosses { ", but crosses itself" } else { "" }
   outcome = "misses by {miss}{warning}"
-  match change.kind {
-    :slip(slip) => {
-      (was, now) = (on_one_line(change.span.of(plat.text)), on_one_line(change.phrase))
-      "Clause {change.clause + 1}: {was} → {now} ({slip.label}; {outcome})"
+  match suggested.change {
+    :slip(correction) => {
+      (was, now) = (on_one_line(correction.span.of(plat.text)), on_one_line(correction.phrase))
+      "Clause {correction.clause + 1}: {was} → {now} ({correction.slip.label}; {outcome})"
     }
-    :way_back(back) => "Add clause {change.clause + 1}: {back.words()} (the way back; {outcome})"
+    :way_back(back) =>
+      "Add clause {back.new_clause + 1}: {back.course.words()} (the way back; {outcome})"
   }
 }
 

@@ -114,7 +114,7 @@ fn report_pane(app: App) {
       ui.label("No single slip was found that would explain the miss.", style: Style { dim: true })
     }
 
-    if app.offer.fixes.any(fix => fix.change.kind is :way_back(_)) {
+    if app.offer.fixes.any(fix => fix.change is :way_back(_)) {
       ui.label("Ctrl-F offers the way back as a last clause.")
     }
 
