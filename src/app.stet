@@ -5,6 +5,7 @@ import ./fixes { Offer }
 import ./parts
 import ./plane { Length }
 import ./plat { Caret, Plat }
+import ./refusals { NotReversed }
 import ./reversal
 import ./tract
 
@@ -68,8 +69,6 @@ pub fn App.move_caret(edit self, rows: Int, columns: Size) {
   }
 }
 
-pub data Unclosed { part: Size }
-
 // Walks each outline the other way, as one undo step. The caret stays with its edge.
 pub fn App.reverse(edit self) {
   claim if fails { @text() == old @text() }
@@ -84,7 +83,7 @@ pub fn App.reverse(edit self) {
   claim @plat.tolerance == old @plat.tolerance
 
   reversed = reversal.reverse(@text())
-  if @plat.unclosed_part() is some(part) { fail Unclosed { part } }
+  if @plat.unclosed_part() is some(part) { fail NotReversed.unclosed(part) }
   @rewrite(reversed, @caret_in(reversed))
 }
 

@@ -14,24 +14,8 @@ import ./phrases {
 }
 import ./pieces { is_piece }
 import ./plane { Length }
+import ./refusals { Wording }
 import ./tokens { Span, Token, closes_quotation, is_quoted, word_set }
-
-pub table Problem    | message: Str {
-  no_direction       | "needs a direction, such as “North 12 degrees East” or “due North”"
-  no_distance        | "needs a distance, such as “640 feet”, before any “to …”"
-  unfinished_bearing | "has an unfinished bearing. Write it like “North 12 degrees East”"
-  bad_angle          | "has an impossible angle. The most is 90 degrees, with minutes and seconds under 60"
-  negative_angle     | "has an impossible angle. Its degrees can't have a minus sign"
-  bad_distance       | "needs one plain number for its distance, above 0 and up to 1,000,000 feet"
-  two_directions     | "has a second direction. Give it its own “thence”, or put it in parentheses"
-  two_distances      | "has a second distance. Give it its own “thence”, or put it in parentheses"
-  curve              | "follows a curve, and only straight edges can be drawn"
-  open_parenthesis   | "has a parenthesis that isn't closed"
-  early_arrival      | "reaches the point of beginning, but more clauses follow. If it ends a tie, say “the true point of beginning”"
-  second_arrival     | "is back at the point of beginning, but more clauses follow. There's only one parcel, and an exception starts with “excepting”"
-  no_start           | "has no start. Before it, say either “at the point of beginning” or “at the point of commencement”"
-  parted             | "and those after it may not be what's excepted. If they are, write “EXCEPTING the lane: Beginning …” as one sentence, with no “subject to”"
-}
 
 // `turned_words` are the compass words that say which way the edge is walked, so a reversal turns
 // them. The "north" of "the north line" isn't one.
@@ -43,29 +27,29 @@ data Edge { tokens: [Token], direction: Phrase<Azimuth>, length: Phrase<Length> 
 fn Edge.text(self, at: Int) -> Str { text_at(@tokens, at) }
 
 pub fn read(tokens: [Token]) -> Call {
-  if tokens.any(token => token.text == "(") { fail Problem.open_parenthesis }
-  if tokens.any(token => is_about_curve(token.text)) { fail Problem.curve }
+  if tokens.any(token => token.text == "(") { fail Wording.open_parenthesis }
+  if tokens.any(token => is_about_curve(token.text)) { fail Wording.curve }
 
   found = find_phrases(tokens)
-  if found.has_stray_angle { fail Problem.unfinished_bearing }
+  if found.has_stray_angle { fail Wording.unfinished_bearing }
 
   directions = if found.bearings.is_empty() { found.points } else { found.bearings }
-  direction = directions.first() else fail Problem.no_direction
-  if directions.size > 1 { fail Problem.two_directions }
-  if found.bearings.is_empty() and found.has_stray_point { fail Problem.unfinished_bearing }
-  azimuth = direction.value else fail Problem.bad_angle
-  if has_minus_sign(tokens[direction.first..direction.end]) { fail Problem.negative_angle }
+  direction = directions.first() else fail Wording.no_direction
+  if directions.size > 1 { fail Wording.two_directions }
+  if found.bearings.is_empty() and found.has_stray_point { fail Wording.unfinished_bearing }
+  azimuth = direction.value else fail Wording.bad_angle
+  if has_minus_sign(tokens[direction.first..direction.end]) { fail Wording.negative_angle }
 
   // A measure that can't be the length still counts as a second distance.
   distance = found.distances.first_where(measure => is_plainly_length(tokens, measure))
-    else fail Problem.no_distance
-  if found.distances.size > 1 { fail Problem.two_distances }
-  length = distance.value else fail Problem.bad_distance
-  if is_piece(tokens, distance, direction.end) { fail Problem.bad_distance }
+    else fail Wording.no_distance
+  if found.distances.size > 1 { fail Wording.two_distances }
+  length = distance.value else fail Wording.bad_distance
+  if is_piece(tokens, distance, direction.end) { fail Wording.bad_distance }
 
   edge = Edge { tokens, direction, length: distance }
   turned = edge.turned_words()
-  if edge.has_second_direction(found.points, turned) { fail Problem.two_directions }
+  if edge.has_second_direction(found.points, turned) { fail Wording.two_directions }
 
   Call {
     course: Course { azimuth, length },
@@ -170,7 +154,7 @@ fn marks_angle(tokens: [Token], at: Size) -> Bool {
     or (angle_place(word) is not none and is_number_at(tokens, at - 1))
 }
 
-// Whether a compass word is a direction by itself. It doesn't in "West Road", "Avenue E" or
+// Whether a compass word is a direction by itself. It isn't in "West Road", "Avenue E" or
 // "south of the well", or in what's left of a mistyped bearing.
 fn is_lone_direction(tokens: [Token], at: Size) -> Bool {
   can_precede_direction(tokens, at) and can_follow_direction(tokens, at + 1)

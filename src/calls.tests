@@ -129,7 +129,7 @@ test "however a bearing's angle is spelled, it's read as that bearing or refused
   )
 
   read_as = reading("{lead}{each("North", "N.")} {angle} {each("East", "E.")} 640 feet")
-  expect read_as == "N 12°30' E 640 ft" or Problem.from_name(read_as) is not none
+  expect read_as == "N 12°30' E 640 ft" or Wording.from_name(read_as) is not none
 }
 
 test "a minus sign isn't dropped, but a hyphen still joins a bearing's parts" {

@@ -5,11 +5,12 @@
 //           └──────────────────── walk ────────────────────┘└─── corner ──┘
 import ./asides
 import ./beginnings { Arrival }
-import ./calls { Call, Problem, is_about_curve }
+import ./calls { Call, is_about_curve }
 import ./course { Course }
 import ./dots
 import ./measures
 import ./phrases { text_at }
+import ./refusals { Problem, Wording }
 import ./tokens { Span, Token }
 
 pub type Reading = call(Call) | unreadable(Problem)
@@ -98,10 +99,15 @@ fn end_with_dot(words: [Token], size: Size, runs_on: Bool) -> Size {
 }
 
 fn reading_of(walk: [Token], rest: [Token]) -> Reading {
-  call = calls.read(walk) catch problem { return :unreadable(problem) }
-  if follows_curve(rest) { return :unreadable(:curve) }
-  if calls.has_another(rest) { return :unreadable(:two_directions) }
-  if measures.has_further_length(rest) { :unreadable(:two_distances) } else { :call(call) }
+  :call(call_of(walk, rest) catch wording { return :unreadable(:wording(wording)) })
+}
+
+fn call_of(walk: [Token], rest: [Token]) -> Call {
+  call = calls.read(walk)
+  if follows_curve(rest) { fail Wording.curve }
+  if calls.has_another(rest) { fail Wording.two_directions }
+  if measures.has_further_length(rest) { fail Wording.two_distances }
+  call
 }
 
 // Whether the words about a corner say that the edge follows a curve, and doesn't just end at one.

@@ -1,7 +1,9 @@
+import ./samples { problem_name }
+
 fn readings(text: Str) -> List<Text> {
   read(text).map(clause => match clause.reading {
     :call(call) => call.course.summary()
-    :unreadable(problem) => copy problem.name
+    :unreadable(problem) => copy problem_name(problem)
   })
 }
 

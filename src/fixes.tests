@@ -59,7 +59,7 @@ test "no fix is offered to the size of something beside an edge" {
     """
 
   expect suggested(text).is_empty()
-  expect plat.of(text, foot).verdict() is :unreadable(0, :no_distance)
+  expect plat.of(text, foot).verdict() is :unreadable(0, :wording(:no_distance))
 }
 
 test "the fixes are for the outline of the first part at fault, and never for a tie" {

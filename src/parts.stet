@@ -4,10 +4,10 @@
 //     └────────── opening ────────────┘ └─────────────── tie ─────────────┘ └─── outline ────┘
 import ./asides
 import ./beginnings { Start }
-import ./calls { Problem }
 import ./clauses { Clause }
 import ./dots
 import ./plane { Point, foot }
+import ./refusals { Placement, Problem }
 import ./survey
 import ./tokens { Span, Token }
 
@@ -59,22 +59,23 @@ fn read_part(words: [Token], span: Span, is_parcel: Bool) -> Part {
   start = if is_parcel { Start.commencement } else { beginnings.start_named(opening) }
   var found = clauses.among(words, span.end)
   if not is_parcel and not found.is_empty() {
-    if is_parted(opening) { refuse(edit found[0], :parted) }
-    if start is none { refuse(edit found[0], :no_start) }
+    if is_parted(opening) { refuse(edit found[0], :placement(:parted)) }
+    if start is none { refuse(edit found[0], :placement(:no_start)) }
   }
 
   var tie_size = size_of_tie(found, opening)
   for index in 0..found.size - 1 {
     some(arrival) = found[index].arrival else continue
     if index >= tie_size {
-      refuse(edit found[index], if tie_size == 0 { :early_arrival } else { :second_arrival })
+      placement: Placement = if tie_size == 0 { :early_arrival } else { :second_arrival }
+      refuse(edit found[index], :placement(placement))
     } else if arrival.goes_on {
-      refuse(edit found[index], :two_distances)
+      refuse(edit found[index], :wording(:two_distances))
     }
   }
 
   if is_really_outline(found[..tie_size]) {
-    refuse(edit found[tie_size - 1], :second_arrival)
+    refuse(edit found[tie_size - 1], :placement(:second_arrival))
     tie_size = 0
   }
 

@@ -1,6 +1,6 @@
 import ./plat
 import ./samples {
-  block_and_lane, block_less_lot, home, jogged_block, misworded, ranch, tied_block,
+  block_and_lane, block_less_lot, home, jogged_block, misworded, problem_name, ranch, tied_block,
 }
 
 // The number of clauses in each part's tie, and in its outline.
@@ -11,7 +11,7 @@ fn sizes(text: Str) -> List<(Int, Int)> {
 fn refusals(text: Str) -> List<Text> {
   var found = List<Text>()
   for index, clause in read(text).flat_map(part => part.clauses()) {
-    if clause.reading is :unreadable(problem) { found.push("{index + 1} {problem.name}") }
+    if clause.reading is :unreadable(problem) { found.push("{index + 1} {problem_name(problem)}") }
   }
 
   found

@@ -1,8 +1,8 @@
 // A plat is all that's worked out from a description: its clauses, its outlines and its acreage.
-import ./calls { Problem }
 import ./clauses { Clause }
 import ./parts
 import ./plane { Length, Point }
+import ./refusals { Problem }
 import ./segments { Segment }
 import ./strays { Stray }
 import ./survey { Crossing }

@@ -3,6 +3,7 @@ import ./course { bearing_text, direction_of }
 import ./fixes { Fix }
 import ./plane { Length, Point, feet_text, foot, nearest_int }
 import ./plat { Caret, Plat }
+import ./refusals { NotReversed, Placement, Problem, Wording }
 import ./strays { Stray }
 import ./survey { Crossing }
 
@@ -13,8 +14,9 @@ pub fn acreage(plat: Plat) -> Text {
   match plat.verdict() {
     :area(square_feet) => net_text(plat, square_feet)
     :unreadable(index, problem) if plat.tracts.size == 1 =>
-      "No acreage: clause {index + 1} {problem.message}."
-    :unreadable(index, problem) => "No acreage: in {name}, clause {index + 1} {problem.message}."
+      "No acreage: clause {index + 1} {problem_text(problem)}."
+    :unreadable(index, problem) =>
+      "No acreage: in {name}, clause {index + 1} {problem_text(problem)}."
     :crosses(crossing) => "No acreage: {name} crosses itself, {crossing_text(plat, crossing)}."
     :too_few_edges if plat.tracts.size == 1 => "No acreage: an outline needs at least three edges."
     :too_few_edges => "No acreage: {name} needs at least three edges."
@@ -101,10 +103,6 @@ pub fn not_taken_off(plat: Plat) -> Text? {
   }
 }
 
-pub fn not_reversed(plat: Plat, unclosed: Size) -> Text {
-  "Not reversed, since {name_of(plat, unclosed)} doesn't close. Close it first."
-}
-
 fn name_of(plat: Plat, part: Size) -> Text {
   if part > 0 { return "exception {part}" }
   if plat.tracts.size == 1 { "the outline" } else { "the parcel" }
@@ -182,7 +180,7 @@ pub fn reading(plat: Plat, caret: Caret) -> Text {
 pub fn clause(plat: Plat, index: Size) -> Text {
   match plat.clauses[index].reading {
     :call(call) => "Clause {index + 1}: {call.course.summary()}{role_text(plat, index)}"
-    :unreadable(problem) => "Clause {index + 1} {problem.message}."
+    :unreadable(problem) => "Clause {index + 1} {problem_text(problem)}."
   }
 }
 
@@ -193,5 +191,42 @@ fn role_text(plat: Plat, index: Size) -> Text {
     (0, true) => " (tie)"
     (_, false) => " (exception {part})"
     (_, true) => " (tie to exception {part})"
+  }
+}
+
+// What follows a refused clause's number.
+fn problem_text(problem: Problem) -> Str {
+  match problem {
+    :wording(wording) => wording_text(wording)
+    :placement(placement) => placement_text(placement)
+  }
+}
+
+table wording_text(wording: Wording) -> Str {
+  :no_direction       => "needs a direction, such as “North 12 degrees East” or “due North”"
+  :no_distance        => "needs a distance, such as “640 feet”, before any “to …”"
+  :unfinished_bearing => "has an unfinished bearing. Write it like “North 12 degrees East”"
+  :bad_angle          => "has an impossible angle. The most is 90 degrees, with minutes and seconds under 60"
+  :negative_angle     => "has an impossible angle. Its degrees can't have a minus sign"
+  :bad_distance       => "needs one plain number for its distance, above 0 and up to 1,000,000 feet"
+  :two_directions     => "has a second direction. Give it its own “thence”, or put it in parentheses"
+  :two_distances      => "has a second distance. Give it its own “thence”, or put it in parentheses"
+  :curve              => "follows a curve, and only straight edges can be drawn"
+  :open_parenthesis   => "has a parenthesis that isn't closed"
+}
+
+table placement_text(placement: Placement) -> Str {
+  :early_arrival  => "reaches the point of beginning, but more clauses follow. If it ends a tie, say “the true point of beginning”"
+  :second_arrival => "is back at the point of beginning, but more clauses follow. There's only one parcel, and an exception starts with “excepting”"
+  :no_start       => "has no start. Before it, say either “at the point of beginning” or “at the point of commencement”"
+  :parted         => "and those after it may not be what's excepted. If they are, write “EXCEPTING the lane: Beginning …” as one sentence, with no “subject to”"
+}
+
+pub fn not_reversed(plat: Plat, refusal: NotReversed) -> Text {
+  match refusal {
+    :no_clauses => "There's nothing to reverse yet."
+    :unreadable => "Every clause has to be readable before the description can be reversed."
+    :misread => "Not reversed, since the moved words would run together. Check the punctuation."
+    :unclosed(part) => "Not reversed, since {name_of(plat, part)} doesn't close. Close it first."
   }
 }

@@ -9,13 +9,8 @@ import ./clauses { Clause }
 import ./course { Course }
 import ./parts { Part }
 import ./phrases { text_at }
+import ./refusals { NotReversed }
 import ./tokens
-
-pub table Refusal | message: Str {
-  no_clauses      | "There's nothing to reverse yet."
-  unreadable      | "Every clause has to be readable before the description can be reversed."
-  misread         | "Not reversed, since the moved words would run together. Check the punctuation."
-}
 
 pub fn reverse(text: Str) -> Text {
   // This holds because the new words are read again, and refused if they say anything else.
@@ -24,11 +19,11 @@ pub fn reverse(text: Str) -> Text {
   }
 
   found = parts.read(text)
-  before = routes_of(found, text) else fail Refusal.unreadable
-  if not found[0].has_clauses() { fail Refusal.no_clauses }
+  before = routes_of(found, text) else fail NotReversed.unreadable
+  if not found[0].has_clauses() { fail NotReversed.no_clauses }
 
   reversed = rearrange(text, found)
-  if routes_in(reversed) != turned_round(before) { fail Refusal.misread }
+  if routes_in(reversed) != turned_round(before) { fail NotReversed.misread }
   reversed
 }
 

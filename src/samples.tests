@@ -1,10 +1,18 @@
-// Descriptions that several modules' tests use.
+// Descriptions that several modules' tests use, and short ways to say what they come to.
 import ./plane { Length, foot }
 import ./plat
+import ./refusals { Problem }
 import ./report
 
 // What the report says of a description's acreage.
 pub fn net(text: Str, tolerance: Length = foot) -> Text { report.acreage(plat.of(text, tolerance)) }
+
+pub fn problem_name(problem: Problem) -> Str {
+  match problem {
+    :wording(wording) => wording.name
+    :placement(placement) => placement.name
+  }
+}
 
 // 640 by 300 feet is 192,000 square feet.
 pub const block = """

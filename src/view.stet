@@ -2,12 +2,11 @@
 import io
 import extra/term_ui as ui
 import extra/tui { Style, StyledRange }
-import ./app { App, Unclosed }
+import ./app { App }
 import ./fixes { most_shown }
 import ./folder { ChangedElsewhere, Folder }
 import ./plane { Length, feet_text }
 import ./report
-import ./reversal { Refusal }
 import ./sketch
 import ./tokens
 
@@ -229,12 +228,8 @@ fn status_line(state: State) {
 }
 
 fn reverse(edit state: State) {
-  state.app.reverse() catch e {
-    state.notice = match e {
-      Refusal(refusal) => refusal.message
-      Unclosed(unclosed) => report.not_reversed(state.app.plat, unclosed.part)
-    }
-
+  state.app.reverse() catch refusal {
+    state.notice = report.not_reversed(state.app.plat, refusal)
     return
   }
 
