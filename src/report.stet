@@ -1,6 +1,6 @@
-// The sentences that say what a plat comes to.
+// The sentences that say what a plat comes to, and why a clause or a reversal is refused.
 import ./course { bearing_text, direction_of }
-import ./fixes { Fix }
+import ./fixes { Fix, Offer, most_shown }
 import ./plane { Length, Point, feet_text, foot, nearest_int }
 import ./plat { Caret, Plat }
 import ./refusals { NotReversed, Placement, Problem, Wording }
@@ -8,6 +8,46 @@ import ./strays { Stray }
 import ./survey { Crossing }
 
 const square_feet_per_acre = 43_560.0
+
+pub type LineKind = acreage | no_acreage | closure | warning | refusal | offer | no_slip | fix
+
+pub data Line { kind: LineKind, text: Text }
+
+// The report that's under the text, on the screen.
+pub fn lines(plat: Plat, offer: Offer) -> List<Line> {
+  verdict = plat.verdict()
+  var all: List<Line> = [
+    Line { kind: if verdict is :area(_) { :acreage } else { :no_acreage }, text: acreage(plat) },
+    Line { kind: :closure, text: closure(plat) },
+  ]
+
+  if not_taken_off(plat) is some(text) { all.push(Line { kind: :warning, text }) }
+
+  if offer.slip_count > 0 {
+    all.push(Line { kind: :offer, text: slips_found(offer.slip_count) })
+  } else if later_refusal(plat) is some(text) {
+    all.push(Line { kind: :refusal, text })
+  } else if verdict is :misses {
+    all.push(Line { kind: :no_slip, text: "No single slip was found that would explain the miss." })
+  }
+
+  if offer.fixes.any(each => each.change is :way_back(_)) {
+    all.push(Line { kind: :offer, text: "Ctrl-F offers the way back as a last clause." })
+  }
+
+  for each in offer.fixes { all.push(Line { kind: :fix, text: "  {fix(plat, each)}" }) }
+  all
+}
+
+fn slips_found(count: Size) -> Text {
+  found = if count == most_shown {
+    "{most_shown} or more slips"
+  } else {
+    count.with_noun("single slip", "single slips")
+  }
+
+  "Found {found} that would explain the miss. Ctrl-F chooses a fix."
+}
 
 pub fn acreage(plat: Plat) -> Text {
   name = name_of(plat, plat.reported_part())
@@ -90,7 +130,7 @@ pub fn exception(plat: Plat, part: Size) -> Text {
 }
 
 // Names the exceptions that have no clauses, if there are any.
-pub fn not_taken_off(plat: Plat) -> Text? {
+fn not_taken_off(plat: Plat) -> Text? {
   var numbers = List<Size>()
   for part in 1..plat.tracts.size {
     if not plat.tracts[part].part.has_clauses() { numbers.push(part) }
@@ -133,7 +173,7 @@ pub fn closure(plat: Plat) -> Text {
 }
 
 // A refused clause stops the fixes, even where it's an earlier part that stops the acreage.
-pub fn later_refusal(plat: Plat) -> Text? {
+fn later_refusal(plat: Plat) -> Text? {
   if plat.verdict() is :unreadable(_, _) { return none }
   index = try plat.clauses.find_where(each => each.reading is :unreadable(_))
   "No fixes yet. {clause(plat, index)}"

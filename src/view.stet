@@ -3,10 +3,9 @@ import io
 import extra/term_ui as ui
 import extra/tui { Style, StyledRange }
 import ./app { App }
-import ./fixes { most_shown }
 import ./folder { ChangedElsewhere, Folder }
 import ./plane { Length, feet_text }
-import ./report
+import ./report { LineKind }
 import ./sketch
 import ./tokens
 
@@ -88,40 +87,25 @@ pub fn show(edit state: State) {
 // Its height is fixed, so that the text doesn't jump about as the report changes.
 fn report_pane(app: App) {
   ui.column(height: :fixed(7), padding: (1, 0), () => {
-    has_area = app.plat.verdict() is :area(_)
-    ui.text(report.acreage(app.plat), style: Style {
-      color: if has_area { :green } else { :red },
-      bold: true,
-    })
-
-    ui.text(report.closure(app.plat))
-    if report.not_taken_off(app.plat) is some(warning) {
-      ui.text(warning, style: Style { bold: true })
-    }
-
-    if app.offer.slip_count > 0 {
-      count = if app.offer.slip_count == most_shown {
-        "{most_shown} or more slips"
-      } else {
-        app.offer.slip_count.with_noun("single slip", "single slips")
-      }
-
-      ui.label("Found {count} that would explain the miss. Ctrl-F chooses a fix.")
-    } else if report.later_refusal(app.plat) is some(refusal) {
-      ui.text(refusal, style: Style { color: :red })
-    } else if app.plat.verdict() is :misses {
-      ui.label("No single slip was found that would explain the miss.", style: Style { dim: true })
-    }
-
-    if app.offer.fixes.any(fix => fix.change is :way_back(_)) {
-      ui.label("Ctrl-F offers the way back as a last clause.")
-    }
-
-    for fix in app.offer.fixes {
-      ui.label("  {report.fix(app.plat, fix)}", style: Style { color: :cyan })
+    for line in report.lines(app.plat, app.offer) {
+      style = style_of(line.kind)
+      if wraps(line.kind) { ui.text(line.text, style) } else { ui.label(line.text, style) }
     }
   })
 }
+
+table style_of(kind: LineKind) -> Style {
+  :acreage           => Style { color: :green, bold: true }
+  :no_acreage        => Style { color: :red, bold: true }
+  :closure or :offer => Style {}
+  :warning           => Style { bold: true }
+  :refusal           => Style { color: :red }
+  :no_slip           => Style { dim: true }
+  :fix               => Style { color: :cyan }
+}
+
+// The lines about fixes are cut short instead, to leave room for more of them.
+fn wraps(kind: LineKind) -> Bool { kind is not :offer | :no_slip | :fix }
 
 fn offer_fixes(edit state: State) {
   if state.app.offer.fixes.is_empty() {
