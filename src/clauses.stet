@@ -17,8 +17,15 @@ pub type Reading = call(Call) | unreadable(Problem)
 
 // `walk` has the words about the edge, and `corner` has those about where it ends, if there are
 // any. Each includes the space before it, and the dot of a last word such as "ft.", but no other
-// punctuation after it.
-pub data Clause { span: Span, walk: Span, corner: Span, reading: Reading, arrival: Arrival? }
+// punctuation after it. `index` is the clause's position in the whole description.
+pub data Clause {
+  index: Size,
+  span: Span,
+  walk: Span,
+  corner: Span,
+  reading: Reading,
+  arrival: Arrival?,
+}
 
 pub fn Clause.course(self) -> Course? {
   if @reading is :call(call) { call.course } else { none }
@@ -44,7 +51,7 @@ pub fn Clause.sentence_end(self, text: Str, precedes_exception: Bool) -> Size {
   }
 
   // Words that can only be read together stay together, as in "20 ft. Due west of the well".
-  cut = read_clause(words[..size], words[size - 1].span.end)
+  cut = read_clause(@index, words[..size], words[size - 1].span.end)
   if cut.reading is :call(_) { @span.start + cut.span.end } else { @corner.end }
 }
 
@@ -53,10 +60,10 @@ fn leads_to_exception(words: [Token], at: Size) -> Bool {
     or (words[at].text == "less" and text_at(words, at - 1) != "or")
 }
 
-pub fn read(text: Str) -> List<Clause> { among(tokens.split(text), text.size) }
+pub fn read(text: Str) -> List<Clause> { among(tokens.split(text), 0, text.size) }
 
 // `part_end` is where the last clause ends in the text.
-pub fn among(all: [Token], part_end: Size) -> List<Clause> {
+pub fn among(all: [Token], first_index: Size, part_end: Size) -> List<Clause> {
   var starts = List<Size>()
   for at, token in all {
     if token.text == "thence" { starts.push(at) }
@@ -67,14 +74,14 @@ pub fn among(all: [Token], part_end: Size) -> List<Clause> {
     next = starts.get(index + 1) else all.size
     end = if next < all.size { all[next].span.start } else { part_end }
     runs_on = next < all.size and not all[next].is_capitalized
-    clauses.push(read_clause(all[start..next], end, runs_on))
+    clauses.push(read_clause(first_index + index, all[start..next], end, runs_on))
   }
 
   clauses
 }
 
 // `words` begins with the clause's "thence". It `runs_on` if the next "thence" has no capital.
-fn read_clause(words: [Token], end: Size, runs_on: Bool = false) -> Clause {
+fn read_clause(index: Size, words: [Token], end: Size, runs_on: Bool = false) -> Clause {
   var stop: Size = 1
   while stop < words.size and not ends_walk(words, stop) { stop += 1 }
 
@@ -85,6 +92,7 @@ fn read_clause(words: [Token], end: Size, runs_on: Bool = false) -> Clause {
   // What leads on to the next clause stays behind in a reversal, so it has no say in the reading.
   rest = said[min(stop, said.size)..]
   Clause {
+    index,
     span: Span { start: words[0].span.start, end },
     walk,
     corner: Span { start: walk.end, end: end_with_dot(words, said.size, runs_on) },

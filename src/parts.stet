@@ -18,6 +18,10 @@ pub fn Part.clauses(self) -> List<Clause> { @tie + @outline }
 
 pub fn Part.has_clauses(self) -> Bool { @tie.size + @outline.size > 0 }
 
+pub fn Part.has_in_tie(self, clause: Size) -> Bool {
+  @tie.first() is some(first) and first.index <= clause < first.index + @tie.size
+}
+
 pub fn Part.is_readable(self) -> Bool {
   @tie.all(clause => clause.reading is :call(_))
     and @outline.all(clause => clause.reading is :call(_))
@@ -27,14 +31,18 @@ pub fn read(text: Str) -> List<Part> {
   claim result.size >= 1
 
   all = tokens.split(text)
-  var parts = List<Part>(), first: Size = 0, start: Size = 0
+  var parts = List<Part>(), first: Size = 0, start: Size = 0, clause_count: Size = 0
   for next in exception_starts(all) {
     end = all[next].span.start
-    parts.push(read_part(all[first..next], Span { start, end }, parts.is_empty()))
+    part = read_part(all[first..next], Span { start, end }, parts.is_empty(), clause_count)
+    clause_count += part.tie.size + part.outline.size
+    parts.push(part)
     (first, start) = (next, end)
   }
 
-  parts.push(read_part(all[first..], Span { start, end: text.size }, parts.is_empty()))
+  parts.push(
+    read_part(all[first..], Span { start, end: text.size }, parts.is_empty(), clause_count)
+  )
   parts
 }
 
@@ -54,10 +62,10 @@ fn exception_starts(all: [Token]) -> List<Size> {
   starts
 }
 
-fn read_part(words: [Token], span: Span, is_parcel: Bool) -> Part {
+fn read_part(words: [Token], span: Span, is_parcel: Bool, first_index: Size) -> Part {
   opening = words[..words.find_where(word => word.text == "thence") else words.size]
   start = if is_parcel { Start.commencement } else { beginnings.start_named(opening) }
-  var found = clauses.among(words, span.end)
+  var found = clauses.among(words, first_index, span.end)
   if not is_parcel and not found.is_empty() {
     if is_parted(opening) { refuse(edit found[0], :placement(:parted)) }
     if start is none { refuse(edit found[0], :placement(:no_start)) }

@@ -29,6 +29,11 @@ expect refusals(tied_block.replace("South 30", "continuing South 30")).is_empty(
 expect sizes("") == [(0, 0)]
 expect sizes(jogged_block) == [(0, 4)] and refusals(jogged_block).is_empty()
 
+test "clauses are numbered through the whole description, whether or not they can be read" {
+  text = each(copy ranch, "{each(misworded)} Except the road. {home.replace("East 200", "oops")}")
+  for index, clause in read(text).flat_map(part => part.clauses()) { expect clause.index == index }
+}
+
 test "“except” starts an exception in a corner's words, or an exception's opening words" {
   lead = each(" to a post, ", "; ", ". ", "\n\n", " containing 4 acres, save and ")
   text = "thence North 5 feet{lead}{each("Except", "EXCEPTING")} a strip of 30 feet along a curve"

@@ -79,21 +79,19 @@ fn own_verdict(laid: Tract) -> Verdict {
     laid.outline.square_feet is some(surveyed) and identical(square_feet, surveyed)
   }
 
-  for index, clause in laid.part.tie {
-    if clause.reading is :unreadable(problem) {
-      return :unreadable(laid.first_clause + index, problem)
-    }
-  }
-
-  for index, clause in laid.part.outline {
-    if clause.reading is :unreadable(problem) {
-      return :unreadable(laid.first_edge_clause() + index, problem)
-    }
-  }
-
+  refusal = first_refusal(laid.part.tie) else first_refusal(laid.part.outline)
+  if refusal is some(verdict) { return verdict }
   if laid.outline.square_feet is some(square_feet) { return :area(square_feet) }
   if laid.outline.crossing is some(crossing) { return :crosses(crossing) }
   if laid.outline.edges.size < 3 { :too_few_edges } else { :misses }
+}
+
+fn first_refusal(found: [Clause]) -> Verdict? {
+  for clause in found {
+    if clause.reading is :unreadable(problem) { return :unreadable(clause.index, problem) }
+  }
+
+  none
 }
 
 // Rounded corners can leave a sliver where exceptions cover the whole parcel. Any less than this
@@ -167,7 +165,7 @@ pub fn Caret.clause_index(self) -> Size? {
 pub fn Plat.caret_at(self, at: Size) -> Caret {
   part = @part_at(at)
   match clauses.index_at(@clauses, at) {
-    some(index) if index >= @tracts[part].first_clause => :clause(index)
+    some(index) if @clauses[index].span.start >= @tracts[part].part.opening.end => :clause(index)
     else => :opening(part)
   }
 }

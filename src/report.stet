@@ -124,7 +124,7 @@ pub fn exception(plat: Plat, part: Size) -> Text {
     return "Exception {part} isn't taken off, since there's no acreage."
   }
 
-  first = tract.first_edge_clause()
+  first = tract.part.outline[0].index
   edges = "edges {first + 1} to {first + tract.part.outline.size}"
   "Exception {part} is taken off: {area_text(tract.square_feet())}, within {edges}."
 }
@@ -148,11 +148,12 @@ fn name_of(plat: Plat, part: Size) -> Text {
   if plat.tracts.size == 1 { "the outline" } else { "the parcel" }
 }
 
+// A crossing is only reported once the part can be read, so each of its clauses has an edge.
 fn crossing_text(plat: Plat, crossing: Crossing) -> Text {
-  positions = plat.reported().edge_clauses
-  first = positions[crossing.first] + 1
-  if crossing.second == positions.size { return "since edge {first} runs through the gap" }
-  "at edges {first} and {positions[crossing.second] + 1}"
+  outline = plat.reported().part.outline
+  first = outline[crossing.first].index + 1
+  if crossing.second == outline.size { return "since edge {first} runs through the gap" }
+  "at edges {first} and {outline[crossing.second].index + 1}"
 }
 
 pub fn closure(plat: Plat) -> Text {
@@ -226,7 +227,7 @@ pub fn clause(plat: Plat, index: Size) -> Text {
 
 fn role_text(plat: Plat, index: Size) -> Text {
   part = plat.part_at(plat.clauses[index].span.start)
-  match (part, plat.tracts[part].has_in_tie(index)) {
+  match (part, plat.tracts[part].part.has_in_tie(index)) {
     (0, false) => ""
     (0, true) => " (tie)"
     (_, false) => " (exception {part})"

@@ -169,7 +169,7 @@ test "a tie may end at “the said true point of beginning”" {
     the said true point of beginning.
     """
 
-  expect plat.of(text, foot).parcel().tie_clauses == [0]
+  expect plat.of(text, foot).parcel().tie_lines().map(line => line.clause) == [0]
   expect net(text) == "20.000 acres (871,200 sq ft)"
 }
 

@@ -44,7 +44,7 @@ pub fn draw(edit frame: Frame, plat: Plat, caret: Caret) {
 
   // A long tie would shrink the block, so ties run out of sight unless the caret is in one.
   all = strokes.of(plat)
-  is_in_tie = current is some(clause) and plat.tracts.any(tract => tract.has_in_tie(clause))
+  is_in_tie = current is some(clause) and plat.tracts.any(tract => tract.part.has_in_tie(clause))
   fitted = all.filter(stroke => is_in_tie or stroke.role is not :tie)
 
   // The last row is for the scale.

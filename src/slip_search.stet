@@ -1,6 +1,7 @@
 // Searches the outline that's reported for single slips that would explain its miss. It only reads
 // the changed clause again, so what it proposes still has to be tried on the whole description.
 import ./calls
+import ./clauses { Clause }
 import ./course { Course }
 import ./plane { Point, max_length }
 import ./plat { Plat }
@@ -29,19 +30,19 @@ pub fn propose(current: Plat, wanted: Size) -> List<Correction> {
   // This only saves time, so it errs toward trying a clause.
   reach = F64(current.tolerance + outline.edges.size + hair)
   var candidates = List<Candidate>()
-  for index in reported.edge_clauses {
-    :call(call) = current.clauses[index].reading else panic("every clause was readable")
+  for clause in reported.part.outline {
+    :call(call) = clause.reading else panic("every clause was readable")
     needed = call.course.step().minus(outline.miss)
     if could_turn_to(call.course, needed, reach) {
       guesses = slips.for_direction(call.direction.of(current.text))
-      if best_guess(current, index, call.direction, guesses, needed) is some(best) {
+      if best_guess(current, clause, call.direction, guesses, needed) is some(best) {
         candidates.push(best)
       }
     }
 
     if could_stretch_to(call.course, needed, reach) {
       guesses = slips.for_distance(call.distance.of(current.text))
-      if best_guess(current, index, call.distance, guesses, needed) is some(best) {
+      if best_guess(current, clause, call.distance, guesses, needed) is some(best) {
         candidates.push(best)
       }
     }
@@ -67,12 +68,12 @@ fn could_stretch_to(course: Course, needed: Point, reach: F64) -> Bool {
 // `needed` is the step that the clause would have to make for the outline to close exactly.
 fn best_guess(
   current: Plat,
-  clause: Size,
+  clause: Clause,
   span: Span,
   guesses: [Guess],
   needed: Point,
 ) -> Candidate? {
-  walk = current.clauses[clause].walk
+  walk = clause.walk
   (before, after) = (current.text[walk.start..span.start], current.text[span.end..walk.end])
   edge_count = current.reported().outline.edges.size
   var closing = List<Candidate>()
@@ -80,7 +81,7 @@ fn best_guess(
     call = calls.read(tokens.split("{before}{guess.phrase}{after}")) catch _ { continue }
     miss = call.course.step().minus(needed)
     if survey.is_within(miss, current.tolerance, edge_count) {
-      correction = Correction { slip: guess.slip, clause, span, phrase: guess.phrase }
+      correction = Correction { slip: guess.slip, clause: clause.index, span, phrase: guess.phrase }
       closing.push(Candidate { correction, miss })
     }
   }

@@ -19,23 +19,19 @@ pub fn of(plat: Plat) -> List<Stroke> {
   for part, tract in plat.tracts {
     outline = tract.outline
     is_clockwise = outline.edges.sum(edge => F64(edge.side(Point {}))) <= 0.0
-    for index, edge in outline.edges {
+    for index, line in tract.edge_lines() {
       strokes.push(Stroke {
-        clause: tract.edge_clauses[index],
+        clause: line.clause,
         role: if part == 0 { :parcel } else { :exception },
-        line: edge.moved(tract.start),
+        line: line.segment,
         is_crossing: outline.crossing is some(pair)
           and (index == pair.first or index == pair.second),
         is_labeled_on_left: is_clockwise,
       })
     }
 
-    for index, line in tract.tie {
-      strokes.push(Stroke {
-        clause: tract.tie_clauses[index],
-        role: :tie,
-        line: line.moved(tract.origin),
-      })
+    for line in tract.tie_lines() {
+      strokes.push(Stroke { clause: line.clause, role: :tie, line: line.segment })
     }
   }
 

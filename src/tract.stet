@@ -7,24 +7,25 @@ import ./segments { Segment }
 import ./survey { Survey }
 
 // `tie` is measured from `origin`, and `outline` from `start`, where the tie ends. Both leave out a
-// clause that can't be read, so that the rest stays in sight while that one is typed. So
-// `tie_clauses` and `edge_clauses` have the position of each line's clause in the description.
-pub data Tract {
-  part: Part,
-  first_clause: Size,
-  origin: Point,
-  tie: List<Segment>,
-  tie_clauses: List<Size>,
-  start: Point,
-  outline: Survey,
-  edge_clauses: List<Size>,
-}
+// clause that can't be read, so that the rest stays in sight while that one is typed.
+pub data Tract { part: Part, origin: Point, tie: List<Segment>, start: Point, outline: Survey }
 
-// The position of the first clause after the tie.
-pub fn Tract.first_edge_clause(self) -> Size { @first_clause + @part.tie.size }
+// The line that a clause draws, where it lies on the ground.
+pub data Line { clause: Size, segment: Segment }
 
-pub fn Tract.has_in_tie(self, clause: Size) -> Bool {
-  @first_clause <= clause < @first_edge_clause()
+pub fn Tract.tie_lines(self) -> List<Line> { lines_of(@part.tie, @tie, @origin) }
+
+pub fn Tract.edge_lines(self) -> List<Line> { lines_of(@part.outline, @outline.edges, @start) }
+
+// `walked` has a segment for each of these clauses that can be read.
+fn lines_of(found: [Clause], walked: [Segment], from: Point) -> List<Line> {
+  var lines = List<Line>()
+  for clause in found {
+    if clause.reading is :unreadable(_) { continue }
+    lines.push(Line { clause: clause.index, segment: walked[lines.size].moved(from) })
+  }
+
+  lines
 }
 
 // An exception with no clauses takes up no ground. Any other part has to have an area.
@@ -50,29 +51,25 @@ pub fn lay_out(found: [Part], tolerance: Length) -> List<Tract> {
   }
 
   commencement = end_of(survey.walk(steps_of(found[0].tie))).negated()
-  var tracts = List<Tract>(), first_clause: Size = 0
+  var tracts = List<Tract>()
   for part in found {
     origin = if part.start is some(:commencement) { commencement } else { Point {} }
-    tracts.push(of(part, first_clause, origin, tolerance))
-    first_clause += part.tie.size + part.outline.size
+    tracts.push(of(part, origin, tolerance))
   }
 
   tracts
 }
 
-fn of(part: Part, first_clause: Size, origin: Point, tolerance: Length) -> Tract {
+fn of(part: Part, origin: Point, tolerance: Length) -> Tract {
   claim result.part == part and is_surveyed(result, tolerance)
 
   tie = survey.walk(steps_of(part.tie))
   Tract {
     part,
-    first_clause,
     origin,
     tie,
-    tie_clauses: positions_of(part.tie, first_clause),
     start: origin.plus(end_of(tie)),
     outline: survey.of(steps_of(part.outline), tolerance),
-    edge_clauses: positions_of(part.outline, first_clause + part.tie.size),
   }
 }
 
@@ -129,14 +126,4 @@ fn steps_of(found: [Clause]) -> List<Point> {
   }
 
   steps
-}
-
-// Returns the positions of the clauses that can be read, counting from `first`.
-fn positions_of(found: [Clause], first: Size) -> List<Size> {
-  var positions = List<Size>()
-  for index, clause in found {
-    if clause.reading is :call(_) { positions.push(first + index) }
-  }
-
-  positions
 }

@@ -153,7 +153,7 @@ test "a lot's width isn't taken for an edge's length, on the screen or in the sk
 
   var screen = Screen.new(text)
   expect screen.press("").contains("No acreage: clause 1 needs a distance")
-  expect screen.state.app.plat.parcel().edge_clauses == [1, 3]
+  expect screen.state.app.plat.parcel().edge_lines().map(line => line.clause) == [1, 3]
   expect screen.press("\x12").contains("Every clause has to be readable")
   expect screen.press("\x13").contains("Saved") and saved_text() == text
   sketch = Fs.files["north/sketch.svg"]

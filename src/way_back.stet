@@ -24,6 +24,6 @@ pub fn propose(current: Plat) -> WayBack? {
     course,
     at,
     phrase: "; thence {course.words()} to {name}{space}",
-    new_clause: reported.first_edge_clause() + reported.part.outline.size,
+    new_clause: last.index + 1,
   }
 }
