@@ -92,7 +92,7 @@ type Cells = Map<(Int, Int), Cell>
 fn draw_lines(plat: Plat, all: [Stroke], view: Viewport, current: Size?) -> Cells {
   var cells = Map<(Int, Int), Cell>()
   for part, tract in plat.tracts {
-    draw_line(edit cells, view, tract.gap(), :gap, :parcel)
+    draw_line(edit cells, view, tract.gap(), :gap, :sparse)
 
     // A very small exception could fall between the dots of its pattern.
     if part > 0 and not tract.outline.edges.is_empty() {
@@ -103,7 +103,7 @@ fn draw_lines(plat: Plat, all: [Stroke], view: Viewport, current: Size?) -> Cell
 
   for stroke in all {
     ink = ink_of(stroke.clause == current, stroke.is_crossing, stroke.role)
-    draw_line(edit cells, view, stroke.line, ink, stroke.role)
+    draw_line(edit cells, view, stroke.line, ink, pattern_of(stroke.role))
   }
 
   cells
@@ -117,30 +117,39 @@ table ink_of(is_current: Bool, is_crossing: Bool, role: Role) -> Ink {
   _    | _    | :exception => :exception
 }
 
-// A tie is dashed, and an exception is finely dotted. The pattern goes by the dot's column or row,
+// Each kind of line has its own pattern, so that none depends on color. The gap's is `sparse`.
+type Pattern = solid | dashed | dotted | sparse
+
+table pattern_of(role: Role) -> Pattern {
+  :tie       => :dashed
+  :parcel    => :solid
+  :exception => :dotted
+}
+
+// `step` counts along the line. Dashes and dots go by `position`, which is the dot's column or row,
 // so that two lines that run along each other don't fill in each other's spaces.
-fn has_dot(role: Role, position: Int) -> Bool {
-  match role {
-    :tie => position.floor_mod(6) < 4
-    :parcel => true
-    :exception => position.floor_mod(2) == 0
+fn has_dot(pattern: Pattern, step: Int, position: Int) -> Bool {
+  match pattern {
+    :solid => true
+    :dashed => position.floor_mod(6) < 4
+    :dotted => position.floor_mod(2) == 0
+    :sparse => step % 4 == 2
   }
 }
 
-// The gap is sparsely dotted and the current edge is thick, so that neither depends on color.
-fn draw_line(edit cells: Cells, view: Viewport, line: Segment, ink: Ink, role: Role) {
+// The current edge is thick, so that it doesn't depend on color either.
+fn draw_line(edit cells: Cells, view: Viewport, line: Segment, ink: Ink, pattern: Pattern) {
   (from, to) = (view.place(line.from), view.place(line.to))
   (across, down) = (to.x - from.x, to.y - from.y)
   is_level = across.abs() > down.abs()
   steps = nearest_int(max(across.abs(), down.abs())) + 1
   for step in 0..=steps {
-    if ink is :gap and step % 4 != 2 { continue }
     part = F64(step) / F64(steps)
     (x, y) = (nearest_int(from.x + across * part), nearest_int(from.y + down * part))
 
     // However short the current edge is, some of it shows.
     is_current_end = ink is :current and (step == 0 or step == steps)
-    if not has_dot(role, if is_level { x } else { y }) and not is_current_end { continue }
+    if not has_dot(pattern, step, if is_level { x } else { y }) and not is_current_end { continue }
     set_dot(edit cells, x, y, ink)
     if ink is :current {
       if is_level { set_dot(edit cells, x, y + 1, ink) } else { set_dot(edit cells, x + 1, y, ink) }
