@@ -55,9 +55,7 @@ pub fn read(tokens: [Token]) -> Call {
     course: Course { azimuth, length },
     direction: span_of(tokens, direction),
     distance: span_of(tokens, distance),
-    turned_words: turned
-      .flat_map(word => tokens[word.first..word.end].filter(token => is_compass_word(token.text)))
-      .map(token => token.span),
+    turned_words: compass_spans(tokens, turned),
   }
 }
 
@@ -188,4 +186,16 @@ fn is_linking_word(word: Str) -> Bool {
 
 fn span_of<T>(tokens: [Token], phrase: Phrase<T>) -> Span {
   Span { start: tokens[phrase.first].span.start, end: tokens[phrase.end - 1].span.end }
+}
+
+// A bearing, or a word in two halves, has a span for each of its compass words.
+fn compass_spans(tokens: [Token], turned: [Phrase<Azimuth>]) -> List<Span> {
+  var spans = List<Span>()
+  for phrase in turned {
+    for token in tokens[phrase.first..phrase.end] {
+      if is_compass_word(token.text) { spans.push(token.span) }
+    }
+  }
+
+  spans
 }

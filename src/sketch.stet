@@ -126,14 +126,13 @@ table pattern_of(role: Role) -> Pattern {
   :exception => :dotted
 }
 
-// `step` counts along the line. Dashes and dots go by `position`, which is the dot's column or row,
-// so that two lines that run along each other don't fill in each other's spaces.
-fn has_dot(pattern: Pattern, step: Int, position: Int) -> Bool {
+// Dashes and dots go by the dot's column or row, so that two lines that run along each other don't
+// fill in each other's spaces. A sparse line is counted from its own start, in `draw_line`.
+fn has_dot(pattern: Pattern, position: Int) -> Bool {
   match pattern {
-    :solid => true
+    :solid | :sparse => true
     :dashed => position.floor_mod(6) < 4
     :dotted => position.floor_mod(2) == 0
-    :sparse => step % 4 == 2
   }
 }
 
@@ -144,12 +143,13 @@ fn draw_line(edit cells: Cells, view: Viewport, line: Segment, ink: Ink, pattern
   is_level = across.abs() > down.abs()
   steps = nearest_int(max(across.abs(), down.abs())) + 1
   for step in 0..=steps {
+    if pattern is :sparse and step % 4 != 2 { continue }
     part = F64(step) / F64(steps)
     (x, y) = (nearest_int(from.x + across * part), nearest_int(from.y + down * part))
 
     // However short the current edge is, some of it shows.
     is_current_end = ink is :current and (step == 0 or step == steps)
-    if not has_dot(pattern, step, if is_level { x } else { y }) and not is_current_end { continue }
+    if not has_dot(pattern, if is_level { x } else { y }) and not is_current_end { continue }
     set_dot(edit cells, x, y, ink)
     if ink is :current {
       if is_level { set_dot(edit cells, x, y + 1, ink) } else { set_dot(edit cells, x + 1, y, ink) }
