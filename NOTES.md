@@ -29,11 +29,10 @@ These are about my words as they're read. README.md's limits say which wording i
 - A distance is more than 0 and at most 1,000,000 feet, since the ground is taken to be flat. A tolerance is from 0 to the same. A foot is the international foot.
 - A number is written in digits, with at most six decimal places. Fractions, and sums such as "10 chains 25 links" or "2 miles and a half", are refused. So is a length that's followed by another number, as in "640 feet, 3 rows from the barn", unless that one starts an offset or numbers the next clause. "Row 1, 320 feet" is 320 feet, and so is "the canal 1, 320 feet".
 - Beside an edge's length, another measure is refused as a second distance even if it couldn't be the length, as in "along an existing 20 foot road 640 feet". It's passed over if it comes straight after "a", "an", "the", "said" or "its", or straight before "from", "wide" or words such as "west of".
-- The words about a corner start at a "to", a semicolon, a new sentence, a blank line or "containing". A second distance is refused anywhere in them, even with no "to", as in "North 30 feet; continuing 610 feet".
+- A second distance is refused anywhere in the words about a corner, even with no "to", as in "North 30 feet; continuing 610 feet".
 - A "beginning" with no "of" excuses the later measures about its corner even if a "beginning of" comes before or after it. Words in parentheses don't part a "beginning" from its "of". A "beginning" among the words about the edge, as in "thence from the point of beginning North 640 feet", excuses no measure, since a reversal moves the corner's words away from it.
 
 ### Dots and quotation marks
-- A dot ends a sentence if a capitalized word follows, other than a compass word. It doesn't after what could be an abbreviation, which is any word of up to three letters but an ordinary one in lower case, such as "row". Even then it does before a word such as "The", "An" or "This", and after a distance. If that one's unit is capitalized, as in "20 FT. ROAD", it only does before those words and "A".
 - In an exception's opening words, a dot before a blank line always ends a sentence, and quotation marks beside a dot are passed over.
 - Two apostrophes, a double prime, and any mark in parentheses neither open nor close a quotation. The start of a line counts as a space. A mark that could open a quotation does, even as it closes one that was left open, as the second does in `"Home Ditch and "Road 28"`.
 

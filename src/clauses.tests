@@ -84,7 +84,7 @@ test "a sentence can end in a short word, but an abbreviation doesn't end one" {
   expect readings("thence along {road}, N 12 E 640 feet") == ["N 12° E 640 ft"]
 }
 
-test "README.md's two dots are taken the wrong way, and what it says to write instead isn't" {
+test "the two dots in README.md's limits are taken the wrong way, and what it says to write instead isn't" {
   expect parts("thence N 5 ft along Almond Way. A post stands here")
     == " N 5 ft along Almond Way. A post stands here|"
   expect parts("thence N 5 ft along Almond Way; a post stands here")
@@ -141,7 +141,14 @@ test "the words that lead up to an exception are left with it" {
   expect ends_at_bar("feet to a post also|. Also ", true)
 }
 
-test "a blank line ends the sentence where README.md says that a dot doesn't" {
+test "a name's dot can be taken for the end of the sentence, unless the word is written out" {
+  expect ends_at_bar("feet to the Calif|. Aqueduct.", false)
+  expect ends_at_bar("feet to the California Aqueduct|.", false)
+  expect ends_at_bar("feet to Elm Rd. Containing 4.4 acres|.", false)
+  expect ends_at_bar("feet to Elm Rd|.\n\nContaining 4.4 acres.", false)
+}
+
+test "a blank line ends the sentence where README.md's limits say that a dot doesn't" {
   later = each("2. Term.", "West Side Water keeps a lane.", "(See Exhibit A.) The rent is due.")
   expect not ends_at_bar("feet to the canal|. {later}", false)
   expect ends_at_bar("feet to the canal|.\n\n{later}", false)
@@ -455,6 +462,8 @@ test "an edge that goes on is refused, in any order of words about its corner" {
   }
 }
 
+expect readings("thence North 30 feet to an iron pin, in all 640 feet") == ["two_distances"]
+
 // --- Curves ---
 
 test "a curve isn't drawn as a straight edge" {
@@ -526,7 +535,7 @@ fn CurveWords.text(self, style: Size) -> Str {
   spellings[style % spellings.size]
 }
 
-// A model of README.md's rule, which looks back from each word about a curve.
+// A model of README.md's rule for curves, which looks back from each word about a curve.
 fn is_curved(corner: [CurveWords]) -> Bool {
   for at, words in corner {
     latest = corner[..at].last_where(earlier => earlier is :along | :stop)

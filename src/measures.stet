@@ -7,8 +7,8 @@ import ./phrases { Phrase, bearing_at, distance_at, follows_article, is_compass_
 import ./plane { Length }
 import ./tokens { Token }
 
-// This is README.md's rule for a length. Doubt leads to a refusal on both sides of the "to", so an
-// edge's own length has to pass more tests than a second one does.
+// This is the rule under "Lengths" in README.md. Doubt leads to a refusal on both sides of the
+// "to", so an edge's own length has to pass more tests than a second one does.
 pub fn is_plainly_length(tokens: [Token], measure: Phrase<Length>) -> Bool {
   could_be_length(tokens, measure)
     and not might_name_part_of_lot(tokens, measure.first)

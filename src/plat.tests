@@ -1,6 +1,6 @@
 // Draws outlines on a small grid, where edges often cross, touch or run along each other. Each is
 // turned by some angle and written out in words, and its verdict is compared with that of a model,
-// which follows NOTES.md and uses none of the program's geometry.
+// which follows "Closing and crossing" in NOTES.md and uses none of the program's geometry.
 import random
 import ./choices { one_of }
 import ./plane { foot }

@@ -293,6 +293,24 @@ test "README.md's limits are misread as it says, and what it says to write inste
     ("N - 12 E 9 feet", "N 12° E 9 ft", "N 12 W 9 feet", "N 12° W 9 ft"),
     ("S. Twelve E. 9 feet", "South 9 ft", "S 12 E 9 feet", "S 12° E 9 ft"),
     ("N 9 feet to a post on a curve", "North 9 ft", "N 9 feet to a post along a curve", "a curve"),
+    (
+      "North along an existing 20 ft. Road to the canal",
+      "North 20 ft",
+      "North 9 feet along an existing (20 ft.) Road to the canal",
+      "North 9 ft",
+    ),
+    (
+      "North 30 feet to a pin and 610 feet upstream",
+      "North 30 ft",
+      "North 640 feet to a post (610 feet upstream of a pin)",
+      "North 640 ft",
+    ),
+    (
+      "North, crossing the ditch at 30 feet, to the canal",
+      "North 30 ft",
+      "North 640 feet, crossing the ditch (at 30 feet), to the canal",
+      "North 640 ft",
+    ),
     ("north past it, S 0 E 9 feet", "South 9 ft", "north, past it, S 0 E 9 feet", "second"),
     (
       "South along a line 30 feet, more or less, from the canal",

@@ -362,8 +362,8 @@ test "a reversal keeps the boundary on its side of the canal, and turns the way 
   expect clauses_with(" {back};", once) == [3] and reverse(once) == text
 }
 
-// In these, # is a compass word that README.md's rule turns, and % is one that it leaves alone.
-// @ is the edge's bearing.
+// In these, # is a compass word that README.md's rule for reversing turns, and % is one that it
+// leaves alone. @ is the edge's bearing.
 const marked_calls = [
   "@ 640 feet",
   "along the canal # @ 640 feet",
